@@ -1,0 +1,13 @@
+# Notes
+
+## Open questions
+- SPEC.md doesn't say what happens to a box that reaches outside the grid. It's refused, as a plain array would refuse it, and a caller who wants it clipped says so.
+- SPEC.md leaves coordinate limits to the builder. That's taken to allow only sides that are powers of two, so a map of another size has to be padded.
+
+## Rules that must always hold
+1. Every cell reads as it would in a plain array that had the same fills, maps and combinations.
+2. Two grids of the same size and contents have identical trees, whatever edits produced them.
+3. A call that's refused changes nothing.
+4. A ray reports exactly the blocks that it crosses, each once, nearest first, with no rounding anywhere in the grid.
+5. If I can see you, you can see me: a segment crosses the same blocks in both directions.
+6. Work never grows with the number of cells. Combining costs in proportion to the two trees, and filling in proportion to the box's boundary.
