@@ -78,12 +78,19 @@ pub fn Cube.has(self, point: Point<n>) -> Bool {
 }
 
 // Where the cube's upper half begins along an axis.
-internal fn Cube.middle(self, axis: Int) -> Int { @corner[axis] + @side() / 2 }
+internal fn Cube.middle(self, axis: Int) -> Int {
+  require 0 <= axis < n
+
+  @corner[axis] + @side() / 2
+}
 
 // Returns one of the 2^n cubes of half the side. Bit k of `index` is set for the upper half along
 // axis k.
 internal fn Cube.child(self, index: Int) -> Cube<n> {
   require @depth > 0, 0 <= index < 1 << n
+
+  claim never panics
+  claim result.depth == @depth - 1
 
   // The children share out the cube's cells, and child_index says which one has each.
   claim every point: Point<n> {
@@ -100,6 +107,7 @@ internal fn Cube.child(self, index: Int) -> Cube<n> {
 
 // Returns the index of the child that has a cell of this cube.
 internal fn Cube.child_index(self, point: Point<n>) -> Int {
+  claim never panics
   claim 0 <= result < 1 << n
 
   var index = 0

@@ -4,6 +4,7 @@
 pub module
 
 import ./geometry
+import ./node { Node, is_equivalence }
 
 pub const max_depth = geometry.max_depth
 
@@ -11,3 +12,104 @@ pub type Depth = geometry.Depth
 pub type Point<n> = geometry.Point<n>
 pub type Region<n> = geometry.Region<n>
 pub type Cube<n> = geometry.Cube<n>
+
+// A value for each cell of a grid that has n dimensions and a side of 2^depth.
+pub type Grid<T: Owned, n> { pub readonly depth: Depth, root: Node<T, n> } where 1 <= n <= 3
+  claim @root.fits(@depth)
+
+// `==` compares two grids' trees, node by node.
+Grid is Equal
+
+pub type Quadtree<T> = Grid<T, 2>
+pub type Octree<T> = Grid<T, 3>
+
+// An edit named a cell that the grid doesn't have.
+pub data OutOfBounds { side: Int }
+
+OutOfBounds is Shown {
+  fn text(self) -> Text {
+    "a cell is outside the grid, whose coordinates are 0 to {@side - 1}"
+  }
+}
+
+// Makes a grid whose side is 2^depth, with `value` in every cell.
+pub fn Grid.new(depth: Depth, take value: T) -> Grid<T, n> {
+  require 1 <= n <= 3
+
+  claim result.depth == depth
+  claim every point: Point<n> { identical(result.cell(point), value) }
+
+  Grid { depth, root: :leaf(value) }
+}
+
+fn Grid.cube(self) -> Cube<n> { Cube<n>.root(@depth) }
+
+pub fn Grid.side(self) -> Int { @cube().side() }
+
+// The box of all the grid's cells.
+pub fn Grid.bounds(self) -> Region<n> { @cube().region() }
+
+// Counts the tree's leaves and splits, by visiting them all.
+pub fn Grid.node_count(self) -> Int { @root.count() }
+
+// Returns a cell's value, or none if the cell is outside the grid.
+pub fn Grid.get(self, point: Point<n>) -> read T? {
+  from self
+
+  claim (result is not none) == every axis in 0..n { 0 <= point[axis] < 1 << @depth }
+  claim if result is some(value) { identical(value, @cell(point)) }
+
+  if @cube().has(point) { @root.get(@cube(), point) } else { none }
+}
+
+// Gives `value` to every cell of a box. Time and new memory can grow with the box's boundary, but
+// not with its volume. To clip a box that may reach outside the grid, pass
+// `region.intersection(grid.bounds())`.
+pub fn Grid.fill<T: Owned + Copy, n>(edit self, region: Region<n>, value: T, same: fn(T, T) -> Bool)
+    fails OutOfBounds {
+  require n <= 3
+
+  claim fails == not @bounds().covers(region)
+  claim if fails { identical(self, old self) }
+  claim @depth == old @depth
+  claim if (old self).is_collapsed(same) { @is_collapsed(same) }
+  claim if succeeds and is_equivalence(same) {
+    every point: Point<n> {
+      if @bounds().has(point) {
+        same(@cell(point), if region.has(point) { value } else { (old self).cell(point) })
+      }
+    }
+  }
+
+  if not @bounds().covers(region) { fail OutOfBounds { side: @side() } }
+  @root.fill(@cube(), region, value, same)
+}
+
+// Gives `value` to one cell.
+pub fn Grid.set<T: Owned + Copy, n>(edit self, point: Point<n>, value: T, same: fn(T, T) -> Bool)
+    fails OutOfBounds {
+  require n <= 3
+
+  claim fails == not @bounds().has(point)
+  claim if fails { identical(self, old self) }
+  claim @depth == old @depth
+  claim if (old self).is_collapsed(same) { @is_collapsed(same) }
+  claim if succeeds and is_equivalence(same) {
+    every other: Point<n> {
+      if @bounds().has(other) {
+        same(@cell(other), if other == point { value } else { (old self).cell(other) })
+      }
+    }
+  }
+
+  if not @cube().has(point) { fail OutOfBounds { side: @side() } }
+  var high = point
+  for axis in 0..n { high[axis] += 1 }
+  @root.fill(@cube(), Region { low: point, high }, value, same)
+}
+
+// The value that `get` returns for a cell of the grid.
+pub spec fn Grid.cell(self, point: Point<n>) -> T { @root.cell(@cube(), point) }
+
+// No split in the tree has children that are all leaves of the same value.
+pub spec fn Grid.is_collapsed(self, same: fn(T, T) -> Bool) -> Bool { @root.is_collapsed(same) }

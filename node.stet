@@ -1,0 +1,157 @@
+// The tree itself. A node doesn't store where it is, so each walk carries the node's cube.
+
+import arrays
+import ./geometry { Cube, Point, Region }
+
+// A split's children are in the order of Cube.child.
+internal type Node<T: Owned, n> = leaf(T) | split([Node<T, n>; 1 << n])
+
+// Returns the value of a cell of `cube`.
+internal fn Node.get(self, cube: Cube<n>, point: Point<n>) -> read T {
+  from self
+
+  proved require @fits(cube.depth)
+  claim identical(result, @cell(cube, point))
+
+  match self {
+    :leaf(value) => value
+    :split(children) => {
+      index = cube.child_index(point)
+
+      // allow(deep-input): each call halves the cube, so there are at most 40 levels.
+      children[index].get(cube.child(index), point)
+    }
+  }
+}
+
+// Gives `value` to the cells of `cube` that are in `region`. It only goes down into cubes that the
+// region's boundary cuts.
+internal fn Node.fill<T: Owned + Copy, n>(
+  edit self,
+  cube: Cube<n>,
+  region: Region<n>,
+  value: T,
+  same: fn(T, T) -> Bool,
+) {
+  proved require @fits(cube.depth)
+  decreases cube.depth
+
+  claim @fits(cube.depth)
+  claim if (old self).is_collapsed(same) { @is_collapsed(same) }
+  claim is_filled(old self, self, cube, region, value, same)
+
+  if not region.overlaps(cube.region()) { return }
+  if region.covers(cube.region()) {
+    self = :leaf(value)
+    return
+  }
+
+  if self is :leaf(current) {
+    if same(current, value) { return }
+    self = :split(arrays.filled_by(_ => Node<T, n>.leaf(current)))
+  }
+
+  if edit self is :split(children) {
+    spec before = children
+    for index in 0..1 << n {
+      invariant every i in index..1 << n { identical(children[i], before[i]) }
+      invariant every i in 0..index {
+        children[i].fits(cube.depth - 1)
+          and is_filled(before[i], children[i], cube.child(i), region, value, same)
+      }
+
+      invariant every i in 0..index {
+        if before[i].is_collapsed(same) { children[i].is_collapsed(same) }
+      }
+
+      // allow(deep-input): each call halves the cube, so there are at most 40 levels.
+      children[index].fill(cube.child(index), region, value, same)
+    }
+  }
+
+  prove is_filled(old self, self, cube, region, value, same)
+  @collapse(same)
+}
+
+// Turns a split into a leaf if its children are leaves that all have the same value.
+fn Node.collapse<T: Owned + Copy, n>(edit self, same: fn(T, T) -> Bool) {
+  :split(children) = self else return
+  :leaf(first) = children[0] else return
+  if children.all(child => child is :leaf(value) and same(first, value)) {
+    self = :leaf(copy first)
+  }
+}
+
+internal fn Node.count(self) -> Int {
+  match self {
+    :leaf(_) => 1
+    :split(children) => 1 + children.sum(child => child.count())
+  }
+}
+
+// The claims are written in terms of these definitions.
+
+// The value that this tree gives to a cell of its cube.
+internal spec fn Node.cell(self, cube: Cube<n>, point: Point<n>) -> T {
+  require @fits(cube.depth)
+
+  match self {
+    :leaf(value) => value
+    :split(children) => {
+      index = cube.child_index(point)
+      children[index].cell(cube.child(index), point)
+    }
+  }
+}
+
+// `after` has `value` in the cells of `region`, and what `before` had in the others.
+spec fn is_filled<T: Owned, n>(
+  before: Node<T, n>,
+  after: Node<T, n>,
+  cube: Cube<n>,
+  region: Region<n>,
+  value: T,
+  same: fn(T, T) -> Bool,
+) -> Bool {
+  require before.fits(cube.depth), after.fits(cube.depth)
+
+  not is_equivalence(same) or every point: Point<n> {
+    if cube.has(point) {
+      same(
+        after.cell(cube, point),
+        if region.has(point) { value } else { before.cell(cube, point) },
+      )
+    }
+  }
+}
+
+// The tree has at most `depth` levels of splits, so it never splits a single cell.
+internal spec fn Node.fits(self, depth: Int) -> Bool {
+  match self {
+    :leaf(_) => true
+    :split(children) => depth > 0 and every child in children { child.fits(depth - 1) }
+  }
+}
+
+// No split has children that are all leaves of the same value.
+internal spec fn Node.is_collapsed(self, same: fn(T, T) -> Bool) -> Bool {
+  :split(children) = self else return true
+  is_uniform = children[0] is :leaf(first)
+    and every child in children { child is :leaf(value) and same(first, value) }
+  not is_uniform and every child in children { child.is_collapsed(same) }
+}
+
+// What an equality test has to obey: it's reflexive, symmetric and transitive.
+pub spec fn is_equivalence<T>(same: fn(T, T) -> Bool) -> Bool {
+  (every a: T { same(a, a) })
+    and (every a: T {
+      every b: T { same(a, b) == same(b, a) }
+    })
+    and every a: T {
+      every b: T {
+        every c: T {
+          if same(a, b) and same(b, c) { same(a, c) }
+        }
+      }
+    }
+}

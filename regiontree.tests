@@ -1,0 +1,89 @@
+import ./plain { Array }
+import ./samples { SmallDepth, Stroke, painted, same }
+
+// The grid has the array's cells, in the smallest tree that can hold them, and that's the tree that
+// comes from setting them one at a time over another background.
+fn expect_matches<n>(grid: Grid<Int, n>, array: Array<n>) {
+  var rebuilt = Grid<Int, n>.new(grid.depth, -1)
+  for point in array.points() {
+    expect grid.get(point) == array.get(point)
+    rebuilt.set(point, array.get(point), same)
+  }
+
+  expect grid.node_count() == array.node_count()
+  expect grid == rebuilt
+}
+
+test "filling a quadtree agrees with an array" (depth: SmallDepth, strokes: List<Stroke<2>>) {
+  (grid, array) = painted(depth + 1, strokes)
+  expect_matches(grid, array)
+}
+
+test "filling an octree agrees with an array" (depth: SmallDepth, strokes: List<Stroke<3>>) {
+  (grid, array) = painted(depth, strokes)
+  expect_matches(grid, array)
+}
+
+test "a cell outside the grid can't be read or set" {
+  var grid = Quadtree<Int>.new(2, 7)
+  outside = each(-1, 4, Int.min_value(), Int.max_value())
+  point = each([outside, 0], [0, outside])
+  expect grid.get(point) is none
+  expect grid.set(point, 1, same) fails OutOfBounds { side: 4 }
+  expect grid == Quadtree<Int>.new(2, 7)
+}
+
+test "a box that reaches outside is refused, unless it's clipped" {
+  var grid = Quadtree<Int>.new(2, 7)
+  region = Region { low: [Int.min_value(), 2], high: [Int.max_value(), 9] }
+  expect grid.fill(region, 1, same) fails OutOfBounds { side: 4 }
+  expect grid == Quadtree<Int>.new(2, 7)
+
+  grid.fill(region.intersection(grid.bounds()), 1, same)
+  expect grid.get([0, 1]) == 7 and grid.get([3, 3]) == 1
+}
+
+test "an empty box changes nothing, wherever it is" {
+  var grid = Quadtree<Int>.new(2, 7)
+  grid.fill(Region { low: each([1, 1], [99, 1]), high: each([1, 3], [0, 0], [-5, 99]) }, 1, same)
+  expect grid == Quadtree<Int>.new(2, 7)
+}
+
+test "one cell of the largest octree takes one path, which collapses when it's put back" {
+  var grid = Octree<Int>.new(max_depth, 0)
+  last = grid.side() - 1
+  grid.set([last, 0, last], 1, same)
+  expect grid.get([last, 0, last]) == 1 and grid.get([last, 1, last]) == 0
+  expect grid.node_count() == 1 + 8 * 40
+
+  grid.set([last, 0, last], 0, same)
+  expect grid.node_count() == 1
+}
+
+test "a fill's work is in proportion to the box's boundary" {
+  var grid = Quadtree<Int>.new(max_depth, 0), comparisons = 0
+  width = each(100, 1000, 10_000)
+  grid.fill(Region { low: [1, 1], high: [1 + width, 1 + width] }, 1, (a, b) => {
+    comparisons += 1
+    a == b
+  })
+
+  perimeter = 4 * width
+  expect grid.node_count() <= 5 * perimeter
+  expect comparisons <= 5 * perimeter
+}
+
+test "a huge box costs nothing where its cells already have the value" {
+  var grid = Octree<Int>.new(max_depth, 0)
+  grid.fill(Region { low: [1; 3], high: [grid.side() - 1; 3] }, 0, same)
+  expect grid.node_count() == 1
+}
+
+test "the caller's test decides which values are the same" {
+  var crops = Quadtree<Text>.new(1, "rye")
+  crops.set([0, 0], "oats", (a, b) => a.equals_no_case_ascii(b))
+  expect crops.get([0, 0]) == "oats" and crops.node_count() == 5
+
+  crops.set([0, 0], "RYE", (a, b) => a.equals_no_case_ascii(b))
+  expect crops.node_count() == 1
+}
