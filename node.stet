@@ -1,5 +1,7 @@
 // The tree itself. A node doesn't store where it is, so each walk carries the node's cube.
 
+part proofs/unique
+
 import arrays
 import ./geometry { Cube, Point, Region }
 
@@ -82,6 +84,17 @@ fn Node.collapse<T: Owned + Copy, n>(edit self, same: fn(T, T) -> Bool) {
   }
 }
 
+// Whether two trees have the same shape, and the same value in each leaf.
+internal fn Node.equals(self, other: Node<T, n>, same: fn(T, T) -> Bool) -> Bool {
+  claim result == @is_same_tree(other, same)
+
+  match self {
+    :leaf(ours) => other is :leaf(theirs) and same(ours, theirs)
+    :split(ours) => other is :split(theirs)
+      and every index in 0..1 << n { ours[index].equals(theirs[index], same) }
+  }
+}
+
 internal fn Node.count(self) -> Int {
   match self {
     :leaf(_) => 1
@@ -141,6 +154,26 @@ internal spec fn Node.is_collapsed(self, same: fn(T, T) -> Bool) -> Bool {
   not is_uniform and every child in children { child.is_collapsed(same) }
 }
 
+internal spec fn Node.is_same_tree(self, other: Node<T, n>, same: fn(T, T) -> Bool) -> Bool {
+  if self is :leaf(ours) and other is :leaf(theirs) { return same(ours, theirs) }
+  self is :split(ours)
+    and other is :split(theirs)
+    and every index in 0..1 << n { ours[index].is_same_tree(theirs[index], same) }
+}
+
+internal spec fn Node.has_same_cells(
+  self,
+  other: Node<T, n>,
+  cube: Cube<n>,
+  same: fn(T, T) -> Bool,
+) -> Bool {
+  require @fits(cube.depth), other.fits(cube.depth)
+
+  every point: Point<n> {
+    if cube.has(point) { same(@cell(cube, point), other.cell(cube, point)) }
+  }
+}
+
 // What an equality test has to obey: it's reflexive, symmetric and transitive.
 pub spec fn is_equivalence<T>(same: fn(T, T) -> Bool) -> Bool {
   (every a: T { same(a, a) })
@@ -154,4 +187,11 @@ pub spec fn is_equivalence<T>(same: fn(T, T) -> Bool) -> Bool {
         }
       }
     }
+}
+
+// A test that tells all values apart, as `==` does for integers.
+pub spec fn is_exact<T>(same: fn(T, T) -> Bool) -> Bool {
+  every a: T {
+    every b: T { same(a, b) == identical(a, b) }
+  }
 }

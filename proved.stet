@@ -9,7 +9,7 @@ fn use_grid<n>(depth: Depth, region: Region<n>, value: Int) -> Bool {
   var grid = Grid<Int, n>.new(depth, 0)
   grid.fill(region, value, same_number)
   grid.set(region.high, value, same_number)
-  grid.get(region.low) is none
+  grid.get(region.low) is none and grid.equals(grid, same_number)
 }
 
 pub fn use_quadtree(depth: Depth, region: Region<2>, value: Int) -> Bool {
@@ -18,4 +18,26 @@ pub fn use_quadtree(depth: Depth, region: Region<2>, value: Int) -> Bool {
 
 pub fn use_octree(depth: Depth, region: Region<3>, value: Int) -> Bool {
   use_grid(depth, region, value)
+}
+
+pub proof fn equal_quadtrees_are_identical(a: Grid<Int, 2>, b: Grid<Int, 2>) {
+  require a.is_collapsed(same_number), b.is_collapsed(same_number), a.depth == b.depth
+  require every point: Point<2> {
+    if a.bounds().has(point) { a.cell(point) == b.cell(point) }
+  }
+
+  claim identical(a, b)
+
+  regiontree.equal_grids_are_identical(a, b, same_number)
+}
+
+pub proof fn equal_octrees_are_identical(a: Grid<Int, 3>, b: Grid<Int, 3>) {
+  require a.is_collapsed(same_number), b.is_collapsed(same_number), a.depth == b.depth
+  require every point: Point<3> {
+    if a.bounds().has(point) { a.cell(point) == b.cell(point) }
+  }
+
+  claim identical(a, b)
+
+  regiontree.equal_grids_are_identical(a, b, same_number)
 }

@@ -4,7 +4,7 @@
 pub module
 
 import ./geometry
-import ./node { Node, is_equivalence }
+import ./node { Node, is_equivalence, is_exact }
 
 pub const max_depth = geometry.max_depth
 
@@ -106,6 +106,42 @@ pub fn Grid.set<T: Owned + Copy, n>(edit self, point: Point<n>, value: T, same: 
   var high = point
   for axis in 0..n { high[axis] += 1 }
   @root.fill(@cube(), Region { low: point, high }, value, same)
+}
+
+// Whether two grids have the same size, and the same value in every cell. It only has to compare
+// their trees, so `same` should be the test that both were built with.
+pub fn Grid.equals(self, other: Grid<T, n>, same: fn(T, T) -> Bool) -> Bool {
+  claim if is_equivalence(same) and @is_collapsed(same) and other.is_collapsed(same) {
+    result
+      == (@depth == other.depth and every point: Point<n> {
+        if @bounds().has(point) { same(@cell(point), other.cell(point)) }
+      })
+  }
+
+  if @depth != other.depth { return false }
+  proof node.same_tree_has_same_cells(@root, other.root, @cube(), same)
+  proof if is_equivalence(same) and @is_collapsed(same) and other.is_collapsed(same) {
+    node.same_cells_make_same_tree(@root, other.root, @cube(), same)
+  }
+
+  @root.equals(other.root, same)
+}
+
+// If `same` tells all values apart, grids with the same cells can't differ in any way.
+pub proof fn equal_grids_are_identical<T: Owned, n>(
+  a: Grid<T, n>,
+  b: Grid<T, n>,
+  same: fn(T, T) -> Bool,
+) {
+  require is_exact(same), a.is_collapsed(same), b.is_collapsed(same), a.depth == b.depth
+  require every point: Point<n> {
+    if a.bounds().has(point) { same(a.cell(point), b.cell(point)) }
+  }
+
+  claim identical(a, b)
+
+  node.same_cells_make_same_tree(a.root, b.root, a.cube(), same)
+  node.same_tree_is_identical(a.root, b.root, same)
 }
 
 // The value that `get` returns for a cell of the grid.

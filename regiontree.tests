@@ -11,7 +11,7 @@ fn expect_matches<n>(grid: Grid<Int, n>, array: Array<n>) {
   }
 
   expect grid.node_count() == array.node_count()
-  expect grid == rebuilt
+  expect grid == rebuilt and grid.equals(rebuilt, same)
 }
 
 test "filling a quadtree agrees with an array" (depth: SmallDepth, strokes: List<Stroke<2>>) {
@@ -87,3 +87,13 @@ test "the caller's test decides which values are the same" {
   crops.set([0, 0], "RYE", (a, b) => a.equals_no_case_ascii(b))
   expect crops.node_count() == 1
 }
+
+test "grids are equal just when their arrays are" (a: List<Stroke<2>>, b: List<Stroke<2>>) {
+  depth = each(0..=2)
+  (first, first_array) = painted(depth, a)
+  (second, second_array) = painted(depth, b)
+  expect first.equals(second, same) == (first_array == second_array)
+  expect (first == second) == (first_array == second_array)
+}
+
+expect not Quadtree<Int>.new(2, 0).equals(Quadtree<Int>.new(3, 0), same)
