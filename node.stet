@@ -75,6 +75,82 @@ internal fn Node.fill<T: Owned + Copy, n>(
   @collapse(same)
 }
 
+internal fn Node.map<T: Owned, n, U: Owned + Copy, E>(
+  self,
+  cube: Cube<n>,
+  convert: fn(T) -> U fails E,
+  same: fn(U, U) -> Bool,
+) -> Node<U, n> fails E {
+  proved require @fits(cube.depth)
+  decreases cube.depth
+
+  claim if succeeds { result.fits(cube.depth) and result.is_collapsed(same) }
+  claim if succeeds { is_mapped(self, result, cube, convert, same) }
+
+  if self is :leaf(value) { return :leaf(convert(value)) }
+
+  var children = List<Node<U, n>>()
+  children.reserve(1 << n)
+  for index in 0..1 << n {
+    invariant children.size == index
+    invariant every child in children { child.fits(cube.depth - 1) and child.is_collapsed(same) }
+    invariant every i in 0..index {
+      is_mapped(@child(i), children[i], cube.child(i), convert, same)
+    }
+
+    children.push(@child(index).map(cube.child(index), convert, same))
+  }
+
+  join(children, same)
+}
+
+// Walks two trees together. Where only one of them is split, the other's leaf stands for each of
+// its own quarters, so every call is at a different node of one of the trees.
+internal fn Node.combine<T: Owned, n, U: Owned, V: Owned + Copy, E>(
+  self,
+  other: Node<U, n>,
+  cube: Cube<n>,
+  merge: fn(T, U) -> V fails E,
+  same: fn(V, V) -> Bool,
+) -> Node<V, n> fails E {
+  proved require @fits(cube.depth), other.fits(cube.depth)
+  decreases cube.depth
+
+  claim if succeeds { result.fits(cube.depth) and result.is_collapsed(same) }
+  claim if succeeds { is_combined(self, other, result, cube, merge, same) }
+
+  if self is :leaf(ours) and other is :leaf(theirs) { return :leaf(merge(ours, theirs)) }
+
+  var children = List<Node<V, n>>()
+  children.reserve(1 << n)
+  for index in 0..1 << n {
+    invariant children.size == index
+    invariant every child in children { child.fits(cube.depth - 1) and child.is_collapsed(same) }
+    invariant every i in 0..index {
+      is_combined(@child(i), other.child(i), children[i], cube.child(i), merge, same)
+    }
+
+    children.push(@child(index).combine(other.child(index), cube.child(index), merge, same))
+  }
+
+  join(children, same)
+}
+
+// The node that has the values of one child of this node's cube. For a leaf, that's the leaf
+// itself.
+fn Node.child(self, index: Int) -> read Node<T, n> {
+  require 0 <= index < 1 << n
+
+  if self is :split(children) { children[index] } else { self }
+}
+
+fn join<T: Owned + Copy, n>(take children: List<Node<T, n>>, same: fn(T, T) -> Bool) -> Node<T, n> {
+  array: [Node<T, n>; 1 << n]? = arrays.from_list(children)
+  var parent = Node<T, n>.split(array else panic("a split has 2^n children"))
+  parent.collapse(same)
+  parent
+}
+
 // Turns a split into a leaf if its children are leaves that all have the same value.
 fn Node.collapse<T: Owned + Copy, n>(edit self, same: fn(T, T) -> Bool) {
   :split(children) = self else return
@@ -134,6 +210,39 @@ spec fn is_filled<T: Owned, n>(
         after.cell(cube, point),
         if region.has(point) { value } else { before.cell(cube, point) },
       )
+    }
+  }
+}
+
+spec fn is_mapped<T: Owned, n, U: Owned>(
+  source: Node<T, n>,
+  mapped: Node<U, n>,
+  cube: Cube<n>,
+  convert: fn(T) -> U,
+  same: fn(U, U) -> Bool,
+) -> Bool {
+  require source.fits(cube.depth), mapped.fits(cube.depth)
+
+  not is_equivalence(same) or every point: Point<n> {
+    if cube.has(point) {
+      same(mapped.cell(cube, point), convert(source.cell(cube, point)))
+    }
+  }
+}
+
+spec fn is_combined<T: Owned, n, U: Owned, V: Owned>(
+  a: Node<T, n>,
+  b: Node<U, n>,
+  combined: Node<V, n>,
+  cube: Cube<n>,
+  merge: fn(T, U) -> V,
+  same: fn(V, V) -> Bool,
+) -> Bool {
+  require a.fits(cube.depth), b.fits(cube.depth), combined.fits(cube.depth)
+
+  not is_equivalence(same) or every point: Point<n> {
+    if cube.has(point) {
+      same(combined.cell(cube, point), merge(a.cell(cube, point), b.cell(cube, point)))
     }
   }
 }

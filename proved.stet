@@ -9,7 +9,9 @@ fn use_grid<n>(depth: Depth, region: Region<n>, value: Int) -> Bool {
   var grid = Grid<Int, n>.new(depth, 0)
   grid.fill(region, value, same_number)
   grid.set(region.high, value, same_number)
-  grid.get(region.low) is none and grid.equals(grid, same_number)
+  halved = grid.map(number => number / 2, same_number)
+  highest = grid.combine(halved, max, same_number)
+  grid.get(region.low) is none and grid.equals(highest, same_number)
 }
 
 pub fn use_quadtree(depth: Depth, region: Region<2>, value: Int) -> Bool {

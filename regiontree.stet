@@ -32,6 +32,15 @@ OutOfBounds is Shown {
   }
 }
 
+// Two grids of different sizes can't be combined.
+pub data SizeMismatch { side: Int, other_side: Int }
+
+SizeMismatch is Shown {
+  fn text(self) -> Text {
+    "can't combine grids whose sides are {@side} and {@other_side}"
+  }
+}
+
 // Makes a grid whose side is 2^depth, with `value` in every cell.
 pub fn Grid.new(depth: Depth, take value: T) -> Grid<T, n> {
   require 1 <= n <= 3
@@ -106,6 +115,52 @@ pub fn Grid.set<T: Owned + Copy, n>(edit self, point: Point<n>, value: T, same: 
   var high = point
   for axis in 0..n { high[axis] += 1 }
   @root.fill(@cube(), Region { low: point, high }, value, same)
+}
+
+// Returns a grid that has `convert` of each cell's value. That's called once for each block, and
+// not for each cell. `same` compares the new values.
+pub fn Grid.map<T: Owned, n, U: Owned + Copy, E>(
+  self,
+  convert: fn(T) -> U fails E,
+  same: fn(U, U) -> Bool,
+) -> Grid<U, n> fails E {
+  require n <= 3
+
+  claim if succeeds { result.depth == @depth and result.is_collapsed(same) }
+  claim if succeeds and is_equivalence(same) {
+    every point: Point<n> {
+      if @bounds().has(point) { same(result.cell(point), convert(@cell(point))) }
+    }
+  }
+
+  Grid { depth: @depth, root: @root.map(@cube(), convert, same) }
+}
+
+// Returns a grid that has `merge` of the two grids' values in each cell, in time proportional to
+// the sum of their trees' sizes. `same` compares the new values.
+pub fn Grid.combine<T: Owned, n, U: Owned, V: Owned + Copy, E>(
+  self,
+  other: Grid<U, n>,
+  merge: fn(T, U) -> V fails E,
+  same: fn(V, V) -> Bool,
+) -> Grid<V, n> fails SizeMismatch | E {
+  require n <= 3
+
+  claim (fails SizeMismatch { .. }) == (@depth != other.depth)
+  claim if succeeds { result.depth == @depth and result.is_collapsed(same) }
+  claim if succeeds and is_equivalence(same) {
+    every point: Point<n> {
+      if @bounds().has(point) {
+        same(result.cell(point), merge(@cell(point), other.cell(point)))
+      }
+    }
+  }
+
+  if @depth != other.depth {
+    fail SizeMismatch { side: @side(), other_side: other.side() }
+  }
+
+  Grid { depth: @depth, root: @root.combine(other.root, @cube(), merge, same) }
 }
 
 // Whether two grids have the same size, and the same value in every cell. It only has to compare

@@ -1,5 +1,5 @@
 import ./plain { Array }
-import ./samples { SmallDepth, Stroke, painted, same }
+import ./samples { SmallDepth, Stroke, Value, painted, same }
 
 // The grid has the array's cells, in the smallest tree that can hold them, and that's the tree that
 // comes from setting them one at a time over another background.
@@ -97,3 +97,93 @@ test "grids are equal just when their arrays are" (a: List<Stroke<2>>, b: List<S
 }
 
 expect not Quadtree<Int>.new(2, 0).equals(Quadtree<Int>.new(3, 0), same)
+
+fn expect_map_matches<n>(depth: Int, strokes: [Stroke<n>], results: [Value; 3]) {
+  (grid, array) = painted(depth, strokes)
+  cells = array.cells.map(value => Int(results[value]))
+  expect_matches(grid.map(value => Int(results[value]), same), Array<n> { side: array.side, cells })
+}
+
+test "mapping agrees with an array" (
+  depth: SmallDepth,
+  flat: List<Stroke<2>>,
+  solid: List<Stroke<3>>,
+  results: [Value; 3],
+) {
+  expect_map_matches(depth + 1, flat, results)
+  expect_map_matches(depth, solid, results)
+}
+
+fn expect_combine_matches<n>(depth: Int, strokes: [List<Stroke<n>>; 2], results: [[Value; 3]; 3]) {
+  (first, first_array) = painted(depth, strokes[0])
+  (second, second_array) = painted(depth, strokes[1])
+  combined = first.combine(second, (a, b) => Int(results[a][b]), same)
+  cells =
+    first_array.points().map(point => Int(results[first_array.get(point)][second_array.get(point)]))
+  expect_matches(combined, Array<n> { side: first_array.side, cells })
+}
+
+test "combining agrees with arrays" (
+  depth: SmallDepth,
+  flat: [List<Stroke<2>>; 2],
+  solid: [List<Stroke<3>>; 2],
+  results: [[Value; 3]; 3],
+) {
+  expect_combine_matches(depth + 1, flat, results)
+  expect_combine_matches(depth, solid, results)
+}
+
+test "mapping and combining do work in proportion to the trees" {
+  var row = Quadtree<Int>.new(max_depth, 0), column = Quadtree<Int>.new(max_depth, 0)
+  length = each(10, 1000, 30_000)
+  row.fill(Region { low: [0, 5], high: [length, 6] }, 1, same)
+  column.fill(Region { low: [5, 0], high: [6, length] }, 2, same)
+
+  var conversions = 0, merges = 0, comparisons = 0
+  _ = row.map(value => {
+    conversions += 1
+    value
+  }, same)
+
+  _ = row.combine(
+    column,
+    (a, b) => {
+      merges += 1
+      a + b
+    },
+    (a, b) => {
+      comparisons += 1
+      a == b
+    },
+  )
+
+  expect conversions <= row.node_count()
+  expect max(merges, comparisons) <= row.node_count() + column.node_count()
+}
+
+test "grids of different types combine into a third" {
+  var crops = Quadtree<Text>.new(4, "rye"), floods = Quadtree<Bool>.new(4, false)
+  crops.fill(Region { low: [0, 0], high: [5, 16] }, "barley", (a, b) => a == b)
+  floods.fill(Region { low: [0, 0], high: [16, 3] }, true, (a, b) => a == b)
+  losses = crops.combine(floods, (crop, is_flooded) => Int(is_flooded) * crop.size, same)
+  expect losses.get([4, 2]) == 6 and losses.get([5, 2]) == 3 and losses.get([4, 3]) == 0
+}
+
+test "grids of different sizes can't be combined" {
+  (small, large) = (Octree<Int>.new(2, 0), Octree<Int>.new(3, 0))
+  expect small.combine(large, max, same) fails SizeMismatch { side: 4, other_side: 8 }
+}
+
+data Negative {}
+
+fn checked(value: Int) -> Int {
+  if value < 0 { fail Negative {} }
+  value
+}
+
+test "a failure of the caller's function is passed on" {
+  var grid = Quadtree<Int>.new(3, 0)
+  grid.set([5, 6], -1, same)
+  expect grid.map(checked, same) fails Negative {}
+  expect grid.combine(grid, (a, b) => checked(a + b), same) fails Negative {}
+}

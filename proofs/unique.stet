@@ -71,9 +71,3 @@ internal proof fn same_tree_is_identical<T: Owned, n>(
     }
   }
 }
-
-spec fn Node.child(self, index: Int) -> Node<T, n> {
-  require 0 <= index < 1 << n
-
-  if self is :split(children) { children[index] } else { self }
-}
