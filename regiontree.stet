@@ -3,8 +3,10 @@
 
 pub module
 
+import ./fraction
 import ./geometry
 import ./node { Node, is_equivalence, is_exact }
+import ./ray as rays
 
 pub const max_depth = geometry.max_depth
 
@@ -12,6 +14,9 @@ pub type Depth = geometry.Depth
 pub type Point<n> = geometry.Point<n>
 pub type Region<n> = geometry.Region<n>
 pub type Cube<n> = geometry.Cube<n>
+pub type Fraction = fraction.Fraction
+pub type Ray<n> = rays.Ray<n>
+pub type InvalidRay = rays.InvalidRay
 
 // A value for each cell of a grid that has n dimensions and a side of 2^depth.
 pub type Grid<T: Owned, n> { pub readonly depth: Depth, root: Node<T, n> } where 1 <= n <= 3

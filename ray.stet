@@ -1,0 +1,218 @@
+// Exact rays, and the times that they spend in cubes.
+//
+// The cell [x, y] is the square from x up to x + 1 and from y up to y + 1, without its upper edges.
+// A ray crosses a cube only if it stays in it for some time, so touching one at a point isn't
+// enough.
+
+import ./fraction { Fraction }
+import ./geometry { Cube, Point }
+
+// The largest grid is 2^60 units wide at the finest scale. Within these limits, the parts of every
+// time fit in an Int.
+pub const max_scale = 1 << 20
+pub const max_coordinate = 1 << 60
+
+// At time t, the ray is at (origin + t * direction) / scale. It runs from time 0 until `end`.
+pub type Ray<n> { origin: [Int; n], direction: [Int; n], scale: Int, end: Fraction }
+  claim 1 <= @scale <= max_scale
+  claim every axis in 0..n {
+    -(1 << 62) <= @origin[axis] <= 1 << 62 and -(1 << 62) <= @direction[axis] <= 1 << 62
+  }
+
+// Even the slowest ray has left the largest grid by then.
+const endless = Fraction(Int.max_value())
+
+pub type InvalidRay = no_direction | coordinate_out_of_range | scale_out_of_range
+
+InvalidRay is Shown {
+  fn text(self) -> Text {
+    match self {
+      :no_direction => "a ray's direction can't be zero"
+      :coordinate_out_of_range => "a ray's coordinates must be from -2^60 to 2^60"
+      :scale_out_of_range => "a ray's scale must be from 1 to 2^20"
+    }
+  }
+}
+
+// A ray that starts at `origin` and moves by `direction` in each unit of time, forever. Both are in
+// units of 1/scale of a cell.
+pub fn Ray.new(origin: [Int; n], direction: [Int; n], scale: Int) -> Ray<n> fails InvalidRay {
+  check_scale(scale)
+  check_coordinates(origin)
+  check_direction(direction)
+  Ray { origin, direction, scale, end: endless }
+}
+
+// A ray that's at `start` at time 0, and stops at `end` at time 1. Both are in units of 1/scale of
+// a cell. If they're the same point, it spends that time in the point's cell.
+pub fn Ray.segment(start: [Int; n], end: [Int; n], scale: Int) -> Ray<n> fails InvalidRay {
+  check_scale(scale)
+  check_coordinates(start)
+  check_coordinates(end)
+  var direction = end
+  for axis in 0..n { direction[axis] -= start[axis] }
+  Ray { origin: start, direction, scale, end: Fraction(1) }
+}
+
+// A ray that starts at the center of a cell, and moves by `direction` cells in each unit of time.
+pub fn Ray.from_cell(cell: Point<n>, direction: [Int; n]) -> Ray<n> fails InvalidRay {
+  Ray.new(cell, direction, 1).moved_to_center()
+}
+
+// The segment from the center of one cell to the center of another, as for a line of sight.
+pub fn Ray.between_cells(start: Point<n>, end: Point<n>) -> Ray<n> fails InvalidRay {
+  Ray.segment(start, end, 1).moved_to_center()
+}
+
+// Moves a ray whose scale is 1 by half a cell along each axis.
+fn Ray.moved_to_center(self) -> Ray<n> {
+  proved require every axis in 0..n {
+    -max_coordinate <= @origin[axis] <= max_coordinate
+      and -2 * max_coordinate <= @direction[axis] <= 2 * max_coordinate
+  }
+
+  var origin = @origin, direction = @direction
+  for axis in 0..n {
+    origin[axis] = 2 * @origin[axis] + 1
+    direction[axis] = 2 * @direction[axis]
+  }
+
+  Ray { origin, direction, scale: 2, end: @end }
+}
+
+fn check_scale(scale: Int) fails InvalidRay {
+  if not 1 <= scale <= max_scale { fail :scale_out_of_range }
+}
+
+fn check_coordinates(coordinates: [Int]) fails InvalidRay {
+  if not coordinates.all(each => -max_coordinate <= each <= max_coordinate) {
+    fail :coordinate_out_of_range
+  }
+}
+
+fn check_direction(direction: [Int]) fails InvalidRay {
+  check_coordinates(direction)
+  if direction.all(speed => speed == 0) { fail :no_direction }
+}
+
+// The times from `enter` up to, but not including, `exit`.
+internal data Span { enter: Fraction, exit: Fraction }
+
+// Returns the time that the ray spends in a cube, or none if it doesn't cross it.
+internal fn Ray.span_in(self, cube: Cube<n>) -> Span? {
+  claim never panics
+  claim if result is some(span) { span.has(span.enter) }
+  claim every time: Fraction {
+    (result is some(span) and span.has(time))
+      == (Span { enter: Fraction(0), exit: @end }.has(time) and @is_in(cube, time))
+  }
+
+  var span = Span { enter: Fraction(0), exit: @end }
+  for axis in 0..n {
+    span = try @clip(span, axis, cube.corner[axis], cube.corner[axis] + cube.side())
+  }
+
+  if span.enter.is_less_than(span.exit) { span } else { none }
+}
+
+// Narrows a span to the time that the ray spends between two planes, which may leave it empty.
+fn Ray.clip(self, span: Span, axis: Int, low: Plane, high: Plane) -> Span? {
+  require 0 <= axis < n
+
+  claim every time: Fraction {
+    (result is some(narrowed) and narrowed.has(time))
+      == (span.has(time) and @is_above(axis, low, time) and not @is_above(axis, high, time))
+  }
+
+  if @direction[axis] == 0 {
+    return if low * @scale <= @origin[axis] < high * @scale { span } else { none }
+  }
+
+  (near, far) = if @direction[axis] > 0 { (low, high) } else { (high, low) }
+  Span { enter: span.enter.max(@time_at(axis, near)), exit: span.exit.min(@time_at(axis, far)) }
+}
+
+// Given a span that the ray spends in a cube, returns the index of the child that it's in first,
+// and the time when it leaves that child or the span ends.
+internal fn Ray.first_child(self, cube: Cube<n>, span: Span) -> (Int, Fraction) {
+  claim never panics
+  claim 0 <= result.0 < 1 << n
+  claim if span.has(span.enter) { span.enter.is_less_than(result.1) }
+  claim every time: Fraction {
+    if cube.depth > 0 and Span { enter: span.enter, exit: result.1 }.has(time) {
+      span.has(time) and @is_in(cube.child(result.0), time) == @is_in(cube, time)
+    }
+  }
+
+  var index = 0, exit = span.exit
+  for axis in 0..n {
+    (is_upper, until) = @side_of(axis, cube.middle(axis), Span { enter: span.enter, exit })
+    index += Int(is_upper) << axis
+    exit = until
+  }
+
+  (index, exit)
+}
+
+// Returns whether the ray is above a plane as a span begins, and the time when that changes or the
+// span ends.
+fn Ray.side_of(self, axis: Int, plane: Plane, span: Span) -> (Bool, Fraction) {
+  require 0 <= axis < n
+
+  claim if span.has(span.enter) { span.enter.is_less_than(result.1) }
+  claim every time: Fraction {
+    if Span { enter: span.enter, exit: result.1 }.has(time) {
+      span.has(time) and @is_above(axis, plane, time) == result.0
+    }
+  }
+
+  if @direction[axis] == 0 { return (@origin[axis] >= plane * @scale, span.exit) }
+
+  arrival = @time_at(axis, plane)
+  is_rising = @direction[axis] > 0
+  if span.enter.is_less_than(arrival) {
+    (not is_rising, span.exit.min(arrival))
+  } else {
+    (is_rising, span.exit)
+  }
+}
+
+// A coordinate where cells meet.
+type Plane = Int where 0 <= it <= 1 << geometry.max_depth
+
+// When the ray's line meets a plane across `axis`.
+fn Ray.time_at(self, axis: Int, plane: Plane) -> Fraction {
+  require 0 <= axis < n, @direction[axis] != 0
+
+  claim every time: Fraction {
+    @is_above(axis, plane, time) == (time.is_less_than(result) == (@direction[axis] < 0))
+  }
+
+  distance = plane * @scale - @origin[axis]
+  speed = @direction[axis]
+  if speed > 0 { Fraction(distance, speed) } else { Fraction(-distance, -speed) }
+}
+
+// The claims are written in terms of these definitions.
+
+internal spec fn Span.has(self, time: Fraction) -> Bool {
+  not time.is_less_than(@enter) and time.is_less_than(@exit)
+}
+
+// Whether the ray's line is in a cube just after `time`.
+internal spec fn Ray.is_in(self, cube: Cube<n>, time: Fraction) -> Bool {
+  every axis in 0..n {
+    @is_above(axis, cube.corner[axis], time)
+      and not @is_above(axis, cube.corner[axis] + (1 << cube.depth), time)
+  }
+}
+
+// Whether the ray's coordinate is at least `plane` just after `time`.
+spec fn Ray.is_above(self, axis: Int, plane: Int, time: Fraction) -> Bool {
+  require 0 <= axis < n
+
+  (numerator, denominator) = time.parts()
+  position = @origin[axis] * denominator + @direction[axis] * numerator
+  boundary = plane * @scale * denominator
+  position > boundary or (position == boundary and @direction[axis] >= 0)
+}
