@@ -51,3 +51,57 @@ pub fn Array.node_count(self) -> Int {
 
   1 + splits * (1 << n)
 }
+
+// Returns the corner and the side of the largest uniform, aligned cube that has a cell.
+pub fn Array.block_around(self, cell: [Int; n]) -> ([Int; n], Int) {
+  var side = @side
+  loop {
+    var corner = cell
+    for axis in 0..n { corner[axis] -= cell[axis] % side }
+    if @is_uniform(corner, side) { return (corner, side) }
+    side /= 2
+  }
+}
+
+pub data Line<n> { origin: [Int; n], direction: [Int; n], scale: Int, is_segment: Bool }
+
+// The time that a line spends in a cell, in ticks.
+pub data Stay<n> { cell: [Int; n], enter: Int, exit: Int }
+
+// The ticks in a unit of time. There are so many that the line only meets a face on an even one.
+pub fn Line.ticks(self) -> Int {
+  var ticks = 2
+  for speed in @direction { ticks *= max(speed.abs(), 1) }
+  ticks
+}
+
+// Cuts a line at every plane of the grid, and looks at where the middle of each piece is.
+pub fn Array.stays(self, line: Line<n>) -> List<Stay<n>> {
+  ticks = line.ticks()
+  var cuts: List<Int> = if line.is_segment { [0, ticks] } else { [0] }
+  for axis, speed in line.direction {
+    if speed == 0 { continue }
+    for plane in 0..=@side {
+      cuts.push((plane * line.scale - line.origin[axis]) * ticks / speed)
+    }
+  }
+
+  cuts.retain(tick => tick >= 0 and (tick <= ticks or not line.is_segment))
+  cuts.sort()
+  cuts.dedup()
+
+  var stays = List<Stay<n>>()
+  for at in 1..cuts.size {
+    middle = (cuts[at - 1] + cuts[at]) / 2
+    var cell = [0; n]
+    for axis, speed in line.direction {
+      cell[axis] = (line.origin[axis] * ticks + speed * middle).floor_div(line.scale * ticks)
+    }
+
+    if is_in_box(cell, [0; n], [@side; n]) {
+      stays.push(Stay { cell, enter: cuts[at - 1], exit: cuts[at] })
+    }
+  }
+
+  stays
+}

@@ -1,7 +1,7 @@
 // A generic function is proved for the types, sizes and functions that it's called with, so this
 // file calls each of them. The package's users can't import it.
 
-import ./regiontree { Depth, Grid, Point, Region }
+import ./regiontree { Depth, Grid, Point, Ray, Region }
 
 fn same_number(a: Int, b: Int) -> Bool { a == b }
 
@@ -20,6 +20,14 @@ pub fn use_quadtree(depth: Depth, region: Region<2>, value: Int) -> Bool {
 
 pub fn use_octree(depth: Depth, region: Region<3>, value: Int) -> Bool {
   use_grid(depth, region, value)
+}
+
+pub fn cast_in_quadtree(grid: Grid<Int, 2>, ray: Ray<2>) -> Point<2>? {
+  grid.cast(ray).first()?.first_cell()
+}
+
+pub fn cast_in_octree(grid: Grid<Int, 3>, ray: Ray<3>) -> Point<3>? {
+  grid.cast(ray).first()?.first_cell()
 }
 
 pub proof fn equal_quadtrees_are_identical(a: Grid<Int, 2>, b: Grid<Int, 2>) {

@@ -177,6 +177,30 @@ fn Ray.side_of(self, axis: Int, plane: Plane, span: Span) -> (Bool, Fraction) {
   }
 }
 
+// Returns the cell that the ray is in just after a time that it spends in a grid.
+internal fn Ray.cell_after(self, time: Fraction) -> Point<n> {
+  claim every axis in 0..n {
+    @is_above(axis, result[axis], time) and not @is_above(axis, result[axis] + 1, time)
+  }
+
+  var cell = [0; n]
+  for axis in 0..n { cell[axis] = @coordinate_after(axis, time) }
+  cell
+}
+
+fn Ray.coordinate_after(self, axis: Int, time: Fraction) -> Int {
+  require 0 <= axis < n
+
+  claim @is_above(axis, result, time) and not @is_above(axis, result + 1, time)
+
+  (numerator, denominator) = time.parts()
+  position = i128(@origin[axis]) * denominator + i128(@direction[axis]) * numerator
+
+  // A ray that's exactly on a face and heading down is about to be in the lower cell.
+  is_falling = @direction[axis] < 0
+  Int((position - Int(is_falling)).floor_div(i128(@scale) * denominator))
+}
+
 // A coordinate where cells meet.
 type Plane = Int where 0 <= it <= 1 << geometry.max_depth
 

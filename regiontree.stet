@@ -3,6 +3,7 @@
 
 pub module
 
+import ./crossings
 import ./fraction
 import ./geometry
 import ./node { Node, is_equivalence, is_exact }
@@ -17,6 +18,8 @@ pub type Cube<n> = geometry.Cube<n>
 pub type Fraction = fraction.Fraction
 pub type Ray<n> = rays.Ray<n>
 pub type InvalidRay = rays.InvalidRay
+pub type Crossing<T, n> = crossings.Crossing<T, n>
+pub type Crossings<T, n> = crossings.Crossings<T, n>
 
 // A value for each cell of a grid that has n dimensions and a side of 2^depth.
 pub type Grid<T: Owned, n> { pub readonly depth: Depth, root: Node<T, n> } where 1 <= n <= 3
@@ -166,6 +169,14 @@ pub fn Grid.combine<T: Owned, n, U: Owned, V: Owned + Copy, E>(
   }
 
   Grid { depth: @depth, root: @root.combine(other.root, @cube(), merge, same) }
+}
+
+// Goes through the blocks that a ray crosses, nearest first. Each is found only when it's asked
+// for, so `grid.cast(ray).first_where(…)` does no work beyond the first hit.
+pub fn Grid.cast(self, ray: Ray<n>) -> Crossings<T, n> {
+  from self
+
+  Crossings<T, n>.new(@root, @cube(), ray)
 }
 
 // Whether two grids have the same size, and the same value in every cell. It only has to compare
