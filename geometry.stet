@@ -91,6 +91,9 @@ internal fn Cube.child(self, index: Int) -> Cube<n> {
 
   claim never panics
   claim result.depth == @depth - 1
+  claim every axis in 0..n {
+    result.corner[axis] == if (index >> axis) & 1 == 1 { @middle(axis) } else { @corner[axis] }
+  }
 
   // The children share out the cube's cells, and child_index says which one has each.
   claim every point: Point<n> {

@@ -103,8 +103,7 @@ internal fn Ray.span_in(self, cube: Cube<n>) -> Span? {
   claim never panics
   claim if result is some(span) { span.has(span.enter) }
   claim every time: Fraction {
-    (result is some(span) and span.has(time))
-      == (Span { enter: Fraction(0), exit: @end }.has(time) and @is_in(cube, time))
+    (result is some(span) and span.has(time)) == (@is_running(time) and @is_in(cube, time))
   }
 
   var span = Span { enter: Fraction(0), exit: @end }
@@ -135,17 +134,25 @@ fn Ray.clip(self, span: Span, axis: Int, low: Plane, high: Plane) -> Span? {
 // Given a span that the ray spends in a cube, returns the index of the child that it's in first,
 // and the time when it leaves that child or the span ends.
 internal fn Ray.first_child(self, cube: Cube<n>, span: Span) -> (Int, Fraction) {
+  proved require cube.depth > 0, @stays_in(cube, span)
+
   claim never panics
   claim 0 <= result.0 < 1 << n
-  claim if span.has(span.enter) { span.enter.is_less_than(result.1) }
-  claim every time: Fraction {
-    if cube.depth > 0 and Span { enter: span.enter, exit: result.1 }.has(time) {
-      span.has(time) and @is_in(cube.child(result.0), time) == @is_in(cube, time)
-    }
-  }
+  claim @stays_in(cube.child(result.0), Span { enter: span.enter, exit: result.1 })
+  claim not span.exit.is_less_than(result.1)
 
   var index = 0, exit = span.exit
   for axis in 0..n {
+    invariant 0 <= index < 1 << axis
+    invariant span.enter.is_less_than(exit)
+    invariant every time: Fraction {
+      if Span { enter: span.enter, exit }.has(time) {
+        span.has(time) and every done in 0..axis {
+          @is_above(done, cube.middle(done), time) == ((index >> done) & 1 == 1)
+        }
+      }
+    }
+
     (is_upper, until) = @side_of(axis, cube.middle(axis), Span { enter: span.enter, exit })
     index += Int(is_upper) << axis
     exit = until
@@ -221,6 +228,18 @@ fn Ray.time_at(self, axis: Int, plane: Plane) -> Fraction {
 
 internal spec fn Span.has(self, time: Fraction) -> Bool {
   not time.is_less_than(@enter) and time.is_less_than(@exit)
+}
+
+// The ray has started, and hasn't stopped.
+internal spec fn Ray.is_running(self, time: Fraction) -> Bool {
+  Span { enter: Fraction(0), exit: @end }.has(time)
+}
+
+// The span isn't empty, and the ray's line is in the cube for all of it.
+internal spec fn Ray.stays_in(self, cube: Cube<n>, span: Span) -> Bool {
+  span.enter.is_less_than(span.exit) and every time: Fraction {
+    if span.has(time) { @is_in(cube, time) }
+  }
 }
 
 // Whether the ray's line is in a cube just after `time`.

@@ -176,6 +176,10 @@ pub fn Grid.combine<T: Owned, n, U: Owned, V: Owned + Copy, E>(
 pub fn Grid.cast(self, ray: Ray<n>) -> Crossings<T, n> {
   from self
 
+  require n <= 3
+
+  claim result.is_start_of(@root, @cube(), ray)
+
   Crossings<T, n>.new(@root, @cube(), ray)
 }
 
