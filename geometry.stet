@@ -65,6 +65,12 @@ internal fn Cube.root(depth: Depth) -> Cube<n> { Cube { corner: [0; n], depth } 
 
 pub fn Cube.side(self) -> Int { 1 << @depth }
 
+pub fn Cube.cell_count(self) -> i128 {
+  require n <= 3
+
+  i128(1) << (n * @depth)
+}
+
 pub fn Cube.region(self) -> Region<n> {
   var high = @corner
   for axis in 0..n { high[axis] += @side() }

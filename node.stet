@@ -171,6 +171,22 @@ internal fn Node.equals(self, other: Node<T, n>, same: fn(T, T) -> Bool) -> Bool
   }
 }
 
+// Calls `visit` with the cube and the value of each leaf that has a cell in `region`.
+internal fn Node.each_leaf<T: Owned, n, E>(
+  self,
+  cube: Cube<n>,
+  region: Region<n>,
+  visit: fn(Cube<n>, T) fails E,
+) fails E {
+  if not region.overlaps(cube.region()) { return }
+  match self {
+    :leaf(value) => visit(cube, value)
+    :split(children) => {
+      for index, child in children { child.each_leaf(cube.child(index), region, visit) }
+    }
+  }
+}
+
 internal fn Node.count(self) -> Int {
   match self {
     :leaf(_) => 1

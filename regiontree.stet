@@ -171,6 +171,15 @@ pub fn Grid.combine<T: Owned, n, U: Owned, V: Owned + Copy, E>(
   Grid { depth: @depth, root: @root.combine(other.root, @cube(), merge, same) }
 }
 
+// Calls `visit` with the cube and the value of each block that has a cell in `region`. Blocks come
+// whole, in Z order, and it stops at the first call that fails.
+pub fn Grid.each_block<T: Owned, n, E>(self, region: Region<n>, visit: fn(Cube<n>, T) fails E)
+    fails E {
+  require n <= 3
+
+  @root.each_leaf(@cube(), region, visit)
+}
+
 // Goes through the blocks that a ray crosses, nearest first. Each is found only when it's asked
 // for, so `grid.cast(ray).first_where(…)` does no work beyond the first hit.
 pub fn Grid.cast(self, ray: Ray<n>) -> Crossings<T, n> {

@@ -187,3 +187,36 @@ test "a failure of the caller's function is passed on" {
   expect grid.map(checked, same) fails Negative {}
   expect grid.combine(grid, (a, b) => checked(a + b), same) fails Negative {}
 }
+
+fn expect_blocks_match<n>(depth: Int, strokes: [Stroke<n>], window: Stroke<n>) {
+  (grid, array) = painted(depth, strokes)
+  region = window.region(array.side)
+  var expected = Map<(Point<n>, Int), Int>()
+  for point in array.points() {
+    if plain.is_in_box(point, region.low, region.high) {
+      expected[array.block_around(point)] = array.get(point)
+    }
+  }
+
+  grid.each_block(region, (cube, value) => {
+    expect expected.swap_remove((cube.corner, cube.side())) == value
+  })
+
+  expect expected.is_empty()
+}
+
+test "each block in a box is visited once" (
+  depth: SmallDepth,
+  flat: (List<Stroke<2>>, Stroke<2>),
+  solid: (List<Stroke<3>>, Stroke<3>),
+) {
+  expect_blocks_match(depth, flat.0, flat.1)
+  expect_blocks_match(depth, solid.0, solid.1)
+}
+
+test "the largest octree's blocks add up to all of its cells" {
+  var grid = Octree<Int>.new(max_depth, 0), total = i128(0)
+  grid.set([1, 2, 3], each(0, 1), same)
+  grid.each_block(grid.bounds(), (cube, _) => total += cube.cell_count())
+  expect total == i128(1) << 120
+}
