@@ -1,0 +1,51 @@
+// Two programs that use the package: a voxel game and a land survey.
+
+import regiontree { Octree, Point, Quadtree, Ray, Region }
+
+type Voxel = air | rock
+type Crop = fallow | wheat | barley
+
+fn same<T: Equal>(a: T, b: T) -> Bool { a == b }
+
+fn print_view(world: Octree<Voxel>, eye: Point<3>, target: Point<3>) {
+  sight = Ray.between_cells(eye, target)
+  if world.cast(sight).first_where(crossing => crossing.value != :air) is some(hit) {
+    Console.print("The view is blocked by {hit.value.name} at {hit.first_cell()}.")
+  } else {
+    Console.print("The view is clear.")
+  }
+}
+
+fn dig_a_tunnel() {
+  // A depth of 20 makes a world of about a million cells along each edge.
+  var world = Octree<Voxel>.new(20, :air)
+  world.fill(Region { low: [100, 0, 0], high: [140, 64, 64] }, :rock, same)
+  print_view(world, [0, 10, 10], [900_000, 12, 10])
+
+  world.fill(Region { low: [100, 9, 9], high: [140, 12, 12] }, :air, same)
+  print_view(world, [0, 10, 10], [900_000, 12, 10])
+}
+
+fn survey_a_flood() {
+  var crops = Quadtree<Crop>.new(16, :fallow)
+  crops.fill(Region { low: [0, 0], high: [3000, 2000] }, :wheat, same)
+  crops.fill(Region { low: [3000, 0], high: [5000, 2000] }, :barley, same)
+
+  var flood = Quadtree<Bool>.new(16, false)
+  flood.fill(Region { low: [2500, 1500], high: [9000, 4000] }, true, same)
+
+  lost = crops.combine(flood, (crop, is_wet) => if is_wet { crop } else { Crop.fallow }, same)
+  var areas = Map<Crop, i128>()
+  lost.each_block(lost.bounds(), (square, crop) => {
+    if crop != :fallow { areas.get_or_insert(crop, 0) += square.cell_count() }
+  })
+
+  for crop, area in areas {
+    Console.print("The flood covers {area} cells of {crop.name}.")
+  }
+}
+
+fn main() {
+  dig_a_tunnel()
+  survey_a_flood()
+}
