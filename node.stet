@@ -2,11 +2,12 @@
 
 part proofs/unique
 
-import arrays
 import ./geometry { Cube, Point, Region }
 
-// A split's children are in the order of Cube.child.
-internal type Node<T: Owned, n> = leaf(T) | split([Node<T, n>; 1 << n])
+internal type Node<T: Owned, n> = leaf(T) | split(Children<T, n>)
+
+// They're in the order of Cube.child.
+internal type Children<T: Owned, n> = List<Node<T, n>> where it.size == 1 << n
 
 // Returns the value of a cell of `cube`.
 internal fn Node.get(self, cube: Cube<n>, point: Point<n>) -> read T {
@@ -50,7 +51,7 @@ internal fn Node.fill<T: Owned + Copy, n>(
 
   if self is :leaf(current) {
     if same(current, value) { return }
-    self = :split(arrays.filled_by(_ => Node<T, n>.leaf(current)))
+    self = :split(List.filled(1 << n, Node<T, n>.leaf(current)))
   }
 
   if edit self is :split(children) {
@@ -144,9 +145,8 @@ fn Node.child(self, index: Int) -> read Node<T, n> {
   if self is :split(children) { children[index] } else { self }
 }
 
-fn join<T: Owned + Copy, n>(take children: List<Node<T, n>>, same: fn(T, T) -> Bool) -> Node<T, n> {
-  array: [Node<T, n>; 1 << n]? = arrays.from_list(children)
-  var parent = Node<T, n>.split(array else panic("a split has 2^n children"))
+fn join<T: Owned + Copy, n>(take children: Children<T, n>, same: fn(T, T) -> Bool) -> Node<T, n> {
+  var parent = Node<T, n>.split(children)
   parent.collapse(same)
   parent
 }
