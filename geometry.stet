@@ -27,6 +27,13 @@ pub fn Region.is_empty(self) -> Bool {
   any axis in 0..n { @high[axis] <= @low[axis] }
 }
 
+// The highest cell of a box that isn't empty.
+fn Region.last_cell(self) -> Point<n> {
+  var cell = @high
+  for axis in 0..n { cell[axis] -= 1 }
+  cell
+}
+
 // Returns the cells that are in both boxes.
 pub fn Region.intersection(self, other: Region<n>) -> Region<n> {
   claim every point: Point<n> { result.has(point) == (@has(point) and other.has(point)) }
@@ -41,16 +48,20 @@ pub fn Region.intersection(self, other: Region<n>) -> Region<n> {
 }
 
 // Whether some cell is in both boxes.
-pub fn Region.overlaps(self, other: Region<n>) -> Bool { not @intersection(other).is_empty() }
+pub fn Region.overlaps(self, other: Region<n>) -> Bool {
+  every axis in 0..n {
+    max(@low[axis], other.low[axis]) < min(@high[axis], other.high[axis])
+  }
+}
 
 // Whether every cell of `other` is in this box.
 pub fn Region.covers(self, other: Region<n>) -> Bool {
-  claim if result {
-    every point: Point<n> {
-      if other.has(point) { @has(point) }
-    }
+  claim result == every point: Point<n> {
+    if other.has(point) { @has(point) }
   }
 
+  // If any cell of `other` is outside this box, one of these two is.
+  prove other.is_empty() or (other.has(other.low) and other.has(other.last_cell()))
   other.is_empty() or every axis in 0..n {
     @low[axis] <= other.low[axis] and other.high[axis] <= @high[axis]
   }
@@ -72,6 +83,10 @@ pub fn Cube.cell_count(self) -> i128 {
 }
 
 pub fn Cube.region(self) -> Region<n> {
+  claim never panics
+  claim result.low == @corner
+  claim every axis in 0..n { result.high[axis] == @corner[axis] + (1 << @depth) }
+
   var high = @corner
   for axis in 0..n { high[axis] += @side() }
   Region { low: @corner, high }
@@ -98,7 +113,7 @@ internal fn Cube.child(self, index: Int) -> Cube<n> {
   claim never panics
   claim result.depth == @depth - 1
   claim every axis in 0..n {
-    result.corner[axis] == if (index >> axis) & 1 == 1 { @middle(axis) } else { @corner[axis] }
+    result.corner[axis] == if is_upper(index, axis) { @middle(axis) } else { @corner[axis] }
   }
 
   // The children share out the cube's cells, and child_index says which one has each.
@@ -118,8 +133,53 @@ internal fn Cube.child(self, index: Int) -> Cube<n> {
 internal fn Cube.child_index(self, point: Point<n>) -> Int {
   claim never panics
   claim 0 <= result < 1 << n
+  claim every axis in 0..n { is_upper(result, axis) == (point[axis] >= @middle(axis)) }
 
   var index = 0
   for axis in 0..n { index += Int(point[axis] >= @middle(axis)) << axis }
   index
+}
+
+// Returns the lowest and the highest of the children that have a cell in `region`.
+internal fn Cube.corner_children(self, region: Region<n>) -> (Int, Int) {
+  proved require @depth > 0, region.overlaps(@region())
+
+  claim every index in 0..1 << n {
+    is_child_between(index, result.0, result.1) == region.overlaps(@child(index).region())
+  }
+
+  (first, last) = (@child_index(region.low), @child_index(region.last_cell()))
+  prove every index in 0..1 << n {
+    is_child_between(index, first, last) == every axis in 0..n {
+      if is_upper(index, axis) {
+        region.high[axis] > @middle(axis)
+      } else {
+        region.low[axis] < @middle(axis)
+      }
+    }
+  } by {
+    between_is_by_axis<n>(index, first, last)
+  }
+
+  (first, last)
+}
+
+// Whether a child is no lower than `first` and no higher than `last`, along every axis.
+internal fn is_child_between(index: Int, first: Int, last: Int) -> Bool {
+  index & first == first and index & last == index
+}
+
+// Whether a child is in its cube's upper half along an axis.
+internal spec fn is_upper(index: Int, axis: Int) -> Bool {
+  require axis >= 0
+
+  index / (1 << axis) % 2 == 1
+}
+
+proof fn between_is_by_axis<n>(index: Int, first: Int, last: Int) {
+  require 0 <= index < 1 << n, 0 <= first < 1 << n, 0 <= last < 1 << n
+
+  claim is_child_between(index, first, last) == every axis in 0..n {
+    if is_upper(index, axis) { is_upper(last, axis) } else { not is_upper(first, axis) }
+  }
 }

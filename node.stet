@@ -1,6 +1,6 @@
 // The tree itself. A node doesn't store where it is, so each walk carries the node's cube.
 
-part proofs/unique
+part proofs/fill, proofs/unique
 
 import ./geometry { Cube, Point, Region }
 
@@ -36,14 +36,13 @@ internal fn Node.fill<T: Owned + Copy, n>(
   value: T,
   same: fn(T, T) -> Bool,
 ) {
-  proved require @fits(cube.depth)
+  proved require @fits(cube.depth), region.overlaps(cube.region())
   decreases cube.depth
 
   claim @fits(cube.depth)
   claim if (old self).is_collapsed(same) { @is_collapsed(same) }
   claim is_filled(old self, self, cube, region, value, same)
 
-  if not region.overlaps(cube.region()) { return }
   if region.covers(cube.region()) {
     self = :leaf(value)
     return
@@ -56,6 +55,8 @@ internal fn Node.fill<T: Owned + Copy, n>(
 
   if edit self is :split(children) {
     spec before = children
+    prove every i in 0..1 << n { identical(before[i], (old self).child(i)) }
+    (first, last) = cube.corner_children(region)
     for index in 0..1 << n {
       invariant every i in index..1 << n { identical(children[i], before[i]) }
       invariant every i in 0..index {
@@ -67,12 +68,14 @@ internal fn Node.fill<T: Owned + Copy, n>(
         if before[i].is_collapsed(same) { children[i].is_collapsed(same) }
       }
 
+      if not geometry.is_child_between(index, first, last) { continue }
+
       // allow(deep-input): each call halves the cube, so there are at most 40 levels.
       children[index].fill(cube.child(index), region, value, same)
     }
   }
 
-  prove is_filled(old self, self, cube, region, value, same)
+  proof filling_children_fills_parent(old self, self, cube, region, value, same)
   @collapse(same)
 }
 
@@ -102,6 +105,7 @@ internal fn Node.map<T: Owned, n, U: Owned + Copy, E>(
     children.push(@child(index).map(cube.child(index), convert, same))
   }
 
+  prove is_mapped(self, Node<U, n>.split(children), cube, convert, same)
   join(children, same)
 }
 
@@ -134,6 +138,7 @@ internal fn Node.combine<T: Owned, n, U: Owned, V: Owned + Copy, E>(
     children.push(@child(index).combine(other.child(index), cube.child(index), merge, same))
   }
 
+  prove is_combined(self, other, Node<V, n>.split(children), cube, merge, same)
   join(children, same)
 }
 

@@ -148,7 +148,7 @@ internal fn Ray.first_child(self, cube: Cube<n>, span: Span) -> (Int, Fraction) 
     invariant every time: Fraction {
       if Span { enter: span.enter, exit }.has(time) {
         span.has(time) and every done in 0..axis {
-          @is_above(done, cube.middle(done), time) == ((index >> done) & 1 == 1)
+          @is_above(done, cube.middle(done), time) == geometry.is_upper(index, done)
         }
       }
     }

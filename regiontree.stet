@@ -64,7 +64,11 @@ fn Grid.cube(self) -> Cube<n> { Cube<n>.root(@depth) }
 pub fn Grid.side(self) -> Int { @cube().side() }
 
 // The box of all the grid's cells.
-pub fn Grid.bounds(self) -> Region<n> { @cube().region() }
+pub fn Grid.bounds(self) -> Region<n> {
+  claim every axis in 0..n { result.low[axis] == 0 and result.high[axis] == 1 << @depth }
+
+  @cube().region()
+}
 
 // Counts the tree's leaves and splits, by visiting them all.
 pub fn Grid.node_count(self) -> Int { @root.count() }
@@ -99,7 +103,7 @@ pub fn Grid.fill<T: Owned + Copy, n>(edit self, region: Region<n>, value: T, sam
   }
 
   if not @bounds().covers(region) { fail OutOfBounds { side: @side() } }
-  @root.fill(@cube(), region, value, same)
+  if not region.is_empty() { @root.fill(@cube(), region, value, same) }
 }
 
 // Gives `value` to one cell.
