@@ -11,3 +11,7 @@
 4. A ray reports exactly the blocks that it crosses, each once, nearest first, with no rounding anywhere in the grid.
 5. If I can see you, you can see me: a segment crosses the same blocks in both directions.
 6. Work never grows with the number of cells. Combining costs in proportion to the two trees, and filling in proportion to the box's boundary.
+
+## Other rules
+- A box whose `high` isn't above its `low` on every axis is empty. Filling it succeeds and does nothing, wherever it is.
+- `each_block` takes any box, even one that reaches outside the grid, and doesn't cut blocks to fit it.

@@ -79,6 +79,7 @@ internal fn Node.fill<T: Owned + Copy, n>(
   @collapse(same)
 }
 
+// Returns a tree that has `convert` of each value. Leaves that become the same are collapsed.
 internal fn Node.map<T: Owned, n, U: Owned + Copy, E>(
   self,
   cube: Cube<n>,
@@ -110,7 +111,7 @@ internal fn Node.map<T: Owned, n, U: Owned + Copy, E>(
 }
 
 // Walks two trees together. Where only one of them is split, the other's leaf stands for each of
-// its own quarters, so every call is at a different node of one of the trees.
+// its own children, so every call is at a different node of one of the trees.
 internal fn Node.combine<T: Owned, n, U: Owned, V: Owned + Copy, E>(
   self,
   other: Node<U, n>,
@@ -150,6 +151,7 @@ fn Node.child(self, index: Int) -> read Node<T, n> {
   if self is :split(children) { children[index] } else { self }
 }
 
+// Makes the parent of some children, which is a leaf if they're uniform.
 fn join<T: Owned + Copy, n>(take children: Children<T, n>, same: fn(T, T) -> Bool) -> Node<T, n> {
   var parent = Node<T, n>.split(children)
   parent.collapse(same)

@@ -30,6 +30,12 @@ pub fn cast_in_octree(grid: Grid<Int, 3>, ray: Ray<3>) -> Point<3>? {
   grid.cast(ray).first()?.first_cell()
 }
 
+// Each edit claims to keep a grid collapsed, and this is where that starts.
+pub proof fn new_grids_are_collapsed(depth: Depth, value: Int) {
+  claim Grid<Int, 2>.new(depth, value).is_collapsed(same_number)
+  claim Grid<Int, 3>.new(depth, value).is_collapsed(same_number)
+}
+
 pub proof fn equal_quadtrees_are_identical(a: Grid<Int, 2>, b: Grid<Int, 2>) {
   require a.is_collapsed(same_number), b.is_collapsed(same_number), a.depth == b.depth
   require every point: Point<2> {

@@ -10,6 +10,8 @@ import ./node { Node, is_equivalence, is_exact }
 import ./ray as rays
 
 pub const max_depth = geometry.max_depth
+pub const max_ray_scale = rays.max_scale
+pub const max_ray_coordinate = rays.max_coordinate
 
 pub type Depth = geometry.Depth
 pub type Point<n> = geometry.Point<n>
@@ -21,7 +23,10 @@ pub type InvalidRay = rays.InvalidRay
 pub type Crossing<T, n> = crossings.Crossing<T, n>
 pub type Crossings<T, n> = crossings.Crossings<T, n>
 
-// A value for each cell of a grid that has n dimensions and a side of 2^depth.
+// A value for each cell of a grid that has n dimensions and a side of 2^depth. Calls that make or
+// change values take `same`, the equality test for T. Use one test throughout a grid's life.
+//
+// Some methods repeat the limit on n, since they'd otherwise be checked for larger sizes too.
 pub type Grid<T: Owned, n> { pub readonly depth: Depth, root: Node<T, n> } where 1 <= n <= 3
   claim @root.fits(@depth)
 
