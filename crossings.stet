@@ -83,10 +83,6 @@ pub Crossings<T, n> is Iterator {
           and visit.exit.is_less_than(outer.exit)
       }
 
-      invariant every inner in 0..@path.size {
-        every outer in 0..inner { @path[inner].exit.is_less_than(@path[outer].exit) }
-      }
-
       invariant @root.exit == if @path.is_empty() { visit.exit } else { @path[0].exit }
       decreases visit.cube.depth
 

@@ -58,6 +58,7 @@ internal fn Node.fill<T: Owned + Copy, n>(
     prove every i in 0..1 << n { identical(before[i], (old self).child(i)) }
     (first, last) = cube.corner_children(region)
     for index in 0..1 << n {
+      // The children that are left are untouched, and those that are done are filled.
       invariant every i in index..1 << n { identical(children[i], before[i]) }
       invariant every i in 0..index {
         children[i].fits(cube.depth - 1)
@@ -99,6 +100,8 @@ internal fn Node.map<T: Owned, n, U: Owned + Copy, E>(
   for index in 0..1 << n {
     invariant children.size == index
     invariant every child in children { child.fits(cube.depth - 1) and child.is_collapsed(same) }
+
+    // Each child that's done has the converted values of its own cube.
     invariant every i in 0..index {
       is_mapped(@child(i), children[i], cube.child(i), convert, same)
     }

@@ -27,7 +27,5 @@ proof fn filling_children_fills_parent<T: Owned, n>(
   } by {
     index = cube.child_index(point)
     prove cube.child(index).has(point)
-    child_has_its_cells(before, cube, index)
-    child_has_its_cells(after, cube, index)
   }
 }
