@@ -10,8 +10,10 @@ fn use_grid<n>(depth: Depth, region: Region<n>, value: Int) -> Bool {
   grid.fill(region, value, same_number)
   grid.set(region.high, value, same_number)
   halved = grid.map(number => number / 2, same_number)
-  highest = grid.combine(halved, max, same_number)
-  grid.get(region.low) is none and grid.equals(highest, same_number)
+
+  // With a symmetric function, the proof would miss a swap of the two grids.
+  difference = grid.combine(halved, (a, b) => a -% b, same_number)
+  grid.get(region.low) is none and grid.equals(difference, same_number)
 }
 
 pub fn use_quadtree(depth: Depth, region: Region<2>, value: Int) -> Bool {
