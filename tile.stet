@@ -1,0 +1,229 @@
+// A row of 64 values, which is mostly kept as a few distinct values and three words of bits. Sets
+// of its slots are masks, with a bit for each.
+//
+// The same values always make the same tile, so tiles can be compared and hashed field by field.
+
+internal type Slot = Int where 0 <= it < 64
+
+internal const all_slots = u64.max_value()
+
+// With three planes and a tag, that many one-byte values make 32 bytes.
+const palette_size = 7
+
+// Word k has bit k of each slot's position in the palette.
+type Planes = [u64; 3]
+
+// A tile is `few` whenever its distinct values fit in a palette. That has them in the order of
+// their first slots, and then copies of the first one.
+internal type Tile<T: Owned> = few(Planes, [T; palette_size]) | many(Box<Spread<T>>)
+
+// `changes` has the slots whose value isn't the same as the one before.
+type Spread<T: Owned> { changes: u64, values: [T; 64] }
+
+internal fn only(slot: Slot) -> u64 { u64(1) << slot }
+internal fn slots_below(slot: Slot) -> u64 { only(slot) - 1 }
+internal fn has_slot(slots: u64, slot: Slot) -> Bool { (slots >> slot) & 1 != 0 }
+
+// Calls `visit` with each slot of a mask, lowest first.
+internal inline fn each_slot<E>(slots: u64, visit: fn(Slot) fails E) fails E {
+  var rest = slots
+  while rest != 0 {
+    visit(rest.trailing_zeros())
+    rest &= rest - 1
+  }
+}
+
+inline fn position_of(planes: Planes, slot: Slot) -> Int {
+  Int((planes[0] >> slot) & 1) + 2 * Int((planes[1] >> slot) & 1) + 4 * Int((planes[2] >> slot) & 1)
+}
+
+// Every slot if bit k of a position is set, and otherwise none.
+inline fn spread_bit(position: Int, k: Int) -> u64 { u64.wrap(-((position >> k) & 1)) }
+
+inline fn slots_at(planes: Planes, position: Int) -> u64 {
+  ~((planes[0] ^ spread_bit(position, 0))
+    | (planes[1] ^ spread_bit(position, 1))
+    | (planes[2] ^ spread_bit(position, 2)))
+}
+
+// Gives some slots a position in the palette.
+inline fn move_to(edit planes: Planes, slots: u64, position: Int) {
+  for k in 0..3 { planes[k] ^= (planes[k] ^ spread_bit(position, k)) & slots }
+}
+
+internal inline fn Tile.filled<T: Owned + Copy>(value: T) -> Tile<T> {
+  :few([0; 3], [value; palette_size])
+}
+
+internal inline fn Tile.get(self, slot: Slot) -> read T {
+  match self {
+    :few(planes, palette) => palette[position_of(planes, slot)]
+    :many(spread) => spread.values[slot]
+  }
+}
+
+internal inline fn Tile.is_uniform(self) -> Bool { self is :few(planes, _) and planes[0] == 0 }
+
+// The slots whose value isn't the same as the one before, and perhaps slot 0.
+internal inline fn Tile.changes(self) -> u64 {
+  match self {
+    :few(planes, _) => (planes[0] ^ (planes[0] <<% 1))
+      | (planes[1] ^ (planes[1] <<% 1))
+      | (planes[2] ^ (planes[2] <<% 1))
+    :many(spread) => spread.changes
+  }
+}
+
+// The slots fall into patches, each of one value. Returns the one that has `slot`, and its value.
+inline fn Tile.patch(self, slot: Slot) -> (u64, read T) {
+  match self {
+    :few(planes, palette) => {
+      position = position_of(planes, slot)
+      (slots_at(planes, position), palette[position])
+    }
+    :many(spread) => (spread.run(slot), spread.values[slot])
+  }
+}
+
+// The slots between the changes on either side of `slot`.
+inline fn Spread.run(self, slot: Slot) -> u64 {
+  through = slots_below(slot) | only(slot)
+  later = @changes & ~through
+  (later -% 1) & ~later & ~slots_below(((@changes & through) | 1).bit_width() - 1)
+}
+
+// Makes a tile from patches that don't overlap. `patch_at` is given the lowest slot that has no
+// value yet, and returns the patch that begins there.
+inline fn build<T: Owned + Copy, E>(
+  patch_at: fn(Slot) -> (u64, T) fails E,
+  same: fn(T, T) -> Bool,
+) -> Tile<T> fails E {
+  (first_slots, first) = patch_at(0)
+  var planes = [u64(0); 3], palette = [first; palette_size], used = 1, rest = ~first_slots
+  while rest != 0 {
+    (slots, value) = patch_at(rest.trailing_zeros())
+    rest &= ~slots
+    var position = 0
+    while position < used and not same(palette[position], value) { position += 1 }
+    if position == palette_size {
+      var spread = Spread<T>.of(planes, palette)
+      each_slot(slots, slot => spread.values[slot] = value)
+      return build_many(spread, rest, patch_at, same)
+    }
+
+    if position == used {
+      palette[position] = value
+      used += 1
+    }
+
+    for k in 0..3 { planes[k] |= slots & spread_bit(position, k) }
+  }
+
+  :few(planes, palette)
+}
+
+// Takes over from `build` once the palette has overflowed. The slots in `left` have no value yet.
+fn build_many<T: Owned + Copy, E>(
+  take spread: Box<Spread<T>>,
+  left: u64,
+  patch_at: fn(Slot) -> (u64, T) fails E,
+  same: fn(T, T) -> Bool,
+) -> Tile<T> fails E {
+  var rest = left
+  while rest != 0 {
+    (slots, value) = patch_at(rest.trailing_zeros())
+    each_slot(slots, slot => spread.values[slot] = value)
+    rest &= ~slots
+  }
+
+  spread.find_changes(all_slots, same)
+  :many(spread)
+}
+
+// The caller has to find its changes.
+fn Spread.of<T: Owned + Copy>(planes: Planes, palette: [T; palette_size]) -> Box<Spread<T>> {
+  var spread = Box.of(Spread { changes: 0, values: [palette[0]; 64] })
+  each_slot(planes[0] | planes[1] | planes[2], slot => {
+    spread.values[slot] = palette[position_of(planes, slot)]
+  })
+
+  spread
+}
+
+// Brings `changes` up to date for some slots.
+fn Spread.find_changes(edit self, slots: u64, same: fn(T, T) -> Bool) {
+  var found = @changes & ~slots
+  each_slot(slots & ~1, slot => found |= u64(not same(@values[slot - 1], @values[slot])) << slot)
+  @changes = found
+}
+
+fn Spread.fits_in_palette(self, same: fn(T, T) -> Bool) -> Bool {
+  var firsts = [u8(0); palette_size], used = 1, rest = @changes
+  while rest != 0 {
+    slot = rest.trailing_zeros()
+    rest &= rest - 1
+    if firsts[..used].any(first => same(@values[first], @values[slot])) { continue }
+    if used == palette_size { return false }
+    firsts[used] = u8(slot)
+    used += 1
+  }
+
+  true
+}
+
+// Gives `value` to some slots.
+internal fn Tile.paint<T: Owned + Copy>(edit self, slots: u64, value: T, same: fn(T, T) -> Bool) {
+  if edit self is :many(spread) {
+    each_slot(slots, slot => spread.values[slot] = value)
+    spread.changes &= ~slots
+    spread.find_changes(slots ^ (slots <<% 1), same)
+    if not spread.fits_in_palette(same) { return }
+  }
+
+  self = build(slot => {
+    if has_slot(slots, slot) { return (slots, value) }
+    (patch, current) = @patch(slot)
+    (patch & ~slots, current)
+  }, same)
+}
+
+// Returns a tile of converted values. `convert` is called once for each patch, in the order of
+// their first slots, and is given that slot.
+internal inline fn Tile.map<T: Owned, U: Owned + Copy, E>(
+  self,
+  convert: fn(Slot, T) -> U fails E,
+  same: fn(U, U) -> Bool,
+) -> Tile<U> fails E {
+  build(slot => {
+    (patch, value) = @patch(slot)
+    (patch, convert(slot, value))
+  }, same)
+}
+
+// Returns a tile of merged values. `merge` is called as `map` calls `convert`, for each overlap of
+// two patches.
+internal inline fn Tile.combine<T: Owned, U: Owned, V: Owned + Copy, E>(
+  self,
+  other: Tile<U>,
+  merge: fn(Slot, T, U) -> V fails E,
+  same: fn(V, V) -> Bool,
+) -> Tile<V> fails E {
+  build(slot => {
+    (our_patch, ours) = @patch(slot)
+    (their_patch, theirs) = other.patch(slot)
+    (our_patch & their_patch, merge(slot, ours, theirs))
+  }, same)
+}
+
+// Whether two tiles have the same value in every slot.
+internal fn Tile.equals(self, other: Tile<T>, same: fn(T, T) -> Bool) -> Bool {
+  var rest = all_slots
+  while rest != 0 {
+    (our_patch, ours) = @patch(rest.trailing_zeros())
+    (their_patch, theirs) = other.patch(rest.trailing_zeros())
+    if not same(ours, theirs) { return false }
+    rest &= ~(our_patch & their_patch)
+  }
+
+  true
+}
