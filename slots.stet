@@ -1,0 +1,100 @@
+// Where a page's slots lie in space. A page stands for several levels of the tree, which divide its
+// cube into 64: 8 by 8 in a quadtree, and 4 by 4 by 4 in an octree. Slots are numbered in Z order,
+// so the slots of any node within a page are a run of bits.
+
+import ./geometry { Depth, Point }
+import ./tile { Slot, all_slots, only }
+
+// How many levels of the tree a page stands for.
+internal inline fn page_levels<n>() -> Int { 6 / n }
+
+// How many slots a page has along each axis.
+internal inline fn page_side<n>() -> Int { 1 << page_levels<n>() }
+
+// The depth of the slots of a grid's top page. Pages are counted up from the cells, so the grid may
+// not fill that page.
+internal inline fn top_slot_depth<n>(depth: Depth) -> Depth {
+  max(depth - 1, 0) / page_levels<n>() * page_levels<n>()
+}
+
+// The first 2^(n * levels) slots, which are the page's first node of that many levels.
+internal inline fn first_node<n>(levels: Int) -> u64 { all_slots >> (64 - (1 << (n * levels))) }
+
+// A slot's place along an axis.
+internal inline fn coordinate_of(slot: Slot, axis: Int, dimensions: Int) -> Int {
+  var coordinate = 0
+  for bit in 0..6 / dimensions {
+    coordinate |= ((slot >> (bit * dimensions + axis)) & 1) << bit
+  }
+
+  coordinate
+}
+
+type SlotByte = u8 where it < 64
+
+// Gives the slot for each position in row order.
+fn z_order(dimensions: Int) -> [SlotByte; 64] {
+  var order = [SlotByte(0); 64]
+  for slot in 0..64 {
+    var position = 0
+    for axis in 0..dimensions {
+      position |= coordinate_of(slot, axis, dimensions) << (axis * (6 / dimensions))
+    }
+
+    order[position] = SlotByte(slot)
+  }
+
+  order
+}
+
+// For each axis and coordinate, gives the slots that come before it.
+fn layers(dimensions: Int) -> [[u64; 65]; 3] {
+  var before = [[u64(0); 65]; 3]
+  for axis in 0..dimensions {
+    for slot in 0..64 {
+      for later in coordinate_of(slot, axis, dimensions) + 1..=64 {
+        before[axis][later] |= only(slot)
+      }
+    }
+  }
+
+  before
+}
+
+const z_orders = [z_order(1), z_order(2), z_order(3)]
+const slots_before = [layers(1), layers(2), layers(3)]
+
+// The slot that has a cell, in the page around it whose slots have this depth.
+internal inline fn slot_at<n>(point: Point<n>, depth: Depth) -> Slot {
+  var position = 0
+  for axis in 0..n {
+    position |= ((point[axis] >> depth) & (page_side<n>() - 1)) << (axis * page_levels<n>())
+  }
+
+  Int(z_orders[n - 1][position])
+}
+
+// The slots whose coordinate on an axis is from `low` up to, but not including, `high`.
+internal inline fn slots_between<n>(axis: Int, low: Int, high: Int) -> u64 {
+  slots_before[n - 1][axis][high] & ~slots_before[n - 1][axis][low]
+}
+
+// Given the slots that differ from the one before and the slots that are split, returns those where
+// a block or a split slot begins.
+internal inline fn block_starts<n>(changes: u64, split: u64) -> u64 {
+  var starts = u64(0)
+  for level in 1..=page_levels<n>() {
+    // The first slot of each node of this level, and of each of that node's children.
+    firsts = all_slots / first_node<n>(level)
+    children = (all_slots / first_node<n>(level - 1)) & first_node<n>(level)
+
+    // Adding carries into a node's last slot if any of its other slots is marked.
+    last = (1 << (n * level)) - 1
+    lasts = firsts << last
+    inside = (changes & ~firsts) | split
+    divided = ((((inside & ~lasts) + ~lasts) | inside) & lasts) >> last
+    starts |= divided * children
+  }
+
+  starts | 1
+}
