@@ -74,6 +74,16 @@ pub type Cube<n> { pub readonly corner: Point<n>, pub readonly depth: Depth }
 // The cube of a whole grid.
 internal fn Cube.root(depth: Depth) -> Cube<n> { Cube { corner: [0; n], depth } }
 
+// The cube of some depth that has a cell of the largest grid.
+internal inline fn Cube.around(cell: Point<n>, depth: Depth) -> Cube<n> {
+  var corner = cell
+  for axis in 0..n {
+    corner[axis] = cell[axis] & ((1 << max_depth) - (1 << depth))
+  }
+
+  Cube { corner, depth }
+}
+
 pub fn Cube.side(self) -> Int { 1 << @depth }
 
 pub fn Cube.cell_count(self) -> i128 {

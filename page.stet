@@ -3,9 +3,9 @@
 //
 // A page doesn't store where it is. Each walk passes down `depth`, the depth of the page's slots.
 
-import ./geometry { Depth, Point, Region }
+import ./geometry { Cube, Depth, Point, Region }
 import ./slots { block_starts, page_levels, page_side, slot_at, slots_between }
-import ./tile { Slot, Tile, all_slots, each_slot, has_slot, only, slots_below }
+import ./tile { Builder, Slot, Tile, all_slots, each_slot, has_slot, only, slots_below }
 
 // `tile` has the value of each slot's first cell. The slots in `split` have other values too, and
 // each has a child. A child whose slots are single cells needs only a tile, and is called a brick.
@@ -124,9 +124,220 @@ internal fn Page.fill<T: Owned + Copy, n>(
   if reach.begun != 0 { @tile.paint(reach.begun, value, same) }
 }
 
-// Counts the blocks in the page and below it.
-internal fn Page.block_count(self) -> Int {
-  (block_starts<n>(@tile.changes(), @split) & ~@split).count_ones()
+// The children of a page that's being made. `left` has the slots that are still to be tried.
+type Children<T: Owned, n> { left: u64, split: u64, pages: List<Page<T, n>>, bricks: List<Tile<T>> }
+
+inline fn Children.new(depth: Depth, slots: u64) -> Children<T, n> {
+  var children = Children<T, n> { left: slots, split: 0, pages: [], bricks: [] }
+  if depth == page_levels<n>() {
+    children.bricks.reserve_exact(slots.count_ones())
+  } else {
+    children.pages.reserve_exact(slots.count_ones())
+  }
+
+  children
+}
+
+inline fn Children.take_below(edit self, slot: Slot) -> u64 {
+  below = @left & slots_below(slot)
+  @left ^= below
+  below
+}
+
+inline fn Children.push_brick(edit self, slot: Slot, take brick: Tile<T>) {
+  if brick.is_uniform() { return }
+  @bricks.push(brick)
+  @split |= only(slot)
+}
+
+inline fn Children.push_page(edit self, slot: Slot, take child: Page<T, n>) {
+  if child.is_uniform() { return }
+  @pages.push(child)
+  @split |= only(slot)
+}
+
+inline fn Children.into_page(take self, take tile: Tile<T>) -> Page<T, n> {
+  Page { tile, split: @split, pages: take @pages, bricks: take @bricks }
+}
+
+// Returns a page of converted values. The tile's patches and the children take turns, so that if
+// `convert` fails for several values, the failure is that of the first in Z order.
+internal fn Page.map<T: Owned, n, U: Owned + Copy, E>(
+  self,
+  depth: Depth,
+  convert: fn(T) -> U fails E,
+  same: fn(U, U) -> Bool,
+) -> Page<U, n> fails E {
+  var children = Children<U, n>.new(depth, @split)
+  (first_patch, first) = @tile.patch(0)
+  var builder = Builder<U>.new(first_patch, convert(first))
+  while builder.next_slot() is some(slot) {
+    @map_children(depth, children.take_below(slot), edit children, convert, same)
+    (patch, value) = @tile.patch(slot)
+    builder.add(patch, convert(value), same)
+  }
+
+  @map_children(depth, children.left, edit children, convert, same)
+  children.into_page(builder.finish(same))
+}
+
+fn Page.map_children<T: Owned, n, U: Owned + Copy, E>(
+  self,
+  depth: Depth,
+  slots: u64,
+  edit children: Children<U, n>,
+  convert: fn(T) -> U fails E,
+  same: fn(U, U) -> Bool,
+) fails E {
+  if depth == page_levels<n>() {
+    each_slot(slots, slot => {
+      children.push_brick(slot, @bricks[@rank(slot)].map(convert, same))
+    })
+  } else {
+    each_slot(slots, slot => {
+      // allow(deep-input): each call goes down at least two of the 40 levels.
+      children.push_page(slot, @pages[@rank(slot)].map(depth - page_levels<n>(), convert, same))
+    })
+  }
+}
+
+// Walks two pages together, in the order that `map` does. Where only one of them has a child, that
+// child is mapped.
+internal fn Page.combine<T: Owned, n, U: Owned, V: Owned + Copy, E>(
+  self,
+  other: Page<U, n>,
+  depth: Depth,
+  merge: fn(T, U) -> V fails E,
+  same: fn(V, V) -> Bool,
+) -> Page<V, n> fails E {
+  var children = Children<V, n>.new(depth, @split | other.split)
+  (first_patch, first) = @tile.merge_patches(other.tile, 0, merge)
+  var builder = Builder<V>.new(first_patch, first)
+  while builder.next_slot() is some(slot) {
+    @combine_children(other, depth, children.take_below(slot), edit children, merge, same)
+    (patch, value) = @tile.merge_patches(other.tile, slot, merge)
+    builder.add(patch, value, same)
+  }
+
+  @combine_children(other, depth, children.left, edit children, merge, same)
+  children.into_page(builder.finish(same))
+}
+
+fn Page.combine_children<T: Owned, n, U: Owned, V: Owned + Copy, E>(
+  self,
+  other: Page<U, n>,
+  depth: Depth,
+  slots: u64,
+  edit children: Children<V, n>,
+  merge: fn(T, U) -> V fails E,
+  same: fn(V, V) -> Bool,
+) fails E {
+  if depth == page_levels<n>() {
+    each_slot(slots, slot => children.push_brick(slot, @combine_bricks(other, slot, merge, same)))
+  } else {
+    each_slot(slots, slot => {
+      children.push_page(slot, @combine_pages(other, depth - page_levels<n>(), slot, merge, same))
+    })
+  }
+}
+
+inline fn Page.combine_bricks<T: Owned, n, U: Owned, V: Owned + Copy, E>(
+  self,
+  other: Page<U, n>,
+  slot: Slot,
+  merge: fn(T, U) -> V fails E,
+  same: fn(V, V) -> Bool,
+) -> Tile<V> fails E {
+  if not has_slot(other.split, slot) {
+    theirs = other.tile.get(slot)
+    @bricks[@rank(slot)].map(ours => merge(ours, theirs), same)
+  } else if not has_slot(@split, slot) {
+    ours = @tile.get(slot)
+    other.bricks[other.rank(slot)].map(theirs => merge(ours, theirs), same)
+  } else {
+    @bricks[@rank(slot)].combine(other.bricks[other.rank(slot)], merge, same)
+  }
+}
+
+inline fn Page.combine_pages<T: Owned, n, U: Owned, V: Owned + Copy, E>(
+  self,
+  other: Page<U, n>,
+  depth: Depth,
+  slot: Slot,
+  merge: fn(T, U) -> V fails E,
+  same: fn(V, V) -> Bool,
+) -> Page<V, n> fails E {
+  if not has_slot(other.split, slot) {
+    theirs = other.tile.get(slot)
+    @pages[@rank(slot)].map(depth, ours => merge(ours, theirs), same)
+  } else if not has_slot(@split, slot) {
+    ours = @tile.get(slot)
+    other.pages[other.rank(slot)].map(depth, theirs => merge(ours, theirs), same)
+  } else {
+    // allow(deep-input): each call goes down at least two of the 40 levels.
+    @pages[@rank(slot)].combine(other.pages[other.rank(slot)], depth, merge, same)
+  }
+}
+
+// Whether two pages have the same blocks, with the same values.
+internal fn Page.equals(self, other: Page<T, n>, same: fn(T, T) -> Bool) -> Bool {
+  @split == other.split
+    and has_same_blocks<T, n>(@tile, other.tile, @split, same)
+    and (every at in 0..@bricks.size {
+      has_same_blocks<T, n>(@bricks[at], other.bricks[at], 0, same)
+    })
+    and every at in 0..@pages.size { @pages[at].equals(other.pages[at], same) }
+}
+
+fn has_same_blocks<T: Owned, n>(
+  a: Tile<T>,
+  b: Tile<T>,
+  split: u64,
+  same: fn(T, T) -> Bool,
+) -> Bool {
+  block_starts<n>(a.changes(), split) == block_starts<n>(b.changes(), split) and a.equals(b, same)
+}
+
+// Calls `visit` for each block that has a cell in a box, which is within the page and measured from
+// its corner.
+internal fn Page.each_block<T: Owned, n, E>(
+  self,
+  corner: Point<n>,
+  depth: Depth,
+  region: Region<n>,
+  visit: fn(Cube<n>, T) fails E,
+) fails E {
+  reach = reach_of(region, depth)
+  slots.each_run<n, E>(block_starts<n>(@tile.changes(), @split), reach.touched, (slot, levels) => {
+    start = slots.corner_of(corner, depth, slot)
+    if not has_slot(@split, slot) {
+      visit(Cube.around(start, depth + levels), @tile.get(slot))
+    } else if depth == page_levels<n>() {
+      brick = @bricks[@rank(slot)]
+      wanted = if has_slot(reach.covered, slot) {
+        all_slots
+      } else {
+        reach_of(part_in(region, depth, slot), 0).touched
+      }
+
+      slots.each_run<n, E>(block_starts<n>(brick.changes(), 0), wanted, (cell, cell_levels) => {
+        visit(Cube.around(slots.corner_of(start, 0, cell), cell_levels), brick.get(cell))
+      })
+    } else {
+      // allow(deep-input): each call goes down at least two of the 40 levels.
+      @pages[@rank(slot)].each_block(
+        start,
+        depth - page_levels<n>(),
+        part_in(region, depth, slot),
+        visit,
+      )
+    }
+  })
+}
+
+// Counts the blocks that begin in some of the page's slots.
+internal fn Page.block_count(self, within: u64 = all_slots) -> Int {
+  (block_starts<n>(@tile.changes(), @split) & ~@split & within).count_ones()
     + @bricks.sum(brick => block_starts<n>(brick.changes(), 0).count_ones())
     + @pages.sum(child => child.block_count())
 }

@@ -74,6 +74,13 @@ internal inline fn slot_at<n>(point: Point<n>, depth: Depth) -> Slot {
   Int(z_orders[n - 1][position])
 }
 
+// The first cell of a slot, given the first cell of its page.
+internal inline fn corner_of<n>(page_corner: Point<n>, depth: Depth, slot: Slot) -> Point<n> {
+  var corner = page_corner
+  for axis in 0..n { corner[axis] |= coordinate_of(slot, axis, n) << depth }
+  corner
+}
+
 // The slots whose coordinate on an axis is from `low` up to, but not including, `high`.
 internal inline fn slots_between<n>(axis: Int, low: Int, high: Int) -> u64 {
   slots_before[n - 1][axis][high] & ~slots_before[n - 1][axis][low]
@@ -97,4 +104,18 @@ internal inline fn block_starts<n>(changes: u64, split: u64) -> u64 {
   }
 
   starts | 1
+}
+
+// Goes through the runs that `block_starts` marked, and calls `visit` for each one that has a slot
+// in `wanted`. It's given the run's first slot, and how many levels of the page the run's node has.
+internal inline fn each_run<n, E>(starts: u64, wanted: u64, visit: fn(Slot, Int) fails E) fails E {
+  var rest = starts
+  while rest != 0 {
+    slot = rest.trailing_zeros()
+    through = rest ^ (rest - 1)
+    rest &= rest - 1
+    if wanted & (rest -% 1) & ~rest & ~(through >> 1) != 0 {
+      visit(slot, (rest.trailing_zeros() - slot).trailing_zeros() / n)
+    }
+  }
 }

@@ -75,7 +75,7 @@ internal inline fn Tile.changes(self) -> u64 {
 }
 
 // The slots fall into patches, each of one value. Returns the one that has `slot`, and its value.
-inline fn Tile.patch(self, slot: Slot) -> (u64, read T) {
+internal inline fn Tile.patch(self, slot: Slot) -> (u64, read T) {
   match self {
     :few(planes, palette) => {
       position = position_of(planes, slot)
@@ -92,52 +92,70 @@ inline fn Spread.run(self, slot: Slot) -> u64 {
   (later -% 1) & ~later & ~slots_below(((@changes & through) | 1).bit_width() - 1)
 }
 
-// Makes a tile from patches that don't overlap. `patch_at` is given the lowest slot that has no
-// value yet, and returns the patch that begins there.
+// Makes a tile from patches that don't overlap, each of which begins at the lowest slot that has no
+// value yet. `left` has those slots, and `overflow` takes over once the palette is full.
+internal type Builder<T: Owned> {
+  left: u64,
+  planes: Planes,
+  palette: [T; palette_size],
+  used: Int,
+  overflow: Box<Spread<T>>?,
+}
+
+internal inline fn Builder.new<T: Owned + Copy>(slots: u64, value: T) -> Builder<T> {
+  Builder { left: ~slots, planes: [0; 3], palette: [value; palette_size], used: 1, overflow: none }
+}
+
+// Where the next patch begins.
+internal inline fn Builder.next_slot(self) -> Slot? {
+  if @left == 0 { none } else { @left.trailing_zeros() }
+}
+
+internal inline fn Builder.add<T: Owned + Copy>(
+  edit self,
+  slots: u64,
+  value: T,
+  same: fn(T, T) -> Bool,
+) {
+  @left &= ~slots
+  if @overflow is none {
+    var position = 0
+    while position < @used and not same(@palette[position], value) { position += 1 }
+    if position < palette_size {
+      if position == @used {
+        @palette[position] = value
+        @used += 1
+      }
+
+      for k in 0..3 { @planes[k] |= slots & spread_bit(position, k) }
+      return
+    }
+
+    @overflow = Spread<T>.of(@planes, @palette)
+  }
+
+  if edit @overflow is some(spread) { each_slot(slots, slot => spread.values[slot] = value) }
+}
+
+internal inline fn Builder.finish(take self, same: fn(T, T) -> Bool) -> Tile<T> {
+  var spread = take @overflow else return :few(@planes, take @palette)
+  spread.find_changes(all_slots, same)
+  :many(spread)
+}
+
+// Makes a tile from the patches that `patch_at` returns, given the slot where each begins.
 inline fn build<T: Owned + Copy, E>(
   patch_at: fn(Slot) -> (u64, T) fails E,
   same: fn(T, T) -> Bool,
 ) -> Tile<T> fails E {
   (first_slots, first) = patch_at(0)
-  var planes = [u64(0); 3], palette = [first; palette_size], used = 1, rest = ~first_slots
-  while rest != 0 {
-    (slots, value) = patch_at(rest.trailing_zeros())
-    rest &= ~slots
-    var position = 0
-    while position < used and not same(palette[position], value) { position += 1 }
-    if position == palette_size {
-      var spread = Spread<T>.of(planes, palette)
-      each_slot(slots, slot => spread.values[slot] = value)
-      return build_many(spread, rest, patch_at, same)
-    }
-
-    if position == used {
-      palette[position] = value
-      used += 1
-    }
-
-    for k in 0..3 { planes[k] |= slots & spread_bit(position, k) }
+  var builder = Builder<T>.new(first_slots, first)
+  while builder.next_slot() is some(slot) {
+    (slots, value) = patch_at(slot)
+    builder.add(slots, value, same)
   }
 
-  :few(planes, palette)
-}
-
-// Takes over from `build` once the palette has overflowed. The slots in `left` have no value yet.
-fn build_many<T: Owned + Copy, E>(
-  take spread: Box<Spread<T>>,
-  left: u64,
-  patch_at: fn(Slot) -> (u64, T) fails E,
-  same: fn(T, T) -> Bool,
-) -> Tile<T> fails E {
-  var rest = left
-  while rest != 0 {
-    (slots, value) = patch_at(rest.trailing_zeros())
-    each_slot(slots, slot => spread.values[slot] = value)
-    rest &= ~slots
-  }
-
-  spread.find_changes(all_slots, same)
-  :many(spread)
+  builder.finish(same)
 }
 
 // The caller has to find its changes.
@@ -188,15 +206,15 @@ internal fn Tile.paint<T: Owned + Copy>(edit self, slots: u64, value: T, same: f
 }
 
 // Returns a tile of converted values. `convert` is called once for each patch, in the order of
-// their first slots, and is given that slot.
+// their first slots.
 internal inline fn Tile.map<T: Owned, U: Owned + Copy, E>(
   self,
-  convert: fn(Slot, T) -> U fails E,
+  convert: fn(T) -> U fails E,
   same: fn(U, U) -> Bool,
 ) -> Tile<U> fails E {
   build(slot => {
     (patch, value) = @patch(slot)
-    (patch, convert(slot, value))
+    (patch, convert(value))
   }, same)
 }
 
@@ -205,14 +223,22 @@ internal inline fn Tile.map<T: Owned, U: Owned + Copy, E>(
 internal inline fn Tile.combine<T: Owned, U: Owned, V: Owned + Copy, E>(
   self,
   other: Tile<U>,
-  merge: fn(Slot, T, U) -> V fails E,
+  merge: fn(T, U) -> V fails E,
   same: fn(V, V) -> Bool,
 ) -> Tile<V> fails E {
-  build(slot => {
-    (our_patch, ours) = @patch(slot)
-    (their_patch, theirs) = other.patch(slot)
-    (our_patch & their_patch, merge(slot, ours, theirs))
-  }, same)
+  build(slot => @merge_patches(other, slot, merge), same)
+}
+
+// Returns the overlap of the two tiles' patches at a slot, and their merged value.
+internal inline fn Tile.merge_patches<T: Owned, U: Owned, V: Owned, E>(
+  self,
+  other: Tile<U>,
+  slot: Slot,
+  merge: fn(T, U) -> V fails E,
+) -> (u64, V) fails E {
+  (our_patch, ours) = @patch(slot)
+  (their_patch, theirs) = other.patch(slot)
+  (our_patch & their_patch, merge(ours, theirs))
 }
 
 // Whether two tiles have the same value in every slot.

@@ -54,9 +54,9 @@ test "painting, mapping, combining and comparing agree with lists" (seed: Int) {
   (a, a_values) = painted(edit rng, kinds)
   (b, b_values) = painted(edit rng, 1 + rng.below(kinds))
   divisor = 1 + rng.below(12)
-  expect_holds(a.map((_, value) => value % divisor, same), a_values.map(value => value % divisor))
+  expect_holds(a.map(value => value % divisor, same), a_values.map(value => value % divisor))
   expect_holds(
-    a.combine(b, (_, ours, theirs) => (ours - theirs) / divisor, same),
+    a.combine(b, (ours, theirs) => (ours - theirs) / divisor, same),
     List.filled_by(64, slot => (a_values[slot] - b_values[slot]) / divisor),
   )
 
