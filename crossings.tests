@@ -1,7 +1,9 @@
+import random
+import ./node_crossings
 import ./plain { Array, Line }
 import ./ray { max_coordinate, max_scale }
-import ./regiontree { Grid, Octree, Quadtree, Region, max_depth }
-import ./samples { SmallDepth, Stroke, painted, same }
+import ./regiontree { Grid, Octree, Quadtree, Region }
+import ./samples { SmallDepth, Stroke, painted, same, scattered, some_point }
 
 // A crossing that owns its parts, so that tests can build and compare it.
 data Seen<n> {
@@ -114,6 +116,58 @@ test "every ray between two corners of a small octree's cells agrees with an arr
   for start in corners {
     for end in corners { expect_rays_match(grid, array, start, end, 1) }
   }
+}
+
+// A point near a cell, in units of 1/scale. It's often on a face, and sometimes far away.
+fn some_end<n>(edit rng: random.Rng, cell: Point<n>, scale: Int) -> Point<n> {
+  var end = cell
+  reach = 1 << rng.below(if rng.chance(0.8) { 6 } else { 61 })
+  for edit coordinate in end {
+    if rng.chance(0.7) {
+      coordinate *= scale
+    } else {
+      coordinate = coordinate * scale + rng.below(scale)
+    }
+
+    coordinate = (coordinate + rng.between(-2, 2) * reach).clamp(-max_coordinate, max_coordinate)
+  }
+
+  end
+}
+
+fn some_ray<n>(edit rng: random.Rng, cells: [Point<n>]) -> Ray<n> {
+  scale = [1, 1, 2, 3, 1 + rng.below(max_scale)][rng.below(5)]
+  (from, to) = (cells[rng.below(cells.size)], cells[rng.below(cells.size)])
+  (start, end) = (some_end(edit rng, from, scale), some_end(edit rng, to, scale))
+  var direction = [0; n]
+  for axis in 0..n { direction[axis] = (end[axis] - start[axis]) / 2 }
+  match rng.below(4) {
+    0 if direction != [0; n] => Ray.new(start, direction, scale)
+    1 if direction != [0; n] => Ray.from_cell(from, direction)
+    2 => Ray.between_cells(from, to)
+    else => Ray.segment(start, end, scale)
+  }
+}
+
+// Even the parts of each time are the same.
+fn expect_plain_crossings<n>(seed: Int, depth: Depth) {
+  var rng = random.new(seed)
+  (grid, tree, corners) = scattered<n>(edit rng, depth)
+  cells = corners + [some_point<n>(edit rng, depth), some_point<n>(edit rng, depth)]
+  for _ in 0..20 {
+    ray = some_ray(edit rng, cells)
+    expect grid.cast(ray)
+        .map(it => (it.cube, Int(it.value), it.enter.parts(), it.exit.parts(), it.first_cell()))
+      == node_crossings.Crossings<Int, n>.new(tree, Cube<n>.root(depth), ray)
+        .map(it => (it.cube, Int(it.value), it.enter.parts(), it.exit.parts(), it.first_cell()))
+  }
+}
+
+test "rays through a grid of any size agree with a plain tree" (seed: Int, size: u8) {
+  depth = Int(size) % each(8, 23, max_depth + 1)
+  expect_plain_crossings<1>(seed, depth)
+  expect_plain_crossings<2>(seed, depth)
+  expect_plain_crossings<3>(seed, depth)
 }
 
 // The segment is as long as the limits allow, and passes through a cluster of small blocks in the

@@ -1,4 +1,5 @@
-// The tree itself. A node doesn't store where it is, so each walk carries the node's cube.
+// The plain version of the tree, with a value for each node. Grids are stored as pages, which are
+// tested against this. A node doesn't store where it is, so each walk carries the node's cube.
 
 part proofs/fill, proofs/unique
 

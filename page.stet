@@ -17,6 +17,8 @@ internal type Page<T: Owned, n> {
   internal readonly bricks: List<Tile<T>>,
 }
 
+Page is Equal
+
 internal inline fn Page.filled<T: Owned + Copy, n>(value: T) -> Page<T, n> {
   Page { tile: Tile<T>.filled(value), split: 0, pages: [], bricks: [] }
 }
@@ -37,6 +39,11 @@ internal inline fn Page.get(self, depth: Depth, point: Point<n>) -> read T {
     page = page.pages[page.rank(slot)]
     slot_depth -= page_levels<n>()
   }
+}
+
+// A grid may not fill its top page. The slots outside it then have the value of slot 0.
+internal fn Page.pad<T: Owned + Copy, n>(edit self, inside: u64, same: fn(T, T) -> Bool) {
+  if inside != all_slots { @tile.paint(~inside, copy @tile.get(0), same) }
 }
 
 // Gives a slot a child, which starts with the slot's value everywhere.
@@ -340,4 +347,37 @@ internal fn Page.block_count(self, within: u64 = all_slots) -> Int {
   (block_starts<n>(@tile.changes(), @split) & ~@split & within).count_ones()
     + @bricks.sum(brick => block_starts<n>(brick.changes(), 0).count_ones())
     + @pages.sum(child => child.block_count())
+}
+
+// Only claims call the rest.
+
+// Each split slot has a child of the right kind, and no cell is split.
+internal fn Page.fits(self, depth: Int) -> Bool {
+  children = @split.count_ones()
+  @tile.is_readable()
+    and (depth > 0 or children == 0)
+    and (@bricks.size, @pages.size)
+      == (if depth == page_levels<n>() { (children, 0) } else { (0, children) })
+    and @bricks.all(brick => brick.is_readable())
+    and @pages.all(child => child.fits(depth - page_levels<n>()))
+}
+
+// The page isn't uniform, and is in the one form that its cells allow.
+internal fn Page.is_collapsed(self, same: fn(T, T) -> Bool) -> Bool {
+  var begin_alike = true
+  each_slot(@split, slot => {
+    first = if @pages.is_empty() {
+      @bricks[@rank(slot)].get(0)
+    } else {
+      @pages[@rank(slot)].tile.get(0)
+    }
+
+    begin_alike &= same(@tile.get(slot), first)
+  })
+
+  begin_alike
+    and not @is_uniform()
+    and @tile.is_canonical(same)
+    and @bricks.all(brick => not brick.is_uniform() and brick.is_canonical(same))
+    and @pages.all(child => child.is_collapsed(same))
 }

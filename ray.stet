@@ -5,7 +5,7 @@
 // enough.
 
 import ./fraction { Fraction }
-import ./geometry { Cube, Point }
+import ./geometry { Cube, Depth, Point }
 
 // The largest grid is 2^60 units wide at the finest scale. Within these limits, the parts of every
 // time fit in an Int.
@@ -182,6 +182,39 @@ fn Ray.side_of(self, axis: Int, plane: Plane, span: Span) -> (Bool, Fraction) {
   } else {
     (is_rising, span.exit)
   }
+}
+
+// When the ray leaves a cube that it crosses in a grid, or stops.
+//
+// If it meets several faces at once, their times are equal but have different parts. The one that's
+// returned is that of the face which divides the largest node, or else of the lowest axis.
+internal inline fn Ray.exit_from(self, cube: Cube<n>, grid_depth: Depth) -> Fraction {
+  var exit = @end, rank = 64
+  for axis in 0..n {
+    if @direction[axis] == 0 { continue }
+    plane = cube.corner[axis] + if @direction[axis] > 0 { cube.side() } else { 0 }
+    (time, plane_rank) = (@time_at(axis, plane), (plane | (1 << grid_depth)).trailing_zeros())
+    if time.is_less_than(exit) or (time == exit and plane_rank > rank) {
+      (exit, rank) = (time, plane_rank)
+    }
+  }
+
+  exit
+}
+
+// When the ray enters a cube that it crosses in a grid, or starts. Ties go as for `exit_from`.
+internal inline fn Ray.entry_into(self, cube: Cube<n>, grid_depth: Depth) -> Fraction {
+  var enter = Fraction(0), rank = 64
+  for axis in 0..n {
+    if @direction[axis] == 0 { continue }
+    plane = cube.corner[axis] + if @direction[axis] > 0 { 0 } else { cube.side() }
+    (time, plane_rank) = (@time_at(axis, plane), (plane | (1 << grid_depth)).trailing_zeros())
+    if enter.is_less_than(time) or (time == enter and plane_rank > rank) {
+      (enter, rank) = (time, plane_rank)
+    }
+  }
+
+  enter
 }
 
 // Returns the cell that the ray is in just after a time that it spends in a grid.

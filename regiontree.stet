@@ -6,8 +6,9 @@ pub module
 import ./crossings
 import ./fraction
 import ./geometry
-import ./node { Node, is_equivalence, is_exact }
+import ./node { is_equivalence, is_exact }
 import ./ray as rays
+import ./root { Root }
 
 pub const max_depth = geometry.max_depth
 pub const max_ray_scale = rays.max_scale
@@ -27,10 +28,10 @@ pub type Crossings<T, n> = crossings.Crossings<T, n>
 // change values take `same`, the equality test for T. Use one test throughout a grid's life.
 //
 // Some methods repeat the limit on n, since they'd otherwise be checked for larger sizes too.
-pub type Grid<T: Owned, n> { pub readonly depth: Depth, root: Node<T, n> } where 1 <= n <= 3
-  claim @root.fits(@depth)
+pub type Grid<T: Owned, n> { pub readonly depth: Depth, root: Root<T, n> } where 1 <= n <= 3
+  tested claim @root.fits(@depth)
 
-// `==` compares two grids' trees, node by node.
+// `==` compares two grids' pages, which depend only on their cells.
 Grid is Equal
 
 pub type Quadtree<T> = Grid<T, 2>
@@ -58,10 +59,10 @@ SizeMismatch is Shown {
 pub fn Grid.new(depth: Depth, take value: T) -> Grid<T, n> {
   require 1 <= n <= 3
 
-  claim result.depth == depth
-  claim every point: Point<n> { identical(result.cell(point), value) }
+  tested claim result.depth == depth
+  tested claim every point: Point<n> { identical(result.cell(point), value) }
 
-  Grid { depth, root: :leaf(value) }
+  Grid { depth, root: :whole(value) }
 }
 
 fn Grid.cube(self) -> Cube<n> { Cube<n>.root(@depth) }
@@ -75,17 +76,17 @@ pub fn Grid.bounds(self) -> Region<n> {
   @cube().region()
 }
 
-// Counts the tree's leaves and splits, by visiting them all.
-pub fn Grid.node_count(self) -> Int { @root.count() }
+// Counts the tree's leaves and splits, by visiting all of its pages.
+pub fn Grid.node_count(self) -> Int { @root.node_count(@depth) }
 
 // Returns a cell's value, or none if the cell is outside the grid.
 pub fn Grid.get(self, point: Point<n>) -> read T? {
   from self
 
-  claim (result is not none) == every axis in 0..n { 0 <= point[axis] < 1 << @depth }
-  claim if result is some(value) { identical(value, @cell(point)) }
+  tested claim (result is not none) == every axis in 0..n { 0 <= point[axis] < 1 << @depth }
+  tested claim if result is some(value) { identical(value, @cell(point)) }
 
-  if @cube().has(point) { @root.get(@cube(), point) } else { none }
+  if @cube().has(point) { @root.get(point) } else { none }
 }
 
 // Gives `value` to every cell of a box. Time and new memory can grow with the box's boundary, but
@@ -95,11 +96,11 @@ pub fn Grid.fill<T: Owned + Copy, n>(edit self, region: Region<n>, value: T, sam
     fails OutOfBounds {
   require n <= 3
 
-  claim fails == not @bounds().covers(region)
-  claim if fails { identical(self, old self) }
-  claim @depth == old @depth
-  claim if (old self).is_collapsed(same) { @is_collapsed(same) }
-  claim if succeeds and is_equivalence(same) {
+  tested claim fails == not @bounds().covers(region)
+  tested claim if fails { identical(self, old self) }
+  tested claim @depth == old @depth
+  tested claim if (old self).is_collapsed(same) { @is_collapsed(same) }
+  tested claim if succeeds and is_equivalence(same) and (old self).is_collapsed(same) {
     every point: Point<n> {
       if @bounds().has(point) {
         same(@cell(point), if region.has(point) { value } else { (old self).cell(point) })
@@ -108,7 +109,7 @@ pub fn Grid.fill<T: Owned + Copy, n>(edit self, region: Region<n>, value: T, sam
   }
 
   if not @bounds().covers(region) { fail OutOfBounds { side: @side() } }
-  if not region.is_empty() { @root.fill(@cube(), region, value, same) }
+  if not region.is_empty() { @root.fill(@depth, region, value, same) }
 }
 
 // Gives `value` to one cell.
@@ -116,11 +117,11 @@ pub fn Grid.set<T: Owned + Copy, n>(edit self, point: Point<n>, value: T, same: 
     fails OutOfBounds {
   require n <= 3
 
-  claim fails == not @bounds().has(point)
-  claim if fails { identical(self, old self) }
-  claim @depth == old @depth
-  claim if (old self).is_collapsed(same) { @is_collapsed(same) }
-  claim if succeeds and is_equivalence(same) {
+  tested claim fails == not @bounds().has(point)
+  tested claim if fails { identical(self, old self) }
+  tested claim @depth == old @depth
+  tested claim if (old self).is_collapsed(same) { @is_collapsed(same) }
+  tested claim if succeeds and is_equivalence(same) and (old self).is_collapsed(same) {
     every other: Point<n> {
       if @bounds().has(other) {
         same(@cell(other), if other == point { value } else { (old self).cell(other) })
@@ -131,11 +132,11 @@ pub fn Grid.set<T: Owned + Copy, n>(edit self, point: Point<n>, value: T, same: 
   if not @cube().has(point) { fail OutOfBounds { side: @side() } }
   var high = point
   for axis in 0..n { high[axis] += 1 }
-  @root.fill(@cube(), Region { low: point, high }, value, same)
+  @root.fill(@depth, Region { low: point, high }, value, same)
 }
 
-// Returns a grid that has `convert` of each cell's value. That's called once for each block, and
-// not for each cell. `same` compares the new values.
+// Returns a grid that has `convert` of each cell's value. That's called for blocks and not for
+// cells, and nearby blocks of one value may share a call. `same` compares the new values.
 pub fn Grid.map<T: Owned, n, U: Owned + Copy, E>(
   self,
   convert: fn(T) -> U fails E,
@@ -143,14 +144,14 @@ pub fn Grid.map<T: Owned, n, U: Owned + Copy, E>(
 ) -> Grid<U, n> fails E {
   require n <= 3
 
-  claim if succeeds { result.depth == @depth and result.is_collapsed(same) }
-  claim if succeeds and is_equivalence(same) {
+  tested claim if succeeds { result.depth == @depth and result.is_collapsed(same) }
+  tested claim if succeeds and is_equivalence(same) {
     every point: Point<n> {
       if @bounds().has(point) { same(result.cell(point), convert(@cell(point))) }
     }
   }
 
-  Grid { depth: @depth, root: @root.map(@cube(), convert, same) }
+  Grid { depth: @depth, root: @root.map(convert, same) }
 }
 
 // Returns a grid that has `merge` of the two grids' values in each cell, in time proportional to
@@ -163,9 +164,9 @@ pub fn Grid.combine<T: Owned, n, U: Owned, V: Owned + Copy, E>(
 ) -> Grid<V, n> fails SizeMismatch | E {
   require n <= 3
 
-  claim (fails SizeMismatch { .. }) == (@depth != other.depth)
-  claim if succeeds { result.depth == @depth and result.is_collapsed(same) }
-  claim if succeeds and is_equivalence(same) {
+  tested claim (fails SizeMismatch { .. }) == (@depth != other.depth)
+  tested claim if succeeds { result.depth == @depth and result.is_collapsed(same) }
+  tested claim if succeeds and is_equivalence(same) {
     every point: Point<n> {
       if @bounds().has(point) {
         same(result.cell(point), merge(@cell(point), other.cell(point)))
@@ -177,7 +178,7 @@ pub fn Grid.combine<T: Owned, n, U: Owned, V: Owned + Copy, E>(
     fail SizeMismatch { side: @side(), other_side: other.side() }
   }
 
-  Grid { depth: @depth, root: @root.combine(other.root, @cube(), merge, same) }
+  Grid { depth: @depth, root: @root.combine(other.root, merge, same) }
 }
 
 // Calls `visit` with the cube and the value of each block that has a cell in `region`. Blocks come
@@ -186,7 +187,12 @@ pub fn Grid.each_block<T: Owned, n, E>(self, region: Region<n>, visit: fn(Cube<n
     fails E {
   require n <= 3
 
-  @root.each_leaf(@cube(), region, visit)
+  inside = region.intersection(@bounds())
+  if inside.is_empty() { return }
+  match @root {
+    :whole(value) => visit(@cube(), value)
+    :paged(top_depth, top) => top.each_block([0; n], top_depth, inside, visit)
+  }
 }
 
 // Goes through the blocks that a ray crosses, nearest first. Each is found only when it's asked
@@ -196,28 +202,20 @@ pub fn Grid.cast(self, ray: Ray<n>) -> Crossings<T, n> {
 
   require n <= 3
 
-  claim result.is_start_of(@root, @cube(), ray)
-
-  Crossings<T, n>.new(@root, @cube(), ray)
+  Crossings<T, n>.new(@root, @depth, ray)
 }
 
 // Whether two grids have the same size, and the same value in every cell. It only has to compare
 // their trees, so `same` should be the test that both were built with.
 pub fn Grid.equals(self, other: Grid<T, n>, same: fn(T, T) -> Bool) -> Bool {
-  claim if is_equivalence(same) and @is_collapsed(same) and other.is_collapsed(same) {
+  tested claim if is_equivalence(same) and @is_collapsed(same) and other.is_collapsed(same) {
     result
       == (@depth == other.depth and every point: Point<n> {
         if @bounds().has(point) { same(@cell(point), other.cell(point)) }
       })
   }
 
-  if @depth != other.depth { return false }
-  proof node.same_tree_has_same_cells(@root, other.root, @cube(), same)
-  proof if is_equivalence(same) and @is_collapsed(same) and other.is_collapsed(same) {
-    node.same_cells_make_same_tree(@root, other.root, @cube(), same)
-  }
-
-  @root.equals(other.root, same)
+  @depth == other.depth and @root.equals(other.root, same)
 }
 
 // If `same` tells all values apart, grids with the same cells can't differ in any way.
@@ -231,14 +229,14 @@ pub proof fn equal_grids_are_identical<T: Owned, n>(
     if a.bounds().has(point) { same(a.cell(point), b.cell(point)) }
   }
 
-  claim identical(a, b)
-
-  node.same_cells_make_same_tree(a.root, b.root, a.cube(), same)
-  node.same_tree_is_identical(a.root, b.root, same)
+  tested claim identical(a, b)
 }
 
 // The value that `get` returns for a cell of the grid.
-pub spec fn Grid.cell(self, point: Point<n>) -> T { @root.cell(@cube(), point) }
+pub spec fn Grid.cell(self, point: Point<n>) -> T { @root.get(point) }
 
-// No split in the tree has children that are all leaves of the same value.
-pub spec fn Grid.is_collapsed(self, same: fn(T, T) -> Bool) -> Bool { @root.is_collapsed(same) }
+// No split in the tree has children that are all leaves of the same value, and the tree is stored
+// in the one form that its cells allow.
+pub spec fn Grid.is_collapsed(self, same: fn(T, T) -> Bool) -> Bool {
+  @root.is_collapsed(@depth, same)
+}

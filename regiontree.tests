@@ -1,5 +1,7 @@
+import random
+import ./node { Node }
 import ./plain { Array }
-import ./samples { SmallDepth, Stroke, Value, painted, same }
+import ./samples { SmallDepth, Stroke, Value, painted, same, scattered, some_box }
 
 // The grid has the array's cells, in the smallest tree that can hold them, and that's the tree that
 // comes from setting them one at a time over another background.
@@ -219,4 +221,54 @@ test "the largest octree's blocks add up to all of its cells" {
   grid.set([1, 2, 3], each(0, 1), same)
   grid.each_block(grid.bounds(), (cube, _) => total += cube.cell_count())
   expect total == i128(1) << 120
+}
+
+// The grid has the tree's blocks, and is the grid that comes from filling them in backward.
+fn expect_has_blocks<n>(grid: Grid<Int, n>, tree: Node<Int, n>, window: Region<n>) {
+  var blocks = List<(Cube<n>, Int)>(), seen = List<(Cube<n>, Int)>()
+  tree.each_leaf(grid.cube(), grid.bounds(), (cube, value) => blocks.push((cube, value)))
+  grid.each_block(window, (cube, value) => seen.push((cube, value)))
+  expect seen == blocks.filter(((cube, _)) => cube.region().overlaps(window))
+  expect grid.node_count() == tree.count()
+  for (cube, value) in blocks { expect grid.get(cube.corner) == value }
+
+  var rebuilt = Grid<Int, n>.new(grid.depth, 0)
+  for (cube, value) in reverse blocks {
+    if value != 0 { rebuilt.root.fill(grid.depth, cube.region(), value, same) }
+  }
+
+  expect grid == rebuilt and grid.equals(rebuilt, same)
+}
+
+fn expect_plain_results<n>(seed: Int, depth: Int) {
+  var rng = random.new(seed)
+  (a, a_tree, _) = scattered<n>(edit rng, depth)
+  (b, b_tree, _) = scattered<n>(edit rng, depth)
+  (divisor, window) = (1 + rng.below(8), some_box<n>(edit rng, depth))
+  expect_has_blocks(a, a_tree, a.bounds())
+  expect_has_blocks(
+    a.map(x => x / divisor, same),
+    a_tree.map(a.cube(), x => x / divisor, same),
+    window,
+  )
+  expect_has_blocks(
+    a.combine(b, (x, y) => (x - y) / divisor, same),
+    a_tree.combine(b_tree, a.cube(), (x, y) => (x - y) / divisor, same),
+    a.bounds(),
+  )
+}
+
+test "grids of any size agree with plain trees" (seed: Int, size: u8) {
+  depth = Int(size) % each(8, max_depth + 1)
+  expect_plain_results<1>(seed, depth)
+  expect_plain_results<2>(seed, depth)
+  expect_plain_results<3>(seed, depth)
+}
+
+test "grids with the same cells are one key of a set" (strokes: List<Stroke<2>>) {
+  (grid, array) = painted(4, strokes)
+  var other = Quadtree<Int>.new(4, -1), keys = Set<Quadtree<Int>>()
+  for point in reverse array.points() { other.set(point, array.get(point), same) }
+  keys.add(grid)
+  expect keys.has(other)
 }

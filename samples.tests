@@ -1,6 +1,8 @@
 // Builds a grid and a plain array from the same generated boxes.
 
 import random
+import ./geometry { Cube }
+import ./node { Node }
 import ./plain { Array }
 import ./regiontree { Grid, Point, Region }
 
@@ -62,4 +64,33 @@ pub fn some_box<n>(edit rng: random.Rng, depth: Int) -> Region<n> {
   }
 
   region
+}
+
+// Makes the same edits to a grid and a plain tree, and also returns a corner of each edit. Many of
+// the edits are single cells near an earlier one.
+pub fn scattered<n>(
+  edit rng: random.Rng,
+  depth: Int,
+) -> (Grid<Int, n>, Node<Int, n>, List<Point<n>>) {
+  var grid = Grid<Int, n>.new(depth, 0), tree = Node<Int, n>.leaf(0), corners = List<Point<n>>()
+  kinds = 2 + rng.below(12)
+  for _ in 0..rng.below(30) {
+    var region = some_box<n>(edit rng, depth)
+    value = rng.below(kinds)
+    if rng.chance(0.6) and rng.choice(corners) is some(corner) {
+      for axis in 0..n {
+        region.low[axis] = (corner[axis] ^ rng.below(4)) % grid.side()
+        region.high[axis] = region.low[axis] + 1
+      }
+
+      grid.set(region.low, value, same)
+    } else {
+      grid.fill(region, value, same)
+    }
+
+    tree.fill(Cube<n>.root(depth), region, value, same)
+    corners.push(region.low)
+  }
+
+  (grid, tree, corners)
 }

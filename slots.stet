@@ -17,8 +17,16 @@ internal inline fn top_slot_depth<n>(depth: Depth) -> Depth {
   max(depth - 1, 0) / page_levels<n>() * page_levels<n>()
 }
 
+// The slots of a grid's top page that are in the grid.
+internal inline fn top_slots<n>(depth: Depth) -> u64 {
+  first_node<n>(depth - top_slot_depth<n>(depth))
+}
+
 // The first 2^(n * levels) slots, which are the page's first node of that many levels.
-internal inline fn first_node<n>(levels: Int) -> u64 { all_slots >> (64 - (1 << (n * levels))) }
+inline fn first_node<n>(levels: Int) -> u64 { all_slots >> (64 - (1 << (n * levels))) }
+
+// The first slot of each node of that many levels.
+inline fn node_starts<n>(levels: Int) -> u64 { all_slots / first_node<n>(levels) }
 
 // A slot's place along an axis.
 internal inline fn coordinate_of(slot: Slot, axis: Int, dimensions: Int) -> Int {
@@ -86,14 +94,26 @@ internal inline fn slots_between<n>(axis: Int, low: Int, high: Int) -> u64 {
   slots_before[n - 1][axis][high] & ~slots_before[n - 1][axis][low]
 }
 
+// How many levels of the page the block at a slot has. `changes` has the slots that differ from the
+// one before, and `split` has those that are split.
+internal inline fn block_levels<n>(changes: u64, split: u64, slot: Slot) -> Int {
+  var levels = 0
+  for level in 1..page_levels<n>() {
+    inside = (changes & ~node_starts<n>(level)) | split
+    levels += Int((inside >> (slot & -(1 << (n * level)))) & first_node<n>(level) == 0)
+  }
+
+  levels
+}
+
 // Given the slots that differ from the one before and the slots that are split, returns those where
 // a block or a split slot begins.
 internal inline fn block_starts<n>(changes: u64, split: u64) -> u64 {
   var starts = u64(0)
   for level in 1..=page_levels<n>() {
     // The first slot of each node of this level, and of each of that node's children.
-    firsts = all_slots / first_node<n>(level)
-    children = (all_slots / first_node<n>(level - 1)) & first_node<n>(level)
+    firsts = node_starts<n>(level)
+    children = node_starts<n>(level - 1) & first_node<n>(level)
 
     // Adding carries into a node's last slot if any of its other slots is marked.
     last = (1 << (n * level)) - 1

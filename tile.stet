@@ -18,7 +18,7 @@ type Planes = [u64; 3]
 internal type Tile<T: Owned> = few(Planes, [T; palette_size]) | many(Box<Spread<T>>)
 
 // `changes` has the slots whose value isn't the same as the one before.
-type Spread<T: Owned> { changes: u64, values: [T; 64] }
+data Spread<T: Owned> { changes: u64, values: [T; 64] }
 
 internal fn only(slot: Slot) -> u64 { u64(1) << slot }
 internal fn slots_below(slot: Slot) -> u64 { only(slot) - 1 }
@@ -252,4 +252,32 @@ internal fn Tile.equals(self, other: Tile<T>, same: fn(T, T) -> Bool) -> Bool {
   }
 
   true
+}
+
+// Only claims call the rest.
+
+// Each slot has a value.
+internal fn Tile.is_readable(self) -> Bool {
+  :few(planes, _) = self else return true
+  slots_at(planes, palette_size) == 0
+}
+
+// The tile is in the one form that its values allow.
+internal fn Tile.is_canonical(self, same: fn(T, T) -> Bool) -> Bool {
+  match self {
+    :few(planes, palette) => every position in 1..palette_size {
+      if slots_at(planes, position) == 0 {
+        same(palette[0], palette[position])
+      } else {
+        slots_at(planes, position - 1).trailing_zeros()
+            < slots_at(planes, position).trailing_zeros()
+          and not palette[..position].any(earlier => same(earlier, palette[position]))
+      }
+    }
+    :many(spread) => not has_slot(spread.changes, 0)
+      and not spread.fits_in_palette(same)
+      and every slot in 1..64 {
+        has_slot(spread.changes, slot) != same(spread.values[slot - 1], spread.values[slot])
+      }
+  }
 }

@@ -1,0 +1,141 @@
+// Follows a ray through a plain tree, one block at a time. This is the plain version of
+// crossings.stet, which is tested against it.
+
+import ./fraction { Fraction }
+import ./geometry { Cube, Point }
+import ./node { Node }
+import ./ray { Ray, Span }
+
+// A block that a ray is in from the time `enter` until the time `exit`, which is later.
+pub type Crossing<T: Owned, n> {
+  pub readonly cube: Cube<n>,
+  pub readonly value: read T,
+  pub readonly enter: Fraction,
+  pub readonly exit: Fraction,
+  ray: Ray<n>,
+}
+  claim @ray.stays_in(@cube, Span { enter: @enter, exit: @exit })
+
+// The first of the block's cells that the ray crosses.
+pub fn Crossing.first_cell(self) -> Point<n> {
+  claim @cube.has(result)
+
+  @ray.cell_after(@enter)
+}
+
+// `path` has the nodes that the ray has entered and not yet left, with the smallest last. It's
+// empty once the ray has stopped or left the grid.
+pub type Crossings<T: Owned, n> {
+  ray: Ray<n>,
+  now: Fraction,
+  root: Visit<T, n>,
+  path: List<Visit<T, n>>,
+}
+  claim every visit in @path { visit.is_current(@ray, @now) and visit.is_part_of(@root) }
+  claim every inner in 0..@path.size {
+    every outer in 0..inner { @path[inner].exit.is_less_than(@path[outer].exit) }
+  }
+  claim @root.exit == if @path.is_empty() { @now } else { @path[0].exit }
+
+// A node that the ray is in until `exit`.
+type Visit<T: Owned, n> { node: read Node<T, n>, cube: Cube<n>, exit: Fraction }
+  claim @node.fits(@cube.depth)
+
+internal fn Crossings.new(node: Node<T, n>, cube: Cube<n>, ray: Ray<n>) -> Crossings<T, n> {
+  from node
+
+  proved require node.fits(cube.depth)
+
+  claim result.is_start_of(node, cube, ray)
+
+  span = ray.span_in(cube) else Span { enter: Fraction(0), exit: Fraction(0) }
+  root = Visit { node, cube, exit: span.exit }
+  Crossings {
+    ray,
+    now: span.enter,
+    root,
+    path: if span.enter.is_less_than(span.exit) { [root] } else { [] },
+  }
+}
+
+pub Crossings<T, n> is Iterator {
+  fn next(edit self) -> Crossing<T, n>? {
+    claim identical(@ray, old @ray) and identical(@root, old @root)
+
+    // The crossings follow each other with no gap or overlap, until the ray stops or leaves.
+    claim (result is not none) == (old @now).is_less_than(@root.exit)
+    claim if result is some(crossing) {
+      crossing.enter == old @now and crossing.exit == @now
+    } else {
+      @now == old @now
+    }
+
+    // The ray is in the block for all of that time, and each of the block's cells has the value.
+    claim if result is some(crossing) {
+      identical(crossing.ray, @ray) and @root.is_uniform_in(crossing.cube, crossing.value)
+    }
+
+    var visit = try @path.pop()
+    loop {
+      invariant visit.is_current(@ray, @now) and visit.is_part_of(@root)
+      invariant every outer in @path {
+        outer.is_current(@ray, @now)
+          and outer.is_part_of(@root)
+          and visit.exit.is_less_than(outer.exit)
+      }
+
+      invariant @root.exit == if @path.is_empty() { visit.exit } else { @path[0].exit }
+      decreases visit.cube.depth
+
+      match visit.node {
+        :leaf(value) => {
+          crossing = Crossing { cube: visit.cube, value, enter: @now, exit: visit.exit, ray: @ray }
+          @now = visit.exit
+          return crossing
+        }
+        :split(children) => {
+          (index, exit) = @ray.first_child(visit.cube, Span { enter: @now, exit: visit.exit })
+
+          // The parent is only needed again if the ray goes on into another of its children.
+          if exit.is_less_than(visit.exit) { @path.push(visit) }
+          visit = Visit { node: children[index], cube: visit.cube.child(index), exit }
+        }
+      }
+    }
+  }
+}
+
+// The claims are written in terms of these definitions.
+
+// The walk is of this tree and this ray, and has just the time that the ray spends in the cube
+// left.
+internal spec fn Crossings.is_start_of(self, node: Node<T, n>, cube: Cube<n>, ray: Ray<n>) -> Bool {
+  left = Span { enter: @now, exit: @root.exit }
+  identical(@ray, ray)
+    and identical(@root.node, node)
+    and @root.cube == cube
+    and every time: Fraction {
+      left.has(time) == (ray.is_running(time) and ray.is_in(cube, time))
+    }
+}
+
+spec fn Visit.is_current(self, ray: Ray<n>, now: Fraction) -> Bool {
+  ray.stays_in(@cube, Span { enter: now, exit: @exit })
+}
+
+// Each of this node's cells is in the root's cube, and has the same value there.
+spec fn Visit.is_part_of(self, root: Visit<T, n>) -> Bool {
+  every point: Point<n> {
+    if @cube.has(point) {
+      root.cube.has(point) and identical(@node.cell(@cube, point), root.node.cell(root.cube, point))
+    }
+  }
+}
+
+spec fn Visit.is_uniform_in(self, block: Cube<n>, value: T) -> Bool {
+  every point: Point<n> {
+    if block.has(point) {
+      @cube.has(point) and identical(@node.cell(@cube, point), value)
+    }
+  }
+}

@@ -1,0 +1,102 @@
+// The top of a stored tree.
+
+import ./geometry { Cube, Depth, Point, Region }
+import ./page { Page }
+import ./slots { top_slot_depth, top_slots }
+
+// A uniform grid has no pages. Otherwise this has the depth of the top page's slots, and that page.
+internal type Root<T: Owned, n> = whole(T) | paged(Depth, Page<T, n>)
+
+inline fn root_of<T: Owned + Copy, n>(depth: Depth, take top: Page<T, n>) -> Root<T, n> {
+  if top.is_uniform() { :whole(top.tile.get(0)) } else { :paged(depth, top) }
+}
+
+internal inline fn Root.get(self, point: Point<n>) -> read T {
+  from self
+
+  match self {
+    :whole(value) => value
+    :paged(depth, top) => top.get(depth, point)
+  }
+}
+
+// Gives `value` to the cells of a box that's in the grid, and isn't empty.
+internal fn Root.fill<T: Owned + Copy, n>(
+  edit self,
+  depth: Depth,
+  region: Region<n>,
+  value: T,
+  same: fn(T, T) -> Bool,
+) {
+  if self is :whole(current) {
+    if region.covers(Cube<n>.root(depth).region()) {
+      self = :whole(value)
+      return
+    }
+
+    if same(current, value) { return }
+    self = :paged(top_slot_depth<n>(depth), Page<T, n>.filled(current))
+  }
+
+  :paged(top_depth, top) = edit self else return
+  top.fill(top_depth, region, value, same)
+  if region.low == [0; n] { top.pad(top_slots<n>(depth), same) }
+  if top.is_uniform() { self = :whole(copy top.tile.get(0)) }
+}
+
+internal fn Root.map<T: Owned, n, U: Owned + Copy, E>(
+  self,
+  convert: fn(T) -> U fails E,
+  same: fn(U, U) -> Bool,
+) -> Root<U, n> fails E {
+  match self {
+    :whole(value) => :whole(convert(value))
+    :paged(depth, top) => root_of(depth, top.map(depth, convert, same))
+  }
+}
+
+internal fn Root.combine<T: Owned, n, U: Owned, V: Owned + Copy, E>(
+  self,
+  other: Root<U, n>,
+  merge: fn(T, U) -> V fails E,
+  same: fn(V, V) -> Bool,
+) -> Root<V, n> fails E {
+  match self {
+    :whole(ours) => other.map(theirs => merge(ours, theirs), same)
+    :paged(depth, top) => match other {
+      :whole(theirs) => @map(ours => merge(ours, theirs), same)
+      :paged(_, other_top) => root_of(depth, top.combine(other_top, depth, merge, same))
+    }
+  }
+}
+
+internal fn Root.equals(self, other: Root<T, n>, same: fn(T, T) -> Bool) -> Bool {
+  match self {
+    :whole(ours) => other is :whole(theirs) and same(ours, theirs)
+    :paged(_, top) => other is :paged(_, other_top) and top.equals(other_top, same)
+  }
+}
+
+internal fn Root.node_count(self, depth: Depth) -> Int {
+  :paged(_, top) = self else return 1
+
+  // Each split turns one block into 2^n.
+  blocks = top.block_count(top_slots<n>(depth))
+  blocks + (blocks - 1) / ((1 << n) - 1)
+}
+
+// Only claims call the rest.
+
+internal fn Root.fits(self, depth: Depth) -> Bool {
+  :paged(top_depth, top) = self else return true
+  top_depth == top_slot_depth<n>(depth)
+    and top.split & ~top_slots<n>(depth) == 0
+    and top.fits(top_depth)
+}
+
+internal fn Root.is_collapsed(self, depth: Depth, same: fn(T, T) -> Bool) -> Bool {
+  :paged(_, top) = self else return true
+  top.is_collapsed(same) and every slot in top_slots<n>(depth).count_ones()..64 {
+    same(top.tile.get(0), top.tile.get(slot))
+  }
+}
