@@ -4,7 +4,7 @@
 // A page doesn't store where it is. Each walk passes down `depth`, the depth of the page's slots.
 
 import ./geometry { Cube, Depth, Point, Region }
-import ./slots { block_starts, page_levels, page_side, slot_at, slots_between }
+import ./slots { Address, address_of, block_starts, page_levels, page_side, slot_at, slots_between }
 import ./tile { Builder, Slot, Tile, all_slots, each_slot, has_slot, only, slots_below }
 
 // `tile` has the value of each slot's first cell. The slots in `split` have other values too, and
@@ -32,18 +32,31 @@ internal inline fn Page.get(self, depth: Depth, point: Point<n>) -> read T {
   from self
 
   var page: read Page<T, n> = self, slot_depth = depth
-  loop {
+  while slot_depth > 4 * page_levels<n>() {
     slot = slot_at(point, slot_depth)
     if not has_slot(page.split, slot) { return page.tile.get(slot) }
-    if slot_depth == page_levels<n>() { return page.bricks[page.rank(slot)].get(slot_at(point, 0)) }
     page = page.pages[page.rank(slot)]
     slot_depth -= page_levels<n>()
   }
+
+  // This loop is unrolled, so that each height has its own branches for the processor to predict.
+  address = address_of(point)
+  for height in reverse 2..=4 {
+    if depth < height * page_levels<n>() { continue }
+    slot = address.slot(height)
+    if not has_slot(page.split, slot) { return page.tile.get(slot) }
+    page = page.pages[page.rank(slot)]
+  }
+
+  if depth == 0 { return page.tile.get(address.slot(0)) }
+  slot = address.slot(1)
+  if not has_slot(page.split, slot) { return page.tile.get(slot) }
+  page.bricks[page.rank(slot)].get(address.slot(0))
 }
 
 // A grid may not fill its top page. The slots outside it then have the value of slot 0.
 internal fn Page.pad<T: Owned + Copy, n>(edit self, inside: u64, same: fn(T, T) -> Bool) {
-  if inside != all_slots { @tile.paint(~inside, copy @tile.get(0), same) }
+  if inside != all_slots { @tile.paint(~inside, copy @tile.first(), same) }
 }
 
 // Gives a slot a child, which starts with the slot's value everywhere.
@@ -66,6 +79,105 @@ fn Page.close(edit self, depth: Depth, slot: Slot) {
   }
 
   @split &= ~only(slot)
+}
+
+// Sets a cell if that changes nothing but its brick. Otherwise it returns false, and `set` has to
+// do the job. A loop can't edit its way down a tree, and a call for each page would double the
+// time, so each of the usual heights has a function of its own.
+internal simd fn Page.try_set<T: Owned + Copy, n>(
+  edit self,
+  depth: Depth,
+  at: Address,
+  value: T,
+  same: fn(T, T) -> Bool,
+) -> Bool {
+  if depth == 4 * page_levels<n>() { return @try_set_4(at, value, same) }
+  if depth == 3 * page_levels<n>() { return @try_set_3(at, value, same) }
+  if depth == 2 * page_levels<n>() { return @try_set_2(at, value, same) }
+  depth == page_levels<n>() and @try_set_1(at, value, same)
+}
+
+inline fn Page.try_set_4<T: Owned + Copy, n>(
+  edit self,
+  at: Address,
+  value: T,
+  same: fn(T, T) -> Bool,
+) -> Bool {
+  slot = at.slot(4)
+  if not has_slot(@split, slot) { return same(@tile.get(slot), value) }
+  @pages[@rank(slot)].try_set_3(at, value, same)
+}
+
+inline fn Page.try_set_3<T: Owned + Copy, n>(
+  edit self,
+  at: Address,
+  value: T,
+  same: fn(T, T) -> Bool,
+) -> Bool {
+  slot = at.slot(3)
+  if not has_slot(@split, slot) { return same(@tile.get(slot), value) }
+  @pages[@rank(slot)].try_set_2(at, value, same)
+}
+
+inline fn Page.try_set_2<T: Owned + Copy, n>(
+  edit self,
+  at: Address,
+  value: T,
+  same: fn(T, T) -> Bool,
+) -> Bool {
+  slot = at.slot(2)
+  if not has_slot(@split, slot) { return same(@tile.get(slot), value) }
+  @pages[@rank(slot)].try_set_1(at, value, same)
+}
+
+inline fn Page.try_set_1<T: Owned + Copy, n>(
+  edit self,
+  at: Address,
+  value: T,
+  same: fn(T, T) -> Bool,
+) -> Bool {
+  slot = at.slot(1)
+  if not has_slot(@split, slot) { return same(@tile.get(slot), value) }
+  edit brick = @bricks[@rank(slot)]
+  if brick.try_paint(only(at.slot(0)), value, same) { return true }
+  brick.repaint(only(at.slot(0)), value, same)
+  at.slot(0) != 0 and not brick.is_uniform()
+}
+
+// Sets any cell. Returns whether the page's parent has to look at it again, because its first value
+// may have changed or it has become uniform.
+internal simd fn Page.set<T: Owned + Copy, n>(
+  edit self,
+  depth: Depth,
+  point: Point<n>,
+  value: T,
+  same: fn(T, T) -> Bool,
+) -> Bool {
+  slot = slot_at(point, depth)
+  var is_first = true
+  if depth > 0 {
+    if not has_slot(@split, slot) {
+      if same(@tile.get(slot), value) { return false }
+      @open(depth, slot)
+    }
+
+    if depth == page_levels<n>() {
+      edit brick = @bricks[@rank(slot)]
+      brick.paint(only(slot_at(point, 0)), value, same)
+      if brick.is_uniform() { @close(depth, slot) }
+    } else {
+      edit child = @pages[@rank(slot)]
+
+      // allow(deep-input): each call goes down at least two of the 40 levels.
+      if not child.set(depth - page_levels<n>(), point, value, same) { return false }
+      if child.is_uniform() { @close(depth, slot) }
+    }
+
+    for axis in 0..n { is_first &= point[axis] & ((1 << depth) - 1) == 0 }
+  }
+
+  if is_first { @tile.paint(only(slot), value, same) }
+  (is_first and slot == 0) or @is_uniform()
 }
 
 // The part of a box that's in one slot of a page, measured from that slot's corner.
@@ -99,7 +211,7 @@ inline fn reach_of<n>(region: Region<n>, depth: Depth) -> Reach {
 
 // Gives `value` to the cells of a box, which is within the page and measured from its corner. It
 // only goes down into slots that the box's boundary cuts.
-internal fn Page.fill<T: Owned + Copy, n>(
+internal simd fn Page.fill<T: Owned + Copy, n>(
   edit self,
   depth: Depth,
   region: Region<n>,
@@ -131,120 +243,132 @@ internal fn Page.fill<T: Owned + Copy, n>(
   if reach.begun != 0 { @tile.paint(reach.begun, value, same) }
 }
 
-// The children of a page that's being made. `left` has the slots that are still to be tried.
-type Children<T: Owned, n> { left: u64, split: u64, pages: List<Page<T, n>>, bricks: List<Tile<T>> }
+// A page that's being made. `left` has the slots whose children are still to be made.
+//
+// A tile's value for a split slot is only the `same` as the child's first, and a caller's function
+// may tell the two apart. The child is then right, and `strays` has the slot and its value.
+type Draft<T: Owned, n> {
+  tile: Builder<T>,
+  left: u64,
+  split: u64 = 0,
+  pages: List<Page<T, n>> = [],
+  bricks: List<Tile<T>> = [],
+  strays: List<(Slot, T)> = [],
+}
 
-inline fn Children.new(depth: Depth, slots: u64) -> Children<T, n> {
-  var children = Children<T, n> { left: slots, split: 0, pages: [], bricks: [] }
+inline fn Draft.new<T: Owned + Copy, n>(
+  depth: Depth,
+  first_patch: (u64, T),
+  slots: u64,
+) -> Draft<T, n> {
+  var draft = Draft<T, n> { tile: Builder<T>.new(first_patch.0, first_patch.1), left: slots }
   if depth == page_levels<n>() {
-    children.bricks.reserve_exact(slots.count_ones())
+    draft.bricks.reserve_exact(slots.count_ones())
   } else {
-    children.pages.reserve_exact(slots.count_ones())
+    draft.pages.reserve_exact(slots.count_ones())
   }
 
-  children
+  draft
 }
 
-inline fn Children.take_below(edit self, slot: Slot) -> u64 {
-  below = @left & slots_below(slot)
-  @left ^= below
-  below
+// Returns the slots to make children for next, which are those before the tile's next patch.
+inline fn Draft.take_ready(edit self) -> u64 {
+  ready = @left & (@tile.left -% 1) & ~@tile.left
+  @left ^= ready
+  ready
 }
 
-inline fn Children.push_brick(edit self, slot: Slot, take brick: Tile<T>) {
+inline fn Draft.push_brick<T: Owned + Copy, n>(
+  edit self,
+  slot: Slot,
+  take brick: Tile<T>,
+  same: fn(T, T) -> Bool,
+) {
+  if not same(@tile.get(slot), brick.first()) { @strays.push((slot, brick.first())) }
   if brick.is_uniform() { return }
   @bricks.push(brick)
   @split |= only(slot)
 }
 
-inline fn Children.push_page(edit self, slot: Slot, take child: Page<T, n>) {
+inline fn Draft.push_page<T: Owned + Copy, n>(
+  edit self,
+  slot: Slot,
+  take child: Page<T, n>,
+  same: fn(T, T) -> Bool,
+) {
+  if not same(@tile.get(slot), child.tile.first()) { @strays.push((slot, child.tile.first())) }
   if child.is_uniform() { return }
   @pages.push(child)
   @split |= only(slot)
 }
 
-inline fn Children.into_page(take self, take tile: Tile<T>) -> Page<T, n> {
+inline fn Draft.finish<T: Owned + Copy, n>(take self, same: fn(T, T) -> Bool) -> Page<T, n> {
+  var tile = @tile.finish(same)
+  for (slot, value) in @strays { tile.repaint(only(slot), value, same) }
   Page { tile, split: @split, pages: take @pages, bricks: take @bricks }
 }
 
 // Returns a page of converted values. The tile's patches and the children take turns, so that if
 // `convert` fails for several values, the failure is that of the first in Z order.
-internal fn Page.map<T: Owned, n, U: Owned + Copy, E>(
+internal simd fn Page.map<T: Owned, n, U: Owned + Copy, E>(
   self,
   depth: Depth,
   convert: fn(T) -> U fails E,
   same: fn(U, U) -> Bool,
 ) -> Page<U, n> fails E {
-  var children = Children<U, n>.new(depth, @split)
   (first_patch, first) = @tile.patch(0)
-  var builder = Builder<U>.new(first_patch, convert(first))
-  while builder.next_slot() is some(slot) {
-    @map_children(depth, children.take_below(slot), edit children, convert, same)
+  var draft = Draft<U, n>.new(depth, (first_patch, convert(first)), @split)
+  loop {
+    if depth == page_levels<n>() {
+      each_slot(draft.take_ready(), slot => {
+        draft.push_brick(slot, @bricks[@rank(slot)].map(convert, same), same)
+      })
+    } else {
+      each_slot(draft.take_ready(), slot => {
+        // allow(deep-input): each call goes down at least two of the 40 levels.
+        draft.push_page(
+          slot,
+          @pages[@rank(slot)].map(depth - page_levels<n>(), convert, same),
+          same,
+        )
+      })
+    }
+
+    slot = draft.tile.next_slot() else return draft.finish(same)
     (patch, value) = @tile.patch(slot)
-    builder.add(patch, convert(value), same)
-  }
-
-  @map_children(depth, children.left, edit children, convert, same)
-  children.into_page(builder.finish(same))
-}
-
-fn Page.map_children<T: Owned, n, U: Owned + Copy, E>(
-  self,
-  depth: Depth,
-  slots: u64,
-  edit children: Children<U, n>,
-  convert: fn(T) -> U fails E,
-  same: fn(U, U) -> Bool,
-) fails E {
-  if depth == page_levels<n>() {
-    each_slot(slots, slot => {
-      children.push_brick(slot, @bricks[@rank(slot)].map(convert, same))
-    })
-  } else {
-    each_slot(slots, slot => {
-      // allow(deep-input): each call goes down at least two of the 40 levels.
-      children.push_page(slot, @pages[@rank(slot)].map(depth - page_levels<n>(), convert, same))
-    })
+    draft.tile.add(patch, convert(value), same)
   }
 }
 
 // Walks two pages together, in the order that `map` does. Where only one of them has a child, that
 // child is mapped.
-internal fn Page.combine<T: Owned, n, U: Owned, V: Owned + Copy, E>(
+internal simd fn Page.combine<T: Owned, n, U: Owned, V: Owned + Copy, E>(
   self,
   other: Page<U, n>,
   depth: Depth,
   merge: fn(T, U) -> V fails E,
   same: fn(V, V) -> Bool,
 ) -> Page<V, n> fails E {
-  var children = Children<V, n>.new(depth, @split | other.split)
-  (first_patch, first) = @tile.merge_patches(other.tile, 0, merge)
-  var builder = Builder<V>.new(first_patch, first)
-  while builder.next_slot() is some(slot) {
-    @combine_children(other, depth, children.take_below(slot), edit children, merge, same)
+  var draft =
+    Draft<V, n>.new(depth, @tile.merge_patches(other.tile, 0, merge), @split | other.split)
+  loop {
+    if depth == page_levels<n>() {
+      each_slot(draft.take_ready(), slot => {
+        draft.push_brick(slot, @combine_bricks(other, slot, merge, same), same)
+      })
+    } else {
+      each_slot(draft.take_ready(), slot => {
+        draft.push_page(
+          slot,
+          @combine_pages(other, depth - page_levels<n>(), slot, merge, same),
+          same,
+        )
+      })
+    }
+
+    slot = draft.tile.next_slot() else return draft.finish(same)
     (patch, value) = @tile.merge_patches(other.tile, slot, merge)
-    builder.add(patch, value, same)
-  }
-
-  @combine_children(other, depth, children.left, edit children, merge, same)
-  children.into_page(builder.finish(same))
-}
-
-fn Page.combine_children<T: Owned, n, U: Owned, V: Owned + Copy, E>(
-  self,
-  other: Page<U, n>,
-  depth: Depth,
-  slots: u64,
-  edit children: Children<V, n>,
-  merge: fn(T, U) -> V fails E,
-  same: fn(V, V) -> Bool,
-) fails E {
-  if depth == page_levels<n>() {
-    each_slot(slots, slot => children.push_brick(slot, @combine_bricks(other, slot, merge, same)))
-  } else {
-    each_slot(slots, slot => {
-      children.push_page(slot, @combine_pages(other, depth - page_levels<n>(), slot, merge, same))
-    })
+    draft.tile.add(patch, value, same)
   }
 }
 
@@ -307,7 +431,7 @@ fn has_same_blocks<T: Owned, n>(
 
 // Calls `visit` for each block that has a cell in a box, which is within the page and measured from
 // its corner.
-internal fn Page.each_block<T: Owned, n, E>(
+internal simd fn Page.each_block<T: Owned, n, E>(
   self,
   corner: Point<n>,
   depth: Depth,
@@ -354,11 +478,11 @@ internal fn Page.block_count(self, within: u64 = all_slots) -> Int {
 // Each split slot has a child of the right kind, and no cell is split.
 internal fn Page.fits(self, depth: Int) -> Bool {
   children = @split.count_ones()
-  @tile.is_readable()
+  @tile.is_in_order()
     and (depth > 0 or children == 0)
     and (@bricks.size, @pages.size)
       == (if depth == page_levels<n>() { (children, 0) } else { (0, children) })
-    and @bricks.all(brick => brick.is_readable())
+    and @bricks.all(brick => brick.is_in_order())
     and @pages.all(child => child.fits(depth - page_levels<n>()))
 }
 
@@ -367,9 +491,9 @@ internal fn Page.is_collapsed(self, same: fn(T, T) -> Bool) -> Bool {
   var begin_alike = true
   each_slot(@split, slot => {
     first = if @pages.is_empty() {
-      @bricks[@rank(slot)].get(0)
+      @bricks[@rank(slot)].first()
     } else {
-      @pages[@rank(slot)].tile.get(0)
+      @pages[@rank(slot)].tile.first()
     }
 
     begin_alike &= same(@tile.get(slot), first)

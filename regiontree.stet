@@ -67,6 +67,12 @@ pub fn Grid.new(depth: Depth, take value: T) -> Grid<T, n> {
 
 fn Grid.cube(self) -> Cube<n> { Cube<n>.root(@depth) }
 
+inline fn Grid.has(self, point: Point<n>) -> Bool {
+  var bits = 0
+  for axis in 0..n { bits |= point[axis] }
+  bits >> @depth == 0
+}
+
 pub fn Grid.side(self) -> Int { @cube().side() }
 
 // The box of all the grid's cells.
@@ -86,7 +92,7 @@ pub fn Grid.get(self, point: Point<n>) -> read T? {
   tested claim (result is not none) == every axis in 0..n { 0 <= point[axis] < 1 << @depth }
   tested claim if result is some(value) { identical(value, @cell(point)) }
 
-  if @cube().has(point) { @root.get(point) } else { none }
+  if @has(point) { @root.get(point) } else { none }
 }
 
 // Gives `value` to every cell of a box. Time and new memory can grow with the box's boundary, but
@@ -129,10 +135,8 @@ pub fn Grid.set<T: Owned + Copy, n>(edit self, point: Point<n>, value: T, same: 
     }
   }
 
-  if not @cube().has(point) { fail OutOfBounds { side: @side() } }
-  var high = point
-  for axis in 0..n { high[axis] += 1 }
-  @root.fill(@depth, Region { low: point, high }, value, same)
+  if not @has(point) { fail OutOfBounds { side: @side() } }
+  @root.set(@depth, point, value, same)
 }
 
 // Returns a grid that has `convert` of each cell's value. That's called for blocks and not for
@@ -151,7 +155,7 @@ pub fn Grid.map<T: Owned, n, U: Owned + Copy, E>(
     }
   }
 
-  Grid { depth: @depth, root: @root.map(convert, same) }
+  Grid { depth: @depth, root: @root.map(@depth, convert, same) }
 }
 
 // Returns a grid that has `merge` of the two grids' values in each cell, in time proportional to
@@ -178,7 +182,7 @@ pub fn Grid.combine<T: Owned, n, U: Owned, V: Owned + Copy, E>(
     fail SizeMismatch { side: @side(), other_side: other.side() }
   }
 
-  Grid { depth: @depth, root: @root.combine(other.root, merge, same) }
+  Grid { depth: @depth, root: @root.combine(other.root, @depth, merge, same) }
 }
 
 // Calls `visit` with the cube and the value of each block that has a cell in `region`. Blocks come

@@ -272,3 +272,54 @@ test "grids with the same cells are one key of a set" (strokes: List<Stroke<2>>)
   keys.add(grid)
   expect keys.has(other)
 }
+
+// Sets the cells of a small window over and over, so that pages and bricks come and go.
+fn expect_sets_match<n>(seed: Int, depth: Int) {
+  var rng = random.new(seed), grid = Grid<Int, n>.new(depth, 0), tree = Node<Int, n>.leaf(0)
+  side = min(grid.side(), 1 << (6 / n))
+  window = Cube.around(samples.some_point<n>(edit rng, depth), side.trailing_zeros())
+  for kinds in [1 + rng.below(3), 1 + rng.below(12), 1] {
+    var points = plain.cube_points(window.corner, side)
+    if rng.chance(0.5) { rng.shuffle(edit points) }
+    lowest = rng.below(2)
+    for point in points {
+      value = lowest + rng.below(kinds)
+      grid.root.set(depth, point, value, same)
+      tree.fill(grid.cube(), Cube.around(point, 0).region(), value, same)
+    }
+
+    expect_has_blocks(grid, tree, grid.bounds())
+  }
+}
+
+test "setting cell after cell agrees with a plain tree, at every height" (seed: Int, size: u8) {
+  expect_sets_match<1>(seed, Int(size) % 37)
+  expect_sets_match<2>(seed, Int(size) % 19)
+  expect_sets_match<3>(seed, Int(size) % 13)
+}
+
+fn same_last_digit(a: Int, b: Int) -> Bool { a % 10 == b % 10 }
+
+// A cell may hold any of several values that `same` can't tell apart. But it holds just one of
+// them, which is the one that `map` and `combine` have to use.
+test "a function that tells apart more values than the grid's test gets what a cell holds" (
+  seed: Int,
+) {
+  var rng = random.new(seed), grid = Quadtree<Int>.new(each(2, 4, 5), 0)
+  kinds = each(2, 10)
+  for _ in 0..rng.below(40) {
+    grid.fill(
+      some_box<2>(edit rng, grid.depth),
+      10 * rng.below(2) + rng.below(kinds),
+      same_last_digit,
+    )
+  }
+
+  tens = grid.map(value => value / 10, same)
+  sums = grid.combine(tens, (value, ten) => value + ten, same)
+  expect tens.root.is_collapsed(grid.depth, same) and sums.root.is_collapsed(grid.depth, same)
+  for point in plain.cube_points([0, 0], grid.side()) {
+    value = grid.get(point) else panic("it's in the grid")
+    expect tens.get(point) == value / 10 and sums.get(point) == value + value / 10
+  }
+}

@@ -1,14 +1,20 @@
 // The top of a stored tree.
 
+import hint
 import ./geometry { Cube, Depth, Point, Region }
 import ./page { Page }
-import ./slots { top_slot_depth, top_slots }
+import ./slots { address_of, top_slot_depth, top_slots }
 
 // A uniform grid has no pages. Otherwise this has the depth of the top page's slots, and that page.
 internal type Root<T: Owned, n> = whole(T) | paged(Depth, Page<T, n>)
 
-inline fn root_of<T: Owned + Copy, n>(depth: Depth, take top: Page<T, n>) -> Root<T, n> {
-  if top.is_uniform() { :whole(top.tile.get(0)) } else { :paged(depth, top) }
+fn root_of<T: Owned + Copy, n>(
+  depth: Depth,
+  take top: Page<T, n>,
+  same: fn(T, T) -> Bool,
+) -> Root<T, n> {
+  top.pad(top_slots<n>(depth), same)
+  if top.is_uniform() { :whole(top.tile.first()) } else { :paged(top_slot_depth<n>(depth), top) }
 }
 
 internal inline fn Root.get(self, point: Point<n>) -> read T {
@@ -41,31 +47,66 @@ internal fn Root.fill<T: Owned + Copy, n>(
   :paged(top_depth, top) = edit self else return
   top.fill(top_depth, region, value, same)
   if region.low == [0; n] { top.pad(top_slots<n>(depth), same) }
-  if top.is_uniform() { self = :whole(copy top.tile.get(0)) }
+  if top.is_uniform() { self = :whole(copy top.tile.first()) }
+}
+
+// Gives `value` to a cell that's in the grid.
+internal inline fn Root.set<T: Owned + Copy, n>(
+  edit self,
+  depth: Depth,
+  point: Point<n>,
+  value: T,
+  same: fn(T, T) -> Bool,
+) {
+  if edit self is :paged(top_depth, top)
+      and top.try_set(top_depth, address_of(point), value, same) {
+    return
+  }
+
+  @set_slowly(depth, point, value, same)
+}
+
+fn Root.set_slowly<T: Owned + Copy, n>(
+  edit self,
+  depth: Depth,
+  point: Point<n>,
+  value: T,
+  same: fn(T, T) -> Bool,
+) {
+  hint.no_inline()
+  if edit self is :paged(top_depth, top) {
+    if not top.set(top_depth, point, value, same) { return }
+    top.pad(top_slots<n>(depth), same)
+    if top.is_uniform() { self = :whole(copy top.tile.first()) }
+  } else {
+    @fill(depth, Cube.around(point, 0).region(), value, same)
+  }
 }
 
 internal fn Root.map<T: Owned, n, U: Owned + Copy, E>(
   self,
+  depth: Depth,
   convert: fn(T) -> U fails E,
   same: fn(U, U) -> Bool,
 ) -> Root<U, n> fails E {
   match self {
     :whole(value) => :whole(convert(value))
-    :paged(depth, top) => root_of(depth, top.map(depth, convert, same))
+    :paged(top_depth, top) => root_of(depth, top.map(top_depth, convert, same), same)
   }
 }
 
 internal fn Root.combine<T: Owned, n, U: Owned, V: Owned + Copy, E>(
   self,
   other: Root<U, n>,
+  depth: Depth,
   merge: fn(T, U) -> V fails E,
   same: fn(V, V) -> Bool,
 ) -> Root<V, n> fails E {
   match self {
-    :whole(ours) => other.map(theirs => merge(ours, theirs), same)
-    :paged(depth, top) => match other {
-      :whole(theirs) => @map(ours => merge(ours, theirs), same)
-      :paged(_, other_top) => root_of(depth, top.combine(other_top, depth, merge, same))
+    :whole(ours) => other.map(depth, theirs => merge(ours, theirs), same)
+    :paged(top_depth, top) => match other {
+      :whole(theirs) => @map(depth, ours => merge(ours, theirs), same)
+      :paged(_, other_top) => root_of(depth, top.combine(other_top, top_depth, merge, same), same)
     }
   }
 }
@@ -97,6 +138,6 @@ internal fn Root.fits(self, depth: Depth) -> Bool {
 internal fn Root.is_collapsed(self, depth: Depth, same: fn(T, T) -> Bool) -> Bool {
   :paged(_, top) = self else return true
   top.is_collapsed(same) and every slot in top_slots<n>(depth).count_ones()..64 {
-    same(top.tile.get(0), top.tile.get(slot))
+    same(top.tile.first(), top.tile.get(slot))
   }
 }

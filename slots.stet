@@ -69,6 +69,19 @@ fn layers(dimensions: Int) -> [[u64; 65]; 3] {
   before
 }
 
+// Spreads out the bits of each number, so that those of the other axes fit between them.
+fn spreadings(dimensions: Int) -> [u32; 1024] {
+  var spread = [u32(0); 1024]
+  for number in 0..1024 {
+    for bit in 0..10 {
+      spread[number] |= u32((number >> bit) & 1) << (bit * dimensions)
+    }
+  }
+
+  spread
+}
+
+const spread_numbers = [spreadings(1), spreadings(2), spreadings(3)]
 const z_orders = [z_order(1), z_order(2), z_order(3)]
 const slots_before = [layers(1), layers(2), layers(3)]
 
@@ -81,6 +94,24 @@ internal inline fn slot_at<n>(point: Point<n>, depth: Depth) -> Slot {
 
   Int(z_orders[n - 1][position])
 }
+
+// A cell's slots in the lowest five pages around it, with six bits for each.
+internal type Address = distinct u64
+
+internal inline fn address_of<n>(point: Point<n>) -> Address {
+  var address = u64(0)
+  for axis in 0..n {
+    for part in 0..(n + 2) / n {
+      address |= u64(spread_numbers[n - 1][(point[axis] >> (10 * part)) & 1023])
+        <<% (10 * n * part + axis)
+    }
+  }
+
+  Address(address)
+}
+
+// The cell's slot in the page that's `height` above the bricks.
+internal inline fn Address.slot(self, height: Int) -> Slot { Int((u64(self) >> (6 * height)) & 63) }
 
 // The first cell of a slot, given the first cell of its page.
 internal inline fn corner_of<n>(page_corner: Point<n>, depth: Depth, slot: Slot) -> Point<n> {

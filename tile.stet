@@ -17,7 +17,8 @@ type Planes = [u64; 3]
 // their first slots, and then copies of the first one.
 internal type Tile<T: Owned> = few(Planes, [T; palette_size]) | many(Box<Spread<T>>)
 
-// `changes` has the slots whose value isn't the same as the one before.
+// `changes` has the slots whose value isn't the same as the one before. A run of slots between two
+// changes is always read at its start, so that it has one value even if `same` is loose.
 data Spread<T: Owned> { changes: u64, values: [T; 64] }
 
 internal fn only(slot: Slot) -> u64 { u64(1) << slot }
@@ -51,6 +52,20 @@ inline fn move_to(edit planes: Planes, slots: u64, position: Int) {
   for k in 0..3 { planes[k] ^= (planes[k] ^ spread_bit(position, k)) & slots }
 }
 
+// Whether the positions that were in use still are, with their first slots in order.
+inline fn keeps_order(before: Planes, after: Planes) -> Bool {
+  var earlier = u64(0)
+  for position in 0..palette_size {
+    if slots_at(before, position) == 0 { return true }
+    slots = slots_at(after, position)
+    first = slots & ~(slots -% 1)
+    if first <= earlier { return false }
+    earlier = first
+  }
+
+  true
+}
+
 internal inline fn Tile.filled<T: Owned + Copy>(value: T) -> Tile<T> {
   :few([0; 3], [value; palette_size])
 }
@@ -58,7 +73,14 @@ internal inline fn Tile.filled<T: Owned + Copy>(value: T) -> Tile<T> {
 internal inline fn Tile.get(self, slot: Slot) -> read T {
   match self {
     :few(planes, palette) => palette[position_of(planes, slot)]
-    :many(spread) => spread.values[slot]
+    :many(spread) => spread.values[spread.run_start(slot)]
+  }
+}
+
+internal inline fn Tile.first(self) -> read T {
+  match self {
+    :few(_, palette) => palette[0]
+    :many(spread) => spread.values[0]
   }
 }
 
@@ -81,21 +103,24 @@ internal inline fn Tile.patch(self, slot: Slot) -> (u64, read T) {
       position = position_of(planes, slot)
       (slots_at(planes, position), palette[position])
     }
-    :many(spread) => (spread.run(slot), spread.values[slot])
+    :many(spread) => (spread.run(slot), spread.values[spread.run_start(slot)])
   }
+}
+
+inline fn Spread.run_start(self, slot: Slot) -> Slot {
+  ((@changes & (all_slots >> (63 - slot))) | 1).bit_width() - 1
 }
 
 // The slots between the changes on either side of `slot`.
 inline fn Spread.run(self, slot: Slot) -> u64 {
-  through = slots_below(slot) | only(slot)
-  later = @changes & ~through
-  (later -% 1) & ~later & ~slots_below(((@changes & through) | 1).bit_width() - 1)
+  later = @changes & ~(all_slots >> (63 - slot))
+  (later -% 1) & ~later & ~slots_below(@run_start(slot))
 }
 
 // Makes a tile from patches that don't overlap, each of which begins at the lowest slot that has no
 // value yet. `left` has those slots, and `overflow` takes over once the palette is full.
 internal type Builder<T: Owned> {
-  left: u64,
+  internal readonly left: u64,
   planes: Planes,
   palette: [T; palette_size],
   used: Int,
@@ -104,6 +129,11 @@ internal type Builder<T: Owned> {
 
 internal inline fn Builder.new<T: Owned + Copy>(slots: u64, value: T) -> Builder<T> {
   Builder { left: ~slots, planes: [0; 3], palette: [value; palette_size], used: 1, overflow: none }
+}
+
+// The value that a slot has been given.
+internal inline fn Builder.get(self, slot: Slot) -> read T {
+  if @overflow is some(spread) { spread.values[slot] } else { @palette[position_of(@planes, slot)] }
 }
 
 // Where the next patch begins.
@@ -190,7 +220,56 @@ fn Spread.fits_in_palette(self, same: fn(T, T) -> Bool) -> Bool {
 }
 
 // Gives `value` to some slots.
-internal fn Tile.paint<T: Owned + Copy>(edit self, slots: u64, value: T, same: fn(T, T) -> Bool) {
+internal inline fn Tile.paint<T: Owned + Copy>(
+  edit self,
+  slots: u64,
+  value: T,
+  same: fn(T, T) -> Bool,
+) {
+  if not @try_paint(slots, value, same) { @repaint(slots, value, same) }
+}
+
+// Paints a tile that has two values before and after, if slot 0 keeps its own. Otherwise it returns
+// false, and changes nothing.
+internal inline fn Tile.try_paint<T: Owned + Copy>(
+  edit self,
+  slots: u64,
+  value: T,
+  same: fn(T, T) -> Bool,
+) -> Bool {
+  :few(planes, palette) = edit self else return false
+  if planes[1] != 0 { return false }
+  if same(palette[0], value) {
+    if planes[0] & ~slots == 0 { return planes[0] == 0 }
+    planes[0] &= ~slots
+    return true
+  }
+
+  if has_slot(slots, 0) or not same(palette[1], value) { return false }
+  planes[0] |= slots
+  true
+}
+
+// Paints any tile. It only has to be built again if the palette's order changes.
+internal simd fn Tile.repaint<T: Owned + Copy>(
+  edit self,
+  slots: u64,
+  value: T,
+  same: fn(T, T) -> Bool,
+) {
+  if edit self is :few(planes, palette) {
+    var position = 0
+    while position < palette_size and not same(palette[position], value) { position += 1 }
+    var painted = planes
+    if position < palette_size {
+      move_to(edit painted, slots, position)
+      if keeps_order(planes, painted) {
+        planes = painted
+        return
+      }
+    }
+  }
+
   if edit self is :many(spread) {
     each_slot(slots, slot => spread.values[slot] = value)
     spread.changes &= ~slots
@@ -256,28 +335,30 @@ internal fn Tile.equals(self, other: Tile<T>, same: fn(T, T) -> Bool) -> Bool {
 
 // Only claims call the rest.
 
-// Each slot has a value.
-internal fn Tile.is_readable(self) -> Bool {
-  :few(planes, _) = self else return true
-  slots_at(planes, palette_size) == 0
+// Each slot has a value, and the palette's positions are in the order of their first slots.
+internal fn Tile.is_in_order(self) -> Bool {
+  match self {
+    :few(planes, _) => slots_at(planes, palette_size) == 0 and every position in 1..palette_size {
+      slots_at(planes, position) == 0
+        or slots_at(planes, position - 1).trailing_zeros()
+          < slots_at(planes, position).trailing_zeros()
+    }
+    :many(spread) => not has_slot(spread.changes, 0)
+  }
 }
 
-// The tile is in the one form that its values allow.
+// A tile that's in order is in the one form that its values allow.
 internal fn Tile.is_canonical(self, same: fn(T, T) -> Bool) -> Bool {
   match self {
     :few(planes, palette) => every position in 1..palette_size {
       if slots_at(planes, position) == 0 {
         same(palette[0], palette[position])
       } else {
-        slots_at(planes, position - 1).trailing_zeros()
-            < slots_at(planes, position).trailing_zeros()
-          and not palette[..position].any(earlier => same(earlier, palette[position]))
+        not palette[..position].any(earlier => same(earlier, palette[position]))
       }
     }
-    :many(spread) => not has_slot(spread.changes, 0)
-      and not spread.fits_in_palette(same)
-      and every slot in 1..64 {
-        has_slot(spread.changes, slot) != same(spread.values[slot - 1], spread.values[slot])
-      }
+    :many(spread) => not spread.fits_in_palette(same) and every slot in 1..64 {
+      has_slot(spread.changes, slot) != same(spread.values[slot - 1], spread.values[slot])
+    }
   }
 }
