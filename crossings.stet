@@ -1,11 +1,13 @@
 // Follows a ray through a grid's pages, one block at a time.
 
+import hint
 import ./fraction { Fraction }
 import ./geometry { Cube, Depth, Point, max_depth }
 import ./page { Page }
 import ./ray { Ray }
 import ./root { Root }
-import ./slots { block_levels, page_levels, slot_at }
+import ./slots { block_levels, page_levels, page_side, slot_at }
+import ./stepper { Stepper }
 import ./tile { has_slot }
 
 // A block that a ray is in from the time `enter` until the time `exit`, which is later.
@@ -20,45 +22,48 @@ pub type Crossing<T: Owned, n> {
 // The first of the block's cells that the ray crosses.
 pub fn Crossing.first_cell(self) -> Point<n> { @ray.cell_after(@enter) }
 
-// The ray is about to cross `cell`, unless it's done. It stops or leaves the grid at the time
-// `end`.
+// The ray enters `cell` at the time `now`, unless it's done. A ray that's too large for a stepper
+// is moved by fractions, and stops or leaves the grid at the time `end`.
 //
 // `path` has the pages around the last cell, by their heights. The one at `height` is also around
-// the next cell, so the search for that begins there.
+// the next cell, so the search for that begins there. Bricks aren't in it, and `brick_side` is 1 if
+// the grid is too small to have any.
 pub type Crossings<T: Owned, n> {
   ray: Ray<n>,
   root: read Root<T, n>,
   depth: Depth,
-  end: Fraction,
-  is_done: Bool,
-  cell: Point<n>,
-  height: Int,
-  path: [read Page<T, n>?; max_depth / 2],
+  stepper: Stepper<n> = Stepper<n>.idle(),
+  end: Fraction? = none,
+  is_done: Bool = true,
+  now: Fraction = Fraction(0),
+  cell: Point<n> = [0; n],
+  height: Int = 0,
+  brick_side: u64 = 1,
+  path: [read Page<T, n>?; max_depth / 2] = [none; max_depth / 2],
 }
 
 internal inline fn Crossings.new(root: Root<T, n>, depth: Depth, ray: Ray<n>) -> Crossings<T, n> {
   from root
 
-  var crossings = Crossings<T, n> {
-    ray,
-    root,
-    depth,
-    end: Fraction(0),
-    is_done: true,
-    cell: [0; n],
-    height: 0,
-    path: [none; max_depth / 2],
-  }
-
+  var crossings = Crossings<T, n> { ray, root, depth }
   if root is :paged(top_depth, top) {
     crossings.height = top_depth / page_levels<n>()
     crossings.path[crossings.height] = top
+    if top_depth > 0 { crossings.brick_side = u64(page_side<n>()) }
   }
 
-  if ray.span_in(Cube<n>.root(depth)) is some(span) {
-    crossings.end = span.exit
+  if stepper.can_step(ray, depth) {
+    crossings.stepper.aim(ray, depth)
+    (start, end) = (crossings.stepper.start, crossings.stepper.end)
+    if start < end {
+      crossings.is_done = false
+      crossings.cell = crossings.stepper.cell_after(start)
+      if start > 0 and ray.span_in(Cube<n>.root(depth)) is some(span) { crossings.now = span.enter }
+    }
+  } else if ray.span_in(Cube<n>.root(depth)) is some(span) {
     crossings.is_done = false
     crossings.cell = ray.cell_after(span.enter)
+    (crossings.now, crossings.end) = (span.enter, span.exit)
   }
 
   crossings
@@ -67,21 +72,45 @@ internal inline fn Crossings.new(root: Root<T, n>, depth: Depth, ray: Ray<n>) ->
 // Returns the depth and the value of the block that has the next cell.
 inline fn Crossings.find_block(edit self) -> (Depth, read T) {
   var page: read Page<T, n> = @path[@height] else return (@depth, @root.get(@cell))
+  var height = @height
   loop {
-    depth = @height * page_levels<n>()
+    depth = height * page_levels<n>()
     slot = slot_at(@cell, depth)
     if not has_slot(page.split, slot) {
       return (depth + block_levels<n>(page.tile.changes(), page.split, slot), page.tile.get(slot))
     }
 
-    if @height == 1 {
+    if height == 1 {
       (brick, cell) = (page.bricks[page.rank(slot)], slot_at(@cell, 0))
       return (block_levels<n>(brick.changes(), 0, cell), brick.get(cell))
     }
 
     page = page.pages[page.rank(slot)]
-    @height -= 1
-    @path[@height] = page
+    height -= 1
+    @path[height] = page
+  }
+}
+
+// Goes on to a cell of another block. Returns the depth of the largest node that it has left.
+inline fn Crossings.move_to(edit self, cell: Point<n>) -> Int {
+  var moved = u64(1)
+  for axis in 0..n {
+    moved |= u64.wrap(cell[axis] ^ @cell[axis])
+    @cell[axis] = cell[axis]
+  }
+
+  @height = Int(u64.wrap(63 - (moved | @brick_side).leading_zeros()) / u64(page_levels<n>()))
+  63 - moved.leading_zeros()
+}
+
+// Goes on from a block by fractions. A ray that has a stepper only calls this for its last block.
+fn Crossings.leave(edit self, cube: Cube<n>) {
+  hint.no_inline()
+  @now = @ray.exit_from(cube, @depth)
+  if @end is some(end) and @now.is_less_than(end) {
+    _ = @move_to(@ray.cell_after(@now))
+  } else {
+    @is_done = true
   }
 }
 
@@ -89,18 +118,23 @@ pub Crossings<T, n> is Iterator {
   inline fn next(edit self) -> Crossing<T, n>? {
     if @is_done { return none }
     (depth, value) = @find_block()
-    cube = Cube.around(@cell, depth)
-    exit = @ray.exit_from(cube, @depth)
-    if exit.is_less_than(@end) {
-      cell = @ray.cell_after(exit)
-      var moved = 0
-      for axis in 0..n { moved |= cell[axis] ^ @cell[axis] }
-      @height = max(@height, (moved.bit_width() - 1) / page_levels<n>())
-      @cell = cell
+    (cube, enter) = (Cube.around(@cell, depth), @now)
+    exit = @stepper.exit_from(@cell, depth)
+    if exit < @stepper.end {
+      cell = @stepper.cell_after(exit)
+      left = @move_to(cell)
+
+      // Of the faces that it meets at once, this picks the one that Ray.exit_from would.
+      var axis = n - 1
+      for lower in reverse 0..n - 1 {
+        axis = if (cell[lower] ^ cube.corner[lower]) >> left != 0 { lower } else { axis }
+      }
+
+      @now = @stepper.time_at(axis, @cell[axis])
     } else {
-      @is_done = true
+      @leave(cube)
     }
 
-    Crossing { cube, value, enter: @ray.entry_into(cube, @depth), exit, ray: @ray }
+    Crossing { cube, value, enter, exit: @now, ray: @ray }
   }
 }

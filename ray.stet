@@ -13,7 +13,12 @@ pub const max_scale = 1 << 20
 pub const max_coordinate = 1 << 60
 
 // At time t, the ray is at (origin + t * direction) / scale. It runs from time 0 until `end`.
-pub type Ray<n> { origin: [Int; n], direction: [Int; n], scale: Int, end: Fraction }
+pub type Ray<n> {
+  internal readonly origin: [Int; n],
+  internal readonly direction: [Int; n],
+  internal readonly scale: Int,
+  end: Fraction,
+}
   claim 1 <= @scale <= max_scale
   claim every axis in 0..n {
     -(1 << 62) <= @origin[axis] <= 1 << 62 and -(1 << 62) <= @direction[axis] <= 1 << 62
@@ -63,6 +68,9 @@ pub fn Ray.from_cell(cell: Point<n>, direction: [Int; n]) -> Ray<n> fails Invali
 pub fn Ray.between_cells(start: Point<n>, end: Point<n>) -> Ray<n> fails InvalidRay {
   Ray.segment(start, end, 1).moved_to_center()
 }
+
+// Whether the ray stops at time 1.
+internal fn Ray.is_segment(self) -> Bool { @end.parts() == (1, 1) }
 
 // Moves a ray whose scale is 1 by half a cell along each axis.
 fn Ray.moved_to_center(self) -> Ray<n> {
@@ -200,21 +208,6 @@ internal inline fn Ray.exit_from(self, cube: Cube<n>, grid_depth: Depth) -> Frac
   }
 
   exit
-}
-
-// When the ray enters a cube that it crosses in a grid, or starts. Ties go as for `exit_from`.
-internal inline fn Ray.entry_into(self, cube: Cube<n>, grid_depth: Depth) -> Fraction {
-  var enter = Fraction(0), rank = 64
-  for axis in 0..n {
-    if @direction[axis] == 0 { continue }
-    plane = cube.corner[axis] + if @direction[axis] > 0 { 0 } else { cube.side() }
-    (time, plane_rank) = (@time_at(axis, plane), (plane | (1 << grid_depth)).trailing_zeros())
-    if enter.is_less_than(time) or (time == enter and plane_rank > rank) {
-      (enter, rank) = (time, plane_rank)
-    }
-  }
-
-  enter
 }
 
 // Returns the cell that the ray is in just after a time that it spends in a grid.

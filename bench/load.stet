@@ -36,11 +36,11 @@ fn dig_crater(edit world: Octree<Voxel>, x: Int, y: Int, z: Int) {
 
 fn play() {
   var world = Octree<Voxel>.new(9, :air), rng = random.new(1)
-  heights = List.filled_by(side * side, at => hill_height(at % side, at / side))
+  heights = List.filled_by(side * side, at => u16(hill_height(at % side, at / side)))
   time("build hills", () => {
     for y in 0..side {
       for x in 0..side {
-        column = Region { low: [x, y, 0], high: [x + 1, y + 1, heights[y * side + x]] }
+        column = Region { low: [x, y, 0], high: [x + 1, y + 1, Int(heights[y * side + x])] }
         world.fill(column, :rock, same)
       }
     }
@@ -51,7 +51,7 @@ fn play() {
   time("dig craters", () => {
     for _ in 0..100 {
       (x, y) = (rng.below(side), rng.below(side))
-      dig_crater(edit world, x, y, heights[y * side + x])
+      dig_crater(edit world, x, y, Int(heights[y * side + x]))
     }
 
     world.node_count()
@@ -60,7 +60,11 @@ fn play() {
   time("set cells", () => {
     for _ in 0..1_000_000 {
       (x, y) = (rng.below(side), rng.below(side))
-      world.set([x, y, heights[y * side + x] + rng.below(9) - 4], Voxel.all[rng.below(4)], same)
+      world.set(
+        [x, y, Int(heights[y * side + x]) + rng.below(9) - 4],
+        Voxel.all[rng.below(4)],
+        same,
+      )
     }
 
     world.node_count()
@@ -79,8 +83,8 @@ fn play() {
     var blocked = 0
     for _ in 0..1_000_000 {
       (x, y, far_x, far_y) = (rng.below(side), rng.below(side), rng.below(side), rng.below(side))
-      eye = [x, y, heights[y * side + x] + 10]
-      sight = Ray.between_cells(eye, [far_x, far_y, heights[far_y * side + far_x] + 10])
+      eye = [x, y, Int(heights[y * side + x]) + 10]
+      sight = Ray.between_cells(eye, [far_x, far_y, Int(heights[far_y * side + far_x]) + 10])
       blocked += Int(world.cast(sight).first_where(crossing => crossing.value != :air) is not none)
     }
 
