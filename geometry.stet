@@ -89,7 +89,16 @@ pub fn Cube.side(self) -> Int { 1 << @depth }
 pub fn Cube.cell_count(self) -> i128 {
   require n <= 3
 
-  i128(1) << (n * @depth)
+  powers_of_two[n * @depth]
+}
+
+// Looking one up is quicker than shifting an i128.
+const powers_of_two = powers()
+
+fn powers() -> [i128; 3 * max_depth + 1] {
+  var found = [i128(0); 3 * max_depth + 1]
+  for exponent in 0..=3 * max_depth { found[exponent] = i128(1) << exponent }
+  found
 }
 
 pub fn Cube.region(self) -> Region<n> {

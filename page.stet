@@ -184,7 +184,7 @@ internal simd fn Page.set<T: Owned + Copy, n>(
 inline fn part_in<n>(region: Region<n>, depth: Depth, slot: Slot) -> Region<n> {
   var inside = region
   for axis in 0..n {
-    corner = slots.coordinate_of(slot, axis, n) << depth
+    corner = slots.place_of<n>(slot, axis) << depth
     inside.low[axis] = max(region.low[axis] - corner, 0)
     inside.high[axis] = min(region.high[axis] - corner, 1 << depth)
   }
@@ -290,6 +290,22 @@ inline fn Draft.push_brick<T: Owned + Copy, n>(
   @split |= only(slot)
 }
 
+// A brick of two values is written straight into the list, which is twice as quick as copying it.
+inline fn Draft.push_mapped<T: Owned + Copy, n, S: Owned, E>(
+  edit self,
+  slot: Slot,
+  brick: Tile<S>,
+  convert: fn(S) -> T fails E,
+  same: fn(T, T) -> Bool,
+) fails E {
+  (a, b, seconds) = brick.as_pair() else return @push_brick(slot, brick.map(convert, same), same)
+  (first, second) = (convert(a), convert(b))
+  if not same(@tile.get(slot), first) { @strays.push((slot, first)) }
+  if same(first, second) { return }
+  @bricks.push(Tile<T>.pair(first, second, seconds))
+  @split |= only(slot)
+}
+
 inline fn Draft.push_page<T: Owned + Copy, n>(
   edit self,
   slot: Slot,
@@ -321,7 +337,7 @@ internal simd fn Page.map<T: Owned, n, U: Owned + Copy, E>(
   loop {
     if depth == page_levels<n>() {
       each_slot(draft.take_ready(), slot => {
-        draft.push_brick(slot, @bricks[@rank(slot)].map(convert, same), same)
+        draft.push_mapped(slot, @bricks[@rank(slot)], convert, same)
       })
     } else {
       each_slot(draft.take_ready(), slot => {
@@ -354,7 +370,7 @@ internal simd fn Page.combine<T: Owned, n, U: Owned, V: Owned + Copy, E>(
   loop {
     if depth == page_levels<n>() {
       each_slot(draft.take_ready(), slot => {
-        draft.push_brick(slot, @combine_bricks(other, slot, merge, same), same)
+        @combine_bricks(other, slot, edit draft, merge, same)
       })
     } else {
       each_slot(draft.take_ready(), slot => {
@@ -376,17 +392,22 @@ inline fn Page.combine_bricks<T: Owned, n, U: Owned, V: Owned + Copy, E>(
   self,
   other: Page<U, n>,
   slot: Slot,
+  edit draft: Draft<V, n>,
   merge: fn(T, U) -> V fails E,
   same: fn(V, V) -> Bool,
-) -> Tile<V> fails E {
+) fails E {
   if not has_slot(other.split, slot) {
     theirs = other.tile.get(slot)
-    @bricks[@rank(slot)].map(ours => merge(ours, theirs), same)
+    draft.push_mapped(slot, @bricks[@rank(slot)], ours => merge(ours, theirs), same)
   } else if not has_slot(@split, slot) {
     ours = @tile.get(slot)
-    other.bricks[other.rank(slot)].map(theirs => merge(ours, theirs), same)
+    draft.push_mapped(slot, other.bricks[other.rank(slot)], theirs => merge(ours, theirs), same)
   } else {
-    @bricks[@rank(slot)].combine(other.bricks[other.rank(slot)], merge, same)
+    draft.push_brick(
+      slot,
+      @bricks[@rank(slot)].combine(other.bricks[other.rank(slot)], merge, same),
+      same,
+    )
   }
 }
 
@@ -439,20 +460,25 @@ internal simd fn Page.each_block<T: Owned, n, E>(
   visit: fn(Cube<n>, T) fails E,
 ) fails E {
   reach = reach_of(region, depth)
-  slots.each_run<n, E>(block_starts<n>(@tile.changes(), @split), reach.touched, (slot, levels) => {
+  starts = block_starts<n>(@tile.changes(), @split)
+  each_slot(slots.runs_touching<n>(starts, reach.touched), slot => {
     start = slots.corner_of(corner, depth, slot)
     if not has_slot(@split, slot) {
-      visit(Cube.around(start, depth + levels), @tile.get(slot))
+      visit(Cube.around(start, depth + slots.run_levels<n>(starts, slot)), @tile.get(slot))
     } else if depth == page_levels<n>() {
       brick = @bricks[@rank(slot)]
+      cell_starts = block_starts<n>(brick.changes(), 0)
       wanted = if has_slot(reach.covered, slot) {
-        all_slots
+        cell_starts
       } else {
-        reach_of(part_in(region, depth, slot), 0).touched
+        slots.runs_touching<n>(cell_starts, reach_of(part_in(region, depth, slot), 0).touched)
       }
 
-      slots.each_run<n, E>(block_starts<n>(brick.changes(), 0), wanted, (cell, cell_levels) => {
-        visit(Cube.around(slots.corner_of(start, 0, cell), cell_levels), brick.get(cell))
+      brick.each_value(wanted, (cell, value) => {
+        visit(
+          Cube.around(slots.corner_of(start, 0, cell), slots.run_levels<n>(cell_starts, cell)),
+          value,
+        )
       })
     } else {
       // allow(deep-input): each call goes down at least two of the 40 levels.

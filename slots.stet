@@ -3,7 +3,7 @@
 // so the slots of any node within a page are a run of bits.
 
 import ./geometry { Depth, Point }
-import ./tile { Slot, all_slots, only }
+import ./tile { Slot, all_slots, each_slot, only }
 
 // How many levels of the tree a page stands for.
 internal inline fn page_levels<n>() -> Int { 6 / n }
@@ -29,7 +29,7 @@ inline fn first_node<n>(levels: Int) -> u64 { all_slots >> (64 - (1 << (n * leve
 inline fn node_starts<n>(levels: Int) -> u64 { all_slots / first_node<n>(levels) }
 
 // A slot's place along an axis.
-internal inline fn coordinate_of(slot: Slot, axis: Int, dimensions: Int) -> Int {
+fn coordinate_of(slot: Slot, axis: Int, dimensions: Int) -> Int {
   var coordinate = 0
   for bit in 0..6 / dimensions {
     coordinate |= ((slot >> (bit * dimensions + axis)) & 1) << bit
@@ -81,6 +81,29 @@ fn spreadings(dimensions: Int) -> [u32; 1024] {
   spread
 }
 
+// Gives each slot's place along each axis.
+fn places(dimensions: Int) -> [[SlotByte; 64]; 3] {
+  var coordinates = [[SlotByte(0); 64]; 3]
+  for axis in 0..dimensions {
+    for slot in 0..64 {
+      coordinates[axis][slot] = SlotByte(coordinate_of(slot, axis, dimensions))
+    }
+  }
+
+  coordinates
+}
+
+type Levels = u8 where it <= 6
+
+// Gives the levels in a node, by the number of slots that it has after its first.
+fn node_levels(dimensions: Int) -> [Levels; 65] {
+  var levels = [Levels(0); 65]
+  for level in 0..=6 / dimensions { levels[(1 << (level * dimensions)) - 1] = Levels(level) }
+  levels
+}
+
+const slot_places = [places(1), places(2), places(3)]
+const levels_by_length = [node_levels(1), node_levels(2), node_levels(3)]
 const spread_numbers = [spreadings(1), spreadings(2), spreadings(3)]
 const z_orders = [z_order(1), z_order(2), z_order(3)]
 const slots_before = [layers(1), layers(2), layers(3)]
@@ -113,10 +136,12 @@ internal inline fn address_of<n>(point: Point<n>) -> Address {
 // The cell's slot in the page that's `height` above the bricks.
 internal inline fn Address.slot(self, height: Int) -> Slot { Int((u64(self) >> (6 * height)) & 63) }
 
+internal inline fn place_of<n>(slot: Slot, axis: Int) -> Int { Int(slot_places[n - 1][axis][slot]) }
+
 // The first cell of a slot, given the first cell of its page.
 internal inline fn corner_of<n>(page_corner: Point<n>, depth: Depth, slot: Slot) -> Point<n> {
   var corner = page_corner
-  for axis in 0..n { corner[axis] |= coordinate_of(slot, axis, n) << depth }
+  for axis in 0..n { corner[axis] |= place_of<n>(slot, axis) << depth }
   corner
 }
 
@@ -157,16 +182,18 @@ internal inline fn block_starts<n>(changes: u64, split: u64) -> u64 {
   starts | 1
 }
 
-// Goes through the runs that `block_starts` marked, and calls `visit` for each one that has a slot
-// in `wanted`. It's given the run's first slot, and how many levels of the page the run's node has.
-internal inline fn each_run<n, E>(starts: u64, wanted: u64, visit: fn(Slot, Int) fails E) fails E {
-  var rest = starts
-  while rest != 0 {
-    slot = rest.trailing_zeros()
-    through = rest ^ (rest - 1)
-    rest &= rest - 1
-    if wanted & (rest -% 1) & ~rest & ~(through >> 1) != 0 {
-      visit(slot, (rest.trailing_zeros() - slot).trailing_zeros() / n)
-    }
-  }
+// How many levels of the page the run that begins at a slot has, given where all the runs begin.
+internal inline fn run_levels<n>(starts: u64, slot: Slot) -> Int {
+  Int(levels_by_length[n - 1][(((starts >> 1) | only(63)) >> slot).trailing_zeros()])
+}
+
+// Keeps the starts of just those runs that have a slot in `wanted`.
+internal inline fn runs_touching<n>(starts: u64, wanted: u64) -> u64 {
+  if wanted == all_slots { return starts }
+  var kept = u64(0)
+  each_slot(starts, slot => {
+    if (wanted >> slot) & first_node<n>(run_levels<n>(starts, slot)) != 0 { kept |= only(slot) }
+  })
+
+  kept
 }

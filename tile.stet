@@ -70,6 +70,17 @@ internal inline fn Tile.filled<T: Owned + Copy>(value: T) -> Tile<T> {
   :few([0; 3], [value; palette_size])
 }
 
+// A tile that has `second` in some slots, but not slot 0, and `first` in the others.
+internal inline fn Tile.pair<T: Owned + Copy>(first: T, second: T, seconds: u64) -> Tile<T> {
+  :few([seconds, 0, 0], [first, second, first, first, first, first, first])
+}
+
+// Returns what `pair` would need to make the tile, if it has just two values. Most bricks do.
+internal inline fn Tile.as_pair(self) -> (read T, read T, u64)? {
+  :few(planes, palette) = self else return none
+  if planes[1] == 0 and planes[0] != 0 { (palette[0], palette[1], planes[0]) } else { none }
+}
+
 internal inline fn Tile.get(self, slot: Slot) -> read T {
   match self {
     :few(planes, palette) => palette[position_of(planes, slot)]
@@ -295,6 +306,17 @@ internal inline fn Tile.map<T: Owned, U: Owned + Copy, E>(
     (patch, value) = @patch(slot)
     (patch, convert(value))
   }, same)
+}
+
+// Calls `visit` with each of some slots and its value, lowest first.
+internal inline fn Tile.each_value<T: Owned, E>(self, slots: u64, visit: fn(Slot, T) fails E)
+    fails E {
+  if self is :few(planes, palette) and planes[1] == 0 {
+    seconds = planes[0]
+    each_slot(slots, slot => visit(slot, palette[(seconds >> slot) & 1]))
+  } else {
+    each_slot(slots, slot => visit(slot, @get(slot)))
+  }
 }
 
 // Returns a tile of merged values. `merge` is called as `map` calls `convert`, for each overlap of
