@@ -4,7 +4,9 @@
 // A page doesn't store where it is. Each walk passes down `depth`, the depth of the page's slots.
 
 import ./geometry { Cube, Depth, Point, Region }
-import ./slots { Address, address_of, block_starts, page_levels, page_side, slot_at, slots_between }
+import ./slots {
+  Address, address_of, block_starts, line_between, page_levels, page_side, slot_at, slots_between,
+}
 import ./tile { Builder, Slot, Tile, all_slots, each_slot, has_slot, only, slots_below }
 
 // `tile` has the value of each slot's first cell. The slots in `split` have other values too, and
@@ -73,12 +75,40 @@ fn Page.open<T: Owned + Copy, n>(edit self, depth: Depth, slot: Slot) {
 // Drops a slot's child.
 fn Page.close(edit self, depth: Depth, slot: Slot) {
   if depth == page_levels<n>() {
-    @bricks.remove_range(@rank(slot), @rank(slot) + 1)
+    _ = @bricks.remove(@rank(slot))
   } else {
-    @pages.remove_range(@rank(slot), @rank(slot) + 1)
+    _ = @pages.remove(@rank(slot))
   }
 
   @split &= ~only(slot)
+}
+
+// Returns false if all of a slot's cells have `value` already. Otherwise it sees that the slot has
+// a child to put the value in.
+inline fn Page.needs_child<T: Owned + Copy, n>(
+  edit self,
+  depth: Depth,
+  slot: Slot,
+  value: T,
+  same: fn(T, T) -> Bool,
+) -> Bool {
+  if has_slot(@split, slot) { return true }
+  if same(@tile.get(slot), value) { return false }
+  @open(depth, slot)
+  true
+}
+
+inline fn Page.paint_brick<T: Owned + Copy, n>(
+  edit self,
+  slot: Slot,
+  cells: u64,
+  value: T,
+  same: fn(T, T) -> Bool,
+) {
+  edit brick = @bricks[@rank(slot)]
+  if brick.try_paint(cells, value, same) { return }
+  brick.repaint(cells, value, same)
+  if brick.is_uniform() { @close(page_levels<n>(), slot) }
 }
 
 // Sets a cell if that changes nothing but its brick. Otherwise it returns false, and `set` has to
@@ -156,15 +186,9 @@ internal simd fn Page.set<T: Owned + Copy, n>(
   slot = slot_at(point, depth)
   var is_first = true
   if depth > 0 {
-    if not has_slot(@split, slot) {
-      if same(@tile.get(slot), value) { return false }
-      @open(depth, slot)
-    }
-
+    if not @needs_child(depth, slot, value, same) { return false }
     if depth == page_levels<n>() {
-      edit brick = @bricks[@rank(slot)]
-      brick.paint(only(slot_at(point, 0)), value, same)
-      if brick.is_uniform() { @close(depth, slot) }
+      @paint_brick(slot, only(slot_at(point, 0)), value, same)
     } else {
       edit child = @pages[@rank(slot)]
 
@@ -221,16 +245,10 @@ internal simd fn Page.fill<T: Owned + Copy, n>(
   reach = reach_of(region, depth)
   each_slot(reach.covered & @split, slot => @close(depth, slot))
   each_slot(reach.touched & ~reach.covered, slot => {
-    if not has_slot(@split, slot) {
-      if same(@tile.get(slot), value) { return }
-      @open(depth, slot)
-    }
-
+    if not @needs_child(depth, slot, value, same) { return }
     inside = part_in(region, depth, slot)
     if depth == page_levels<n>() {
-      edit brick = @bricks[@rank(slot)]
-      brick.paint(reach_of(inside, 0).covered, value, same)
-      if brick.is_uniform() { @close(depth, slot) }
+      @paint_brick(slot, reach_of(inside, 0).covered, value, same)
     } else {
       edit child = @pages[@rank(slot)]
 
@@ -241,6 +259,86 @@ internal simd fn Page.fill<T: Owned + Copy, n>(
   })
 
   if reach.begun != 0 { @tile.paint(reach.begun, value, same) }
+}
+
+// A column or a row of cells, which goes along `axis` from `start`. That's on the grid's lowest
+// face. The line has the first cells of slots whose depth is at most `alignment`.
+internal type Line<n> {
+  internal readonly axis: Int where 0 <= it < n,
+  start: Point<n>,
+  brick_start: Slot,
+  alignment: Int,
+}
+
+// Returns the line that a box is part of, if it's one cell wide along every other axis.
+internal inline fn line_of<n>(region: Region<n>) -> Line<n>? {
+  var axis = 0, long_axes = 0
+  for each_axis in 0..n {
+    if region.high[each_axis] - region.low[each_axis] > 1 {
+      (axis, long_axes) = (each_axis, long_axes + 1)
+    }
+  }
+
+  // With one dimension a line covers whole slots, and `fill_line` would visit all of their cells.
+  if n == 1 or long_axes > 1 { return none }
+
+  var start = [0; n], bits = 0
+  for each_axis in 0..n {
+    start[each_axis] = if each_axis == axis { 0 } else { region.low[each_axis] }
+    bits |= start[each_axis]
+  }
+
+  Line { axis, start, brick_start: slot_at(start, 0), alignment: bits.trailing_zeros() }
+}
+
+// Does what `fill` does, for the cells of a line from `low` up to `high`. Those are measured from
+// the page's face, and at least one of them is in the page, whose slots aren't single cells.
+internal simd fn Page.fill_line<T: Owned + Copy, n>(
+  edit self,
+  depth: Depth,
+  line: Line<n>,
+  low: Int,
+  high: Int,
+  value: T,
+  same: fn(T, T) -> Bool,
+) {
+  (start, axis) = (slot_at(line.start, depth), line.axis)
+  (first, end) = (max(low >> depth, 0), min(((high - 1) >> depth) + 1, page_side<n>()))
+  touched = line_between<n>(start, axis, first, end)
+  if depth == page_levels<n>() {
+    whole = line_between<n>(line.brick_start, axis, 0, page_side<n>())
+    is_cut = low > 0 or high < page_side<n>() << depth
+    each_slot(touched, slot => {
+      if not @needs_child(depth, slot, value, same) { return }
+      var cells = whole
+      if is_cut {
+        face = slots.place_of<n>(slot, axis) << depth
+        cells = line_between<n>(
+          line.brick_start,
+          axis,
+          max(low - face, 0),
+          min(high - face, page_side<n>()),
+        )
+      }
+
+      @paint_brick(slot, cells, value, same)
+    })
+  } else {
+    each_slot(touched, slot => {
+      if not @needs_child(depth, slot, value, same) { return }
+      face = slots.place_of<n>(slot, axis) << depth
+      edit child = @pages[@rank(slot)]
+
+      // allow(deep-input): each call goes down at least two of the 40 levels.
+      child.fill_line(depth - page_levels<n>(), line, low - face, high - face, value, same)
+      if child.is_uniform() { @close(depth, slot) }
+    })
+  }
+
+  if line.alignment >= depth {
+    begun = line_between<n>(start, axis, max(-(-low >> depth), 0), end)
+    if begun != 0 { @tile.paint(begun, value, same) }
+  }
 }
 
 // A page that's being made. `left` has the slots whose children are still to be made.

@@ -323,3 +323,37 @@ test "a function that tells apart more values than the grid's test gets what a c
     expect tens.get(point) == value / 10 and sums.get(point) == value + value / 10
   }
 }
+
+// Fills lines along any axis, through the cells near one corner of a node, and often all of them.
+fn expect_lines_match<n>(seed: Int, depth: Int) {
+  var rng = random.new(seed), grid = Grid<Int, n>.new(depth, 0), tree = Node<Int, n>.leaf(0)
+  corner = Cube.around(samples.some_point<n>(edit rng, depth), rng.below(depth + 1)).corner
+  (kinds, width) = (1 + rng.below(10), min(grid.side(), 1 << rng.below(4)))
+  for _ in 0..rng.below(80) {
+    var line = Region<n> { low: corner, high: corner }
+    for axis in 0..n {
+      line.low[axis] ^= rng.below(width)
+      line.high[axis] = line.low[axis] + 1
+    }
+
+    (axis, value) = (rng.below(n), rng.below(kinds))
+    line.low[axis] = max(line.low[axis] - rng.below(70), 0)
+    line.high[axis] = min(line.high[axis] + rng.below(70), grid.side())
+    grid.root.fill(depth, line, value, same)
+    tree.fill(grid.cube(), line, value, same)
+  }
+
+  expect_has_blocks(grid, tree, grid.bounds())
+}
+
+test "filling columns and rows agrees with a plain tree" (seed: Int, size: u8) {
+  expect_lines_match<2>(seed, Int(size) % 14)
+  expect_lines_match<3>(seed, Int(size) % 10)
+}
+
+test "a line costs nothing where its cells already have the value" {
+  var grid = Octree<Int>.new(max_depth, 0)
+  grid.set([1, 1, 1], 1, same)
+  grid.fill(Region { low: [1, 1, 0], high: [2, 2, grid.side()] }, 0, same)
+  expect grid.node_count() == 1
+}

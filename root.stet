@@ -45,7 +45,12 @@ internal fn Root.fill<T: Owned + Copy, n>(
   }
 
   :paged(top_depth, top) = edit self else return
-  top.fill(top_depth, region, value, same)
+  if top_depth > 0 and page.line_of(region) is some(line) {
+    top.fill_line(top_depth, line, region.low[line.axis], region.high[line.axis], value, same)
+  } else {
+    top.fill(top_depth, region, value, same)
+  }
+
   if region.low == [0; n] { top.pad(top_slots<n>(depth), same) }
   if top.is_uniform() { self = :whole(copy top.tile.first()) }
 }

@@ -102,6 +102,21 @@ fn node_levels(dimensions: Int) -> [Levels; 65] {
   levels
 }
 
+// For each axis and length, gives a line of that many slots from slot 0.
+fn lines(dimensions: Int) -> [[u64; 65]; 3] {
+  var found = layers(dimensions)
+  for axis in 0..dimensions {
+    for other in 0..dimensions {
+      if other == axis { continue }
+      first_layer = layers(dimensions)[other][1]
+      for edit slots in found[axis] { slots &= first_layer }
+    }
+  }
+
+  found
+}
+
+const slot_lines = [lines(1), lines(2), lines(3)]
 const slot_places = [places(1), places(2), places(3)]
 const levels_by_length = [node_levels(1), node_levels(2), node_levels(3)]
 const spread_numbers = [spreadings(1), spreadings(2), spreadings(3)]
@@ -148,6 +163,11 @@ internal inline fn corner_of<n>(page_corner: Point<n>, depth: Depth, slot: Slot)
 // The slots whose coordinate on an axis is from `low` up to, but not including, `high`.
 internal inline fn slots_between<n>(axis: Int, low: Int, high: Int) -> u64 {
   slots_before[n - 1][axis][high] & ~slots_before[n - 1][axis][low]
+}
+
+// The same, but of just the slots that are in line with `start`, whose coordinate on the axis is 0.
+internal inline fn line_between<n>(start: Slot, axis: Int, low: Int, high: Int) -> u64 {
+  (slot_lines[n - 1][axis][high] ^ slot_lines[n - 1][axis][low]) <<% start
 }
 
 // How many levels of the page the block at a slot has. `changes` has the slots that differ from the

@@ -251,13 +251,41 @@ internal inline fn Tile.try_paint<T: Owned + Copy>(
   :few(planes, palette) = edit self else return false
   if planes[1] != 0 { return false }
   if same(palette[0], value) {
-    if planes[0] & ~slots == 0 { return planes[0] == 0 }
+    if planes[0] & ~slots == 0 { return false }
     planes[0] &= ~slots
     return true
   }
 
   if has_slot(slots, 0) or not same(palette[1], value) { return false }
   planes[0] |= slots
+  true
+}
+
+// Paints a tile that has one or two values, unless it would then have a third.
+inline fn repaint_pair<T: Owned + Copy>(
+  edit seconds: u64,
+  edit palette: [T; palette_size],
+  slots: u64,
+  value: T,
+  same: fn(T, T) -> Bool,
+) -> Bool {
+  if same(palette[0], value) {
+    seconds &= ~slots
+  } else if seconds & ~slots == 0 or same(palette[1], value) {
+    seconds |= slots
+    palette[1] = value
+  } else {
+    return false
+  }
+
+  if has_slot(seconds, 0) {
+    seconds = ~seconds
+    palette[1] = palette[0]
+    palette[0] = value
+    for position in 2..palette_size { palette[position] = value }
+  }
+
+  if seconds == 0 { palette[1] = palette[0] }
   true
 }
 
@@ -269,6 +297,7 @@ internal simd fn Tile.repaint<T: Owned + Copy>(
   same: fn(T, T) -> Bool,
 ) {
   if edit self is :few(planes, palette) {
+    if planes[1] == 0 and repaint_pair(edit planes[0], edit palette, slots, value, same) { return }
     var position = 0
     while position < palette_size and not same(palette[position], value) { position += 1 }
     var painted = planes
