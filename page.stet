@@ -64,20 +64,32 @@ internal fn Page.pad<T: Owned + Copy, n>(edit self, inside: u64, same: fn(T, T) 
 // Gives a slot a child, which starts with the slot's value everywhere.
 fn Page.open<T: Owned + Copy, n>(edit self, depth: Depth, slot: Slot) {
   if depth == page_levels<n>() {
-    @bricks.insert(@rank(slot), Tile<T>.filled(@tile.get(slot)))
+    insert_child(edit @bricks, @rank(slot), Tile<T>.filled(@tile.get(slot)))
   } else {
-    @pages.insert(@rank(slot), Page<T, n>.filled(@tile.get(slot)))
+    insert_child(edit @pages, @rank(slot), Page<T, n>.filled(@tile.get(slot)))
   }
 
   @split |= only(slot)
 }
 
+// A list of children grows and shrinks by four at a time, since doubling would leave a third of it
+// unused. It starts with room for one, which is all that most pages of a sparse grid have.
+inline fn insert_child<C>(edit children: List<C>, at: Int, take child: C) {
+  children.reserve_exact(if children.is_empty() { 1 } else { 4 - children.size % 4 })
+  children.insert(at, child)
+}
+
+inline fn remove_child<C>(edit children: List<C>, at: Int) {
+  _ = children.remove(at)
+  if children.size % 4 == 0 { children.shrink_to_fit() }
+}
+
 // Drops a slot's child.
 fn Page.close(edit self, depth: Depth, slot: Slot) {
   if depth == page_levels<n>() {
-    _ = @bricks.remove(@rank(slot))
+    remove_child(edit @bricks, @rank(slot))
   } else {
-    _ = @pages.remove(@rank(slot))
+    remove_child(edit @pages, @rank(slot))
   }
 
   @split &= ~only(slot)
@@ -348,6 +360,7 @@ internal simd fn Page.fill_line<T: Owned + Copy, n>(
 type Draft<T: Owned, n> {
   tile: Builder<T>,
   left: u64,
+  room: Int,
   split: u64 = 0,
   pages: List<Page<T, n>> = [],
   bricks: List<Tile<T>> = [],
@@ -359,11 +372,16 @@ inline fn Draft.new<T: Owned + Copy, n>(
   first_patch: (u64, T),
   slots: u64,
 ) -> Draft<T, n> {
-  var draft = Draft<T, n> { tile: Builder<T>.new(first_patch.0, first_patch.1), left: slots }
+  var draft = Draft<T, n> {
+    tile: Builder<T>.new(first_patch.0, first_patch.1),
+    left: slots,
+    room: slots.count_ones(),
+  }
+
   if depth == page_levels<n>() {
-    draft.bricks.reserve_exact(slots.count_ones())
+    draft.bricks.reserve_exact(draft.room)
   } else {
-    draft.pages.reserve_exact(slots.count_ones())
+    draft.pages.reserve_exact(draft.room)
   }
 
   draft
@@ -419,6 +437,11 @@ inline fn Draft.push_page<T: Owned + Copy, n>(
 inline fn Draft.finish<T: Owned + Copy, n>(take self, same: fn(T, T) -> Bool) -> Page<T, n> {
   var tile = @tile.finish(same)
   for (slot, value) in @strays { tile.repaint(only(slot), value, same) }
+  if 2 * @split.count_ones() <= @room {
+    @pages.shrink_to_fit()
+    @bricks.shrink_to_fit()
+  }
+
   Page { tile, split: @split, pages: take @pages, bricks: take @bricks }
 }
 
