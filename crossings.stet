@@ -116,6 +116,9 @@ fn Crossings.leave(edit self, cube: Cube<n>) {
 
 pub Crossings<T, n> is Iterator {
   inline fn next(edit self) -> Crossing<T, n>? {
+    // No grid has these sizes, but a line can't `require` that, and it's checked for them too.
+    if n < 1 or n > 3 { return none }
+
     if @is_done { return none }
     (depth, value) = @find_block()
     (cube, enter) = (Cube.around(@cell, depth), @now)

@@ -156,10 +156,16 @@ fn expect_plain_crossings<n>(seed: Int, depth: Depth) {
   cells = corners + [some_point<n>(edit rng, depth), some_point<n>(edit rng, depth)]
   for _ in 0..20 {
     ray = some_ray(edit rng, cells)
-    expect grid.cast(ray)
-        .map(it => (it.cube, Int(it.value), it.enter.parts(), it.exit.parts(), it.first_cell()))
-      == node_crossings.Crossings<Int, n>.new(tree, Cube<n>.root(depth), ray)
-        .map(it => (it.cube, Int(it.value), it.enter.parts(), it.exit.parts(), it.first_cell()))
+    var plain_walk = node_crossings.Crossings<Int, n>.new(tree, Cube<n>.root(depth), ray)
+    for crossing in grid.cast(ray) {
+      expected = plain_walk.next() else panic("the plain walk has ended")
+      expect crossing.cube == expected.cube and crossing.value == expected.value
+      expect crossing.enter.parts() == expected.enter.parts()
+      expect crossing.exit.parts() == expected.exit.parts()
+      expect crossing.first_cell() == expected.first_cell()
+    }
+
+    expect plain_walk.next() is none
   }
 }
 

@@ -7,17 +7,17 @@ import ./node { Node }
 import ./ray { Ray, Span }
 
 // A block that a ray is in from the time `enter` until the time `exit`, which is later.
-pub type Crossing<T: Owned, n> {
-  pub readonly cube: Cube<n>,
-  pub readonly value: read T,
-  pub readonly enter: Fraction,
-  pub readonly exit: Fraction,
+internal type Crossing<T: Owned, n> {
+  internal readonly cube: Cube<n>,
+  internal readonly value: read T,
+  internal readonly enter: Fraction,
+  internal readonly exit: Fraction,
   ray: Ray<n>,
 }
   claim @ray.stays_in(@cube, Span { enter: @enter, exit: @exit })
 
 // The first of the block's cells that the ray crosses.
-pub fn Crossing.first_cell(self) -> Point<n> {
+internal fn Crossing.first_cell(self) -> Point<n> {
   claim @cube.has(result)
 
   @ray.cell_after(@enter)
@@ -25,7 +25,7 @@ pub fn Crossing.first_cell(self) -> Point<n> {
 
 // `path` has the nodes that the ray has entered and not yet left, with the smallest last. It's
 // empty once the ray has stopped or left the grid.
-pub type Crossings<T: Owned, n> {
+internal type Crossings<T: Owned, n> {
   ray: Ray<n>,
   now: Fraction,
   root: Visit<T, n>,
@@ -58,48 +58,46 @@ internal fn Crossings.new(node: Node<T, n>, cube: Cube<n>, ray: Ray<n>) -> Cross
   }
 }
 
-pub Crossings<T, n> is Iterator {
-  fn next(edit self) -> Crossing<T, n>? {
-    claim identical(@ray, old @ray) and identical(@root, old @root)
+internal fn Crossings.next(edit self) -> Crossing<T, n>? {
+  claim identical(@ray, old @ray) and identical(@root, old @root)
 
-    // The crossings follow each other with no gap or overlap, until the ray stops or leaves.
-    claim (result is not none) == (old @now).is_less_than(@root.exit)
-    claim if result is some(crossing) {
-      crossing.enter == old @now and crossing.exit == @now
-    } else {
-      @now == old @now
+  // The crossings follow each other with no gap or overlap, until the ray stops or leaves.
+  claim (result is not none) == (old @now).is_less_than(@root.exit)
+  claim if result is some(crossing) {
+    crossing.enter == old @now and crossing.exit == @now
+  } else {
+    @now == old @now
+  }
+
+  // The ray is in the block for all of that time, and each of the block's cells has the value.
+  claim if result is some(crossing) {
+    identical(crossing.ray, @ray) and @root.is_uniform_in(crossing.cube, crossing.value)
+  }
+
+  var visit = try @path.pop()
+  loop {
+    invariant visit.is_current(@ray, @now) and visit.is_part_of(@root)
+    invariant every outer in @path {
+      outer.is_current(@ray, @now)
+        and outer.is_part_of(@root)
+        and visit.exit.is_less_than(outer.exit)
     }
 
-    // The ray is in the block for all of that time, and each of the block's cells has the value.
-    claim if result is some(crossing) {
-      identical(crossing.ray, @ray) and @root.is_uniform_in(crossing.cube, crossing.value)
-    }
+    invariant @root.exit == if @path.is_empty() { visit.exit } else { @path[0].exit }
+    decreases visit.cube.depth
 
-    var visit = try @path.pop()
-    loop {
-      invariant visit.is_current(@ray, @now) and visit.is_part_of(@root)
-      invariant every outer in @path {
-        outer.is_current(@ray, @now)
-          and outer.is_part_of(@root)
-          and visit.exit.is_less_than(outer.exit)
+    match visit.node {
+      :leaf(value) => {
+        crossing = Crossing { cube: visit.cube, value, enter: @now, exit: visit.exit, ray: @ray }
+        @now = visit.exit
+        return crossing
       }
+      :split(children) => {
+        (index, exit) = @ray.first_child(visit.cube, Span { enter: @now, exit: visit.exit })
 
-      invariant @root.exit == if @path.is_empty() { visit.exit } else { @path[0].exit }
-      decreases visit.cube.depth
-
-      match visit.node {
-        :leaf(value) => {
-          crossing = Crossing { cube: visit.cube, value, enter: @now, exit: visit.exit, ray: @ray }
-          @now = visit.exit
-          return crossing
-        }
-        :split(children) => {
-          (index, exit) = @ray.first_child(visit.cube, Span { enter: @now, exit: visit.exit })
-
-          // The parent is only needed again if the ray goes on into another of its children.
-          if exit.is_less_than(visit.exit) { @path.push(visit) }
-          visit = Visit { node: children[index], cube: visit.cube.child(index), exit }
-        }
+        // The parent is only needed again if the ray goes on into another of its children.
+        if exit.is_less_than(visit.exit) { @path.push(visit) }
+        visit = Visit { node: children[index], cube: visit.cube.child(index), exit }
       }
     }
   }

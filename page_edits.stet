@@ -141,6 +141,8 @@ internal simd fn Page.set<T: Owned + Copy, n>(
   value: T,
   same: fn(T, T) -> Bool,
 ) -> Bool {
+  decreases depth
+
   slot = slot_at(point, depth)
   var is_first = true
   if depth > 0 {
@@ -171,6 +173,8 @@ internal simd fn Page.fill<T: Owned + Copy, n>(
   value: T,
   same: fn(T, T) -> Bool,
 ) {
+  decreases depth
+
   reach = reach_of(region, depth)
   each_slot(reach.covered & @split, slot => @close(depth, slot))
   each_slot(reach.touched & ~reach.covered, slot => {
@@ -231,6 +235,8 @@ internal simd fn Page.fill_line<T: Owned + Copy, n>(
   value: T,
   same: fn(T, T) -> Bool,
 ) {
+  decreases depth
+
   (start, axis) = (slot_at(line.start, depth), line.axis)
   (first, end) = (max(low >> depth, 0), min(((high - 1) >> depth) + 1, page_side<n>()))
   touched = line_between<n>(start, axis, first, end)

@@ -59,8 +59,8 @@ SizeMismatch is Shown {
 pub fn Grid.new(depth: Depth, take value: T) -> Grid<T, n> {
   require 1 <= n <= 3
 
-  tested claim result.depth == depth
-  tested claim every point: Point<n> { identical(result.cell(point), value) }
+  claim result.depth == depth
+  claim every point: Point<n> { identical(result.cell(point), value) }
 
   Grid { depth, root: :whole(value) }
 }
@@ -68,6 +68,10 @@ pub fn Grid.new(depth: Depth, take value: T) -> Grid<T, n> {
 fn Grid.cube(self) -> Cube<n> { Cube<n>.root(@depth) }
 
 inline fn Grid.has(self, point: Point<n>) -> Bool {
+  require n <= 3
+
+  claim result == @cube().has(point)
+
   var bits = 0
   for axis in 0..n { bits |= point[axis] }
   bits >> @depth == 0
@@ -83,14 +87,20 @@ pub fn Grid.bounds(self) -> Region<n> {
 }
 
 // Counts the tree's leaves and splits, by visiting all of its pages.
-pub fn Grid.node_count(self) -> Int { @root.node_count(@depth) }
+pub fn Grid.node_count(self) -> Int {
+  require 1 <= n <= 3
+
+  @root.node_count(@depth)
+}
 
 // Returns a cell's value, or none if the cell is outside the grid.
 pub fn Grid.get(self, point: Point<n>) -> read T? {
   from self
 
-  tested claim (result is not none) == every axis in 0..n { 0 <= point[axis] < 1 << @depth }
-  tested claim if result is some(value) { identical(value, @cell(point)) }
+  require 1 <= n <= 3
+
+  claim (result is not none) == every axis in 0..n { 0 <= point[axis] < 1 << @depth }
+  claim if result is some(value) { identical(value, @cell(point)) }
 
   if @has(point) { @root.get(point) } else { none }
 }
@@ -100,11 +110,11 @@ pub fn Grid.get(self, point: Point<n>) -> read T? {
 // `region.intersection(grid.bounds())`.
 pub fn Grid.fill<T: Owned + Copy, n>(edit self, region: Region<n>, value: T, same: fn(T, T) -> Bool)
     fails OutOfBounds {
-  require n <= 3
+  require 1 <= n <= 3
 
-  tested claim fails == not @bounds().covers(region)
-  tested claim if fails { identical(self, old self) }
-  tested claim @depth == old @depth
+  claim fails == not @bounds().covers(region)
+  claim if fails { identical(self, old self) }
+  claim @depth == old @depth
   tested claim if (old self).is_collapsed(same) { @is_collapsed(same) }
   tested claim if succeeds and is_equivalence(same) and (old self).is_collapsed(same) {
     every point: Point<n> {
@@ -121,11 +131,11 @@ pub fn Grid.fill<T: Owned + Copy, n>(edit self, region: Region<n>, value: T, sam
 // Gives `value` to one cell.
 pub fn Grid.set<T: Owned + Copy, n>(edit self, point: Point<n>, value: T, same: fn(T, T) -> Bool)
     fails OutOfBounds {
-  require n <= 3
+  require 1 <= n <= 3
 
-  tested claim fails == not @bounds().has(point)
-  tested claim if fails { identical(self, old self) }
-  tested claim @depth == old @depth
+  claim fails == not @bounds().has(point)
+  claim if fails { identical(self, old self) }
+  claim @depth == old @depth
   tested claim if (old self).is_collapsed(same) { @is_collapsed(same) }
   tested claim if succeeds and is_equivalence(same) and (old self).is_collapsed(same) {
     every other: Point<n> {
@@ -146,9 +156,10 @@ pub fn Grid.map<T: Owned, n, U: Owned + Copy, E>(
   convert: fn(T) -> U fails E,
   same: fn(U, U) -> Bool,
 ) -> Grid<U, n> fails E {
-  require n <= 3
+  require 1 <= n <= 3
 
-  tested claim if succeeds { result.depth == @depth and result.is_collapsed(same) }
+  claim if succeeds { result.depth == @depth }
+  tested claim if succeeds { result.is_collapsed(same) }
   tested claim if succeeds and is_equivalence(same) {
     every point: Point<n> {
       if @bounds().has(point) { same(result.cell(point), convert(@cell(point))) }
@@ -166,10 +177,11 @@ pub fn Grid.combine<T: Owned, n, U: Owned, V: Owned + Copy, E>(
   merge: fn(T, U) -> V fails E,
   same: fn(V, V) -> Bool,
 ) -> Grid<V, n> fails SizeMismatch | E {
-  require n <= 3
+  require 1 <= n <= 3
 
-  tested claim (fails SizeMismatch { .. }) == (@depth != other.depth)
-  tested claim if succeeds { result.depth == @depth and result.is_collapsed(same) }
+  claim (fails SizeMismatch { .. }) == (@depth != other.depth)
+  claim if succeeds { result.depth == @depth }
+  tested claim if succeeds { result.is_collapsed(same) }
   tested claim if succeeds and is_equivalence(same) {
     every point: Point<n> {
       if @bounds().has(point) {
@@ -189,7 +201,7 @@ pub fn Grid.combine<T: Owned, n, U: Owned, V: Owned + Copy, E>(
 // whole, in Z order, and it stops at the first call that fails.
 pub fn Grid.each_block<T: Owned, n, E>(self, region: Region<n>, visit: fn(Cube<n>, T) fails E)
     fails E {
-  require n <= 3
+  require 1 <= n <= 3
 
   inside = region.intersection(@bounds())
   if inside.is_empty() { return }
@@ -204,7 +216,7 @@ pub fn Grid.each_block<T: Owned, n, E>(self, region: Region<n>, visit: fn(Cube<n
 pub fn Grid.cast(self, ray: Ray<n>) -> Crossings<T, n> {
   from self
 
-  require n <= 3
+  require 1 <= n <= 3
 
   Crossings<T, n>.new(@root, @depth, ray)
 }
@@ -212,6 +224,8 @@ pub fn Grid.cast(self, ray: Ray<n>) -> Crossings<T, n> {
 // Whether two grids have the same size, and the same value in every cell. It only has to compare
 // their trees, so `same` should be the test that both were built with.
 pub fn Grid.equals(self, other: Grid<T, n>, same: fn(T, T) -> Bool) -> Bool {
+  require 1 <= n <= 3
+
   tested claim if is_equivalence(same) and @is_collapsed(same) and other.is_collapsed(same) {
     result
       == (@depth == other.depth and every point: Point<n> {
@@ -228,6 +242,7 @@ pub proof fn equal_grids_are_identical<T: Owned, n>(
   b: Grid<T, n>,
   same: fn(T, T) -> Bool,
 ) {
+  require 1 <= n <= 3
   require is_exact(same), a.is_collapsed(same), b.is_collapsed(same), a.depth == b.depth
   require every point: Point<n> {
     if a.bounds().has(point) { same(a.cell(point), b.cell(point)) }
@@ -237,10 +252,16 @@ pub proof fn equal_grids_are_identical<T: Owned, n>(
 }
 
 // The value that `get` returns for a cell of the grid.
-pub spec fn Grid.cell(self, point: Point<n>) -> T { @root.get(point) }
+pub spec fn Grid.cell(self, point: Point<n>) -> T {
+  require 1 <= n <= 3
+
+  @root.get(point)
+}
 
 // No split in the tree has children that are all leaves of the same value, and the tree is stored
 // in the one form that its cells allow.
 pub spec fn Grid.is_collapsed(self, same: fn(T, T) -> Bool) -> Bool {
+  require 1 <= n <= 3
+
   @root.is_collapsed(@depth, same)
 }
