@@ -1,0 +1,11 @@
+#!/bin/sh
+# Runs the full-size loads through optimized builds. The expected answers are the plain tree's, from
+# before grids were stored as pages.
+set -e
+folder=$(mktemp -d)
+trap 'rm -r "$folder"' EXIT
+for load in load unusual; do
+  stet build "bench/$load.stet" -o "$folder/$load"
+  "$folder/$load" > "$folder/answers"
+  diff "test/$load.expected" "$folder/answers"
+done
