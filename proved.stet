@@ -85,8 +85,5 @@ pub proof fn equal_plain_octrees_are_identical(a: Node<Int, 3>, b: Node<Int, 3>,
   claim a.has_same_cells(b, cube, same_number) == identical(a, b)
 
   node.same_cells_make_same_tree(a, b, cube, same_number)
-  if a.is_same_tree(b, same_number) {
-    node.same_tree_has_same_cells(a, b, cube, same_number)
-    node.same_tree_is_identical(a, b, same_number)
-  }
+  if a.is_same_tree(b, same_number) { node.same_tree_is_identical(a, b, same_number) }
 }
