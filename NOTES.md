@@ -6,7 +6,7 @@
 
 ## Rules that must always hold
 1. Every cell reads as it would in a plain array that had the same fills, maps and combinations.
-2. Two grids of the same size and contents have identical trees, whatever edits produced them.
+2. Two grids of the same size and contents have identical trees, whatever edits produced them. That goes for how they're stored too, since callers compare grids with `==` and use them as keys. So a grid can't keep a cache or a free list.
 3. A call that's refused changes nothing.
 4. A ray reports exactly the blocks that it crosses, each once, nearest first, with no rounding anywhere in the grid.
 5. If I can see you, you can see me: a segment crosses the same blocks in both directions.
@@ -15,3 +15,5 @@
 ## Other rules
 - A box whose `high` isn't above its `low` on every axis is empty. Filling it succeeds and does nothing, wherever it is.
 - `each_block` takes any box, even one that reaches outside the grid, and doesn't cut blocks to fit it.
+- If `convert` or `merge` fails for several blocks, the call fails as it does for the first of them in Z order.
+- If `same` calls two different values the same, an edit may swap one for the other in cells that it doesn't name. `convert` and `merge` may also be called with either, even if no cell holds it any longer.

@@ -39,10 +39,10 @@ A `Quadtree<T>` has cells `[x, y]`, and an `Octree<T>` has cells `[x, y, z]`. Co
 | `each_block(region, visit)` | Visits each block that has a cell in a box | the nodes that overlap it |
 | `equals(other, same)`, `==` | Compares two grids' sizes and cells | the smaller tree's size |
 | `side()`, `bounds()` | Return the grid's side, and the box of its cells | nothing |
-| `node_count()` | Counts the tree's nodes | the tree's size |
+| `node_count()` | Counts the tree's nodes, however they're stored | the tree's size |
 
 - `same` is your equality test. It has to be reflexive, symmetric and transitive, so compare floats by their `bits()` if they may be NaN. Use one test throughout a grid's life. If it calls two different values the same, a cell may hold either.
-- `convert` and `merge` are called for blocks and not for cells, so they should depend only on their arguments. If one fails, so does the call.
+- `convert` and `merge` are called for blocks and not for cells, and nearby blocks of one value may share a call. So they should depend only on their arguments. If one fails, so does the call.
 - To clip a box to the grid, fill `region.intersection(grid.bounds())`.
 - A box whose faces are at odd coordinates needs a few nodes for each cell of its boundary, so a huge one can use up your memory. Faces at multiples of a large power of two are cheap.
 
@@ -63,28 +63,39 @@ Each `Crossing` has the block's `cube` and `value`, the times `enter` and `exit`
 **Grazing.** A ray crosses a block only if it spends some time inside it, so touching a corner or an edge at one point doesn't count. A ray can therefore slip between two cells that only meet diagonally. A ray that runs along a boundary between cells is in the cells with the higher coordinate. A segment of no length is in its point's cell.
 
 ## What's proved
-These are proved for quadtrees and octrees of every depth, with Int cells and the functions that proved.stet passes. Other cell types and functions run the same generic code.
-- After `new`, `set`, `fill`, `map` or `combine`, each cell reads as it would in a plain array.
-- Each of those leaves the tree collapsed, and two collapsed grids with the same size and cells are identical. `equals` is true of just those.
+These are proved for quadtrees and octrees of every depth, with Int cells and the functions that proved.stet passes. Other cell types and functions run the same generic code. They say nothing about a call that panics.
+- A new grid has its value in every cell, and is collapsed.
+- `get` returns none just for a cell outside the grid.
 - `set` and `fill` are refused just when they name a cell outside the grid, and then change nothing. `combine` is refused just when the sizes differ.
-- A ray's crossings cover just the time that it spends in the grid, in order, with no gap or overlap. The ray is in each crossing's cube for all of its time, each cell of that cube has its value, and `first_cell()` is in it.
+- No call changes a grid's size, and `map` and `combine` return a grid of the same size.
+
+The package also has a *plain tree*, with a value for each node, in node.stet and node_crossings.stet. Grids don't run that code, but the tests compare them with it. It's proved to agree with a plain array, to stay collapsed, and to be identical to any collapsed tree with the same cells. Its crossings are proved to cover just the time that a ray spends in the grid, in order and with the right values.
 
 ## What's only tested
-- That each way of making a ray gives the line that you asked for, that a crossing is a whole block and none is reported twice, and that `first_cell()` is the first. These are compared with a walk through a plain array.
-- That a segment crosses the same blocks in both directions.
-- `each_block` and `node_count`, against a plain array.
+These are compared with a plain array for small grids, and with the plain tree for every depth. test/loads.sh checks the benchmarks' answers at full size.
+- That after `set`, `fill`, `map` or `combine`, each cell reads as it would in a plain array.
+- That those leave the tree collapsed, that grids with the same size and cells are identical, and that `equals` is true of just those.
+- Everything about a ray in a grid: that each way of making one gives the line that you asked for, its blocks, values and times, `first_cell()`, and that a segment crosses the same blocks in both directions.
+- `each_block` and `node_count`.
 - The costs of `fill`, `map` and `combine`, by counting nodes and calls.
 
-Some sums and indexes keep a check at run time, and so does the depth that you give `new`, which panics if it's out of range.
+Sums and indexes keep a check at run time, and so does the depth that you give `new`, which panics if it's out of range.
 
 ## Speed
-A node takes 24 bytes for a small cell type. bench/main.stet gave these times on one core, for hills in a grid of 1024^3 cells, which take 4 million nodes.
+A tree is stored in *pages* of 64 slots, each of which stands for three levels of a quadtree or two of an octree. A page at the bottom is called a *brick*, and has 8 by 8 or 4 by 4 by 4 cells. With one-byte cells, a brick that has up to seven different values takes 32 bytes, and any other about 100. For terrain and fields, that comes to one or two bytes for each node of the tree.
+
+bench/load.stet gave these times on one core. It takes 2 s and 14 MB in all, including the time that it spends working out its input.
 
 | Work | Time |
 |-|-|
-| Reading a random cell | 0.1 µs |
-| A line of sight across the hills | 3 µs |
-| Filling a column of 1 by 1 by 400 cells | 40 µs |
-| Filling a box of 400 million cells, whose boundary takes 10 million nodes | 0.3 s |
-| Mapping the hills | 0.2 s |
-| Combining the hills with that box | 0.5 s |
+| **In an octree of 512^3 cells, with hills of 1 to 4 million nodes** | |
+| Filling a column of about 200 cells | 0.5 µs |
+| Setting a random cell near the surface | 0.1 µs |
+| Reading a random cell | 20 ns |
+| A line of sight, which crosses 16 blocks on average | 0.7 µs |
+| Mapping the world, and combining it with a sea | 8 ms |
+| **In two quadtrees of 8192^2 cells, with 1.6 million nodes between them** | |
+| Setting the next cell in a row | 10 to 15 ns |
+| Combining them, mapping the result, and adding up its blocks | 6 ms |
+
+bench/unusual.stet times tiny grids, noise, Text cells and the largest grid, and bench/main.stet times larger trees. Rays take about twice as long for each block if their directions and the grid's side, at the ray's scale, need more than 60 bits in all. `set` is quickest up to a depth of 15 in a quadtree, and 10 in an octree.
