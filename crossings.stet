@@ -1,6 +1,5 @@
 // Follows a ray through a grid's pages, one block at a time.
 
-import hint
 import ./fraction { Fraction }
 import ./geometry { Cube, Depth, Point, max_depth }
 import ./page { Page }
@@ -105,7 +104,6 @@ inline fn Crossings.move_to(edit self, cell: Point<n>) -> Int {
 
 // Goes on from a block by fractions. A ray that has a stepper only calls this for its last block.
 fn Crossings.leave(edit self, cube: Cube<n>) {
-  hint.no_inline()
   @now = @ray.exit_from(cube, @depth)
   if @end is some(end) and @now.is_less_than(end) {
     _ = @move_to(@ray.cell_after(@now))

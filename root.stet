@@ -1,6 +1,5 @@
 // The top of a stored tree.
 
-import hint
 import ./geometry { Cube, Depth, Point, Region }
 import ./page { Page }
 import ./slots { address_of, top_slot_depth, top_slots }
@@ -78,7 +77,6 @@ fn Root.set_slowly<T: Owned + Copy, n>(
   value: T,
   same: fn(T, T) -> Bool,
 ) {
-  hint.no_inline()
   if edit self is :paged(top_depth, top) {
     if not top.set(top_depth, point, value, same) { return }
     top.pad(top_slots<n>(depth), same)
