@@ -158,7 +158,7 @@ internal fn Page.block_count(self, within: u64 = all_slots) -> Int {
 // Only claims call the rest.
 
 // Each split slot has a child of the right kind, and no cell is split.
-internal fn Page.fits(self, depth: Int) -> Bool {
+internal spec fn Page.fits(self, depth: Int) -> Bool {
   children = @split.count_ones()
   @tile.is_in_order()
     and (depth > 0 or children == 0)
@@ -169,17 +169,16 @@ internal fn Page.fits(self, depth: Int) -> Bool {
 }
 
 // The page isn't uniform, and is in the one form that its cells allow.
-internal fn Page.is_collapsed(self, same: fn(T, T) -> Bool) -> Bool {
-  var begin_alike = true
-  each_slot(@split, slot => {
-    first = if @pages.is_empty() {
-      @bricks[@rank(slot)].first()
+internal spec fn Page.is_collapsed(self, same: fn(T, T) -> Bool) -> Bool {
+  begin_alike = every slot in 0..64 {
+    if not has_slot(@split, slot) {
+      true
+    } else if @pages.is_empty() {
+      @bricks.get(@rank(slot)) is some(brick) and same(@tile.at(slot), brick.at(0))
     } else {
-      @pages[@rank(slot)].tile.first()
+      @pages.get(@rank(slot)) is some(child) and same(@tile.at(slot), child.tile.at(0))
     }
-
-    begin_alike &= same(@tile.get(slot), first)
-  })
+  }
 
   begin_alike
     and not @is_uniform()

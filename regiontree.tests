@@ -317,11 +317,15 @@ test "a function that tells apart more values than the grid's test gets what a c
 
   tens = grid.map(value => value / 10, same)
   sums = grid.combine(tens, (value, ten) => value + ten, same)
-  expect tens.root.is_collapsed(grid.depth, same) and sums.root.is_collapsed(grid.depth, same)
+  var rebuilt = [Quadtree<Int>.new(grid.depth, -1); 2]
   for point in plain.cube_points([0, 0], grid.side()) {
     value = grid.get(point) else panic("it's in the grid")
     expect tens.get(point) == value / 10 and sums.get(point) == value + value / 10
+    rebuilt[0].set(point, value / 10, same)
+    rebuilt[1].set(point, value + value / 10, same)
   }
+
+  expect [tens, sums] == rebuilt
 }
 
 // Fills lines along any axis, through the cells near one corner of a node, and often all of them.

@@ -131,14 +131,14 @@ internal fn Root.node_count(self, depth: Depth) -> Int {
 
 // Only claims call the rest.
 
-internal fn Root.fits(self, depth: Depth) -> Bool {
+internal spec fn Root.fits(self, depth: Depth) -> Bool {
   :paged(top_depth, top) = self else return true
   top_depth == top_slot_depth<n>(depth)
     and top.split & ~top_slots<n>(depth) == 0
     and top.fits(top_depth)
 }
 
-internal fn Root.is_collapsed(self, depth: Depth, same: fn(T, T) -> Bool) -> Bool {
+internal spec fn Root.is_collapsed(self, depth: Depth, same: fn(T, T) -> Bool) -> Bool {
   :paged(_, top) = self else return true
   top.is_collapsed(same) and every slot in top_slots<n>(depth).count_ones()..64 {
     same(top.tile.first(), top.tile.get(slot))

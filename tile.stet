@@ -2,6 +2,12 @@
 // of its slots are masks, with a bit for each.
 //
 // The same values always make the same tile, so tiles can be compared and hashed field by field.
+//
+// The claims here are for a `same` that's reflexive, symmetric and transitive.
+
+part proofs/tile, proofs/tile_unique
+
+import ./node { is_exact }
 
 internal type Slot = Int where 0 <= it < 64
 
@@ -26,15 +32,23 @@ internal fn slots_below(slot: Slot) -> u64 { only(slot) - 1 }
 internal fn has_slot(slots: u64, slot: Slot) -> Bool { (slots >> slot) & 1 != 0 }
 
 // Calls `visit` with each slot of a mask, lowest first.
-internal inline fn each_slot<E>(slots: u64, visit: fn(Slot) fails E) fails E {
+internal inline fn each_slot<E>(slots: u64, visit: fn(Int) fails E) fails E {
   var rest = slots
   while rest != 0 {
+    invariant every slot in 0..64 {
+      has_slot(rest, slot) == (has_slot(slots, slot) and slot >= rest.trailing_zeros())
+    }
+
+    decreases rest
+
     visit(rest.trailing_zeros())
     rest &= rest - 1
   }
 }
 
 inline fn position_of(planes: Planes, slot: Slot) -> Int {
+  claim result == position_in(planes, slot)
+
   Int((planes[0] >> slot) & 1) + 2 * Int((planes[1] >> slot) & 1) + 4 * Int((planes[2] >> slot) & 1)
 }
 
@@ -42,6 +56,14 @@ inline fn position_of(planes: Planes, slot: Slot) -> Int {
 inline fn spread_bit(position: Int, k: Int) -> u64 { u64.wrap(-((position >> k) & 1)) }
 
 inline fn slots_at(planes: Planes, position: Int) -> u64 {
+  claim if 0 <= position < 8 {
+    every slot in 0..64 {
+      has_slot(result, slot) == (position_in(planes, slot) == position)
+    }
+  }
+
+  claim if 0 <= position < 8 { result.trailing_zeros() == first_at(planes, position) }
+
   ~((planes[0] ^ spread_bit(position, 0))
     | (planes[1] ^ spread_bit(position, 1))
     | (planes[2] ^ spread_bit(position, 2)))
@@ -49,16 +71,37 @@ inline fn slots_at(planes: Planes, position: Int) -> u64 {
 
 // Gives some slots a position in the palette.
 inline fn move_to(edit planes: Planes, slots: u64, position: Int) {
+  proved require 0 <= position < 8
+
+  claim every slot in 0..64 {
+    position_in(planes, slot)
+      == if has_slot(slots, slot) { position } else { position_in(old planes, slot) }
+  }
+
   for k in 0..3 { planes[k] ^= (planes[k] ^ spread_bit(position, k)) & slots }
 }
 
 // Whether the positions that were in use still are, with their first slots in order.
 inline fn keeps_order(before: Planes, after: Planes) -> Bool {
+  claim if result and is_ordered(before) and uses_no_more(before, after) {
+    is_ordered(after) and uses_no_more(after, before)
+  }
+
   var earlier = u64(0)
   for position in 0..palette_size {
+    invariant earlier.trailing_zeros()
+      == if position == 0 { 64 } else { first_at(after, position - 1) }
+    invariant earlier & (earlier -% 1) == 0
+    invariant every done in 0..position {
+      first_at(before, done) < 64
+        and first_at(after, done) < 64
+        and (done == 0 or first_at(after, done - 1) < first_at(after, done))
+    }
+
     if slots_at(before, position) == 0 { return true }
     slots = slots_at(after, position)
     first = slots & ~(slots -% 1)
+    proof lowest_slots_compare(slots, earlier)
     if first <= earlier { return false }
     earlier = first
   }
@@ -67,21 +110,39 @@ inline fn keeps_order(before: Planes, after: Planes) -> Bool {
 }
 
 internal inline fn Tile.filled<T: Owned + Copy>(value: T) -> Tile<T> {
+  claim result.is_in_order() and result.is_uniform()
+  claim every slot in 0..64 { identical(result.at(slot), value) }
+
   :few([0; 3], [value; palette_size])
 }
 
 // A tile that has `second` in some slots, but not slot 0, and `first` in the others.
 internal inline fn Tile.pair<T: Owned + Copy>(first: T, second: T, seconds: u64) -> Tile<T> {
+  proved require seconds != 0, not has_slot(seconds, 0)
+
+  claim result.is_in_order() and result.as_pair() is not none
+  claim every slot in 0..64 {
+    identical(result.at(slot), if has_slot(seconds, slot) { second } else { first })
+  }
+
   :few([seconds, 0, 0], [first, second, first, first, first, first, first])
 }
 
 // Returns what `pair` would need to make the tile, if it has just two values. Most bricks do.
 internal inline fn Tile.as_pair(self) -> (read T, read T, u64)? {
+  claim if @is_in_order() and result is some((first, second, seconds)) {
+    seconds != 0 and not has_slot(seconds, 0) and every slot in 0..64 {
+      identical(@at(slot), if has_slot(seconds, slot) { second } else { first })
+    }
+  }
+
   :few(planes, palette) = self else return none
   if planes[1] == 0 and planes[0] != 0 { (palette[0], palette[1], planes[0]) } else { none }
 }
 
 internal inline fn Tile.get(self, slot: Slot) -> read T {
+  claim identical(result, @at(slot))
+
   match self {
     :few(planes, palette) => palette[position_of(planes, slot)]
     :many(spread) => spread.values[spread.run_start(slot)]
@@ -89,6 +150,8 @@ internal inline fn Tile.get(self, slot: Slot) -> read T {
 }
 
 internal inline fn Tile.first(self) -> read T {
+  claim if @is_in_order() { identical(result, @at(0)) }
+
   match self {
     :few(_, palette) => palette[0]
     :many(spread) => spread.values[0]
@@ -109,6 +172,11 @@ internal inline fn Tile.changes(self) -> u64 {
 
 // The slots fall into patches, each of one value. Returns the one that has `slot`, and its value.
 internal inline fn Tile.patch(self, slot: Slot) -> (u64, read T) {
+  claim has_slot(result.0, slot) and identical(result.1, @at(slot))
+  claim every other in 0..64 {
+    if has_slot(result.0, other) { identical(@at(other), @at(slot)) }
+  }
+
   match self {
     :few(planes, palette) => {
       position = position_of(planes, slot)
@@ -119,17 +187,27 @@ internal inline fn Tile.patch(self, slot: Slot) -> (u64, read T) {
 }
 
 inline fn Spread.run_start(self, slot: Slot) -> Slot {
+  claim result == start_of_run(@changes, slot)
+
   ((@changes & (all_slots >> (63 - slot))) | 1).bit_width() - 1
 }
 
 // The slots between the changes on either side of `slot`.
 inline fn Spread.run(self, slot: Slot) -> u64 {
+  claim has_slot(result, slot)
+  claim every other in 0..64 {
+    if has_slot(result, other) {
+      start_of_run(@changes, other) == start_of_run(@changes, slot)
+    }
+  }
+
+  proof run_has_one_start(@changes, slot)
   later = @changes & ~(all_slots >> (63 - slot))
   (later -% 1) & ~later & ~slots_below(@run_start(slot))
 }
 
-// Makes a tile from patches that don't overlap, each of which begins at the lowest slot that has no
-// value yet. `left` has those slots, and `overflow` takes over once the palette is full.
+// Makes a tile from patches, each of which begins at the lowest slot that has no value yet. `left`
+// has those slots, and `overflow` takes over once the palette is full.
 internal type Builder<T: Owned> {
   internal readonly left: u64,
   planes: Planes,
@@ -139,11 +217,18 @@ internal type Builder<T: Owned> {
 }
 
 internal inline fn Builder.new<T: Owned + Copy>(slots: u64, value: T) -> Builder<T> {
+  proved require has_slot(slots, 0)
+
+  claim result.left == ~slots and result.is_new(value)
+  claim every slot in 0..64 { identical(result.at(slot), value) }
+
   Builder { left: ~slots, planes: [0; 3], palette: [value; palette_size], used: 1, overflow: none }
 }
 
 // The value that a slot has been given.
 internal inline fn Builder.get(self, slot: Slot) -> read T {
+  claim identical(result, @at(slot))
+
   if @overflow is some(spread) { spread.values[slot] } else { @palette[position_of(@planes, slot)] }
 }
 
@@ -152,16 +237,36 @@ internal inline fn Builder.next_slot(self) -> Slot? {
   if @left == 0 { none } else { @left.trailing_zeros() }
 }
 
+// Gives `value` to those slots of the next patch that have no value yet.
 internal inline fn Builder.add<T: Owned + Copy>(
   edit self,
-  slots: u64,
+  patch: u64,
   value: T,
   same: fn(T, T) -> Bool,
 ) {
-  @left &= ~slots
+  proved require @is_sound(same), @left != 0, has_slot(patch, @left.trailing_zeros())
+
+  claim @is_sound(same)
+  claim @left == old @left & ~patch and @left < old @left
+  claim every slot in 0..64 {
+    if not has_slot(old @left, slot) {
+      identical(@at(slot), (old self).at(slot))
+    } else {
+      has_slot(@left, slot) or same(@at(slot), value)
+    }
+  }
+
+  slots = @left & patch
+  @left &= ~patch
   if @overflow is none {
     var position = 0
-    while position < @used and not same(@palette[position], value) { position += 1 }
+    while position < @used and not same(@palette[position], value) {
+      invariant 0 <= position <= @used
+      invariant every earlier in 0..position { not same(@palette[earlier], value) }
+
+      position += 1
+    }
+
     if position < palette_size {
       if position == @used {
         @palette[position] = value
@@ -169,60 +274,118 @@ internal inline fn Builder.add<T: Owned + Copy>(
       }
 
       for k in 0..3 { @planes[k] |= slots & spread_bit(position, k) }
+      proof adding_keeps_order(old @planes, @planes, old @left, patch, old @used, position)
       return
     }
 
     @overflow = Spread<T>.of(@planes, @palette)
   }
 
-  if edit @overflow is some(spread) { each_slot(slots, slot => spread.values[slot] = value) }
+  if edit @overflow is some(spread) { spread.store(slots, value) }
+  proof overflow_is_crowded(old self, self, value, same)
 }
 
 internal inline fn Builder.finish(take self, same: fn(T, T) -> Bool) -> Tile<T> {
+  proved require @is_sound(same), @left == 0
+
+  claim result.is_in_order() and result.is_canonical(same)
+  claim every slot in 0..64 { same(result.at(slot), (old self).at(slot)) }
+
   var spread = take @overflow else return :few(@planes, take @palette)
   spread.find_changes(all_slots, same)
+  proof runs_are_alike(spread, same)
   :many(spread)
-}
-
-// Makes a tile from the patches that `patch_at` returns, given the slot where each begins.
-inline fn build<T: Owned + Copy, E>(
-  patch_at: fn(Slot) -> (u64, T) fails E,
-  same: fn(T, T) -> Bool,
-) -> Tile<T> fails E {
-  (first_slots, first) = patch_at(0)
-  var builder = Builder<T>.new(first_slots, first)
-  while builder.next_slot() is some(slot) {
-    (slots, value) = patch_at(slot)
-    builder.add(slots, value, same)
-  }
-
-  builder.finish(same)
 }
 
 // The caller has to find its changes.
 fn Spread.of<T: Owned + Copy>(planes: Planes, palette: [T; palette_size]) -> Box<Spread<T>> {
+  claim result.changes == 0
+  claim every slot in 0..64 {
+    identical(result.values[slot], value_in(planes, palette, slot))
+  }
+
   var spread = Box.of(Spread { changes: 0, values: [palette[0]; 64] })
+  proof no_bits_is_first(planes)
   each_slot(planes[0] | planes[1] | planes[2], slot => {
+    invariant spread.changes == 0
+    invariant every other in 0..64 {
+      identical(
+        spread.values[other],
+        if other < slot { value_in(planes, palette, other) } else { palette[0] },
+      )
+    }
+
     spread.values[slot] = palette[position_of(planes, slot)]
   })
 
   spread
 }
 
+// The caller has to bring `changes` up to date.
+inline fn Spread.store<T: Owned + Copy>(edit self, slots: u64, value: T) {
+  claim @changes == old @changes
+  claim every slot in 0..64 {
+    identical(@values[slot], if has_slot(slots, slot) { value } else { (old @values)[slot] })
+  }
+
+  each_slot(slots, slot => {
+    invariant every other in 0..64 {
+      identical(
+        @values[other],
+        if other < slot and has_slot(slots, other) { value } else { (old @values)[other] },
+      )
+    }
+
+    @values[slot] = value
+  })
+}
+
 // Brings `changes` up to date for some slots.
 fn Spread.find_changes(edit self, slots: u64, same: fn(T, T) -> Bool) {
+  claim identical(@values, old @values)
+  claim every slot in 0..64 {
+    has_slot(@changes, slot)
+      == if has_slot(slots, slot) { @changes_at(slot, same) } else { has_slot(old @changes, slot) }
+  }
+
   var found = @changes & ~slots
-  each_slot(slots & ~1, slot => found |= u64(not same(@values[slot - 1], @values[slot])) << slot)
+  each_slot(slots & ~1, slot => {
+    invariant every other in 0..64 {
+      has_slot(found, other)
+        == if has_slot(slots, other) {
+          other < slot and @changes_at(other, same)
+        } else {
+          has_slot(@changes, other)
+        }
+    }
+
+    found |= u64(not same(@values[slot - 1], @values[slot])) << slot
+  })
+
   @changes = found
 }
 
 fn Spread.fits_in_palette(self, same: fn(T, T) -> Bool) -> Bool {
+  claim result or is_crowded(@values, 0, same)
+
   var firsts = [u8(0); palette_size], used = 1, rest = @changes
   while rest != 0 {
+    invariant 1 <= used <= palette_size
+    invariant every i in 0..palette_size { firsts[i] < 64 }
+    invariant every i in 0..used {
+      every j in 0..i { not same(@values[firsts[j]], @values[firsts[i]]) }
+    }
+
+    decreases rest
+
     slot = rest.trailing_zeros()
     rest &= rest - 1
     if firsts[..used].any(first => same(@values[first], @values[slot])) { continue }
-    if used == palette_size { return false }
+    if used == palette_size {
+      prove all_differ(@values, 0, eight_slots(i => Int(firsts[i]), slot), same)
+      return false
+    }
+
     firsts[used] = u8(slot)
     used += 1
   }
@@ -237,6 +400,11 @@ internal inline fn Tile.paint<T: Owned + Copy>(
   value: T,
   same: fn(T, T) -> Bool,
 ) {
+  proved require @is_in_order()
+
+  claim @is_in_order()
+  claim if (old self).is_canonical(same) { @is_painted(old self, slots, value, same) }
+
   if not @try_paint(slots, value, same) { @repaint(slots, value, same) }
 }
 
@@ -248,6 +416,18 @@ internal inline fn Tile.try_paint<T: Owned + Copy>(
   value: T,
   same: fn(T, T) -> Bool,
 ) -> Bool {
+  proved require @is_in_order()
+
+  claim @is_in_order()
+  claim if result {
+    not @is_uniform() or (old self).is_uniform()
+  } else {
+    identical(self, old self)
+  }
+
+  claim if result { identical(@at(0), (old self).at(0)) }
+  claim if result and (old self).is_canonical(same) { @is_painted(old self, slots, value, same) }
+
   :few(planes, palette) = edit self else return false
   if planes[1] != 0 { return false }
   if same(palette[0], value) {
@@ -269,6 +449,16 @@ inline fn repaint_pair<T: Owned + Copy>(
   value: T,
   same: fn(T, T) -> Bool,
 ) -> Bool {
+  spec before = Tile<T>.few([old seconds, 0, 0], old palette)
+
+  proved require before.is_in_order()
+
+  claim Tile<T>.few([seconds, 0, 0], palette).is_in_order()
+  claim result or (seconds == old seconds and identical(palette, old palette))
+  claim if result and before.is_canonical(same) {
+    Tile<T>.few([seconds, 0, 0], palette).is_painted(before, slots, value, same)
+  }
+
   if same(palette[0], value) {
     seconds &= ~slots
   } else if seconds & ~slots == 0 or same(palette[1], value) {
@@ -296,10 +486,21 @@ internal simd fn Tile.repaint<T: Owned + Copy>(
   value: T,
   same: fn(T, T) -> Bool,
 ) {
+  proved require @is_in_order()
+
+  claim @is_in_order()
+  claim if (old self).is_canonical(same) { @is_painted(old self, slots, value, same) }
+
   if edit self is :few(planes, palette) {
     if planes[1] == 0 and repaint_pair(edit planes[0], edit palette, slots, value, same) { return }
     var position = 0
-    while position < palette_size and not same(palette[position], value) { position += 1 }
+    while position < palette_size and not same(palette[position], value) {
+      invariant 0 <= position <= palette_size
+      invariant position == 0 or not same(palette[0], value)
+
+      position += 1
+    }
+
     var painted = planes
     if position < palette_size {
       move_to(edit painted, slots, position)
@@ -311,17 +512,59 @@ internal simd fn Tile.repaint<T: Owned + Copy>(
   }
 
   if edit self is :many(spread) {
-    each_slot(slots, slot => spread.values[slot] = value)
+    spread.store(slots, value)
     spread.changes &= ~slots
     spread.find_changes(slots ^ (slots <<% 1), same)
+    proof if (old self).is_canonical(same) and old self is :many(before) {
+      runs_are_alike(before, same)
+      runs_are_alike(spread, same)
+    }
+
     if not spread.fits_in_palette(same) { return }
   }
 
-  self = build(slot => {
-    if has_slot(slots, slot) { return (slots, value) }
-    (patch, current) = @patch(slot)
-    (patch & ~slots, current)
-  }, same)
+  self = @rebuilt(slots, value, same)
+}
+
+// Returns a new tile that has `value` in some slots, and this tile's values in the others.
+inline fn Tile.rebuilt<T: Owned + Copy>(
+  self,
+  slots: u64,
+  value: T,
+  same: fn(T, T) -> Bool,
+) -> Tile<T> {
+  claim result.is_in_order() and result.is_painted(self, slots, value, same)
+
+  (first_patch, first) = @painted_patch(0, slots, value)
+  var builder = Builder<T>.new(first_patch, first)
+  while builder.next_slot() is some(slot) {
+    invariant builder.is_sound(same)
+    invariant every done in 0..64 {
+      has_slot(builder.left, done)
+        or same(builder.at(done), if has_slot(slots, done) { value } else { @at(done) })
+    }
+
+    decreases builder.left
+
+    (patch, current) = @painted_patch(slot, slots, value)
+    builder.add(patch, current, same)
+  }
+
+  builder.finish(same)
+}
+
+// Returns what `patch` would, if some slots had `value`.
+inline fn Tile.painted_patch<T: Owned + Copy>(self, slot: Slot, slots: u64, value: T) -> (u64, T) {
+  claim has_slot(result.0, slot)
+  claim every other in 0..64 {
+    if has_slot(result.0, other) {
+      identical(result.1, if has_slot(slots, other) { value } else { @at(other) })
+    }
+  }
+
+  if has_slot(slots, slot) { return (slots, value) }
+  (patch, current) = @patch(slot)
+  (patch & ~slots, current)
 }
 
 // Returns a tile of converted values. `convert` is called once for each patch, in the order of
@@ -331,10 +574,26 @@ internal inline fn Tile.map<T: Owned, U: Owned + Copy, E>(
   convert: fn(T) -> U fails E,
   same: fn(U, U) -> Bool,
 ) -> Tile<U> fails E {
-  build(slot => {
+  claim if succeeds { result.is_in_order() and result.is_canonical(same) }
+  claim if succeeds {
+    every slot in 0..64 { same(result.at(slot), convert(@at(slot))) }
+  }
+
+  (first_patch, first) = @patch(0)
+  var builder = Builder<U>.new(first_patch, convert(first))
+  while builder.next_slot() is some(slot) {
+    invariant builder.is_sound(same)
+    invariant every done in 0..64 {
+      has_slot(builder.left, done) or same(builder.at(done), convert(@at(done)))
+    }
+
+    decreases builder.left
+
     (patch, value) = @patch(slot)
-    (patch, convert(value))
-  }, same)
+    builder.add(patch, convert(value), same)
+  }
+
+  builder.finish(same)
 }
 
 // Calls `visit` with each of some slots and its value, lowest first.
@@ -356,7 +615,26 @@ internal inline fn Tile.combine<T: Owned, U: Owned, V: Owned + Copy, E>(
   merge: fn(T, U) -> V fails E,
   same: fn(V, V) -> Bool,
 ) -> Tile<V> fails E {
-  build(slot => @merge_patches(other, slot, merge), same)
+  claim if succeeds { result.is_in_order() and result.is_canonical(same) }
+  claim if succeeds {
+    every slot in 0..64 { same(result.at(slot), merge(@at(slot), other.at(slot))) }
+  }
+
+  (first_patch, first) = @merge_patches(other, 0, merge)
+  var builder = Builder<V>.new(first_patch, first)
+  while builder.next_slot() is some(slot) {
+    invariant builder.is_sound(same)
+    invariant every done in 0..64 {
+      has_slot(builder.left, done) or same(builder.at(done), merge(@at(done), other.at(done)))
+    }
+
+    decreases builder.left
+
+    (patch, value) = @merge_patches(other, slot, merge)
+    builder.add(patch, value, same)
+  }
+
+  builder.finish(same)
 }
 
 // Returns the overlap of the two tiles' patches at a slot, and their merged value.
@@ -366,6 +644,13 @@ internal inline fn Tile.merge_patches<T: Owned, U: Owned, V: Owned, E>(
   slot: Slot,
   merge: fn(T, U) -> V fails E,
 ) -> (u64, V) fails E {
+  claim if succeeds { has_slot(result.0, slot) }
+  claim if succeeds {
+    every each in 0..64 {
+      if has_slot(result.0, each) { identical(result.1, merge(@at(each), other.at(each))) }
+    }
+  }
+
   (our_patch, ours) = @patch(slot)
   (their_patch, theirs) = other.patch(slot)
   (our_patch & their_patch, merge(ours, theirs))
@@ -373,8 +658,13 @@ internal inline fn Tile.merge_patches<T: Owned, U: Owned, V: Owned, E>(
 
 // Whether two tiles have the same value in every slot.
 internal fn Tile.equals(self, other: Tile<T>, same: fn(T, T) -> Bool) -> Bool {
+  claim result == every slot in 0..64 { same(@at(slot), other.at(slot)) }
+
   var rest = all_slots
   while rest != 0 {
+    invariant every slot in 0..64 { has_slot(rest, slot) or same(@at(slot), other.at(slot)) }
+    decreases rest
+
     (our_patch, ours) = @patch(rest.trailing_zeros())
     (their_patch, theirs) = other.patch(rest.trailing_zeros())
     if not same(ours, theirs) { return false }
@@ -384,32 +674,74 @@ internal fn Tile.equals(self, other: Tile<T>, same: fn(T, T) -> Bool) -> Bool {
   true
 }
 
-// Only claims call the rest.
+// The claims are written in terms of these definitions.
 
-// Each slot has a value, and the palette's positions are in the order of their first slots.
-internal fn Tile.is_in_order(self) -> Bool {
+// The value that the tile has in a slot.
+internal spec fn Tile.at(self, slot: Slot) -> T {
   match self {
-    :few(planes, _) => slots_at(planes, palette_size) == 0 and every position in 1..palette_size {
-      slots_at(planes, position) == 0
-        or slots_at(planes, position - 1).trailing_zeros()
-          < slots_at(planes, position).trailing_zeros()
+    :few(planes, palette) => value_in(planes, palette, slot)
+    :many(spread) => spread.values[start_of_run(spread.changes, slot)]
+  }
+}
+
+spec fn value_in<T: Owned>(planes: Planes, palette: [T; palette_size], slot: Slot) -> T {
+  palette[if position_in(planes, slot) < palette_size { position_in(planes, slot) } else { 0 }]
+}
+
+// What's true of a tile whichever test it was made with. Each slot has a value, the palette's
+// positions are in the order of their first slots, and the spare ones have the first value.
+internal spec fn Tile.is_in_order(self) -> Bool {
+  match self {
+    :few(planes, palette) => is_ordered(planes) and every position in 1..palette_size {
+      if first_at(planes, position) == 64 { identical(palette[position], palette[0]) }
     }
     :many(spread) => not has_slot(spread.changes, 0)
   }
 }
 
 // A tile that's in order is in the one form that its values allow.
-internal fn Tile.is_canonical(self, same: fn(T, T) -> Bool) -> Bool {
+internal spec fn Tile.is_canonical(self, same: fn(T, T) -> Bool) -> Bool {
   match self {
     :few(planes, palette) => every position in 1..palette_size {
-      if slots_at(planes, position) == 0 {
-        same(palette[0], palette[position])
-      } else {
-        not palette[..position].any(earlier => same(earlier, palette[position]))
-      }
+      first_at(planes, position) == 64
+        or every earlier in 0..position { not same(palette[earlier], palette[position]) }
     }
-    :many(spread) => not spread.fits_in_palette(same) and every slot in 1..64 {
-      has_slot(spread.changes, slot) != same(spread.values[slot - 1], spread.values[slot])
-    }
+    :many(spread) => is_crowded(spread.values, 0, same) and spread.knows_changes(same)
   }
+}
+
+// The tile is canonical, and has `value` in some slots and what `before` had in the others.
+internal spec fn Tile.is_painted(
+  self,
+  before: Tile<T>,
+  slots: u64,
+  value: T,
+  same: fn(T, T) -> Bool,
+) -> Bool {
+  @is_canonical(same) and every slot in 0..64 {
+    same(@at(slot), if has_slot(slots, slot) { value } else { before.at(slot) })
+  }
+}
+
+// The value that a slot has been given.
+internal spec fn Builder.at(self, slot: Slot) -> T {
+  if @overflow is some(spread) { spread.values[slot] } else { value_in(@planes, @palette, slot) }
+}
+
+// The slots that have values so far would make a canonical tile.
+internal spec fn Builder.is_sound(self, same: fn(T, T) -> Bool) -> Bool {
+  opaque
+
+  if @overflow is some(spread) { return is_crowded(spread.values, @left, same) }
+  tile = Tile<T>.few(@planes, @palette)
+  is_begun(@planes, @left, @used) and tile.is_in_order() and tile.is_canonical(same)
+}
+
+// The builder has been given just one patch, so it's sound whatever the test.
+internal spec fn Builder.is_new(self, value: T) -> Bool {
+  @overflow is none
+    and @planes == [0; 3]
+    and @used == 1
+    and not has_slot(@left, 0)
+    and every position in 0..palette_size { identical(@palette[position], value) }
 }

@@ -1,0 +1,305 @@
+// Why painting and building keep a tile in the one form that its values allow.
+
+part of tile
+
+// A slot's position in the palette.
+spec fn position_in(planes: Planes, slot: Slot) -> Int {
+  opaque
+
+  claim 0 <= result < 8
+
+  Int(has_slot(planes[0], slot))
+    + 2 * Int(has_slot(planes[1], slot))
+    + 4 * Int(has_slot(planes[2], slot))
+}
+
+// The first slot that has a position, or 64 if none does.
+spec fn first_at(planes: Planes, position: Int) -> Int {
+  opaque
+
+  require 0 <= position < 8
+
+  claim 0 <= result <= 64
+  claim result == 64 or position_in(planes, result) == position
+  claim every slot in 0..result { position_in(planes, slot) != position }
+
+  range_list(0, 64).find_where(slot => position_in(planes, slot) == position) else 64
+}
+
+// No slot is past the palette's end, and each position is first used after the one before it.
+spec fn is_ordered(planes: Planes) -> Bool {
+  first_at(planes, 0) == 0
+    and first_at(planes, palette_size) == 64
+    and every position in 1..palette_size {
+      first_at(planes, position) == 64
+        or first_at(planes, position - 1) < first_at(planes, position)
+    }
+}
+
+// `after` uses no position that `before` doesn't.
+spec fn uses_no_more(before: Planes, after: Planes) -> Bool {
+  every position in 0..8 {
+    first_at(before, position) < 64 or first_at(after, position) == 64
+  }
+}
+
+proof fn no_bits_is_first(planes: Planes) {
+  claim every slot in 0..64 {
+    has_slot(planes[0] | planes[1] | planes[2], slot) == (position_in(planes, slot) != 0)
+  }
+}
+
+// A tile of one or two values uses only its first plane.
+proof fn pairs_use_one_plane(planes: Planes) {
+  about is_ordered(planes)
+
+  claim if is_ordered(planes) { not has_slot(planes[0], 0) }
+  claim if is_ordered(planes) and planes[0] == 0 { planes[1] == 0 }
+  claim if is_ordered(planes) and planes[1] == 0 { planes[2] == 0 }
+  claim if planes[1] == 0 and planes[2] == 0 {
+    (every slot in 0..64 { position_in(planes, slot) == Int(has_slot(planes[0], slot)) })
+      and is_ordered(planes) == not has_slot(planes[0], 0)
+      and (first_at(planes, 1) == 64) == (planes[0] == 0)
+      and every position in 2..8 { first_at(planes, position) == 64 }
+  }
+
+  prove every slot in 0..64 {
+    position_in(planes, slot)
+      == Int(has_slot(planes[0], slot))
+        + 2 * Int(has_slot(planes[1], slot))
+        + 4 * Int(has_slot(planes[2], slot))
+  }
+
+  prove every k in 0..3 {
+    planes[k] == 0 or has_slot(planes[k], planes[k].trailing_zeros())
+  }
+
+  prove if planes[0] == 0 { first_at(planes, 1) == 64 }
+  prove if planes[1] == 0 { first_at(planes, 2) == 64 }
+}
+
+proof fn lowest_slots_compare(slots: u64, earlier: u64) {
+  require earlier & (earlier -% 1) == 0
+
+  spec first = slots & ~(slots -% 1)
+
+  claim first & (first -% 1) == 0 and first.trailing_zeros() == slots.trailing_zeros()
+  claim if first > earlier {
+    slots.trailing_zeros() < 64
+      and (earlier == 0 or earlier.trailing_zeros() < slots.trailing_zeros())
+  }
+}
+
+// The first `used` positions all begin before the slots that are left, which have no bits yet.
+spec fn is_begun(planes: Planes, left: u64, used: Int) -> Bool {
+  1 <= used <= palette_size
+    and (every slot in 0..64 { not has_slot(left, slot) or position_in(planes, slot) == 0 })
+    and every position in 0..8 {
+      if position < used {
+        first_at(planes, position) < left.trailing_zeros()
+      } else {
+        first_at(planes, position) == 64
+      }
+    }
+}
+
+proof fn new_builders_are_sound<T: Owned>(builder: Builder<T>, value: T, same: fn(T, T) -> Bool) {
+  about builder.is_new(value), builder.is_sound(same)
+
+  claim if builder.is_new(value) { builder.is_sound(same) }
+
+  unfold builder.is_sound(same)
+}
+
+proof fn adding_keeps_order(
+  before: Planes,
+  after: Planes,
+  left: u64,
+  patch: u64,
+  used: Int,
+  position: Int,
+) {
+  require is_ordered(before),
+    is_begun(before, left, used),
+    0 <= position <= used,
+    position < palette_size
+  require left != 0, has_slot(patch, left.trailing_zeros())
+  require every k in 0..3 {
+    after[k] == before[k] | (left & patch & spread_bit(position, k))
+  }
+
+  claim every slot in 0..64 {
+    position_in(after, slot)
+      == if has_slot(left, slot) and has_slot(patch, slot) {
+        position
+      } else {
+        position_in(before, slot)
+      }
+  }
+
+  claim is_ordered(after) and is_begun(after, left & ~patch, max(used, position + 1))
+
+  prove every slot in 0..64 {
+    position_in(after, slot)
+      == if has_slot(left, slot) and has_slot(patch, slot) {
+        position
+      } else {
+        position_in(before, slot)
+      }
+  } by {
+    adding_sets_position(before, after, left & patch, position, slot)
+  }
+
+  prove has_slot(left, left.trailing_zeros())
+  prove every slot in 0..left.trailing_zeros() { not has_slot(left, slot) }
+  prove (left & ~patch).trailing_zeros() > left.trailing_zeros()
+  prove every other in 0..8 {
+    first_at(after, other)
+      == if other == used and other == position {
+        left.trailing_zeros()
+      } else {
+        first_at(before, other)
+      }
+  }
+}
+
+proof fn adding_sets_position(
+  before: Planes,
+  after: Planes,
+  slots: u64,
+  position: Int,
+  slot: Slot,
+) {
+  require 0 <= position < 8, not has_slot(slots, slot) or position_in(before, slot) == 0
+  require every k in 0..3 { after[k] == before[k] | (slots & spread_bit(position, k)) }
+
+  claim position_in(after, slot)
+    == if has_slot(slots, slot) { position } else { position_in(before, slot) }
+
+  unfold position_in(after, slot)
+  unfold position_in(before, slot)
+  prove every k in 0..3 {
+    has_slot(after[k], slot)
+      == (has_slot(before[k], slot) or (has_slot(slots, slot) and (position >> k) & 1 == 1))
+  }
+}
+
+// There are more values than a palette holds, without looking at the slots in `left`.
+spec fn is_crowded<T: Owned>(values: [T; 64], left: u64, same: fn(T, T) -> Bool) -> Bool {
+  any slots: [Int; 8] { all_differ(values, left, slots, same) }
+}
+
+spec fn all_differ<T: Owned>(
+  values: [T; 64],
+  left: u64,
+  slots: [Int; 8],
+  same: fn(T, T) -> Bool,
+) -> Bool {
+  (every i in 0..8 { 0 <= slots[i] < 64 and not has_slot(left, slots[i]) }) and every i in 0..8 {
+    every j in 0..i { not same(values[slots[j]], values[slots[i]]) }
+  }
+}
+
+spec fn eight_slots(first: fn(Int) -> Int, last: Slot) -> [Int; 8] {
+  [first(0), first(1), first(2), first(3), first(4), first(5), first(6), last]
+}
+
+// A builder overflows when it's given an eighth value, and never loses one after that.
+proof fn overflow_is_crowded<T: Owned>(
+  before: Builder<T>,
+  after: Builder<T>,
+  value: T,
+  same: fn(T, T) -> Bool,
+) {
+  require before.is_sound(same), before.left != 0, after.overflow is not none
+  require after.left & ~before.left == 0, not has_slot(after.left, before.left.trailing_zeros())
+  require identical(after.at(before.left.trailing_zeros()), value)
+  require every slot in 0..64 {
+    has_slot(before.left, slot) or identical(after.at(slot), before.at(slot))
+  }
+
+  require if before.overflow is none {
+    before.used == palette_size
+      and every position in 0..palette_size { not same(before.palette[position], value) }
+  }
+
+  claim after.is_sound(same)
+
+  unfold before.is_sound(same)
+  unfold after.is_sound(same)
+  if after.overflow is some(spread) {
+    if before.overflow is some(earlier) {
+      prove every slots: [Int; 8] {
+        if all_differ(earlier.values, before.left, slots, same) {
+          all_differ(spread.values, after.left, slots, same)
+        }
+      }
+    } else {
+      prove every position in 0..palette_size {
+        first = first_at(before.planes, position)
+        first < 64
+          and not has_slot(after.left, first)
+          and identical(spread.values[first], before.palette[position])
+      }
+
+      firsts = eight_slots(i => first_at(before.planes, i), before.left.trailing_zeros())
+      prove all_differ(spread.values, after.left, firsts, same)
+    }
+  }
+}
+
+spec fn Spread.changes_at(self, slot: Slot, same: fn(T, T) -> Bool) -> Bool {
+  slot > 0 and not same(@values[slot - 1], @values[slot])
+}
+
+spec fn Spread.knows_changes(self, same: fn(T, T) -> Bool) -> Bool {
+  every slot in 0..64 { has_slot(@changes, slot) == @changes_at(slot, same) }
+}
+
+// The last change at or before a slot, or else slot 0.
+spec fn start_of_run(changes: u64, slot: Slot) -> Slot {
+  opaque
+
+  claim result <= slot and (result == 0 or has_slot(changes, result))
+  claim every other in result + 1..slot + 1 { not has_slot(changes, other) }
+
+  ((changes & (all_slots >> (63 - slot))) | 1).bit_width() - 1
+}
+
+proof fn run_has_one_start(changes: u64, slot: Slot) {
+  spec later = changes & ~(all_slots >> (63 - slot))
+
+  claim has_slot((later -% 1) & ~later, slot)
+  claim every other in start_of_run(changes, slot)..64 {
+    if has_slot((later -% 1) & ~later, other) {
+      start_of_run(changes, other) == start_of_run(changes, slot)
+    }
+  }
+
+  prove every other in 0..64 {
+    has_slot((later -% 1) & ~later, other) == (other < later.trailing_zeros())
+  }
+
+  prove every other in slot + 1..later.trailing_zeros() { not has_slot(changes, other) }
+}
+
+proof fn runs_are_alike<T: Owned>(spread: Spread<T>, same: fn(T, T) -> Bool) {
+  require spread.knows_changes(same)
+
+  claim every slot in 0..64 {
+    same(spread.values[start_of_run(spread.changes, slot)], spread.values[slot])
+  }
+
+  prove every slot in 0..64 {
+    start_of_run(spread.changes, slot)
+      == if slot == 0 or has_slot(spread.changes, slot) {
+        slot
+      } else {
+        start_of_run(spread.changes, slot - 1)
+      }
+  }
+
+  prove every slot in 0..64 {
+    same(spread.values[start_of_run(spread.changes, slot)], spread.values[slot])
+  }
+}
