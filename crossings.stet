@@ -40,9 +40,12 @@ pub type Crossings<T: Owned, n> {
   brick_side: u64 = 1,
   path: [read Page<T, n>?; max_depth / 2] = [none; max_depth / 2],
 }
+  claim @root.fits(@depth)
 
 internal inline fn Crossings.new(root: Root<T, n>, depth: Depth, ray: Ray<n>) -> Crossings<T, n> {
   from root
+
+  proved require root.fits(depth)
 
   var crossings = Crossings<T, n> { ray, root, depth }
   if root is :paged(top_depth, top) {

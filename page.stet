@@ -3,11 +3,12 @@
 //
 // A page doesn't store where it is. Each walk passes down `depth`, the depth of the page's slots.
 
-part page_edits, page_results
+part page_edits, page_results, proofs/children
 
 import ./geometry { Cube, Depth, Point, Region }
 import ./slots {
   Address, address_of, block_starts, line_between, page_levels, page_side, slot_at, slots_between,
+  slot_of, lie_alike, offset_in, face_of, first_in, moved_to,
 }
 import ./tile { Builder, Slot, Tile, all_slots, each_slot, has_slot, only, slots_below }
 
@@ -30,13 +31,26 @@ internal inline fn Page.filled<T: Owned + Copy, n>(value: T) -> Page<T, n> {
 internal inline fn Page.is_uniform(self) -> Bool { @split == 0 and @tile.is_uniform() }
 
 // Where a slot's child is in its list, or would go.
-internal inline fn Page.rank(self, slot: Slot) -> Int { (@split & slots_below(slot)).count_ones() }
+internal inline fn Page.rank(self, slot: Slot) -> Int {
+  claim result == rank_in(@split, slot)
+
+  (@split & slots_below(slot)).count_ones()
+}
 
 internal inline fn Page.get(self, depth: Depth, point: Point<n>) -> read T {
   from self
 
+  proved require @fits(depth)
+
+  claim identical(result, @cell(depth, point))
+
   var page: read Page<T, n> = self, slot_depth = depth
   while slot_depth > 4 * page_levels<n>() {
+    invariant min(depth, 4 * page_levels<n>()) <= slot_depth <= depth and page.fits(slot_depth)
+    invariant identical(page.cell(slot_depth, point), @cell(depth, point))
+    decreases slot_depth
+
+    proof step_down(page, slot_depth, point)
     slot = slot_at(point, slot_depth)
     if not has_slot(page.split, slot) { return page.tile.get(slot) }
     page = page.pages[page.rank(slot)]
@@ -45,13 +59,19 @@ internal inline fn Page.get(self, depth: Depth, point: Point<n>) -> read T {
 
   // This loop is unrolled, so that each height has its own branches for the processor to predict.
   address = address_of(point)
-  for height in reverse 2..=4 {
+  for height in reverse 2..5 {
+    spec reached = min(depth, (height - 1) * page_levels<n>())
+
+    invariant page.fits(reached) and identical(page.cell(reached, point), @cell(depth, point))
+
     if depth < height * page_levels<n>() { continue }
+    proof step_down(page, height * page_levels<n>(), point)
     slot = address.slot(height)
     if not has_slot(page.split, slot) { return page.tile.get(slot) }
     page = page.pages[page.rank(slot)]
   }
 
+  proof step_down(page, min(depth, page_levels<n>()), point)
   if depth == 0 { return page.tile.get(address.slot(0)) }
   slot = address.slot(1)
   if not has_slot(page.split, slot) { return page.tile.get(slot) }
@@ -155,34 +175,66 @@ internal fn Page.block_count(self, within: u64 = all_slots) -> Int {
     + @pages.sum(child => child.block_count())
 }
 
-// Only claims call the rest.
+// The claims are written in terms of these definitions.
 
-// Each split slot has a child of the right kind, and no cell is split.
-internal spec fn Page.fits(self, depth: Int) -> Bool {
-  children = @split.count_ones()
-  @tile.is_in_order()
-    and (depth > 0 or children == 0)
-    and (@bricks.size, @pages.size)
-      == (if depth == page_levels<n>() { (children, 0) } else { (0, children) })
-    and @bricks.all(brick => brick.is_in_order())
-    and @pages.all(child => child.fits(depth - page_levels<n>()))
+// A split slot's child. A brick counts as a page that has no split slots.
+internal spec fn Page.child(self, slot: Slot) -> Page<T, n>? {
+  opaque
+
+  claim result is none or has_slot(@split, slot)
+
+  if not has_slot(@split, slot) { return none }
+  if @bricks.get(rank_in(@split, slot)) is some(brick) { return page_of<T, n>(brick) }
+  @pages.get(rank_in(@split, slot))
 }
 
-// The page isn't uniform, and is in the one form that its cells allow.
-internal spec fn Page.is_collapsed(self, same: fn(T, T) -> Bool) -> Bool {
-  begin_alike = every slot in 0..64 {
-    if not has_slot(@split, slot) {
-      true
-    } else if @pages.is_empty() {
-      @bricks.get(@rank(slot)) is some(brick) and same(@tile.at(slot), brick.at(0))
-    } else {
-      @pages.get(@rank(slot)) is some(child) and same(@tile.at(slot), child.tile.at(0))
+internal spec fn page_of<T: Owned, n>(brick: Tile<T>) -> Page<T, n> {
+  Page { tile: brick, split: 0, pages: [], bricks: [] }
+}
+
+// The value that a page gives to a cell. Only the cell's offset in the page matters.
+internal spec fn Page.cell(self, depth: Depth, point: Point<n>) -> T {
+  decreases depth
+
+  slot = slot_of(point, depth)
+  if depth >= page_levels<n>() and @child(slot) is some(child) {
+    child.cell(depth - page_levels<n>(), point)
+  } else {
+    @tile.at(slot)
+  }
+}
+
+// There's a child of the right kind for each split slot, and no cell is split.
+internal spec fn Page.has_children(self, depth: Depth) -> Bool {
+  children = rank_in(@split, 64)
+  depth % page_levels<n>() == 0
+    and (depth > 0 or @split == 0)
+    and @bricks.size == (if depth == page_levels<n>() { children } else { 0 })
+    and @pages.size == (if depth == page_levels<n>() { 0 } else { children })
+}
+
+// The shape that a page has, whichever test it was made with.
+internal spec fn Page.fits(self, depth: Depth) -> Bool {
+  decreases depth
+
+  @has_children(depth) and @tile.is_in_order() and every slot in 0..64 {
+    if @child(slot) is some(child) {
+      depth >= page_levels<n>() and child.fits(depth - page_levels<n>())
     }
   }
+}
 
-  begin_alike
-    and not @is_uniform()
-    and @tile.is_canonical(same)
-    and @bricks.all(brick => not brick.is_uniform() and brick.is_canonical(same))
-    and @pages.all(child => child.is_collapsed(same))
+// A page that fits is in the one form that its cells allow. No child is uniform, and each begins
+// with its slot's value.
+internal spec fn Page.is_canonical(self, depth: Depth, same: fn(T, T) -> Bool) -> Bool {
+  decreases depth
+
+  @tile.is_canonical(same) and every slot in 0..64 {
+    if @child(slot) is some(child) {
+      depth >= page_levels<n>()
+        and not child.is_uniform()
+        and child.is_canonical(depth - page_levels<n>(), same)
+        and same(@tile.at(slot), child.tile.at(0))
+    }
+  }
 }

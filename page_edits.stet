@@ -75,7 +75,7 @@ inline fn Page.paint_brick<T: Owned + Copy, n>(
 internal simd fn Page.try_set<T: Owned + Copy, n>(
   edit self,
   depth: Depth,
-  at: Address,
+  at: Address<n>,
   value: T,
   same: fn(T, T) -> Bool,
 ) -> Bool {
@@ -87,7 +87,7 @@ internal simd fn Page.try_set<T: Owned + Copy, n>(
 
 inline fn Page.try_set_4<T: Owned + Copy, n>(
   edit self,
-  at: Address,
+  at: Address<n>,
   value: T,
   same: fn(T, T) -> Bool,
 ) -> Bool {
@@ -98,7 +98,7 @@ inline fn Page.try_set_4<T: Owned + Copy, n>(
 
 inline fn Page.try_set_3<T: Owned + Copy, n>(
   edit self,
-  at: Address,
+  at: Address<n>,
   value: T,
   same: fn(T, T) -> Bool,
 ) -> Bool {
@@ -109,7 +109,7 @@ inline fn Page.try_set_3<T: Owned + Copy, n>(
 
 inline fn Page.try_set_2<T: Owned + Copy, n>(
   edit self,
-  at: Address,
+  at: Address<n>,
   value: T,
   same: fn(T, T) -> Bool,
 ) -> Bool {
@@ -120,7 +120,7 @@ inline fn Page.try_set_2<T: Owned + Copy, n>(
 
 inline fn Page.try_set_1<T: Owned + Copy, n>(
   edit self,
-  at: Address,
+  at: Address<n>,
   value: T,
   same: fn(T, T) -> Bool,
 ) -> Bool {

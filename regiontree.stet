@@ -29,7 +29,7 @@ pub type Crossings<T, n> = crossings.Crossings<T, n>
 //
 // Some methods repeat the limit on n, since they'd otherwise be checked for larger sizes too.
 pub type Grid<T: Owned, n> { pub readonly depth: Depth, root: Root<T, n> } where 1 <= n <= 3
-  tested claim @root.fits(@depth)
+  claim @root.fits(@depth)
 
 // `==` compares two grids' pages, which depend only on their cells.
 Grid is Equal
@@ -115,8 +115,8 @@ pub fn Grid.fill<T: Owned + Copy, n>(edit self, region: Region<n>, value: T, sam
   claim fails == not @bounds().covers(region)
   claim if fails { identical(self, old self) }
   claim @depth == old @depth
-  tested claim if (old self).is_collapsed(same) { @is_collapsed(same) }
-  tested claim if succeeds and is_equivalence(same) and (old self).is_collapsed(same) {
+  claim if (old self).is_collapsed(same) { @is_collapsed(same) }
+  claim if succeeds and is_equivalence(same) and (old self).is_collapsed(same) {
     every point: Point<n> {
       if @bounds().has(point) {
         same(@cell(point), if region.has(point) { value } else { (old self).cell(point) })
@@ -136,8 +136,8 @@ pub fn Grid.set<T: Owned + Copy, n>(edit self, point: Point<n>, value: T, same: 
   claim fails == not @bounds().has(point)
   claim if fails { identical(self, old self) }
   claim @depth == old @depth
-  tested claim if (old self).is_collapsed(same) { @is_collapsed(same) }
-  tested claim if succeeds and is_equivalence(same) and (old self).is_collapsed(same) {
+  claim if (old self).is_collapsed(same) { @is_collapsed(same) }
+  claim if succeeds and is_equivalence(same) and (old self).is_collapsed(same) {
     every other: Point<n> {
       if @bounds().has(other) {
         same(@cell(other), if other == point { value } else { (old self).cell(other) })
@@ -159,8 +159,8 @@ pub fn Grid.map<T: Owned, n, U: Owned + Copy, E>(
   require 1 <= n <= 3
 
   claim if succeeds { result.depth == @depth }
-  tested claim if succeeds { result.is_collapsed(same) }
-  tested claim if succeeds and is_equivalence(same) {
+  claim if succeeds { result.is_collapsed(same) }
+  claim if succeeds and is_equivalence(same) {
     every point: Point<n> {
       if @bounds().has(point) { same(result.cell(point), convert(@cell(point))) }
     }
@@ -181,8 +181,8 @@ pub fn Grid.combine<T: Owned, n, U: Owned, V: Owned + Copy, E>(
 
   claim (fails SizeMismatch { .. }) == (@depth != other.depth)
   claim if succeeds { result.depth == @depth }
-  tested claim if succeeds { result.is_collapsed(same) }
-  tested claim if succeeds and is_equivalence(same) {
+  claim if succeeds { result.is_collapsed(same) }
+  claim if succeeds and is_equivalence(same) {
     every point: Point<n> {
       if @bounds().has(point) {
         same(result.cell(point), merge(@cell(point), other.cell(point)))
@@ -226,7 +226,7 @@ pub fn Grid.cast(self, ray: Ray<n>) -> Crossings<T, n> {
 pub fn Grid.equals(self, other: Grid<T, n>, same: fn(T, T) -> Bool) -> Bool {
   require 1 <= n <= 3
 
-  tested claim if is_equivalence(same) and @is_collapsed(same) and other.is_collapsed(same) {
+  claim if is_equivalence(same) and @is_collapsed(same) and other.is_collapsed(same) {
     result
       == (@depth == other.depth and every point: Point<n> {
         if @bounds().has(point) { same(@cell(point), other.cell(point)) }
@@ -248,14 +248,14 @@ pub proof fn equal_grids_are_identical<T: Owned, n>(
     if a.bounds().has(point) { same(a.cell(point), b.cell(point)) }
   }
 
-  tested claim identical(a, b)
+  claim identical(a, b)
 }
 
 // The value that `get` returns for a cell of the grid.
 pub spec fn Grid.cell(self, point: Point<n>) -> T {
   require 1 <= n <= 3
 
-  @root.get(point)
+  @root.cell(point)
 }
 
 // No split in the tree has children that are all leaves of the same value, and the tree is stored

@@ -3,6 +3,7 @@
 import ./geometry { Cube, Depth, Point, Region }
 import ./page { Page }
 import ./slots { address_of, top_slot_depth, top_slots }
+import ./tile { has_slot }
 
 // A uniform grid has no pages. Otherwise this has the depth of the top page's slots, and that page.
 internal type Root<T: Owned, n> = whole(T) | paged(Depth, Page<T, n>)
@@ -18,6 +19,10 @@ fn root_of<T: Owned + Copy, n>(
 
 internal inline fn Root.get(self, point: Point<n>) -> read T {
   from self
+
+  proved require if self is :paged(depth, top) { top.fits(depth) }
+
+  claim identical(result, @cell(point))
 
   match self {
     :whole(value) => value
@@ -129,18 +134,27 @@ internal fn Root.node_count(self, depth: Depth) -> Int {
   blocks + (blocks - 1) / ((1 << n) - 1)
 }
 
-// Only claims call the rest.
+// The claims are written in terms of these definitions.
 
-internal spec fn Root.fits(self, depth: Depth) -> Bool {
-  :paged(top_depth, top) = self else return true
-  top_depth == top_slot_depth<n>(depth)
-    and top.split & ~top_slots<n>(depth) == 0
-    and top.fits(top_depth)
+internal spec fn Root.cell(self, point: Point<n>) -> T {
+  match self {
+    :whole(value) => value
+    :paged(depth, top) => top.cell(depth, point)
+  }
 }
 
+// The shape that a tree has, whichever test it was made with.
+internal spec fn Root.fits(self, depth: Depth) -> Bool {
+  :paged(top_depth, top) = self else return true
+  top_depth == top_slot_depth<n>(depth) and top.fits(top_depth) and every slot in 0..64 {
+    if has_slot(top.split, slot) { has_slot(top_slots<n>(depth), slot) }
+  }
+}
+
+// A tree that fits is in the one form that its cells allow.
 internal spec fn Root.is_collapsed(self, depth: Depth, same: fn(T, T) -> Bool) -> Bool {
-  :paged(_, top) = self else return true
-  top.is_collapsed(same) and every slot in top_slots<n>(depth).count_ones()..64 {
-    same(top.tile.first(), top.tile.get(slot))
+  :paged(top_depth, top) = self else return true
+  not top.is_uniform() and top.is_canonical(top_depth, same) and every slot in 0..64 {
+    has_slot(top_slots<n>(depth), slot) or same(top.tile.at(slot), top.tile.at(0))
   }
 }

@@ -2,8 +2,10 @@
 // cube into 64: 8 by 8 in a quadtree, and 4 by 4 by 4 in an octree. Slots are numbered in Z order,
 // so the slots of any node within a page are a run of bits.
 
+part proofs/slots, proofs/offsets
+
 import ./geometry { Depth, Point }
-import ./tile { Slot, all_slots, each_slot, only }
+import ./tile { Slot, all_slots, each_slot, has_slot, only }
 
 // How many levels of the tree a page stands for.
 internal inline fn page_levels<n>() -> Int { 6 / n }
@@ -125,18 +127,26 @@ const slots_before = [layers(1), layers(2), layers(3)]
 
 // The slot that has a cell, in the page around it whose slots have this depth.
 internal inline fn slot_at<n>(point: Point<n>, depth: Depth) -> Slot {
+  claim result == slot_of(point, depth)
+
   var position = 0
   for axis in 0..n {
     position |= ((point[axis] >> depth) & (page_side<n>() - 1)) << (axis * page_levels<n>())
   }
 
+  proof z_order_finds_slot(point, depth, position)
   Int(z_orders[n - 1][position])
 }
 
 // A cell's slots in the lowest five pages around it, with six bits for each.
-internal type Address = distinct u64
+internal type Address<n> { slots: u64, internal readonly cell: ProofOnly<Point<n>> }
+  claim every height in 0..5 {
+    Int((@slots >> (6 * height)) & 63) == slot_of(@cell, height * page_levels<n>())
+  }
 
-internal inline fn address_of<n>(point: Point<n>) -> Address {
+internal inline fn address_of<n>(point: Point<n>) -> Address<n> {
+  claim result.cell == point
+
   var address = u64(0)
   for axis in 0..n {
     for part in 0..(n + 2) / n {
@@ -145,13 +155,34 @@ internal inline fn address_of<n>(point: Point<n>) -> Address {
     }
   }
 
-  Address(address)
+  prove every bit in 0..30 {
+    has_slot(address, bit) == ((point[bit % n] >> (bit / n)) & 1 == 1)
+  } by {
+    spreading_moves_bits<n>()
+    cases bit
+  }
+
+  proof interleaving_gives_slots(point, address)
+  Address { slots: address, cell: proof_only(point) }
 }
 
 // The cell's slot in the page that's `height` above the bricks.
-internal inline fn Address.slot(self, height: Int) -> Slot { Int((u64(self) >> (6 * height)) & 63) }
+internal inline fn Address.slot(self, height: Int) -> Slot {
+  proved require 0 <= height < 5
 
-internal inline fn place_of<n>(slot: Slot, axis: Int) -> Int { Int(slot_places[n - 1][axis][slot]) }
+  claim result == slot_of(@cell, height * page_levels<n>())
+
+  Int((@slots >> (6 * height)) & 63)
+}
+
+internal inline fn place_of<n>(slot: Slot, axis: Int) -> Int {
+  proved require 0 <= axis < n
+
+  claim result == place_in<n>(slot, axis)
+
+  proof place_table_is_right<n>(slot, axis)
+  Int(slot_places[n - 1][axis][slot])
+}
 
 // The first cell of a slot, given the first cell of its page.
 internal inline fn corner_of<n>(page_corner: Point<n>, depth: Depth, slot: Slot) -> Point<n> {
@@ -162,11 +193,33 @@ internal inline fn corner_of<n>(page_corner: Point<n>, depth: Depth, slot: Slot)
 
 // The slots whose coordinate on an axis is from `low` up to, but not including, `high`.
 internal inline fn slots_between<n>(axis: Int, low: Int, high: Int) -> u64 {
+  proved require 0 <= axis < n, 0 <= low <= page_side<n>(), 0 <= high <= page_side<n>()
+
+  claim every slot in 0..64 {
+    has_slot(result, slot) == (low <= place_in<n>(slot, axis) < high)
+  }
+
+  proof layer_table_is_right<n>(axis, low)
+  proof layer_table_is_right<n>(axis, high)
   slots_before[n - 1][axis][high] & ~slots_before[n - 1][axis][low]
 }
 
 // The same, but of just the slots that are in line with `start`, whose coordinate on the axis is 0.
 internal inline fn line_between<n>(start: Slot, axis: Int, low: Int, high: Int) -> u64 {
+  proved require 0 <= axis < n, 0 <= low <= high <= page_side<n>(), place_in<n>(start, axis) == 0
+
+  claim every slot in 0..64 {
+    has_slot(result, slot)
+      == (is_in_line<n>(slot, start, axis) and low <= place_in<n>(slot, axis) < high)
+  }
+
+  proof line_table_is_right<n>(start, axis, low)
+  proof line_table_is_right<n>(start, axis, high)
+  prove (slot_lines[n - 1][axis][high] ^ slot_lines[n - 1][axis][low]) <<% start
+      == (slot_lines[n - 1][axis][high] <<% start) ^ (slot_lines[n - 1][axis][low] <<% start) by {
+    shifting_keeps_differences(slot_lines[n - 1][axis][high], slot_lines[n - 1][axis][low], start)
+  }
+
   (slot_lines[n - 1][axis][high] ^ slot_lines[n - 1][axis][low]) <<% start
 }
 
@@ -217,3 +270,89 @@ internal inline fn runs_touching<n>(starts: u64, wanted: u64) -> u64 {
 
   kept
 }
+
+// The claims are written in terms of these definitions.
+
+// A slot's place along an axis. The bits of its places take turns in its number.
+internal spec fn place_in<n>(slot: Slot, axis: Int) -> Int {
+  opaque
+
+  require 0 <= axis < n
+
+  claim 0 <= result < page_side<n>()
+
+  var place = 0
+  for bit in 0..page_levels<n>() { place += ((slot >> (bit * n + axis)) & 1) << bit }
+  place
+}
+
+// The slot that has a cell, in the page around it whose slots have this depth.
+internal spec fn slot_of<n>(point: Point<n>, depth: Depth) -> Slot {
+  opaque
+
+  slot_with<n>(places_at(point, depth))
+}
+
+// The place of that slot along one axis.
+internal spec fn place_at<n>(coordinate: Int, depth: Depth) -> Int {
+  opaque
+
+  claim 0 <= result < page_side<n>()
+
+  (coordinate >> depth) & (page_side<n>() - 1)
+}
+
+// Two slots have the same place on every axis but one.
+internal spec fn is_in_line<n>(slot: Slot, start: Slot, axis: Int) -> Bool {
+  every other in 0..n {
+    other == axis or place_in<n>(slot, other) == place_in<n>(start, other)
+  }
+}
+
+// How far a coordinate is from the lowest face of the cube of some depth around it.
+internal spec fn offset_in(coordinate: Int, depth: Int) -> Int {
+  opaque
+
+  require 0 <= depth < 48
+
+  claim 0 <= result < 1 << depth
+
+  coordinate & ((1 << depth) - 1)
+}
+
+// How far a slot is from its page's lowest face.
+internal spec fn face_of<n>(slot: Slot, axis: Int, depth: Depth) -> Int {
+  opaque
+
+  require 0 <= axis < n
+
+  claim 0 <= result <= (1 << (depth + page_levels<n>())) - (1 << depth) by { cases depth }
+
+  place_in<n>(slot, axis) << depth
+}
+
+// Two cells lie alike in the cubes of some depth that are around them.
+internal spec fn lie_alike<n>(a: Point<n>, b: Point<n>, depth: Int) -> Bool {
+  require 0 <= depth < 48
+
+  every axis in 0..n { offset_in(a[axis], depth) == offset_in(b[axis], depth) }
+}
+
+// The cell that lies in one of a page's slots as `point` lies in its own.
+internal spec fn moved_to<n>(point: Point<n>, slot: Slot, depth: Depth) -> Point<n> {
+  opaque
+
+  claim slot_of(result, depth) == slot and lie_alike(result, point, depth) by {
+    offsets_find_slot(result, point, slot, depth)
+  }
+
+  var moved = point
+  for axis in 0..n {
+    moved[axis] = face_of<n>(slot, axis, depth) + offset_in(point[axis], depth)
+  }
+
+  moved
+}
+
+// A slot's first cell.
+internal spec fn first_in<n>(slot: Slot, depth: Depth) -> Point<n> { moved_to([0; n], slot, depth) }

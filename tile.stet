@@ -678,6 +678,8 @@ internal fn Tile.equals(self, other: Tile<T>, same: fn(T, T) -> Bool) -> Bool {
 
 // The value that the tile has in a slot.
 internal spec fn Tile.at(self, slot: Slot) -> T {
+  opaque
+
   match self {
     :few(planes, palette) => value_in(planes, palette, slot)
     :many(spread) => spread.values[start_of_run(spread.changes, slot)]
@@ -691,6 +693,8 @@ spec fn value_in<T: Owned>(planes: Planes, palette: [T; palette_size], slot: Slo
 // What's true of a tile whichever test it was made with. Each slot has a value, the palette's
 // positions are in the order of their first slots, and the spare ones have the first value.
 internal spec fn Tile.is_in_order(self) -> Bool {
+  opaque
+
   match self {
     :few(planes, palette) => is_ordered(planes) and every position in 1..palette_size {
       if first_at(planes, position) == 64 { identical(palette[position], palette[0]) }
@@ -701,6 +705,8 @@ internal spec fn Tile.is_in_order(self) -> Bool {
 
 // A tile that's in order is in the one form that its values allow.
 internal spec fn Tile.is_canonical(self, same: fn(T, T) -> Bool) -> Bool {
+  opaque
+
   match self {
     :few(planes, palette) => every position in 1..palette_size {
       first_at(planes, position) == 64
