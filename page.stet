@@ -3,14 +3,14 @@
 //
 // A page doesn't store where it is. Each walk passes down `depth`, the depth of the page's slots.
 
-part page_edits, page_results, proofs/children
+part page_edits, page_results, proofs/children, proofs/boxes, proofs/edits, proofs/lines, proofs/set
 
 import ./geometry { Cube, Depth, Point, Region }
 import ./slots {
   Address, address_of, block_starts, line_between, page_levels, page_side, slot_at, slots_between,
-  slot_of, lie_alike, offset_in, face_of, first_in, moved_to,
+  slot_of, lie_alike, offset_in, face_of, first_in, moved_to, place_in,
 }
-import ./tile { Builder, Slot, Tile, all_slots, each_slot, has_slot, only, slots_below }
+import ./tile { Builder, Slot, Tile, all_slots, slots_in, has_slot, only, slots_below }
 
 // `tile` has the value of each slot's first cell. The slots in `split` have other values too, and
 // each has a child. A child whose slots are single cells needs only a tile, and is called a brick.
@@ -25,6 +25,8 @@ internal type Page<T: Owned, n> {
 Page is Equal
 
 internal inline fn Page.filled<T: Owned + Copy, n>(value: T) -> Page<T, n> {
+  claim identical(result, page_of<T, n>(Tile<T>.filled(value)))
+
   Page { tile: Tile<T>.filled(value), split: 0, pages: [], bricks: [] }
 }
 
@@ -80,9 +82,13 @@ internal inline fn Page.get(self, depth: Depth, point: Point<n>) -> read T {
 
 // The part of a box that's in one slot of a page, measured from that slot's corner.
 inline fn part_in<n>(region: Region<n>, depth: Depth, slot: Slot) -> Region<n> {
+  claim is_part(result, region, slot, depth)
+  claim if reaches(region, slot, depth) and not region.is_empty() { is_within(result, depth) }
+
   var inside = region
   for axis in 0..n {
     corner = slots.place_of<n>(slot, axis) << depth
+    prove corner == face_of<n>(slot, axis, depth)
     inside.low[axis] = max(region.low[axis] - corner, 0)
     inside.high[axis] = min(region.high[axis] - corner, 1 << depth)
   }
@@ -95,9 +101,30 @@ inline fn part_in<n>(region: Region<n>, depth: Depth, slot: Slot) -> Region<n> {
 data Reach { touched: u64, begun: u64, covered: u64 }
 
 inline fn reach_of<n>(region: Region<n>, depth: Depth) -> Reach {
+  spec fits = is_within(region, depth + page_levels<n>())
+
+  claim if fits {
+    every slot in 0..64 {
+      has_slot(result.touched, slot) == reaches(region, slot, depth)
+    }
+  }
+
+  claim if fits {
+    every slot in 0..64 { has_slot(result.begun, slot) == begins(region, slot, depth) }
+  }
+
+  claim if fits {
+    every slot in 0..64 {
+      has_slot(result.covered, slot) == encloses(region, slot, depth)
+    }
+  }
+
   var reach = Reach { touched: all_slots, begun: all_slots, covered: all_slots }
   for axis in 0..n {
+    invariant if fits { reach.is_right_before(axis, region, depth) }
+
     (low, high) = (region.low[axis], region.high[axis])
+    proof if fits { rounding_finds_places(axis, region, depth) }
     (low_up, high_up) = (-(-low >> depth), -(-high >> depth))
     reach.touched &= slots_between<n>(axis, low >> depth, high_up)
     reach.begun &= slots_between<n>(axis, low_up, high_up)
@@ -137,7 +164,7 @@ internal simd fn Page.each_block<T: Owned, n, E>(
 ) fails E {
   reach = reach_of(region, depth)
   starts = block_starts<n>(@tile.changes(), @split)
-  each_slot(slots.runs_touching<n>(starts, reach.touched), slot => {
+  for slot in slots_in(slots.runs_touching<n>(starts, reach.touched)) {
     start = slots.corner_of(corner, depth, slot)
     if not has_slot(@split, slot) {
       visit(Cube.around(start, depth + slots.run_levels<n>(starts, slot)), @tile.get(slot))
@@ -165,7 +192,7 @@ internal simd fn Page.each_block<T: Owned, n, E>(
         visit,
       )
     }
-  })
+  }
 }
 
 // Counts the blocks that begin in some of the page's slots.

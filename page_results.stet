@@ -106,18 +106,18 @@ internal simd fn Page.map<T: Owned, n, U: Owned + Copy, E>(
   var draft = Draft<U, n>.new(depth, (first_patch, convert(first)), @split)
   loop {
     if depth == page_levels<n>() {
-      each_slot(draft.take_ready(), slot => {
+      for slot in slots_in(draft.take_ready()) {
         draft.push_mapped(slot, @bricks[@rank(slot)], convert, same)
-      })
+      }
     } else {
-      each_slot(draft.take_ready(), slot => {
+      for slot in slots_in(draft.take_ready()) {
         // allow(deep-input): each call goes down at least two of the 40 levels.
         draft.push_page(
           slot,
           @pages[@rank(slot)].map(depth - page_levels<n>(), convert, same),
           same,
         )
-      })
+      }
     }
 
     slot = draft.tile.next_slot() else return draft.finish(same)
@@ -139,17 +139,17 @@ internal simd fn Page.combine<T: Owned, n, U: Owned, V: Owned + Copy, E>(
     Draft<V, n>.new(depth, @tile.merge_patches(other.tile, 0, merge), @split | other.split)
   loop {
     if depth == page_levels<n>() {
-      each_slot(draft.take_ready(), slot => {
+      for slot in slots_in(draft.take_ready()) {
         @combine_bricks(other, slot, edit draft, merge, same)
-      })
+      }
     } else {
-      each_slot(draft.take_ready(), slot => {
+      for slot in slots_in(draft.take_ready()) {
         draft.push_page(
           slot,
           @combine_pages(other, depth - page_levels<n>(), slot, merge, same),
           same,
         )
-      })
+      }
     }
 
     slot = draft.tile.next_slot() else return draft.finish(same)

@@ -1,9 +1,13 @@
 // The top of a stored tree.
 
+part proofs/root
+
 import ./geometry { Cube, Depth, Point, Region }
-import ./page { Page }
-import ./slots { address_of, top_slot_depth, top_slots }
-import ./tile { has_slot }
+import ./page { Page, begins, has_offset, is_within, reaches }
+import ./slots {
+  address_of, face_of, lie_alike, offset_in, page_levels, slot_of, top_slot_depth, top_slots,
+}
+import ./tile { Slot, has_slot }
 
 // A uniform grid has no pages. Otherwise this has the depth of the top page's slots, and that page.
 internal type Root<T: Owned, n> = whole(T) | paged(Depth, Page<T, n>)
@@ -38,6 +42,11 @@ internal fn Root.fill<T: Owned + Copy, n>(
   value: T,
   same: fn(T, T) -> Bool,
 ) {
+  proved require @fits(depth), is_within(region, depth)
+
+  claim @fits(depth)
+  claim if (old self).is_collapsed(depth, same) { @is_filled(old self, depth, region, value, same) }
+
   if self is :whole(current) {
     if region.covers(Cube<n>.root(depth).region()) {
       self = :whole(value)
@@ -45,18 +54,42 @@ internal fn Root.fill<T: Owned + Copy, n>(
     }
 
     if same(current, value) { return }
+    proof flat_tops_have_one_value<T, n>(current, depth, same)
     self = :paged(top_slot_depth<n>(depth), Page<T, n>.filled(current))
   }
 
   :paged(top_depth, top) = edit self else return
+  fill_top(edit top, depth, region, value, same)
+  proof uniform_tops_are_whole(top, depth)
+  if top.is_uniform() { self = :whole(copy top.tile.first()) }
+}
+
+inline fn fill_top<T: Owned + Copy, n>(
+  edit top: Page<T, n>,
+  depth: Depth,
+  region: Region<n>,
+  value: T,
+  same: fn(T, T) -> Bool,
+) {
+  proved require top_fits(top, depth), is_within(region, depth)
+
+  claim top_fits(top, depth)
+  claim if is_canonical_top(old top, depth, same) {
+    is_top_filled(top, old top, depth, region, value, same)
+  }
+
+  top_depth = top_slot_depth<n>(depth)
+  proof top_pages_hold_grid<n>(depth)
   if top_depth > 0 and page.line_of(region) is some(line) {
+    proof lines_are_their_boxes(line, region, depth)
     top.fill_line(top_depth, line, region.low[line.axis], region.high[line.axis], value, same)
   } else {
     top.fill(top_depth, region, value, same)
   }
 
+  spec filled = top
   if region.low == [0; n] { top.pad(top_slots<n>(depth), same) }
-  if top.is_uniform() { self = :whole(copy top.tile.first()) }
+  proof padding_finishes_fill(old top, filled, top, depth, region, value, same)
 }
 
 // Gives `value` to a cell that's in the grid.
@@ -67,9 +100,16 @@ internal inline fn Root.set<T: Owned + Copy, n>(
   value: T,
   same: fn(T, T) -> Bool,
 ) {
-  if edit self is :paged(top_depth, top)
-      and top.try_set(top_depth, address_of(point), value, same) {
-    return
+  proved require @fits(depth), is_in_grid(point, depth)
+
+  claim @fits(depth)
+  claim if (old self).is_collapsed(depth, same) { @is_set(old self, depth, point, value, same) }
+
+  if edit self is :paged(top_depth, top) {
+    spec before = top
+    is_done = top.try_set(top_depth, address_of(point), value, same)
+    proof trying_keeps_top(before, top, depth, point, value, is_done, same)
+    if is_done { return }
   }
 
   @set_slowly(depth, point, value, same)
@@ -82,10 +122,23 @@ fn Root.set_slowly<T: Owned + Copy, n>(
   value: T,
   same: fn(T, T) -> Bool,
 ) {
+  proved require @fits(depth), is_in_grid(point, depth)
+
+  claim @fits(depth)
+  claim if (old self).is_collapsed_but(depth, point, same) {
+    @is_set(old self, depth, point, value, same)
+  }
+
+  spec region = page.cell_region(point, top_slot_depth<n>(depth) + page_levels<n>())
+  proof cells_are_their_boxes(point, depth)
   if edit self is :paged(top_depth, top) {
-    if not top.set(top_depth, point, value, same) { return }
-    top.pad(top_slots<n>(depth), same)
-    if top.is_uniform() { self = :whole(copy top.tile.first()) }
+    spec before = top
+    has_changed = top.set(top_depth, point, value, same)
+    spec filled = top
+    if has_changed { top.pad(top_slots<n>(depth), same) }
+    proof padding_finishes_fill(before, filled, top, depth, region, value, same)
+    proof uniform_tops_are_whole(top, depth)
+    if has_changed and top.is_uniform() { self = :whole(copy top.tile.first()) }
   } else {
     @fill(depth, Cube.around(point, 0).region(), value, same)
   }
@@ -97,6 +150,15 @@ internal fn Root.map<T: Owned, n, U: Owned + Copy, E>(
   convert: fn(T) -> U fails E,
   same: fn(U, U) -> Bool,
 ) -> Root<U, n> fails E {
+  proved require @fits(depth)
+
+  claim if succeeds { result.fits(depth) and result.is_collapsed(depth, same) }
+  claim if succeeds {
+    every point: Point<n> {
+      if is_in_grid(point, depth) { same(result.cell(point), convert(@cell(point))) }
+    }
+  }
+
   match self {
     :whole(value) => :whole(convert(value))
     :paged(top_depth, top) => root_of(depth, top.map(top_depth, convert, same), same)
@@ -110,6 +172,17 @@ internal fn Root.combine<T: Owned, n, U: Owned, V: Owned + Copy, E>(
   merge: fn(T, U) -> V fails E,
   same: fn(V, V) -> Bool,
 ) -> Root<V, n> fails E {
+  proved require @fits(depth), other.fits(depth)
+
+  claim if succeeds { result.fits(depth) and result.is_collapsed(depth, same) }
+  claim if succeeds {
+    every point: Point<n> {
+      if is_in_grid(point, depth) {
+        same(result.cell(point), merge(@cell(point), other.cell(point)))
+      }
+    }
+  }
+
   match self {
     :whole(ours) => other.map(depth, theirs => merge(ours, theirs), same)
     :paged(top_depth, top) => match other {
@@ -146,15 +219,69 @@ internal spec fn Root.cell(self, point: Point<n>) -> T {
 // The shape that a tree has, whichever test it was made with.
 internal spec fn Root.fits(self, depth: Depth) -> Bool {
   :paged(top_depth, top) = self else return true
-  top_depth == top_slot_depth<n>(depth) and top.fits(top_depth) and every slot in 0..64 {
-    if has_slot(top.split, slot) { has_slot(top_slots<n>(depth), slot) }
+  top_depth == top_slot_depth<n>(depth) and top_fits(top, depth)
+}
+
+// No slot that's outside the grid has a child.
+spec fn top_fits<T: Owned, n>(top: Page<T, n>, depth: Depth) -> Bool {
+  top.fits(top_slot_depth<n>(depth)) and every slot in 0..64 {
+    has_slot(top_slots<n>(depth), slot) or top.child(slot) is none
   }
 }
 
 // A tree that fits is in the one form that its cells allow.
 internal spec fn Root.is_collapsed(self, depth: Depth, same: fn(T, T) -> Bool) -> Bool {
-  :paged(top_depth, top) = self else return true
-  not top.is_uniform() and top.is_canonical(top_depth, same) and every slot in 0..64 {
+  :paged(_, top) = self else return true
+  not top.is_uniform() and is_canonical_top(top, depth, same)
+}
+
+spec fn is_canonical_top<T: Owned, n>(
+  top: Page<T, n>,
+  depth: Depth,
+  same: fn(T, T) -> Bool,
+) -> Bool {
+  top.is_canonical(top_slot_depth<n>(depth), same) and is_padded(top, depth, same)
+}
+
+// The slots that are outside the grid have the value of slot 0.
+spec fn is_padded<T: Owned, n>(top: Page<T, n>, depth: Depth, same: fn(T, T) -> Bool) -> Bool {
+  every slot in 0..64 {
     has_slot(top_slots<n>(depth), slot) or same(top.tile.at(slot), top.tile.at(0))
+  }
+}
+
+internal spec fn is_in_grid<n>(point: Point<n>, depth: Depth) -> Bool {
+  every axis in 0..n { 0 <= point[axis] < 1 << depth }
+}
+
+// The tree is collapsed, and has `value` in a box's cells and what `before` had in the others.
+internal spec fn Root.is_filled(
+  self,
+  before: Root<T, n>,
+  depth: Depth,
+  region: Region<n>,
+  value: T,
+  same: fn(T, T) -> Bool,
+) -> Bool {
+  @is_collapsed(depth, same) and every point: Point<n> {
+    if is_in_grid(point, depth) {
+      same(@cell(point), if region.has(point) { value } else { before.cell(point) })
+    }
+  }
+}
+
+// The same, for one cell.
+internal spec fn Root.is_set(
+  self,
+  before: Root<T, n>,
+  depth: Depth,
+  point: Point<n>,
+  value: T,
+  same: fn(T, T) -> Bool,
+) -> Bool {
+  @is_collapsed(depth, same) and every other: Point<n> {
+    if is_in_grid(other, depth) {
+      same(@cell(other), if other == point { value } else { before.cell(other) })
+    }
   }
 }

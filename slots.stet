@@ -5,7 +5,7 @@
 part proofs/slots, proofs/offsets
 
 import ./geometry { Depth, Point }
-import ./tile { Slot, all_slots, each_slot, has_slot, only }
+import ./tile { Slot, all_slots, slots_in, has_slot, only }
 
 // How many levels of the tree a page stands for.
 internal inline fn page_levels<n>() -> Int { 6 / n }
@@ -193,14 +193,19 @@ internal inline fn corner_of<n>(page_corner: Point<n>, depth: Depth, slot: Slot)
 
 // The slots whose coordinate on an axis is from `low` up to, but not including, `high`.
 internal inline fn slots_between<n>(axis: Int, low: Int, high: Int) -> u64 {
-  proved require 0 <= axis < n, 0 <= low <= page_side<n>(), 0 <= high <= page_side<n>()
+  spec fits = 0 <= axis < n and 0 <= low <= page_side<n>() and 0 <= high <= page_side<n>()
 
-  claim every slot in 0..64 {
-    has_slot(result, slot) == (low <= place_in<n>(slot, axis) < high)
+  claim if fits {
+    every slot in 0..64 {
+      has_slot(result, slot) == (low <= place_in<n>(slot, axis) < high)
+    }
   }
 
-  proof layer_table_is_right<n>(axis, low)
-  proof layer_table_is_right<n>(axis, high)
+  proof if fits {
+    layer_table_is_right<n>(axis, low)
+    layer_table_is_right<n>(axis, high)
+  }
+
   slots_before[n - 1][axis][high] & ~slots_before[n - 1][axis][low]
 }
 
@@ -264,9 +269,9 @@ internal inline fn run_levels<n>(starts: u64, slot: Slot) -> Int {
 internal inline fn runs_touching<n>(starts: u64, wanted: u64) -> u64 {
   if wanted == all_slots { return starts }
   var kept = u64(0)
-  each_slot(starts, slot => {
+  for slot in slots_in(starts) {
     if (wanted >> slot) & first_node<n>(run_levels<n>(starts, slot)) != 0 { kept |= only(slot) }
-  })
+  }
 
   kept
 }

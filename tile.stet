@@ -31,18 +31,33 @@ internal fn only(slot: Slot) -> u64 { u64(1) << slot }
 internal fn slots_below(slot: Slot) -> u64 { only(slot) - 1 }
 internal fn has_slot(slots: u64, slot: Slot) -> Bool { (slots >> slot) & 1 != 0 }
 
-// Calls `visit` with each slot of a mask, lowest first.
-internal inline fn each_slot<E>(slots: u64, visit: fn(Int) fails E) fails E {
-  var rest = slots
-  while rest != 0 {
-    invariant every slot in 0..64 {
-      has_slot(rest, slot) == (has_slot(slots, slot) and slot >= rest.trailing_zeros())
+// Goes through the slots of a mask, lowest first.
+internal inline fn slots_in(mask: u64) -> Slots { Slots { rest: mask, mask: proof_only(mask) } }
+
+internal type Slots { internal readonly rest: u64, mask: ProofOnly<u64> }
+  claim every slot in 0..64 {
+    has_slot(@rest, slot) == (has_slot(@mask, slot) and slot >= @rest.trailing_zeros())
+  }
+
+// The slot that comes next, or 64 at the end.
+internal spec fn Slots.at(self) -> Int { @rest.trailing_zeros() }
+
+pub Slots is Iterator {
+  inline fn next(edit self) -> Slot? {
+    claim @mask == old @mask
+    claim if result is some(slot) {
+      slot == (old self).at()
+        and slot < @at()
+        and has_slot(@mask, slot)
+        and every other in slot + 1..@at() { not has_slot(@mask, other) }
+    } else {
+      @at() == 64 and (old self).at() == 64
     }
 
-    decreases rest
-
-    visit(rest.trailing_zeros())
-    rest &= rest - 1
+    if @rest == 0 { return none }
+    slot = @rest.trailing_zeros()
+    @rest &= @rest - 1
+    slot
   }
 }
 
@@ -92,13 +107,13 @@ inline fn keeps_order(before: Planes, after: Planes) -> Bool {
     invariant earlier.trailing_zeros()
       == if position == 0 { 64 } else { first_at(after, position - 1) }
     invariant earlier & (earlier -% 1) == 0
-    invariant every done in 0..position {
-      first_at(before, done) < 64
-        and first_at(after, done) < 64
-        and (done == 0 or first_at(after, done - 1) < first_at(after, done))
+    invariant have_rising_firsts(before, after, position)
+
+    if slots_at(before, position) == 0 {
+      proof rising_firsts_are_ordered(before, after, position)
+      return true
     }
 
-    if slots_at(before, position) == 0 { return true }
     slots = slots_at(after, position)
     first = slots & ~(slots -% 1)
     proof lowest_slots_compare(slots, earlier)
@@ -106,6 +121,7 @@ inline fn keeps_order(before: Planes, after: Planes) -> Bool {
     earlier = first
   }
 
+  proof rising_firsts_are_ordered(before, after, palette_size)
   true
 }
 
@@ -306,17 +322,17 @@ fn Spread.of<T: Owned + Copy>(planes: Planes, palette: [T; palette_size]) -> Box
 
   var spread = Box.of(Spread { changes: 0, values: [palette[0]; 64] })
   proof no_bits_is_first(planes)
-  each_slot(planes[0] | planes[1] | planes[2], slot => {
+  for slot in slots_in(planes[0] | planes[1] | planes[2]) {
     invariant spread.changes == 0
     invariant every other in 0..64 {
       identical(
         spread.values[other],
-        if other < slot { value_in(planes, palette, other) } else { palette[0] },
+        if other < _rest.at() { value_in(planes, palette, other) } else { palette[0] },
       )
     }
 
     spread.values[slot] = palette[position_of(planes, slot)]
-  })
+  }
 
   spread
 }
@@ -328,16 +344,16 @@ inline fn Spread.store<T: Owned + Copy>(edit self, slots: u64, value: T) {
     identical(@values[slot], if has_slot(slots, slot) { value } else { (old @values)[slot] })
   }
 
-  each_slot(slots, slot => {
+  for slot in slots_in(slots) {
     invariant every other in 0..64 {
       identical(
         @values[other],
-        if other < slot and has_slot(slots, other) { value } else { (old @values)[other] },
+        if other < _rest.at() and has_slot(slots, other) { value } else { (old @values)[other] },
       )
     }
 
     @values[slot] = value
-  })
+  }
 }
 
 // Brings `changes` up to date for some slots.
@@ -349,18 +365,18 @@ fn Spread.find_changes(edit self, slots: u64, same: fn(T, T) -> Bool) {
   }
 
   var found = @changes & ~slots
-  each_slot(slots & ~1, slot => {
+  for slot in slots_in(slots & ~1) {
     invariant every other in 0..64 {
       has_slot(found, other)
         == if has_slot(slots, other) {
-          other < slot and @changes_at(other, same)
+          other < _rest.at() and @changes_at(other, same)
         } else {
           has_slot(@changes, other)
         }
     }
 
     found |= u64(not same(@values[slot - 1], @values[slot])) << slot
-  })
+  }
 
   @changes = found
 }
@@ -419,11 +435,7 @@ internal inline fn Tile.try_paint<T: Owned + Copy>(
   proved require @is_in_order()
 
   claim @is_in_order()
-  claim if result {
-    not @is_uniform() or (old self).is_uniform()
-  } else {
-    identical(self, old self)
-  }
+  claim if result { not @is_uniform() } else { identical(self, old self) }
 
   claim if result { identical(@at(0), (old self).at(0)) }
   claim if result and (old self).is_canonical(same) { @is_painted(old self, slots, value, same) }
@@ -601,9 +613,9 @@ internal inline fn Tile.each_value<T: Owned, E>(self, slots: u64, visit: fn(Slot
     fails E {
   if self is :few(planes, palette) and planes[1] == 0 {
     seconds = planes[0]
-    each_slot(slots, slot => visit(slot, palette[(seconds >> slot) & 1]))
+    for slot in slots_in(slots) { visit(slot, palette[(seconds >> slot) & 1]) }
   } else {
-    each_slot(slots, slot => visit(slot, @get(slot)))
+    for slot in slots_in(slots) { visit(slot, @get(slot)) }
   }
 }
 

@@ -89,3 +89,9 @@ internal proof fn origin_is_first<n>(depth: Depth) {
   prove every axis in 0..n { place_in<n>(0, axis) == 0 } by bits
   places_decide_slot<n>(slot_of([0; n], depth), 0)
 }
+
+internal proof fn small_numbers_are_offsets(coordinate: Int, depth: Int) {
+  require 0 <= depth < 48, 0 <= coordinate < 1 << depth
+
+  claim offset_in(coordinate, depth) == coordinate by bits
+}

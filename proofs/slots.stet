@@ -244,3 +244,14 @@ proof fn same_bits_give_place<n>(coordinate: Int, depth: Depth, slot: Slot, axis
 
   claim place_in<n>(slot, axis) == place_at<n>(coordinate, depth) by bits
 }
+
+internal proof fn first_nodes_go_by_places<n>(levels: Int, slot: Slot) {
+  require 0 <= levels <= page_levels<n>()
+
+  claim has_slot(first_node<n>(levels), slot)
+    == every axis in 0..n { place_in<n>(slot, axis) < 1 << levels }
+
+  prove has_slot(first_node<n>(levels), slot) == (slot < 1 << (n * levels)) by { cases levels }
+  prove (slot < 1 << (n * levels))
+    == every axis in 0..n { place_in<n>(slot, axis) < 1 << levels } by bits
+}

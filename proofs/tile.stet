@@ -43,6 +43,34 @@ spec fn uses_no_more(before: Planes, after: Planes) -> Bool {
   }
 }
 
+// Both use the positions up to `end`, and `after` has their first slots in order.
+spec fn have_rising_firsts(before: Planes, after: Planes, end: Int) -> Bool {
+  require 0 <= end <= palette_size
+
+  every position in 0..end {
+    first_at(before, position) < 64
+      and first_at(after, position) < 64
+      and (position == 0 or first_at(after, position - 1) < first_at(after, position))
+  }
+}
+
+proof fn rising_firsts_are_ordered(before: Planes, after: Planes, end: Int) {
+  require 0 <= end <= palette_size, have_rising_firsts(before, after, end)
+  require end == palette_size or first_at(before, end) == 64
+
+  claim if is_ordered(before) and uses_no_more(before, after) {
+    is_ordered(after) and uses_no_more(after, before)
+  }
+
+  if is_ordered(before) and uses_no_more(before, after) {
+    prove every position in end..8 { first_at(before, position) == 64 }
+    prove every position in end..8 { first_at(after, position) == 64 }
+    prove every position in 0..end { position == 0 or first_at(after, position) > 0 }
+    prove first_at(after, position_in(after, 0)) == 0
+    prove first_at(after, 0) == 0
+  }
+}
+
 proof fn no_bits_is_first(planes: Planes) {
   claim every slot in 0..64 {
     has_slot(planes[0] | planes[1] | planes[2], slot) == (position_in(planes, slot) != 0)

@@ -8,6 +8,12 @@ internal proof fn uniform_tiles_have_one_value<T: Owned>(tile: Tile<T>) {
   claim every slot in 0..64 { identical(tile.at(slot), tile.at(0)) }
 }
 
+internal proof fn uniform_tiles_are_canonical<T: Owned>(tile: Tile<T>, same: fn(T, T) -> Bool) {
+  require tile.is_in_order(), tile.is_uniform()
+
+  claim tile.is_canonical(same)
+}
+
 internal proof fn tiles_of_one_value_are_uniform<T: Owned>(tile: Tile<T>, same: fn(T, T) -> Bool) {
   require tile.is_in_order(), tile.is_canonical(same)
 
