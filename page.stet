@@ -3,7 +3,14 @@
 //
 // A page doesn't store where it is. Each walk passes down `depth`, the depth of the page's slots.
 
-part page_edits, page_results, proofs/children, proofs/boxes, proofs/edits, proofs/lines, proofs/set
+part page_edits
+part page_results
+part proofs/children
+part proofs/boxes
+part proofs/edits
+part proofs/lines
+part proofs/set
+part proofs/drafts
 
 import ./geometry { Cube, Depth, Point, Region }
 import ./slots {
@@ -264,4 +271,13 @@ internal spec fn Page.is_canonical(self, depth: Depth, same: fn(T, T) -> Bool) -
         and same(@tile.at(slot), child.tile.at(0))
     }
   }
+}
+
+internal spec fn Page.is_sound(self, depth: Depth, same: fn(T, T) -> Bool) -> Bool {
+  @fits(depth) and @is_canonical(depth, same)
+}
+
+// Only some slots may have children.
+internal spec fn Page.is_split_within(self, allowed: u64) -> Bool {
+  every slot in 0..64 { has_slot(allowed, slot) or @child(slot) is none }
 }

@@ -17,7 +17,18 @@ fn root_of<T: Owned + Copy, n>(
   take top: Page<T, n>,
   same: fn(T, T) -> Bool,
 ) -> Root<T, n> {
+  spec top_depth = top_slot_depth<n>(depth)
+
+  proved require top_fits(top, depth), top.is_canonical(top_depth, same)
+
+  claim result.fits(depth) and result.is_collapsed(depth, same)
+  claim every point: Point<n> {
+    if is_in_grid(point, depth) { same(result.cell(point), (old top).cell(top_depth, point)) }
+  }
+
   top.pad(top_slots<n>(depth), same)
+  proof padding_keeps_cells(old top, top, depth, same)
+  proof uniform_tops_are_whole(top, depth)
   if top.is_uniform() { :whole(top.tile.first()) } else { :paged(top_slot_depth<n>(depth), top) }
 }
 
@@ -161,7 +172,10 @@ internal fn Root.map<T: Owned, n, U: Owned + Copy, E>(
 
   match self {
     :whole(value) => :whole(convert(value))
-    :paged(top_depth, top) => root_of(depth, top.map(top_depth, convert, same), same)
+    :paged(top_depth, top) => {
+      proof tops_are_split_in_grid(top, depth)
+      root_of(depth, top.map(top_depth, convert, same), same)
+    }
   }
 }
 
@@ -187,7 +201,11 @@ internal fn Root.combine<T: Owned, n, U: Owned, V: Owned + Copy, E>(
     :whole(ours) => other.map(depth, theirs => merge(ours, theirs), same)
     :paged(top_depth, top) => match other {
       :whole(theirs) => @map(depth, ours => merge(ours, theirs), same)
-      :paged(_, other_top) => root_of(depth, top.combine(other_top, top_depth, merge, same), same)
+      :paged(_, other_top) => {
+        proof tops_are_split_in_grid(top, depth)
+        proof tops_are_split_in_grid(other_top, depth)
+        root_of(depth, top.combine(other_top, top_depth, merge, same), same)
+      }
     }
   }
 }

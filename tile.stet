@@ -44,7 +44,7 @@ internal spec fn Slots.at(self) -> Int { @rest.trailing_zeros() }
 
 pub Slots is Iterator {
   inline fn next(edit self) -> Slot? {
-    claim @mask == old @mask
+    claim @mask == old @mask and @rest == old @rest & (old @rest -% 1)
     claim if result is some(slot) {
       slot == (old self).at()
         and slot < @at()
@@ -136,7 +136,7 @@ internal inline fn Tile.filled<T: Owned + Copy>(value: T) -> Tile<T> {
 internal inline fn Tile.pair<T: Owned + Copy>(first: T, second: T, seconds: u64) -> Tile<T> {
   proved require seconds != 0, not has_slot(seconds, 0)
 
-  claim result.is_in_order() and result.as_pair() is not none
+  claim result.is_in_order() and not result.is_uniform()
   claim every slot in 0..64 {
     identical(result.at(slot), if has_slot(seconds, slot) { second } else { first })
   }
@@ -743,6 +743,8 @@ internal spec fn Tile.is_painted(
 
 // The value that a slot has been given.
 internal spec fn Builder.at(self, slot: Slot) -> T {
+  opaque
+
   if @overflow is some(spread) { spread.values[slot] } else { value_in(@planes, @palette, slot) }
 }
 

@@ -310,3 +310,44 @@ internal proof fn flat_pages_have_one_value<T: Owned + Copy, n>(
   flat_pages_are_tiles(page, depth)
   tile.uniform_tiles_are_canonical(page.tile, same)
 }
+
+// Where each slot's cells are kept.
+internal proof fn slots_have_their_cells<T: Owned, n>(page: Page<T, n>, depth: Depth) {
+  require page.fits(depth)
+
+  claim page.has_children(depth) and page.tile.is_in_order()
+  claim every slot in 0..64 {
+    rank = rank_in(page.split, slot)
+    if not has_slot(page.split, slot) {
+      page.child(slot) is none
+    } else if depth == page_levels<n>() {
+      rank < page.bricks.size and page.bricks[rank].is_in_order()
+    } else {
+      depth > page_levels<n>()
+        and rank < page.pages.size
+        and page.pages[rank].fits(depth - page_levels<n>())
+    }
+  } by {
+    find_child(page, depth, slot)
+  }
+
+  claim every point: Point<n> {
+    slot = slot_of(point, depth)
+    rank = rank_in(page.split, slot)
+    if not has_slot(page.split, slot) {
+      identical(page.cell(depth, point), page.tile.at(slot))
+    } else if depth == page_levels<n>() {
+      rank < page.bricks.size
+        and identical(page.cell(depth, point), page.bricks[rank].at(slot_of(point, 0)))
+    } else {
+      depth > page_levels<n>()
+        and rank < page.pages.size
+        and identical(
+          page.cell(depth, point),
+          page.pages[rank].cell(depth - page_levels<n>(), point),
+        )
+    }
+  } by {
+    step_down(page, depth, point)
+  }
+}

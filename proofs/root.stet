@@ -282,3 +282,13 @@ proof fn trying_keeps_top<T: Owned, n>(
     page.find_child(before, top_depth, slot)
   }
 }
+
+proof fn tops_are_split_in_grid<T: Owned, n>(top: Page<T, n>, depth: Depth) {
+  require top_fits(top, depth)
+
+  claim every slot in 0..64 {
+    has_slot(top_slots<n>(depth), slot) or not has_slot(top.split, slot)
+  } by {
+    page.find_child(top, top_slot_depth<n>(depth), slot)
+  }
+}

@@ -331,3 +331,20 @@ proof fn runs_are_alike<T: Owned>(spread: Spread<T>, same: fn(T, T) -> Bool) {
     same(spread.values[start_of_run(spread.changes, slot)], spread.values[slot])
   }
 }
+
+internal proof fn masks_begin_at_lowest(mask: u64) {
+  claim (mask == 0) == (mask.trailing_zeros() == 64)
+  claim mask == 0 or has_slot(mask, mask.trailing_zeros())
+  claim every slot in 0..mask.trailing_zeros() { not has_slot(mask, slot) }
+}
+
+internal proof fn new_builders_have_one_value<T: Owned>(
+  builder: Builder<T>,
+  value: T,
+  same: fn(T, T) -> Bool,
+) {
+  require builder.is_new(value)
+
+  claim builder.is_sound(same) and not has_slot(builder.left, 0)
+  claim every slot in 0..64 { identical(builder.at(slot), value) }
+}

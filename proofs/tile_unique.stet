@@ -14,6 +14,18 @@ internal proof fn uniform_tiles_are_canonical<T: Owned>(tile: Tile<T>, same: fn(
   claim tile.is_canonical(same)
 }
 
+internal proof fn pairs_are_canonical<T: Owned + Copy>(
+  first: T,
+  second: T,
+  seconds: u64,
+  same: fn(T, T) -> Bool,
+) {
+  require seconds != 0, not has_slot(seconds, 0)
+
+  claim Tile<T>.filled(first).is_canonical(same)
+  claim same(first, second) or Tile<T>.pair(first, second, seconds).is_canonical(same)
+}
+
 internal proof fn tiles_of_one_value_are_uniform<T: Owned>(tile: Tile<T>, same: fn(T, T) -> Bool) {
   require tile.is_in_order(), tile.is_canonical(same)
 
