@@ -10,9 +10,10 @@ part proofs/boxes
 part proofs/edits
 part proofs/lines
 part proofs/set
-part proofs/drafts
+part proofs/drafts, proofs/page_unique
 
 import ./geometry { Cube, Depth, Point, Region }
+import ./node { is_exact }
 import ./slots {
   Address, address_of, block_starts, line_between, page_levels, page_side, slot_at, slots_between,
   slot_of, lie_alike, offset_in, face_of, first_in, moved_to, place_in,
@@ -142,13 +143,38 @@ inline fn reach_of<n>(region: Region<n>, depth: Depth) -> Reach {
 }
 
 // Whether two pages have the same blocks, with the same values.
-internal fn Page.equals(self, other: Page<T, n>, same: fn(T, T) -> Bool) -> Bool {
-  @split == other.split
-    and has_same_blocks<T, n>(@tile, other.tile, @split, same)
-    and (every at in 0..@bricks.size {
-      has_same_blocks<T, n>(@bricks[at], other.bricks[at], 0, same)
-    })
-    and every at in 0..@pages.size { @pages[at].equals(other.pages[at], same) }
+internal fn Page.equals(self, other: Page<T, n>, depth: Depth, same: fn(T, T) -> Bool) -> Bool {
+  spec are_sound = @is_sound(depth, same) and other.is_sound(depth, same)
+
+  decreases depth
+
+  claim if are_sound { result == @has_same_cells(other, depth, same) }
+
+  proof if are_sound { cells_compare_by_children(self, other, depth, same) }
+  if @split != other.split or not has_same_blocks<T, n>(@tile, other.tile, @split, same) {
+    return false
+  }
+
+  for at, brick in @bricks {
+    invariant if are_sound {
+      every done in 0..at { has_same_values(@bricks[done], other.bricks[done], same) }
+    }
+
+    if not has_same_blocks<T, n>(brick, other.bricks[at], 0, same) { return false }
+  }
+
+  for at, child in @pages {
+    invariant if are_sound {
+      every done in 0..at {
+        @pages[done].has_same_cells(other.pages[done], depth - page_levels<n>(), same)
+      }
+    }
+
+    // allow(deep-input): each call goes down at least two of the 40 levels.
+    if not child.equals(other.pages[at], depth - page_levels<n>(), same) { return false }
+  }
+
+  true
 }
 
 fn has_same_blocks<T: Owned, n>(
@@ -157,6 +183,11 @@ fn has_same_blocks<T: Owned, n>(
   split: u64,
   same: fn(T, T) -> Bool,
 ) -> Bool {
+  claim if is_sound_tile(a, same) and is_sound_tile(b, same) {
+    result == has_same_values(a, b, same)
+  }
+
+  proof same_values_make_same_changes(a, b, same)
   block_starts<n>(a.changes(), split) == block_starts<n>(b.changes(), split) and a.equals(b, same)
 }
 
@@ -280,4 +311,15 @@ internal spec fn Page.is_sound(self, depth: Depth, same: fn(T, T) -> Bool) -> Bo
 // Only some slots may have children.
 internal spec fn Page.is_split_within(self, allowed: u64) -> Bool {
   every slot in 0..64 { has_slot(allowed, slot) or @child(slot) is none }
+}
+
+internal spec fn Page.has_same_cells(
+  self,
+  other: Page<T, n>,
+  depth: Depth,
+  same: fn(T, T) -> Bool,
+) -> Bool {
+  opaque
+
+  every point: Point<n> { same(@cell(depth, point), other.cell(depth, point)) }
 }

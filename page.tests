@@ -36,7 +36,7 @@ fn expect_matches<n>(edit rng: random.Rng, cube: Cube<n>, page: Page<Int, n>, tr
     blocks += 1
   })
 
-  expect page == rebuilt and page.equals(rebuilt, same) and page.block_count() == blocks
+  expect page == rebuilt and page.equals(rebuilt, depth, same) and page.block_count() == blocks
 }
 
 fn expect_fills_match<n>(seed: Int, height: Int) {
@@ -59,7 +59,7 @@ fn expect_results_match<n>(seed: Int, height: Int) {
   (depth, divisor) = (cube.depth - page_levels<n>(), 1 + rng.below(8))
   (a, a_tree) = painted(edit rng, cube)
   (b, b_tree) = painted(edit rng, cube)
-  expect a.equals(b, same) == a_tree.equals(b_tree, same)
+  expect a.equals(b, depth, same) == a_tree.equals(b_tree, same)
 
   mapped = a.map(depth, value => value / divisor, same)
   expect_matches(edit rng, cube, mapped, a_tree.map(cube, value => value / divisor, same))

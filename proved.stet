@@ -41,6 +41,28 @@ pub proof fn new_grids_are_collapsed(depth: Depth, value: Int) {
   claim Grid<Int, 3>.new(depth, value).is_collapsed(same_number)
 }
 
+pub proof fn equal_quadtrees_are_identical(a: Grid<Int, 2>, b: Grid<Int, 2>) {
+  require a.is_collapsed(same_number), b.is_collapsed(same_number)
+
+  claim have_same_cells(a, b) == identical(a, b)
+
+  if have_same_cells(a, b) { regiontree.equal_grids_are_identical(a, b, same_number) }
+}
+
+pub proof fn equal_octrees_are_identical(a: Grid<Int, 3>, b: Grid<Int, 3>) {
+  require a.is_collapsed(same_number), b.is_collapsed(same_number)
+
+  claim have_same_cells(a, b) == identical(a, b)
+
+  if have_same_cells(a, b) { regiontree.equal_grids_are_identical(a, b, same_number) }
+}
+
+spec fn have_same_cells<n>(a: Grid<Int, n>, b: Grid<Int, n>) -> Bool {
+  a.depth == b.depth and every point: Point<n> {
+    if a.bounds().has(point) { a.cell(point) == b.cell(point) }
+  }
+}
+
 // The rest is about the plain tree, which the tests compare grids with.
 
 fn use_tree<n>(depth: Depth, region: Region<n>, value: Int, ray: Ray<n>) -> Bool {

@@ -233,7 +233,7 @@ pub fn Grid.equals(self, other: Grid<T, n>, same: fn(T, T) -> Bool) -> Bool {
       })
   }
 
-  @depth == other.depth and @root.equals(other.root, same)
+  @depth == other.depth and @root.equals(other.root, @depth, same)
 }
 
 // If `same` tells all values apart, grids with the same cells can't differ in any way.
@@ -249,6 +249,8 @@ pub proof fn equal_grids_are_identical<T: Owned, n>(
   }
 
   claim identical(a, b)
+
+  root.same_cells_make_identical_roots(a.root, b.root, a.depth, same)
 }
 
 // The value that `get` returns for a cell of the grid.

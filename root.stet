@@ -1,8 +1,9 @@
 // The top of a stored tree.
 
-part proofs/root
+part proofs/root, proofs/root_unique
 
 import ./geometry { Cube, Depth, Point, Region }
+import ./node { is_exact }
 import ./page { Page, begins, has_offset, is_within, reaches }
 import ./slots {
   address_of, face_of, lie_alike, offset_in, page_levels, slot_of, top_slot_depth, top_slots,
@@ -210,10 +211,19 @@ internal fn Root.combine<T: Owned, n, U: Owned, V: Owned + Copy, E>(
   }
 }
 
-internal fn Root.equals(self, other: Root<T, n>, same: fn(T, T) -> Bool) -> Bool {
+internal fn Root.equals(self, other: Root<T, n>, depth: Depth, same: fn(T, T) -> Bool) -> Bool {
+  proved require @fits(depth), other.fits(depth)
+
+  claim if @is_collapsed(depth, same) and other.is_collapsed(depth, same) {
+    result == @has_same_cells(other, depth, same)
+  } by {
+    cells_compare_by_tops(self, other, depth, same)
+  }
+
   match self {
     :whole(ours) => other is :whole(theirs) and same(ours, theirs)
-    :paged(_, top) => other is :paged(_, other_top) and top.equals(other_top, same)
+    :paged(top_depth, top) =>
+      other is :paged(_, other_top) and top.equals(other_top, top_depth, same)
   }
 }
 
@@ -301,5 +311,16 @@ internal spec fn Root.is_set(
     if is_in_grid(other, depth) {
       same(@cell(other), if other == point { value } else { before.cell(other) })
     }
+  }
+}
+
+internal spec fn Root.has_same_cells(
+  self,
+  other: Root<T, n>,
+  depth: Depth,
+  same: fn(T, T) -> Bool,
+) -> Bool {
+  every point: Point<n> {
+    if is_in_grid(point, depth) { same(@cell(point), other.cell(point)) }
   }
 }

@@ -95,3 +95,11 @@ internal proof fn small_numbers_are_offsets(coordinate: Int, depth: Int) {
 
   claim offset_in(coordinate, depth) == coordinate by bits
 }
+
+internal proof fn moved_cells_are_in_their_slot<n>(point: Point<n>, slot: Slot, depth: Depth) {
+  claim every axis in 0..n {
+    0 <= moved_to(point, slot, depth)[axis] - face_of<n>(slot, axis, depth) < 1 << depth
+  }
+
+  unfold moved_to(point, slot, depth)
+}
