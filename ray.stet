@@ -23,6 +23,7 @@ pub type Ray<n> {
   claim every axis in 0..n {
     -(1 << 62) <= @origin[axis] <= 1 << 62 and -(1 << 62) <= @direction[axis] <= 1 << 62
   }
+  claim @end.parts() == (1, 1) or (@end.parts() == endless.parts() and @direction != [0; n])
 
 // Even the slowest ray has left the largest grid by then.
 const endless = Fraction(Int.max_value())
@@ -42,6 +43,18 @@ InvalidRay is Shown {
 // A ray that starts at `origin` and moves by `direction` in each unit of time, forever. Both are in
 // units of 1/scale of a cell.
 pub fn Ray.new(origin: [Int; n], direction: [Int; n], scale: Int) -> Ray<n> fails InvalidRay {
+  claim succeeds
+    == (1 <= scale <= max_scale
+      and is_in_range(origin)
+      and is_in_range(direction)
+      and direction != [0; n])
+  claim if succeeds {
+    result.origin == origin
+      and result.direction == direction
+      and result.scale == scale
+      and not result.is_segment()
+  }
+
   check_scale(scale)
   check_coordinates(origin)
   check_direction(direction)
@@ -51,6 +64,15 @@ pub fn Ray.new(origin: [Int; n], direction: [Int; n], scale: Int) -> Ray<n> fail
 // A ray that's at `start` at time 0, and stops at `end` at time 1. Both are in units of 1/scale of
 // a cell. If they're the same point, it spends that time in the point's cell.
 pub fn Ray.segment(start: [Int; n], end: [Int; n], scale: Int) -> Ray<n> fails InvalidRay {
+  claim succeeds == (1 <= scale <= max_scale and is_in_range(start) and is_in_range(end))
+  claim if succeeds {
+    result.origin == start and result.scale == scale and result.is_segment()
+  }
+
+  claim if succeeds {
+    every axis in 0..n { result.origin[axis] + result.direction[axis] == end[axis] }
+  }
+
   check_scale(scale)
   check_coordinates(start)
   check_coordinates(end)
@@ -61,11 +83,22 @@ pub fn Ray.segment(start: [Int; n], end: [Int; n], scale: Int) -> Ray<n> fails I
 
 // A ray that starts at the center of a cell, and moves by `direction` cells in each unit of time.
 pub fn Ray.from_cell(cell: Point<n>, direction: [Int; n]) -> Ray<n> fails InvalidRay {
+  claim succeeds == (is_in_range(cell) and is_in_range(direction) and direction != [0; n])
+  claim if succeeds { result.is_at_center(cell, 0) and not result.is_segment() }
+  claim if succeeds {
+    every axis in 0..n { result.direction[axis] == direction[axis] * result.scale }
+  }
+
   Ray.new(cell, direction, 1).moved_to_center()
 }
 
 // The segment from the center of one cell to the center of another, as for a line of sight.
 pub fn Ray.between_cells(start: Point<n>, end: Point<n>) -> Ray<n> fails InvalidRay {
+  claim succeeds == (is_in_range(start) and is_in_range(end))
+  claim if succeeds {
+    result.is_at_center(start, 0) and result.is_at_center(end, 1) and result.is_segment()
+  }
+
   Ray.segment(start, end, 1).moved_to_center()
 }
 
@@ -251,6 +284,17 @@ fn Ray.time_at(self, axis: Int, plane: Plane) -> Fraction {
 }
 
 // The claims are written in terms of these definitions.
+
+spec fn is_in_range<n>(coordinates: [Int; n]) -> Bool {
+  every axis in 0..n { -(1 << 60) <= coordinates[axis] <= 1 << 60 }
+}
+
+// At a whole time, the ray's line is half a cell past a cell's corner along each axis.
+spec fn Ray.is_at_center(self, cell: Point<n>, time: Int) -> Bool {
+  every axis in 0..n {
+    2 * (@origin[axis] + time * @direction[axis]) == (2 * cell[axis] + 1) * @scale
+  }
+}
 
 internal spec fn Span.has(self, time: Fraction) -> Bool {
   not time.is_less_than(@enter) and time.is_less_than(@exit)
