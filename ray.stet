@@ -17,7 +17,7 @@ pub type Ray<n> {
   internal readonly origin: [Int; n],
   internal readonly direction: [Int; n],
   internal readonly scale: Int,
-  end: Fraction,
+  internal readonly end: Fraction,
 }
   claim 1 <= @scale <= max_scale
   claim every axis in 0..n {
@@ -320,8 +320,20 @@ internal spec fn Ray.is_in(self, cube: Cube<n>, time: Fraction) -> Bool {
   }
 }
 
+// The ray is running, and is in a cube.
+internal spec fn Ray.is_crossing(self, cube: Cube<n>, time: Fraction) -> Bool {
+  @is_running(time) and @is_in(cube, time)
+}
+
+// Whether the ray's line is in a cell just after `time`.
+internal spec fn Ray.is_at(self, cell: Point<n>, time: Fraction) -> Bool {
+  every axis in 0..n {
+    @is_above(axis, cell[axis], time) and not @is_above(axis, cell[axis] + 1, time)
+  }
+}
+
 // Whether the ray's coordinate is at least `plane` just after `time`.
-spec fn Ray.is_above(self, axis: Int, plane: Int, time: Fraction) -> Bool {
+internal spec fn Ray.is_above(self, axis: Int, plane: Int, time: Fraction) -> Bool {
   require 0 <= axis < n
 
   (numerator, denominator) = time.parts()
