@@ -22,7 +22,7 @@ fn main() {
 }
 ```
 
-demo/main.stet goes on to dig a tunnel, and overlays a flood on a map of crops. Build it with `stet build demo/main.stet -o tmp/demo`.
+demo/main.stet goes on to dig a tunnel, and overlays a flood on a map of crops. The demo and the benchmarks are projects of their own, so run it with `./as-caller.sh demo tmp/demo && stet run tmp/demo/main.stet`.
 
 ## Grids
 A `Quadtree<T>` has cells `[x, y]`, and an `Octree<T>` has cells `[x, y, z]`. Coordinates run from 0 to 2^depth - 1, for a depth from 0 to 40. A `Region` is the box from `low` up to, but not including, `high`. A *block* is a leaf of the tree: a `Cube` with a `corner`, a `side()` and a `cell_count()`, whose cells have one value.

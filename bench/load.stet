@@ -1,7 +1,7 @@
 // A voxel game and a land survey, both with one-byte cells, written as a caller would write them.
 
 import random
-import regiontree { Octree, Quadtree, Ray, Region }
+import local/regiontree { Octree, Quadtree, Ray, Region }
 import ./timer { time }
 
 type Voxel = air | rock | soil | wood | water

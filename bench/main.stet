@@ -1,7 +1,7 @@
 // Times each operation on trees of millions of nodes.
 
 import random
-import regiontree { Octree, Quadtree, Ray, Region, max_depth }
+import local/regiontree { Octree, Quadtree, Ray, Region, max_depth }
 
 const side = 1024
 const tries = 1_000_000

@@ -1,7 +1,7 @@
 // Loads that are unlike load.stet's, to show if tuning for that one has made others slower.
 
 import random
-import regiontree { Octree, Quadtree, Ray, Region, max_depth }
+import local/regiontree { Octree, Quadtree, Ray, Region, max_depth }
 import ./timer { time }
 
 fn same<T: Equal>(a: T, b: T) -> Bool { a == b }

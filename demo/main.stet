@@ -1,6 +1,6 @@
 // Two programs that use the package: a voxel game and a land survey.
 
-import regiontree { Octree, Point, Quadtree, Ray, Region }
+import local/regiontree { Octree, Point, Quadtree, Ray, Region }
 
 type Voxel = air | rock
 type Crop = fallow | wheat | barley

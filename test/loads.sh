@@ -4,8 +4,10 @@
 set -e
 folder=$(mktemp -d)
 trap 'rm -r "$folder"' EXIT
+./as-caller.sh bench "$folder"
 for load in load unusual; do
-  stet build "bench/$load.stet" -o "$folder/$load"
+  stet build "$folder/$load.stet" -o "$folder/$load"
   "$folder/$load" > "$folder/answers"
   diff "test/$load.expected" "$folder/answers"
 done
+stet check "$folder/main.stet"
