@@ -10,13 +10,13 @@ part proofs/boxes
 part proofs/edits
 part proofs/lines
 part proofs/set
-part proofs/drafts, proofs/page_unique
+part proofs/drafts, proofs/page_unique, proofs/blocks
 
 import ./geometry { Cube, Depth, Point, Region }
-import ./node { is_exact }
+import ./node { is_equivalence, is_exact }
 import ./slots {
   Address, address_of, block_starts, line_between, page_levels, page_side, slot_at, slots_between,
-  slot_of, lie_alike, offset_in, face_of, first_in, moved_to, place_in,
+  slot_of, clean_levels, lie_together, lie_alike, offset_in, face_of, first_in, moved_to, place_in,
 }
 import ./tile { Builder, Slot, Tile, all_slots, slots_in, has_slot, only, slots_below }
 
@@ -322,4 +322,18 @@ internal spec fn Page.has_same_cells(
   opaque
 
   every point: Point<n> { same(@cell(depth, point), other.cell(depth, point)) }
+}
+
+// The depth of the block that has a cell.
+internal spec fn Page.block_depth(self, depth: Depth, point: Point<n>) -> Int {
+  decreases depth
+
+  claim 0 <= result < depth + max(page_levels<n>(), 1)
+
+  slot = slot_of(point, depth)
+  if depth >= page_levels<n>() and @child(slot) is some(child) {
+    child.block_depth(depth - page_levels<n>(), point)
+  } else {
+    depth + clean_levels<n>(@tile.changes(), @split, slot)
+  }
 }

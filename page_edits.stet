@@ -226,6 +226,7 @@ internal simd fn Page.set<T: Owned + Copy, n>(
   spec region = cell_region(point, depth + page_levels<n>())
 
   proved require @fits(depth)
+  decreases depth
 
   claim @is_edit_of(old self, depth, region)
   claim if (old self).is_canonical_but(depth, point, same) {

@@ -57,6 +57,20 @@ pub proof fn equal_octrees_are_identical(a: Grid<Int, 3>, b: Grid<Int, 3>) {
   if have_same_cells(a, b) { regiontree.equal_grids_are_identical(a, b, same_number) }
 }
 
+pub proof fn blocks_have_their_cells(
+  flat: Grid<Int, 2>,
+  a: Point<2>,
+  solid: Grid<Int, 3>,
+  b: Point<3>,
+) {
+  require flat.bounds().has(a), solid.bounds().has(b)
+
+  claim flat.block_at(a).has(a) and solid.block_at(b).has(b)
+
+  regiontree.blocks_are_whole(flat, a, same_number)
+  regiontree.blocks_are_whole(solid, b, same_number)
+}
+
 spec fn have_same_cells<n>(a: Grid<Int, n>, b: Grid<Int, n>) -> Bool {
   a.depth == b.depth and every point: Point<n> {
     if a.bounds().has(point) { a.cell(point) == b.cell(point) }

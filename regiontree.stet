@@ -253,6 +253,45 @@ pub proof fn equal_grids_are_identical<T: Owned, n>(
   root.same_cells_make_identical_roots(a.root, b.root, a.depth, same)
 }
 
+// A grid's blocks share out its cells, and each has one value. In a collapsed grid, each is the
+// largest cube that does.
+pub proof fn blocks_are_whole<T: Owned, n>(
+  grid: Grid<T, n>,
+  cell: Point<n>,
+  same: fn(T, T) -> Bool,
+) {
+  require 1 <= n <= 3
+  require grid.bounds().has(cell)
+
+  spec block = grid.block_at(cell)
+
+  claim block.has(cell) and every point: Point<n> {
+    if block.has(point) {
+      grid.bounds().has(point)
+        and identical(grid.cell(point), grid.cell(cell))
+        and grid.block_at(point) == block
+    }
+  }
+
+  claim if is_equivalence(same) and grid.is_collapsed(same) and block.depth < grid.depth {
+    not every point: Point<n> {
+      if Cube.around(cell, block.depth + 1).has(point) { same(grid.cell(point), grid.cell(cell)) }
+    }
+  }
+
+  root.blocks_share_out_cells(grid.root, grid.depth, cell)
+  if is_equivalence(same) and grid.is_collapsed(same) and block.depth < grid.depth {
+    root.blocks_are_largest(grid.root, grid.depth, cell, same)
+  }
+}
+
+// The block that has a cell of the grid.
+pub spec fn Grid.block_at(self, cell: Point<n>) -> Cube<n> {
+  require 1 <= n <= 3
+
+  @root.block_at(@depth, cell)
+}
+
 // The value that `get` returns for a cell of the grid.
 pub spec fn Grid.cell(self, point: Point<n>) -> T {
   require 1 <= n <= 3

@@ -1,9 +1,9 @@
 // The top of a stored tree.
 
-part proofs/root, proofs/root_unique
+part proofs/root, proofs/root_unique, proofs/root_blocks
 
 import ./geometry { Cube, Depth, Point, Region }
-import ./node { is_exact }
+import ./node { is_equivalence, is_exact }
 import ./page { Page, begins, has_offset, is_within, reaches }
 import ./slots {
   address_of, face_of, lie_alike, offset_in, page_levels, slot_of, top_slot_depth, top_slots,
@@ -70,7 +70,7 @@ internal fn Root.fill<T: Owned + Copy, n>(
     self = :paged(top_slot_depth<n>(depth), Page<T, n>.filled(current))
   }
 
-  :paged(top_depth, top) = edit self else return
+  :paged(_, top) = edit self else return
   fill_top(edit top, depth, region, value, same)
   proof uniform_tops_are_whole(top, depth)
   if top.is_uniform() { self = :whole(copy top.tile.first()) }
@@ -323,4 +323,13 @@ internal spec fn Root.has_same_cells(
   every point: Point<n> {
     if is_in_grid(point, depth) { same(@cell(point), other.cell(point)) }
   }
+}
+
+// The block that has a cell of the grid.
+internal spec fn Root.block_at(self, depth: Depth, cell: Point<n>) -> Cube<n> {
+  Cube.around(cell, @block_depth(depth, cell))
+}
+
+internal spec fn Root.block_depth(self, depth: Depth, cell: Point<n>) -> Depth {
+  if self is :paged(top_depth, top) { min(top.block_depth(top_depth, cell), depth) } else { depth }
 }

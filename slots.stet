@@ -2,7 +2,7 @@
 // cube into 64: 8 by 8 in a quadtree, and 4 by 4 by 4 in an octree. Slots are numbered in Z order,
 // so the slots of any node within a page are a run of bits.
 
-part proofs/slots, proofs/offsets
+part proofs/slots, proofs/offsets, proofs/nodes
 
 import ./geometry { Depth, Point }
 import ./tile { Slot, all_slots, slots_in, has_slot, only }
@@ -231,6 +231,9 @@ internal inline fn line_between<n>(start: Slot, axis: Int, low: Int, high: Int) 
 // How many levels of the page the block at a slot has. `changes` has the slots that differ from the
 // one before, and `split` has those that are split.
 internal inline fn block_levels<n>(changes: u64, split: u64, slot: Slot) -> Int {
+  claim result == clean_levels<n>(changes, split, slot)
+
+  proof masks_find_clean_nodes<n>(changes, split, slot)
   var levels = 0
   for level in 1..page_levels<n>() {
     inside = (changes & ~node_starts<n>(level)) | split

@@ -49,6 +49,7 @@ internal proof fn tiles_have_first_cells<T: Owned, n>(
   point: Point<n>,
   same: fn(T, T) -> Bool,
 ) {
+  require is_equivalence(same)
   require page.is_canonical(depth, same), lie_alike(point, [0; n], depth)
   decreases depth
 
@@ -93,6 +94,7 @@ internal proof fn pages_of_one_value_are_uniform<T: Owned, n>(
   value: T,
   same: fn(T, T) -> Bool,
 ) {
+  require is_equivalence(same)
   require page.is_sound(depth, same), page.has_only(depth, value, same)
   decreases depth
 
@@ -146,6 +148,7 @@ proof fn same_cells_make_same_slot<T: Owned, n>(
   slot: Slot,
   same: fn(T, T) -> Bool,
 ) {
+  require is_equivalence(same)
   require a.is_sound(depth, same), b.is_sound(depth, same), a.has_same_cells(b, depth, same)
 
   claim have_same_slot(a, b, depth, slot, same)
@@ -191,6 +194,7 @@ proof fn cells_compare_by_slots<T: Owned, n>(
   depth: Depth,
   same: fn(T, T) -> Bool,
 ) {
+  require is_equivalence(same)
   require a.is_sound(depth, same), b.is_sound(depth, same)
 
   claim a.has_same_cells(b, depth, same)
@@ -353,6 +357,7 @@ proof fn cells_compare_by_children<T: Owned, n>(
   depth: Depth,
   same: fn(T, T) -> Bool,
 ) {
+  require is_equivalence(same)
   require a.is_sound(depth, same), b.is_sound(depth, same)
 
   claim a.has_children(depth) and a.has_sound_parts(depth, same)

@@ -18,6 +18,7 @@ proof fn grids_decide_their_tops<T: Owned, n>(
   point: Point<n>,
   same: fn(T, T) -> Bool,
 ) {
+  require is_equivalence(same)
   require top_fits(top, depth), is_canonical_top(top, depth, same)
 
   spec top_depth = top_slot_depth<n>(depth)
@@ -44,6 +45,7 @@ proof fn paged_grids_have_two_values<T: Owned, n>(
   value: T,
   same: fn(T, T) -> Bool,
 ) {
+  require is_equivalence(same)
   require top_fits(top, depth), is_canonical_top(top, depth, same)
   require every point: Point<n> {
     if is_in_grid(point, depth) { same(top.cell(top_slot_depth<n>(depth), point), value) }
@@ -74,6 +76,7 @@ proof fn cells_compare_by_tops<T: Owned, n>(
   depth: Depth,
   same: fn(T, T) -> Bool,
 ) {
+  require is_equivalence(same)
   require a.fits(depth), a.is_collapsed(depth, same), b.fits(depth), b.is_collapsed(depth, same)
 
   claim a.has_same_cells(b, depth, same) == have_same_tops(a, b, same)

@@ -312,6 +312,7 @@ proof fn run_has_one_start(changes: u64, slot: Slot) {
 }
 
 proof fn runs_are_alike<T: Owned>(spread: Spread<T>, same: fn(T, T) -> Bool) {
+  require is_equivalence(same)
   require spread.knows_changes(same)
 
   claim every slot in 0..64 {

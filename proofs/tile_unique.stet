@@ -27,6 +27,7 @@ internal proof fn pairs_are_canonical<T: Owned + Copy>(
 }
 
 internal proof fn tiles_of_one_value_are_uniform<T: Owned>(tile: Tile<T>, same: fn(T, T) -> Bool) {
+  require is_equivalence(same)
   require tile.is_in_order(), tile.is_canonical(same)
 
   claim if every slot in 0..64 { same(tile.at(slot), tile.at(0)) } { tile.is_uniform() }
@@ -45,6 +46,7 @@ internal proof fn tiles_of_one_value_are_uniform<T: Owned>(tile: Tile<T>, same: 
 
 // Two slots have the same value just when they have the same position, or values that are the same.
 proof fn match_forms<T: Owned>(tile: Tile<T>, same: fn(T, T) -> Bool) {
+  require is_equivalence(same)
   require tile.is_in_order(), tile.is_canonical(same)
 
   claim match tile {
@@ -60,6 +62,7 @@ proof fn match_forms<T: Owned>(tile: Tile<T>, same: fn(T, T) -> Bool) {
 }
 
 internal proof fn changes_are_between_values<T: Owned>(tile: Tile<T>, same: fn(T, T) -> Bool) {
+  require is_equivalence(same)
   require tile.is_in_order(), tile.is_canonical(same)
 
   claim every slot in 0..64 {
@@ -126,6 +129,7 @@ internal proof fn same_values_make_identical_tiles<T: Owned>(
   b: Tile<T>,
   same: fn(T, T) -> Bool,
 ) {
+  require is_equivalence(same)
   require a.is_in_order(), a.is_canonical(same), b.is_in_order(), b.is_canonical(same)
   require every slot in 0..64 { same(a.at(slot), b.at(slot)) }
 
@@ -154,6 +158,7 @@ internal proof fn same_values_make_identical_tiles<T: Owned>(
 
 // Eight slots that all differ can't have seven positions between them.
 proof fn palettes_are_not_crowded<T: Owned>(a: Tile<T>, b: Tile<T>, same: fn(T, T) -> Bool) {
+  require is_equivalence(same)
   require a.is_in_order(), a.is_canonical(same), b.is_in_order(), b.is_canonical(same)
   require every slot in 0..64 { same(a.at(slot), b.at(slot)) }
 
