@@ -35,6 +35,19 @@ pub fn Fraction.max(self, other: Fraction) -> Fraction {
   if @is_less_than(other) { other } else { self }
 }
 
+// Whatever is less than a fraction is less than any that's no smaller, and so on.
+internal proof fn order_is_transitive(low: Fraction, high: Fraction) {
+  require not high.is_less_than(low)
+
+  claim every third: Fraction {
+    if third.is_less_than(low) { third.is_less_than(high) }
+  }
+
+  claim every third: Fraction {
+    if high.is_less_than(third) { low.is_less_than(third) }
+  }
+}
+
 // Returns an approximation, for drawing or measuring.
 pub fn Fraction.to_float(self) -> F64 { F64(@numerator) / F64(@denominator) }
 

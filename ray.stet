@@ -4,6 +4,8 @@
 // A ray crosses a cube only if it stays in it for some time, so touching one at a point isn't
 // enough.
 
+part proofs/ray
+
 import ./fraction { Fraction }
 import ./geometry { Cube, Depth, Point }
 
@@ -230,11 +232,20 @@ fn Ray.side_of(self, axis: Int, plane: Plane, span: Span) -> (Bool, Fraction) {
 // If it meets several faces at once, their times are equal but have different parts. The one that's
 // returned is that of the face which divides the largest node, or else of the lowest axis.
 internal inline fn Ray.exit_from(self, cube: Cube<n>, grid_depth: Depth) -> Fraction {
+  claim every enter: Fraction {
+    if @is_crossing(cube, enter) { @leaves(cube, enter, result) }
+  } by {
+    first_faces_are_exits(self, cube, enter, result)
+  }
+
   var exit = @end, rank = 64
   for axis in 0..n {
+    invariant @is_first_exit(cube, axis, exit)
+
     if @direction[axis] == 0 { continue }
     plane = cube.corner[axis] + if @direction[axis] > 0 { cube.side() } else { 0 }
     (time, plane_rank) = (@time_at(axis, plane), (plane | (1 << grid_depth)).trailing_zeros())
+    proof earlier_faces_are_first(self, cube, axis, exit, time)
     if time.is_less_than(exit) or (time == exit and plane_rank > rank) {
       (exit, rank) = (time, plane_rank)
     }
@@ -323,6 +334,15 @@ internal spec fn Ray.is_in(self, cube: Cube<n>, time: Fraction) -> Bool {
 // The ray is running, and is in a cube.
 internal spec fn Ray.is_crossing(self, cube: Cube<n>, time: Fraction) -> Bool {
   @is_running(time) and @is_in(cube, time)
+}
+
+// The ray crosses a cube from `enter` until `exit`, and never again.
+internal spec fn Ray.leaves(self, cube: Cube<n>, enter: Fraction, exit: Fraction) -> Bool {
+  opaque
+
+  enter.is_less_than(exit) and every time: Fraction {
+    time.is_less_than(enter) or @is_crossing(cube, time) == time.is_less_than(exit)
+  }
 }
 
 // Whether the ray's line is in a cell just after `time`.
