@@ -1,13 +1,14 @@
 // Follows a ray through a grid's pages, one block at a time.
 
+part proofs/crossings
+
 import ./fraction { Fraction }
-import ./geometry { Cube, Depth, Point, max_depth }
-import ./page { Page }
-import ./ray { Ray }
-import ./root { Root }
-import ./slots { block_levels, page_levels, page_side, slot_at }
-import ./stepper { Stepper }
-import ./tile { has_slot }
+import ./geometry { Cube, Depth, Point }
+import ./path { Path }
+import ./ray as rays { Ray, Span }
+import ./root { Root, is_in_grid }
+import ./slots { lie_together }
+import ./stepper { Stepper, is_in_cell }
 
 // A block that a ray is in from the time `enter` until the time `exit`, which is later.
 pub type Crossing<T: Owned, n> {
@@ -15,101 +16,154 @@ pub type Crossing<T: Owned, n> {
   pub readonly value: read T,
   pub readonly enter: Fraction,
   pub readonly exit: Fraction,
-  ray: Ray<n>,
+  internal readonly ray: Ray<n>,
 }
+  claim @ray.leaves(@cube, @enter, @exit)
 
 // The first of the block's cells that the ray crosses.
-pub fn Crossing.first_cell(self) -> Point<n> { @ray.cell_after(@enter) }
+pub fn Crossing.first_cell(self) -> Point<n> {
+  claim @cube.has(result) and @ray.is_at(result, @enter)
 
-// The ray enters `cell` at the time `now`, unless it's done. A ray that's too large for a stepper
-// is moved by fractions, and stops or leaves the grid at the time `end`.
-//
-// `path` has the pages around the last cell, by their heights. The one at `height` is also around
-// the next cell, so the search for that begins there. Bricks aren't in it, and `brick_side` is 1 if
-// the grid is too small to have any.
+  cell = @ray.cell_after(@enter)
+  proof rays.exits_are_later(@ray, @cube, @enter, @exit)
+  proof rays.cells_decide_cubes(@ray, cell, @cube, @enter)
+  cell
+}
+
+// The ray enters the path's cell at the time `now`, unless it's done. A ray that's too large for a
+// stepper is moved by fractions, and stops or leaves the grid at the time `end`.
 pub type Crossings<T: Owned, n> {
-  ray: Ray<n>,
-  root: read Root<T, n>,
-  depth: Depth,
+  internal readonly ray: Ray<n>,
+  path: Path<T, n>,
   stepper: Stepper<n> = Stepper<n>.idle(),
   end: Fraction? = none,
   is_done: Bool = true,
-  now: Fraction = Fraction(0),
-  cell: Point<n> = [0; n],
-  height: Int = 0,
-  brick_side: u64 = 1,
-  path: [read Page<T, n>?; max_depth / 2] = [none; max_depth / 2],
+  internal readonly now: Fraction = Fraction(0),
 }
-  claim @root.fits(@depth)
+  claim if @is_done {
+    @ray.has_passed(@grid(), @now)
+  } else {
+    @path.is_sound() and is_in_cell(@ray, @path.depth, @path.cell, @now)
+  }
+  claim @is_done
+    or if @end is some(end) {
+      @stepper == Stepper<n>.idle() and @ray.leaves(@grid(), @now, end)
+    } else {
+      @stepper.is_aimed(@ray, @path.depth)
+    }
 
 internal inline fn Crossings.new(root: Root<T, n>, depth: Depth, ray: Ray<n>) -> Crossings<T, n> {
   from root
 
   proved require root.fits(depth)
 
-  var crossings = Crossings<T, n> { ray, root, depth }
-  if root is :paged(top_depth, top) {
-    crossings.height = top_depth / page_levels<n>()
-    crossings.path[crossings.height] = top
-    if top_depth > 0 { crossings.brick_side = u64(page_side<n>()) }
-  }
+  claim result.follows(ray, root, depth) and ray.is_yet_to_cross(result.grid(), result.now)
 
+  var crossings = Crossings<T, n> { ray, path: Path<T, n>.new(root, depth) }
   if stepper.can_step(ray, depth) {
     crossings.stepper.aim(ray, depth)
+    proof stepper.steppers_start_in_grid(crossings.stepper, ray, depth)
     (start, end) = (crossings.stepper.start, crossings.stepper.end)
     if start < end {
+      if start > 0 and span_in_grid(ray, depth) is some(span) { crossings.now = span.enter }
+      cell = crossings.stepper.cell_after(start)
+      proof stepper.steppers_find_first_cell(crossings.stepper, ray, depth, cell, crossings.now)
+      crossings.path.start_at(cell)
       crossings.is_done = false
-      crossings.cell = crossings.stepper.cell_after(start)
-      if start > 0 and ray.span_in(Cube<n>.root(depth)) is some(span) { crossings.now = span.enter }
     }
-  } else if ray.span_in(Cube<n>.root(depth)) is some(span) {
-    crossings.is_done = false
-    crossings.cell = ray.cell_after(span.enter)
-    (crossings.now, crossings.end) = (span.enter, span.exit)
+  } else if span_in_grid(ray, depth) is some(span) {
+    crossings.path.start_at(cell_in_grid(ray, proof_only(depth), span.enter))
+    (crossings.now, crossings.end, crossings.is_done) = (span.enter, span.exit, false)
   }
 
   crossings
 }
 
-// Returns the depth and the value of the block that has the next cell.
-inline fn Crossings.find_block(edit self) -> (Depth, read T) {
-  var page: read Page<T, n> = @path[@height] else return (@depth, @root.get(@cell))
-  var height = @height
-  loop {
-    depth = height * page_levels<n>()
-    slot = slot_at(@cell, depth)
-    if not has_slot(page.split, slot) {
-      return (depth + block_levels<n>(page.tile.changes(), page.split, slot), page.tile.get(slot))
-    }
+// Returns the time that a ray spends in a grid.
+inline fn span_in_grid<n>(ray: Ray<n>, depth: Depth) -> Span? {
+  spec grid = Cube<n>.root(depth)
 
-    if height == 1 {
-      (brick, cell) = (page.bricks[page.rank(slot)], slot_at(@cell, 0))
-      return (block_levels<n>(brick.changes(), 0, cell), brick.get(cell))
-    }
-
-    page = page.pages[page.rank(slot)]
-    height -= 1
-    @path[height] = page
+  claim if result is some(span) {
+    ray.is_yet_to_cross(grid, span.enter)
+      and ray.is_crossing(grid, span.enter)
+      and ray.leaves(grid, span.enter, span.exit)
+  } else {
+    ray.is_yet_to_cross(grid, Fraction(0))
+      and ray.has_passed(grid, Fraction(0))
+      and every time: Fraction { not ray.is_crossing(grid, time) }
   }
+
+  ray.span_in(Cube<n>.root(depth))
 }
 
-// Goes on to a cell of another block. Returns the depth of the largest node that it has left.
-inline fn Crossings.move_to(edit self, cell: Point<n>) -> Int {
-  var moved = u64(1)
-  for axis in 0..n {
-    moved |= u64.wrap(cell[axis] ^ @cell[axis])
-    @cell[axis] = cell[axis]
+// Returns the cell that a ray is in just after a time that it spends in a grid.
+inline fn cell_in_grid<n>(ray: Ray<n>, depth: ProofOnly<Depth>, time: Fraction) -> Point<n> {
+  proved require ray.is_crossing(Cube<n>.root(depth), time)
+
+  claim is_in_cell(ray, depth, result, time)
+
+  cell = ray.cell_after(time)
+  proof rays.cells_decide_cubes(ray, cell, Cube<n>.root(depth), time)
+  cell
+}
+
+// Goes on from a block to the next, by the stepper.
+inline fn Crossings.step(edit self, cube: Cube<n>, exit: Int) {
+  proved require @is_leaving(cube, exit), exit < @stepper.end
+
+  claim @has_left(old self, cube)
+
+  spec was = @path.cell
+  proof stepper.exits_are_ahead(@stepper, @ray, @path.depth, was, cube.depth, @now, exit)
+  cell = @stepper.cell_after(exit)
+  proof stepper.steppers_leave_blocks(
+    @stepper, @ray, @path.depth, was, cell, cube.depth, @now, exit,
+  )
+  left = @path.move_to(cell)
+
+  // Of the faces that it meets at once, this picks the one that Ray.exit_from would.
+  var axis = n - 1
+  for lower in reverse 0..n - 1 {
+    axis = if (cell[lower] ^ cube.corner[lower]) >> left != 0 { lower } else { axis }
   }
 
-  @height = Int(u64.wrap(63 - (moved | @brick_side).leading_zeros()) / u64(page_levels<n>()))
-  63 - moved.leading_zeros()
+  proof highest_moves_cross_faces(was, cell, cube.depth, left)
+  prove 0 <= axis < n and cell[axis] >> cube.depth != was[axis] >> cube.depth
+  @now = @stepper.time_at(axis, @path.cell[axis])
+  proof stepper.steppers_time_exits(
+    @stepper,
+    @ray,
+    @path.depth,
+    was,
+    cell,
+    cube.depth,
+    old @now,
+    exit,
+    axis,
+    @now,
+  )
 }
 
 // Goes on from a block by fractions. A ray that has a stepper only calls this for its last block.
-fn Crossings.leave(edit self, cube: Cube<n>) {
-  @now = @ray.exit_from(cube, @depth)
+fn Crossings.leave(edit self, cube: Cube<n>, exit: ProofOnly<Int>) {
+  proved require @is_leaving(cube, exit), exit >= @stepper.end
+
+  claim @has_left(old self, cube)
+
+  spec was = @path.cell
+  proof stepper.cells_are_in_their_cubes(@ray, @path.depth, was, cube.depth, @now)
+  @now = @ray.exit_from(cube, @path.depth)
+  proof rays.exits_are_later(@ray, cube, old @now, @now)
+  proof if @end is some(end) {
+    rays.rays_leave_from_any_time(@ray, Cube<n>.root(@path.depth), old @now, @now, end)
+  } else {
+    stepper.last_blocks_end_rays(@stepper, @ray, @path.depth, was, cube.depth, old @now, exit, @now)
+  }
+
   if @end is some(end) and @now.is_less_than(end) {
-    _ = @move_to(@ray.cell_after(@now))
+    cell = cell_in_grid(@ray, proof_only(@path.depth), @now)
+    proof cells_after_exits_are_outside(@ray, @path.depth, was, cell, cube.depth, @now)
+    _ = @path.move_to(cell)
   } else {
     @is_done = true
   }
@@ -117,28 +171,49 @@ fn Crossings.leave(edit self, cube: Cube<n>) {
 
 pub Crossings<T, n> is Iterator {
   inline fn next(edit self) -> Crossing<T, n>? {
+    spec tree = old @path.root
+    spec grid_depth = old @path.depth
+
+    claim @follows(old @ray, tree, grid_depth)
+
+    // The crossings follow each other with no gap or overlap, until the ray stops or leaves.
+    claim if result is some(crossing) {
+      identical(crossing.ray, @ray)
+        and identical(crossing.enter, old @now)
+        and identical(crossing.exit, @now)
+    } else {
+      identical(@now, old @now) and @ray.has_passed(@grid(), @now)
+    }
+
+    // Each is one of the grid's blocks, all of whose cells have its value.
+    claim if result is some(crossing) {
+      every point: Point<n> {
+        if crossing.cube.has(point) {
+          is_in_grid(point, grid_depth)
+            and identical(tree.cell(point), crossing.value)
+            and tree.block_at(grid_depth, point) == crossing.cube
+        }
+      }
+    }
+
     // No grid has these sizes, but a line can't `require` that, and it's checked for them too.
     if n < 1 or n > 3 { return none }
 
     if @is_done { return none }
-    (depth, value) = @find_block()
-    (cube, enter) = (Cube.around(@cell, depth), @now)
-    exit = @stepper.exit_from(@cell, depth)
-    if exit < @stepper.end {
-      cell = @stepper.cell_after(exit)
-      left = @move_to(cell)
-
-      // Of the faces that it meets at once, this picks the one that Ray.exit_from would.
-      var axis = n - 1
-      for lower in reverse 0..n - 1 {
-        axis = if (cell[lower] ^ cube.corner[lower]) >> left != 0 { lower } else { axis }
-      }
-
-      @now = @stepper.time_at(axis, @cell[axis])
-    } else {
-      @leave(cube)
-    }
-
+    proof root.blocks_share_out_cells(@path.root, @path.depth, @path.cell)
+    (depth, value) = @path.find_block()
+    (cube, enter) = (Cube.around(@path.cell, depth), @now)
+    exit = @stepper.exit_from(@path.cell, depth)
+    if exit < @stepper.end { @step(cube, exit) } else { @leave(cube, proof_only(exit)) }
     Crossing { cube, value, enter, exit: @now, ray: @ray }
   }
+}
+
+// The claims are written in terms of these definitions.
+
+internal spec fn Crossings.grid(self) -> Cube<n> { Cube<n>.root(@path.depth) }
+
+// The walk is of this ray and this tree.
+internal spec fn Crossings.follows(self, ray: Ray<n>, root: Root<T, n>, depth: Depth) -> Bool {
+  identical(@ray, ray) and identical(@path.root, root) and @path.depth == depth
 }

@@ -1,4 +1,5 @@
 import random
+import ./geometry { max_depth }
 import ./node_crossings
 import ./plain { Array, Line }
 import ./ray { max_coordinate, max_scale }

@@ -218,6 +218,8 @@ pub fn Grid.cast(self, ray: Ray<n>) -> Crossings<T, n> {
 
   require 1 <= n <= 3
 
+  claim result.follows(ray, @root, @depth) and ray.is_yet_to_cross(@cube(), result.now)
+
   Crossings<T, n>.new(@root, @depth, ray)
 }
 

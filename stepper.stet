@@ -3,11 +3,13 @@
 // Time is counted in ticks, which are so short that the ray only meets a face on a whole one. The
 // grid is mirrored so that the ray rises along every axis.
 
-part proofs/ticks, proofs/stepper
+part proofs/ticks, proofs/stepper, proofs/steps
 
 import ./fraction { Fraction }
 import ./geometry { Cube, Depth, Point }
-import ./ray { Ray }
+import ./ray as rays { Ray }
+import ./root { is_in_grid }
+import ./slots { lie_together }
 
 const no_end = 1 << 61
 
@@ -174,8 +176,7 @@ inline fn Axis.coordinate_after(self, tick: Int) -> Int {
 
 // When the ray leaves the block of some depth around a cell.
 internal inline fn Stepper.exit_from(self, cell: Point<n>, depth: Depth) -> Int {
-  claim every index in 0..n { result <= @axes[index].exit_from(cell[index], depth) }
-  claim any index in 0..n { result == @axes[index].exit_from(cell[index], depth) }
+  claim @is_exit(cell, depth, result)
 
   var exit = Int.max_value()
   for index in 0..n {
@@ -188,6 +189,8 @@ internal inline fn Stepper.exit_from(self, cell: Point<n>, depth: Depth) -> Int 
 
 // When the ray passes into a coordinate on an axis.
 internal inline fn Stepper.time_at(self, index: Int, coordinate: Int) -> Fraction {
+  claim @is_time_at(index, coordinate, result)
+
   Fraction((coordinate ^ @axes[index].flip) * @scale - @axes[index].origin, @axes[index].speed)
 }
 
@@ -197,7 +200,8 @@ internal inline fn Stepper.time_at(self, index: Int, coordinate: Int) -> Fractio
 internal spec fn Stepper.is_aimed(self, ray: Ray<n>, depth: Depth) -> Bool {
   opaque
 
-  @scale == ray.scale
+  n <= 3
+    and @scale == ray.scale
     and has_few_ticks(ray, depth)
     and (every index in 0..n { @axes[index].is_aimed(ray, index, depth) })
     and @start == @start_after(n)
@@ -239,6 +243,7 @@ spec fn Stepper.end_after(self, end: Int, ray: Ray<n>, depth: Depth) -> Int {
 spec fn Axis.is_aimed<n>(self, ray: Ray<n>, index: Int, depth: Depth) -> Bool {
   require 0 <= index < n
 
+  if n > 3 { return false }
   direction = ray.direction[index]
   if direction == 0 {
     return self == Axis { flip: @flip } and @flip == ray.origin[index] / ray.scale
@@ -278,4 +283,16 @@ spec fn Axis.is_at(self, coordinate: Int, tick: Int) -> Bool {
 
 spec fn Axis.exit_from(self, coordinate: Int, depth: Depth) -> Int {
   ((coordinate ^ @flip) | ((1 << depth) - 1)) * @ticks_per_cell + @first_exit
+}
+
+// `exit` is the first tick when some axis leaves the block of some depth around a cell.
+internal spec fn Stepper.is_exit(self, cell: Point<n>, depth: Depth, exit: Int) -> Bool {
+  (every index in 0..n { exit <= @axes[index].exit_from(cell[index], depth) })
+    and any index in 0..n { exit == @axes[index].exit_from(cell[index], depth) }
+}
+
+internal spec fn Stepper.is_time_at(self, index: Int, coordinate: Int, time: Fraction) -> Bool {
+  0 <= index < n
+    and time.parts()
+      == ((coordinate ^ @axes[index].flip) * @scale - @axes[index].origin, @axes[index].speed)
 }

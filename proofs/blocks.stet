@@ -196,3 +196,77 @@ internal proof fn blocks_are_largest<T: Owned, n>(
     nodes_of_one_value_are_clean(page, depth, cell, around - depth, value, same)
   }
 }
+
+// The page around a cell that's some way below this one, if the tree goes down that far.
+internal spec fn Page.below(self, depth: Depth, lower: Int, cell: Point<n>) -> Page<T, n>? {
+  require 0 <= lower <= depth
+  decreases depth - lower
+
+  if lower + page_levels<n>() > depth { return self }
+  parent = @below(depth, lower + page_levels<n>(), cell) else return none
+  parent.child(slot_of(cell, lower + page_levels<n>()))
+}
+
+internal proof fn pages_below_have_the_cell<T: Owned, n>(
+  top: Page<T, n>,
+  depth: Depth,
+  lower: Depth,
+  cell: Point<n>,
+) {
+  require top.fits(depth), lower <= depth, lower % page_levels<n>() == 0
+  decreases depth - lower
+
+  claim if top.below(depth, lower, cell) is some(page) {
+    page.fits(lower)
+      and identical(page.cell(lower, cell), top.cell(depth, cell))
+      and page.block_depth(lower, cell) == top.block_depth(depth, cell)
+  }
+
+  if lower + page_levels<n>() <= depth {
+    pages_below_have_the_cell(top, depth, lower + page_levels<n>(), cell)
+  }
+}
+
+internal proof fn neighbors_share_pages<T: Owned, n>(
+  top: Page<T, n>,
+  depth: Depth,
+  lower: Depth,
+  a: Point<n>,
+  b: Point<n>,
+) {
+  require lower <= depth, lie_together(a, b, lower + page_levels<n>())
+  decreases depth - lower
+
+  claim identical(top.below(depth, lower, a), top.below(depth, lower, b))
+
+  if lower + page_levels<n>() <= depth {
+    slots.cells_lie_together_by_slots(a, b, lower + page_levels<n>(), 0)
+    neighbors_share_pages(top, depth, lower + page_levels<n>(), a, b)
+  }
+}
+
+// One step of a search for a cell's block.
+internal proof fn step_down_to_block<T: Owned, n>(page: Page<T, n>, depth: Depth, cell: Point<n>) {
+  require page.fits(depth)
+
+  spec slot = slot_of(cell, depth)
+  spec rank = rank_in(page.split, slot)
+
+  claim if not has_slot(page.split, slot) {
+    identical(page.cell(depth, cell), page.tile.at(slot))
+      and page.block_depth(depth, cell)
+        == depth + clean_levels<n>(page.tile.changes(), page.split, slot)
+  } else if depth == page_levels<n>() {
+    rank < page.bricks.size
+      and identical(page.cell(depth, cell), page.bricks[rank].at(slot_of(cell, 0)))
+      and page.block_depth(depth, cell)
+        == clean_levels<n>(page.bricks[rank].changes(), 0, slot_of(cell, 0))
+  } else {
+    depth > page_levels<n>()
+      and rank < page.pages.size
+      and identical(page.child(slot), some(page.pages[rank]))
+  }
+
+  find_child(page, depth, slot)
+  step_down(page, depth, cell)
+}

@@ -96,6 +96,29 @@ internal proof fn rays_stay_until_far_faces<n>(
   }
 }
 
+internal proof fn rays_never_come_back<n>(
+  ray: Ray<n>,
+  cube: Cube<n>,
+  enter: Fraction,
+  outside: Fraction,
+  time: Fraction,
+) {
+  require ray.is_crossing(cube, enter),
+    not outside.is_less_than(enter),
+    not ray.is_in(cube, outside),
+    not time.is_less_than(outside)
+
+  claim not ray.is_in(cube, time)
+
+  rays_stay_until_far_faces(ray, cube, enter, outside)
+  prove every axis in 0..n {
+    if ray.has_left(cube, axis, outside) { ray.has_left(cube, axis, time) }
+  } by {
+    planes_are_passed_once(ray, axis, cube.corner[axis], outside, time)
+    planes_are_passed_once(ray, axis, cube.corner[axis] + (1 << cube.depth), outside, time)
+  }
+}
+
 proof fn first_faces_are_exits<n>(ray: Ray<n>, cube: Cube<n>, enter: Fraction, exit: Fraction) {
   require ray.is_crossing(cube, enter), ray.is_first_exit(cube, n, exit)
 
@@ -141,6 +164,16 @@ internal proof fn cells_decide_cubes<n>(
     planes_are_in_order(ray, axis, high, cell[axis], time)
     planes_are_in_order(ray, axis, cell[axis] + 1, high, time)
   }
+}
+
+internal proof fn exits_are_later<n>(ray: Ray<n>, cube: Cube<n>, enter: Fraction, exit: Fraction) {
+  require ray.leaves(cube, enter, exit)
+
+  claim enter.is_less_than(exit)
+    and ray.is_crossing(cube, enter)
+    and not ray.is_crossing(cube, exit)
+
+  unfold ray.leaves(cube, enter, exit)
 }
 
 // A cube's span is still its span from any time within it.
