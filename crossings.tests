@@ -207,6 +207,22 @@ test "a segment crosses the same blocks in both directions" (
   expect there == back.reversed()
 }
 
+// Going to the end of the row for each ray would take 10^11 steps.
+test "a ray does no work beyond its first hit" {
+  var grid = Quadtree<Int>.new(max_depth, 0)
+  grid.fill(Region { low: [3, 1], high: [1_000_000, 2] }, 1, same)
+
+  // The second ray is too large for a stepper.
+  ray = each(Ray.from_cell([0, 1], [1, 0]), Ray.new([0, max_scale], [max_coordinate, 1], max_scale))
+  for _ in 0..100_000 {
+    expect grid.cast(ray).first_where(crossing => crossing.value == 1)?.first_cell() == [3, 1]
+  }
+
+  var crossings = grid.cast(ray)
+  first = crossings.next() else panic("no crossing")
+  expect first.cube.side() == 2 and crossings.path.cell == [2, 1]
+}
+
 test "a ray slips between cells that only meet at a corner" {
   var grid = Quadtree<Int>.new(1, 0)
   grid.set([1, 0], 1, same)

@@ -75,6 +75,40 @@ test "a fill's work is in proportion to the box's boundary" {
   expect comparisons <= 5 * perimeter
 }
 
+// Fills a box of `size` units at odd coordinates, where a unit is 2^scale cells wide. No count can
+// see work that calls nothing, but at the larger scale there are too many cells to get through.
+fn expect_fill_is_cheap<n>(size: [Int; n], scale: Int) {
+  var grid = Grid<Int, n>.new(max_depth, 0), comparisons = 0
+  var region = Region<n> { low: [1 << scale; n], high: [0; n] }, volume = 1, inside = 1
+  for axis in 0..n {
+    region.high[axis] = (1 + size[axis]) << scale
+    volume *= size[axis]
+    inside *= max(size[axis] - 2, 0)
+  }
+
+  grid.fill(region, 1, (a, b) => {
+    comparisons += 1
+    a == b
+  })
+
+  // A node on the boundary has 2^n children, and so does each one on the way down to the box.
+  limit = (volume - inside + max_depth) << n
+  expect grid.node_count() <= limit and comparisons <= limit
+}
+
+test "boxes, walls, columns and rows cost in proportion to their boundaries" {
+  (length, scale) = (each(10, 100), each(0, 24, 25))
+  for size in [[length, length], [length * 100, 1], [1, length * 100]] {
+    expect_fill_is_cheap<2>(size, scale)
+  }
+
+  for axis in 0..3 {
+    var wall = [length; 3], line = [1; 3]
+    (wall[axis], line[axis]) = (1, length * 100)
+    for size in [[length; 3], wall, line] { expect_fill_is_cheap<3>(size, scale) }
+  }
+}
+
 test "a huge box costs nothing where its cells already have the value" {
   var grid = Octree<Int>.new(max_depth, 0)
   grid.fill(Region { low: [1; 3], high: [grid.side() - 1; 3] }, 0, same)
@@ -163,6 +197,47 @@ test "mapping and combining do work in proportion to the trees" {
   expect max(merges, comparisons) <= row.node_count() + column.node_count()
 }
 
+// A line of blocks that are 2^scale cells wide. No two have the same value, so none can share a
+// call.
+fn numbered_line<n>(axis: Int, length: Int, scale: Int) -> Grid<Int, n> {
+  var grid = Grid<Int, n>.new(max_depth, 0)
+  for number in 1..=length {
+    var corner = [5 << scale; n]
+    corner[axis] = number << scale
+    grid.fill(Cube.around(corner, scale).region(), number, same)
+  }
+
+  grid
+}
+
+fn expect_results_are_cheap<n>(length: Int, scale: Int) {
+  for axis in 0..n {
+    a = numbered_line<n>(axis, length, scale)
+    b = numbered_line<n>((axis + 1) % n, length, scale)
+    var calls = 0
+    _ = a.map(value => {
+      calls += 1
+      value
+    }, same)
+
+    expect length < calls <= a.node_count()
+
+    calls = 0
+    _ = a.combine(b, (x, y) => {
+      calls += 1
+      x - y
+    }, same)
+
+    expect 2 * length - 1 <= calls <= a.node_count() + b.node_count()
+  }
+}
+
+test "mapping and combining are cheap when no calls are shared, however large the blocks are" {
+  (length, scale) = (each(10, 3000), each(0, 24, 25))
+  expect_results_are_cheap<2>(length, scale)
+  expect_results_are_cheap<3>(length, scale)
+}
+
 test "grids of different types combine into a third" {
   var crops = Quadtree<Text>.new(4, "rye"), floods = Quadtree<Bool>.new(4, false)
   crops.fill(Region { low: [0, 0], high: [5, 16] }, "barley", (a, b) => a == b)
@@ -214,6 +289,24 @@ test "each block in a box is visited once" (
 ) {
   expect_blocks_match(depth, flat.0, flat.1)
   expect_blocks_match(depth, solid.0, solid.1)
+}
+
+fn expect_visits_stop<n>(seed: Int, depth: Int) {
+  var rng = random.new(seed), blocks = List<Cube<n>>(), seen = List<Cube<n>>()
+  (grid, _, _) = scattered<n>(edit rng, depth)
+  grid.each_block(grid.bounds(), (cube, _) => blocks.push(cube))
+  count = 1 + rng.below(blocks.size)
+  expect grid.each_block(grid.bounds(), (cube, _) => {
+    seen.push(cube)
+    if seen.size >= count { fail Negative {} }
+  }) fails Negative {}
+
+  expect seen == blocks[..count]
+}
+
+test "visiting blocks stops at the first failure" (seed: Int, size: u8) {
+  expect_visits_stop<2>(seed, Int(size) % 14)
+  expect_visits_stop<3>(seed, Int(size) % 10)
 }
 
 test "the largest octree's blocks add up to all of its cells" {
