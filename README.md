@@ -63,21 +63,27 @@ Each `Crossing` has the block's `cube` and `value`, the times `enter` and `exit`
 **Grazing.** A ray crosses a block only if it spends some time inside it, so touching a corner or an edge at one point doesn't count. A ray can therefore slip between two cells that only meet diagonally. A ray that runs along a boundary between cells is in the cells with the higher coordinate. A segment of no length is in its point's cell.
 
 ## What's proved
-These are proved for quadtrees and octrees of every depth, with Int cells and the functions that proved.stet passes. Other cell types and functions run the same generic code. They say nothing about a call that panics.
+These are proved of the code that grids run, for quadtrees and octrees of every depth, with Int cells and the functions that proved.stet passes. Other cell types and functions run the same generic code. They say nothing about a call that panics.
 - A new grid has its value in every cell, and is collapsed.
-- `get` returns none just for a cell outside the grid.
+- `get` returns a cell's value, and none just for a cell outside the grid.
 - `set` and `fill` are refused just when they name a cell outside the grid, and then change nothing. `combine` is refused just when the sizes differ.
 - No call changes a grid's size, and `map` and `combine` return a grid of the same size.
+- After `set`, `fill`, `map` or `combine`, each cell reads as it would in a plain array, and the tree is collapsed. For `set` and `fill`, that assumes a grid that was collapsed by the same test, as one is if you use one test throughout its life.
+- Collapsed grids with the same size and cells are identical, and `equals` is true of just those.
+- Each way of making a ray gives the line that you asked for.
+- A ray's crossings cover just the time that it spends in the grid, in order, with no gap or overlap. Each is a whole block with the right value, and the ray never comes back to it. In a collapsed grid, a block is the largest node around it whose cells have one value.
+- `first_cell()` is the cell that the ray is in as it enters the block.
 
-The package also has a *plain tree*, with a value for each node, in node.stet and node_crossings.stet. Grids don't run that code, but the tests compare them with it. It's proved to agree with a plain array, to stay collapsed, and to be identical to any collapsed tree with the same cells. Its crossings are proved to cover just the time that a ray spends in the grid, in order and with the right values.
+The proofs' steps are in proofs/. The package also has a *plain tree*, with a value for each node, in node.stet and node_crossings.stet. Grids don't run that code, but the tests compare them with it. It's proved to agree with a plain array, to stay collapsed, and to be identical to any collapsed tree with the same cells. Its crossings are proved to cover just the time that a ray spends in the grid, in order and with the right values.
 
 ## What's only tested
-These are compared with a plain array for small grids, and with the plain tree for every depth. test/loads.sh checks the benchmarks' answers at full size.
-- That after `set`, `fill`, `map` or `combine`, each cell reads as it would in a plain array.
-- That those leave the tree collapsed, that grids with the same size and cells are identical, and that `equals` is true of just those.
-- Everything about a ray in a grid: that each way of making one gives the line that you asked for, its blocks, values and times, `first_cell()`, and that a segment crosses the same blocks in both directions.
-- `each_block` and `node_count`.
-- The costs of `fill`, `map` and `combine`, by counting nodes and calls.
+Grids are compared with a plain array at small sizes, and with the plain tree at every depth. test/loads.sh checks the benchmarks' answers at full size.
+- `each_block`, including that it stops at the first failure, and `node_count`.
+- That a segment crosses the same blocks in both directions.
+- Which failure `map` and `combine` pass on, if there are several.
+- That `fill` always ends, and that a ray's crossings run out.
+- The costs of `fill`, `map` and `combine`, by counting nodes and calls, and by repeating the work on blocks too large to go through cell by cell.
+- That `cast` does no work beyond the first hit.
 
 Sums and indexes keep a check at run time, and so does the depth that you give `new`, which panics if it's out of range.
 

@@ -300,6 +300,7 @@ internal simd fn Page.fill<T: Owned + Copy, n>(
   same: fn(T, T) -> Bool,
 ) {
   proved require @fits(depth), is_within(region, depth + page_levels<n>())
+  decreases depth
 
   claim @is_edit_of(old self, depth, region)
   claim if (old self).is_canonical(depth, same) { @is_filled(old self, depth, region, value, same) }
@@ -423,6 +424,7 @@ internal simd fn Page.fill_line<T: Owned + Copy, n>(
   spec region = line.region(low, high, depth + page_levels<n>())
 
   proved require @fits(depth), depth > 0, n > 1, is_stretch(low, high, depth + page_levels<n>())
+  decreases depth
 
   claim @is_edit_of(old self, depth, region)
   claim if (old self).is_canonical(depth, same) { @is_filled(old self, depth, region, value, same) }
