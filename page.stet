@@ -257,12 +257,13 @@ internal spec fn page_of<T: Owned, n>(brick: Tile<T>) -> Page<T, n> {
   Page { tile: brick, split: 0, pages: [], bricks: [] }
 }
 
-// The value that a page gives to a cell. Only the cell's offset in the page matters.
+// The value that a page gives to a cell. Only the cell's offset in the page matters. This and a few
+// other definitions test n, since `Crossings.next` has them checked for sizes that no grid has.
 internal spec fn Page.cell(self, depth: Depth, point: Point<n>) -> T {
   decreases depth
 
   slot = slot_of(point, depth)
-  if depth >= page_levels<n>() and @child(slot) is some(child) {
+  if n <= 3 and depth >= page_levels<n>() and @child(slot) is some(child) {
     child.cell(depth - page_levels<n>(), point)
   } else {
     @tile.at(slot)
@@ -272,7 +273,8 @@ internal spec fn Page.cell(self, depth: Depth, point: Point<n>) -> T {
 // There's a child of the right kind for each split slot, and no cell is split.
 internal spec fn Page.has_children(self, depth: Depth) -> Bool {
   children = rank_in(@split, 64)
-  depth % page_levels<n>() == 0
+  n <= 3
+    and depth % page_levels<n>() == 0
     and (depth > 0 or @split == 0)
     and @bricks.size == (if depth == page_levels<n>() { children } else { 0 })
     and @pages.size == (if depth == page_levels<n>() { 0 } else { children })
@@ -331,7 +333,7 @@ internal spec fn Page.block_depth(self, depth: Depth, point: Point<n>) -> Int {
   claim 0 <= result < depth + max(page_levels<n>(), 1)
 
   slot = slot_of(point, depth)
-  if depth >= page_levels<n>() and @child(slot) is some(child) {
+  if n <= 3 and depth >= page_levels<n>() and @child(slot) is some(child) {
     child.block_depth(depth - page_levels<n>(), point)
   } else {
     depth + clean_levels<n>(@tile.changes(), @split, slot)

@@ -7,9 +7,8 @@ part proofs/slots, proofs/offsets, proofs/nodes
 import ./geometry { Depth, Point }
 import ./tile { Slot, all_slots, slots_in, has_slot, only }
 
-// How many levels of the tree a page stands for. The `max` is for sizes that no grid has, for which
-// some definitions are still checked.
-internal inline fn page_levels<n>() -> Int { max(6 / n, 1) }
+// How many levels of the tree a page stands for.
+internal inline fn page_levels<n>() -> Int { 6 / n }
 
 // How many slots a page has along each axis.
 internal inline fn page_side<n>() -> Int { 1 << page_levels<n>() }

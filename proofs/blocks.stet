@@ -202,7 +202,7 @@ internal spec fn Page.below(self, depth: Depth, lower: Int, cell: Point<n>) -> P
   require 0 <= lower <= depth
   decreases depth - lower
 
-  if lower + page_levels<n>() > depth { return self }
+  if n > 3 or lower + page_levels<n>() > depth { return self }
   parent = @below(depth, lower + page_levels<n>(), cell) else return none
   parent.child(slot_of(cell, lower + page_levels<n>()))
 }
@@ -213,7 +213,7 @@ internal proof fn pages_below_have_the_cell<T: Owned, n>(
   lower: Depth,
   cell: Point<n>,
 ) {
-  require top.fits(depth), lower <= depth, lower % page_levels<n>() == 0
+  require n <= 3, top.fits(depth), lower <= depth, lower % page_levels<n>() == 0
   decreases depth - lower
 
   claim if top.below(depth, lower, cell) is some(page) {
@@ -239,7 +239,7 @@ internal proof fn neighbors_share_pages<T: Owned, n>(
 
   claim identical(top.below(depth, lower, a), top.below(depth, lower, b))
 
-  if lower + page_levels<n>() <= depth {
+  if n <= 3 and lower + page_levels<n>() <= depth {
     slots.cells_lie_together_by_slots(a, b, lower + page_levels<n>(), 0)
     neighbors_share_pages(top, depth, lower + page_levels<n>(), a, b)
   }

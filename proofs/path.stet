@@ -11,7 +11,7 @@ internal spec fn Path.is_in(self, other: Path<T, n>) -> Bool {
 spec fn Path.knows_from(self, lowest: Int) -> Bool {
   opaque
 
-  @root.fits(@depth) and is_in_grid(@cell, @depth) and match @root {
+  n <= 3 and @root.fits(@depth) and is_in_grid(@cell, @depth) and match @root {
     :whole(_) => lowest == 0 and @pages[0] is none
     :paged(top_depth, top) => @brick_side == (if top_depth > 0 { page_side<n>() } else { 1 })
       and min(top_depth, 1) <= lowest <= top_depth / page_levels<n>() < max_depth / 2
@@ -23,7 +23,7 @@ spec fn Path.knows_from(self, lowest: Int) -> Bool {
 }
 
 internal spec fn Path.is_sound(self) -> Bool {
-  claim if result { @root.fits(@depth) and is_in_grid(@cell, @depth) } by {
+  claim if result { n <= 3 and @root.fits(@depth) and is_in_grid(@cell, @depth) } by {
     unfold @knows_from(@height)
   }
 
@@ -210,9 +210,8 @@ proof fn moving_keeps_pages<T: Owned, n>(before: Path<T, n>, after: Path<T, n>, 
   require moved == moved_bits(after.cell, before.cell)
   require after.height == (63 - (moved | before.brick_side).leading_zeros()) / page_levels<n>()
 
+  claim block_depth <= left < before.depth and not lie_together(after.cell, before.cell, left)
   claim after.is_sound()
-    and block_depth <= left < before.depth
-    and not lie_together(after.cell, before.cell, left)
 
   prove after.cell != before.cell by { unfold lie_together(after.cell, before.cell, block_depth) }
   root.grids_are_cubes(before.cell, after.cell, before.depth)
@@ -220,6 +219,7 @@ proof fn moving_keeps_pages<T: Owned, n>(before: Path<T, n>, after: Path<T, n>, 
   highest_bits_part_cells(after.cell, before.cell, block_depth)
   prove block_depth <= left < before.depth
   highest_bits_part_cells(after.cell, before.cell, left)
+  prove before.root is :paged(_, _)
   if before.root is :paged(top_depth, top) {
     lowest = max(block_depth / page_levels<n>(), min(before.height, 1))
     unfold before.knows_from(lowest)
@@ -244,7 +244,7 @@ proof fn moving_keeps_pages<T: Owned, n>(before: Path<T, n>, after: Path<T, n>, 
     }
 
     prove after.knows_from(after.height) by { unfold after.knows_from(after.height) }
-  } else {
-    prove before.root.block_depth(before.depth, before.cell) == before.depth
   }
+
+  prove after.knows_from(after.height)
 }

@@ -14,7 +14,7 @@ spec fn places_at<n>(point: Point<n>, depth: Depth) -> [Int; n] {
 spec fn slot_with<n>(place: [Int; n]) -> Slot {
   opaque
 
-  claim n > 3 or every axis in 0..n {
+  claim every axis in 0..n {
     place_in<n>(result, axis) == place[axis] & (page_side<n>() - 1)
   } by bits
 
