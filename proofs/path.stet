@@ -13,13 +13,28 @@ spec fn Path.knows_from(self, lowest: Int) -> Bool {
 
   n <= 3 and @root.fits(@depth) and is_in_grid(@cell, @depth) and match @root {
     :whole(_) => lowest == 0 and @pages[0] is none
-    :paged(top_depth, top) => @brick_side == (if top_depth > 0 { page_side<n>() } else { 1 })
+    :paged(top_depth, _) => @brick_side == (if top_depth > 0 { page_side<n>() } else { 1 })
       and min(top_depth, 1) <= lowest <= top_depth / page_levels<n>() < max_depth / 2
-      and every height in lowest..top_depth / page_levels<n>() + 1 {
-        @pages[height] is not none
-          and identical(@pages[height], top.below(top_depth, height * page_levels<n>(), @cell))
-      }
+      and @knows_pages(lowest, top_depth / page_levels<n>())
   }
+}
+
+spec fn Path.knows_pages(self, lowest: Int, highest: Int) -> Bool {
+  opaque
+
+  every height: Int { height < lowest or height > highest or @knows_page(height) }
+}
+
+// The path has the page of some height that's around its cell.
+spec fn Path.knows_page(self, height: Int) -> Bool {
+  opaque
+
+  n <= 3
+    and 0 <= height < max_depth / 2
+    and @root is :paged(top_depth, top)
+    and height * page_levels<n>() <= top_depth
+    and @pages[height] is not none
+    and identical(@pages[height], top.below(top_depth, height * page_levels<n>(), @cell))
 }
 
 internal spec fn Path.is_sound(self) -> Bool {
@@ -46,11 +61,21 @@ internal spec fn Path.is_at_top(self) -> Bool {
   }
 }
 
+proof fn pages_are_known<T: Owned, n>(path: Path<T, n>, lowest: Int, highest: Int, height: Int) {
+  require path.knows_pages(lowest, highest), lowest <= height <= highest
+
+  claim path.knows_page(height)
+
+  unfold path.knows_pages(lowest, highest)
+}
+
 proof fn paths_start_at_top<T: Owned, n>(path: Path<T, n>) {
   require path.is_at_top(), is_in_grid(path.cell, path.depth)
 
   claim path.is_sound()
 
+  unfold path.knows_page(path.height)
+  unfold path.knows_pages(path.height, path.height)
   unfold path.knows_from(path.height)
 }
 
@@ -73,6 +98,11 @@ proof fn searches_begin<T: Owned, n>(path: Path<T, n>) {
   }
 
   unfold path.knows_from(path.height)
+  if path.root is :paged(top_depth, _) {
+    pages_are_known(path, path.height, top_depth / page_levels<n>(), path.height)
+  }
+
+  unfold path.knows_page(path.height)
 }
 
 proof fn searches_step_down<T: Owned, n>(path: Path<T, n>, height: Int, page: Page<T, n>) {
@@ -100,8 +130,10 @@ proof fn searches_step_down<T: Owned, n>(path: Path<T, n>, height: Int, page: Pa
   }
 
   unfold path.knows_from(height)
+  unfold path.knows_page(height)
   unfold path.knows_from(path.height)
   if path.root is :paged(top_depth, top) {
+    pages_are_known(path, height, top_depth / page_levels<n>(), height)
     prove identical(top.below(top_depth, depth, path.cell), some(page))
     pages.pages_below_have_the_cell(top, top_depth, depth, path.cell)
     pages.step_down_to_block(page, depth, path.cell)
@@ -134,12 +166,22 @@ proof fn searches_go_on<T: Owned, n>(
   claim after.is_searching(height, page)
 
   unfold before.knows_from(height + 1)
+  unfold before.knows_page(height + 1)
   if before.root is :paged(top_depth, top) {
+    highest = top_depth / page_levels<n>()
+    pages_are_known(before, height + 1, highest, height + 1)
     prove identical(
       top.below(top_depth, (height + 1) * page_levels<n>(), before.cell),
       some(parent),
     )
     prove identical(top.below(top_depth, height * page_levels<n>(), before.cell), some(page))
+    prove every each: Int { each < height or each > highest or after.knows_page(each) } by {
+      if height < each <= highest { pages_are_known(before, height + 1, highest, each) }
+      unfold before.knows_page(each)
+      unfold after.knows_page(each)
+    }
+
+    prove after.knows_pages(height, highest) by { unfold after.knows_pages(height, highest) }
   }
 
   unfold after.knows_from(height)
@@ -197,6 +239,15 @@ proof fn bricks_raise_highest_bit(moved: u64, levels: Int) {
     == min(moved.leading_zeros(), 63 - levels) by bits
 }
 
+proof fn highest_bits_give_heights<n>(moved: u64, brick_side: u64, top_depth: Depth) {
+  require 1 <= n <= 3, moved != 0, brick_side == (if top_depth > 0 { page_side<n>() } else { 1 })
+
+  claim (63 - (moved | brick_side).leading_zeros()) / page_levels<n>()
+    == max((63 - moved.leading_zeros()) / page_levels<n>(), min(top_depth, 1))
+
+  bricks_raise_highest_bit(moved, if top_depth > 0 { page_levels<n>() } else { 0 })
+}
+
 proof fn moving_keeps_pages<T: Owned, n>(before: Path<T, n>, after: Path<T, n>, moved: u64) {
   spec block_depth = before.root.block_depth(before.depth, before.cell)
   spec left = 63 - moved.leading_zeros()
@@ -220,31 +271,92 @@ proof fn moving_keeps_pages<T: Owned, n>(before: Path<T, n>, after: Path<T, n>, 
   prove block_depth <= left < before.depth
   highest_bits_part_cells(after.cell, before.cell, left)
   prove before.root is :paged(_, _)
-  if before.root is :paged(top_depth, top) {
-    lowest = max(block_depth / page_levels<n>(), min(before.height, 1))
-    unfold before.knows_from(lowest)
-    unfold before.knows_from(before.height)
-    bricks_raise_highest_bit(moved, if top_depth > 0 { page_levels<n>() } else { 0 })
-    prove after.height == max(left / page_levels<n>(), min(top_depth, 1))
-    prove lowest <= after.height <= top_depth / page_levels<n>()
-    prove every height in after.height..top_depth / page_levels<n>() + 1 {
-      identical(
-        top.below(top_depth, height * page_levels<n>(), after.cell),
-        top.below(top_depth, height * page_levels<n>(), before.cell),
-      )
-    } by {
-      highest_bits_part_cells(after.cell, before.cell, (height + 1) * page_levels<n>())
-      pages.neighbors_share_pages(
-        top,
-        top_depth,
-        height * page_levels<n>(),
-        after.cell,
-        before.cell,
-      )
+  if before.root is :paged(top_depth, _) {
+    prove before.brick_side == (if top_depth > 0 { page_side<n>() } else { 1 }) by {
+      unfold before.knows_from(before.height)
     }
 
-    prove after.knows_from(after.height) by { unfold after.knows_from(after.height) }
+    highest_bits_give_heights<n>(moved, before.brick_side, top_depth)
+    highest_bits_part_cells(after.cell, before.cell, left + 1)
+    near_cells_keep_pages(before, after, block_depth, left)
+  }
+}
+
+// The pages that are larger than the largest node which a path has left are still around its cell.
+proof fn near_cells_keep_pages<T: Owned, n>(
+  before: Path<T, n>,
+  after: Path<T, n>,
+  block_depth: Depth,
+  left: Depth,
+) {
+  require before.has_found(block_depth), block_depth <= left < before.depth
+  require is_in_grid(after.cell, before.depth), lie_together(after.cell, before.cell, left + 1)
+  require after.is_in(before),
+    after.brick_side == before.brick_side,
+    identical(after.pages, before.pages)
+  require before.root is :paged(top_depth, _)
+    and after.height == max(left / page_levels<n>(), min(top_depth, 1))
+
+  claim after.is_sound()
+
+  if after.root is :paged(top_depth, _) {
+    lowest = max(block_depth / page_levels<n>(), min(before.height, 1))
+    prove before.knows_from(lowest)
+    prove min(top_depth, 1) <= after.height <= top_depth / page_levels<n>() < max_depth / 2
+        and lowest <= after.height
+        and after.brick_side == (if top_depth > 0 { page_side<n>() } else { 1 }) by {
+      unfold before.knows_from(lowest)
+      unfold before.knows_from(before.height)
+    }
+
+    highest = top_depth / page_levels<n>()
+    prove before.knows_pages(lowest, highest) by { unfold before.knows_from(lowest) }
+    high_pages_stay(before, after, lowest, highest, left)
+    prove after.root.fits(after.depth)
+    unfold after.knows_from(after.height)
+  }
+}
+
+proof fn high_pages_stay<T: Owned, n>(
+  before: Path<T, n>,
+  after: Path<T, n>,
+  lowest: Int,
+  highest: Int,
+  left: Depth,
+) {
+  require n <= 3, before.knows_pages(lowest, highest), lowest <= after.height
+  require left / page_levels<n>() <= after.height, lie_together(after.cell, before.cell, left + 1)
+  require after.is_in(before), identical(after.pages, before.pages)
+
+  claim after.knows_pages(after.height, highest)
+
+  prove every height: Int {
+    height < after.height or height > highest or after.knows_page(height)
+  } by {
+    if after.height <= height <= highest {
+      pages_are_known(before, lowest, highest, height)
+      unfold before.knows_page(height)
+      unfold after.knows_page(height)
+      if before.root is :paged(top_depth, top) {
+        depth = height * page_levels<n>()
+        cells_stay_together(after.cell, before.cell, left + 1, depth + page_levels<n>())
+        pages.neighbors_share_pages(top, top_depth, depth, after.cell, before.cell)
+      }
+    }
   }
 
-  prove after.knows_from(after.height)
+  unfold after.knows_pages(after.height, highest)
+}
+
+proof fn cells_stay_together<n>(a: Point<n>, b: Point<n>, depth: Int, larger: Int) {
+  require n <= 3, 0 <= depth <= larger < 48, lie_together(a, b, depth)
+
+  claim lie_together(a, b, larger)
+
+  if a != b {
+    highest_bits_part_cells(a, b, depth)
+    highest_bits_part_cells(a, b, larger)
+  } else {
+    unfold lie_together(a, b, larger)
+  }
 }
