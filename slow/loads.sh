@@ -8,6 +8,6 @@ trap 'rm -r "$folder"' EXIT
 for load in load unusual; do
   stet build "$folder/$load.stet" -o "$folder/$load"
   "$folder/$load" > "$folder/answers"
-  diff "test/$load.expected" "$folder/answers"
+  diff "slow/$load.expected" "$folder/answers"
 done
 stet check "$folder/main.stet"
