@@ -4,7 +4,7 @@
 import ./geometry { Cube }
 import ./node { Node }
 import ./node_crossings { Crossings }
-import ./regiontree { Depth, Grid, Point, Ray, Region }
+import ./regiontree { Depth, Grid, InvalidRay, Point, Ray, Region }
 
 fn same_number(a: Int, b: Int) -> Bool { a == b }
 
@@ -25,6 +25,18 @@ pub fn use_quadtree(depth: Depth, region: Region<2>, value: Int) -> Bool {
 
 pub fn use_octree(depth: Depth, region: Region<3>, value: Int) -> Bool {
   use_grid(depth, region, value)
+}
+
+fn make_rays<n>(a: Point<n>, b: Point<n>, scale: Int) -> [Ray<n>; 4] fails InvalidRay {
+  [Ray.new(a, b, scale), Ray.segment(a, b, scale), Ray.from_cell(a, b), Ray.between_cells(a, b)]
+}
+
+pub fn make_flat_rays(a: Point<2>, b: Point<2>, scale: Int) -> [Ray<2>; 4] fails InvalidRay {
+  make_rays(a, b, scale)
+}
+
+pub fn make_solid_rays(a: Point<3>, b: Point<3>, scale: Int) -> [Ray<3>; 4] fails InvalidRay {
+  make_rays(a, b, scale)
 }
 
 pub fn cast_in_quadtree(grid: Grid<Int, 2>, ray: Ray<2>) -> Point<2>? {
