@@ -1,5 +1,5 @@
 #!/bin/sh
-# Copies bench/ or demo/ to another folder, and adds this package to the copy as a caller would.
+# Copies bench/, caller/ or demo/ to another folder, and adds this package to the copy as a caller would.
 # Usage: ./as-caller.sh bench tmp/bench
 set -e
 package=$(cd "$(dirname "$0")" && pwd)

@@ -306,5 +306,11 @@ pub spec fn Grid.cell(self, point: Point<n>) -> T {
 pub spec fn Grid.is_collapsed(self, same: fn(T, T) -> Bool) -> Bool {
   require 1 <= n <= 3
 
+  // The prover takes each mention of a function for a different one. With this claim, a caller can
+  // still carry the fact from one call to the next.
+  claim if is_exact(same) { result == @root.is_collapsed_exactly(@depth) } by {
+    root.exact_tests_collapse_alike(@root, @depth, same)
+  }
+
   @root.is_collapsed(@depth, same)
 }

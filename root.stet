@@ -263,6 +263,15 @@ internal spec fn Root.is_collapsed(self, depth: Depth, same: fn(T, T) -> Bool) -
   not top.is_uniform() and is_canonical_top(top, depth, same)
 }
 
+// The same, by the test that tells all values apart.
+internal spec fn Root.is_collapsed_exactly(self, depth: Depth) -> Bool {
+  opaque
+
+  @is_collapsed(depth, are_identical<T>)
+}
+
+spec fn are_identical<T: Owned>(a: T, b: T) -> Bool { identical(a, b) }
+
 spec fn is_canonical_top<T: Owned, n>(
   top: Page<T, n>,
   depth: Depth,

@@ -403,3 +403,27 @@ internal proof fn same_cells_make_identical_pages<T: Owned, n>(
 
   prove identical(a.bricks, b.bricks) and identical(a.pages, b.pages)
 }
+
+internal proof fn exact_tests_give_one_form<T: Owned, n>(
+  page: Page<T, n>,
+  depth: Depth,
+  same: fn(T, T) -> Bool,
+  other: fn(T, T) -> Bool,
+) {
+  require is_exact(same), is_exact(other)
+  decreases depth
+
+  claim page.is_canonical(depth, same) == page.is_canonical(depth, other)
+
+  tile.exact_tests_give_one_form(page.tile, same, other)
+  prove every slot in 0..64 {
+    if depth >= page_levels<n>() and page.child(slot) is some(child) {
+      below = depth - page_levels<n>()
+      child.is_canonical(below, same) == child.is_canonical(below, other)
+    }
+  } by {
+    if page.child(slot) is some(child) {
+      exact_tests_give_one_form(child, depth - page_levels<n>(), same, other)
+    }
+  }
+}

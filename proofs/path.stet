@@ -62,7 +62,7 @@ internal spec fn Path.is_at_top(self) -> Bool {
 }
 
 proof fn pages_are_known<T: Owned, n>(path: Path<T, n>, lowest: Int, highest: Int, height: Int) {
-  require path.knows_pages(lowest, highest), lowest <= height <= highest
+  require path.knows_pages(lowest, highest), 0 <= lowest <= height <= highest < max_depth
 
   claim path.knows_page(height)
 

@@ -124,3 +124,18 @@ internal proof fn same_cells_make_identical_roots<T: Owned, n>(
     page.same_cells_make_identical_pages(ours, theirs, top_depth, same)
   }
 }
+
+internal proof fn exact_tests_collapse_alike<T: Owned, n>(
+  tree: Root<T, n>,
+  depth: Depth,
+  same: fn(T, T) -> Bool,
+) {
+  require is_exact(same)
+
+  claim tree.is_collapsed(depth, same) == tree.is_collapsed_exactly(depth)
+
+  unfold tree.is_collapsed_exactly(depth)
+  if tree is :paged(_, top) {
+    page.exact_tests_give_one_form(top, top_slot_depth<n>(depth), same, are_identical<T>)
+  }
+}

@@ -68,7 +68,21 @@ proof fn layer_table_is_right<n>(axis: Int, end: Int) {
 
   claim every slot in 0..64 {
     has_slot(slots_before[n - 1][axis][end], slot) == (place_in<n>(slot, axis) < end)
-  } by bits
+  } by {
+    slot_is_in_its_layers<n>(axis, end, slot)
+  }
+}
+
+// A caller doesn't get the saved proofs, and wouldn't find one for all the slots at once.
+proof fn slot_is_in_its_layers<n>(axis: Int, end: Int, slot: Slot) {
+  require 0 <= axis < n, 0 <= end <= page_side<n>()
+
+  claim has_slot(slots_before[n - 1][axis][end], slot) == (place_in<n>(slot, axis) < end)
+
+  prove has_slot(slots_before[n - 1][axis][end], slot)
+    == (Int(slot_places[n - 1][axis][slot]) < end) by bits
+
+  place_table_is_right<n>(slot, axis)
 }
 
 proof fn line_table_is_right<n>(start: Slot, axis: Int, end: Int) {

@@ -246,3 +246,21 @@ proof fn same_patches_have_same_first(a: Planes, b: Planes, last: Int) {
     }
   }
 }
+
+internal proof fn exact_tests_give_one_form<T: Owned>(
+  tile: Tile<T>,
+  same: fn(T, T) -> Bool,
+  other: fn(T, T) -> Bool,
+) {
+  require is_exact(same), is_exact(other)
+
+  claim tile.is_canonical(same) == tile.is_canonical(other)
+
+  unfold tile.is_canonical(same)
+  unfold tile.is_canonical(other)
+  if tile is :many(spread) {
+    prove every slots: [Int; 8] {
+      all_differ(spread.values, 0, slots, same) == all_differ(spread.values, 0, slots, other)
+    }
+  }
+}

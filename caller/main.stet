@@ -1,0 +1,61 @@
+// A caller whose own claims rest on the package's, for cell types and functions of its own.
+
+import local/regiontree { Octree, Point, Quadtree, Ray, Region }
+
+type Voxel = air | rock | water
+
+fn same_voxel(a: Voxel, b: Voxel) -> Bool { a == b }
+fn same_flag(a: Bool, b: Bool) -> Bool { a == b }
+
+// Digs out a box, and puts a spring in one cell.
+fn dig_well(edit world: Octree<Voxel>, shaft: Region<3>, spring: Point<3>) {
+  proved require world.is_collapsed(same_voxel)
+
+  claim world.is_collapsed(same_voxel)
+  claim succeeds == (world.bounds().covers(shaft) and world.bounds().has(spring))
+  claim if succeeds {
+    every point: Point<3> {
+      if world.bounds().has(point) {
+        dug = if shaft.has(point) { Voxel.air } else { (old world).cell(point) }
+        world.cell(point) == if point == spring { Voxel.water } else { dug }
+      }
+    }
+  }
+
+  world.fill(shaft, :air, same_voxel)
+  world.set(spring, :water, same_voxel)
+}
+
+// Whatever the ray hits is rock.
+fn first_rock(world: Octree<Voxel>, ray: Ray<3>) -> Point<3>? {
+  claim if result is some(cell) { world.bounds().has(cell) and world.cell(cell) == :rock }
+
+  for crossing in world.cast(ray) {
+    if crossing.value == :rock { return crossing.first_cell() }
+  }
+
+  none
+}
+
+// It's only true if every planted cell is dry.
+fn is_safe(planted: Quadtree<Bool>, flooded: Quadtree<Bool>) -> Bool {
+  claim if succeeds and result {
+    every point: Point<2> {
+      if planted.bounds().has(point) { not (planted.cell(point) and flooded.cell(point)) }
+    }
+  }
+
+  dry = flooded.map(is_flooded => not is_flooded, same_flag)
+  lost = planted.combine(dry, (is_planted, is_dry) => is_planted and not is_dry, same_flag)
+  lost.equals(Quadtree<Bool>.new(planted.depth, false), same_flag)
+}
+
+fn main() {
+  var world = Octree<Voxel>.new(20, :rock)
+  dig_well(edit world, Region { low: [0, 0, 0], high: [4, 4, 90] }, [0, 0, 0])
+  if first_rock(world, Ray.from_cell([1, 1, 1], [0, 0, 1])) is some(cell) {
+    Console.print("The well ends at {cell}.")
+  }
+
+  Console.print("{is_safe(Quadtree<Bool>.new(9, true), Quadtree<Bool>.new(9, false))}")
+}
