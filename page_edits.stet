@@ -226,7 +226,7 @@ internal simd fn Page.set<T: Owned + Copy, n>(
   spec region = cell_region(point, depth + page_levels<n>())
 
   proved require @fits(depth)
-  decreases depth
+  decreases (depth, 1)
 
   claim @is_edit_of(old self, depth, region)
   claim if (old self).is_canonical_but(depth, point, same) {
@@ -262,6 +262,7 @@ inline fn Page.set_in_slot<T: Owned + Copy, n>(
   same: fn(T, T) -> Bool,
 ) -> Bool {
   proved require @fits(depth), depth > 0, slot == slot_of(point, depth)
+  decreases (depth, 0)
 
   claim @has_set_slot(old self, depth, point, value, result, same)
 
@@ -300,7 +301,7 @@ internal simd fn Page.fill<T: Owned + Copy, n>(
   same: fn(T, T) -> Bool,
 ) {
   proved require @fits(depth), is_within(region, depth + page_levels<n>())
-  decreases depth
+  decreases (depth, 1)
 
   claim @is_edit_of(old self, depth, region)
   claim if (old self).is_canonical(depth, same) { @is_filled(old self, depth, region, value, same) }
@@ -319,6 +320,8 @@ internal simd fn Page.fill<T: Owned + Copy, n>(
       )
     }
 
+    decreases 64 - _rest.at()
+
     proof find_child(old self, depth, slot)
     @close(depth, slot)
   }
@@ -326,6 +329,7 @@ internal simd fn Page.fill<T: Owned + Copy, n>(
   proof filling_begins(old self, self, depth, region, value, same)
   for slot in slots_in(reach.touched & ~reach.covered) {
     invariant @is_filling(old self, depth, region, _rest.at(), value, same)
+    decreases 64 - _rest.at()
 
     spec prior = self
     @fill_slot(depth, slot, region, value, same)
@@ -348,6 +352,7 @@ inline fn Page.fill_slot<T: Owned + Copy, n>(
 ) {
   proved require @fits(depth), is_within(region, depth + page_levels<n>())
   proved require reaches(region, slot, depth), not encloses(region, slot, depth)
+  decreases (depth, 0)
 
   claim @has_filled_slot(old self, depth, slot, region, value, same)
 
@@ -424,7 +429,7 @@ internal simd fn Page.fill_line<T: Owned + Copy, n>(
   spec region = line.region(low, high, depth + page_levels<n>())
 
   proved require @fits(depth), depth > 0, n > 1, is_stretch(low, high, depth + page_levels<n>())
-  decreases depth
+  decreases (depth, 1)
 
   claim @is_edit_of(old self, depth, region)
   claim if (old self).is_canonical(depth, same) { @is_filled(old self, depth, region, value, same) }
@@ -439,6 +444,7 @@ internal simd fn Page.fill_line<T: Owned + Copy, n>(
     whole = line_between<n>(line.brick_start, axis, 0, page_side<n>())
     for slot in slots_in(touched) {
       invariant @is_filling(old self, depth, region, _rest.at(), value, same)
+      decreases 64 - _rest.at()
 
       spec prior = self
       @fill_line_in_brick(slot, line, low, high, whole, value, same)
@@ -447,6 +453,7 @@ internal simd fn Page.fill_line<T: Owned + Copy, n>(
   } else {
     for slot in slots_in(touched) {
       invariant @is_filling(old self, depth, region, _rest.at(), value, same)
+      decreases 64 - _rest.at()
 
       spec prior = self
       @fill_line_in_page(depth, slot, line, low, high, value, same)
@@ -522,6 +529,7 @@ inline fn Page.fill_line_in_page<T: Owned + Copy, n>(
 
   proved require @fits(depth), depth > page_levels<n>(), n > 1
   proved require is_stretch(low, high, depth + page_levels<n>()), reaches(region, slot, depth)
+  decreases (depth, 0)
 
   claim @has_filled_slot(old self, depth, slot, region, value, same)
 

@@ -271,6 +271,7 @@ internal simd fn Page.map<T: Owned, n, U: Owned + Copy, E>(
       for slot in slots_in(ready) {
         invariant draft.is_pushing(before, _rest.rest, same)
           and draft.has_mapped(self, convert, same)
+        decreases 64 - _rest.at()
 
         draft.push_mapped(slot, @bricks[@rank(slot)], convert, same)
       }
@@ -278,6 +279,7 @@ internal simd fn Page.map<T: Owned, n, U: Owned + Copy, E>(
       for slot in slots_in(ready) {
         invariant draft.is_pushing(before, _rest.rest, same)
           and draft.has_mapped(self, convert, same)
+        decreases 64 - _rest.at()
 
         // allow(deep-input): each call goes down at least two of the 40 levels.
         draft.push_page(
@@ -336,6 +338,7 @@ internal simd fn Page.combine<T: Owned, n, U: Owned, V: Owned + Copy, E>(
       for slot in slots_in(ready) {
         invariant draft.is_pushing(before, _rest.rest, same)
           and draft.has_combined(self, other, merge, same)
+        decreases 64 - _rest.at()
 
         @combine_bricks(other, slot, edit draft, merge, same)
       }
@@ -343,6 +346,7 @@ internal simd fn Page.combine<T: Owned, n, U: Owned, V: Owned + Copy, E>(
       for slot in slots_in(ready) {
         invariant draft.is_pushing(before, _rest.rest, same)
           and draft.has_combined(self, other, merge, same)
+        decreases 64 - _rest.at()
 
         draft.push_page(slot, @combine_pages(other, depth, slot, merge, same), same)
       }

@@ -8,15 +8,32 @@ import ./regiontree { Depth, Grid, InvalidRay, Point, Ray, Region }
 
 fn same_number(a: Int, b: Int) -> Bool { a == b }
 
-fn use_grid<n>(depth: Depth, region: Region<n>, value: Int) -> Bool {
-  var grid = Grid<Int, n>.new(depth, 0)
+fn read_grid<n>(grid: Grid<Int, n>, other: Grid<Int, n>, point: Point<n>) -> Bool {
+  claim terminates
+
+  grid.get(point) is none and grid.equals(other, same_number)
+}
+
+fn edit_grid<n>(edit grid: Grid<Int, n>, region: Region<n>, point: Point<n>, value: Int) {
+  claim terminates
+
   grid.fill(region, value, same_number)
-  grid.set(region.high, value, same_number)
+  grid.set(point, value, same_number)
+}
+
+fn derive_grid<n>(grid: Grid<Int, n>, other: Grid<Int, n>) -> Grid<Int, n> {
+  claim terminates
+
   halved = grid.map(number => number / 2, same_number)
 
   // With a symmetric function, the proof would miss a swap of the two grids.
-  difference = grid.combine(halved, (a, b) => a -% b, same_number)
-  grid.get(region.low) is none and grid.equals(difference, same_number)
+  other.combine(halved, (a, b) => a -% b, same_number)
+}
+
+fn use_grid<n>(depth: Depth, region: Region<n>, value: Int) -> Bool {
+  var grid = Grid<Int, n>.new(depth, 0)
+  edit_grid(edit grid, region, region.high, value)
+  read_grid(grid, derive_grid(grid, grid), region.low)
 }
 
 pub fn use_quadtree(depth: Depth, region: Region<2>, value: Int) -> Bool {

@@ -273,7 +273,11 @@ internal inline fn Builder.add<T: Owned + Copy>(
   }
 
   slots = @left & patch
-  @left &= ~patch
+
+  // The patch has the lowest slot, but clearing that by itself shows a caller's check that the
+  // loops over patches end.
+  @left &= ~patch & (@left -% 1)
+  prove @left == old @left & ~patch
   if @overflow is none {
     var position = 0
     while position < @used and not same(@palette[position], value) {
@@ -291,6 +295,7 @@ internal inline fn Builder.add<T: Owned + Copy>(
 
       for k in 0..3 { @planes[k] |= slots & spread_bit(position, k) }
       proof adding_keeps_order(old @planes, @planes, old @left, patch, old @used, position)
+      proof adding_keeps_values(old self, self, same)
       return
     }
 
@@ -680,7 +685,7 @@ internal fn Tile.equals(self, other: Tile<T>, same: fn(T, T) -> Bool) -> Bool {
     (our_patch, ours) = @patch(rest.trailing_zeros())
     (their_patch, theirs) = other.patch(rest.trailing_zeros())
     if not same(ours, theirs) { return false }
-    rest &= ~(our_patch & their_patch)
+    rest &= ~(our_patch & their_patch) & (rest - 1)
   }
 
   true

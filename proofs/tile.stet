@@ -232,6 +232,29 @@ spec fn eight_slots(first: fn(Int) -> Int, last: Slot) -> [Int; 8] {
   [first(0), first(1), first(2), first(3), first(4), first(5), first(6), last]
 }
 
+// A slot that keeps its position keeps its value, since the palette only grows.
+proof fn adding_keeps_values<T: Owned>(
+  before: Builder<T>,
+  after: Builder<T>,
+  same: fn(T, T) -> Bool,
+) {
+  require before.is_sound(same), before.overflow is none, after.overflow is none
+  require every position in 0..palette_size {
+    position >= before.used or identical(after.palette[position], before.palette[position])
+  }
+
+  claim every slot in 0..64 {
+    position_in(after.planes, slot) != position_in(before.planes, slot)
+      or identical(after.at(slot), before.at(slot))
+  } by {
+    unfold before.is_sound(same)
+    prove first_at(before.planes, position_in(before.planes, slot)) <= slot
+    prove position_in(before.planes, slot) < before.used
+    unfold before.at(slot)
+    unfold after.at(slot)
+  }
+}
+
 // A builder overflows when it's given an eighth value, and never loses one after that.
 proof fn overflow_is_crowded<T: Owned>(
   before: Builder<T>,
