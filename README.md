@@ -83,12 +83,13 @@ The proofs' steps are in proofs/. The package also has a *plain tree*, with a va
 Grids are compared with a plain array at small sizes, and with the plain tree at every depth. slow/loads.sh checks the benchmarks' answers at full size. It takes two minutes, so run it by hand.
 - `each_block`, including that it stops at the first failure, and `node_count`.
 - That a segment crosses the same blocks in both directions.
-- Which failure `map` and `combine` pass on, if there are several.
+- `map` and `combine` with a function that can fail, including which failure they pass on if there are several.
 - That a ray's crossings run out.
 - The costs of `fill`, `map` and `combine`, by counting nodes and calls, and by repeating the work on blocks too large to go through cell by cell.
 - That `cast` does no work beyond the first hit.
 
-Sums and indexes keep a check at run time, and so does the depth that you give `new`, which panics if it's out of range.
+## What's checked at run time
+It isn't proved that a call on a grid never panics, though it is that setting up a ray's integer steps never overflows. Over a hundred sums and indexes keep a check at run time, so a slip there would panic and not give a wrong answer. The depth that you give `new` is checked too, and it panics if that's out of range.
 
 ## Speed
 A tree is stored in *pages* of 64 slots, each of which stands for three levels of a quadtree or two of an octree. A page at the bottom is called a *brick*, and has 8 by 8 or 4 by 4 by 4 cells. With one-byte cells, a brick that has up to seven different values takes 32 bytes, and any other about 100. For terrain and fields, that comes to one or two bytes for each node of the tree.
