@@ -73,6 +73,7 @@ These are proved of the code that grids run, for quadtrees and octrees of every 
 - `get`, `set`, `fill`, `map`, `combine` and `equals` always end.
 - Each way of making a ray gives the line that you asked for.
 - A ray's crossings cover just the time that it spends in the grid, in order, with no gap or overlap. Each is a whole block with the right value, and the ray never comes back to it. In a collapsed grid, a block is the largest node around it whose cells have one value.
+- A segment crosses the same blocks in both directions.
 - `first_cell()` is the cell that the ray is in as it enters the block.
 
 The proofs' steps are in proofs/. The package also has a *plain tree*, with a value for each node, in node.stet and node_crossings.stet. Grids don't run that code, but the tests compare them with it. It's proved to agree with a plain array, to stay collapsed, and to be identical to any collapsed tree with the same cells. Its crossings are proved to cover just the time that a ray spends in the grid, in order and with the right values.
@@ -82,7 +83,7 @@ The proofs' steps are in proofs/. The package also has a *plain tree*, with a va
 ## What's only tested
 Grids are compared with a plain array at small sizes, and with the plain tree at every depth. slow/loads.sh checks the benchmarks' answers at full size. It takes two minutes, so run it by hand.
 - `each_block`, including that it stops at the first failure, and `node_count`.
-- That a segment crosses the same blocks in both directions.
+- That a segment's crossings come in just the opposite order when it's reversed.
 - `map` and `combine` with a function that can fail, including which failure they pass on if there are several.
 - That a ray's crossings run out.
 - The costs of `fill`, `map` and `combine`, by counting nodes and calls, and by repeating the work on blocks too large to go through cell by cell.

@@ -4,6 +4,7 @@
 import ./geometry { Cube }
 import ./node { Node }
 import ./node_crossings { Crossings }
+import ./ray as rays { is_in_range }
 import ./regiontree { Depth, Grid, InvalidRay, Point, Ray, Region }
 
 fn same_number(a: Int, b: Int) -> Bool { a == b }
@@ -98,6 +99,22 @@ pub proof fn blocks_have_their_cells(
 
   regiontree.blocks_are_whole(flat, a, same_number)
   regiontree.blocks_are_whole(solid, b, same_number)
+}
+
+pub proof fn flat_sight_is_mutual(a: Point<2>, b: Point<2>, cube: Cube<2>) {
+  require is_in_range(a), is_in_range(b)
+
+  claim Ray.between_cells(a, b).crosses(cube) == Ray.between_cells(b, a).crosses(cube)
+
+  regiontree.sight_is_mutual(a, b, 1, cube)
+}
+
+pub proof fn solid_sight_is_mutual(a: Point<3>, b: Point<3>, cube: Cube<3>) {
+  require is_in_range(a), is_in_range(b)
+
+  claim Ray.between_cells(a, b).crosses(cube) == Ray.between_cells(b, a).crosses(cube)
+
+  regiontree.sight_is_mutual(a, b, 1, cube)
 }
 
 spec fn have_same_cells<n>(a: Grid<Int, n>, b: Grid<Int, n>) -> Bool {

@@ -4,7 +4,7 @@
 // A ray crosses a cube only if it stays in it for some time, so touching one at a point isn't
 // enough.
 
-part proofs/ray
+part proofs/ray, proofs/sight
 
 import ./fraction { Fraction }
 import ./geometry { Cube, Depth, Point }
@@ -296,7 +296,7 @@ fn Ray.time_at(self, axis: Int, plane: Plane) -> Fraction {
 
 // The claims are written in terms of these definitions.
 
-spec fn is_in_range<n>(coordinates: [Int; n]) -> Bool {
+internal spec fn is_in_range<n>(coordinates: [Int; n]) -> Bool {
   every axis in 0..n { -(1 << 60) <= coordinates[axis] <= 1 << 60 }
 }
 
@@ -334,6 +334,21 @@ internal spec fn Ray.is_in(self, cube: Cube<n>, time: Fraction) -> Bool {
 // The ray is running, and is in a cube.
 internal spec fn Ray.is_crossing(self, cube: Cube<n>, time: Fraction) -> Bool {
   @is_running(time) and @is_in(cube, time)
+}
+
+// The ray spends some time in a cube.
+pub spec fn Ray.crosses(self, cube: Cube<n>) -> Bool {
+  opaque
+
+  any time: Fraction { @is_crossing(cube, time) }
+}
+
+// Both rays are segments, and each starts where the other stops.
+internal spec fn Ray.is_reverse_of(self, other: Ray<n>) -> Bool {
+  @is_segment() and other.is_segment() and @scale == other.scale and every axis in 0..n {
+    @origin[axis] == other.origin[axis] + other.direction[axis]
+      and @direction[axis] == -other.direction[axis]
+  }
 }
 
 // The ray crosses a cube from `enter` until `exit`, and never again.

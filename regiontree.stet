@@ -287,6 +287,17 @@ pub proof fn blocks_are_whole<T: Owned, n>(
   }
 }
 
+// If I can see you, you can see me.
+pub proof fn sight_is_mutual<n>(a: Point<n>, b: Point<n>, scale: Int, cube: Cube<n>) {
+  require 1 <= n <= 3, 1 <= scale <= max_ray_scale, rays.is_in_range(a), rays.is_in_range(b)
+
+  claim Ray.segment(a, b, scale).crosses(cube) == Ray.segment(b, a, scale).crosses(cube)
+  claim Ray.between_cells(a, b).crosses(cube) == Ray.between_cells(b, a).crosses(cube)
+
+  rays.reverses_cross_the_same_cubes(Ray.segment(a, b, scale), Ray.segment(b, a, scale), cube)
+  rays.reverses_cross_the_same_cubes(Ray.between_cells(a, b), Ray.between_cells(b, a), cube)
+}
+
 // The block that has a cell of the grid.
 pub spec fn Grid.block_at(self, cell: Point<n>) -> Cube<n> {
   require 1 <= n <= 3
