@@ -70,7 +70,7 @@ These are proved of the code that grids run, for quadtrees and octrees of every 
 - No call changes a grid's size, and `map` and `combine` return a grid of the same size.
 - After `set`, `fill`, `map` or `combine`, each cell reads as it would in a plain array, and the tree is collapsed. For `set` and `fill`, that assumes a grid that was collapsed by the same test, as one is if you use one test throughout its life.
 - Collapsed grids with the same size and cells are identical, and `equals` is true of just those.
-- `get`, `set`, `fill`, `map`, `combine` and `equals` always end.
+- `get`, `set`, `fill`, `map`, `combine` and `equals` always end, and a ray's crossings run out.
 - Each way of making a ray gives the line that you asked for.
 - A ray's crossings cover just the time that it spends in the grid, in order, with no gap or overlap. Each is a whole block with the right value, and the ray never comes back to it. In a collapsed grid, a block is the largest node around it whose cells have one value.
 - A segment crosses the same blocks in both directions.
@@ -85,7 +85,6 @@ Grids are compared with a plain array at small sizes, and with the plain tree at
 - `each_block`, including that it stops at the first failure, and `node_count`.
 - That a segment's crossings come in just the opposite order when it's reversed.
 - `map` and `combine` with a function that can fail, including which failure they pass on if there are several.
-- That a ray's crossings run out.
 - The costs of `fill`, `map` and `combine`, by counting nodes and calls, and by repeating the work on blocks too large to go through cell by cell.
 - That `cast` does no work beyond the first hit.
 

@@ -185,6 +185,9 @@ pub Crossings<T, n> is Iterator {
       identical(@now, old @now) and @ray.has_passed(@grid(), @now)
     }
 
+    // They run out.
+    claim result is none or @most_left() < (old self).most_left()
+
     // Each is one of the grid's blocks, all of whose cells have its value.
     claim if result is some(crossing) {
       every point: Point<n> {
@@ -205,6 +208,7 @@ pub Crossings<T, n> is Iterator {
     (cube, enter) = (Cube.around(@path.cell, depth), @now)
     exit = @stepper.exit_from(@path.cell, depth)
     if exit < @stepper.end { @step(cube, exit) } else { @leave(cube, proof_only(exit)) }
+    proof walks_get_shorter(old self, self, cube)
     Crossing { cube, value, enter, exit: @now, ray: @ray }
   }
 }
@@ -212,6 +216,23 @@ pub Crossings<T, n> is Iterator {
 // The claims are written in terms of these definitions.
 
 internal spec fn Crossings.grid(self) -> Cube<n> { Cube<n>.root(@path.depth) }
+
+// A limit on the number of crossings that are still to come, for a loop's `decreases`. It counts
+// the faces between the ray's cell and the far corner of the grid.
+pub spec fn Crossings.most_left(self) -> Int {
+  opaque
+
+  claim result >= 0
+
+  if @is_done { return 0 }
+  var left = 1
+  for axis in 0..n {
+    coordinate = @path.cell[axis]
+    left += if @ray.direction[axis] < 0 { coordinate } else { (1 << @path.depth) - coordinate }
+  }
+
+  left
+}
 
 // The walk is of this ray and this tree.
 internal spec fn Crossings.follows(self, ray: Ray<n>, root: Root<T, n>, depth: Depth) -> Bool {

@@ -57,13 +57,22 @@ pub fn make_solid_rays(a: Point<3>, b: Point<3>, scale: Int) -> [Ray<3>; 4] fail
   make_rays(a, b, scale)
 }
 
-pub fn cast_in_quadtree(grid: Grid<Int, 2>, ray: Ray<2>) -> Point<2>? {
-  grid.cast(ray).first()?.first_cell()
+// Follows a ray to its end, and returns the first cell of the last block that it crosses.
+fn cast_in_grid<n>(grid: Grid<Int, n>, ray: Ray<n>) -> Point<n>? {
+  claim terminates
+
+  var last: Point<n>? = none
+  for crossing in grid.cast(ray) {
+    decreases _rest.most_left()
+
+    last = crossing.first_cell()
+  }
+
+  last
 }
 
-pub fn cast_in_octree(grid: Grid<Int, 3>, ray: Ray<3>) -> Point<3>? {
-  grid.cast(ray).first()?.first_cell()
-}
+pub fn cast_in_quadtree(grid: Grid<Int, 2>, ray: Ray<2>) -> Point<2>? { cast_in_grid(grid, ray) }
+pub fn cast_in_octree(grid: Grid<Int, 3>, ray: Ray<3>) -> Point<3>? { cast_in_grid(grid, ray) }
 
 // Each edit claims to keep a grid collapsed, and this is where that starts.
 pub proof fn new_grids_are_collapsed(depth: Depth, value: Int) {

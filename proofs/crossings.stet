@@ -68,3 +68,27 @@ proof fn cells_after_exits_are_outside<n>(
   slots.cubes_are_around_cells(cell, depth)
   rays.cells_decide_cubes(ray, next, Cube.around(cell, depth), exit)
 }
+
+// The ray is in another cell once it has left a block, and it never turns back along any axis.
+proof fn walks_get_shorter<T: Owned, n>(
+  before: Crossings<T, n>,
+  after: Crossings<T, n>,
+  cube: Cube<n>,
+) {
+  require n <= 3, not before.is_done, after.has_left(before, cube)
+
+  claim after.most_left() < before.most_left()
+
+  (ray, cell, next) = (before.ray, before.path.cell, after.path.cell)
+  if not after.is_done {
+    unfold is_in_cell(ray, before.path.depth, cell, before.now)
+    unfold is_in_cell(ray, before.path.depth, next, after.now)
+    rays.exits_are_later(ray, cube, before.now, after.now)
+    rays.cells_decide_cubes(ray, cell, cube, before.now)
+    rays.cells_decide_cubes(ray, next, cube, after.now)
+    rays.rays_never_turn_back(ray, cell, before.now, next, after.now)
+  }
+
+  unfold before.most_left()
+  unfold after.most_left()
+}

@@ -166,6 +166,25 @@ internal proof fn cells_decide_cubes<n>(
   }
 }
 
+internal proof fn rays_never_turn_back<n>(
+  ray: Ray<n>,
+  cell: Point<n>,
+  earlier: Fraction,
+  next: Point<n>,
+  later: Fraction,
+) {
+  require ray.is_at(cell, earlier), ray.is_at(next, later), earlier.is_less_than(later)
+
+  claim every axis in 0..n {
+    if ray.direction[axis] < 0 { next[axis] <= cell[axis] } else { cell[axis] <= next[axis] }
+  } by {
+    planes_are_passed_once(ray, axis, cell[axis], earlier, later)
+    planes_are_passed_once(ray, axis, cell[axis] + 1, earlier, later)
+    planes_are_in_order(ray, axis, next[axis] + 1, cell[axis], later)
+    planes_are_in_order(ray, axis, cell[axis] + 1, next[axis], later)
+  }
+}
+
 internal proof fn exits_are_later<n>(ray: Ray<n>, cube: Cube<n>, enter: Fraction, exit: Fraction) {
   require ray.leaves(cube, enter, exit)
 
