@@ -73,6 +73,7 @@ These are proved of the code that grids run, for quadtrees and octrees of every 
 - `get`, `set`, `fill`, `map`, `combine` and `equals` always end, and a ray's crossings run out.
 - Each way of making a ray gives the line that you asked for.
 - A ray's crossings cover just the time that it spends in the grid, in order, with no gap or overlap. Each is a whole block with the right value, and the ray never comes back to it. In a collapsed grid, a block is the largest node around it whose cells have one value.
+- Over a whole walk, each block that the ray crosses comes just once, and no other block comes.
 - A segment crosses the same blocks in both directions.
 - `first_cell()` is the cell that the ray is in as it enters the block.
 

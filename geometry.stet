@@ -28,7 +28,7 @@ pub fn Region.is_empty(self) -> Bool {
 }
 
 // The highest cell of a box that isn't empty.
-fn Region.last_cell(self) -> Point<n> {
+internal fn Region.last_cell(self) -> Point<n> {
   var cell = @high
   for axis in 0..n { cell[axis] -= 1 }
   cell

@@ -71,8 +71,36 @@ fn cast_in_grid<n>(grid: Grid<Int, n>, ray: Ray<n>) -> Point<n>? {
   last
 }
 
-pub fn cast_in_quadtree(grid: Grid<Int, 2>, ray: Ray<2>) -> Point<2>? { cast_in_grid(grid, ray) }
-pub fn cast_in_octree(grid: Grid<Int, 3>, ray: Ray<3>) -> Point<3>? { cast_in_grid(grid, ray) }
+// Over a whole walk, a block comes once if the ray crosses it, and otherwise not at all.
+fn times_met<n>(grid: Grid<Int, n>, ray: Ray<n>, cell: Point<n>) -> Int {
+  require grid.bounds().has(cell)
+
+  spec block = grid.block_at(cell)
+
+  claim result == Int(ray.crosses(block))
+
+  proof regiontree.blocks_are_whole(grid, cell, same_number)
+  var crossings = grid.cast(ray), count = 0
+  proof rays.walks_begin(ray, Cube<n>.root(grid.depth), block, crossings.now)
+  loop {
+    invariant grid.is_walked_by(crossings, ray) and ray.has_met(block, crossings.now, count)
+
+    crossing = crossings.next() else break
+    proof rays.walks_go_on(ray, block, crossing.cube, crossing.enter, crossing.exit, count)
+    if crossing.cube.has(cell) { count += 1 }
+  }
+
+  proof rays.walks_end(ray, Cube<n>.root(grid.depth), block, crossings.now, count)
+  count
+}
+
+pub fn cast_in_quadtree(grid: Grid<Int, 2>, ray: Ray<2>) -> Int {
+  times_met(grid, ray, cast_in_grid(grid, ray) else [0; 2])
+}
+
+pub fn cast_in_octree(grid: Grid<Int, 3>, ray: Ray<3>) -> Int {
+  times_met(grid, ray, cast_in_grid(grid, ray) else [0; 3])
+}
 
 // Each edit claims to keep a grid collapsed, and this is where that starts.
 pub proof fn new_grids_are_collapsed(depth: Depth, value: Int) {

@@ -4,7 +4,7 @@
 // A ray crosses a cube only if it stays in it for some time, so touching one at a point isn't
 // enough.
 
-part proofs/ray, proofs/sight
+part proofs/ray, proofs/sight, proofs/walks
 
 import ./fraction { Fraction }
 import ./geometry { Cube, Depth, Point }

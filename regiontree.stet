@@ -305,6 +305,11 @@ pub spec fn Grid.block_at(self, cell: Point<n>) -> Cube<n> {
   @root.block_at(@depth, cell)
 }
 
+// The crossings are those of a ray in this grid.
+internal spec fn Grid.is_walked_by(self, walk: Crossings<T, n>, ray: Ray<n>) -> Bool {
+  walk.follows(ray, @root, @depth)
+}
+
 // The value that `get` returns for a cell of the grid.
 pub spec fn Grid.cell(self, point: Point<n>) -> T {
   require 1 <= n <= 3
