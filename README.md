@@ -70,7 +70,7 @@ These are proved of the code that grids run, for quadtrees and octrees of every 
 - No call changes a grid's size, and `map` and `combine` return a grid of the same size.
 - After `set`, `fill`, `map` or `combine`, each cell reads as it would in a plain array, and the tree is collapsed. For `set` and `fill`, that assumes a grid that was collapsed by the same test, as one is if you use one test throughout its life.
 - Collapsed grids with the same size and cells are identical, and `equals` is true of just those.
-- `get`, `set`, `fill`, `map`, `combine` and `equals` always end, and a ray's crossings run out.
+- `get`, `set`, `fill`, `map`, `combine`, `each_block` and `equals` always end, and a ray's crossings run out.
 - Each way of making a ray gives the line that you asked for.
 - A ray's crossings cover just the time that it spends in the grid, in order, with no gap or overlap. Each is a whole block with the right value, and the ray never comes back to it. In a collapsed grid, a block is the largest node around it whose cells have one value.
 - Over a whole walk, each block that the ray crosses comes just once, and no other block comes.

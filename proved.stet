@@ -31,10 +31,19 @@ fn derive_grid<n>(grid: Grid<Int, n>, other: Grid<Int, n>) -> Grid<Int, n> {
   other.combine(halved, (a, b) => a -% b, same_number)
 }
 
+fn count_blocks<n>(grid: Grid<Int, n>, region: Region<n>) -> Int {
+  claim terminates
+
+  var count = 0
+  grid.each_block(region, (_, _) => count += 1)
+  count
+}
+
 fn use_grid<n>(depth: Depth, region: Region<n>, value: Int) -> Bool {
   var grid = Grid<Int, n>.new(depth, 0)
   edit_grid(edit grid, region, region.high, value)
   read_grid(grid, derive_grid(grid, grid), region.low)
+    and count_blocks(grid, region) <= grid.node_count()
 }
 
 pub fn use_quadtree(depth: Depth, region: Region<2>, value: Int) -> Bool {

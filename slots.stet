@@ -2,7 +2,7 @@
 // cube into 64: 8 by 8 in a quadtree, and 4 by 4 by 4 in an octree. Slots are numbered in Z order,
 // so the slots of any node within a page are a run of bits.
 
-part proofs/slots, proofs/offsets, proofs/nodes
+part proofs/slots, proofs/offsets, proofs/nodes, proofs/runs
 
 import ./geometry { Depth, Point }
 import ./tile { Slot, all_slots, slots_in, has_slot, only }
@@ -246,33 +246,72 @@ internal inline fn block_levels<n>(changes: u64, split: u64, slot: Slot) -> Int 
 // Given the slots that differ from the one before and the slots that are split, returns those where
 // a block or a split slot begins.
 internal inline fn block_starts<n>(changes: u64, split: u64) -> u64 {
-  var starts = u64(0)
-  for level in 1..=page_levels<n>() {
-    // The first slot of each node of this level, and of each of that node's children.
-    firsts = node_starts<n>(level)
-    children = node_starts<n>(level - 1) & first_node<n>(level)
+  claim every slot in 0..64 { has_slot(result, slot) == is_start<n>(changes, split, slot) }
 
-    // Adding carries into a node's last slot if any of its other slots is marked.
-    last = (1 << (n * level)) - 1
-    lasts = firsts << last
-    inside = (changes & ~firsts) | split
-    divided = ((((inside & ~lasts) + ~lasts) | inside) & lasts) >> last
-    starts |= divided * children
+  var starts = u64(0)
+  for level in 1..page_levels<n>() + 1 {
+    invariant every slot in 0..64 {
+      has_slot(starts, slot)
+        == any lower in 1..level { starts_child<n>(changes, split, slot, lower) }
+    }
+
+    starts |= child_starts<n>(changes, split, level)
   }
 
   starts | 1
 }
 
+// The first slot of each child of those nodes of some level that aren't clean.
+inline fn child_starts<n>(changes: u64, split: u64, level: Int) -> u64 {
+  proved require 1 <= level <= page_levels<n>()
+
+  claim every slot in 0..64 {
+    has_slot(result, slot) == starts_child<n>(changes, split, slot, level)
+  }
+
+  // The first slot of each node of this level, and of each of that node's children.
+  firsts = node_starts<n>(level)
+  children = node_starts<n>(level - 1) & first_node<n>(level)
+
+  // Adding carries into a node's last slot if any of its other slots is marked.
+  last = (1 << (n * level)) - 1
+  lasts = firsts << last
+  inside = (changes & ~firsts) | split
+  divided = ((((inside & ~lasts) + ~lasts) | inside) & lasts) >> last
+  proof carries_find_children<n>(changes, split, level)
+  divided * children
+}
+
 // How many levels of the page the run that begins at a slot has, given where all the runs begin.
 internal inline fn run_levels<n>(starts: u64, slot: Slot) -> Int {
+  claim 0 <= result <= page_levels<n>()
+
   Int(levels_by_length[n - 1][(((starts >> 1) | only(63)) >> slot).trailing_zeros()])
 }
 
 // Keeps the starts of just those runs that have a slot in `wanted`.
 internal inline fn runs_touching<n>(starts: u64, wanted: u64) -> u64 {
+  claim every slot in 0..64 {
+    has_slot(result, slot) == (has_slot(starts, slot) and run_touches<n>(starts, slot, wanted))
+  }
+
+  prove every slot in 0..64 { run_touches<n>(starts, slot, all_slots) } by {
+    runs_touch_all_slots<n>(starts, slot)
+  }
+
   if wanted == all_slots { return starts }
   var kept = u64(0)
   for slot in slots_in(starts) {
+    invariant every other in 0..64 {
+      has_slot(kept, other)
+        == (other < _rest.at()
+          and has_slot(starts, other)
+          and run_touches<n>(starts, other, wanted))
+    }
+
+    decreases 64 - _rest.at()
+
+    proof unfold run_touches<n>(starts, slot, wanted)
     if (wanted >> slot) & first_node<n>(run_levels<n>(starts, slot)) != 0 { kept |= only(slot) }
   }
 

@@ -49,7 +49,7 @@ internal spec fn clean_levels<n>(changes: u64, split: u64, slot: Slot) -> Int {
 }
 
 proof fn mask_finds_clean_node<n>(changes: u64, split: u64, slot: Slot, level: Int) {
-  require 1 <= level < page_levels<n>()
+  require 1 <= level <= page_levels<n>()
 
   spec inside = (changes & ~node_starts<n>(level)) | split
   spec first = slot & -(1 << (n * level))
@@ -73,7 +73,7 @@ proof fn mask_finds_clean_node<n>(changes: u64, split: u64, slot: Slot, level: I
 }
 
 proof fn shifts_find_nodes<n>(mask: u64, slot: Slot, level: Int) {
-  require 1 <= level < page_levels<n>()
+  require 1 <= level <= page_levels<n>()
 
   claim ((mask >> (slot & -(1 << (n * level)))) & first_node<n>(level) == 0)
     == every other in 0..64 {
