@@ -71,6 +71,7 @@ These are proved of the code that grids run, for quadtrees and octrees of every 
 - After `set`, `fill`, `map` or `combine`, each cell reads as it would in a plain array, and the tree is collapsed. For `set` and `fill`, that assumes a grid that was collapsed by the same test, as one is if you use one test throughout its life.
 - Collapsed grids with the same size and cells are identical, and `equals` is true of just those.
 - `get`, `set`, `fill`, `map`, `combine`, `each_block` and `equals` always end, and a ray's crossings run out.
+- In a collapsed grid, `each_block` visits each block that has a cell in the box just once, whole and with its value, and visits nothing else. If `visit` fails, the visits until then were of such blocks.
 - Each way of making a ray gives the line that you asked for.
 - A ray's crossings cover just the time that it spends in the grid, in order, with no gap or overlap. Each is a whole block with the right value, and the ray never comes back to it. In a collapsed grid, a block is the largest node around it whose cells have one value.
 - Over a whole walk, each block that the ray crosses comes just once, and no other block comes.
@@ -83,7 +84,7 @@ The proofs' steps are in proofs/. The package also has a *plain tree*, with a va
 
 ## What's only tested
 Grids are compared with a plain array at small sizes, and with the plain tree at every depth. slow/loads.sh checks the benchmarks' answers at full size. It takes two minutes, so run it by hand.
-- `each_block`, including that it stops at the first failure, and `node_count`.
+- That `each_block` goes in Z order and stops at the first failure, and `node_count`.
 - That a segment's crossings come in just the opposite order when it's reversed.
 - `map` and `combine` with a function that can fail, including which failure they pass on if there are several.
 - The costs of `fill`, `map` and `combine`, by counting nodes and calls, and by repeating the work on blocks too large to go through cell by cell.

@@ -5,12 +5,13 @@
 
 part page_edits
 part page_results
+part page_visits
 part proofs/children
 part proofs/boxes
 part proofs/edits
 part proofs/lines
 part proofs/set
-part proofs/drafts, proofs/page_unique, proofs/blocks
+part proofs/drafts, proofs/page_unique, proofs/blocks, proofs/visits
 
 import ./geometry { Cube, Depth, Point, Region }
 import ./node { is_equivalence, is_exact }
@@ -189,48 +190,6 @@ fn has_same_blocks<T: Owned, n>(
 
   proof same_values_make_same_changes(a, b, same)
   block_starts<n>(a.changes(), split) == block_starts<n>(b.changes(), split) and a.equals(b, same)
-}
-
-// Calls `visit` for each block that has a cell in a box, which is within the page and measured from
-// its corner.
-internal simd fn Page.each_block<T: Owned, n, E>(
-  self,
-  corner: Point<n>,
-  depth: Depth,
-  region: Region<n>,
-  visit: fn(Cube<n>, T) fails E,
-) fails E {
-  reach = reach_of(region, depth)
-  starts = block_starts<n>(@tile.changes(), @split)
-  for slot in slots_in(slots.runs_touching<n>(starts, reach.touched)) {
-    start = slots.corner_of(corner, depth, slot)
-    if not has_slot(@split, slot) {
-      visit(Cube.around(start, depth + slots.run_levels<n>(starts, slot)), @tile.get(slot))
-    } else if depth == page_levels<n>() {
-      brick = @bricks[@rank(slot)]
-      cell_starts = block_starts<n>(brick.changes(), 0)
-      wanted = if has_slot(reach.covered, slot) {
-        cell_starts
-      } else {
-        slots.runs_touching<n>(cell_starts, reach_of(part_in(region, depth, slot), 0).touched)
-      }
-
-      brick.each_value(wanted, (cell, value) => {
-        visit(
-          Cube.around(slots.corner_of(start, 0, cell), slots.run_levels<n>(cell_starts, cell)),
-          value,
-        )
-      })
-    } else {
-      // allow(deep-input): each call goes down at least two of the 40 levels.
-      @pages[@rank(slot)].each_block(
-        start,
-        depth - page_levels<n>(),
-        part_in(region, depth, slot),
-        visit,
-      )
-    }
-  }
 }
 
 // Counts the blocks that begin in some of the page's slots.

@@ -24,7 +24,13 @@ fn expect_matches<n>(edit rng: random.Rng, cube: Cube<n>, page: Page<Int, n>, tr
 
   for region in [cube.region(), some_box<n>(edit rng, cube.depth)] {
     var seen = List<(Cube<n>, Int)>(), expected = List<(Cube<n>, Int)>()
-    page.each_block(cube.corner, depth, region, (block, value) => seen.push((block, value)))
+    watch: ProofOnly<Watch<Int, n>> =
+      proof_only(Watch { region, cell: cube.corner, block: cube, value: 0 })
+    var tally: ProofOnly<Tally> = proof_only(Tally { count: 0, has_erred: false })
+    page.each_block(cube.corner, depth, region, watch, edit tally, (block, value) => {
+      seen.push((block, value))
+    })
+
     tree.each_leaf(cube, region, (block, value) => expected.push((block, value)))
     expect seen == expected
   }

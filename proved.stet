@@ -31,11 +31,17 @@ fn derive_grid<n>(grid: Grid<Int, n>, other: Grid<Int, n>) -> Grid<Int, n> {
   other.combine(halved, (a, b) => a -% b, same_number)
 }
 
-fn count_blocks<n>(grid: Grid<Int, n>, region: Region<n>) -> Int {
+data TooMany {}
+
+fn count_blocks<n>(grid: Grid<Int, n>, region: Region<n>, limit: Int) -> Int {
   claim terminates
 
   var count = 0
-  grid.each_block(region, (_, _) => count += 1)
+  grid.each_block(region, (_, _) => {
+    if count >= limit { fail TooMany {} }
+    count += 1
+  })
+
   count
 }
 
@@ -43,7 +49,7 @@ fn use_grid<n>(depth: Depth, region: Region<n>, value: Int) -> Bool {
   var grid = Grid<Int, n>.new(depth, 0)
   edit_grid(edit grid, region, region.high, value)
   read_grid(grid, derive_grid(grid, grid), region.low)
-    and count_blocks(grid, region) <= grid.node_count()
+    and count_blocks(grid, region, grid.node_count()) > 0
 }
 
 pub fn use_quadtree(depth: Depth, region: Region<2>, value: Int) -> Bool {
@@ -161,6 +167,16 @@ pub proof fn solid_sight_is_mutual(a: Point<3>, b: Point<3>, cube: Cube<3>) {
   claim Ray.between_cells(a, b).crosses(cube) == Ray.between_cells(b, a).crosses(cube)
 
   regiontree.sight_is_mutual(a, b, 1, cube)
+}
+
+// What's claimed of `each_block` holds for any collapsed grid.
+pub proof fn collapsed_grids_can_be_visited(flat: Grid<Int, 2>, solid: Grid<Int, 3>) {
+  require flat.is_collapsed(same_number), solid.is_collapsed(same_number)
+
+  claim flat.is_divided() and solid.is_divided()
+
+  regiontree.collapsed_grids_are_divided(flat, same_number)
+  regiontree.collapsed_grids_are_divided(solid, same_number)
 }
 
 spec fn have_same_cells<n>(a: Grid<Int, n>, b: Grid<Int, n>) -> Bool {

@@ -7,6 +7,7 @@ import ./crossings
 import ./fraction
 import ./geometry
 import ./node { is_equivalence, is_exact }
+import ./page { Tally }
 import ./ray as rays
 import ./root { Root }
 
@@ -203,12 +204,9 @@ pub fn Grid.each_block<T: Owned, n, E>(self, region: Region<n>, visit: fn(Cube<n
     fails E {
   require 1 <= n <= 3
 
-  inside = region.intersection(@bounds())
-  if inside.is_empty() { return }
-  match @root {
-    :whole(value) => visit(@cube(), value)
-    :paged(top_depth, top) => top.each_block([0; n], top_depth, inside, visit)
-  }
+  // What's proved of the visits is claimed by `Root.each_block`, in terms of this tally.
+  var tally: ProofOnly<Tally> = proof_only(Tally { count: 0, has_erred: false })
+  @root.each_block(@depth, region, proof_only(region.low), edit tally, visit)
 }
 
 // Goes through the blocks that a ray crosses, nearest first. Each is found only when it's asked
@@ -287,6 +285,18 @@ pub proof fn blocks_are_whole<T: Owned, n>(
   }
 }
 
+internal proof fn collapsed_grids_are_divided<T: Owned, n>(
+  grid: Grid<T, n>,
+  same: fn(T, T) -> Bool,
+) {
+  require 1 <= n <= 3
+  require is_equivalence(same), grid.is_collapsed(same)
+
+  claim grid.is_divided()
+
+  root.collapsed_trees_are_divided(grid.root, grid.depth, same)
+}
+
 // If I can see you, you can see me.
 pub proof fn sight_is_mutual<n>(a: Point<n>, b: Point<n>, scale: Int, cube: Cube<n>) {
   require 1 <= n <= 3, 1 <= scale <= max_ray_scale, rays.is_in_range(a), rays.is_in_range(b)
@@ -303,6 +313,13 @@ pub spec fn Grid.block_at(self, cell: Point<n>) -> Cube<n> {
   require 1 <= n <= 3
 
   @root.block_at(@depth, cell)
+}
+
+// What the claims on visiting blocks assume.
+internal spec fn Grid.is_divided(self) -> Bool {
+  require 1 <= n <= 3
+
+  @root.is_divided(@depth)
 }
 
 // The crossings are those of a ray in this grid.

@@ -4,7 +4,7 @@ part proofs/root, proofs/root_unique, proofs/root_blocks
 
 import ./geometry { Cube, Depth, Point, Region }
 import ./node { is_equivalence, is_exact }
-import ./page { Page, begins, has_offset, is_within, reaches }
+import ./page { Page, Tally, Watch, begins, has_offset, is_within, reaches }
 import ./slots {
   address_of, face_of, lie_alike, offset_in, page_levels, slot_of, top_slot_depth, top_slots,
 }
@@ -227,6 +227,37 @@ internal fn Root.equals(self, other: Root<T, n>, depth: Depth, same: fn(T, T) ->
   }
 }
 
+// Visits the blocks that have a cell in a box. The claims hold whichever `cell` is watched.
+internal inline fn Root.each_block<T: Owned, n, E>(
+  self,
+  depth: Depth,
+  region: Region<n>,
+  cell: ProofOnly<Point<n>>,
+  edit tally: ProofOnly<Tally>,
+  visit: fn(Cube<n>, T) fails E,
+) fails E {
+  proved require @fits(depth)
+
+  // Each visit has a cell of the box, and gives any such cell its block and its value.
+  claim if @is_divided(depth) { tally.has_erred == old tally.has_erred }
+
+  // Each of the grid's cells that's in the box is in just one visit.
+  claim if @is_divided(depth) and succeeds and is_in_grid(cell, depth) and region.has(cell) {
+    tally.count == old tally.count + 1
+  }
+
+  grid = Cube<n>.root(depth)
+  inside = region.intersection(grid.region())
+  if inside.is_empty() { return }
+  watch: ProofOnly<Watch<T, n>> =
+    proof_only(Watch { region: inside, cell, block: @block_at(depth, cell), value: @cell(cell) })
+  proof watches_begin(self, depth, watch)
+  match self {
+    :whole(value) => page.visit_block(grid, value, watch, edit tally, visit)
+    :paged(top_depth, top) => top.each_block([0; n], top_depth, inside, watch, edit tally, visit)
+  }
+}
+
 internal fn Root.node_count(self, depth: Depth) -> Int {
   :paged(_, top) = self else return 1
 
@@ -263,7 +294,16 @@ internal spec fn Root.is_collapsed(self, depth: Depth, same: fn(T, T) -> Bool) -
   not top.is_uniform() and is_canonical_top(top, depth, same)
 }
 
-// The same, by the test that tells all values apart.
+// No page is just one block, and no block is larger than the grid. That's so of a collapsed tree,
+// whichever test it was made with.
+internal spec fn Root.is_divided(self, depth: Depth) -> Bool {
+  :paged(top_depth, top) = self else return true
+  top.is_divided(top_depth) and every cell: Point<n> {
+    if is_in_grid(cell, depth) { top.block_depth(top_depth, cell) <= depth }
+  }
+}
+
+// The same as `is_collapsed`, by the test that tells all values apart.
 internal spec fn Root.is_collapsed_exactly(self, depth: Depth) -> Bool {
   opaque
 

@@ -2,7 +2,7 @@
 // cube into 64: 8 by 8 in a quadtree, and 4 by 4 by 4 in an octree. Slots are numbered in Z order,
 // so the slots of any node within a page are a run of bits.
 
-part proofs/slots, proofs/offsets, proofs/nodes, proofs/runs
+part proofs/slots, proofs/offsets, proofs/nodes, proofs/runs, proofs/corners
 
 import ./geometry { Depth, Point }
 import ./tile { Slot, all_slots, slots_in, has_slot, only }
@@ -186,6 +186,10 @@ internal inline fn place_of<n>(slot: Slot, axis: Int) -> Int {
 
 // The first cell of a slot, given the first cell of its page.
 internal inline fn corner_of<n>(page_corner: Point<n>, depth: Depth, slot: Slot) -> Point<n> {
+  claim every axis in 0..n {
+    result[axis] == page_corner[axis] | (place_in<n>(slot, axis) << depth)
+  }
+
   var corner = page_corner
   for axis in 0..n { corner[axis] |= place_of<n>(slot, axis) << depth }
   corner

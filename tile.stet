@@ -613,17 +613,6 @@ internal inline fn Tile.map<T: Owned, U: Owned + Copy, E>(
   builder.finish(same)
 }
 
-// Calls `visit` with each of some slots and its value, lowest first.
-internal inline fn Tile.each_value<T: Owned, E>(self, slots: u64, visit: fn(Slot, T) fails E)
-    fails E {
-  if self is :few(planes, palette) and planes[1] == 0 {
-    seconds = planes[0]
-    for slot in slots_in(slots) { visit(slot, palette[(seconds >> slot) & 1]) }
-  } else {
-    for slot in slots_in(slots) { visit(slot, @get(slot)) }
-  }
-}
-
 // Returns a tile of merged values. `merge` is called as `map` calls `convert`, for each overlap of
 // two patches.
 internal inline fn Tile.combine<T: Owned, U: Owned, V: Owned + Copy, E>(

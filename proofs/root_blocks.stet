@@ -100,3 +100,74 @@ internal proof fn blocks_are_largest<T: Owned, n>(
     page.blocks_are_largest(top, top_depth, cell, tree.cell(cell), same)
   }
 }
+
+internal proof fn collapsed_trees_are_divided<T: Owned, n>(
+  tree: Root<T, n>,
+  depth: Depth,
+  same: fn(T, T) -> Bool,
+) {
+  require is_equivalence(same)
+  require tree.fits(depth), tree.is_collapsed(depth, same)
+
+  claim tree.is_divided(depth)
+
+  if tree is :paged(top_depth, top) {
+    page.sound_pages_are_divided(top, top_depth, same)
+    prove every cell: Point<n> {
+      if is_in_grid(cell, depth) { top.block_depth(top_depth, cell) <= depth }
+    } by {
+      blocks_are_within_grids(top, depth, cell, same)
+    }
+  }
+}
+
+proof fn blocks_are_within_grids<T: Owned, n>(
+  top: Page<T, n>,
+  depth: Depth,
+  cell: Point<n>,
+  same: fn(T, T) -> Bool,
+) {
+  spec top_depth = top_slot_depth<n>(depth)
+
+  require is_equivalence(same)
+  require top_fits(top, depth), is_canonical_top(top, depth, same), is_in_grid(cell, depth)
+
+  claim top.block_depth(top_depth, cell) <= depth or top.is_uniform()
+
+  if top.block_depth(top_depth, cell) > depth {
+    prove every point: Point<n> {
+      if is_in_grid(point, depth) {
+        identical(top.cell(top_depth, point), top.cell(top_depth, cell))
+      }
+    } by {
+      grids_are_cubes(cell, point, depth)
+      slots.cubes_are_in_larger_cubes(point, cell, depth, top.block_depth(top_depth, cell))
+      page.blocks_have_one_value(top, top_depth, cell, point)
+    }
+
+    paged_grids_have_two_values(top, depth, top.cell(top_depth, cell), same)
+  }
+}
+
+proof fn watches_begin<T: Owned, n>(tree: Root<T, n>, depth: Depth, watch: Watch<T, n>) {
+  require tree.fits(depth), is_within(watch.region, depth)
+  require watch.block == tree.block_at(depth, watch.cell),
+    identical(watch.value, tree.cell(watch.cell))
+
+  claim if tree is :paged(top_depth, top) {
+    (not tree.is_divided(depth) or watch.is_on(top, [0; n], top_depth, watch.region))
+      and watch.is_in_page([0; n], top_depth) == watch.region.has(watch.cell)
+  } else {
+    not watch.region.has(watch.cell) or watch.block == Cube<n>.root(depth)
+  }
+
+  top_pages_hold_grid<n>(depth)
+  if tree is :paged(top_depth, top) {
+    slots.origin_is_first<n>(top_depth)
+    slots.nodes_begin_at_corners([0; n], top_depth + page_levels<n>(), watch.cell)
+    unfold watch.is_on(top, [0; n], top_depth, watch.region)
+  } else if watch.region.has(watch.cell) {
+    grids_are_cubes([0; n], watch.cell, depth)
+    slots.neighbors_share_cubes(watch.cell, [0; n], depth)
+  }
+}

@@ -214,8 +214,6 @@ proof fn masks_find_wanted_slots<n>(wanted: u64, slot: Slot, levels: Int) {
 
 // `firsts` has the first slot of each block that has a `wanted` slot, and no others.
 internal spec fn are_firsts<n>(firsts: u64, changes: u64, split: u64, wanted: u64) -> Bool {
-  opaque
-
   every slot in 0..64 {
     has_slot(firsts, slot)
       == (has_slot(block_starts<n>(changes, split), slot)
@@ -241,7 +239,6 @@ internal proof fn firsts_begin_wanted_blocks<n>(
 
   claim not has_slot(firsts, slot) or run_levels<n>(block_starts<n>(changes, split), slot) == levels
 
-  unfold are_firsts<n>(firsts, changes, split, wanted)
   runs_are_blocks<n>(changes, split, slot)
   if has_slot(block_starts<n>(changes, split), slot) {
     unfold first_of_block<n>(changes, split, slot)
