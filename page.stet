@@ -91,8 +91,9 @@ internal inline fn Page.get(self, depth: Depth, point: Point<n>) -> read T {
 
 // The part of a box that's in one slot of a page, measured from that slot's corner.
 inline fn part_in<n>(region: Region<n>, depth: Depth, slot: Slot) -> Region<n> {
-  claim is_part(result, region, slot, depth)
-  claim if reaches(region, slot, depth) and not region.is_empty() { is_within(result, depth) }
+  proved require is_within(region, depth + page_levels<n>()), reaches(region, slot, depth)
+
+  claim is_part(result, region, slot, depth) and is_within(result, depth)
 
   var inside = region
   for axis in 0..n {
@@ -110,30 +111,23 @@ inline fn part_in<n>(region: Region<n>, depth: Depth, slot: Slot) -> Region<n> {
 data Reach { touched: u64, begun: u64, covered: u64 }
 
 inline fn reach_of<n>(region: Region<n>, depth: Depth) -> Reach {
-  spec fits = is_within(region, depth + page_levels<n>())
+  proved require is_within(region, depth + page_levels<n>())
 
-  claim if fits {
-    every slot in 0..64 {
-      has_slot(result.touched, slot) == reaches(region, slot, depth)
-    }
+  claim every slot in 0..64 {
+    has_slot(result.touched, slot) == reaches(region, slot, depth)
   }
 
-  claim if fits {
-    every slot in 0..64 { has_slot(result.begun, slot) == begins(region, slot, depth) }
-  }
-
-  claim if fits {
-    every slot in 0..64 {
-      has_slot(result.covered, slot) == encloses(region, slot, depth)
-    }
+  claim every slot in 0..64 { has_slot(result.begun, slot) == begins(region, slot, depth) }
+  claim every slot in 0..64 {
+    has_slot(result.covered, slot) == encloses(region, slot, depth)
   }
 
   var reach = Reach { touched: all_slots, begun: all_slots, covered: all_slots }
   for axis in 0..n {
-    invariant if fits { reach.is_right_before(axis, region, depth) }
+    invariant reach.is_right_before(axis, region, depth)
 
     (low, high) = (region.low[axis], region.high[axis])
-    proof if fits { rounding_finds_places(axis, region, depth) }
+    proof rounding_finds_places(axis, region, depth)
     (low_up, high_up) = (-(-low >> depth), -(-high >> depth))
     reach.touched &= slots_between<n>(axis, low >> depth, high_up)
     reach.begun &= slots_between<n>(axis, low_up, high_up)
@@ -147,6 +141,7 @@ inline fn reach_of<n>(region: Region<n>, depth: Depth) -> Reach {
 internal fn Page.equals(self, other: Page<T, n>, depth: Depth, same: fn(T, T) -> Bool) -> Bool {
   spec are_sound = @is_sound(depth, same) and other.is_sound(depth, same)
 
+  proved require @fits(depth), other.fits(depth)
   decreases depth
 
   claim if are_sound { result == @has_same_cells(other, depth, same) }
@@ -156,6 +151,8 @@ internal fn Page.equals(self, other: Page<T, n>, depth: Depth, same: fn(T, T) ->
     return false
   }
 
+  proof children_fit(self, depth)
+  proof children_fit(other, depth)
   for at, brick in @bricks {
     invariant if are_sound {
       every done in 0..at { has_same_values(@bricks[done], other.bricks[done], same) }

@@ -16,7 +16,7 @@ internal fn Page.pad<T: Owned + Copy, n>(edit self, inside: u64, same: fn(T, T) 
 
 // Gives a slot a child, which starts with the slot's value everywhere.
 fn Page.open<T: Owned + Copy, n>(edit self, depth: Depth, slot: Slot) {
-  proved require @has_children(depth), depth > 0, not has_slot(@split, slot)
+  proved require @has_children(depth), @tile.is_in_order(), depth > 0, not has_slot(@split, slot)
 
   claim @is_changed_at(old self, depth, slot)
     and identical(@child(slot), some((old self).opened(slot)))

@@ -42,6 +42,7 @@ internal simd fn Page.each_block<T: Owned, n, E>(
 ) fails E {
   spec is_on = watch.is_on(self, corner, depth, region)
 
+  proved require @fits(depth), is_within(region, depth + page_levels<n>())
   decreases depth
 
   claim if is_on { tally.has_erred == old tally.has_erred }
@@ -65,7 +66,7 @@ internal simd fn Page.each_block<T: Owned, n, E>(
 
     start = slots.corner_of(corner, depth, slot)
     if not has_slot(@split, slot) {
-      cube = Cube.around(start, depth + slots.run_levels<n>(starts, slot))
+      cube = cube_of_run(start, depth, slots.run_levels<n>(starts, slot))
       proof if is_on {
         runs_are_visited(watch, self, corner, depth, region, reach.touched, firsts, slot, cube)
       }
@@ -74,6 +75,8 @@ internal simd fn Page.each_block<T: Owned, n, E>(
       continue
     }
 
+    proof find_child(self, depth, slot)
+    proof slots.split_firsts_are_wanted<n>(firsts, @tile.changes(), @split, reach.touched, slot)
     inside = part_in(region, depth, slot)
     proof if is_on {
       children_are_toured(watch, self, corner, depth, region, reach.touched, firsts, slot, inside)
@@ -105,6 +108,11 @@ internal simd fn Page.each_block<T: Owned, n, E>(
   }
 }
 
+// A top page can be larger than the largest cube, but a block of a collapsed grid can't.
+internal inline fn cube_of_run<n>(start: Point<n>, depth: Depth, levels: Int) -> Cube<n> {
+  Cube.around(start, depth + levels)
+}
+
 // `touched` has the brick's cells that are in the box. Most bricks have two values, and those are
 // quicker to read.
 inline fn each_block_of_brick<T: Owned, n, E>(
@@ -118,6 +126,8 @@ inline fn each_block_of_brick<T: Owned, n, E>(
 ) fails E {
   spec page = page_of<T, n>(brick)
   spec is_on = watch.is_on(page, corner, 0, region) and is_reach(touched, region, 0)
+
+  proved require brick.is_in_order()
 
   claim if is_on { tally.has_erred == old tally.has_erred }
   claim if is_on and succeeds {
@@ -140,13 +150,9 @@ inline fn each_block_of_brick<T: Owned, n, E>(
         runs_are_visited(watch, page, corner, 0, region, touched, firsts, cell, cube)
       }
 
-      visit_block(
-        cube,
-        if has_slot(seconds, cell) { second } else { first },
-        watch,
-        edit tally,
-        visit,
-      )
+      value = if has_slot(seconds, cell) { second } else { first }
+      prove identical(value, brick.at(cell))
+      visit_block(cube, value, watch, edit tally, visit)
     }
   } else {
     for cell in slots_in(firsts) {

@@ -4,6 +4,7 @@
 import ./geometry { Cube }
 import ./node { Node }
 import ./node_crossings { Crossings }
+import ./page
 import ./ray as rays { is_in_range }
 import ./regiontree { Depth, Grid, InvalidRay, Point, Ray, Region }
 
@@ -11,12 +12,14 @@ fn same_number(a: Int, b: Int) -> Bool { a == b }
 
 fn read_grid<n>(grid: Grid<Int, n>, other: Grid<Int, n>, point: Point<n>) -> Bool {
   claim terminates
+  claim never panics except ["deep recursion"]
 
   grid.get(point) is none and grid.equals(other, same_number)
 }
 
 fn edit_grid<n>(edit grid: Grid<Int, n>, region: Region<n>, point: Point<n>, value: Int) {
   claim terminates
+  claim never panics except ["deep recursion"]
 
   grid.fill(region, value, same_number)
   grid.set(point, value, same_number)
@@ -24,6 +27,7 @@ fn edit_grid<n>(edit grid: Grid<Int, n>, region: Region<n>, point: Point<n>, val
 
 fn derive_grid<n>(grid: Grid<Int, n>, other: Grid<Int, n>) -> Grid<Int, n> {
   claim terminates
+  claim never panics except ["deep recursion"]
 
   halved = grid.map(number => number / 2, same_number)
 
@@ -35,6 +39,7 @@ data TooMany {}
 
 fn count_blocks<n>(grid: Grid<Int, n>, region: Region<n>, limit: Int) -> Int {
   claim terminates
+  claim never panics except ["deep recursion", page.cube_of_run]
 
   var count = 0
   grid.each_block(region, (_, _) => {

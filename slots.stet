@@ -197,19 +197,14 @@ internal inline fn corner_of<n>(page_corner: Point<n>, depth: Depth, slot: Slot)
 
 // The slots whose coordinate on an axis is from `low` up to, but not including, `high`.
 internal inline fn slots_between<n>(axis: Int, low: Int, high: Int) -> u64 {
-  spec fits = 0 <= axis < n and 0 <= low <= page_side<n>() and 0 <= high <= page_side<n>()
+  proved require 0 <= axis < n, 0 <= low <= page_side<n>(), 0 <= high <= page_side<n>()
 
-  claim if fits {
-    every slot in 0..64 {
-      has_slot(result, slot) == (low <= place_in<n>(slot, axis) < high)
-    }
+  claim every slot in 0..64 {
+    has_slot(result, slot) == (low <= place_in<n>(slot, axis) < high)
   }
 
-  proof if fits {
-    layer_table_is_right<n>(axis, low)
-    layer_table_is_right<n>(axis, high)
-  }
-
+  proof layer_table_is_right<n>(axis, low)
+  proof layer_table_is_right<n>(axis, high)
   slots_before[n - 1][axis][high] & ~slots_before[n - 1][axis][low]
 }
 

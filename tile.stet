@@ -159,6 +159,7 @@ internal inline fn Tile.as_pair(self) -> (read T, read T, u64)? {
 internal inline fn Tile.get(self, slot: Slot) -> read T {
   claim identical(result, @at(slot))
 
+  proof slots_are_in_palette(self, slot)
   match self {
     :few(planes, palette) => palette[position_of(planes, slot)]
     :many(spread) => spread.values[spread.run_start(slot)]
@@ -193,6 +194,7 @@ internal inline fn Tile.patch(self, slot: Slot) -> (u64, read T) {
     if has_slot(result.0, other) { identical(@at(other), @at(slot)) }
   }
 
+  proof slots_are_in_palette(self, slot)
   match self {
     :few(planes, palette) => {
       position = position_of(planes, slot)

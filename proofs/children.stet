@@ -351,3 +351,18 @@ internal proof fn slots_have_their_cells<T: Owned, n>(page: Page<T, n>, depth: D
     step_down(page, depth, point)
   }
 }
+
+proof fn children_fit<T: Owned, n>(page: Page<T, n>, depth: Depth) {
+  require page.fits(depth)
+
+  claim page.has_children(depth) and page.tile.is_in_order()
+  claim every at in 0..page.bricks.size { page.bricks[at].is_in_order() } by {
+    find_child(page, depth, slot_ranked(page.split, at, 64))
+  }
+
+  claim every at in 0..page.pages.size {
+    depth > page_levels<n>() and page.pages[at].fits(depth - page_levels<n>())
+  } by {
+    find_child(page, depth, slot_ranked(page.split, at, 64))
+  }
+}

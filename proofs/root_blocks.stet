@@ -154,6 +154,7 @@ proof fn watches_begin<T: Owned, n>(tree: Root<T, n>, depth: Depth, watch: Watch
   require watch.block == tree.block_at(depth, watch.cell),
     identical(watch.value, tree.cell(watch.cell))
 
+  claim is_within(watch.region, top_slot_depth<n>(depth) + page_levels<n>())
   claim if tree is :paged(top_depth, top) {
     (not tree.is_divided(depth) or watch.is_on(top, [0; n], top_depth, watch.region))
       and watch.is_in_page([0; n], top_depth) == watch.region.has(watch.cell)

@@ -265,3 +265,22 @@ internal proof fn wanted_blocks_have_firsts<n>(
   blocks_go_by_first_slots<n>(changes, split, first, slot)
   firsts_begin_wanted_blocks<n>(firsts, changes, split, wanted, first)
 }
+
+internal proof fn split_firsts_are_wanted<n>(
+  firsts: u64,
+  changes: u64,
+  split: u64,
+  wanted: u64,
+  slot: Slot,
+) {
+  require n <= 3, are_firsts<n>(firsts, changes, split, wanted)
+  require has_slot(firsts, slot), has_slot(split, slot)
+
+  claim has_slot(wanted, slot)
+  claim clean_levels<n>(changes, split, slot) == 0
+    and first_of_block<n>(changes, split, slot) == slot
+
+  unfold is_clean<n>(changes, split, 0, page_levels<n>())
+  unfold is_clean<n>(changes, split, slot, clean_levels<n>(changes, split, slot))
+  firsts_begin_wanted_blocks<n>(firsts, changes, split, wanted, slot)
+}

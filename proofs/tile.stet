@@ -372,3 +372,11 @@ internal proof fn new_builders_have_one_value<T: Owned>(
   claim builder.is_sound(same) and not has_slot(builder.left, 0)
   claim every slot in 0..64 { identical(builder.at(slot), value) }
 }
+
+proof fn slots_are_in_palette<T: Owned>(tile: Tile<T>, slot: Slot) {
+  claim if tile.is_in_order() and tile is :few(planes, _) {
+    position_in(planes, slot) < palette_size
+  }
+
+  unfold tile.is_in_order()
+}

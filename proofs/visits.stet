@@ -178,10 +178,9 @@ proof fn children_are_toured<T: Owned, n>(
 
   require watch.is_touring(page, corner, depth, region, touched, firsts)
   require has_slot(firsts, slot), has_slot(page.split, slot)
-  require is_part(inside, region, slot, depth)
-  require if reaches(region, slot, depth) and not region.is_empty() { is_within(inside, depth) }
+  require is_part(inside, region, slot, depth), is_within(inside, depth)
 
-  claim depth >= page_levels<n>() and is_within(inside, depth)
+  claim depth >= page_levels<n>()
   claim if depth == page_levels<n>() {
     rank < page.bricks.size and watch.is_on(page_of<T, n>(page.bricks[rank]), start, 0, inside)
   } else {
@@ -195,10 +194,7 @@ proof fn children_are_toured<T: Owned, n>(
   unfold watch.is_touring(page, corner, depth, region, touched, firsts)
   unfold watch.is_on(page, corner, depth, region)
   changes = page.tile.changes()
-  unfold slots.is_clean<n>(changes, page.split, slot, clean_levels<n>(changes, page.split, slot))
-  prove clean_levels<n>(changes, page.split, slot) == 0
-  slots.firsts_begin_wanted_blocks<n>(firsts, changes, page.split, touched, slot)
-  prove reaches(region, slot, depth)
+  slots.split_firsts_are_wanted<n>(firsts, changes, page.split, touched, slot)
   slots.slots_have_corners(corner, depth, slot)
   slots.cells_go_by_slots(corner, depth, slot, 0, watch.cell)
   slots.blocks_go_by_first_slots<n>(changes, page.split, slot, slot_of(watch.cell, depth))
