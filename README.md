@@ -72,7 +72,7 @@ These are proved of the code that grids run, for quadtrees and octrees of every 
 - Collapsed grids with the same size and cells are identical, and `equals` is true of just those.
 - `get`, `set`, `fill`, `map`, `combine`, `each_block` and `equals` always end, and a ray's crossings run out.
 - In a collapsed grid, `each_block` visits each block that has a cell in the box just once, whole and with its value, and visits nothing else. If `visit` fails, the visits until then were of such blocks.
-- `get`, `set`, `fill`, `map`, `combine` and `equals` never panic, unless the stack or memory runs out.
+- `get`, `set`, `fill`, `map`, `combine` and `equals` never panic, and nor does making a ray or following it, unless the stack or memory runs out.
 - Each way of making a ray gives the line that you asked for.
 - A ray's crossings cover just the time that it spends in the grid, in order, with no gap or overlap. Each is a whole block with the right value, and the ray never comes back to it. In a collapsed grid, a block is the largest node around it whose cells have one value.
 - Over a whole walk, each block that the ray crosses comes just once, and no other block comes.

@@ -24,8 +24,9 @@ pub type Crossing<T: Owned, n> {
 pub fn Crossing.first_cell(self) -> Point<n> {
   claim @cube.has(result) and @ray.is_at(result, @enter)
 
-  cell = @ray.cell_after(@enter)
   proof rays.exits_are_later(@ray, @cube, @enter, @exit)
+  proof rays.cubes_are_in_largest_grid(@ray, @cube, @enter)
+  cell = @ray.cell_after(@enter)
   proof rays.cells_decide_cubes(@ray, cell, @cube, @enter)
   cell
 }
@@ -102,6 +103,7 @@ inline fn cell_in_grid<n>(ray: Ray<n>, depth: ProofOnly<Depth>, time: Fraction) 
 
   claim is_in_cell(ray, depth, result, time)
 
+  proof rays.cubes_are_in_largest_grid(ray, Cube<n>.root(depth), time)
   cell = ray.cell_after(time)
   proof rays.cells_decide_cubes(ray, cell, Cube<n>.root(depth), time)
   cell
@@ -129,6 +131,7 @@ inline fn Crossings.step(edit self, cube: Cube<n>, exit: Int) {
 
   proof highest_moves_cross_faces(was, cell, cube.depth, left)
   prove 0 <= axis < n and cell[axis] >> cube.depth != was[axis] >> cube.depth
+  proof stepper.times_fit(@stepper, @ray, @path.depth, cell, exit, axis)
   @now = @stepper.time_at(axis, @path.cell[axis])
   proof stepper.steppers_time_exits(
     @stepper,
@@ -206,6 +209,7 @@ pub Crossings<T, n> is Iterator {
     proof root.blocks_share_out_cells(@path.root, @path.depth, @path.cell)
     (depth, value) = @path.find_block()
     (cube, enter) = (Cube.around(@path.cell, depth), @now)
+    proof stepper.exits_fit(@stepper, @ray, @path.depth, @path.cell, depth)
     exit = @stepper.exit_from(@path.cell, depth)
     if exit < @stepper.end { @step(cube, exit) } else { @leave(cube, proof_only(exit)) }
     proof walks_get_shorter(old self, self, cube)

@@ -20,6 +20,7 @@ internal type Crossing<T: Owned, n> {
 internal fn Crossing.first_cell(self) -> Point<n> {
   claim @cube.has(result)
 
+  proof ray.cubes_are_in_largest_grid(@ray, @cube, @enter)
   @ray.cell_after(@enter)
 }
 

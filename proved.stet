@@ -66,6 +66,8 @@ pub fn use_octree(depth: Depth, region: Region<3>, value: Int) -> Bool {
 }
 
 fn make_rays<n>(a: Point<n>, b: Point<n>, scale: Int) -> [Ray<n>; 4] fails InvalidRay {
+  claim never panics
+
   [Ray.new(a, b, scale), Ray.segment(a, b, scale), Ray.from_cell(a, b), Ray.between_cells(a, b)]
 }
 
@@ -80,6 +82,7 @@ pub fn make_solid_rays(a: Point<3>, b: Point<3>, scale: Int) -> [Ray<3>; 4] fail
 // Follows a ray to its end, and returns the first cell of the last block that it crosses.
 fn cast_in_grid<n>(grid: Grid<Int, n>, ray: Ray<n>) -> Point<n>? {
   claim terminates
+  claim never panics
 
   var last: Point<n>? = none
   for crossing in grid.cast(ray) {

@@ -256,6 +256,8 @@ internal inline fn Ray.exit_from(self, cube: Cube<n>, grid_depth: Depth) -> Frac
 
 // Returns the cell that the ray is in just after a time that it spends in a grid.
 internal fn Ray.cell_after(self, time: Fraction) -> Point<n> {
+  proved require @is_in(Cube<n>.root(geometry.max_depth), time)
+
   claim every axis in 0..n {
     @is_above(axis, result[axis], time) and not @is_above(axis, result[axis] + 1, time)
   }
@@ -267,7 +269,9 @@ internal fn Ray.cell_after(self, time: Fraction) -> Point<n> {
 
 fn Ray.coordinate_after(self, axis: Int, time: Fraction) -> Int {
   require 0 <= axis < n
+  proved require @is_above(axis, 0, time), not @is_above(axis, 1 << geometry.max_depth, time)
 
+  claim never panics
   claim @is_above(axis, result, time) and not @is_above(axis, result + 1, time)
 
   (numerator, denominator) = time.parts()

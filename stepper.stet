@@ -3,7 +3,7 @@
 // Time is counted in ticks, which are so short that the ray only meets a face on a whole one. The
 // grid is mirrored so that the ray rises along every axis.
 
-part proofs/ticks, proofs/stepper, proofs/steps
+part proofs/ticks, proofs/stepper, proofs/steps, proofs/bounds
 
 import ./fraction { Fraction }
 import ./geometry { Cube, Depth, Point }
@@ -176,6 +176,9 @@ inline fn Axis.coordinate_after(self, tick: Int) -> Int {
 
 // When the ray leaves the block of some depth around a cell.
 internal inline fn Stepper.exit_from(self, cell: Point<n>, depth: Depth) -> Int {
+  proved require @can_exit(cell, depth)
+
+  claim never panics
   claim @is_exit(cell, depth, result)
 
   var exit = Int.max_value()
@@ -189,6 +192,9 @@ internal inline fn Stepper.exit_from(self, cell: Point<n>, depth: Depth) -> Int 
 
 // When the ray passes into a coordinate on an axis.
 internal inline fn Stepper.time_at(self, index: Int, coordinate: Int) -> Fraction {
+  proved require @can_time(index, coordinate)
+
+  claim never panics
   claim @is_time_at(index, coordinate, result)
 
   Fraction((coordinate ^ @axes[index].flip) * @scale - @axes[index].origin, @axes[index].speed)

@@ -113,7 +113,11 @@ proof fn searches_step_down<T: Owned, n>(path: Path<T, n>, height: Int, page: Pa
   spec rank = pages.rank_in(page.split, slot)
   spec block_depth = path.root.block_depth(path.depth, path.cell)
 
-  claim depth <= path.depth
+  claim depth <= path.depth and page.tile.is_in_order()
+  claim if height == 1 and has_slot(page.split, slot) {
+    rank < page.bricks.size and page.bricks[rank].is_in_order()
+  }
+
   claim if not has_slot(page.split, slot) {
     identical(path.root.cell(path.cell), page.tile.at(slot))
       and block_depth
@@ -134,8 +138,8 @@ proof fn searches_step_down<T: Owned, n>(path: Path<T, n>, height: Int, page: Pa
   unfold path.knows_from(path.height)
   if path.root is :paged(top_depth, top) {
     pages_are_known(path, height, top_depth / page_levels<n>(), height)
-    prove identical(top.below(top_depth, depth, path.cell), some(page))
     pages.pages_below_have_the_cell(top, top_depth, depth, path.cell)
+    pages.step_down(page, depth, path.cell)
     pages.step_down_to_block(page, depth, path.cell)
     prove path.is_sound()
   }
@@ -167,14 +171,9 @@ proof fn searches_go_on<T: Owned, n>(
 
   unfold before.knows_from(height + 1)
   unfold before.knows_page(height + 1)
-  if before.root is :paged(top_depth, top) {
+  if before.root is :paged(top_depth, _) {
     highest = top_depth / page_levels<n>()
     pages_are_known(before, height + 1, highest, height + 1)
-    prove identical(
-      top.below(top_depth, (height + 1) * page_levels<n>(), before.cell),
-      some(parent),
-    )
-    prove identical(top.below(top_depth, height * page_levels<n>(), before.cell), some(page))
     prove every each: Int { each < height or each > highest or after.knows_page(each) } by {
       if height < each <= highest { pages_are_known(before, height + 1, highest, each) }
       unfold before.knows_page(each)

@@ -232,3 +232,11 @@ internal spec fn Ray.is_yet_to_cross(self, cube: Cube<n>, now: Fraction) -> Bool
 
   every time: Fraction { not (time.is_less_than(now) and @is_crossing(cube, time)) }
 }
+
+internal proof fn cubes_are_in_largest_grid<n>(ray: Ray<n>, cube: Cube<n>, time: Fraction) {
+  require ray.is_in(cube, time)
+
+  claim ray.is_in(Cube<n>.root(geometry.max_depth), time)
+
+  rays_in_blocks_are_in_grids(ray, Cube<n>.root(geometry.max_depth), cube)
+}
