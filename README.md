@@ -89,7 +89,7 @@ Grids are compared with a plain array at small sizes, and with the plain tree at
 - That a segment's crossings come in just the opposite order when it's reversed.
 - `map` and `combine` with a function that can fail, including which failure they pass on if there are several.
 - The costs of `fill`, `map` and `combine`, by counting nodes and calls, and by repeating the work on blocks too large to go through cell by cell.
-- That `cast` does no work beyond the first hit.
+- That `cast` does no work beyond the first hit, and `each_block` none outside its box.
 
 ## What's checked at run time
 It isn't proved that a call on a grid never panics, though it is that setting up a ray's integer steps never overflows. Over a hundred sums and indexes keep a check at run time, so a slip there would panic and not give a wrong answer. The depth that you give `new` is checked too, and it panics if that's out of range.

@@ -309,6 +309,19 @@ test "visiting blocks stops at the first failure" (seed: Int, size: u8) {
   expect_visits_stop<3>(seed, Int(size) % 10)
 }
 
+// Going through the whole row for each box would take 10^11 steps.
+test "visiting a small box does no work in the rest of the grid" {
+  var grid = Octree<Int>.new(max_depth, 0), cells = i128(0)
+  grid.fill(Region { low: [0, 1, 1], high: [1_000_000, 2, 2] }, 1, same)
+  for x in 0..1_000_000 by 10 {
+    grid.each_block(Region { low: [x, 1, 1], high: [x + 1, 2, 2] }, (cube, _) => {
+      cells += cube.cell_count()
+    })
+  }
+
+  expect cells == 100_000
+}
+
 test "the largest octree's blocks add up to all of its cells" {
   var grid = Octree<Int>.new(max_depth, 0), total = i128(0)
   grid.set([1, 2, 3], each(0, 1), same)
