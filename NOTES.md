@@ -3,6 +3,7 @@
 ## Open questions
 - SPEC.md doesn't say what happens to a box that reaches outside the grid. It's refused, as a plain array would refuse it, and a caller who wants it clipped says so.
 - SPEC.md leaves coordinate limits to the builder. That's taken to allow only sides that are powers of two, so a map of another size has to be padded.
+- SPEC.md has callers pass an equality test to each call, and doesn't say whether it may change during a grid's life. It's taken that it may not, and rule 1 needs that. If a grid was edited with a test that calls 1 and 11 the same, a later `fill` with `==` can leave 11 where it put 1. Before grids were stored as pages, it couldn't.
 
 ## Rules that must always hold
 1. Every cell reads as it would in a plain array that had the same fills, maps and combinations.

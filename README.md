@@ -63,25 +63,25 @@ Each `Crossing` has the block's `cube` and `value`, the times `enter` and `exit`
 **Grazing.** A ray crosses a block only if it spends some time inside it, so touching a corner or an edge at one point doesn't count. A ray can therefore slip between two cells that only meet diagonally. A ray that runs along a boundary between cells is in the cells with the higher coordinate. A segment of no length is in its point's cell.
 
 ## What's proved
-These are proved of the code that grids run, for quadtrees and octrees of every depth, with Int cells and the functions that proved.stet passes. Other cell types and functions run the same generic code. They say nothing about a call that panics.
+These are proved of the code that grids run, for quadtrees and octrees of every depth, with Int cells and the functions that proved.stet passes. Other cell types and functions run the same generic code.
 - A new grid has its value in every cell, and is collapsed.
 - `get` returns a cell's value, and none just for a cell outside the grid.
 - `set` and `fill` are refused just when they name a cell outside the grid, and then change nothing. `combine` is refused just when the sizes differ.
 - No call changes a grid's size, and `map` and `combine` return a grid of the same size.
 - After `set`, `fill`, `map` or `combine`, each cell reads as it would in a plain array, and the tree is collapsed. For `set` and `fill`, that assumes a grid that was collapsed by the same test, as one is if you use one test throughout its life.
 - Collapsed grids with the same size and cells are identical, and `equals` is true of just those.
-- `get`, `set`, `fill`, `map`, `combine`, `each_block` and `equals` always end, and a ray's crossings run out.
-- In a collapsed grid, `each_block` visits each block that has a cell in the box just once, whole and with its value, and visits nothing else. If `visit` fails, the visits until then were of such blocks.
-- `get`, `set`, `fill`, `map`, `combine` and `equals` never panic, and nor does making a ray or following it, unless the stack or memory runs out.
-- Each way of making a ray gives the line that you asked for.
-- A ray's crossings cover just the time that it spends in the grid, in order, with no gap or overlap. Each is a whole block with the right value, and the ray never comes back to it. In a collapsed grid, a block is the largest node around it whose cells have one value.
-- Over a whole walk, each block that the ray crosses comes just once, and no other block comes.
+- In a collapsed grid, a block is the largest node around it whose cells have one value.
+- In a collapsed grid, `each_block` visits each block that has a cell in the box just once, whole and with its value, and visits nothing else. If `visit` fails, the visits until then were of such blocks. This is about the calls that go through `visit_block` in page_visits.stet, which is the only place that calls `visit`.
+- Each way of making a ray gives the line that you asked for, and is refused just when its numbers are out of range or it's endless and has no direction.
+- A ray's crossings cover just the time that it spends in the grid, in order, with no gap or overlap. Each is a whole block with the right value. Each block that the ray crosses comes just once, and no other block comes.
 - A segment crosses the same blocks in both directions.
 - `first_cell()` is the cell that the ray is in as it enters the block.
+- `get`, `set`, `fill`, `map`, `combine`, `each_block` and `equals` always end, and a ray's crossings run out.
+- None of those calls panics, and nor does making a ray or following it, apart from what's listed under "What's checked at run time".
 
 The proofs' steps are in proofs/. The package also has a *plain tree*, with a value for each node, in node.stet and node_crossings.stet. Grids don't run that code, but the tests compare them with it. It's proved to agree with a plain array, to stay collapsed, and to be identical to any collapsed tree with the same cells. Its crossings are proved to cover just the time that a ray spends in the grid, in order and with the right values.
 
-**Your own proofs** can rest on these claims, as those in caller/main.stet do. `grid.cell(point)` is a cell's value in a claim, and a function that edits a grid should require and claim `grid.is_collapsed(same)`. If your `same` calls two different values the same, make it a parameter of that function. `stet prove --thorough` then proves the package's claims again for your types, which takes a few minutes the first time. slow/caller.sh checks that it can.
+**Your own proofs** can rest on these claims, as those in caller/main.stet do. `grid.cell(point)` is a cell's value in a claim, a loop over `cast` ends by `decreases _rest.most_left()`, and a function that edits a grid should require and claim `grid.is_collapsed(same)`. If your `same` calls two different values the same, make it a parameter of that function. `stet prove --thorough` then proves the package's claims again for your types, which takes a few minutes the first time. slow/caller.sh checks that it can. They can't rest on what's proved of `each_block`.
 
 ## What's only tested
 Grids are compared with a plain array at small sizes, and with the plain tree at every depth. slow/loads.sh checks the benchmarks' answers at full size. It takes two minutes, so run it by hand.
@@ -92,7 +92,13 @@ Grids are compared with a plain array at small sizes, and with the plain tree at
 - That `cast` does no work beyond the first hit, and `each_block` none outside its box.
 
 ## What's checked at run time
-It isn't proved that a call on a grid never panics, though it is that setting up a ray's integer steps never overflows. Over a hundred sums and indexes keep a check at run time, so a slip there would panic and not give a wrong answer. The depth that you give `new` is checked too, and it panics if that's out of range.
+A call panics if one of these checks fails.
+- The depth that you give `new` is from 0 to 40, and a `Fraction` that you make has a positive denominator.
+- The stack doesn't run out. A call goes down at most 20 pages.
+- A block that `each_block` visits is no larger than the largest grid.
+- The sums in `node_count`, and in the helpers of `Cube`, `Region` and `Fraction` if you call those yourself, don't overflow.
+
+`stet add` still reports over a hundred guards that could panic. A build keeps those as checks, since it doesn't use the long proofs that rule most of them out.
 
 ## Speed
 A tree is stored in *pages* of 64 slots, each of which stands for three levels of a quadtree or two of an octree. A page at the bottom is called a *brick*, and has 8 by 8 or 4 by 4 by 4 cells. With one-byte cells, a brick that has up to seven different values takes 32 bytes, and any other about 100. For terrain and fields, that comes to one or two bytes for each node of the tree.

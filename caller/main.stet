@@ -26,11 +26,14 @@ fn dig_well(edit world: Octree<Voxel>, shaft: Region<3>, spring: Point<3>) {
   world.set(spring, :water, same_voxel)
 }
 
-// Whatever the ray hits is rock.
+// Whatever the ray hits is rock, and the search ends.
 fn first_rock(world: Octree<Voxel>, ray: Ray<3>) -> Point<3>? {
   claim if result is some(cell) { world.bounds().has(cell) and world.cell(cell) == :rock }
+  claim terminates
 
   for crossing in world.cast(ray) {
+    decreases _rest.most_left()
+
     if crossing.value == :rock { return crossing.first_cell() }
   }
 
