@@ -8,6 +8,8 @@ internal proof fn reverses_cross_the_same_cubes<n>(there: Ray<n>, back: Ray<n>, 
   claim there.crosses(cube) == back.crosses(cube)
 
   segments_cross_both_ways(there, back, cube)
+
+  // The first ray is also the reverse of the second.
   segments_cross_both_ways(back, there, cube)
 }
 

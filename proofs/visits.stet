@@ -59,13 +59,11 @@ proof fn tours_begin<T: Owned, n>(
   claim if watch.is_in_page(corner, depth) { has_slot(firsts, watch.first_slot(page, depth)) }
 
   unfold watch.is_on(page, corner, depth, region)
-  unfold watch.is_touring(page, corner, depth, region, touched, firsts)
   if watch.is_in_page(corner, depth) {
     slot = slot_of(watch.cell, depth)
     slots.nodes_begin_at_corners(corner, depth + page_levels<n>(), watch.cell)
     unfold has_offset(region, watch.cell, depth + page_levels<n>())
     slots_bound_a_box(region, slot, depth)
-    prove reaches(region, slot, depth)
     slots.wanted_blocks_have_firsts<n>(firsts, page.tile.changes(), page.split, touched, slot)
   }
 }
@@ -211,11 +209,7 @@ proof fn children_are_toured<T: Owned, n>(
 proof fn enclosed_bricks_are_reached<n>(inside: Region<n>, region: Region<n>, slot: Slot) {
   require is_part(inside, region, slot, page_levels<n>())
 
-  claim if encloses(region, slot, page_levels<n>()) { is_reach(all_slots, inside, 0) } by {
-    unfold is_part(inside, region, slot, page_levels<n>())
-    unfold encloses(region, slot, page_levels<n>())
-    prove every cell in 0..64 { reaches(inside, cell, 0) } by { unfold reaches(inside, cell, 0) }
-  }
+  claim if encloses(region, slot, page_levels<n>()) { is_reach(all_slots, inside, 0) }
 }
 
 internal proof fn sound_pages_are_divided<T: Owned, n>(
@@ -234,7 +228,6 @@ internal proof fn sound_pages_are_divided<T: Owned, n>(
       clean_nodes_have_one_value(page, 0, page_levels<n>(), slot_of(point, depth))
     }
 
-    unfold page.has_only(depth, page.tile.at(0), same)
     pages_of_one_value_are_uniform(page, depth, page.tile.at(0), same)
   }
 

@@ -31,9 +31,6 @@ proof fn rays_are_in_one_place<n>(ray: Ray<n>, a: Cube<n>, b: Cube<n>, time: Fra
     prove every axis in 0..n {
       a.corner[axis] < b.corner[axis] + (1 << b.depth)
         and b.corner[axis] < a.corner[axis] + (1 << a.depth)
-    } by {
-      planes_are_in_order(ray, axis, b.corner[axis] + (1 << b.depth), a.corner[axis], time)
-      planes_are_in_order(ray, axis, a.corner[axis] + (1 << a.depth), b.corner[axis], time)
     }
   }
 }
@@ -64,9 +61,6 @@ internal proof fn walks_begin<n>(ray: Ray<n>, grid: Cube<n>, block: Cube<n>, now
   claim ray.has_met(block, now, 0)
 
   rays_in_blocks_are_in_grids(ray, grid, block)
-  unfold ray.is_yet_to_cross(grid, now)
-  unfold ray.is_yet_to_cross(block, now)
-  unfold ray.has_met(block, now, 0)
 }
 
 // `cube` is the block that's being watched, or has none of its cells.
@@ -114,8 +108,4 @@ internal proof fn walks_end<n>(
   claim count == Int(ray.crosses(block))
 
   rays_in_blocks_are_in_grids(ray, grid, block)
-  unfold ray.has_met(block, now, count)
-  unfold ray.has_passed(grid, now)
-  unfold ray.is_yet_to_cross(block, now)
-  unfold ray.crosses(block)
 }
