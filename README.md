@@ -81,7 +81,7 @@ These are proved of the code that grids run, for quadtrees and octrees of every 
 
 The proofs' steps are in proofs/. The package also has a *plain tree*, with a value for each node, in node.stet and node_crossings.stet. Grids don't run that code, but the tests compare them with it. It's proved to agree with a plain array, to stay collapsed, and to be identical to any collapsed tree with the same cells. Its crossings are proved to cover just the time that a ray spends in the grid, in order and with the right values.
 
-**Your own proofs** can rest on these claims, as those in caller/main.stet do. `grid.cell(point)` is a cell's value in a claim, a loop over `cast` ends by `decreases _rest.most_left()`, and a function that edits a grid should require and claim `grid.is_collapsed(same)`. If your `same` calls two different values the same, make it a parameter of that function. `stet prove --thorough` then proves the package's claims again for your types, which takes a few minutes the first time. slow/caller.sh checks that it can. They can't rest on what's proved of `each_block`.
+**Your own proofs** can rest on these claims, as those in caller/main.stet do. `grid.cell(point)` is a cell's value in a claim, a loop over `cast` ends by `decreases _rest.most_left()`, and a function that edits a grid should require and claim `grid.is_collapsed(same)`. If your `same` calls two different values the same, make it a parameter of that function. `stet prove --thorough` then proves the package's claims again for your types, which takes a few minutes the first time. slow/caller.sh checks that it can. What's proved of `each_block` is in terms that your proofs can't name.
 
 ## What's only tested
 Grids are compared with a plain array at small sizes, and with the plain tree at every depth. slow/loads.sh checks the benchmarks' answers at full size. It takes two minutes, so run it by hand.
