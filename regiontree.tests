@@ -434,6 +434,30 @@ test "a function that tells apart more values than the grid's test gets what a c
   expect [tens, sums] == rebuilt
 }
 
+fn same_name(a: Text, b: Text) -> Bool { a.equals_no_case_ascii(b) }
+
+// A field of rye with some other crops, which are set in the order given.
+fn sown(depth: Int, crops: [(Point<2>, Text)]) -> Quadtree<Text> {
+  var field = Quadtree<Text>.new(depth, "rye")
+  for (point, crop) in crops { field.set(point, crop, same_name) }
+  field
+}
+
+test "the order of two edits doesn't change a grid, even if its test ignores case" {
+  a = sown(4, [([8, 0], "OATS"), ([0, 8], "oats")])
+  b = sown(4, [([0, 8], "oats"), ([8, 0], "OATS")])
+  expect plain.cube_points([0, 0], 16).all(point => a.get(point) == b.get(point))
+  expect a == b and Set.of([a, b]).size == 1
+}
+
+test "a value that no cell holds any longer isn't converted" {
+  field = sown(4, [([8, 0], "OATS"), ([0, 8], "oats"), ([8, 0], "rye")])
+  _ = field.map(crop => {
+    expect crop != "OATS"
+    crop.size
+  }, same)
+}
+
 // Fills lines along any axis, through the cells near one corner of a node, and often all of them.
 fn expect_lines_match<n>(seed: Int, depth: Int) {
   var rng = random.new(seed), grid = Grid<Int, n>.new(depth, 0), tree = Node<Int, n>.leaf(0)
