@@ -458,6 +458,59 @@ test "a value that no cell holds any longer isn't converted" {
   }, same)
 }
 
+// A grid that was made with `same_last_digit` keeps nothing but its cells. Mapping with the exact
+// test leaves just those, so the grid has to come back from that.
+fn expect_has_no_history<n>(grid: Grid<Int, n>) {
+  var held = Set<Int>()
+  grid.each_block(grid.bounds(), (_, value) => { _ = held.add(value) })
+  cells = grid.map(value => {
+    expect held.has(value)
+    value
+  }, same)
+
+  expect grid == cells.map(value => value, same_last_digit)
+}
+
+// Edits cells, boxes and lines, which often begin at the first cell of a node.
+fn loosely_edited<n>(edit rng: random.Rng, depth: Int) -> Grid<Int, n> {
+  var grid = Grid<Int, n>.new(depth, 0)
+  kinds = [2, 4, 10, 10][rng.below(4)]
+  for _ in 0..rng.below(100) {
+    value = 10 * rng.below(3) + rng.below(kinds)
+    step = max(grid.side() >> rng.below(4), 1)
+    var cell = samples.some_point<n>(edit rng, depth)
+    for edit coordinate in cell { coordinate = coordinate.round_down(step) }
+    match rng.below(8) {
+      0 => grid.fill(some_box<n>(edit rng, depth), value, same_last_digit)
+      1 => {
+        var line = Cube.around(cell, 0).region()
+        line.high[rng.below(n)] += rng.below(20)
+        grid.fill(line.intersection(grid.bounds()), value, same_last_digit)
+      }
+      2 => grid.fill(Cube.around(cell, rng.below(max(depth, 1))).region(), value, same_last_digit)
+      else => grid.set(cell, value, same_last_digit)
+    }
+
+    expect_has_no_history(grid)
+  }
+
+  grid
+}
+
+fn expect_loose_grids_have_no_history<n>(seed: Int, depth: Int) {
+  var rng = random.new(seed)
+  (a, b) = (loosely_edited<n>(edit rng, depth), loosely_edited<n>(edit rng, depth))
+  expect_has_no_history(a.map(x => x / 10 + 3 * x, same_last_digit))
+  expect_has_no_history(a.combine(b, (x, y) => x + y, same_last_digit))
+  expect_has_no_history(a.combine(b, (x, y) => x / 10 + y, same_last_digit))
+}
+
+test "a grid depends only on its cells, even if its test is loose" (seed: Int, size: u8) {
+  expect_loose_grids_have_no_history<1>(seed, Int(size) % 15)
+  expect_loose_grids_have_no_history<2>(seed, Int(size) % 9)
+  expect_loose_grids_have_no_history<3>(seed, Int(size) % 7)
+}
+
 // Fills lines along any axis, through the cells near one corner of a node, and often all of them.
 fn expect_lines_match<n>(seed: Int, depth: Int) {
   var rng = random.new(seed), grid = Grid<Int, n>.new(depth, 0), tree = Node<Int, n>.leaf(0)
