@@ -17,4 +17,4 @@
 - A box whose `high` isn't above its `low` on every axis is empty. Filling it succeeds and does nothing, wherever it is.
 - `each_block` takes any box, even one that reaches outside the grid, and doesn't cut blocks to fit it.
 - If `convert` or `merge` fails for several blocks, the call fails as it does for the first of them in Z order.
-- If `same` calls two different values the same, an edit may swap one for the other in cells that it doesn't name. `convert` and `merge` may also be called with either, even if no cell holds it any longer.
+- If `same` calls two different values the same, an edit may swap one for the other in cells that it doesn't name. `merge` may also be called with either, so it may get a pair of values that no cell has.

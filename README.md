@@ -69,7 +69,7 @@ These are proved of the code that grids run, for quadtrees and octrees of every 
 - `set` and `fill` are refused just when they name a cell outside the grid, and then change nothing. `combine` is refused just when the sizes differ.
 - No call changes a grid's size, and `map` and `combine` return a grid of the same size.
 - After `set`, `fill`, `map` or `combine`, each cell reads as it would in a plain array, and the tree is collapsed. For `set` and `fill`, that assumes a grid that was collapsed by the same test, as one is if you use one test throughout its life.
-- Collapsed grids with the same size and cells are identical, and `equals` is true of just those.
+- `equals` is true of two collapsed grids just when they have the same size and cells. If the test tells all values apart, such grids are identical, and so equal by `==`.
 - In a collapsed grid, a block is the largest node around it whose cells have one value.
 - In a collapsed grid, `each_block` visits each block that has a cell in the box just once, whole and with its value, and visits nothing else. If `visit` fails, the visits until then were of such blocks. This is about the calls that go through `visit_block` in page_visits.stet, which is the only place that calls `visit`.
 - Each way of making a ray gives the line that you asked for, and is refused just when its numbers are out of range or it's endless and has no direction.
@@ -85,6 +85,7 @@ The proofs' steps are in proofs/. The package also has a *plain tree*, with a va
 
 ## What's only tested
 Grids are compared with a plain array at small sizes, and with the plain tree at every depth. slow/loads.sh checks the benchmarks' answers at full size. It takes two minutes, so run it by hand.
+- That grids with the same cells are equal by `==` even if their test calls two different values the same, and that `map` then only converts values that cells hold.
 - That `each_block` goes in Z order and stops at the first failure, and `node_count`.
 - That a segment's crossings come in just the opposite order when it's reversed.
 - `map` and `combine` with a function that can fail, including which failure they pass on if there are several.

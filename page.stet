@@ -24,6 +24,9 @@ import ./tile { Builder, Slot, Tile, all_slots, slots_in, has_slot, only, slots_
 // `tile` has the value of each slot's first cell. The slots in `split` have other values too, and
 // each has a child. A child whose slots are single cells needs only a tile, and is called a brick.
 // So one of the two lists is empty, and the other has the children in order.
+//
+// If `same` is loose, the slots of one of the tile's patches may begin with different values. The
+// patch then has the value that its first slot begins with, so it too depends only on the cells.
 internal type Page<T: Owned, n> {
   internal readonly tile: Tile<T>,
   internal readonly split: u64,

@@ -14,6 +14,44 @@ internal fn Page.pad<T: Owned + Copy, n>(edit self, inside: u64, same: fn(T, T) 
   if inside != all_slots { @tile.paint(~inside, copy @tile.first(), same) }
 }
 
+// Gives `value` to some slots of the tile, once their children have it in their first cells.
+inline fn Page.paint<T: Owned + Copy, n>(
+  edit self,
+  depth: Depth,
+  slots: u64,
+  value: T,
+  same: fn(T, T) -> Bool,
+) {
+  proved require @has_children(depth), @tile.is_in_order()
+
+  claim @tile.is_in_order() and @has_children_of(old self)
+  claim if (old @tile).is_canonical(same) { @tile.is_painted(old @tile, slots, value, same) }
+
+  @tile.paint(slots, value, same)
+  @respell(depth, same)
+}
+
+// Gives each patch that begins at a split slot the value that the child begins with. That only
+// changes anything if `same` is loose.
+fn Page.respell<T: Owned + Copy, n>(edit self, depth: Depth, same: fn(T, T) -> Bool) {
+  proved require @has_children(depth), @tile.is_in_order()
+
+  claim @is_respelled(old self, same)
+
+  for slot in slots_in(@split & @tile.patch_starts()) {
+    invariant @is_respelled(old self, same)
+    decreases 64 - _rest.at()
+
+    proof find_child(self, depth, slot)
+    rank = @rank(slot)
+    if depth == page_levels<n>() {
+      @tile.respell(slot, @bricks[rank].first(), same)
+    } else {
+      @tile.respell(slot, @pages[rank].tile.first(), same)
+    }
+  }
+}
+
 // Gives a slot a child, which starts with the slot's value everywhere.
 fn Page.open<T: Owned + Copy, n>(edit self, depth: Depth, slot: Slot) {
   proved require @has_children(depth), @tile.is_in_order(), depth > 0, not has_slot(@split, slot)
@@ -247,7 +285,7 @@ internal simd fn Page.set<T: Owned + Copy, n>(
 
   spec filled = self
   proof masks_find_first_cells(point, depth)
-  if is_first { @tile.paint(only(slot), value, same) }
+  if is_first { @paint(depth, only(slot), value, same) }
   proof setting_ends(old self, filled, self, depth, point, value, same)
   (is_first and slot == 0) or @is_uniform()
 }
@@ -337,7 +375,7 @@ internal simd fn Page.fill<T: Owned + Copy, n>(
   }
 
   spec filled = self
-  if reach.begun != 0 { @tile.paint(reach.begun, value, same) }
+  if reach.begun != 0 { @paint(depth, reach.begun, value, same) }
   proof filling_ends(old self, filled, self, depth, region, reach.begun, value, same)
 }
 
@@ -467,7 +505,7 @@ internal simd fn Page.fill_line<T: Owned + Copy, n>(
     begun = line_between<n>(start, axis, max(-(-low >> depth), 0), end)
   }
 
-  if begun != 0 { @tile.paint(begun, value, same) }
+  if begun != 0 { @paint(depth, begun, value, same) }
   proof filling_ends(old self, filled, self, depth, region, begun, value, same)
 }
 

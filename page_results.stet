@@ -205,10 +205,12 @@ inline fn Draft.push_page<T: Owned + Copy, n>(
   proof pushing_keeps_draft(old self, self, slot, old child, same)
 }
 
-inline fn Draft.finish<T: Owned + Copy, n>(take self, same: fn(T, T) -> Bool) -> Page<T, n> {
-  spec depth = old @depth
-
-  proved require @is_sound(same), @tile.left == 0, @left == 0, @ready == 0
+inline fn Draft.finish<T: Owned + Copy, n>(
+  take self,
+  depth: Depth,
+  same: fn(T, T) -> Bool,
+) -> Page<T, n> {
+  proved require @is_sound(same), @depth == depth, @tile.left == 0, @left == 0, @ready == 0
 
   claim result.is_sound(depth, same) and result.is_split_within(old @wanted)
   claim every point: Point<n> { same(result.cell(depth, point), (old self).cell(point)) }
@@ -229,7 +231,8 @@ inline fn Draft.finish<T: Owned + Copy, n>(take self, same: fn(T, T) -> Bool) ->
     @bricks.shrink_to_fit()
   }
 
-  page = Page { tile, split: @split, pages: take @pages, bricks: take @bricks }
+  var page = Page { tile, split: @split, pages: take @pages, bricks: take @bricks }
+  page.respell(depth, same)
   proof drafts_make_pages(draft, page, same)
   page
 }
@@ -290,7 +293,7 @@ internal simd fn Page.map<T: Owned, n, U: Owned + Copy, E>(
       }
     }
 
-    slot = draft.tile.next_slot() else return draft.finish(same)
+    slot = draft.tile.next_slot() else return draft.finish(depth, same)
     (patch, value) = @tile.patch(slot)
     draft.add_patch(patch, convert(value), same)
   }
@@ -352,7 +355,7 @@ internal simd fn Page.combine<T: Owned, n, U: Owned, V: Owned + Copy, E>(
       }
     }
 
-    slot = draft.tile.next_slot() else return draft.finish(same)
+    slot = draft.tile.next_slot() else return draft.finish(depth, same)
     (patch, value) = @tile.merge_patches(other.tile, slot, merge)
     draft.add_patch(patch, value, same)
   }

@@ -459,7 +459,8 @@ test "a value that no cell holds any longer isn't converted" {
 }
 
 // A grid that was made with `same_last_digit` keeps nothing but its cells. Mapping with the exact
-// test leaves just those, so the grid has to come back from that.
+// test leaves just those, so the grid has to come back from that, unless a cell is swapped on the
+// way.
 fn expect_has_no_history<n>(grid: Grid<Int, n>) {
   var held = Set<Int>()
   grid.each_block(grid.bounds(), (_, value) => { _ = held.add(value) })
@@ -468,7 +469,8 @@ fn expect_has_no_history<n>(grid: Grid<Int, n>) {
     value
   }, same)
 
-  expect grid == cells.map(value => value, same_last_digit)
+  remade = cells.map(value => value, same_last_digit)
+  expect (grid == remade) == (cells == remade.map(value => value, same))
 }
 
 // Edits cells, boxes and lines, which often begin at the first cell of a node.

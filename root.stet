@@ -4,7 +4,7 @@ part proofs/root, proofs/root_unique, proofs/root_blocks
 
 import ./geometry { Cube, Depth, Point, Region }
 import ./node { is_equivalence, is_exact }
-import ./page { Page, Tally, Watch, begins, has_offset, is_within, reaches }
+import ./page { Page, Tally, Watch, has_offset, is_within, reaches }
 import ./slots {
   address_of, face_of, lie_alike, offset_in, page_levels, slot_of, top_slot_depth, top_slots,
 }
@@ -100,7 +100,7 @@ inline fn fill_top<T: Owned + Copy, n>(
   }
 
   spec filled = top
-  if region.low == [0; n] { top.pad(top_slots<n>(depth), same) }
+  top.pad(top_slots<n>(depth), same)
   proof padding_finishes_fill(old top, filled, top, depth, region, value, same)
 }
 
@@ -145,12 +145,12 @@ fn Root.set_slowly<T: Owned + Copy, n>(
   proof cells_are_their_boxes(point, depth)
   if edit self is :paged(top_depth, top) {
     spec before = top
-    has_changed = top.set(top_depth, point, value, same)
+    _ = top.set(top_depth, point, value, same)
     spec filled = top
-    if has_changed { top.pad(top_slots<n>(depth), same) }
+    top.pad(top_slots<n>(depth), same)
     proof padding_finishes_fill(before, filled, top, depth, region, value, same)
     proof uniform_tops_are_whole(top, depth)
-    if has_changed and top.is_uniform() { self = :whole(copy top.tile.first()) }
+    if top.is_uniform() { self = :whole(copy top.tile.first()) }
   } else {
     @fill(depth, Cube.around(point, 0).region(), value, same)
   }

@@ -24,7 +24,7 @@ type Planes = [u64; 3]
 internal type Tile<T: Owned> = few(Planes, [T; palette_size]) | many(Box<Spread<T>>)
 
 // `changes` has the slots whose value isn't the same as the one before. A run of slots between two
-// changes is always read at its start, so that it has one value even if `same` is loose.
+// changes has the value of its start throughout, even if `same` is loose.
 data Spread<T: Owned> { changes: u64, values: [T; 64] }
 
 internal fn only(slot: Slot) -> u64 { u64(1) << slot }
@@ -204,6 +204,22 @@ internal inline fn Tile.patch(self, slot: Slot) -> (u64, read T) {
   }
 }
 
+// The first slot of each patch.
+internal inline fn Tile.patch_starts(self) -> u64 {
+  match self {
+    :few(planes, _) => {
+      var starts = u64(0)
+      for position in 0..palette_size {
+        slots = slots_at(planes, position)
+        starts |= slots & ~(slots -% 1)
+      }
+
+      starts
+    }
+    :many(spread) => spread.changes | 1
+  }
+}
+
 inline fn Spread.run_start(self, slot: Slot) -> Slot {
   claim result == start_of_run(@changes, slot)
 
@@ -308,7 +324,7 @@ internal inline fn Builder.add<T: Owned + Copy>(
   proof overflow_is_crowded(old self, self, value, same)
 }
 
-internal inline fn Builder.finish(take self, same: fn(T, T) -> Bool) -> Tile<T> {
+internal inline fn Builder.finish<T: Owned + Copy>(take self, same: fn(T, T) -> Bool) -> Tile<T> {
   proved require @is_sound(same), @left == 0
 
   claim result.is_in_order() and result.is_canonical(same)
@@ -316,7 +332,9 @@ internal inline fn Builder.finish(take self, same: fn(T, T) -> Bool) -> Tile<T> 
 
   var spread = take @overflow else return :few(@planes, take @palette)
   spread.find_changes(all_slots, same)
-  proof runs_are_alike(spread, same)
+  spec uneven = spread
+  spread.even_out(all_slots)
+  proof evening_keeps_form(uneven, spread, same)
   :many(spread)
 }
 
@@ -386,6 +404,22 @@ fn Spread.find_changes(edit self, slots: u64, same: fn(T, T) -> Bool) {
   }
 
   @changes = found
+}
+
+// Where some slots carry on a run, gives the rest of that run the value of its start.
+fn Spread.even_out<T: Owned + Copy>(edit self, slots: u64) {
+  claim @is_evened(old self)
+
+  var rest = slots & ~(@changes | 1)
+  while rest != 0 {
+    invariant @is_evened(old self)
+    decreases rest
+
+    slot = rest.trailing_zeros()
+    run = @run(slot)
+    @store(run & ~slots_below(slot), copy @values[@run_start(slot)])
+    rest &= ~run & (rest - 1)
+  }
 }
 
 fn Spread.fits_in_palette(self, same: fn(T, T) -> Bool) -> Bool {
@@ -533,16 +567,52 @@ internal simd fn Tile.repaint<T: Owned + Copy>(
   if edit self is :many(spread) {
     spread.store(slots, value)
     spread.changes &= ~slots
-    spread.find_changes(slots ^ (slots <<% 1), same)
+    edges = slots ^ (slots <<% 1)
+    spread.find_changes(edges, same)
+    spec uneven = spread
+    spread.even_out(edges)
     proof if (old self).is_canonical(same) and old self is :many(before) {
       runs_are_alike(before, same)
-      runs_are_alike(spread, same)
+      evening_keeps_form(uneven, spread, same)
     }
 
     if not spread.fits_in_palette(same) { return }
   }
 
   self = @rebuilt(slots, value, same)
+}
+
+// Swaps the value of a slot's patch for `value`, if the two are the same.
+internal inline fn Tile.respell<T: Owned + Copy>(
+  edit self,
+  slot: Slot,
+  value: T,
+  same: fn(T, T) -> Bool,
+) {
+  proved require @is_in_order()
+
+  claim @is_in_order()
+  claim if (old self).is_canonical(same) { @is_painted(old self, 0, value, same) }
+
+  if not same(@get(slot), value) { return }
+  proof slots_are_in_palette(self, slot)
+  match edit self {
+    :few(planes, palette) => {
+      own = position_of(planes, slot)
+      for position in 0..palette_size {
+        if position == own or (own == 0 and slots_at(planes, position) == 0) {
+          palette[position] = value
+        }
+      }
+    }
+    :many(spread) => {
+      spec before = spread
+      spread.store(spread.run(slot), value)
+      proof if (old self).is_canonical(same) {
+        respelling_keeps_form(before, spread, slot, value, same)
+      }
+    }
+  }
 }
 
 // Returns a new tile that has `value` in some slots, and this tile's values in the others.

@@ -28,7 +28,7 @@ internal spec fn reaches<n>(region: Region<n>, slot: Slot, depth: Depth) -> Bool
 }
 
 // The box has a slot's first cell.
-internal spec fn begins<n>(region: Region<n>, slot: Slot, depth: Depth) -> Bool {
+spec fn begins<n>(region: Region<n>, slot: Slot, depth: Depth) -> Bool {
   opaque
 
   every axis in 0..n { begins_on(axis, region, slot, depth) }
@@ -171,7 +171,7 @@ proof fn parts_have_the_same_cells<n>(
   first_slot_is_at_the_corner<n>(depth - page_levels<n>())
 }
 
-internal proof fn first_slot_is_at_the_corner<n>(depth: Depth) {
+proof fn first_slot_is_at_the_corner<n>(depth: Depth) {
   claim every axis in 0..n { face_of<n>(0, axis, depth) == 0 }
 
   slots.origin_is_first<n>(depth)

@@ -34,6 +34,16 @@ internal spec fn Page.is_filled(
     }
 }
 
+// The page differs from `before` only by values in its tile that `same` can't tell apart.
+spec fn Page.is_respelled(self, before: Page<T, n>, same: fn(T, T) -> Bool) -> Bool {
+  @tile.is_in_order()
+    and @has_children_of(before)
+    and if before.tile.is_canonical(same) {
+      @tile.is_canonical(same)
+        and every slot in 0..64 { same(@tile.at(slot), before.tile.at(slot)) }
+    }
+}
+
 // What a cell has once a box is filled.
 internal spec fn Page.filled_cell(
   self,

@@ -163,7 +163,6 @@ spec fn is_top_filled<T: Owned, n>(
   }
 }
 
-// A fill that leaves the first cell's value alone needs no padding.
 proof fn padding_finishes_fill<T: Owned, n>(
   before: Page<T, n>,
   filled: Page<T, n>,
@@ -178,29 +177,19 @@ proof fn padding_finishes_fill<T: Owned, n>(
   require top_fits(before, depth),
     is_within(region, depth),
     filled.is_edit_of(before, top_depth, region)
-  require is_padding_of(after, filled, depth, same) or identical(after, filled)
+  require is_padding_of(after, filled, depth, same)
 
   claim top_fits(after, depth)
-  claim if is_padded(before, depth, same)
-      and filled.is_filled(before, top_depth, region, value, same)
-      and (is_padding_of(after, filled, depth, same)
-        or region.low != [0; n]
-        or same(before.tile.at(0), value)) {
+  claim if filled.is_filled(before, top_depth, region, value, same) {
     is_top_filled(after, before, depth, region, value, same)
   }
 
   prove every slot in 0..64 {
-    has_slot(top_slots<n>(depth), slot)
-      or not (reaches(region, slot, top_depth) or begins(region, slot, top_depth))
+    has_slot(top_slots<n>(depth), slot) or not reaches(region, slot, top_depth)
   } by {
     top_slots_are_in_grid<n>(depth, slot)
     page.slots_bound_a_box(region, slot, top_depth)
     unfold reaches(region, slot, top_depth)
-  }
-
-  prove begins(region, 0, top_depth) == (region.low == [0; n]) by {
-    page.first_slot_is_at_the_corner<n>(top_depth)
-    unfold begins(region, 0, top_depth)
   }
 
   prove every point: Point<n> {
@@ -214,7 +203,7 @@ proof fn padding_finishes_fill<T: Owned, n>(
 
   unfold filled.is_filled(before, top_depth, region, value, same)
   prove top_fits(filled, depth)
-  if is_padding_of(after, filled, depth, same) { padding_keeps_cells(filled, after, depth, same) }
+  padding_keeps_cells(filled, after, depth, same)
 }
 
 // What `try_set` leaves when it gives up.

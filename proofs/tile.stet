@@ -356,6 +356,71 @@ proof fn runs_are_alike<T: Owned>(spread: Spread<T>, same: fn(T, T) -> Bool) {
   }
 }
 
+// Each slot has the value that it had in `before`, or the one that its run's start had.
+spec fn Spread.is_evened(self, before: Spread<T>) -> Bool {
+  @changes == before.changes and every slot in 0..64 {
+    identical(@values[slot], before.values[slot])
+      or identical(@values[slot], before.values[start_of_run(@changes, slot)])
+  }
+}
+
+proof fn evening_keeps_form<T: Owned>(before: Spread<T>, after: Spread<T>, same: fn(T, T) -> Bool) {
+  require is_equivalence(same)
+  require before.knows_changes(same), after.is_evened(before)
+
+  claim after.knows_changes(same)
+  claim if is_crowded(before.values, 0, same) { is_crowded(after.values, 0, same) }
+  claim every slot in 0..64 {
+    same(after.values[start_of_run(after.changes, slot)], before.values[slot])
+  }
+
+  runs_are_alike(before, same)
+  same_values_keep_form(before, after, same)
+}
+
+proof fn respelling_keeps_form<T: Owned>(
+  before: Spread<T>,
+  after: Spread<T>,
+  slot: Slot,
+  value: T,
+  same: fn(T, T) -> Bool,
+) {
+  spec start = start_of_run(before.changes, slot)
+
+  require is_equivalence(same)
+  require before.knows_changes(same),
+    after.changes == before.changes,
+    same(before.values[start], value)
+  require every other in 0..64 {
+    identical(after.values[other], before.values[other])
+      or (identical(after.values[other], value) and start_of_run(before.changes, other) == start)
+  }
+
+  claim after.knows_changes(same)
+  claim if is_crowded(before.values, 0, same) { is_crowded(after.values, 0, same) }
+  claim every other in 0..64 { same(after.values[other], before.values[other]) }
+
+  runs_are_alike(before, same)
+  same_values_keep_form(before, after, same)
+}
+
+proof fn same_values_keep_form<T: Owned>(
+  before: Spread<T>,
+  after: Spread<T>,
+  same: fn(T, T) -> Bool,
+) {
+  require is_equivalence(same)
+  require before.knows_changes(same), after.changes == before.changes
+  require every slot in 0..64 { same(after.values[slot], before.values[slot]) }
+
+  claim after.knows_changes(same)
+  claim if is_crowded(before.values, 0, same) { is_crowded(after.values, 0, same) }
+
+  prove every slots: [Int; 8] {
+    if all_differ(before.values, 0, slots, same) { all_differ(after.values, 0, slots, same) }
+  }
+}
+
 internal proof fn masks_begin_at_lowest(mask: u64) {
   claim (mask == 0) == (mask.trailing_zeros() == 64)
   claim mask == 0 or has_slot(mask, mask.trailing_zeros())
