@@ -53,6 +53,23 @@ fn is_safe(planted: Quadtree<Bool>, flooded: Quadtree<Bool>) -> Bool {
   lost.equals(Quadtree<Bool>.new(planted.depth, false), same_flag)
 }
 
+// A crop's code has its kind in the last digit, and its variety in the others.
+fn same_kind(a: Int, b: Int) -> Bool { a % 10 == b % 10 }
+
+// A test that calls different values the same has to be a parameter.
+fn sow(edit field: Quadtree<Int>, plot: Region<2>, crop: Int, same: fn(Int, Int) -> Bool) {
+  proved require field.is_collapsed(same)
+
+  claim field.is_collapsed(same)
+  claim if succeeds {
+    every point: Point<2> {
+      if plot.has(point) { same(field.cell(point), crop) }
+    }
+  }
+
+  field.fill(plot, crop, same)
+}
+
 fn main() {
   var world = Octree<Voxel>.new(20, :rock)
   dig_well(edit world, Region { low: [0, 0, 0], high: [4, 4, 90] }, [0, 0, 0])
@@ -61,4 +78,7 @@ fn main() {
   }
 
   Console.print("{is_safe(Quadtree<Bool>.new(9, true), Quadtree<Bool>.new(9, false))}")
+
+  var field = Quadtree<Int>.new(9, 0)
+  sow(edit field, Region { low: [0, 0], high: [30, 90] }, 21, same_kind)
 }
