@@ -41,7 +41,8 @@ A `Quadtree<T>` has cells `[x, y]`, and an `Octree<T>` has cells `[x, y, z]`. Co
 | `side()`, `bounds()` | Return the grid's side, and the box of its cells | nothing |
 | `node_count()` | Counts the tree's nodes, however they're stored | the tree's size |
 
-- `same` is your equality test. It has to be reflexive, symmetric and transitive, so compare floats by their `bits()` if they may be NaN. Use one test throughout a grid's life. If it calls two different values the same, a cell may hold either.
+- `same` is your equality test. It has to be reflexive, symmetric and transitive, so compare floats by their `bits()` if they may be NaN. Use one test throughout a grid's life. If it calls two different values the same, a cell may hold either, even one that an edit doesn't name.
+- If your test isn't the cells' own `==`, compare grids with `equals`. By `==`, a grid that has a NaN isn't equal to itself, and one with -0.0 among its zeros differs from one without.
 - `convert` and `merge` are called for blocks and not for cells, and nearby blocks of one value may share a call. So they should depend only on their arguments. If one fails, so does the call.
 - To clip a box to the grid, fill `region.intersection(grid.bounds())`.
 - A box whose faces are at odd coordinates needs a few nodes for each cell of its boundary, so a huge one can use up your memory. Faces at multiples of a large power of two are cheap.
@@ -71,7 +72,7 @@ These are proved of the code that grids run, for quadtrees and octrees of every 
 - After `set`, `fill`, `map` or `combine`, each cell reads as it would in a plain array, and the tree is collapsed. For `set` and `fill`, that assumes a grid that was collapsed by the same test, as one is if you use one test throughout its life.
 - `equals` is true of two collapsed grids just when they have the same size and cells. If the test tells all values apart, such grids are identical, and so equal by `==`.
 - In a collapsed grid, a block is the largest node around it whose cells have one value.
-- In a collapsed grid, `each_block` visits each block that has a cell in the box just once, whole and with its value, and visits nothing else. If `visit` fails, the visits until then were of such blocks. This is about the calls that go through `visit_block` in page_visits.stet, which is the only place that calls `visit`.
+- In a collapsed grid, `each_block` visits each block that has a cell in the box just once, whole and with its value, and visits nothing else. If `visit` fails, the visits until then were of such blocks. That's proved of the walk that it hands your box to, and of the calls that go through `visit_block` in page_visits.stet, which is the only place that calls `visit`. The handing over is only tested.
 - Each way of making a ray gives the line that you asked for, and is refused just when its numbers are out of range or it's endless and has no direction.
 - A ray's crossings cover just the time that it spends in the grid, in order, with no gap or overlap. Each is a whole block with the right value. Each block that the ray crosses comes just once, and no other block comes.
 - A segment crosses the same blocks in both directions.
@@ -86,7 +87,7 @@ The proofs' steps are in proofs/. The package also has a *plain tree*, with a va
 ## What's only tested
 Grids are compared with a plain array at small sizes, and with the plain tree at every depth. slow/loads.sh checks the benchmarks' answers at full size. It takes two minutes, so run it by hand.
 - That grids with the same cells are equal by `==` even if their test calls two different values the same, and that `map` then only converts values that cells hold.
-- That `each_block` goes in Z order and stops at the first failure, and `node_count`.
+- That `each_block` goes in Z order and stops at the first failure, and `node_count`, a grid's `side` and a cube's `cell_count`.
 - That a segment's crossings come in just the opposite order when it's reversed.
 - `map` and `combine` with a function that can fail, including which failure they pass on if there are several.
 - The costs of `fill`, `map` and `combine`, by counting nodes and calls, and by repeating the work on blocks too large to go through cell by cell.
