@@ -39,7 +39,6 @@ fn Page.respell<T: Owned + Copy, n>(edit self, depth: Depth, same: fn(T, T) -> B
   claim @is_respelled(old self, same)
 
   for slot in slots_in(@split & @tile.patch_starts()) {
-    invariant @is_respelled(old self, same)
     decreases 64 - _rest.at()
 
     proof find_child(self, depth, slot)

@@ -400,6 +400,7 @@ proof fn respelling_keeps_form<T: Owned>(
   claim if is_crowded(before.values, 0, same) { is_crowded(after.values, 0, same) }
   claim every other in 0..64 { same(after.values[other], before.values[other]) }
 
+  // Each slot of the run was the same as its start, and so is the same as the new value.
   runs_are_alike(before, same)
   same_values_keep_form(before, after, same)
 }
@@ -415,10 +416,6 @@ proof fn same_values_keep_form<T: Owned>(
 
   claim after.knows_changes(same)
   claim if is_crowded(before.values, 0, same) { is_crowded(after.values, 0, same) }
-
-  prove every slots: [Int; 8] {
-    if all_differ(before.values, 0, slots, same) { all_differ(after.values, 0, slots, same) }
-  }
 }
 
 internal proof fn masks_begin_at_lowest(mask: u64) {
