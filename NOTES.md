@@ -1,10 +1,7 @@
 # Notes
 
 ## Open questions
-- SPEC.md doesn't say what happens to a box that reaches outside the grid. It's refused, as a plain array would refuse it, and a caller who wants it clipped says so.
-- SPEC.md leaves coordinate limits to the builder. That's taken to allow only sides that are powers of two, so a map of another size has to be padded.
-- SPEC.md has callers pass an equality test to each call, and doesn't say whether it may change during a grid's life. It's taken that it may not, and rule 1 needs that. If a grid was edited with a test that calls 1 and 11 the same, a later `fill` with `==` can leave 11 where it put 1, and turn a 1 outside its box into 11. Nothing warns of it. A grid could keep its test instead, but SPEC.md has it passed to each call.
-- SPEC.md doesn't say which value a cell holds if the test calls two different values the same. It's taken that either will do, anywhere in the grid: setting one corner to 11 can turn a block of 1 in the far corner into 11. Swapping them only where blocks collapse would be gentler, but pages save memory by keeping one value for all that are the same.
+- A save lists a value once, but a grid keeps a copy of it for every few blocks that have it. So if cells own memory, as a Text does, a short save with a long value in many blocks makes a large grid. The ticket gives no limit, so there's none, and its cost is taken to count that grid as one of "the trees involved". A caller who reads strangers' bytes should have the decoder refuse long values, or return a `Frozen`.
 
 ## Rules that must always hold
 1. Every cell reads as it would in a plain array that had the same fills, maps and combinations.
@@ -12,10 +9,17 @@
 3. A call that's refused changes nothing.
 4. A ray reports exactly the blocks that it crosses, each once, nearest first, with no rounding anywhere in the grid.
 5. If I can see you, you can see me: a segment crosses the same blocks in both directions.
-6. Work never grows with the number of cells. Combining costs in proportion to the two trees, and filling in proportion to the box's boundary.
+6. Work never grows with the number of cells. Combining costs in proportion to the two trees, and filling in proportion to the box's boundary. Saving, loading, diffing and applying cost in proportion to the trees and the bytes, however many different values there are, and whatever counts the bytes assert.
+7. If my decoder undoes my encoder, loading a save gives back the grid that I saved, and applying a patch to the earlier grid gives the later one.
+8. Grids of the same size and contents save to the same bytes, whatever edits produced them.
+9. No bytes, however hostile, crash a call or leave a grid half patched or uncollapsed.
 
 ## Other rules
+- A box that reaches outside the grid is refused, and a grid's side is a power of two.
+- A grid keeps one equality test for life, and rule 1 needs that. Values that the test calls the same may replace each other anywhere in the grid, even when combining.
 - A box whose `high` isn't above its `low` on every axis is empty. Filling it succeeds and does nothing, wherever it is.
 - `each_block` takes any box, even one that reaches outside the grid, and doesn't cut blocks to fit it.
 - If `convert` or `merge` fails for several blocks, the call fails as it does for the first of them in Z order.
 - If `same` calls two different values the same, `merge` may be called with either. So it may get a pair of values that no cell has, and fail for that pair.
+- Bytes whose mark and checksum are right are refused for their dimensions if that byte isn't the grid's, even if it's one that no grid has, such as 0.
+- The decoder is only called once nothing else can be refused. It gets the values in the order that they're listed, and the first failure is the one that's passed on.
