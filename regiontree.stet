@@ -4,9 +4,11 @@
 pub module
 
 import ./crossings
+import ./format
 import ./fraction
 import ./geometry
 import ./node { is_equivalence, is_exact }
+import ./outline { outline_of }
 import ./page { Tally }
 import ./ray as rays
 import ./root { Root }
@@ -234,6 +236,14 @@ pub fn Grid.equals(self, other: Grid<T, n>, same: fn(T, T) -> Bool) -> Bool {
   }
 
   @depth == other.depth and @root.equals(other.root, @depth, same)
+}
+
+// Returns the grid's bytes, in the form that README.md gives. `encode` is called for blocks and not
+// for cells. Values that the grid's test calls the same have to encode alike.
+pub fn Grid.save(self, encode: fn(T) -> List<u8>) -> List<u8> {
+  require 1 <= n <= 3
+
+  format.write(outline_of(@root, @depth, encode))
 }
 
 // If `same` tells all values apart, grids with the same cells can't differ in any way.

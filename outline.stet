@@ -1,0 +1,68 @@
+// What a save holds: a list of encoded values, and a tree whose leaves name them. This turns grids
+// into outlines, and format.stet turns those into bytes.
+
+import ./geometry { Cube, Depth, Point }
+import ./path { Path }
+import ./root { Root }
+
+internal data Outline<n> { depth: Depth, values: List<List<u8>>, top: Part<n> }
+
+// A node of the tree. A leaf has its value's position in the list.
+internal type Part<n> = listed(Size) | split(Parts<n>)
+
+// They're in the order of Cube.child.
+internal type Parts<n> = List<Part<n>> where it.size == 1 << n
+
+// Makes the parent of some children, which is a leaf if they're all the same leaf.
+internal fn join<n>(take children: Parts<n>) -> Part<n> {
+  :listed(first) = children[0] else return :split(children)
+  if children.all(child => child is :listed(at) and at == first) { return :listed(first) }
+  :split(children)
+}
+
+// Returns a leaf for an encoded value, and lists the value if this is its first use.
+fn leaf_for<n>(edit values: Set<List<u8>>, bytes: [u8]) -> Part<n> {
+  if values.position(bytes) is some(at) { return :listed(at) }
+  values.add(bytes)
+  :listed(values.size - 1)
+}
+
+// Values that encode alike are one value, so the outline may have fewer nodes than the grid.
+internal fn outline_of<T: Owned, n>(
+  tree: Root<T, n>,
+  depth: Depth,
+  encode: fn(T) -> List<u8>,
+) -> Outline<n> {
+  var values = Set<List<u8>>()
+  top = trace_cube(tree, depth, Cube<n>.root(depth), edit values, encode)
+  Outline { depth, values: values.into_list(), top }
+}
+
+// Returns the part for one of a grid's nodes.
+fn trace_cube<T: Owned, n>(
+  tree: Root<T, n>,
+  depth: Depth,
+  cube: Cube<n>,
+  edit values: Set<List<u8>>,
+  encode: fn(T) -> List<u8>,
+) -> Part<n> {
+  if block_depth(tree, depth, cube.corner) >= cube.depth {
+    return leaf_for<n>(edit values, encode(tree.get(cube.corner)))
+  }
+
+  var children = List<Part<n>>()
+  children.reserve_exact(1 << n)
+  for index in 0..1 << n {
+    // allow(deep-input): each call halves the cube, so there are at most 40 levels.
+    children.push(trace_cube(tree, depth, cube.child(index), edit values, encode))
+  }
+
+  join(children)
+}
+
+// The depth of the block that has a cell of the grid.
+fn block_depth<T: Owned, n>(tree: Root<T, n>, depth: Depth, cell: Point<n>) -> Depth {
+  var path = Path<T, n>.new(tree, depth)
+  path.start_at(cell)
+  path.find_block().0
+}
