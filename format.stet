@@ -1,9 +1,26 @@
 // The bytes of a save, in the form that README.md gives.
 
 import crc
-import cursor
+import cursor { Cursor }
 import leb128
-import ./outline { Outline, Part }
+import ./geometry { Depth }
+import ./outline { Outline, Part, join }
+
+// The bytes don't have the form of a save.
+pub data Damaged {}
+
+pub Damaged is Shown {
+  fn text(self) -> Text { "the bytes are damaged" }
+}
+
+// The bytes are for a grid that has `found` dimensions.
+pub data WrongDimensions { expected: Int, found: Int }
+
+pub WrongDimensions is Shown {
+  fn text(self) -> Text {
+    "the bytes are for a grid of {@found} dimensions, and not {@expected}"
+  }
+}
 
 const save_mark = "RTS1"
 
@@ -31,4 +48,51 @@ fn write_part<n>(edit out: List<u8>, part: Part<n>) {
       for child in children { write_part(edit out, child) }
     }
   }
+}
+
+internal fn read<n>(bytes: [u8]) -> Outline<n> fails Damaged | WrongDimensions {
+  checksum = bytes.le32(bytes.size - 4) else fail Damaged {}
+  body = bytes[..bytes.size - 4]
+  rest = body.strip_prefix(save_mark) else fail Damaged {}
+  if checksum != crc.crc32(0, body) { fail Damaged {} }
+
+  var input = cursor.new(rest)
+  outline = read_outline<n>(edit input) catch cursor.Error(_) { fail Damaged {} }
+  if not input.is_at_end() { fail Damaged {} }
+  outline
+}
+
+fn read_outline<n>(edit input: Cursor) -> Outline<n>
+    fails Damaged | WrongDimensions | cursor.Error {
+  dimensions = Int(input.u8())
+  if dimensions != n { fail WrongDimensions { expected: n, found: dimensions } }
+  depth = Depth.of(input.u8()) else fail Damaged {}
+  values = read_values(edit input)
+  top = read_part<n>(edit input, depth, values.size)
+  Outline { depth, values, top }
+}
+
+fn read_values(edit input: Cursor) -> List<List<u8>> fails cursor.Error {
+  // The count may be a lie, so no room is reserved for it. Each value takes at least a byte.
+  count = input.varint_size()
+  var values = List<List<u8>>()
+  for _ in 0..count { values.push(copy input.length_prefixed()) }
+  values
+}
+
+// Reads the subtree of a node whose side is 2^depth, and drops its needless splits.
+fn read_part<n>(edit input: Cursor, depth: Depth, value_count: Size) -> Part<n>
+    fails Damaged | cursor.Error {
+  number = input.varint_size()
+  if first_value <= number < first_value + value_count { return :listed(number - first_value) }
+  if number != split_number or depth == 0 { fail Damaged {} }
+
+  var children = List<Part<n>>()
+  children.reserve_exact(1 << n)
+  for _ in 0..1 << n {
+    // allow(deep-input): each call goes down one of the 40 levels.
+    children.push(read_part<n>(edit input, depth - 1, value_count))
+  }
+
+  join(children)
 }

@@ -2,9 +2,9 @@ import codec
 import random
 import ./geometry { max_depth }
 import ./plain { Array }
-import ./plain_bytes { save_of }
+import ./plain_bytes { number, save_of, sealed }
 import ./regiontree { Grid, Octree, Quadtree }
-import ./samples { same, some_box }
+import ./samples { same, scattered, some_box }
 
 fn hex(text: Str) -> List<u8> { codec.from_hex(text.replace(" ", "")) else panic("it's hex") }
 
@@ -87,4 +87,124 @@ test "other edits save to the same bytes, even if the test is loose" (seed: Int,
   expect_saves_have_no_history<1>(seed, depth)
   expect_saves_have_no_history<2>(seed, depth)
   expect_saves_have_no_history<3>(seed, depth)
+}
+
+data Unreadable { value: List<u8> }
+
+fn from_byte(bytes: [u8]) -> Int {
+  [byte] = bytes else fail Unreadable { value: bytes }
+  Int(byte)
+}
+
+fn load_flat(bytes: [u8]) -> Quadtree<Int> { Quadtree<Int>.load(bytes, from_byte, same) }
+
+expect load_flat(save_a) == grid_a()
+expect Octree<Int>.load(far_corner().save(to_byte), from_byte, same) == far_corner()
+
+test "values that decode alike are loaded as one" {
+  grid = Quadtree<Int>.load(save_a, _ => 1, same)
+  expect grid.node_count() == 1 and grid == Quadtree<Int>.new(2, 1)
+}
+
+fn expect_loads_back<n>(seed: Int, depth: Int) {
+  var rng = random.new(seed)
+  (grid, _, _) = scattered<n>(edit rng, depth)
+  (bytes, divisor) = (grid.save(to_byte), 1 + rng.below(4))
+  expect Grid<Int, n>.load(bytes, from_byte, same) == grid
+  expect Grid<Int, n>.load(bytes, value => from_byte(value) / divisor, same)
+    == grid.map(value => value / divisor, same)
+}
+
+test "a grid of any size loads as it was saved, or as its decoder maps it" (seed: Int, size: u8) {
+  depth = Int(size) % each(8, max_depth + 1)
+  expect_loads_back<1>(seed, depth)
+  expect_loads_back<2>(seed, depth)
+  expect_loads_back<3>(seed, depth)
+}
+
+test "cells that own memory load as they were saved" {
+  var crops = Quadtree<Text>.new(4, "")
+  crops.fill(regiontree.Region { low: [1, 2], high: [9, 16] }, "rye", (a, b) => a == b)
+  bytes = crops.save(crop => copy crop.bytes)
+  expect Quadtree<Text>.load(bytes, crop => crop.utf8_lossy(), (a, b) => a == b) == crops
+}
+
+test "an untidy save loads, and each value that it lists is decoded once" {
+  var decoded = List<Int>()
+  untidy = hex("52 54 53 31 02 01 03 01 08 01 07 01 07 00 03 04 03 83 00 0f a1 2c d8")
+  grid = Quadtree<Int>.load(untidy, bytes => {
+    decoded.push(from_byte(bytes))
+    from_byte(bytes)
+  }, same)
+
+  expect decoded == [8, 7, 7] and grid.node_count() == 1 and grid == Quadtree<Int>.new(1, 7)
+}
+
+test "a count, a length or a node may be padded to ten bytes, but no more" {
+  var sizes = [1; 3]
+  (at, size) = (each(0..3), each(2, 10, 11))
+  sizes[at] = size
+  bytes = sealed(concat([
+    hex("52 54 53 31 02 05"),
+    number(1, sizes[0]),
+    number(1, sizes[1]),
+    [7],
+    number(2, sizes[2]),
+  ]))
+
+  if size <= 10 {
+    expect load_flat(bytes) == Quadtree<Int>.new(5, 7)
+  } else {
+    expect load_flat(bytes) fails Damaged {}
+  }
+}
+
+test "a save with any byte changed, cut off or added is damaged" {
+  for at in 0..save_a.size {
+    expect load_flat(save_a[..at]) fails Damaged {}
+    for flipped in 1..256 {
+      var changed = copy save_a
+      changed[at] ^= u8(flipped)
+      expect load_flat(changed) fails Damaged {}
+    }
+  }
+
+  for added in 0..256 {
+    expect load_flat(concat([save_a, [u8(added)]])) fails Damaged {}
+  }
+}
+
+test "a save that splits a cell or announces 2^60 values is damaged" {
+  expect load_flat(hex("52 54 53 31 02 00 01 01 07 00 02 02 02 02 d4 c3 74 7a")) fails Damaged {}
+  expect load_flat(hex("52 54 53 31 02 02 80 80 80 80 80 80 80 80 10 53 b4 48 90")) fails Damaged {}
+}
+
+test "a right checksum doesn't make up for a wrong form" {
+  body = each(
+    "52 54 53 32 02 02 01 01 07 02",                             // Another mark
+    "52 54 53 31 02 29 01 01 07 02",                             // A depth of 41
+    "52 54 53 31 02 02 01 01 07 01",                             // A number that's only for patches
+    "52 54 53 31 02 02 01 01 07 03",                             // A value that isn't listed
+    "52 54 53 31 02 02 00 02",                                   // No values at all
+    "52 54 53 31 02 02 01 01 07 02 02",                          // A node left over
+    "52 54 53 31 02 02 01 01 07 82 80 80 80 80 80 80 80 80 02",  // 2^64 + 2
+    "52 54 53 31 02 02 80 80 80 80 80 20 01 07 02",              // 2^40 values
+    "52 54 53 31 02 02 01 80 80 80 80 80 20 07 02",              // A value of 2^40 bytes
+  )
+
+  expect load_flat(sealed(hex(body))) fails Damaged {}
+  for size in 0..save_a.size - 4 { expect load_flat(sealed(save_a[..size])) fails Damaged {} }
+}
+
+test "endless splits are damage, and don't use up the stack" {
+  bytes = sealed(concat([hex("52 54 53 31 02 28 01 01 07"), List.filled(1_000_000, u8(0))]))
+  expect load_flat(bytes) fails Damaged {}
+}
+
+expect Octree<Int>.load(save_a, from_byte, same) fails WrongDimensions { expected: 3, found: 2 }
+
+test "the decoder's failure is passed on, even for a value that no node uses" {
+  expect load_flat(sealed(hex("52 54 53 31 02 02 02 01 07 02 05 06 02"))) fails Unreadable {
+    value: [5, 6],
+  }
 }

@@ -1,5 +1,5 @@
-// What a save holds: a list of encoded values, and a tree whose leaves name them. This turns grids
-// into outlines, and format.stet turns those into bytes.
+// What a save holds: a list of encoded values, and a tree whose leaves name them. This goes between
+// grids and outlines, and format.stet between those and bytes.
 
 import ./geometry { Cube, Depth, Point }
 import ./path { Path }
@@ -65,4 +65,24 @@ fn block_depth<T: Owned, n>(tree: Root<T, n>, depth: Depth, cell: Point<n>) -> D
   var path = Path<T, n>.new(tree, depth)
   path.start_at(cell)
   path.find_block().0
+}
+
+// Gives the cells of a grid's cube the values that a part names.
+internal fn Part.paint<n, T: Owned + Copy>(
+  self,
+  edit tree: Root<T, n>,
+  depth: Depth,
+  cube: Cube<n>,
+  values: [T],
+  same: fn(T, T) -> Bool,
+) {
+  match self {
+    :listed(at) if cube.depth == 0 => tree.set(depth, cube.corner, values[at], same)
+    :listed(at) => tree.fill(depth, cube.region(), values[at], same)
+    :split(children) => {
+      for index, child in children {
+        child.paint(edit tree, depth, cube.child(index), values, same)
+      }
+    }
+  }
 }

@@ -26,6 +26,8 @@ pub type Ray<n> = rays.Ray<n>
 pub type InvalidRay = rays.InvalidRay
 pub type Crossing<T, n> = crossings.Crossing<T, n>
 pub type Crossings<T, n> = crossings.Crossings<T, n>
+pub type Damaged = format.Damaged
+pub type WrongDimensions = format.WrongDimensions
 
 // A value for each cell of a grid that has n dimensions and a side of 2^depth. Calls that make or
 // change values take `same`, the equality test for T. Use one test throughout a grid's life.
@@ -244,6 +246,21 @@ pub fn Grid.save(self, encode: fn(T) -> List<u8>) -> List<u8> {
   require 1 <= n <= 3
 
   format.write(outline_of(@root, @depth, encode))
+}
+
+// Makes a grid from a save. `decode` is called once for each value that the save lists.
+pub fn Grid.load<T: Owned + Copy, n, E>(
+  bytes: [u8],
+  decode: fn([u8]) -> T fails E,
+  same: fn(T, T) -> Bool,
+) -> Grid<T, n> fails Damaged | WrongDimensions | E {
+  require 1 <= n <= 3
+
+  save = format.read<n>(bytes)
+  values = save.values.map(value => decode(value))
+  var tree = Root<T, n>.whole(values[0])
+  save.top.paint(edit tree, save.depth, Cube<n>.root(save.depth), values, same)
+  Grid { depth: save.depth, root: tree }
 }
 
 // If `same` tells all values apart, grids with the same cells can't differ in any way.
