@@ -1,4 +1,4 @@
-// The bytes of a save, in the form that README.md gives.
+// The bytes of a save or a patch, in the form that README.md gives.
 
 import crc
 import cursor { Cursor }
@@ -23,25 +23,37 @@ pub WrongDimensions is Shown {
 }
 
 const save_mark = "RTS1"
+const patch_mark = "RTP1"
 
-// A node's number is this for a split, or else its value's position plus `first_value`.
+// The numbers that stand for nodes. A listed value's is its position plus `first_value`.
 const split_number = 0
+const kept_number = 1
 const first_value = 2
 
 internal fn write<n>(outline: Outline<n>) -> List<u8> {
+  var out = write_body(outline)
+  out.put_le32(crc.crc32(0, out))
+  out
+}
+
+// The checksum that an outline's bytes end with.
+internal fn checksum_of<n>(outline: Outline<n>) -> u32 { crc.crc32(0, write_body(outline)) }
+
+fn write_body<n>(outline: Outline<n>) -> List<u8> {
   var out = List<u8>()
-  out.extend(save_mark)
+  out.extend(if outline.base is none { save_mark } else { patch_mark })
   out.push(u8(n))
   out.push(u8(outline.depth))
+  if outline.base is some(base) { out.put_le32(base) }
   leb128.put(edit out, u64(outline.values.size))
   for value in outline.values { cursor.put_length_prefixed(edit out, value) }
   write_part(edit out, outline.top)
-  out.put_le32(crc.crc32(0, out))
   out
 }
 
 fn write_part<n>(edit out: List<u8>, part: Part<n>) {
   match part {
+    :kept => leb128.put(edit out, kept_number)
     :listed(at) => leb128.put(edit out, u64(first_value + at))
     :split(children) => {
       leb128.put(edit out, split_number)
@@ -69,7 +81,7 @@ fn read_outline<n>(edit input: Cursor) -> Outline<n>
   depth = Depth.of(input.u8()) else fail Damaged {}
   values = read_values(edit input)
   top = read_part<n>(edit input, depth, values.size)
-  Outline { depth, values, top }
+  Outline { depth, base: none, values, top }
 }
 
 fn read_values(edit input: Cursor) -> List<List<u8>> fails cursor.Error {

@@ -2,8 +2,8 @@ import codec
 import random
 import ./geometry { max_depth }
 import ./plain { Array }
-import ./plain_bytes { number, save_of, sealed }
-import ./regiontree { Grid, Octree, Quadtree }
+import ./plain_bytes { number, patch_of, save_of, sealed }
+import ./regiontree { Grid, Octree, Quadtree, Region, SizeMismatch }
 import ./samples { same, scattered, some_box }
 
 fn hex(text: Str) -> List<u8> { codec.from_hex(text.replace(" ", "")) else panic("it's hex") }
@@ -72,7 +72,7 @@ fn expect_saves_have_no_history<n>(seed: Int, depth: Int) {
     grid.fill(some_box<n>(edit rng, depth), rng.below(30), same_last_digit)
   }
 
-  var blocks = List<(regiontree.Region<n>, Int)>(), other = Grid<Int, n>.new(depth, 41)
+  var blocks = List<(Region<n>, Int)>(), other = Grid<Int, n>.new(depth, 41)
   grid.each_block(grid.bounds(), (cube, value) => blocks.push((cube.region(), value)))
   rng.shuffle(edit blocks)
   for (region, value) in blocks {
@@ -124,7 +124,7 @@ test "a grid of any size loads as it was saved, or as its decoder maps it" (seed
 
 test "cells that own memory load as they were saved" {
   var crops = Quadtree<Text>.new(4, "")
-  crops.fill(regiontree.Region { low: [1, 2], high: [9, 16] }, "rye", (a, b) => a == b)
+  crops.fill(Region { low: [1, 2], high: [9, 16] }, "rye", (a, b) => a == b)
   bytes = crops.save(crop => copy crop.bytes)
   expect Quadtree<Text>.load(bytes, crop => crop.utf8_lossy(), (a, b) => a == b) == crops
 }
@@ -207,4 +207,35 @@ test "the decoder's failure is passed on, even for a value that no node uses" {
   expect load_flat(sealed(hex("52 54 53 31 02 02 02 01 07 02 05 06 02"))) fails Unreadable {
     value: [5, 6],
   }
+}
+
+fn grid_b() -> Quadtree<Int> { sevens_but([0, 3], 5) }
+
+const a_to_b =
+  hex("52 54 50 31 02 02 df 16 58 23 02 01 07 01 05 00 02 01 00 01 01 03 01 01 80 4e 22 85")
+
+const a_to_a = hex("52 54 50 31 02 02 df 16 58 23 00 01 6d cb 6b 79")
+const corner_to_zeros = hex("52 54 50 31 03 28 bf 2d 9c 20 01 01 00 02 6d 77 c5 84")
+
+expect grid_a().diff(grid_b(), to_byte) == a_to_b
+expect grid_a().diff(grid_a(), to_byte) == a_to_a
+expect far_corner().diff(Octree<Int>.new(max_depth, 0), to_byte) == corner_to_zeros
+expect grid_a().diff(Quadtree<Int>.new(3, 7), to_byte) fails SizeMismatch { side: 4, other_side: 8 }
+expect load_flat(a_to_b) fails Damaged {}
+
+fn expect_patch_matches<n>(seed: Int, depth: Int) {
+  var rng = random.new(seed), grid = Grid<Int, n>.new(depth, 0), array = Array<n>.new(1 << depth)
+  (kinds, width) = (2 + rng.below(12), 1 + rng.below(3))
+  scribble(edit rng, edit grid, edit array, kinds)
+  var later = copy grid, later_array = copy array
+  scribble(edit rng, edit later, edit later_array, kinds)
+  expect grid.diff(later, value => in_groups(value, width))
+    == patch_of(array, later_array, value => in_groups(value, width))
+  expect later.diff(grid, to_byte) == patch_of(later_array, array, to_byte)
+}
+
+test "a patch is that of two plain arrays with the grids' cells" (seed: Int, size: u8) {
+  expect_patch_matches<1>(seed, Int(size) % 9)
+  expect_patch_matches<2>(seed, Int(size) % 6)
+  expect_patch_matches<3>(seed, Int(size) % 4)
 }

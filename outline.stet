@@ -1,20 +1,22 @@
-// What a save holds: a list of encoded values, and a tree whose leaves name them. This goes between
-// grids and outlines, and format.stet between those and bytes.
+// What a save or a patch holds: a list of encoded values, and a tree whose leaves name them. This
+// goes between grids and outlines, and format.stet between those and bytes.
 
 import ./geometry { Cube, Depth, Point }
 import ./path { Path }
 import ./root { Root }
 
-internal data Outline<n> { depth: Depth, values: List<List<u8>>, top: Part<n> }
+// Only a patch has a `base`, which is the checksum of the earlier grid's save.
+internal data Outline<n> { depth: Depth, base: u32?, values: List<List<u8>>, top: Part<n> }
 
-// A node of the tree. A leaf has its value's position in the list.
-internal type Part<n> = listed(Size) | split(Parts<n>)
+// A node of the tree. A leaf has its value's position in the list, unless a patch keeps its cells.
+internal type Part<n> = kept | listed(Size) | split(Parts<n>)
 
 // They're in the order of Cube.child.
 internal type Parts<n> = List<Part<n>> where it.size == 1 << n
 
 // Makes the parent of some children, which is a leaf if they're all the same leaf.
 internal fn join<n>(take children: Parts<n>) -> Part<n> {
+  if children.all(child => child is :kept) { return :kept }
   :listed(first) = children[0] else return :split(children)
   if children.all(child => child is :listed(at) and at == first) { return :listed(first) }
   :split(children)
@@ -35,7 +37,7 @@ internal fn outline_of<T: Owned, n>(
 ) -> Outline<n> {
   var values = Set<List<u8>>()
   top = trace_cube(tree, depth, Cube<n>.root(depth), edit values, encode)
-  Outline { depth, values: values.into_list(), top }
+  Outline { depth, base: none, values: values.into_list(), top }
 }
 
 // Returns the part for one of a grid's nodes.
@@ -67,6 +69,49 @@ fn block_depth<T: Owned, n>(tree: Root<T, n>, depth: Depth, cell: Point<n>) -> D
   path.find_block().0
 }
 
+// Returns the outline of a patch, given those of two saves that have the same depth.
+internal fn patch_between<n>(earlier: Outline<n>, later: Outline<n>, base: u32) -> Outline<n> {
+  var values = Set<List<u8>>()
+  top = compare(earlier.top, earlier.values, later.top, later.values, edit values)
+  Outline { depth: later.depth, base, values: values.into_list(), top }
+}
+
+// Returns a patch's part for one node. It only goes down where the later tree is split.
+fn compare<n>(
+  earlier: Part<n>,
+  earlier_values: [List<u8>],
+  later: Part<n>,
+  later_values: [List<u8>],
+  edit values: Set<List<u8>>,
+) -> Part<n> {
+  match later {
+    :kept => :kept
+    :listed(at) => {
+      // A split has two different values in it, so it can't agree with a leaf.
+      if earlier is :listed(was) and earlier_values[was] == later_values[at] { return :kept }
+      leaf_for<n>(edit values, later_values[at])
+    }
+    :split(later_children) => {
+      var children = List<Part<n>>()
+      children.reserve_exact(1 << n)
+      for index, child in later_children {
+        children.push(
+          compare(earlier.child(index), earlier_values, child, later_values, edit values)
+        )
+      }
+
+      join(children)
+    }
+  }
+}
+
+// A leaf stands for each of its own children.
+fn Part.child(self, index: Int) -> read Part<n> {
+  require 0 <= index < 1 << n
+
+  if self is :split(children) { children[index] } else { self }
+}
+
 // Gives the cells of a grid's cube the values that a part names.
 internal fn Part.paint<n, T: Owned + Copy>(
   self,
@@ -77,6 +122,7 @@ internal fn Part.paint<n, T: Owned + Copy>(
   same: fn(T, T) -> Bool,
 ) {
   match self {
+    :kept => {}
     :listed(at) if cube.depth == 0 => tree.set(depth, cube.corner, values[at], same)
     :listed(at) => tree.fill(depth, cube.region(), values[at], same)
     :split(children) => {

@@ -1,5 +1,5 @@
-// The model that saves are tested against. It follows the words of the form in README.md, cell by
-// cell, and calls nothing in the package.
+// The model that saves and patches are tested against. It follows the words of the form in
+// README.md, cell by cell, and calls nothing in the package.
 
 import crc
 import ./plain { Array, cube_points }
@@ -19,12 +19,18 @@ type Lists { values: List<List<u8>> = [], nodes: List<u8> = [] }
 
 fn Lists.add_node<n>(
   edit self,
+  earlier: Array<n>?,
   array: Array<n>,
   corner: [Int; n],
   side: Int,
   encode: fn(Int) -> List<u8>,
 ) {
   cells = cube_points(corner, side)
+  if earlier is some(was) and cells.all(cell => encode(was.get(cell)) == encode(array.get(cell))) {
+    @nodes.append(number(1))
+    return
+  }
+
   first = encode(array.get(corner))
   if cells.all(cell => encode(array.get(cell)) == first) {
     if not @values.has(first) { @values.push(first) }
@@ -36,7 +42,7 @@ fn Lists.add_node<n>(
   for half in cube_points([0; n], 2) {
     var start = corner
     for axis in 0..n { start[axis] += half[axis] * side / 2 }
-    @add_node(array, start, side / 2, encode)
+    @add_node(earlier, array, start, side / 2, encode)
   }
 }
 
@@ -46,6 +52,13 @@ fn Lists.bytes(self) -> List<u8> {
 
 pub fn save_of<n>(array: Array<n>, encode: fn(Int) -> List<u8>) -> List<u8> {
   var lists = Lists {}
-  lists.add_node(array, [0; n], array.side, encode)
+  lists.add_node<n>(none, array, [0; n], array.side, encode)
   sealed(concat(["RTS1", [u8(n), u8(array.side.trailing_zeros())], lists.bytes()]))
+}
+
+pub fn patch_of<n>(earlier: Array<n>, later: Array<n>, encode: fn(Int) -> List<u8>) -> List<u8> {
+  var lists = Lists {}
+  lists.add_node<n>(earlier, later, [0; n], later.side, encode)
+  base = save_of(earlier, encode)
+  sealed(concat(["RTP1", base[4..6], base.last_items(4), lists.bytes()]))
 }

@@ -8,7 +8,7 @@ import ./format
 import ./fraction
 import ./geometry
 import ./node { is_equivalence, is_exact }
-import ./outline { outline_of }
+import ./outline { outline_of, patch_between }
 import ./page { Tally }
 import ./ray as rays
 import ./root { Root }
@@ -51,7 +51,7 @@ OutOfBounds is Shown {
   }
 }
 
-// Two grids of different sizes can't be combined.
+// Two grids of different sizes can't be combined, and no patch goes between them.
 pub data SizeMismatch { side: Int, other_side: Int }
 
 SizeMismatch is Shown {
@@ -261,6 +261,19 @@ pub fn Grid.load<T: Owned + Copy, n, E>(
   var tree = Root<T, n>.whole(values[0])
   save.top.paint(edit tree, save.depth, Cube<n>.root(save.depth), values, same)
   Grid { depth: save.depth, root: tree }
+}
+
+// Returns a patch from this grid to a later one. Cells agree if their values encode alike.
+pub fn Grid.diff(self, later: Grid<T, n>, encode: fn(T) -> List<u8>) -> List<u8>
+    fails SizeMismatch {
+  require 1 <= n <= 3
+
+  if @depth != later.depth {
+    fail SizeMismatch { side: @side(), other_side: later.side() }
+  }
+
+  (before, after) = (outline_of(@root, @depth, encode), outline_of(later.root, @depth, encode))
+  format.write(patch_between(before, after, format.checksum_of(before)))
 }
 
 // If `same` tells all values apart, grids with the same cells can't differ in any way.
