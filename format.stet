@@ -6,7 +6,7 @@ import leb128
 import ./geometry { Depth }
 import ./outline { Outline, Part, join }
 
-// The bytes don't have the form of a save.
+// The bytes don't have the form of a save, or of a patch, whichever was wanted.
 pub data Damaged {}
 
 pub Damaged is Shown {
@@ -22,8 +22,10 @@ pub WrongDimensions is Shown {
   }
 }
 
-const save_mark = "RTS1"
-const patch_mark = "RTP1"
+internal table Kind | mark: Str {
+  save              | "RTS1"
+  patch             | "RTP1"
+}
 
 // The numbers that stand for nodes. A listed value's is its position plus `first_value`.
 const split_number = 0
@@ -41,7 +43,7 @@ internal fn checksum_of<n>(outline: Outline<n>) -> u32 { crc.crc32(0, write_body
 
 fn write_body<n>(outline: Outline<n>) -> List<u8> {
   var out = List<u8>()
-  out.extend(if outline.base is none { save_mark } else { patch_mark })
+  out.extend(if outline.base is none { Kind.save.mark } else { Kind.patch.mark })
   out.push(u8(n))
   out.push(u8(outline.depth))
   if outline.base is some(base) { out.put_le32(base) }
@@ -62,26 +64,27 @@ fn write_part<n>(edit out: List<u8>, part: Part<n>) {
   }
 }
 
-internal fn read<n>(bytes: [u8]) -> Outline<n> fails Damaged | WrongDimensions {
+internal fn read<n>(bytes: [u8], kind: Kind) -> Outline<n> fails Damaged | WrongDimensions {
   checksum = bytes.le32(bytes.size - 4) else fail Damaged {}
   body = bytes[..bytes.size - 4]
-  rest = body.strip_prefix(save_mark) else fail Damaged {}
+  rest = body.strip_prefix(kind.mark) else fail Damaged {}
   if checksum != crc.crc32(0, body) { fail Damaged {} }
 
   var input = cursor.new(rest)
-  outline = read_outline<n>(edit input) catch cursor.Error(_) { fail Damaged {} }
+  outline = read_outline<n>(edit input, kind) catch cursor.Error(_) { fail Damaged {} }
   if not input.is_at_end() { fail Damaged {} }
   outline
 }
 
-fn read_outline<n>(edit input: Cursor) -> Outline<n>
+fn read_outline<n>(edit input: Cursor, kind: Kind) -> Outline<n>
     fails Damaged | WrongDimensions | cursor.Error {
   dimensions = Int(input.u8())
   if dimensions != n { fail WrongDimensions { expected: n, found: dimensions } }
   depth = Depth.of(input.u8()) else fail Damaged {}
+  base: u32? = if kind == :patch { input.le32() } else { none }
   values = read_values(edit input)
-  top = read_part<n>(edit input, depth, values.size)
-  Outline { depth, base: none, values, top }
+  top = read_part<n>(edit input, kind, depth, values.size)
+  Outline { depth, base, values, top }
 }
 
 fn read_values(edit input: Cursor) -> List<List<u8>> fails cursor.Error {
@@ -93,17 +96,18 @@ fn read_values(edit input: Cursor) -> List<List<u8>> fails cursor.Error {
 }
 
 // Reads the subtree of a node whose side is 2^depth, and drops its needless splits.
-fn read_part<n>(edit input: Cursor, depth: Depth, value_count: Size) -> Part<n>
+fn read_part<n>(edit input: Cursor, kind: Kind, depth: Depth, value_count: Size) -> Part<n>
     fails Damaged | cursor.Error {
   number = input.varint_size()
   if first_value <= number < first_value + value_count { return :listed(number - first_value) }
+  if number == kept_number and kind == :patch { return :kept }
   if number != split_number or depth == 0 { fail Damaged {} }
 
   var children = List<Part<n>>()
   children.reserve_exact(1 << n)
   for _ in 0..1 << n {
     // allow(deep-input): each call goes down one of the 40 levels.
-    children.push(read_part<n>(edit input, depth - 1, value_count))
+    children.push(read_part<n>(edit input, kind, depth - 1, value_count))
   }
 
   join(children)

@@ -3,7 +3,7 @@ import random
 import ./geometry { max_depth }
 import ./plain { Array }
 import ./plain_bytes { number, patch_of, save_of, sealed }
-import ./regiontree { Grid, Octree, Quadtree, Region, SizeMismatch }
+import ./regiontree { Grid, Octree, Quadtree, Region, SizeMismatch, WrongGrid }
 import ./samples { same, scattered, some_box }
 
 fn hex(text: Str) -> List<u8> { codec.from_hex(text.replace(" ", "")) else panic("it's hex") }
@@ -238,4 +238,127 @@ test "a patch is that of two plain arrays with the grids' cells" (seed: Int, siz
   expect_patch_matches<1>(seed, Int(size) % 9)
   expect_patch_matches<2>(seed, Int(size) % 6)
   expect_patch_matches<3>(seed, Int(size) % 4)
+}
+
+test "a patch applies once, and is then for another grid" {
+  var grid = grid_a()
+  grid.apply(a_to_a, to_byte, from_byte, same)
+  expect grid == grid_a()
+
+  grid.apply(a_to_b, to_byte, from_byte, same)
+  expect grid == grid_b()
+  expect grid.apply(a_to_b, to_byte, from_byte, same) fails WrongGrid {}
+  expect grid == grid_b()
+}
+
+test "a patch can collapse the largest octree" {
+  var grid = far_corner()
+  grid.apply(corner_to_zeros, to_byte, from_byte, same)
+  expect grid.node_count() == 1 and grid == Octree<Int>.new(max_depth, 0)
+}
+
+fn refuse_five(bytes: [u8]) -> Int {
+  if bytes == [5] { fail Unreadable { value: bytes } }
+  from_byte(bytes)
+}
+
+test "a patch that's refused changes nothing" {
+  var grid = grid_a(), larger = Quadtree<Int>.new(3, 7), solid = Octree<Int>.new(2, 7)
+  expect grid.apply(a_to_b, to_byte, refuse_five, same) fails Unreadable { value: [5] }
+  expect grid.apply(save_a, to_byte, from_byte, same) fails Damaged {}
+  expect larger.apply(a_to_b, to_byte, from_byte, same) fails SizeMismatch {
+    side: 8,
+    other_side: 4,
+  }
+
+  expect solid.apply(a_to_b, to_byte, from_byte, same) fails WrongDimensions {
+    expected: 3,
+    found: 2,
+  }
+
+  for size in 0..a_to_b.size - 4 {
+    expect grid.apply(sealed(a_to_b[..size]), to_byte, from_byte, same) fails Damaged {}
+  }
+
+  expect grid == grid_a() and grid.get([1, 0]) == 9
+  expect larger == Quadtree<Int>.new(3, 7) and solid == Octree<Int>.new(2, 7)
+}
+
+test "an untidy patch leaves a collapsed grid, and each value that it lists is decoded once" {
+  var grid = grid_a(), calls = 0
+  values = hex("03 01 08 01 07 01 07")
+  nodes = hex("00 00 01 84 00 03 01 00 01 01 01 01 00 03 04 01 03 81 00")
+  grid.apply(sealed(concat([a_to_b[..10], values, nodes])), to_byte, bytes => {
+    calls += 1
+    from_byte(bytes)
+  }, same)
+
+  expect calls == 3 and grid == Quadtree<Int>.new(2, 7)
+}
+
+test "a patch leaves alone the cells where the two grids encode alike" {
+  var grid = sevens_but([1, 0], 17)
+  grid.apply(grid.diff(grid_b(), last_digit), last_digit, from_byte, same)
+  expect grid.get([1, 0]) == 17 and grid.get([0, 3]) == 5
+}
+
+fn expect_patches_apply<n>(seed: Int, depth: Int) {
+  var rng = random.new(seed)
+  (earlier, _, corners) = scattered<n>(edit rng, depth)
+  var edited = copy earlier
+  for corner in corners {
+    if rng.chance(0.3) { edited.set(corner, rng.below(3), same) }
+  }
+
+  for later in [edited, scattered<n>(edit rng, depth).0] {
+    var grid = copy earlier
+    grid.apply(earlier.diff(later, to_byte), to_byte, from_byte, same)
+    expect grid == later
+  }
+}
+
+test "a patch turns the earlier grid into the later one, at any size" (seed: Int, size: u8) {
+  depth = Int(size) % each(8, max_depth + 1)
+  expect_patches_apply<1>(seed, depth)
+  expect_patches_apply<2>(seed, depth)
+  expect_patches_apply<3>(seed, depth)
+}
+
+// Changes, drops or adds a few bytes, mostly with small numbers, and makes the checksum right.
+fn forged(edit rng: random.Rng, bytes: [u8]) -> List<u8> {
+  var body = copy bytes[..bytes.size - 4]
+  for _ in 0..=rng.below(3) {
+    (at, byte) = (rng.below(body.size), u8(rng.below(if rng.chance(0.8) { 5 } else { 256 })))
+    match rng.below(6) {
+      0 => { _ = body.remove(at) }
+      1 => body.insert(at, byte)
+      else => body[at] = byte
+    }
+  }
+
+  sealed(body)
+}
+
+// Mapping makes the one collapsed tree that has a grid's cells.
+fn is_collapsed<n>(grid: Grid<Int, n>) -> Bool { grid == grid.map(value => value, same) }
+
+fn expect_forgeries_do_no_harm<n>(seed: Int, depth: Int) {
+  var rng = random.new(seed)
+  (earlier, later) = (scattered<n>(edit rng, depth).0, scattered<n>(edit rng, depth).0)
+  (save, patch) = (later.save(to_byte), earlier.diff(later, to_byte))
+  for _ in 0..10 {
+    loaded = Grid<Int, n>.load(forged(edit rng, save), from_byte, same) catch _ { earlier }
+    expect is_collapsed(loaded)
+
+    var grid = copy earlier
+    grid.apply(forged(edit rng, patch), to_byte, from_byte, same) catch _ { expect grid == earlier }
+    expect is_collapsed(grid)
+  }
+}
+
+test "forged bytes are refused or make a collapsed grid" (seed: Int, size: u8) {
+  depth = Int(size) % each(5, max_depth + 1)
+  expect_forgeries_do_no_harm<1>(seed, depth)
+  expect_forgeries_do_no_harm<2>(seed, depth)
+  expect_forgeries_do_no_harm<3>(seed, depth)
 }

@@ -60,6 +60,13 @@ SizeMismatch is Shown {
   }
 }
 
+// A patch was made from a grid whose save has another checksum.
+pub data WrongGrid {}
+
+WrongGrid is Shown {
+  fn text(self) -> Text { "the patch is for another grid" }
+}
+
 // Makes a grid whose side is 2^depth, with `value` in every cell.
 pub fn Grid.new(depth: Depth, take value: T) -> Grid<T, n> {
   require 1 <= n <= 3
@@ -256,7 +263,7 @@ pub fn Grid.load<T: Owned + Copy, n, E>(
 ) -> Grid<T, n> fails Damaged | WrongDimensions | E {
   require 1 <= n <= 3
 
-  save = format.read<n>(bytes)
+  save = format.read<n>(bytes, :save)
   values = save.values.map(value => decode(value))
   var tree = Root<T, n>.whole(values[0])
   save.top.paint(edit tree, save.depth, Cube<n>.root(save.depth), values, same)
@@ -274,6 +281,28 @@ pub fn Grid.diff(self, later: Grid<T, n>, encode: fn(T) -> List<u8>) -> List<u8>
 
   (before, after) = (outline_of(@root, @depth, encode), outline_of(later.root, @depth, encode))
   format.write(patch_between(before, after, format.checksum_of(before)))
+}
+
+// Edits the grid by a patch, or else changes nothing. `decode` is called once for each value that
+// the patch lists. `encode` is for the checksum that tells whether the patch is for this grid, so
+// even a small patch takes as long as a save.
+pub fn Grid.apply<T: Owned + Copy, n, E>(
+  edit self,
+  bytes: [u8],
+  encode: fn(T) -> List<u8>,
+  decode: fn([u8]) -> T fails E,
+  same: fn(T, T) -> Bool,
+) fails Damaged | WrongDimensions | SizeMismatch | WrongGrid | E {
+  require 1 <= n <= 3
+
+  patch = format.read<n>(bytes, :patch)
+  if patch.depth != @depth {
+    fail SizeMismatch { side: @side(), other_side: 1 << patch.depth }
+  }
+
+  if patch.base != format.checksum_of(outline_of(@root, @depth, encode)) { fail WrongGrid {} }
+  values = patch.values.map(value => decode(value))
+  patch.top.paint(edit @root, @depth, @cube(), values, same)
 }
 
 // If `same` tells all values apart, grids with the same cells can't differ in any way.
