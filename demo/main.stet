@@ -7,6 +7,14 @@ type Crop = fallow | wheat | barley
 
 fn same<T: Equal>(a: T, b: T) -> Bool { a == b }
 
+data UnknownVoxel {}
+
+fn encode_voxel(voxel: Voxel) -> List<u8> { copy voxel.name.bytes }
+
+fn decode_voxel(bytes: [u8]) -> Voxel {
+  Voxel.from_name(bytes.utf8_lossy()) else fail UnknownVoxel {}
+}
+
 fn print_view(world: Octree<Voxel>, eye: Point<3>, target: Point<3>) {
   sight = Ray.between_cells(eye, target)
   if world.cast(sight).first_where(crossing => crossing.value != :air) is some(hit) {
@@ -22,8 +30,20 @@ fn dig_a_tunnel() {
   world.fill(Region { low: [100, 0, 0], high: [140, 64, 64] }, :rock, same)
   print_view(world, [0, 10, 10], [900_000, 12, 10])
 
+  // A player who joins gets the whole world.
+  save = world.save(encode_voxel)
+  var players_world = Octree<Voxel>.load(save, decode_voxel, same)
+  Console.print("The world is saved in {save.size} bytes.")
+
+  before = world
   world.fill(Region { low: [100, 9, 9], high: [140, 12, 12] }, :air, same)
   print_view(world, [0, 10, 10], [900_000, 12, 10])
+
+  // After that, the player only gets what has changed.
+  patch = before.diff(world, encode_voxel)
+  players_world.apply(patch, encode_voxel, decode_voxel, same)
+  Console.print("A patch of {patch.size} bytes takes the tunnel to the player.")
+  print_view(players_world, [0, 10, 10], [900_000, 12, 10])
 }
 
 fn survey_a_flood() {
