@@ -124,9 +124,9 @@ test "a grid of any size loads as it was saved, or as its decoder maps it" (seed
 
 test "cells that own memory load as they were saved" {
   var crops = Quadtree<Text>.new(4, "")
-  crops.fill(Region { low: [1, 2], high: [9, 16] }, "rye", (a, b) => a == b)
-  bytes = crops.save(crop => copy crop.bytes)
-  expect Quadtree<Text>.load(bytes, crop => crop.utf8_lossy(), (a, b) => a == b) == crops
+  crops.fill(Region { low: [1, 2], high: [9, 16] }, "rye", same_text)
+  bytes = crops.save(text_bytes)
+  expect Quadtree<Text>.load(bytes, crop => crop.utf8_lossy(), same_text) == crops
 }
 
 test "an untidy save loads, and each value that it lists is decoded once" {
@@ -361,4 +361,40 @@ test "forged bytes are refused or make a collapsed grid" (seed: Int, size: u8) {
   expect_forgeries_do_no_harm<1>(seed, depth)
   expect_forgeries_do_no_harm<2>(seed, depth)
   expect_forgeries_do_no_harm<3>(seed, depth)
+}
+
+fn same_text(a: Text, b: Text) -> Bool { a == b }
+fn text_bytes(text: Text) -> List<u8> { copy text.bytes }
+
+// No count can see a value being copied, so this counts how often the long one is compared.
+test "a long value in one place doesn't slow the reading of other blocks" {
+  long = "x".repeat(1000)
+  var board = Quadtree<Text>.new(7, "")
+  for point in plain.cube_points([0, 0], 128) {
+    board.set(point, "{(point[0] + point[1]) % 2}", same_text)
+  }
+
+  board.set([0, 0], long, same_text)
+  var grid = Quadtree<Text>.new(7, long), comparisons = 0
+  loaded = Quadtree<Text>.load(
+    board.save(text_bytes),
+    bytes => bytes.utf8_lossy(),
+    (a, b) => {
+      comparisons += Int(a == long or b == long)
+      a == b
+    },
+  )
+
+  grid.apply(
+    grid.diff(board, text_bytes),
+    text_bytes,
+    bytes => bytes.utf8_lossy(),
+    (a, b) => {
+      comparisons += Int(a == long or b == long)
+      a == b
+    },
+  )
+
+  expect loaded == board and grid == board
+  expect comparisons < 100
 }

@@ -112,23 +112,34 @@ fn Part.child(self, index: Int) -> read Part<n> {
   if self is :split(children) { children[index] } else { self }
 }
 
-// Gives the cells of a grid's cube the values that a part names.
-internal fn Part.paint<n, T: Owned + Copy>(
+// Returns a tree that has the outline's values, and those of `under` wherever the outline keeps
+// them. `values` are the outline's, decoded.
+internal fn Outline.laid_over<n, T: Owned + Copy>(
   self,
-  edit tree: Root<T, n>,
-  depth: Depth,
-  cube: Cube<n>,
+  under: Root<T, n>,
   values: [T],
   same: fn(T, T) -> Bool,
-) {
+) -> Root<T, n> {
+  // Each fill copies and compares the values around its box, which could be long. So the fills are
+  // of positions in the list, and the values are put in afterward.
+  var positions = Root<Int, n>.whole(unlisted)
+  @top.paint(edit positions, @depth, Cube<n>.root(@depth))
+  under.combine(positions, @depth, (held, at) => values.get(at) else held, same)
+}
+
+// The position of a cell that's kept.
+const unlisted = -1
+
+fn same_position(a: Int, b: Int) -> Bool { a == b }
+
+// Gives the cells of a grid's cube the positions that a part has for them.
+fn Part.paint(self, edit positions: Root<Int, n>, depth: Depth, cube: Cube<n>) {
   match self {
     :kept => {}
-    :listed(at) if cube.depth == 0 => tree.set(depth, cube.corner, values[at], same)
-    :listed(at) => tree.fill(depth, cube.region(), values[at], same)
+    :listed(at) if cube.depth == 0 => positions.set(depth, cube.corner, at, same_position)
+    :listed(at) => positions.fill(depth, cube.region(), at, same_position)
     :split(children) => {
-      for index, child in children {
-        child.paint(edit tree, depth, cube.child(index), values, same)
-      }
+      for index, child in children { child.paint(edit positions, depth, cube.child(index)) }
     }
   }
 }

@@ -265,9 +265,9 @@ pub fn Grid.load<T: Owned + Copy, n, E>(
 
   save = format.read<n>(bytes, :save)
   values = save.values.map(value => decode(value))
-  var tree = Root<T, n>.whole(values[0])
-  save.top.paint(edit tree, save.depth, Cube<n>.root(save.depth), values, same)
-  Grid { depth: save.depth, root: tree }
+
+  // A save keeps no cells, so it doesn't matter what's under it.
+  Grid { depth: save.depth, root: save.laid_over(Root<T, n>.whole(values[0]), values, same) }
 }
 
 // Returns a patch from this grid to a later one. Cells agree if their values encode alike.
@@ -302,7 +302,7 @@ pub fn Grid.apply<T: Owned + Copy, n, E>(
 
   if patch.base != format.checksum_of(outline_of(@root, @depth, encode)) { fail WrongGrid {} }
   values = patch.values.map(value => decode(value))
-  patch.top.paint(edit @root, @depth, @cube(), values, same)
+  @root = patch.laid_over(@root, values, same)
 }
 
 // If `same` tells all values apart, grids with the same cells can't differ in any way.
