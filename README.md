@@ -22,7 +22,7 @@ fn main() {
 }
 ```
 
-demo/main.stet goes on to dig a tunnel, and overlays a flood on a map of crops. The demo and the benchmarks are projects of their own, so run it with `./as-caller.sh demo tmp/demo && stet run tmp/demo/main.stet`.
+demo/main.stet goes on to dig a tunnel, sends it to a player as a patch, and overlays a flood on a map of crops. The demo and the benchmarks are projects of their own, so run it with `./as-caller.sh demo tmp/demo && stet run tmp/demo/main.stet`.
 
 ## Grids
 A `Quadtree<T>` has cells `[x, y]`, and an `Octree<T>` has cells `[x, y, z]`. Coordinates run from 0 to 2^depth - 1, for a depth from 0 to 40. A `Region` is the box from `low` up to, but not including, `high`. A *block* is a leaf of the tree: a `Cube` with a `corner`, a `side()` and a `cell_count()`, whose cells have one value.
@@ -38,6 +38,10 @@ A `Quadtree<T>` has cells `[x, y]`, and an `Octree<T>` has cells `[x, y, z]`. Co
 | `cast(ray)` | Iterates over the blocks that a ray crosses, nearest first | the nodes crossed so far |
 | `each_block(region, visit)` | Visits each block that has a cell in a box | the nodes that overlap it |
 | `equals(other, same)`, `==` | Compares two grids' sizes and cells | the smaller tree's size |
+| `save(encode)` | Returns the grid's bytes | the tree's size |
+| `load(bytes, decode, same)` | Makes a grid from a save | the bytes |
+| `diff(later, encode)` | Returns a patch from this grid to a later one, or fails with `SizeMismatch` | the sum of the trees' sizes |
+| `apply(patch, encode, decode, same)` | Edits the grid by a patch | the tree's size and the bytes |
 | `side()`, `bounds()` | Return the grid's side, and the box of its cells | nothing |
 | `node_count()` | Counts the tree's nodes, however they're stored | the tree's size |
 
@@ -62,6 +66,47 @@ A ray may start or end outside the grid. Its coordinates can be from -2^60 to 2^
 Each `Crossing` has the block's `cube` and `value`, the times `enter` and `exit` as exact `Fraction`s, and the `first_cell()` that the ray crosses in it.
 
 **Grazing.** A ray crosses a block only if it spends some time inside it, so touching a corner or an edge at one point doesn't count. A ray can therefore slip between two cells that only meet diagonally. A ray that runs along a boundary between cells is in the cells with the higher coordinate. A segment of no length is in its point's cell.
+
+## Saves and patches
+```stet
+save = world.save(encode_voxel)
+var players_world = Octree<Voxel>.load(save, decode_voxel, same)
+
+patch = world.diff(later_world, encode_voxel)
+players_world.apply(patch, encode_voxel, decode_voxel, same)
+```
+
+- `encode` turns a value into a `List<u8>`. It's called for each block, and values that `same` calls the same have to encode alike. In writing, values that encode alike are one value.
+- `decode` turns a `[u8]` into a value, and may fail. It's called once for each value that the bytes list. In reading, values that decode to the same value are one. Blocks collapse both ways.
+- `apply` needs `encode` to work out the checksum of the grid's save, so even a small patch takes as long as a save. The checksum catches accidents, and not forgeries.
+- A grid keeps a copy of a value for every few blocks that have it, so a short save that has one long value in many blocks makes a large grid. If your cells own memory and the bytes come from strangers, have `decode` refuse long values, or return a `Frozen`.
+
+A call that's refused changes nothing. The mark and the checksum are checked first.
+
+| `load` or `apply` fails with | If |
+|-|-|
+| `Damaged` | The mark or the checksum is wrong, bytes are missing or left over, the depth is above 40, a cell is split, or a number has no meaning in its place |
+| `WrongDimensions` | The bytes are for another number of dimensions |
+| `SizeMismatch` | The patch is for a grid with another side |
+| `WrongGrid` | The checksum of this grid's save isn't the one that the patch names |
+| The failure of `decode` | It fails for any listed value |
+
+**The bytes.** Numbers are unsigned LEB128, written as short as possible.
+1. The ASCII mark `RTS1` for a save, or `RTP1` for a patch.
+2. A byte for the number of dimensions, and one for the depth.
+3. In a patch only, the four bytes of the checksum that ends the earlier grid's save.
+4. The number of values, and then each one's length and bytes. Those that the nodes use are listed once each, in order of first use.
+5. A number for each node, from the root. A split is followed by its children's subtrees in Z order, with x changing fastest. The number is the first of these that applies:
+   - 1, in a patch, if the grids agree throughout the node.
+   - 2 + k, if the saved or later grid has listed value k (from 0) throughout it.
+   - 0, for a split.
+6. The checksum, which is the CRC-32, as in gzip, of all the bytes before it. It takes four bytes, lowest first.
+
+Other writers may be less tidy. `load` and `apply` accept needless splits, repeated, unused or reordered values, and numbers that are padded to at most ten bytes.
+
+A quadtree of depth 2 that's full of 7, but for 9 at [1, 0], is saved like this if each value is its own byte:
+
+    52 54 53 31   02 02   02 01 07 01 09   00 00 02 03 02 02 02 02 02   df 16 58 23
 
 ## What's proved
 These are proved of the code that grids run, for quadtrees and octrees of every depth, with Int cells and the functions that proved.stet passes. Other cell types and functions run the same generic code.
@@ -118,5 +163,18 @@ bench/load.stet gave these times on one core. It takes 2 s and 14 MB in all, inc
 | **In two quadtrees of 8192^2 cells, with 1.6 million nodes between them** | |
 | Setting the next cell in a row | 10 to 15 ns |
 | Combining them, mapping the result, and adding up its blocks | 6 ms |
+
+bench/saves.stet gave these, and takes 200 MB in all. Each call works through a tree with a value for each node, which takes about 30 bytes a node while it runs, and it looks up each node from the top of the grid, so deep grids take longer for each.
+
+| Work | Time |
+|-|-|
+| **In an octree of 512^3 cells, with hills of a million nodes** | |
+| Saving it, in 1 MB | 70 ms |
+| Loading it | 60 ms |
+| Making a patch for a thousand edits, in 34 KB | 135 ms |
+| Applying that | 70 ms |
+| **In a quadtree of 1024^2 cells that all differ, with 1.4 million nodes** | |
+| Saving it, in 8.7 MB | 190 ms |
+| Loading it | 120 ms |
 
 bench/unusual.stet times tiny grids, noise, Text cells and the largest grid, and bench/main.stet times larger trees. Rays take about twice as long for each block if their directions and the grid's side, at the ray's scale, need more than 60 bits in all. `set` is quickest up to a depth of 15 in a quadtree, and 10 in an octree.
