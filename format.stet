@@ -65,6 +65,10 @@ fn write_part<n>(edit out: List<u8>, part: Part<n>) {
 }
 
 internal fn read<n>(bytes: [u8], kind: Kind) -> Outline<n> fails Damaged | WrongDimensions {
+  claim if succeeds {
+    result.is_sound() and (result.base is none) == (kind == :save)
+  }
+
   checksum = bytes.le32(bytes.size - 4) else fail Damaged {}
   body = bytes[..bytes.size - 4]
   rest = body.strip_prefix(kind.mark) else fail Damaged {}
@@ -78,6 +82,10 @@ internal fn read<n>(bytes: [u8], kind: Kind) -> Outline<n> fails Damaged | Wrong
 
 fn read_outline<n>(edit input: Cursor, kind: Kind) -> Outline<n>
     fails Damaged | WrongDimensions | cursor.Error {
+  claim if succeeds {
+    result.is_sound() and (result.base is none) == (kind == :save)
+  }
+
   dimensions = Int(input.u8())
   if dimensions != n { fail WrongDimensions { expected: n, found: dimensions } }
   depth = Depth.of(input.u8()) else fail Damaged {}
@@ -98,6 +106,12 @@ fn read_values(edit input: Cursor) -> List<List<u8>> fails cursor.Error {
 // Reads the subtree of a node whose side is 2^depth, and drops its needless splits.
 fn read_part<n>(edit input: Cursor, kind: Kind, depth: Depth, value_count: Size) -> Part<n>
     fails Damaged | cursor.Error {
+  decreases depth
+
+  claim if succeeds {
+    result.fits(depth) and result.is_tidy(value_count, kind == :patch)
+  }
+
   number = input.varint_size()
   if first_value <= number < first_value + value_count { return :listed(number - first_value) }
   if number == kept_number and kind == :patch { return :kept }
@@ -105,7 +119,12 @@ fn read_part<n>(edit input: Cursor, kind: Kind, depth: Depth, value_count: Size)
 
   var children = List<Part<n>>()
   children.reserve_exact(1 << n)
-  for _ in 0..1 << n {
+  for index in 0..1 << n {
+    invariant children.size == index
+    invariant every child in children {
+      child.fits(depth - 1) and child.is_tidy(value_count, kind == :patch)
+    }
+
     // allow(deep-input): each call goes down one of the 40 levels.
     children.push(read_part<n>(edit input, kind, depth - 1, value_count))
   }

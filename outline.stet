@@ -2,8 +2,9 @@
 // goes between grids and outlines, and format.stet between those and bytes.
 
 import ./geometry { Cube, Depth, Point }
+import ./page { is_within }
 import ./path { Path }
-import ./root { Root }
+import ./root { Root, is_in_grid }
 
 // Only a patch has a `base`, which is the checksum of the earlier grid's save.
 internal data Outline<n> { depth: Depth, base: u32?, values: List<List<u8>>, top: Part<n> }
@@ -16,6 +17,9 @@ internal type Parts<n> = List<Part<n>> where it.size == 1 << n
 
 // Makes the parent of some children, which is a leaf if they're all the same leaf.
 internal fn join<n>(take children: Parts<n>) -> Part<n> {
+  claim every index in 0..1 << n { identical(result.child(index), (old children)[index]) }
+  claim (result is :split(_)) == not are_one_leaf(old children)
+
   if children.all(child => child is :kept) { return :kept }
   :listed(first) = children[0] else return :split(children)
   if children.all(child => child is :listed(at) and at == first) { return :listed(first) }
@@ -35,6 +39,8 @@ internal fn outline_of<T: Owned, n>(
   depth: Depth,
   encode: fn(T) -> List<u8>,
 ) -> Outline<n> {
+  proved require tree.fits(depth)
+
   var values = Set<List<u8>>()
   top = trace_cube(tree, depth, Cube<n>.root(depth), edit values, encode)
   Outline { depth, base: none, values: values.into_list(), top }
@@ -48,6 +54,9 @@ fn trace_cube<T: Owned, n>(
   edit values: Set<List<u8>>,
   encode: fn(T) -> List<u8>,
 ) -> Part<n> {
+  proved require tree.fits(depth), is_within(cube.region(), depth)
+  decreases cube.depth
+
   if block_depth(tree, depth, cube.corner) >= cube.depth {
     return leaf_for<n>(edit values, encode(tree.get(cube.corner)))
   }
@@ -64,6 +73,8 @@ fn trace_cube<T: Owned, n>(
 
 // The depth of the block that has a cell of the grid.
 fn block_depth<T: Owned, n>(tree: Root<T, n>, depth: Depth, cell: Point<n>) -> Depth {
+  proved require tree.fits(depth), is_in_grid(cell, depth)
+
   var path = Path<T, n>.new(tree, depth)
   path.start_at(cell)
   path.find_block().0
@@ -120,10 +131,19 @@ internal fn Outline.laid_over<n, T: Owned + Copy>(
   values: [T],
   same: fn(T, T) -> Bool,
 ) -> Root<T, n> {
+  proved require under.fits(@depth), @top.fits(@depth)
+
+  claim result.fits(@depth) and result.is_collapsed(@depth, same)
+  claim every point: Point<n> {
+    if is_in_grid(point, @depth) {
+      same(result.cell(point), values.get(@position(point)) else under.cell(point))
+    }
+  }
+
   // Each fill copies and compares the values around its box, which could be long. So the fills are
   // of positions in the list, and the values are put in afterward.
   var positions = Root<Int, n>.whole(unlisted)
-  @top.paint(edit positions, @depth, Cube<n>.root(@depth))
+  @top.paint(edit positions, @depth, Cube<n>.root(@depth), same_position)
   under.combine(positions, @depth, (held, at) => values.get(at) else held, same)
 }
 
@@ -133,13 +153,97 @@ const unlisted = -1
 fn same_position(a: Int, b: Int) -> Bool { a == b }
 
 // Gives the cells of a grid's cube the positions that a part has for them.
-fn Part.paint(self, edit positions: Root<Int, n>, depth: Depth, cube: Cube<n>) {
-  match self {
-    :kept => {}
-    :listed(at) if cube.depth == 0 => positions.set(depth, cube.corner, at, same_position)
-    :listed(at) => positions.fill(depth, cube.region(), at, same_position)
-    :split(children) => {
-      for index, child in children { child.paint(edit positions, depth, cube.child(index)) }
+fn Part.paint(
+  self,
+  edit positions: Root<Int, n>,
+  depth: Depth,
+  cube: Cube<n>,
+  same: fn(Int, Int) -> Bool,
+) {
+  proved require positions.fits(depth), positions.is_collapsed(depth, same)
+  proved require is_within(cube.region(), depth), @fits(cube.depth)
+  decreases cube.depth
+
+  claim positions.fits(depth) and positions.is_collapsed(depth, same)
+  claim every point: Point<n> {
+    if is_in_grid(point, depth) {
+      positions.cell(point)
+        == if cube.has(point) and @position(cube, point) != unlisted {
+          @position(cube, point)
+        } else {
+          (old positions).cell(point)
+        }
     }
   }
+
+  match self {
+    :kept => {}
+    :listed(at) if cube.depth == 0 => positions.set(depth, cube.corner, at, same)
+    :listed(at) => positions.fill(depth, cube.region(), at, same)
+    :split(children) => {
+      for index, child in children {
+        invariant positions.fits(depth) and positions.is_collapsed(depth, same)
+        invariant every point: Point<n> {
+          if is_in_grid(point, depth) {
+            positions.cell(point)
+              == if cube.has(point)
+                  and cube.child_index(point) < index
+                  and @position(cube, point) != unlisted {
+                    @position(cube, point)
+                  } else {
+                    (old positions).cell(point)
+                  }
+          }
+        }
+
+        child.paint(edit positions, depth, cube.child(index), same)
+      }
+    }
+  }
+}
+
+// The claims are written in terms of these definitions.
+
+// The position of a cell's value in the list, or `unlisted`.
+internal spec fn Outline.position(self, point: Point<n>) -> Int {
+  @top.position(Cube<n>.root(@depth), point)
+}
+
+spec fn Part.position(self, cube: Cube<n>, point: Point<n>) -> Int {
+  decreases cube.depth
+
+  match self {
+    :listed(at) => at
+    :split(children) if cube.depth > 0 => {
+      index = cube.child_index(point)
+      children[index].position(cube.child(index), point)
+    }
+    else => unlisted
+  }
+}
+
+// The tree has at most `depth` levels of splits, so it never splits a single cell.
+internal spec fn Part.fits(self, depth: Int) -> Bool {
+  :split(children) = self else return true
+  depth > 0 and every child in children { child.fits(depth - 1) }
+}
+
+// Each leaf has a meaning, and no split is needless.
+internal spec fn Part.is_tidy(self, value_count: Int, can_keep: Bool) -> Bool {
+  claim if result { can_keep or value_count > 0 }
+
+  match self {
+    :kept => can_keep
+    :listed(at) => at < value_count
+    :split(children) => not are_one_leaf(children)
+      and every child in children { child.is_tidy(value_count, can_keep) }
+  }
+}
+
+internal spec fn Outline.is_sound(self) -> Bool {
+  @top.fits(@depth) and @top.is_tidy(@values.size, @base is not none)
+}
+
+spec fn are_one_leaf<n>(children: Parts<n>) -> Bool {
+  children[0] is not :split(_) and every child in children { identical(child, children[0]) }
 }

@@ -65,6 +65,27 @@ pub fn use_octree(depth: Depth, region: Region<3>, value: Int) -> Bool {
   use_grid(depth, region, value)
 }
 
+data WrongSize {}
+
+fn encode_number(number: Int) -> List<u8> { copy u64.wrap(number).le_bytes()[..] }
+
+fn decode_number(bytes: [u8]) -> Int {
+  if bytes.size != 8 { fail WrongSize {} }
+  Int.wrap(bytes.load_le64(0))
+}
+
+fn read_any_bytes<n>(save: [u8], patch: [u8]) -> Grid<Int, n> {
+  claim terminates
+  claim never panics except ["deep recursion"]
+
+  var grid = Grid<Int, n>.load(save, decode_number, same_number)
+  grid.apply(patch, encode_number, decode_number, same_number)
+  grid
+}
+
+pub fn read_quadtree(save: [u8], patch: [u8]) -> Grid<Int, 2> { read_any_bytes<2>(save, patch) }
+pub fn read_octree(save: [u8], patch: [u8]) -> Grid<Int, 3> { read_any_bytes<3>(save, patch) }
+
 fn make_rays<n>(a: Point<n>, b: Point<n>, scale: Int) -> [Ray<n>; 4] fails InvalidRay {
   claim never panics
 

@@ -263,6 +263,8 @@ pub fn Grid.load<T: Owned + Copy, n, E>(
 ) -> Grid<T, n> fails Damaged | WrongDimensions | E {
   require 1 <= n <= 3
 
+  claim if succeeds { result.is_collapsed(same) }
+
   save = format.read<n>(bytes, :save)
   values = save.values.map(value => decode(value))
 
@@ -274,6 +276,8 @@ pub fn Grid.load<T: Owned + Copy, n, E>(
 pub fn Grid.diff(self, later: Grid<T, n>, encode: fn(T) -> List<u8>) -> List<u8>
     fails SizeMismatch {
   require 1 <= n <= 3
+
+  claim fails == (@depth != later.depth)
 
   if @depth != later.depth {
     fail SizeMismatch { side: @side(), other_side: later.side() }
@@ -294,6 +298,9 @@ pub fn Grid.apply<T: Owned + Copy, n, E>(
   same: fn(T, T) -> Bool,
 ) fails Damaged | WrongDimensions | SizeMismatch | WrongGrid | E {
   require 1 <= n <= 3
+
+  claim if fails { identical(self, old self) } else { @is_collapsed(same) }
+  claim @depth == old @depth
 
   patch = format.read<n>(bytes, :patch)
   if patch.depth != @depth {
