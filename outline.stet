@@ -1,10 +1,13 @@
 // What a save or a patch holds: a list of encoded values, and a tree whose leaves name them. This
 // goes between grids and outlines, and format.stet between those and bytes.
 
+part proofs/outline
+
 import ./geometry { Cube, Depth, Point }
 import ./page { is_within }
 import ./path { Path }
 import ./root { Root, is_in_grid }
+import ./slots
 
 // Only a patch has a `base`, which is the checksum of the earlier grid's save.
 internal data Outline<n> { depth: Depth, base: u32?, values: List<List<u8>>, top: Part<n> }
@@ -28,6 +31,10 @@ internal fn join<n>(take children: Parts<n>) -> Part<n> {
 
 // Returns a leaf for an encoded value, and lists the value if this is its first use.
 fn leaf_for<n>(edit values: Set<List<u8>>, bytes: [u8]) -> Part<n> {
+  claim result is :listed(at) and at < values.size and values.key_at(at) == bytes
+  claim has_grown(values, old values)
+  claim every at in old values.size..values.size { values.key_at(at) == bytes }
+
   if values.position(bytes) is some(at) { return :listed(at) }
   values.add(bytes)
   :listed(values.size - 1)
@@ -40,6 +47,15 @@ internal fn outline_of<T: Owned, n>(
   encode: fn(T) -> List<u8>,
 ) -> Outline<n> {
   proved require tree.fits(depth)
+
+  claim result.is_sound() and result.depth == depth and result.base is none
+  claim every point: Point<n> {
+    if is_in_grid(point, depth) { result.gives(point, encode(tree.cell(point))) }
+  }
+
+  claim every bytes in result.values {
+    any value: T { encode(value) == bytes }
+  }
 
   var values = Set<List<u8>>()
   top = trace_cube(tree, depth, Cube<n>.root(depth), edit values, encode)
@@ -54,9 +70,23 @@ fn trace_cube<T: Owned, n>(
   edit values: Set<List<u8>>,
   encode: fn(T) -> List<u8>,
 ) -> Part<n> {
-  proved require tree.fits(depth), is_within(cube.region(), depth)
+  proved require tree.fits(depth), is_within(cube.region(), depth), is_aligned(cube)
   decreases cube.depth
 
+  claim result.fits(cube.depth)
+    and result.is_tidy(values.size, false)
+    and has_grown(values, old values)
+  claim every point: Point<n> {
+    if cube.has(point) {
+      names(values, result.position(cube, point), encode(tree.cell(point)))
+    }
+  }
+
+  claim every at in old values.size..values.size {
+    any value: T { encode(value) == values.key_at(at) }
+  }
+
+  proof blocks_cover_cubes(tree, depth, cube)
   if block_depth(tree, depth, cube.corner) >= cube.depth {
     return leaf_for<n>(edit values, encode(tree.get(cube.corner)))
   }
@@ -64,8 +94,30 @@ fn trace_cube<T: Owned, n>(
   var children = List<Part<n>>()
   children.reserve_exact(1 << n)
   for index in 0..1 << n {
+    invariant children.size == index and has_grown(values, old values)
+    invariant every child in children {
+      child.fits(cube.depth - 1) and child.is_tidy(values.size, false)
+    }
+
+    invariant every point: Point<n> {
+      done = cube.child_index(point)
+      if cube.has(point) and done < index {
+        names(values, children[done].position(cube.child(done), point), encode(tree.cell(point)))
+      }
+    }
+
+    invariant every at in old values.size..values.size {
+      any value: T { encode(value) == values.key_at(at) }
+    }
+
+    proof children_are_aligned(cube, index)
+    spec (before, count) = (children, values.size)
+
     // allow(deep-input): each call halves the cube, so there are at most 40 levels.
     children.push(trace_cube(tree, depth, cube.child(index), edit values, encode))
+    prove every child in before { child.is_tidy(values.size, false) } by {
+      longer_lists_keep_parts_tidy(child, count, values.size, false)
+    }
   }
 
   join(children)
@@ -74,6 +126,8 @@ fn trace_cube<T: Owned, n>(
 // The depth of the block that has a cell of the grid.
 fn block_depth<T: Owned, n>(tree: Root<T, n>, depth: Depth, cell: Point<n>) -> Depth {
   proved require tree.fits(depth), is_in_grid(cell, depth)
+
+  claim result == tree.block_depth(depth, cell)
 
   var path = Path<T, n>.new(tree, depth)
   path.start_at(cell)
@@ -246,4 +300,19 @@ internal spec fn Outline.is_sound(self) -> Bool {
 
 spec fn are_one_leaf<n>(children: Parts<n>) -> Bool {
   children[0] is not :split(_) and every child in children { identical(child, children[0]) }
+}
+
+// The outline has these bytes as a cell's value.
+internal spec fn Outline.gives(self, point: Point<n>, bytes: [u8]) -> Bool {
+  0 <= @position(point) < @values.size and @values[@position(point)] == bytes
+}
+
+spec fn names(values: Set<List<u8>>, at: Int, bytes: [u8]) -> Bool {
+  0 <= at < values.size and values.key_at(at) == bytes
+}
+
+// The values that were listed still are, in the same positions.
+spec fn has_grown(values: Set<List<u8>>, before: Set<List<u8>>) -> Bool {
+  before.size <= values.size
+    and every at in 0..before.size { values.key_at(at) == before.key_at(at) }
 }
