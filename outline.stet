@@ -136,8 +136,27 @@ fn block_depth<T: Owned, n>(tree: Root<T, n>, depth: Depth, cell: Point<n>) -> D
 
 // Returns the outline of a patch, given those of two saves that have the same depth.
 internal fn patch_between<n>(earlier: Outline<n>, later: Outline<n>, base: u32) -> Outline<n> {
+  proved require earlier.is_sound(), earlier.base is none, earlier.depth == later.depth
+  proved require later.is_sound(), later.base is none
+
+  claim result.is_sound() and result.depth == later.depth and result.base == base
+  claim every point: Point<n> {
+    if is_in_grid(point, later.depth) {
+      at = later.position(point)
+      0 <= at < later.values.size
+        and if result.keeps(point) {
+          earlier.gives(point, later.values[at])
+        } else {
+          result.gives(point, later.values[at])
+        }
+    }
+  }
+
+  claim every bytes in result.values { later.values.has(bytes) }
+
   var values = Set<List<u8>>()
-  top = compare(earlier.top, earlier.values, later.top, later.values, edit values)
+  cube = Cube<n>.root(later.depth)
+  top = compare(earlier.top, earlier.values, later.top, later.values, proof_only(cube), edit values)
   Outline { depth: later.depth, base, values: values.into_list(), top }
 }
 
@@ -147,8 +166,28 @@ fn compare<n>(
   earlier_values: [List<u8>],
   later: Part<n>,
   later_values: [List<u8>],
+  cube: ProofOnly<Cube<n>>,
   edit values: Set<List<u8>>,
 ) -> Part<n> {
+  proved require earlier.is_tidy(earlier_values.size, false)
+  proved require later.is_tidy(later_values.size, false), later.fits(cube.depth)
+
+  claim result.fits(cube.depth)
+    and result.is_tidy(values.size, true)
+    and has_grown(values, old values)
+  claim every point: Point<n> {
+    if cube.has(point) {
+      is_change(
+        values,
+        result.position(cube, point),
+        earlier_values.get(earlier.position(cube, point)),
+        later_values.get(later.position(cube, point)),
+      )
+    }
+  }
+
+  claim every at in old values.size..values.size { later_values.has(values.key_at(at)) }
+
   match later {
     :kept => :kept
     :listed(at) => {
@@ -160,9 +199,40 @@ fn compare<n>(
       var children = List<Part<n>>()
       children.reserve_exact(1 << n)
       for index, child in later_children {
+        invariant children.size == index and has_grown(values, old values)
+        invariant every made in children {
+          made.fits(cube.depth - 1) and made.is_tidy(values.size, true)
+        }
+
+        invariant every point: Point<n> {
+          done = cube.child_index(point)
+          if cube.has(point) and done < index {
+            is_change(
+              values,
+              children[done].position(cube.child(done), point),
+              earlier_values.get(earlier.position(cube, point)),
+              later_values.get(later.position(cube, point)),
+            )
+          }
+        }
+
+        invariant every at in old values.size..values.size { later_values.has(values.key_at(at)) }
+
+        spec (before, count) = (children, values.size)
         children.push(
-          compare(earlier.child(index), earlier_values, child, later_values, edit values)
+          compare(
+            earlier.child(index),
+            earlier_values,
+            child,
+            later_values,
+            proof_only(cube.child(index)),
+            edit values,
+          )
         )
+
+        prove every made in before { made.is_tidy(values.size, true) } by {
+          longer_lists_keep_parts_tidy(made, count, values.size, true)
+        }
       }
 
       join(children)
@@ -305,6 +375,13 @@ spec fn are_one_leaf<n>(children: Parts<n>) -> Bool {
 // The outline has these bytes as a cell's value.
 internal spec fn Outline.gives(self, point: Point<n>, bytes: [u8]) -> Bool {
   0 <= @position(point) < @values.size and @values[@position(point)] == bytes
+}
+
+internal spec fn Outline.keeps(self, point: Point<n>) -> Bool { @position(point) == unlisted }
+
+// A patch's position for a cell is right, given the bytes that the two grids have there.
+spec fn is_change(values: Set<List<u8>>, at: Int, earlier: List<u8>?, later: List<u8>?) -> Bool {
+  later is some(bytes) and if at == unlisted { earlier == bytes } else { names(values, at, bytes) }
 }
 
 spec fn names(values: Set<List<u8>>, at: Int, bytes: [u8]) -> Bool {

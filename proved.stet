@@ -86,6 +86,16 @@ fn read_any_bytes<n>(save: [u8], patch: [u8]) -> Grid<Int, n> {
 pub fn read_quadtree(save: [u8], patch: [u8]) -> Grid<Int, 2> { read_any_bytes<2>(save, patch) }
 pub fn read_octree(save: [u8], patch: [u8]) -> Grid<Int, 3> { read_any_bytes<3>(save, patch) }
 
+fn write_any_grids<n>(earlier: Grid<Int, n>, later: Grid<Int, n>) -> [List<u8>; 2] {
+  claim terminates
+  claim never panics except ["deep recursion"]
+
+  [earlier.save(encode_number), earlier.diff(later, encode_number)]
+}
+
+pub fn write_quadtrees(a: Grid<Int, 2>, b: Grid<Int, 2>) -> [List<u8>; 2] { write_any_grids(a, b) }
+pub fn write_octrees(a: Grid<Int, 3>, b: Grid<Int, 3>) -> [List<u8>; 2] { write_any_grids(a, b) }
+
 fn make_rays<n>(a: Point<n>, b: Point<n>, scale: Int) -> [Ray<n>; 4] fails InvalidRay {
   claim never panics
 
