@@ -33,33 +33,60 @@ const kept_number = 1
 const first_value = 2
 
 internal fn write<n>(outline: Outline<n>) -> List<u8> {
+  claim result == bytes_of(outline)
+
   var out = write_body(outline)
   out.put_le32(crc.crc32(0, out))
   out
 }
 
 // The checksum that an outline's bytes end with.
-internal fn checksum_of<n>(outline: Outline<n>) -> u32 { crc.crc32(0, write_body(outline)) }
+internal fn checksum_of<n>(outline: Outline<n>) -> u32 {
+  claim result == crc.crc32_of(0, body_of(outline))
+
+  crc.crc32(0, write_body(outline))
+}
 
 fn write_body<n>(outline: Outline<n>) -> List<u8> {
+  claim result == body_of(outline)
+
   var out = List<u8>()
   out.extend(if outline.base is none { Kind.save.mark } else { Kind.patch.mark })
   out.push(u8(n))
   out.push(u8(outline.depth))
   if outline.base is some(base) { out.put_le32(base) }
-  leb128.put(edit out, u64(outline.values.size))
-  for value in outline.values { cursor.put_length_prefixed(edit out, value) }
+  write_values(edit out, outline.values)
   write_part(edit out, outline.top)
   out
 }
 
+fn write_values(edit out: List<u8>, values: [List<u8>]) {
+  claim out == old out + values_bytes(values)
+
+  leb128.put(edit out, u64(values.size))
+  for at, value in values {
+    invariant out == old out + leb128.encoding(values.size) + values[..at].flat_map(value_bytes)
+
+    cursor.put_length_prefixed(edit out, value)
+  }
+}
+
 fn write_part<n>(edit out: List<u8>, part: Part<n>) {
+  claim out == old out + part_bytes(part)
+
   match part {
     :kept => leb128.put(edit out, kept_number)
     :listed(at) => leb128.put(edit out, u64(first_value + at))
     :split(children) => {
       leb128.put(edit out, split_number)
-      for child in children { write_part(edit out, child) }
+      for index, child in children {
+        invariant out
+          == old out
+            + leb128.encoding(split_number)
+            + children[..index].flat_map(each => part_bytes(each))
+
+        write_part(edit out, child)
+      }
     }
   }
 }
@@ -67,6 +94,10 @@ fn write_part<n>(edit out: List<u8>, part: Part<n>) {
 internal fn read<n>(bytes: [u8], kind: Kind) -> Outline<n> fails Damaged | WrongDimensions {
   claim if succeeds {
     result.is_sound() and (result.base is none) == (kind == :save)
+  }
+
+  claim every written: Outline<n> {
+    if is_form_of(bytes, kind, written) { succeeds and identical(result, written) }
   }
 
   checksum = bytes.le32(bytes.size - 4) else fail Damaged {}
@@ -86,6 +117,12 @@ fn read_outline<n>(edit input: Cursor, kind: Kind) -> Outline<n>
     result.is_sound() and (result.base is none) == (kind == :save)
   }
 
+  claim every written: Outline<n> {
+    if written.is_sound() and kind_of(written) == kind and old input.rest == fields_of(written) {
+      succeeds and identical(result, written) and input.rest.size == 0
+    }
+  }
+
   dimensions = Int(input.u8())
   if dimensions != n { fail WrongDimensions { expected: n, found: dimensions } }
   depth = Depth.of(input.u8()) else fail Damaged {}
@@ -96,20 +133,58 @@ fn read_outline<n>(edit input: Cursor, kind: Kind) -> Outline<n>
 }
 
 fn read_values(edit input: Cursor) -> List<List<u8>> fails cursor.Error {
+  claim every written: List<List<u8>> {
+    if (old input.rest).starts_with(values_bytes(written)) {
+      succeeds and result == written and old input.rest == values_bytes(written) + input.rest
+    }
+  }
+
   // The count may be a lie, so no room is reserved for it. Each value takes at least a byte.
   count = input.varint_size()
   var values = List<List<u8>>()
-  for _ in 0..count { values.push(copy input.length_prefixed()) }
+  for at in 0..count {
+    invariant every written: List<List<u8>> {
+      if (old input.rest).starts_with(values_bytes(written)) {
+        count == written.size
+          and values == written[..at]
+          and old input.rest
+            == leb128.encoding(count) + written[..at].flat_map(value_bytes) + input.rest
+      }
+    }
+
+    values.push(copy input.length_prefixed())
+  }
+
   values
 }
 
 // Reads the subtree of a node whose side is 2^depth, and drops its needless splits.
 fn read_part<n>(edit input: Cursor, kind: Kind, depth: Depth, value_count: Size) -> Part<n>
     fails Damaged | cursor.Error {
+  proved require value_count <= 1 << 48
   decreases depth
 
   claim if succeeds {
     result.fits(depth) and result.is_tidy(value_count, kind == :patch)
+  }
+
+  claim every written: Part<n> {
+    if written.fits(depth)
+        and written.is_tidy(value_count, kind == :patch)
+        and (old input.rest).starts_with(part_bytes(written)) {
+      succeeds and identical(result, written) and old input.rest == part_bytes(written) + input.rest
+    }
+  }
+
+  prove every written: Part<n> {
+    if written.is_tidy(value_count, kind == :patch)
+        and input.rest.starts_with(part_bytes(written)) {
+      leb128.first(input.rest) == number_of(written)
+        and leb128.end(input.rest, 0) == leb128.encoding(number_of(written)).size
+        and input.rest.starts_with(leb128.encoding(number_of(written)))
+    }
+  } by {
+    leb128.reads_back(input.rest, u64(number_of(written)))
   }
 
   number = input.varint_size()
@@ -125,9 +200,69 @@ fn read_part<n>(edit input: Cursor, kind: Kind, depth: Depth, value_count: Size)
       child.fits(depth - 1) and child.is_tidy(value_count, kind == :patch)
     }
 
+    invariant every written: Part<n> {
+      if written.fits(depth)
+          and written.is_tidy(value_count, kind == :patch)
+          and (old input.rest).starts_with(part_bytes(written)) {
+        written is :split(all)
+          and identical(children, all[..index])
+          and old input.rest
+            == leb128.encoding(split_number)
+              + all[..index].flat_map(each => part_bytes(each))
+              + input.rest
+      }
+    }
+
     // allow(deep-input): each call goes down one of the 40 levels.
     children.push(read_part<n>(edit input, kind, depth - 1, value_count))
   }
 
   join(children)
+}
+
+// The claims are written in terms of these definitions.
+
+// The bytes are the save or the patch that `write` makes of a sound outline.
+internal spec fn is_form_of<n>(bytes: [u8], kind: Kind, outline: Outline<n>) -> Bool {
+  outline.is_sound() and kind_of(outline) == kind and bytes == bytes_of(outline)
+}
+
+spec fn kind_of<n>(outline: Outline<n>) -> Kind {
+  if outline.base is none { :save } else { :patch }
+}
+
+spec fn bytes_of<n>(outline: Outline<n>) -> List<u8> {
+  body_of(outline) + checksum_bytes(crc.crc32_of(0, body_of(outline)))
+}
+
+spec fn body_of<n>(outline: Outline<n>) -> List<u8> {
+  kind_of(outline).mark.bytes + fields_of(outline)
+}
+
+spec fn fields_of<n>(outline: Outline<n>) -> List<u8> {
+  base: List<u8> = if outline.base is some(checksum) { checksum_bytes(checksum) } else { [] }
+  [u8(n), u8(outline.depth)] + base + values_bytes(outline.values) + part_bytes(outline.top)
+}
+
+spec fn checksum_bytes(checksum: u32) -> List<u8> {
+  [u8.wrap(checksum), u8.wrap(checksum >> 8), u8.wrap(checksum >> 16), u8.wrap(checksum >> 24)]
+}
+
+spec fn values_bytes(values: [List<u8>]) -> List<u8> {
+  leb128.encoding(values.size) + values.flat_map(value_bytes)
+}
+
+spec fn value_bytes(value: List<u8>) -> List<u8> { leb128.encoding(value.size) + value }
+
+spec fn part_bytes<n>(part: Part<n>) -> List<u8> {
+  :split(children) = part else return leb128.encoding(number_of(part))
+  leb128.encoding(split_number) + children.flat_map(each => part_bytes(each))
+}
+
+spec fn number_of<n>(part: Part<n>) -> Int {
+  match part {
+    :split(_) => split_number
+    :kept => kept_number
+    :listed(at) => first_value + at
+  }
 }
