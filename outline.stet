@@ -53,9 +53,7 @@ internal fn outline_of<T: Owned, n>(
     if is_in_grid(point, depth) { result.gives(point, encode(tree.cell(point))) }
   }
 
-  claim every bytes in result.values {
-    any value: T { encode(value) == bytes }
-  }
+  claim result.lists_only(encode)
 
   var values = Set<List<u8>>()
   top = trace_cube(tree, depth, Cube<n>.root(depth), edit values, encode)
@@ -375,6 +373,13 @@ spec fn are_one_leaf<n>(children: Parts<n>) -> Bool {
 // The outline has these bytes as a cell's value.
 internal spec fn Outline.gives(self, point: Point<n>, bytes: [u8]) -> Bool {
   0 <= @position(point) < @values.size and @values[@position(point)] == bytes
+}
+
+// Each listed value is one that `encode` can return.
+internal spec fn Outline.lists_only<n, T: Owned>(self, encode: fn(T) -> List<u8>) -> Bool {
+  every bytes in @values {
+    any value: T { encode(value) == bytes }
+  }
 }
 
 internal spec fn Outline.keeps(self, point: Point<n>) -> Bool { @position(point) == unlisted }

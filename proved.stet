@@ -96,6 +96,66 @@ fn write_any_grids<n>(earlier: Grid<Int, n>, later: Grid<Int, n>) -> [List<u8>; 
 pub fn write_quadtrees(a: Grid<Int, 2>, b: Grid<Int, 2>) -> [List<u8>; 2] { write_any_grids(a, b) }
 pub fn write_octrees(a: Grid<Int, 3>, b: Grid<Int, 3>) -> [List<u8>; 2] { write_any_grids(a, b) }
 
+spec fn undoes(decode: fn([u8]) -> Int fails WrongSize, encode: fn(Int) -> List<u8>) -> Bool {
+  every number: Int { decode(encode(number)) returns decoded and decoded == number }
+}
+
+// Loading a save gives back the grid that was saved.
+fn reload<n>(
+  grid: Grid<Int, n>,
+  encode: fn(Int) -> List<u8>,
+  decode: fn([u8]) -> Int fails WrongSize,
+) -> Grid<Int, n> {
+  claim if undoes(decode, encode) and grid.is_collapsed(same_number) {
+    succeeds and identical(result, grid)
+  }
+
+  loaded = Grid<Int, n>.load(grid.save(encode), decode, same_number)
+  proof if undoes(decode, encode) and grid.is_collapsed(same_number) {
+    regiontree.equal_grids_are_identical(loaded, grid, same_number)
+  }
+
+  loaded
+}
+
+// Applying a patch to the earlier grid gives the later one.
+fn catch_up<n>(
+  edit grid: Grid<Int, n>,
+  later: Grid<Int, n>,
+  encode: fn(Int) -> List<u8>,
+  decode: fn([u8]) -> Int fails WrongSize,
+) {
+  spec is_fair =
+    undoes(decode, encode) and later.is_collapsed(same_number) and later.depth == old grid.depth
+
+  claim if is_fair { succeeds and identical(grid, later) }
+
+  grid.apply(grid.diff(later, encode), encode, decode, same_number)
+  proof if is_fair {
+    regiontree.equal_grids_are_identical(grid, later, same_number)
+  }
+}
+
+pub fn send_quadtrees(
+  a: Grid<Int, 2>,
+  b: Grid<Int, 2>,
+  encode: fn(Int) -> List<u8>,
+  decode: fn([u8]) -> Int fails WrongSize,
+) {
+  var grid = reload(a, encode, decode)
+  catch_up(edit grid, b, encode, decode)
+}
+
+pub fn send_octrees(
+  a: Grid<Int, 3>,
+  b: Grid<Int, 3>,
+  encode: fn(Int) -> List<u8>,
+  decode: fn([u8]) -> Int fails WrongSize,
+) {
+  var grid = reload(a, encode, decode)
+  catch_up(edit grid, b, encode, decode)
+}
+
 fn make_rays<n>(a: Point<n>, b: Point<n>, scale: Int) -> [Ray<n>; 4] fails InvalidRay {
   claim never panics
 
@@ -176,6 +236,30 @@ pub proof fn equal_octrees_are_identical(a: Grid<Int, 3>, b: Grid<Int, 3>) {
   claim have_same_cells(a, b) == identical(a, b)
 
   if have_same_cells(a, b) { regiontree.equal_grids_are_identical(a, b, same_number) }
+}
+
+pub proof fn equal_quadtrees_save_alike(
+  a: Grid<Int, 2>,
+  b: Grid<Int, 2>,
+  encode: fn(Int) -> List<u8>,
+) {
+  require a.is_collapsed(same_number), b.is_collapsed(same_number), have_same_cells(a, b)
+
+  claim if a.save(encode) returns ours and b.save(encode) returns theirs { ours == theirs }
+
+  equal_quadtrees_are_identical(a, b)
+}
+
+pub proof fn equal_octrees_save_alike(
+  a: Grid<Int, 3>,
+  b: Grid<Int, 3>,
+  encode: fn(Int) -> List<u8>,
+) {
+  require a.is_collapsed(same_number), b.is_collapsed(same_number), have_same_cells(a, b)
+
+  claim if a.save(encode) returns ours and b.save(encode) returns theirs { ours == theirs }
+
+  equal_octrees_are_identical(a, b)
 }
 
 pub proof fn blocks_have_their_cells(

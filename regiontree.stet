@@ -4,11 +4,11 @@
 pub module
 
 import ./crossings
-import ./format
+import ./format { is_form_of }
 import ./fraction
 import ./geometry
 import ./node { is_equivalence, is_exact }
-import ./outline { outline_of, patch_between }
+import ./outline { Outline, outline_of, patch_between }
 import ./page { Tally }
 import ./ray as rays
 import ./root { Root }
@@ -252,6 +252,15 @@ pub fn Grid.equals(self, other: Grid<T, n>, same: fn(T, T) -> Bool) -> Bool {
 pub fn Grid.save(self, encode: fn(T) -> List<u8>) -> List<u8> {
   require 1 <= n <= 3
 
+  claim any save: Outline<n> {
+    is_form_of(result, :save, save)
+      and save.depth == @depth
+      and save.lists_only(encode)
+      and every point: Point<n> {
+        if @bounds().has(point) { save.gives(point, encode(@cell(point))) }
+      }
+  }
+
   format.write(outline_of(@root, @depth, encode))
 }
 
@@ -264,6 +273,17 @@ pub fn Grid.load<T: Owned + Copy, n, E>(
   require 1 <= n <= 3
 
   claim if succeeds { result.is_collapsed(same) }
+  claim every save: Outline<n> {
+    if is_equivalence(same)
+        and is_form_of(bytes, :save, save)
+        and every value in save.values { decode(value) succeeds } {
+      succeeds and result.depth == save.depth and every point: Point<n> {
+        if result.bounds().has(point) and save.values.get(save.position(point)) is some(value) {
+          same(result.cell(point), decode(value))
+        }
+      }
+    }
+  }
 
   save = format.read<n>(bytes, :save)
   values = save.values.map(value => decode(value))
@@ -278,6 +298,24 @@ pub fn Grid.diff(self, later: Grid<T, n>, encode: fn(T) -> List<u8>) -> List<u8>
   require 1 <= n <= 3
 
   claim fails == (@depth != later.depth)
+  claim if succeeds {
+    any patch: Outline<n> {
+      is_form_of(result, :patch, patch)
+        and patch.depth == @depth
+        and patch.base == @checksum(encode)
+        and patch.lists_only(encode)
+        and every point: Point<n> {
+          if @bounds().has(point) {
+            bytes = encode(later.cell(point))
+            if patch.keeps(point) {
+              encode(@cell(point)) == bytes
+            } else {
+              patch.gives(point, bytes)
+            }
+          }
+        }
+    }
+  }
 
   if @depth != later.depth {
     fail SizeMismatch { side: @side(), other_side: later.side() }
@@ -301,15 +339,38 @@ pub fn Grid.apply<T: Owned + Copy, n, E>(
 
   claim if fails { identical(self, old self) } else { @is_collapsed(same) }
   claim @depth == old @depth
+  claim every patch: Outline<n> {
+    if is_equivalence(same)
+        and is_form_of(bytes, :patch, patch)
+        and every value in patch.values { decode(value) succeeds } {
+      succeeds == (patch.depth == @depth and patch.base == (old self).checksum(encode))
+        and every point: Point<n> {
+          if succeeds and @bounds().has(point) {
+            if patch.values.get(patch.position(point)) is some(value) {
+              same(@cell(point), decode(value))
+            } else {
+              same(@cell(point), (old self).cell(point))
+            }
+          }
+        }
+    }
+  }
 
   patch = format.read<n>(bytes, :patch)
   if patch.depth != @depth {
     fail SizeMismatch { side: @side(), other_side: 1 << patch.depth }
   }
 
-  if patch.base != format.checksum_of(outline_of(@root, @depth, encode)) { fail WrongGrid {} }
+  if patch.base != @checksum(encode) { fail WrongGrid {} }
   values = patch.values.map(value => decode(value))
   @root = patch.laid_over(@root, values, same)
+}
+
+// The checksum that ends the grid's save.
+fn Grid.checksum(self, encode: fn(T) -> List<u8>) -> u32 {
+  require 1 <= n <= 3
+
+  format.checksum_of(outline_of(@root, @depth, encode))
 }
 
 // If `same` tells all values apart, grids with the same cells can't differ in any way.
