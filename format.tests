@@ -398,3 +398,26 @@ test "a long value in one place doesn't slow the reading of other blocks" {
   expect loaded == board and grid == board
   expect comparisons < 100
 }
+
+fn expect_loose_patches_apply<n>(seed: Int, depth: Int) {
+  var rng = random.new(seed), grids = [Grid<Int, n>.new(depth, 0); 2]
+  for _ in 0..rng.below(40) {
+    (region, value) = (some_box<n>(edit rng, depth), rng.below(30))
+    grids[rng.below(2)].fill(region, value, same_last_digit)
+  }
+
+  var loaded = Grid<Int, n>.load(grids[0].save(last_digit), from_byte, same_last_digit)
+  expect loaded.equals(grids[0], same_last_digit)
+
+  patch = grids[0].diff(grids[1], last_digit)
+  loaded.apply(patch, last_digit, from_byte, same_last_digit)
+  grids[0].apply(patch, last_digit, from_byte, same_last_digit)
+  expect loaded.equals(grids[1], same_last_digit) and grids[0].equals(grids[1], same_last_digit)
+}
+
+test "a grid whose test is loose loads and is patched to the same values" (seed: Int, size: u8) {
+  depth = Int(size) % each(8, max_depth + 1)
+  expect_loose_patches_apply<1>(seed, depth)
+  expect_loose_patches_apply<2>(seed, depth)
+  expect_loose_patches_apply<3>(seed, depth)
+}
