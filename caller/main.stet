@@ -70,6 +70,33 @@ fn sow(edit field: Quadtree<Int>, plot: Region<2>, crop: Int, same: fn(Int, Int)
   field.fill(plot, crop, same)
 }
 
+data NotAFlag {}
+
+fn encode_flag(flag: Bool) -> List<u8> { [u8(flag)] }
+
+fn decode_flag(bytes: [u8]) -> Bool {
+  [byte] = bytes else fail NotAFlag {}
+  byte != 0
+}
+
+// A map that's sent as a save and then as a patch arrives whole. The encoder has to be a
+// parameter, for the prover to see that both ends work out the same checksum.
+fn send_map(
+  first: Quadtree<Bool>,
+  latest: Quadtree<Bool>,
+  encode: fn(Bool) -> List<u8>,
+) -> Quadtree<Bool> {
+  proved require first.depth == latest.depth
+
+  claim succeeds and every point: Point<2> {
+    if latest.bounds().has(point) { result.cell(point) == latest.cell(point) }
+  }
+
+  var received = Quadtree<Bool>.load(first.save(encode), decode_flag, same_flag)
+  received.apply(received.diff(latest, encode), encode, decode_flag, same_flag)
+  received
+}
+
 fn main() {
   var world = Octree<Voxel>.new(20, :rock)
   dig_well(edit world, Region { low: [0, 0, 0], high: [4, 4, 90] }, [0, 0, 0])
@@ -78,6 +105,8 @@ fn main() {
   }
 
   Console.print("{is_safe(Quadtree<Bool>.new(9, true), Quadtree<Bool>.new(9, false))}")
+
+  _ = send_map(Quadtree<Bool>.new(9, true), Quadtree<Bool>.new(9, false), encode_flag)
 
   var field = Quadtree<Int>.new(9, 0)
   sow(edit field, Region { low: [0, 0], high: [30, 90] }, 21, same_kind)
