@@ -122,12 +122,15 @@ These are proved of the code that grids run, for quadtrees and octrees of every 
 - A ray's crossings cover just the time that it spends in the grid, in order, with no gap or overlap. Each is a whole block with the right value. Each block that the ray crosses comes just once, and no other block comes.
 - A segment crosses the same blocks in both directions.
 - `first_cell()` is the cell that the ray is in as it enters the block.
-- `get`, `set`, `fill`, `map`, `combine`, `each_block` and `equals` always end, and a ray's crossings run out.
+- If your decoder undoes your encoder, loading a collapsed grid's save gives back that grid. And the patch from any grid to a collapsed one of its size applies to the first, and leaves the second.
+- Two collapsed grids that have the same size and cells save to the same bytes.
+- Whatever the bytes, a grid that `load` returns or `apply` has edited is collapsed, and an `apply` that fails changes nothing. `diff` is refused just when the sizes differ.
+- `get`, `set`, `fill`, `map`, `combine`, `each_block`, `equals`, `save`, `load`, `diff` and `apply` always end, whatever the bytes, and a ray's crossings run out.
 - None of those calls panics, and nor does making a ray or following it, apart from what's listed under "What's checked at run time".
 
 The proofs' steps are in proofs/. The package also has a *plain tree*, with a value for each node, in node.stet and node_crossings.stet. Grids don't run that code, but the tests compare them with it. It's proved to agree with a plain array, to stay collapsed, and to be identical to any collapsed tree with the same cells. Its crossings are proved to cover just the time that a ray spends in the grid, in order and with the right values.
 
-**Your own proofs** can rest on these claims, as those in caller/main.stet do. `grid.cell(point)` is a cell's value in a claim, a loop over `cast` ends by `decreases _rest.most_left()`, and a function that edits a grid should require and claim `grid.is_collapsed(same)`. If your `same` calls two different values the same, make it a parameter of that function. `stet prove --thorough` then proves the package's claims again for your types, which takes a few minutes the first time. slow/caller.sh checks that it can. What's proved of `each_block` is in terms that your proofs can't name.
+**Your own proofs** can rest on these claims, as those in caller/main.stet do. `grid.cell(point)` is a cell's value in a claim, a loop over `cast` ends by `decreases _rest.most_left()`, and a function that edits a grid should require and claim `grid.is_collapsed(same)`. If your `same` calls two different values the same, make it a parameter of that function, and do that with `encode` if it makes a patch and applies it. `stet prove --thorough` then proves the package's claims again for your types, which takes a few minutes the first time. slow/caller.sh checks that it can. What's proved of `each_block` is in terms that your proofs can't name.
 
 ## What's only tested
 Grids are compared with a plain array at small sizes, and with the plain tree at every depth. slow/loads.sh checks the benchmarks' answers at full size. It takes two minutes, so run it by hand.
@@ -136,12 +139,16 @@ Grids are compared with a plain array at small sizes, and with the plain tree at
 - That a segment's crossings come in just the opposite order when it's reversed.
 - `map` and `combine` with a function that can fail, including which failure they pass on if there are several.
 - The costs of `fill`, `map` and `combine`, by counting nodes and calls, and by repeating the work on blocks too large to go through cell by cell.
+- That saves and patches have just the bytes that "Saves and patches" gives, which are compared with those of a plain array. So the order of the values, and that a patch keeps each node that it can, are only tested.
+- Which bytes are refused, and with which failure. That untidy bytes give the cells that they should, and that `decode` is called once for each listed value.
+- That grids save alike, load back and are patched to the later grid if their test calls two different values the same.
+- The costs of `save`, `load`, `diff` and `apply`, on a million different values in test/saves.sh, and on bytes that assert huge counts.
 - That `cast` does no work beyond the first hit, and `each_block` none outside its box.
 
 ## What's checked at run time
 A call panics if one of these checks fails.
 - The depth that you give `new` is from 0 to 40, and a `Fraction` that you make has a positive denominator.
-- The stack doesn't run out. A call goes down at most 20 pages.
+- The stack doesn't run out. A call goes down at most 20 pages, or 40 levels of a save or a patch.
 - A block that `each_block` visits is no larger than the largest grid.
 - The sums in `node_count`, and in the helpers of `Cube`, `Region` and `Fraction` if you call those yourself, don't overflow.
 
