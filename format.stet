@@ -79,14 +79,7 @@ fn write_part<n>(edit out: List<u8>, part: Part<n>) {
     :listed(at) => leb128.put(edit out, u64(first_value + at))
     :split(children) => {
       leb128.put(edit out, split_number)
-      for index, child in children {
-        invariant out
-          == old out
-            + leb128.encoding(split_number)
-            + children[..index].flat_map(each => part_bytes(each))
-
-        write_part(edit out, child)
-      }
+      for child in children { write_part(edit out, child) }
     }
   }
 }
@@ -176,17 +169,6 @@ fn read_part<n>(edit input: Cursor, kind: Kind, depth: Depth, value_count: Size)
     }
   }
 
-  prove every written: Part<n> {
-    if written.is_tidy(value_count, kind == :patch)
-        and input.rest.starts_with(part_bytes(written)) {
-      leb128.first(input.rest) == number_of(written)
-        and leb128.end(input.rest, 0) == leb128.encoding(number_of(written)).size
-        and input.rest.starts_with(leb128.encoding(number_of(written)))
-    }
-  } by {
-    leb128.reads_back(input.rest, u64(number_of(written)))
-  }
-
   number = input.varint_size()
   if first_value <= number < first_value + value_count { return :listed(number - first_value) }
   if number == kept_number and kind == :patch { return :kept }
@@ -195,7 +177,6 @@ fn read_part<n>(edit input: Cursor, kind: Kind, depth: Depth, value_count: Size)
   var children = List<Part<n>>()
   children.reserve_exact(1 << n)
   for index in 0..1 << n {
-    invariant children.size == index
     invariant every child in children {
       child.fits(depth - 1) and child.is_tidy(value_count, kind == :patch)
     }

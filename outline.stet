@@ -93,6 +93,8 @@ fn trace_cube<T: Owned, n>(
   children.reserve_exact(1 << n)
   for index in 0..1 << n {
     invariant children.size == index and has_grown(values, old values)
+
+    // The list only grows, so the children that are done go on naming the right values.
     invariant every child in children {
       child.fits(cube.depth - 1) and child.is_tidy(values.size, false)
     }
@@ -102,10 +104,6 @@ fn trace_cube<T: Owned, n>(
       if cube.has(point) and done < index {
         names(values, children[done].position(cube.child(done), point), encode(tree.cell(point)))
       }
-    }
-
-    invariant every at in old values.size..values.size {
-      any value: T { encode(value) == values.key_at(at) }
     }
 
     proof children_are_aligned(cube, index)
@@ -214,8 +212,6 @@ fn compare<n>(
           }
         }
 
-        invariant every at in old values.size..values.size { later_values.has(values.key_at(at)) }
-
         spec (before, count) = (children, values.size)
         children.push(
           compare(
@@ -304,7 +300,6 @@ fn Part.paint(
     :listed(at) => positions.fill(depth, cube.region(), at, same)
     :split(children) => {
       for index, child in children {
-        invariant positions.fits(depth) and positions.is_collapsed(depth, same)
         invariant every point: Point<n> {
           if is_in_grid(point, depth) {
             positions.cell(point)

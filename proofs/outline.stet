@@ -25,7 +25,6 @@ proof fn blocks_cover_cubes<T: Owned, n>(tree: Root<T, n>, depth: Depth, cube: C
   }
 
   block_depth = tree.block_depth(depth, cube.corner)
-  root.grids_are_cubes(cube.corner, cube.corner, depth)
   root.blocks_share_out_cells(tree, depth, cube.corner)
   slots.cubes_are_around_cells(cube.corner, block_depth)
   slots.cubes_are_around_cells(cube.corner, cube.depth)
