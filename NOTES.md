@@ -1,25 +1,26 @@
 # Notes
 
 ## Open questions
-- A save lists a value once, but a grid keeps a copy of it for every few blocks that have it. So if cells own memory, as a Text does, a short save with a long value in many blocks makes a large grid. The ticket gives no limit, so there's none, and its cost is taken to count that grid as one of "the trees involved". A caller who reads strangers' bytes should have the decoder refuse long values, or return a `Frozen`.
+None.
 
 ## Rules that must always hold
-1. Every cell reads as it would in a plain array that had the same fills, maps and combinations.
+1. Every cell reads as it would in a plain array that had the same fills, updates, maps and combinations. An update passes each cell of its box through the function once.
 2. Two grids of the same size and contents have identical trees, whatever edits produced them. That goes for how they're stored too, since callers compare grids with `==` and use them as keys. So a grid can't keep a cache or a free list.
-3. A call that's refused changes nothing.
+3. A call that's refused changes nothing, even an update whose function fails partway through its box.
 4. A ray reports exactly the blocks that it crosses, each once, nearest first, with no rounding anywhere in the grid.
 5. If I can see you, you can see me: a segment crosses the same blocks in both directions.
-6. Work never grows with the number of cells. Combining costs in proportion to the two trees, and filling in proportion to the box's boundary. Saving, loading, diffing and applying cost in proportion to the trees and the bytes, however many different values there are, and whatever counts the bytes assert.
+6. Work never grows with the number of cells. Combining costs in proportion to the two trees, and filling in proportion to the box's boundary. Updating costs in proportion to the depth, the blocks that have a cell in the box, and the box's boundary where it cuts a block whose value changes. So updating a small box is quick, however large the world is. Saving, loading, diffing and applying cost in proportion to the trees and the bytes, however many different values there are, and whatever counts the bytes assert.
 7. If my decoder undoes my encoder, loading a save gives back the grid that I saved, and applying a patch to the earlier grid gives the later one.
 8. Grids of the same size and contents save to the same bytes, whatever edits produced them.
-9. No bytes, however hostile, crash a call or leave a grid half patched or uncollapsed.
+9. No bytes, however hostile, crash a call or leave a grid half patched or uncollapsed. But loading and applying set no limit on the memory of the grid that the bytes describe. A caller limits that through the decoder.
 
 ## Other rules
 - A box that reaches outside the grid is refused, and a grid's side is a power of two.
 - A grid keeps one equality test for life, and rule 1 needs that. Values that the test calls the same may replace each other anywhere in the grid, even when combining.
-- A box whose `high` isn't above its `low` on every axis is empty. Filling it succeeds and does nothing, wherever it is.
+- A box whose `high` isn't above its `low` on every axis is empty. Filling or updating it succeeds and does nothing, wherever it is.
 - `each_block` takes any box, even one that reaches outside the grid, and doesn't cut blocks to fit it.
 - If `convert` or `merge` fails for several blocks, the call fails as it does for the first of them in Z order.
+- An update's function only gets values that cells in the box had, or that the test calls the same as those. It isn't called for a box that's empty or reaches outside the grid.
 - If `same` calls two different values the same, `merge` may be called with either. So it may get a pair of values that no cell has, and fail for that pair.
 - Bytes whose mark and checksum are right are refused for their dimensions if that byte isn't the grid's, even if it's one that no grid has, such as 0.
 - The decoder is only called once nothing else can be refused. It gets the values in the order that they're listed, and the first failure is the one that's passed on.
