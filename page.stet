@@ -5,6 +5,7 @@
 
 part page_edits
 part page_results
+part page_updates
 part page_visits
 part proofs/children
 part proofs/boxes

@@ -32,6 +32,12 @@ pub fn Array.fill(edit self, low: [Int; n], high: [Int; n], value: Int) {
   }
 }
 
+pub fn Array.update(edit self, low: [Int; n], high: [Int; n], convert: fn(Int) -> Int) {
+  for index, point in @points() {
+    if is_in_box(point, low, high) { @cells[index] = convert(@cells[index]) }
+  }
+}
+
 pub fn Array.is_uniform(self, corner: [Int; n], side: Int) -> Bool {
   cube_points(corner, side).all(point => @get(point) == @get(corner))
 }

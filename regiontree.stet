@@ -161,6 +161,22 @@ pub fn Grid.set<T: Owned + Copy, n>(edit self, point: Point<n>, value: T, same: 
   @root.set(@depth, point, value, same)
 }
 
+// Gives each cell of a box `convert` of the value that it had. That's called for blocks and not for
+// cells, and nearby blocks of one value may share a call. If it fails, nothing changes, and the
+// failure is that of the first such block in Z order. Time grows with the depth, the blocks that
+// have a cell in the box, and the box's boundary where it cuts a block whose value changes.
+pub fn Grid.update<T: Owned + Copy, n, E>(
+  edit self,
+  region: Region<n>,
+  convert: fn(T) -> T fails E,
+  same: fn(T, T) -> Bool,
+) fails OutOfBounds | E {
+  require 1 <= n <= 3
+
+  if not @bounds().covers(region) { fail OutOfBounds { side: @side() } }
+  if not region.is_empty() { @root.update(@depth, region, convert, same) }
+}
+
 // Returns a grid that has `convert` of each cell's value. That's called for blocks and not for
 // cells, and nearby blocks of one value may share a call. `same` compares the new values.
 pub fn Grid.map<T: Owned, n, U: Owned + Copy, E>(

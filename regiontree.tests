@@ -546,3 +546,96 @@ test "a line costs nothing where its cells already have the value" {
   grid.fill(Region { low: [1, 1, 0], high: [2, 2, grid.side()] }, 0, same)
   expect grid.node_count() == 1
 }
+
+// Makes a grid from its cells, with x changing fastest.
+fn grid_of<n>(depth: Int, cells: [Int]) -> Grid<Int, n> {
+  var grid = Grid<Int, n>.new(depth, 0)
+  for at, point in plain.cube_points([0; n], grid.side()) { grid.set(point, cells[at], same) }
+  grid
+}
+
+fn from_rows(rows: [[Int; 4]; 4]) -> Quadtree<Int> { grid_of<2>(2, rows.flat_map(row => row[..])) }
+
+test "an update turns just the zeros in its box into twos" {
+  var grid = from_rows([[1, 1, 1, 1], [0, 1, 0, 0], [0, 0, 0, 0], [0, 0, 0, 0]])
+  grid.update(Region { low: [0, 0], high: [3, 3] }, x => if x == 0 { 2 } else { x }, same)
+  expect grid == from_rows([[1, 1, 1, 1], [2, 1, 2, 0], [2, 2, 2, 0], [0, 0, 0, 0]])
+}
+
+test "an update converts a cell once, even if its new value is its neighbor's old one" {
+  var grid = grid_of<1>(3, [0, 0, 1, 1, 2, 2, 3, 3])
+  grid.update(Region { low: [1], high: [7] }, x => x + 1, same)
+  expect grid == grid_of<1>(3, [0, 1, 2, 2, 3, 3, 4, 3])
+}
+
+data Protected { value: Int }
+
+fn sevens() -> Quadtree<Int> {
+  from_rows([[7, 9, 7, 7], [7, 7, 7, 7], [7, 7, 7, 7], [5, 7, 7, 7]])
+}
+
+fn unless_among(value: Int, protected: [Int]) -> Int {
+  if protected.has(value) { fail Protected { value } }
+  value
+}
+
+test "an update fails for the first protected value in its box" {
+  var grid = sevens()
+  expect grid.update(grid.bounds(), x => unless_among(x, [9, 5]), same) fails Protected { value: 9 }
+  expect grid.update(
+    Region { low: [0, 1], high: [4, 4] },
+    x => unless_among(x, [9, 5]),
+    same,
+  ) fails Protected { value: 5 }
+  grid.update(Region { low: [2, 0], high: [4, 4] }, x => unless_among(x, [9, 5]), same)
+  expect grid == sevens()
+}
+
+test "a protected value beside the box doesn't stop an update" {
+  var grid = sevens()
+  grid.update(Region { low: [0, 1], high: [2, 2] }, x => unless_among(x, [9]) + 1, same)
+  expect grid == from_rows([[7, 9, 7, 7], [8, 8, 7, 7], [7, 7, 7, 7], [5, 7, 7, 7]])
+}
+
+test "updating a box that reaches outside is refused, an empty one isn't, and neither converts" {
+  before = each(sevens(), Quadtree<Int>.new(2, 7))
+  var grid = copy before
+  for outside in [
+    Region { low: [0, 0], high: [5, 1] },
+    Region { low: [Int.min_value(), 2], high: [Int.max_value(), 3] },
+  ] {
+    expect grid.update(outside, _ => panic("it was called"), same) fails OutOfBounds { side: 4 }
+  }
+
+  for empty in [Region { low: [9, 9], high: [9, 12] }, Region { low: [3, 1], high: [1, 3] }] {
+    grid.update(empty, _ => panic("it was called"), same)
+  }
+
+  expect grid == before
+}
+
+fn expect_updates_match<n>(
+  depth: Int,
+  strokes: [Stroke<n>],
+  updates: [(Stroke<n>, [Value; 3]); 3],
+) {
+  var (grid, array) = painted(depth, strokes)
+  for (stroke, results) in updates {
+    region = stroke.region(array.side)
+    grid.update(region, value => Int(results[value]), same)
+    array.update(region.low, region.high, value => Int(results[value]))
+  }
+
+  expect_matches(grid, array)
+}
+
+test "updating agrees with an array" (
+  depth: SmallDepth,
+  straight: (List<Stroke<1>>, [(Stroke<1>, [Value; 3]); 3]),
+  flat: (List<Stroke<2>>, [(Stroke<2>, [Value; 3]); 3]),
+  solid: (List<Stroke<3>>, [(Stroke<3>, [Value; 3]); 3]),
+) {
+  expect_updates_match(depth + 5, straight.0, straight.1)
+  expect_updates_match(depth + 1, flat.0, flat.1)
+  expect_updates_match(depth, solid.0, solid.1)
+}

@@ -156,6 +156,27 @@ fn Root.set_slowly<T: Owned + Copy, n>(
   }
 }
 
+// Converts the cells of a box that's in the grid, and isn't empty.
+internal fn Root.update<T: Owned + Copy, n, E>(
+  edit self,
+  depth: Depth,
+  region: Region<n>,
+  convert: fn(T) -> T fails E,
+  same: fn(T, T) -> Bool,
+) fails E {
+  proved require @fits(depth), is_within(region, depth)
+
+  match edit self {
+    :whole(value) => @fill(depth, region, convert(value), same)
+    :paged(top_depth, top) => {
+      changes = top.find_changes(top_depth, region, convert, same)
+      top.make_changes(top_depth, region, changes, same)
+      top.pad(top_slots<n>(depth), same)
+      if top.is_uniform() { self = :whole(copy top.tile.first()) }
+    }
+  }
+}
+
 internal fn Root.map<T: Owned, n, U: Owned + Copy, E>(
   self,
   depth: Depth,

@@ -685,6 +685,38 @@ internal inline fn Tile.map<T: Owned, U: Owned + Copy, E>(
   builder.finish(same)
 }
 
+// Returns a tile whose values are converted in some slots, and as they were in the others.
+// `convert` is called as in `map`, but only for the patches that have one of those slots.
+internal fn Tile.updated<T: Owned + Copy, E>(
+  self,
+  slots: u64,
+  convert: fn(T) -> T fails E,
+  same: fn(T, T) -> Bool,
+) -> Tile<T> fails E {
+  (first_patch, first) = @updated_patch(0, slots, convert)
+  var builder = Builder<T>.new(first_patch, first)
+  while builder.next_slot() is some(slot) {
+    invariant builder.is_sound(same)
+    decreases builder.left
+
+    (patch, value) = @updated_patch(slot, slots, convert)
+    builder.add(patch, value, same)
+  }
+
+  builder.finish(same)
+}
+
+// Returns what `patch` would, if some slots' values were converted.
+inline fn Tile.updated_patch<T: Owned + Copy, E>(
+  self,
+  slot: Slot,
+  slots: u64,
+  convert: fn(T) -> T fails E,
+) -> (u64, T) fails E {
+  (patch, value) = @patch(slot)
+  if has_slot(slots, slot) { (patch & slots, convert(value)) } else { (patch & ~slots, value) }
+}
+
 // Returns a tile of merged values. `merge` is called as `map` calls `convert`, for each overlap of
 // two patches.
 internal inline fn Tile.combine<T: Owned, U: Owned, V: Owned + Copy, E>(
