@@ -639,3 +639,147 @@ test "updating agrees with an array" (
   expect_updates_match(depth + 1, flat.0, flat.1)
   expect_updates_match(depth, solid.0, solid.1)
 }
+
+// The blocks that have a cell in a box, in Z order.
+fn blocks_in<n>(tree: Node<Int, n>, cube: Cube<n>, region: Region<n>) -> List<(Cube<n>, Int)> {
+  var blocks = List<(Cube<n>, Int)>()
+  tree.each_leaf(cube, region, (block, value) => blocks.push((block, value)))
+  blocks
+}
+
+// A box that often has one of the corners, so that there's something in it.
+fn box_near<n>(edit rng: random.Rng, grid: Grid<Int, n>, corners: [Point<n>]) -> Region<n> {
+  if rng.chance(0.1) { return grid.bounds() }
+  if rng.chance(0.3) { return some_box<n>(edit rng, grid.depth) }
+  corner = rng.choice(corners) else [0; n]
+  step = if rng.chance(0.5) { 1 } else { 1 << rng.below(grid.depth + 1) }
+  var region = Region<n> { low: corner, high: corner }
+  for axis in 0..n {
+    region.low[axis] = corner[axis].round_down(step) - step * rng.below(6)
+    region.high[axis] = corner[axis].round_down(step) + step * (1 + rng.below(6))
+  }
+
+  region.intersection(grid.bounds())
+}
+
+// The plain tree is updated by hand: its blocks are listed, and each is clipped and filled.
+fn expect_plain_updates<n>(seed: Int, depth: Int) {
+  var rng = random.new(seed)
+  var (grid, tree, corners) = scattered<n>(edit rng, depth)
+  for _ in 0..4 {
+    region = box_near(edit rng, grid, corners)
+    (results, blocks) =
+      (List.filled_by(14, _ => rng.below(14)), blocks_in(tree, grid.cube(), region))
+    divisor = 1 + rng.below(14)
+    var calls = 0
+    grid.update(region, value => {
+      expect blocks.any(((_, held)) => held == value)
+      calls += 1
+      results[value] / divisor
+    }, same)
+
+    expect calls <= blocks.size
+    for (block, value) in blocks {
+      tree.fill(grid.cube(), block.region().intersection(region), results[value] / divisor, same)
+    }
+  }
+
+  expect_has_blocks(grid, tree, grid.bounds())
+}
+
+test "updates agree with plain trees, and convert only the blocks in the box" (
+  seed: Int,
+  size: u8,
+) {
+  depth = Int(size) % each(8, max_depth + 1)
+  expect_plain_updates<1>(seed, depth)
+  expect_plain_updates<2>(seed, depth)
+  expect_plain_updates<3>(seed, depth)
+}
+
+fn expect_first_failure_decides<n>(seed: Int, depth: Int) {
+  var rng = random.new(seed)
+  (before, tree, corners) = scattered<n>(edit rng, depth)
+  for _ in 0..4 {
+    (region, protected) =
+      (box_near(edit rng, before, corners), List.filled_by(4, _ => rng.below(14)))
+    blocks = blocks_in(tree, before.cube(), region)
+    var grid = copy before, refused: Int? = none
+    grid.update(
+      region,
+      value => unless_among(value, protected) + 1,
+      same,
+    ) catch Protected { value } {
+      refused = value
+    }
+
+    expect refused == blocks.map(((_, value)) => value).first_where(value => protected.has(value))
+    expect (grid == before) == (refused is not none)
+  }
+}
+
+test "an update fails as its first block in Z order does, and changes nothing" (
+  seed: Int,
+  size: u8,
+) {
+  depth = Int(size) % each(8, max_depth + 1)
+  expect_first_failure_decides<1>(seed, depth)
+  expect_first_failure_decides<2>(seed, depth)
+  expect_first_failure_decides<3>(seed, depth)
+}
+
+// The function tells apart values that the test doesn't, so it has to get what a cell holds.
+fn expect_loose_updates_match<n>(seed: Int, depth: Int) {
+  var rng = random.new(seed), grid = loosely_edited<n>(edit rng, depth)
+  points = plain.cube_points([0; n], grid.side())
+  for _ in 0..3 {
+    (before, region) = (copy grid, box_near(edit rng, grid, [rng.choice(points) else [0; n]]))
+    kinds = 1 + rng.below(10)
+    results = List.filled_by(30, _ => 10 * rng.below(3) + rng.below(kinds))
+    grid.update(region, value => results[value], same_last_digit)
+    expect_has_no_history(grid)
+    for point in points {
+      (was, now) = (before.get(point) else panic("it's in the grid"), grid.get(point))
+      expect now.map(value => value % 10)
+        == (if region.has(point) { results[was] } else { was }) % 10
+    }
+  }
+}
+
+test "updates agree with an array, and leave no history, if the test is loose" (
+  seed: Int,
+  size: u8,
+) {
+  expect_loose_updates_match<1>(seed, Int(size) % 14)
+  expect_loose_updates_match<2>(seed, Int(size) % 8)
+  expect_loose_updates_match<3>(seed, Int(size) % 6)
+}
+
+test "a huge box costs nothing where an update changes nothing" {
+  var grid = Octree<Int>.new(max_depth, 0), expected = Octree<Int>.new(max_depth, 0)
+  grid.set([3, 3, 3], 5, same)
+  expected.set([3, 3, 3], 6, same)
+  region = Region { low: [1; 3], high: [(1 << 40) - 1; 3] }
+  grid.update(region, x => if x == 5 { 6 } else { x }, same)
+  expect grid == expected
+}
+
+test "nor does it if the new value is only the same by the caller's test" {
+  var field = sown(max_depth, each([], [([3, 3], "oats")]))
+  nodes = field.node_count()
+  region = Region { low: [1; 2], high: [field.side() - 1; 2] }
+  field.update(region, crop => crop.upper_ascii(), same_name)
+  expect field.node_count() == nodes
+}
+
+// Going through the whole row for each box, or copying it, would take 10^10 steps.
+test "updating a small box does no work in the rest of the grid" {
+  var grid = Octree<Int>.new(max_depth, 0), total = i128(0)
+  grid.fill(Region { low: [0, 1, 1], high: [1_000_000, 2, 2] }, 1, same)
+  for x in 0..1_000_000 by 100 {
+    grid.update(Region { low: [x, 0, 1], high: [x + 1, 2, 2] }, value => value + 1, same)
+  }
+
+  grid.each_block(grid.bounds(), (cube, value) => total += cube.cell_count() * value)
+  expect total == 1_020_000
+}
