@@ -22,7 +22,7 @@ fn main() {
 }
 ```
 
-demo/main.stet goes on to dig a tunnel, sends it to a player as a patch, and overlays a flood on a map of crops. The demo and the benchmarks are projects of their own, so run it with `./as-caller.sh demo tmp/demo && stet run tmp/demo/main.stet`.
+demo/main.stet goes on to dig a tunnel, sends it to a player as a patch, pours water into it, and overlays a flood on a map of crops. The demo and the benchmarks are projects of their own, so run it with `./as-caller.sh demo tmp/demo && stet run tmp/demo/main.stet`.
 
 ## Grids
 A `Quadtree<T>` has cells `[x, y]`, and an `Octree<T>` has cells `[x, y, z]`. Coordinates run from 0 to 2^depth - 1, for a depth from 0 to 40. A `Region` is the box from `low` up to, but not including, `high`. A *block* is a leaf of the tree: a `Cube` with a `corner`, a `side()` and a `cell_count()`, whose cells have one value.
@@ -33,6 +33,7 @@ A `Quadtree<T>` has cells `[x, y]`, and an `Octree<T>` has cells `[x, y, z]`. Co
 | `get(point)` | Returns a cell's value, or none outside the grid | the depth |
 | `set(point, value, same)` | Sets a cell, or fails with `OutOfBounds` | the depth |
 | `fill(region, value, same)` | Sets every cell of a box, or fails with `OutOfBounds` | the box's boundary, the depth, and the nodes that it frees |
+| `update(region, convert, same)` | Converts the value of each cell of a box, or fails with `OutOfBounds` | the depth, the blocks that have a cell in the box, and the box's boundary where it cuts a block whose value changes |
 | `map(convert, same)` | Returns a grid of converted values, of any type | the tree's size |
 | `combine(other, merge, same)` | Returns a grid of merged values, of any type, or fails with `SizeMismatch` | the sum of the trees' sizes |
 | `cast(ray)` | Iterates over the blocks that a ray crosses, nearest first | the nodes crossed so far |
@@ -48,8 +49,24 @@ A `Quadtree<T>` has cells `[x, y]`, and an `Octree<T>` has cells `[x, y, z]`. Co
 - `same` is your equality test. It has to be reflexive, symmetric and transitive, so compare floats by their `bits()` if they may be NaN. Use one test throughout a grid's life. If it calls two different values the same, a cell may hold either, even one that an edit doesn't name.
 - If your test isn't the cells' own `==`, compare grids with `equals`. By `==`, a grid that has a NaN isn't equal to itself, and one with -0.0 among its zeros differs from one without.
 - `convert` and `merge` are called for blocks and not for cells, and nearby blocks of one value may share a call. So they should depend only on their arguments. If one fails, so does the call.
-- To clip a box to the grid, fill `region.intersection(grid.bounds())`.
+- To clip a box to the grid, fill or update `region.intersection(grid.bounds())`.
 - A box whose faces are at odd coordinates needs a few nodes for each cell of its boundary, so a huge one can use up your memory. Faces at multiples of a large power of two are cheap.
+
+## Updates
+```stet
+world.update(valley, voxel => if voxel == :air { Voxel.water } else { voxel }, same)
+
+grades.update(parcel, grade => {
+  if grade == protected { fail ProtectedLand {} }
+  grade + 1
+}, same)
+```
+
+`update` edits the grid, so that each cell of the box has the function's result for the value that it had.
+- As in filling, a box that reaches outside the grid is refused, and an empty box succeeds. Neither calls the function.
+- The function only gets values that cells in the box had, or that `same` calls the same as those. It's called at most once for each block.
+- If the function fails, the call is refused with that failure, and changes nothing. If it would fail for several blocks, the first in Z order decides.
+- The rest of the grid costs nothing, and nor does the box's boundary where `same` says that a block keeps its value.
 
 ## Rays
 Rays use only integers, so nothing is rounded. The cell `[x, y]` is the square from x to x + 1 and from y to y + 1.
@@ -79,7 +96,7 @@ players_world.apply(patch, encode_voxel, decode_voxel, same)
 - `encode` turns a value into a `List<u8>`. It's called for each block, and values that `same` calls the same have to encode alike. In writing, values that encode alike are one value.
 - `decode` turns a `[u8]` into a value, and may fail. It's called once for each value that the bytes list. In reading, values that decode to the same value are one. Blocks collapse both ways.
 - `apply` needs `encode` to work out the checksum of the grid's save, so even a small patch takes as long as a save. The checksum catches accidents, and not forgeries.
-- A grid keeps a copy of a value for every few blocks that have it, so a short save that has one long value in many blocks makes a large grid. If your cells own memory and the bytes come from strangers, have `decode` refuse long values, or return a `Frozen`.
+- A grid keeps a copy of a value for every few blocks that have it, so a short save that has one long value in many blocks makes a large grid. `load` and `apply` set no limit on that memory. If your cells own memory and the bytes come from strangers, have `decode` refuse long values, or return a `Frozen`.
 
 A call that's refused changes nothing. The mark and the checksum are checked first.
 

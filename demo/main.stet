@@ -2,7 +2,7 @@
 
 import local/regiontree { Octree, Point, Quadtree, Ray, Region }
 
-type Voxel = air | rock
+type Voxel = air | rock | water
 type Crop = fallow | wheat | barley
 
 fn same<T: Equal>(a: T, b: T) -> Bool { a == b }
@@ -44,6 +44,11 @@ fn dig_a_tunnel() {
   players_world.apply(patch, encode_voxel, decode_voxel, same)
   Console.print("A patch of {patch.size} bytes takes the tunnel to the player.")
   print_view(players_world, [0, 10, 10], [900_000, 12, 10])
+
+  // Water is poured around the tunnel's far end. It takes the place of air, and leaves the rock.
+  pool = Region { low: [130, 0, 0], high: [150, 20, 11] }
+  world.update(pool, voxel => if voxel == :air { Voxel.water } else { voxel }, same)
+  print_view(world, [0, 10, 10], [900_000, 12, 10])
 }
 
 fn survey_a_flood() {

@@ -1,6 +1,6 @@
 import system { FakeLog, FakeStdout }
 
-test "the tunnel opens the view, for the player too, and the flood's losses are added up" {
+test "the tunnel opens the view, for the player too, until it floods, and losses are added up" {
   var stdout = FakeStdout.new()
   code = with Console = edit stdout, Log = FakeLog.new() { main() }
   expect code == 0
@@ -10,6 +10,7 @@ test "the tunnel opens the view, for the player too, and the flood's losses are 
     "The view is clear.",
     "A patch of 804 bytes takes the tunnel to the player.",
     "The view is clear.",
+    "The view is blocked by water at [130, 10, 10].",
     "The flood covers 250000 cells of wheat.",
     "The flood covers 1000000 cells of barley.",
   ]
