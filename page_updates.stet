@@ -5,10 +5,10 @@
 part of page
 
 // What an update does to some slots of a page.
-internal type Change<T: Owned> =
-  | fill(u64, T)  // These slots aren't split, and their cells that are in the box get the value.
-  | brick(Slot, Tile<T>)  // This takes the place of the slot's brick.
-  | page(Slot, List<Change<T>>)  // The slot's child has these changes.
+internal type Change<T: Owned, n> =
+  | fill(u64, Region<n>, T)         // The box's cells in these unsplit slots get the value.
+  | brick(Slot, Tile<T>)            // This takes the place of the slot's brick.
+  | page(Slot, List<Change<T, n>>)  // The slot's child has these changes.
 
 // Lists what an update does to a box, which is within the page and measured from its corner. It
 // goes through the slots in Z order, and never looks inside a block.
@@ -18,20 +18,20 @@ internal simd fn Page.find_changes<T: Owned + Copy, n, E>(
   region: Region<n>,
   convert: fn(T) -> T fails E,
   same: fn(T, T) -> Bool,
-) -> List<Change<T>> fails E {
+) -> List<Change<T, n>> fails E {
   proved require @fits(depth), is_within(region, depth + page_levels<n>())
 
-  var changes = List<Change<T>>(), left = reach_of(region, depth).touched
+  var changes = List<Change<T, n>>(), left = reach_of(region, depth).touched
   while left != 0 {
     slot = left.trailing_zeros()
     if has_slot(@split, slot) {
       changes.push(@change_of_child(depth, slot, region, convert, same))
-      left &= ~only(slot)
+      left &= left - 1
     } else {
       (patch, value) = @tile.patch(slot)
       (slots, converted) = (patch & left & ~@split, convert(value))
-      if not same(value, converted) { changes.push(:fill(slots, converted)) }
-      left &= ~slots
+      if not same(value, converted) { changes.push(:fill(slots, region, converted)) }
+      left &= ~slots & (left - 1)
     }
   }
 
@@ -45,7 +45,7 @@ inline fn Page.change_of_child<T: Owned + Copy, n, E>(
   region: Region<n>,
   convert: fn(T) -> T fails E,
   same: fn(T, T) -> Bool,
-) -> Change<T> fails E {
+) -> Change<T, n> fails E {
   proved require @fits(depth), is_within(region, depth + page_levels<n>())
   proved require has_slot(@split, slot), reaches(region, slot, depth)
 
@@ -58,28 +58,25 @@ inline fn Page.change_of_child<T: Owned + Copy, n, E>(
   :page(slot, @pages[@rank(slot)].find_changes(depth - page_levels<n>(), inside, convert, same))
 }
 
-// Makes the changes that were found for this page and this box.
+// Makes the changes that were found for this page.
 internal simd fn Page.make_changes<T: Owned + Copy, n>(
   edit self,
   depth: Depth,
-  region: Region<n>,
-  changes: [Change<T>],
+  changes: [Change<T, n>],
   same: fn(T, T) -> Bool,
 ) {
-  proved require @fits(depth), is_within(region, depth + page_levels<n>())
+  proved require @fits(depth)
 
   for change in changes {
     match change {
-      :fill(slots, value) => @fill_slots(depth, slots, region, value, same)
+      :fill(slots, region, value) => @fill_slots(depth, slots, region, value, same)
       :brick(slot, brick) => {
         @bricks[@rank(slot)] = brick
         @settle(depth, slot, same)
       }
       :page(slot, inner) => {
-        inside = part_in(region, depth, slot)
-
         // allow(deep-input): each call goes down at least two of the 40 levels.
-        @pages[@rank(slot)].make_changes(depth - page_levels<n>(), inside, inner, same)
+        @pages[@rank(slot)].make_changes(depth - page_levels<n>(), inner, same)
         @settle(depth, slot, same)
       }
     }

@@ -170,7 +170,7 @@ internal fn Root.update<T: Owned + Copy, n, E>(
     :whole(value) => @fill(depth, region, convert(value), same)
     :paged(top_depth, top) => {
       changes = top.find_changes(top_depth, region, convert, same)
-      top.make_changes(top_depth, region, changes, same)
+      top.make_changes(top_depth, changes, same)
       top.pad(top_slots<n>(depth), same)
       if top.is_uniform() { self = :whole(copy top.tile.first()) }
     }
