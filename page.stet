@@ -12,6 +12,7 @@ part proofs/boxes
 part proofs/edits
 part proofs/lines
 part proofs/set
+part proofs/changes, proofs/updates
 part proofs/drafts, proofs/page_unique, proofs/blocks, proofs/visits
 
 import ./geometry { Cube, Depth, Point, Region }
@@ -20,7 +21,7 @@ import ./slots {
   Address, address_of, block_starts, line_between, page_levels, page_side, slot_at, slots_between,
   slot_of, clean_levels, lie_together, lie_alike, offset_in, face_of, first_in, moved_to, place_in,
 }
-import ./tile { Builder, Slot, Tile, all_slots, slots_in, has_slot, only, slots_below }
+import ./tile { Builder, Slot, Tile, all_slots, slots_in, has_slot, is_updated, only, slots_below }
 
 // `tile` has the value of each slot's first cell. The slots in `split` have other values too, and
 // each has a child. A child whose slots are single cells needs only a tile, and is called a brick.

@@ -20,22 +20,59 @@ internal simd fn Page.find_changes<T: Owned + Copy, n, E>(
   same: fn(T, T) -> Bool,
 ) -> List<Change<T, n>> fails E {
   proved require @fits(depth), is_within(region, depth + page_levels<n>())
+  decreases (depth, 1)
+
+  claim if @can_convert(depth, region, convert) { succeeds }
+  claim if succeeds { @is_planned(result, 0, depth, region, convert, same) }
 
   var changes = List<Change<T, n>>(), left = reach_of(region, depth).touched
+  proof plans_begin(self, changes, left, depth, region, convert, same)
   while left != 0 {
+    invariant @is_planned(changes, left, depth, region, convert, same)
+    decreases left
+
     slot = left.trailing_zeros()
-    if has_slot(@split, slot) {
-      changes.push(@change_of_child(depth, slot, region, convert, same))
-      left &= left - 1
+    (slots, change) = if has_slot(@split, slot) {
+      (only(slot), some(@change_of_child(depth, slot, region, convert, same)))
     } else {
-      (patch, value) = @tile.patch(slot)
-      (slots, converted) = (patch & left & ~@split, convert(value))
-      if not same(value, converted) { changes.push(:fill(slots, region, converted)) }
-      left &= ~slots & (left - 1)
+      @change_of_patch(depth, slot, left, region, convert, same)
     }
+
+    spec (before, found, to_do) = (changes, change, left)
+    if take change is some(needed) { changes.push(needed) }
+    left &= ~slots & (left - 1)
+    proof plans_grow(self, before, changes, found, slots, to_do, left, depth, region, convert, same)
   }
 
   changes
+}
+
+// Returns those of the slots in `left` that share an unsplit slot's value, and their change. If the
+// value stays the same there's none, since a fill would go all along the box's boundary.
+fn Page.change_of_patch<T: Owned + Copy, n, E>(
+  self,
+  depth: Depth,
+  slot: Slot,
+  left: u64,
+  region: Region<n>,
+  convert: fn(T) -> T fails E,
+  same: fn(T, T) -> Bool,
+) -> (u64, Change<T, n>?) fails E {
+  proved require @fits(depth), is_within(region, depth + page_levels<n>())
+  proved require not has_slot(@split, slot), has_slot(left, slot), reaches_all(region, left, depth)
+
+  claim if @can_convert(depth, region, convert) { succeeds }
+  claim if succeeds {
+    has_slot(result.0, slot)
+      and result.0 & ~left == 0
+      and @calls_for(result.1, result.0, depth, region, convert, same)
+  }
+
+  proof slots_can_be_converted(self, depth, slot, region, convert)
+  (patch, value) = @tile.patch(slot)
+  (slots, converted) = (patch & left & ~@split, convert(value))
+  proof patches_call_for_fills(self, slots, value, converted, depth, region, convert, same)
+  (slots, if same(value, converted) { none } else { :fill(slots, region, converted) })
 }
 
 inline fn Page.change_of_child<T: Owned + Copy, n, E>(
@@ -48,14 +85,32 @@ inline fn Page.change_of_child<T: Owned + Copy, n, E>(
 ) -> Change<T, n> fails E {
   proved require @fits(depth), is_within(region, depth + page_levels<n>())
   proved require has_slot(@split, slot), reaches(region, slot, depth)
+  decreases (depth, 0)
 
+  claim if @can_convert(depth, region, convert) { succeeds }
+  claim if succeeds { @calls_for(result, only(slot), depth, region, convert, same) }
+
+  proof find_child(self, depth, slot)
   inside = part_in(region, depth, slot)
+  proof children_can_be_converted(self, @opened(slot), depth, slot, region, inside, convert)
   if depth == page_levels<n>() {
-    return :brick(slot, @bricks[@rank(slot)].updated(reach_of(inside, 0).touched, convert, same))
+    (brick, cells) = (@bricks[@rank(slot)], reach_of(inside, 0).touched)
+    proof bricks_can_be_converted(brick, cells, inside, convert)
+    updated = brick.updated(cells, convert, same)
+    proof updated_bricks_are_called_for(
+      self, brick, updated, cells, slot, region, inside, convert, same,
+    )
+    return :brick(slot, updated)
   }
 
+  child = @pages[@rank(slot)]
+
   // allow(deep-input): each call goes down at least two of the 40 levels.
-  :page(slot, @pages[@rank(slot)].find_changes(depth - page_levels<n>(), inside, convert, same))
+  inner = child.find_changes(depth - page_levels<n>(), inside, convert, same)
+  proof planned_children_are_called_for(
+    self, child, inner, depth, slot, region, inside, convert, same,
+  )
+  :page(slot, inner)
 }
 
 // Makes the changes that were found for this page.
@@ -65,20 +120,56 @@ internal simd fn Page.make_changes<T: Owned + Copy, n>(
   changes: [Change<T, n>],
   same: fn(T, T) -> Bool,
 ) {
-  proved require @fits(depth)
+  proved require @fits(depth), @allows_all(changes, depth, same)
+  decreases (depth, 1)
 
-  for change in changes {
-    match change {
-      :fill(slots, region, value) => @fill_slots(depth, slots, region, value, same)
-      :brick(slot, brick) => {
-        @bricks[@rank(slot)] = brick
-        @settle(depth, slot, same)
-      }
-      :page(slot, inner) => {
-        // allow(deep-input): each call goes down at least two of the 40 levels.
-        @pages[@rank(slot)].make_changes(depth - page_levels<n>(), inner, same)
-        @settle(depth, slot, same)
-      }
+  claim @has_made_all(old self, changes, depth, same)
+
+  for at, change in changes {
+    invariant @has_made_all(old self, changes[..at], depth, same)
+
+    spec prior = self
+    proof changes_stay_allowed(old self, self, changes, at, depth, same)
+    @make_change(depth, change, same)
+    proof changes_add_up(old self, prior, self, changes, at, depth, same)
+  }
+}
+
+inline fn Page.make_change<T: Owned + Copy, n>(
+  edit self,
+  depth: Depth,
+  change: Change<T, n>,
+  same: fn(T, T) -> Bool,
+) {
+  proved require @fits(depth), @allows(change, depth, same)
+  decreases (depth, 0)
+
+  claim @has_made(old self, change, depth, same)
+
+  match change {
+    :fill(slots, region, value) => @fill_slots(depth, slots, region, value, same)
+    :brick(slot, brick) => {
+      proof find_child(self, depth, slot)
+      @bricks[@rank(slot)] = brick
+      spec (edited, child) = (self, page_of<T, n>(brick))
+      proof editing_a_child_moves_no_other(old self, self, depth, slot)
+      proof bricks_are_pages<T, n>(brick, same)
+      prove (old self).has_new_child(child, change, depth, slot, same)
+      proof new_child_keeps_shape(old self, self, depth, slot)
+      @settle(depth, slot, same)
+      proof settling_finishes_change(old self, edited, self, child, change, depth, slot, same)
+    }
+    :page(slot, inner) => {
+      proof find_child(self, depth, slot)
+
+      // allow(deep-input): each call goes down at least two of the 40 levels.
+      @pages[@rank(slot)].make_changes(depth - page_levels<n>(), inner, same)
+      spec (edited, child) = (self, @pages[rank_in(@split, slot)])
+      proof editing_a_child_moves_no_other(old self, self, depth, slot)
+      prove (old self).has_new_child(child, change, depth, slot, same)
+      proof new_child_keeps_shape(old self, self, depth, slot)
+      @settle(depth, slot, same)
+      proof settling_finishes_change(old self, edited, self, child, change, depth, slot, same)
     }
   }
 }
@@ -92,11 +183,30 @@ fn Page.fill_slots<T: Owned + Copy, n>(
   value: T,
   same: fn(T, T) -> Bool,
 ) {
-  proved require @fits(depth), is_within(region, depth + page_levels<n>())
+  spec change = Change<T, n>.fill(slots, region, value)
+
+  proved require @fits(depth), @allows(change, depth, same)
+
+  claim @has_made(old self, change, depth, same)
 
   reach = reach_of(region, depth)
-  for slot in slots_in(slots & ~reach.covered) { @fill_slot(depth, slot, region, value, same) }
-  @paint(depth, slots & reach.begun, value, same)
+  (cut, begun) = (slots & ~reach.covered, slots & reach.begun)
+  prove every slot in 0..64 {
+    has_slot(cut, slot) == (has_slot(slots, slot) and cuts(region, slot, depth))
+  }
+
+  for slot in slots_in(cut) {
+    invariant @is_filling_slots(old self, depth, slots, region, _rest.at(), value, same)
+    decreases 64 - _rest.at()
+
+    spec prior = self
+    @fill_slot(depth, slot, region, value, same)
+    proof filled_slots_add_up(old self, prior, self, depth, slots, region, slot, value, same)
+  }
+
+  spec filled = self
+  @paint(depth, begun, value, same)
+  proof painting_finishes_slots(old self, filled, self, depth, slots, region, begun, value, same)
 }
 
 // Once a slot's child has changed, gives the slot that child's first value, and drops the child if
@@ -104,6 +214,10 @@ fn Page.fill_slots<T: Owned + Copy, n>(
 fn Page.settle<T: Owned + Copy, n>(edit self, depth: Depth, slot: Slot, same: fn(T, T) -> Bool) {
   proved require @fits(depth), has_slot(@split, slot)
 
+  claim @has_settled(old self, depth, slot, same)
+
+  proof find_child(self, depth, slot)
+  spec child = @opened(slot)
   rank = @rank(slot)
   (first, is_uniform) = if depth == page_levels<n>() {
     (copy @bricks[rank].first(), @bricks[rank].is_uniform())
@@ -111,6 +225,9 @@ fn Page.settle<T: Owned + Copy, n>(edit self, depth: Depth, slot: Slot, same: fn
     (copy @pages[rank].tile.first(), @pages[rank].is_uniform())
   }
 
+  prove identical(first, child.tile.at(0)) and is_uniform == child.is_uniform()
   if is_uniform { @close(depth, slot) }
+  spec closed = self
   @paint(depth, only(slot), first, same)
+  proof painting_settles_slot(old self, closed, self, child, depth, slot, same)
 }

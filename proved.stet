@@ -50,9 +50,22 @@ fn count_blocks<n>(grid: Grid<Int, n>, region: Region<n>, limit: Int) -> Int {
   count
 }
 
+data Protected {}
+
+fn update_grid<n>(edit grid: Grid<Int, n>, region: Region<n>, protected: Int) {
+  claim terminates
+  claim never panics except ["deep recursion"]
+
+  grid.update(region, number => {
+    if number == protected { fail Protected {} }
+    number / 2
+  }, same_number)
+}
+
 fn use_grid<n>(depth: Depth, region: Region<n>, value: Int) -> Bool {
   var grid = Grid<Int, n>.new(depth, 0)
   edit_grid(edit grid, region, region.high, value)
+  update_grid(edit grid, region, value)
   read_grid(grid, derive_grid(grid, grid), region.low)
     and count_blocks(grid, region, grid.node_count()) > 0
 }
@@ -63,6 +76,43 @@ pub fn use_quadtree(depth: Depth, region: Region<2>, value: Int) -> Bool {
 
 pub fn use_octree(depth: Depth, region: Region<3>, value: Int) -> Bool {
   use_grid(depth, region, value)
+}
+
+// Whatever the function, an update harms no cell that's outside its box or that the function
+// refuses or keeps. And only a cell in the box can stop it.
+fn update_safely<n>(
+  edit grid: Grid<Int, n>,
+  region: Region<n>,
+  convert: fn(Int) -> Int fails Protected,
+) {
+  require grid.bounds().covers(region)
+
+  claim if (old grid).is_collapsed(same_number) {
+    every point: Point<n> {
+      held = (old grid).cell(point)
+      if grid.bounds().has(point) and grid.cell(point) != held {
+        succeeds and region.has(point) and convert(held) returns converted and converted != held
+      }
+    }
+  }
+
+  claim if fails {
+    any point: Point<n> {
+      region.has(point) and not (convert(grid.cell(point)) succeeds)
+    }
+  }
+
+  grid.update(region, convert, same_number)
+}
+
+pub fn update_grids(
+  edit flat: Grid<Int, 2>,
+  edit solid: Grid<Int, 3>,
+  boxes: (Region<2>, Region<3>),
+  convert: fn(Int) -> Int fails Protected,
+) {
+  update_safely(edit flat, boxes.0, convert)
+  update_safely(edit solid, boxes.1, convert)
 }
 
 data WrongSize {}

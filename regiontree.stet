@@ -173,6 +173,24 @@ pub fn Grid.update<T: Owned + Copy, n, E>(
 ) fails OutOfBounds | E {
   require 1 <= n <= 3
 
+  claim if not @bounds().covers(region) { fails OutOfBounds { .. } }
+  claim succeeds
+    == (@bounds().covers(region) and every point: Point<n> {
+      if region.has(point) { convert((old self).cell(point)) succeeds }
+    })
+
+  claim if fails { identical(self, old self) }
+  claim @depth == old @depth
+  claim if (old self).is_collapsed(same) { @is_collapsed(same) }
+  claim if succeeds and is_equivalence(same) and (old self).is_collapsed(same) {
+    every point: Point<n> {
+      if @bounds().has(point) {
+        held = (old self).cell(point)
+        same(@cell(point), if region.has(point) { convert(held) } else { held })
+      }
+    }
+  }
+
   if not @bounds().covers(region) { fail OutOfBounds { side: @side() } }
   if not region.is_empty() { @root.update(@depth, region, convert, same) }
 }

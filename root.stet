@@ -8,7 +8,7 @@ import ./page { Page, Tally, Watch, has_offset, is_within, reaches }
 import ./slots {
   address_of, face_of, lie_alike, offset_in, page_levels, slot_of, top_slot_depth, top_slots,
 }
-import ./tile { Slot, has_slot }
+import ./tile { Slot, has_slot, is_updated }
 
 // A uniform grid has no pages. Otherwise this has the depth of the top page's slots, and that page.
 internal type Root<T: Owned, n> = whole(T) | paged(Depth, Page<T, n>)
@@ -166,12 +166,33 @@ internal fn Root.update<T: Owned + Copy, n, E>(
 ) fails E {
   proved require @fits(depth), is_within(region, depth)
 
+  claim @fits(depth)
+  claim succeeds == every point: Point<n> {
+    if region.has(point) { convert((old self).cell(point)) succeeds }
+  }
+
+  claim if fails { identical(self, old self) }
+  claim if succeeds and (old self).is_collapsed(depth, same) {
+    @is_collapsed(depth, same) and every point: Point<n> {
+      if is_in_grid(point, depth) {
+        is_updated(@cell(point), (old self).cell(point), region.has(point), convert, same)
+      }
+    }
+  }
+
+  prove region.has(region.low) and identical(@cell(region.low), (old self).cell(region.low))
   match edit self {
     :whole(value) => @fill(depth, region, convert(value), same)
     :paged(top_depth, top) => {
+      spec before = top
+      proof boxes_are_in_top_slots(region, depth)
+      proof unfold top.can_convert(top_depth, region, convert)
       changes = top.find_changes(top_depth, region, convert, same)
       top.make_changes(top_depth, changes, same)
+      spec changed = top
       top.pad(top_slots<n>(depth), same)
+      proof padding_finishes_update(before, changed, top, changes, depth, region, convert, same)
+      proof uniform_tops_are_whole(top, depth)
       if top.is_uniform() { self = :whole(copy top.tile.first()) }
     }
   }

@@ -693,14 +693,42 @@ internal fn Tile.updated<T: Owned + Copy, E>(
   convert: fn(T) -> T fails E,
   same: fn(T, T) -> Bool,
 ) -> Tile<T> fails E {
+  proved require @is_in_order()
+
+  claim succeeds == every slot in 0..64 {
+    if has_slot(slots, slot) { convert(@at(slot)) succeeds }
+  }
+
+  claim if succeeds { result.is_in_order() and result.is_canonical(same) }
+  claim if succeeds {
+    every slot in 0..64 {
+      is_updated(result.at(slot), @at(slot), has_slot(slots, slot), convert, same)
+    }
+  }
+
   (first_patch, first) = @updated_patch(0, slots, convert)
   var builder = Builder<T>.new(first_patch, first)
   while builder.next_slot() is some(slot) {
     invariant builder.is_sound(same)
+    invariant every done in 0..64 {
+      has_slot(builder.left, done)
+        or is_updated(builder.at(done), @at(done), has_slot(slots, done), convert, same)
+    }
+
     decreases builder.left
 
     (patch, value) = @updated_patch(slot, slots, convert)
+    prove every other in 0..64 {
+      if has_slot(patch, other) {
+        is_updated(value, @at(other), has_slot(slots, other), convert, same)
+      }
+    }
+
+    spec left = builder.left
     builder.add(patch, value, same)
+    prove every other in 0..64 {
+      has_slot(builder.left, other) == (has_slot(left, other) and not has_slot(patch, other))
+    }
   }
 
   builder.finish(same)
@@ -713,6 +741,22 @@ inline fn Tile.updated_patch<T: Owned + Copy, E>(
   slots: u64,
   convert: fn(T) -> T fails E,
 ) -> (u64, T) fails E {
+  proved require @is_in_order()
+
+  claim succeeds == (not has_slot(slots, slot) or convert(@at(slot)) succeeds)
+  claim if succeeds { has_slot(result.0, slot) }
+  claim if succeeds {
+    identical(result.1, if has_slot(slots, slot) { convert(@at(slot)) } else { @at(slot) })
+  }
+
+  claim if succeeds {
+    every other in 0..64 {
+      if has_slot(result.0, other) {
+        has_slot(slots, other) == has_slot(slots, slot) and identical(@at(other), @at(slot))
+      }
+    }
+  }
+
   (patch, value) = @patch(slot)
   if has_slot(slots, slot) { (patch & slots, convert(value)) } else { (patch & ~slots, value) }
 }
@@ -836,6 +880,21 @@ internal spec fn Tile.is_painted(
 ) -> Bool {
   @is_canonical(same) and every slot in 0..64 {
     same(@at(slot), if has_slot(slots, slot) { value } else { before.at(slot) })
+  }
+}
+
+// An update has left `value` where there was `held`, which is inside its box or not.
+internal spec fn is_updated<T: Owned, E>(
+  value: T,
+  held: T,
+  is_inside: Bool,
+  convert: fn(T) -> T fails E,
+  same: fn(T, T) -> Bool,
+) -> Bool {
+  if is_inside {
+    convert(held) returns converted and same(value, converted)
+  } else {
+    same(value, held)
   }
 }
 

@@ -281,3 +281,66 @@ proof fn tops_are_split_in_grid<T: Owned, n>(top: Page<T, n>, depth: Depth) {
     page.find_child(top, top_slot_depth<n>(depth), slot)
   }
 }
+
+// A box's cells in the grid are its cells in the top page, and no slot outside the grid has any.
+proof fn boxes_are_in_top_slots<n>(region: Region<n>, depth: Depth) {
+  require is_within(region, depth)
+
+  spec top_depth = top_slot_depth<n>(depth)
+
+  claim is_within(region, top_depth + page_levels<n>())
+  claim every slot in 0..64 {
+    has_slot(top_slots<n>(depth), slot) or not reaches(region, slot, top_depth)
+  } by {
+    top_slots_are_in_grid<n>(depth, slot)
+    unfold reaches(region, slot, top_depth)
+  }
+
+  claim every point: Point<n> {
+    if is_in_grid(point, depth) {
+      has_offset(region, point, top_depth + page_levels<n>()) == region.has(point)
+    }
+  } by {
+    if is_in_grid(point, depth) { cells_are_in_top_slots(point, depth) }
+    unfold has_offset(region, point, top_depth + page_levels<n>())
+  }
+
+  top_pages_hold_grid<n>(depth)
+}
+
+proof fn padding_finishes_update<T: Owned, n, E>(
+  before: Page<T, n>,
+  changed: Page<T, n>,
+  after: Page<T, n>,
+  changes: [page.Change<T, n>],
+  depth: Depth,
+  region: Region<n>,
+  convert: fn(T) -> T fails E,
+  same: fn(T, T) -> Bool,
+) {
+  spec top_depth = top_slot_depth<n>(depth)
+
+  require top_fits(before, depth), is_within(region, depth)
+  require before.is_planned(changes, 0, top_depth, region, convert, same)
+  require changed.has_made_all(before, changes, top_depth, same)
+  require is_padding_of(after, changed, depth, same)
+
+  claim top_fits(after, depth)
+  claim every point: Point<n> {
+    if region.has(point) { convert(before.cell(top_depth, point)) succeeds }
+  }
+
+  claim if before.is_canonical(top_depth, same) {
+    is_canonical_top(after, depth, same) and every point: Point<n> {
+      if is_in_grid(point, depth) {
+        held = before.cell(top_depth, point)
+        is_updated(after.cell(top_depth, point), held, region.has(point), convert, same)
+      }
+    }
+  }
+
+  boxes_are_in_top_slots(region, depth)
+  unfold before.is_planned(changes, 0, top_depth, region, convert, same)
+  prove top_fits(changed, depth)
+  padding_keeps_cells(changed, after, depth, same)
+}
