@@ -26,6 +26,31 @@ fn dig_well(edit world: Octree<Voxel>, shaft: Region<3>, spring: Point<3>) {
   world.set(spring, :water, same_voxel)
 }
 
+data AlreadyWet {}
+
+fn wetted(voxel: Voxel) -> Voxel {
+  match voxel {
+    :air => :water
+    :rock => :rock
+    :water => fail AlreadyWet {}
+  }
+}
+
+// Pouring water leaves no air in the valley, and never moves any rock.
+fn pour(edit world: Octree<Voxel>, valley: Region<3>) {
+  proved require world.is_collapsed(same_voxel)
+
+  claim world.is_collapsed(same_voxel)
+  claim every point: Point<3> {
+    if world.bounds().has(point) {
+      (world.cell(point) == :rock) == ((old world).cell(point) == :rock)
+        and if succeeds and valley.has(point) { world.cell(point) != :air }
+    }
+  }
+
+  world.update(valley, wetted, same_voxel)
+}
+
 // Whatever the ray hits is rock, and the search ends.
 fn first_rock(world: Octree<Voxel>, ray: Ray<3>) -> Point<3>? {
   claim if result is some(cell) { world.bounds().has(cell) and world.cell(cell) == :rock }
@@ -104,6 +129,7 @@ fn main() {
     Console.print("The well ends at {cell}.")
   }
 
+  pour(edit world, Region { low: [0, 0, 1], high: [8, 8, 50] })
   Console.print("{is_safe(Quadtree<Bool>.new(9, true), Quadtree<Bool>.new(9, false))}")
 
   _ = send_map(Quadtree<Bool>.new(9, true), Quadtree<Bool>.new(9, false), encode_flag)
