@@ -130,8 +130,9 @@ These are proved of the code that grids run, for quadtrees and octrees of every 
 - A new grid has its value in every cell, and is collapsed.
 - `get` returns a cell's value, and none just for a cell outside the grid.
 - `set` and `fill` are refused just when they name a cell outside the grid, and then change nothing. `combine` is refused just when the sizes differ.
+- `update` is refused just when its box has a cell outside the grid, or its function fails for a cell in the box, and then changes nothing. So no value outside the box can stop it.
 - No call changes a grid's size, and `map` and `combine` return a grid of the same size.
-- After `set`, `fill`, `map` or `combine`, each cell reads as it would in a plain array, and the tree is collapsed. For `set` and `fill`, that assumes a grid that was collapsed by the same test, as one is if you use one test throughout its life.
+- After `set`, `fill`, `update`, `map` or `combine`, each cell reads as it would in a plain array, and the tree is collapsed. For `set`, `fill` and `update`, that assumes a grid that was collapsed by the same test, as one is if you use one test throughout its life.
 - `equals` is true of two collapsed grids just when they have the same size and cells. If the test tells all values apart, such grids are identical, and so equal by `==`.
 - In a collapsed grid, a block is the largest node around it whose cells have one value.
 - In a collapsed grid, `each_block` visits each block that has a cell in the box just once, whole and with its value, and visits nothing else. If `visit` fails, the visits until then were of such blocks. That's proved of the walk that it hands your box to, and of the calls that go through `visit_block` in page_visits.stet, which is the only place that calls `visit`. The handing over is only tested.
@@ -142,7 +143,7 @@ These are proved of the code that grids run, for quadtrees and octrees of every 
 - If your decoder undoes your encoder, loading a collapsed grid's save gives back that grid. And the patch from any grid to a collapsed one of its size applies to the first, and leaves the second.
 - Two collapsed grids that have the same size and cells save to the same bytes.
 - Whatever the bytes, a grid that `load` returns or `apply` has edited is collapsed, and an `apply` that fails changes nothing. `diff` is refused just when the sizes differ.
-- `get`, `set`, `fill`, `map`, `combine`, `each_block`, `equals`, `save`, `load`, `diff` and `apply` always end, whatever the bytes, and a ray's crossings run out.
+- `get`, `set`, `fill`, `update`, `map`, `combine`, `each_block`, `equals`, `save`, `load`, `diff` and `apply` always end, whatever the bytes, and a ray's crossings run out.
 - None of those calls panics, and nor does making a ray or following it, apart from what's listed under "What's checked at run time".
 
 The proofs' steps are in proofs/. The package also has a *plain tree*, with a value for each node, in node.stet and node_crossings.stet. Grids don't run that code, but the tests compare them with it. It's proved to agree with a plain array, to stay collapsed, and to be identical to any collapsed tree with the same cells. Its crossings are proved to cover just the time that a ray spends in the grid, in order and with the right values.
@@ -156,6 +157,8 @@ Grids are compared with a plain array at small sizes, and with the plain tree at
 - That a segment's crossings come in just the opposite order when it's reversed.
 - `map` and `combine` with a function that can fail, including which failure they pass on if there are several.
 - The costs of `fill`, `map` and `combine`, by counting nodes and calls, and by repeating the work on blocks too large to go through cell by cell.
+- Which failure of its function `update` passes on, and that it calls the function at most once for each block in the box, and with no other values. That updates agree with a plain array if the test calls two different values the same.
+- The cost of `update`, on boxes too large to go along, on many small boxes in a large tree, and by the times in test/updates.sh.
 - That saves and patches have just the bytes that "Saves and patches" gives, which are compared with those of a plain array. So the order of the values, and that a patch keeps each node that it can, are only tested.
 - Which bytes are refused, and with which failure. That untidy bytes give the cells that they should, and that `decode` is called once for each listed value.
 - That grids save alike, load back and are patched to the later grid if their test calls two different values the same.
@@ -200,5 +203,14 @@ bench/saves.stet gave these, and takes 200 MB in all. Each call works through a 
 | **In a quadtree of 1024^2 cells that all differ, with 1.4 million nodes** | |
 | Saving it, in 8.7 MB | 190 ms |
 | Loading it | 120 ms |
+
+bench/updates.stet gave these. Until it has called the function for every block, an update keeps a list of its changes, with a new copy of each brick that has a cell in the box.
+
+| Work | Time |
+|-|-|
+| **In an octree of 512^3 cells, with hills of a million nodes** | |
+| Pouring water into the air of 4^3 cells at the surface | 0.9 µs |
+| The same, if the grid's depth is 40 | 1.8 µs |
+| Pouring it into all but the grid's outermost cells, which leaves 3.4 million nodes | 7 ms |
 
 bench/unusual.stet times tiny grids, noise, Text cells and the largest grid, and bench/main.stet times larger trees. Rays take about twice as long for each block if their directions and the grid's side, at the ray's scale, need more than 60 bits in all. `set` is quickest up to a depth of 15 in a quadtree, and 10 in an octree.
