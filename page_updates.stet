@@ -71,7 +71,6 @@ fn Page.change_of_patch<T: Owned + Copy, n, E>(
   proof slots_can_be_converted(self, depth, slot, region, convert)
   (patch, value) = @tile.patch(slot)
   (slots, converted) = (patch & left & ~@split, convert(value))
-  proof patches_call_for_fills(self, slots, value, converted, depth, region, convert, same)
   (slots, if same(value, converted) { none } else { :fill(slots, region, converted) })
 }
 
@@ -128,10 +127,10 @@ internal simd fn Page.make_changes<T: Owned + Copy, n>(
   for at, change in changes {
     invariant @has_made_all(old self, changes[..at], depth, same)
 
-    spec prior = self
-    proof changes_stay_allowed(old self, self, changes, at, depth, same)
+    // The changes so far were to other slots, so this one's slots are as they were when it was
+    // found.
+    prove @allows(change, depth, same)
     @make_change(depth, change, same)
-    proof changes_add_up(old self, prior, self, changes, at, depth, same)
   }
 }
 
@@ -154,7 +153,6 @@ inline fn Page.make_change<T: Owned + Copy, n>(
       spec (edited, child) = (self, page_of<T, n>(brick))
       proof editing_a_child_moves_no_other(old self, self, depth, slot)
       proof bricks_are_pages<T, n>(brick, same)
-      prove (old self).has_new_child(child, change, depth, slot, same)
       proof new_child_keeps_shape(old self, self, depth, slot)
       @settle(depth, slot, same)
       proof settling_finishes_change(old self, edited, self, child, change, depth, slot, same)
@@ -166,8 +164,6 @@ inline fn Page.make_change<T: Owned + Copy, n>(
       @pages[@rank(slot)].make_changes(depth - page_levels<n>(), inner, same)
       spec (edited, child) = (self, @pages[rank_in(@split, slot)])
       proof editing_a_child_moves_no_other(old self, self, depth, slot)
-      prove (old self).has_new_child(child, change, depth, slot, same)
-      proof new_child_keeps_shape(old self, self, depth, slot)
       @settle(depth, slot, same)
       proof settling_finishes_change(old self, edited, self, child, change, depth, slot, same)
     }
@@ -191,10 +187,6 @@ fn Page.fill_slots<T: Owned + Copy, n>(
 
   reach = reach_of(region, depth)
   (cut, begun) = (slots & ~reach.covered, slots & reach.begun)
-  prove every slot in 0..64 {
-    has_slot(cut, slot) == (has_slot(slots, slot) and cuts(region, slot, depth))
-  }
-
   for slot in slots_in(cut) {
     invariant @is_filling_slots(old self, depth, slots, region, _rest.at(), value, same)
     decreases 64 - _rest.at()
@@ -225,7 +217,6 @@ fn Page.settle<T: Owned + Copy, n>(edit self, depth: Depth, slot: Slot, same: fn
     (copy @pages[rank].tile.first(), @pages[rank].is_uniform())
   }
 
-  prove identical(first, child.tile.at(0)) and is_uniform == child.is_uniform()
   if is_uniform { @close(depth, slot) }
   spec closed = self
   @paint(depth, only(slot), first, same)

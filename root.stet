@@ -180,13 +180,10 @@ internal fn Root.update<T: Owned + Copy, n, E>(
     }
   }
 
-  prove region.has(region.low) and identical(@cell(region.low), (old self).cell(region.low))
   match edit self {
     :whole(value) => @fill(depth, region, convert(value), same)
     :paged(top_depth, top) => {
       spec before = top
-      proof boxes_are_in_top_slots(region, depth)
-      proof unfold top.can_convert(top_depth, region, convert)
       changes = top.find_changes(top_depth, region, convert, same)
       top.make_changes(top_depth, changes, same)
       spec changed = top

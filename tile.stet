@@ -709,7 +709,6 @@ internal fn Tile.updated<T: Owned + Copy, E>(
   (first_patch, first) = @updated_patch(0, slots, convert)
   var builder = Builder<T>.new(first_patch, first)
   while builder.next_slot() is some(slot) {
-    invariant builder.is_sound(same)
     invariant every done in 0..64 {
       has_slot(builder.left, done)
         or is_updated(builder.at(done), @at(done), has_slot(slots, done), convert, same)
@@ -718,17 +717,7 @@ internal fn Tile.updated<T: Owned + Copy, E>(
     decreases builder.left
 
     (patch, value) = @updated_patch(slot, slots, convert)
-    prove every other in 0..64 {
-      if has_slot(patch, other) {
-        is_updated(value, @at(other), has_slot(slots, other), convert, same)
-      }
-    }
-
-    spec left = builder.left
     builder.add(patch, value, same)
-    prove every other in 0..64 {
-      has_slot(builder.left, other) == (has_slot(left, other) and not has_slot(patch, other))
-    }
   }
 
   builder.finish(same)

@@ -111,48 +111,6 @@ internal spec fn Page.has_made_all(
     }
 }
 
-// The changes before one were to other slots, so the page still allows it.
-proof fn changes_stay_allowed<T: Owned, n>(
-  before: Page<T, n>,
-  page: Page<T, n>,
-  changes: [Change<T, n>],
-  at: Int,
-  depth: Depth,
-  same: fn(T, T) -> Bool,
-) {
-  require 0 <= at < changes.size, before.allows_all(changes, depth, same)
-  require page.has_made_all(before, changes[..at], depth, same)
-
-  claim page.allows(changes[at], depth, same)
-
-  prove before.allows(changes[at], depth, same)
-  prove every slot in 0..64 {
-    if changes[at].has(slot) { identical(page.child(slot), before.child(slot)) }
-  }
-}
-
-proof fn changes_add_up<T: Owned, n>(
-  before: Page<T, n>,
-  prior: Page<T, n>,
-  after: Page<T, n>,
-  changes: [Change<T, n>],
-  at: Int,
-  depth: Depth,
-  same: fn(T, T) -> Bool,
-) {
-  require 0 <= at < changes.size, prior.has_made_all(before, changes[..at], depth, same)
-  require after.has_made(prior, changes[at], depth, same)
-
-  claim after.has_made_all(before, changes[..at + 1], depth, same)
-
-  prove every point: Point<n> {
-    identical(
-      new_value(changes[..at + 1], depth, point),
-      changes[at].value_for(depth, point) else new_value(changes[..at], depth, point),
-    )
-  }
-}
-
 // Those of the slots before `end` that the box cuts have their children, and the tile has yet to be
 // painted.
 spec fn Page.is_filling_slots(
@@ -192,16 +150,6 @@ proof fn filled_slots_add_up<T: Owned, n>(
   claim after.is_filling_slots(before, depth, slots, region, slot + 1, value, same)
 
   prove prior.child(slot) is none and after.fits(depth)
-  prove prior.is_slot_filled(after.child(slot), depth, slot, region, value, same)
-  prove before.is_slot_filled(after.child(slot), depth, slot, region, value, same) by {
-    unfold prior.is_slot_filled(after.child(slot), depth, slot, region, value, same)
-    unfold before.is_slot_filled(after.child(slot), depth, slot, region, value, same)
-    prove every point: Point<n> {
-      if slot_of(point, depth) == slot {
-        identical(prior.cell(depth, point), before.cell(depth, point))
-      }
-    }
-  }
 }
 
 proof fn painting_finishes_slots<T: Owned, n>(
@@ -249,7 +197,6 @@ proof fn painting_finishes_slots<T: Owned, n>(
       unfold before.is_slot_filled(after.child(slot), depth, slot, region, value, same)
     }
 
-    prove after.is_canonical(depth, same)
     prove every point: Point<n> {
       same(after.cell(depth, point), change.value_for(depth, point) else before.cell(depth, point))
     } by {
@@ -317,7 +264,6 @@ proof fn painting_settles_slot<T: Owned, n>(
     }
 
     prove after.is_canonical(depth, same)
-    prove every point: Point<n> { same(after.cell(depth, point), before.cell(depth, point)) }
   }
 }
 
@@ -360,11 +306,4 @@ proof fn settling_finishes_change<T: Owned, n>(
   require after.has_settled(edited, depth, slot, same)
 
   claim after.has_made(before, change, depth, same)
-
-  if before.is_canonical(depth, same) {
-    prove edited.is_unsettled(depth, slot, same)
-    prove every point: Point<n> {
-      same(edited.cell(depth, point), change.value_for(depth, point) else before.cell(depth, point))
-    }
-  }
 }

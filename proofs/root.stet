@@ -293,7 +293,6 @@ proof fn boxes_are_in_top_slots<n>(region: Region<n>, depth: Depth) {
     has_slot(top_slots<n>(depth), slot) or not reaches(region, slot, top_depth)
   } by {
     top_slots_are_in_grid<n>(depth, slot)
-    unfold reaches(region, slot, top_depth)
   }
 
   claim every point: Point<n> {
@@ -302,10 +301,7 @@ proof fn boxes_are_in_top_slots<n>(region: Region<n>, depth: Depth) {
     }
   } by {
     if is_in_grid(point, depth) { cells_are_in_top_slots(point, depth) }
-    unfold has_offset(region, point, top_depth + page_levels<n>())
   }
-
-  top_pages_hold_grid<n>(depth)
 }
 
 proof fn padding_finishes_update<T: Owned, n, E>(
@@ -340,7 +336,5 @@ proof fn padding_finishes_update<T: Owned, n, E>(
   }
 
   boxes_are_in_top_slots(region, depth)
-  unfold before.is_planned(changes, 0, top_depth, region, convert, same)
-  prove top_fits(changed, depth)
   padding_keeps_cells(changed, after, depth, same)
 }

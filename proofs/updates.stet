@@ -114,8 +114,6 @@ proof fn plans_begin<T: Owned, n, E>(
   } by {
     slots_bound_a_box(region, slot_of(point, depth), depth)
   }
-
-  unfold page.is_planned(changes, left, depth, region, convert, same)
 }
 
 proof fn plans_grow<T: Owned, n, E>(
@@ -138,7 +136,6 @@ proof fn plans_grow<T: Owned, n, E>(
 
   claim page.is_planned(after, rest, depth, region, convert, same)
 
-  unfold page.is_planned(before, left, depth, region, convert, same)
   prove every slot in 0..64 {
     has_slot(rest, slot) == (has_slot(left, slot) and not has_slot(slots, slot))
       and (has_slot(left, slot) or not has_slot(slots, slot))
@@ -154,51 +151,6 @@ proof fn plans_grow<T: Owned, n, E>(
 
   prove identical(after[..before.size], before)
   prove page.allows_all(after, depth, same)
-  prove every point: Point<n> {
-    identical(
-      new_value(after, depth, point),
-      value_from(change, depth, point) else new_value(before, depth, point),
-    )
-  }
-
-  prove every point: Point<n> {
-    identical(
-      new_value(after, depth, point),
-      if has_slot(slots, slot_of(point, depth)) {
-        value_from(change, depth, point)
-      } else {
-        new_value(before, depth, point)
-      },
-    )
-  }
-
-  unfold page.is_planned(after, rest, depth, region, convert, same)
-}
-
-proof fn patches_call_for_fills<T: Owned, n, E>(
-  page: Page<T, n>,
-  slots: u64,
-  value: T,
-  converted: T,
-  depth: Depth,
-  region: Region<n>,
-  convert: fn(T) -> T fails E,
-  same: fn(T, T) -> Bool,
-) {
-  require is_within(region, depth + page_levels<n>()), reaches_all(region, slots, depth)
-  require convert(value) returns expected and identical(expected, converted)
-  require every slot in 0..64 {
-    if has_slot(slots, slot) {
-      page.child(slot) is none and identical(page.tile.at(slot), value)
-    }
-  }
-
-  claim page.calls_for(:fill(slots, region, converted), slots, depth, region, convert, same)
-  claim if same(value, converted) { page.calls_for(none, slots, depth, region, convert, same) }
-
-  prove every point: Point<n> {
-    if has_slot(slots, slot_of(point, depth)) { identical(page.cell(depth, point), value) }
-  }
 }
 
 // A cell of a box's part in a slot is a cell of the box, once it's measured from the page's corner.
@@ -236,8 +188,6 @@ proof fn slots_can_be_converted<T: Owned, n, E>(
 
   inside = part_in(region, depth, slot)
   parts_are_in_boxes(inside, region, slot, depth, inside.low)
-  prove identical(page.cell(depth, moved_to(inside.low, slot, depth)), page.tile.at(slot))
-  unfold page.can_convert(depth, region, convert)
 }
 
 proof fn children_can_be_converted<T: Owned, n, E>(
@@ -264,10 +214,7 @@ proof fn children_can_be_converted<T: Owned, n, E>(
       moved = moved_to(point, slot, depth)
       parts_are_in_boxes(inside, region, slot, depth, point)
       only_offsets_matter(child, below, moved, point)
-      prove identical(page.cell(depth, moved), child.cell(below, point))
     }
-
-    unfold child.can_convert(below, inside, convert)
   }
 }
 
@@ -290,8 +237,6 @@ proof fn bricks_can_be_converted<T: Owned, n, E>(
       slots_can_be_converted(page_of<T, n>(brick), 0, cell, inside, convert)
     }
   }
-
-  flat_pages_are_tiles(page_of<T, n>(brick), 0)
 }
 
 proof fn updated_bricks_are_called_for<T: Owned, n, E>(
@@ -320,13 +265,6 @@ proof fn updated_bricks_are_called_for<T: Owned, n, E>(
   cells_are_whole_slots(inside)
   flat_pages_are_tiles(page_of<T, n>(before), 0)
   prove every other in 0..64 { has_slot(only(slot), other) == (other == slot) }
-  prove every point: Point<n> {
-    if slot_of(point, depth) == slot {
-      identical(page.cell(depth, point), before.at(slot_of(point, 0)))
-        and has_offset(region, point, depth + page_levels<n>())
-          == has_slot(cells, slot_of(point, 0))
-    }
-  }
 }
 
 proof fn planned_children_are_called_for<T: Owned, n, E>(
@@ -346,17 +284,5 @@ proof fn planned_children_are_called_for<T: Owned, n, E>(
 
   claim page.calls_for(:page(slot, inner), only(slot), depth, region, convert, same)
 
-  below = depth - page_levels<n>()
   parts_have_the_same_cells(inside, region, slot, depth)
-  unfold child.is_planned(inner, 0, below, inside, convert, same)
-  prove every other in 0..64 { has_slot(only(slot), other) == (other == slot) }
-  prove every point: Point<n> {
-    if slot_of(point, depth) == slot {
-      identical(page.cell(depth, point), child.cell(below, point))
-        and identical(
-          Change<T, n>.page(slot, inner).value_for(depth, point),
-          new_value(inner, below, point),
-        )
-    }
-  }
 }
