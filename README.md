@@ -96,6 +96,7 @@ players_world.apply(patch, encode_voxel, decode_voxel, same)
 - `encode` turns a value into a `List<u8>`. It's called for each block, and values that `same` calls the same have to encode alike. In writing, values that encode alike are one value.
 - `decode` turns a `[u8]` into a value, and may fail. It's called once for each value that the bytes list. In reading, values that decode to the same value are one. Blocks collapse both ways.
 - `apply` needs `encode` to work out the checksum of the grid's save, so even a small patch takes as long as a save. The checksum catches accidents, and not forgeries.
+- That checksum can't see a change inside a value whose bytes end in their own CRC-32, unless their length changes. A save is such a value. So if your cells are grids and `encode` saves them, `apply` may accept a patch for another grid.
 - A grid keeps a copy of a value for every few blocks that have it, so a short save that has one long value in many blocks makes a large grid. `load` and `apply` set no limit on that memory. If your cells own memory and the bytes come from strangers, have `decode` refuse long values, or return a `Frozen`.
 
 A call that's refused changes nothing. The mark and the checksum are checked first.
@@ -126,29 +127,49 @@ A quadtree of depth 2 that's full of 7, but for 9 at [1, 0], is saved like this 
     52 54 53 31   02 02   02 01 07 01 09   00 00 02 03 02 02 02 02 02   df 16 58 23
 
 ## What's proved
-These are proved of the code that grids run, for quadtrees and octrees of every depth, with Int cells and the functions that proved.stet passes. Other cell types and functions run the same generic code.
-- A new grid has its value in every cell, and is collapsed.
+The proofs are of the code that grids run, for quadtrees and octrees of every depth. They have these limits:
+- Cells are Ints, and `same` is `==`. Other cell types, other tests and grids of one dimension run the same generic code, but are only tested.
+- `map` and `combine` are each proved with one sample function, which can't fail. That calls end and don't panic is also proved with sample functions. The samples are in proved.stet.
+- Nothing is proved about time or memory. A huge box or a hostile save can still use up either.
+
+**Collapsing.** A grid is *collapsed* if none of its splits could be one block. Some rules below are proved only of collapsed grids, which all of yours are if you use one test throughout each grid's life.
+- A grid that `new`, `map`, `combine`, `load` or `apply` makes is collapsed, whatever the bytes. `set`, `fill` and `update` keep it so.
+- A block is the largest node around it whose cells have one value.
+- Two grids that have the same size and cells are identical, and so equal by `==`. `equals` is true of just such grids.
+
+**Cells**
+- A new grid has its value in every cell.
 - `get` returns a cell's value, and none just for a cell outside the grid.
-- `set` and `fill` are refused just when they name a cell outside the grid, and then change nothing. `combine` is refused just when the sizes differ.
-- `update` is refused just when its box has a cell outside the grid, or its function fails for a cell in the box, and then changes nothing. So no value outside the box can stop it.
+- After `set`, `fill`, `update`, `map` or `combine`, each cell reads as it would in a plain array.
 - No call changes a grid's size, and `map` and `combine` return a grid of the same size.
-- After `set`, `fill`, `update`, `map` or `combine`, each cell reads as it would in a plain array, and the tree is collapsed. For `set`, `fill` and `update`, that assumes a grid that was collapsed by the same test, as one is if you use one test throughout its life.
-- `equals` is true of two collapsed grids just when they have the same size and cells. If the test tells all values apart, such grids are identical, and so equal by `==`.
-- In a collapsed grid, a block is the largest node around it whose cells have one value.
-- In a collapsed grid, `each_block` visits each block that has a cell in the box just once, whole and with its value, and visits nothing else. If `visit` fails, the visits until then were of such blocks. That's proved of the walk that it hands your box to, and of the calls that go through `visit_block` in page_visits.stet, which is the only place that calls `visit`. The handing over is only tested.
+- `set` and `fill` are refused just when they name a cell outside the grid, and then change nothing.
+- `update` is refused just when its box has a cell outside the grid, or its function fails for a cell in the box, and then changes nothing. So no value outside the box can stop it.
+- `combine`, if `merge` doesn't fail, and `diff` are refused just when the sizes differ.
+- `each_block` visits each block that has a cell in the box just once, whole and with its value, and visits nothing else. If `visit` fails, the visits until then were of such blocks. That's proved of the walk inside `each_block`. The few lines that give that walk your box, and call your `visit`, are only tested.
+
+**Rays**
 - Each way of making a ray gives the line that you asked for, and is refused just when its numbers are out of range or it's endless and has no direction.
 - A ray's crossings cover just the time that it spends in the grid, in order, with no gap or overlap. Each is a whole block with the right value. Each block that the ray crosses comes just once, and no other block comes.
 - A segment crosses the same blocks in both directions.
 - `first_cell()` is the cell that the ray is in as it enters the block.
-- If your decoder undoes your encoder, loading a collapsed grid's save gives back that grid. And the patch from any grid to a collapsed one of its size applies to the first, and leaves the second.
-- Two collapsed grids that have the same size and cells save to the same bytes.
-- Whatever the bytes, a grid that `load` returns or `apply` has edited is collapsed, and an `apply` that fails changes nothing. `diff` is refused just when the sizes differ.
+
+**Saves and patches**
+- If your decoder undoes your encoder, loading a save gives back the grid that you saved, and applying a patch to the earlier grid gives the later one. It isn't proved that any other grid refuses the patch, since two grids can have the same checksum.
+- Two grids that have the same size and cells save to the same bytes.
+- An `apply` that fails changes nothing, whatever the bytes.
+
+**Ending and panics**
 - `get`, `set`, `fill`, `update`, `map`, `combine`, `each_block`, `equals`, `save`, `load`, `diff` and `apply` always end, whatever the bytes, and a ray's crossings run out.
 - None of those calls panics, and nor does making a ray or following it, apart from what's listed under "What's checked at run time".
 
-The proofs' steps are in proofs/. The package also has a *plain tree*, with a value for each node, in node.stet and node_crossings.stet. Grids don't run that code, but the tests compare them with it. It's proved to agree with a plain array, to stay collapsed, and to be identical to any collapsed tree with the same cells. Its crossings are proved to cover just the time that a ray spends in the grid, in order and with the right values.
+The proofs' steps are in proofs/. The tests compare grids with a *plain tree*, which has a value for each node, and is in node.stet and node_crossings.stet. Grids don't run that code. It's proved to agree with a plain array, to stay collapsed, and to be identical to any collapsed tree with the same cells. Its crossings are proved to cover just the time that a ray spends in the grid, in order and with the right values.
 
-**Your own proofs** can rest on these claims, as those in caller/main.stet do. `grid.cell(point)` is a cell's value in a claim, a loop over `cast` ends by `decreases _rest.most_left()`, and a function that edits a grid should require and claim `grid.is_collapsed(same)`. If your `same` calls two different values the same, make it a parameter of that function, and do that with `encode` if it makes a patch and applies it. `stet prove --thorough` then proves the package's claims again for your types, which takes a few minutes the first time. slow/caller.sh checks that it can. What's proved of `each_block` is in terms that your proofs can't name.
+**Your own proofs** can rest on these claims, apart from those on `each_block`. caller/main.stet has examples, which slow/caller.sh proves.
+- In a claim, `grid.cell(point)` is a cell's value.
+- A function that edits a grid should require and claim `grid.is_collapsed(same)`.
+- To show that a loop over `cast` ends, write `decreases _rest.most_left()`.
+- If your `same` calls two different values the same, make it a parameter of the function that you're proving. Do that with `encode` too, if the function makes a patch and applies it.
+- `stet prove --thorough` proves the claims that yours rest on again, for your types and functions. That takes a few minutes the first time.
 
 ## What's only tested
 Grids are compared with a plain array at small sizes, and with the plain tree at every depth. slow/loads.sh checks the benchmarks' answers at full size. It takes two minutes, so run it by hand.
