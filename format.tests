@@ -251,6 +251,34 @@ test "a patch applies once, and is then for another grid" {
   expect grid == grid_b()
 }
 
+type Chunk = Quadtree<Int>
+
+fn same_chunk(a: Chunk, b: Chunk) -> Bool { a == b }
+fn save_chunk(chunk: Chunk) -> List<u8> { chunk.save(to_byte) }
+
+// A world that has the uniform chunk of `first` at [0, 0], and that of 0 elsewhere.
+fn chunky_world(first: Int) -> Quadtree<Chunk> {
+  var world = Quadtree<Chunk>.new(1, Chunk.new(2, 0))
+  world.set([0, 0], Chunk.new(2, first), same_chunk)
+  world
+}
+
+test "a world of saved chunks refuses a patch for a world that has another chunk" {
+  var later = chunky_world(2)
+  later.set([1, 1], Chunk.new(2, 3), same_chunk)
+  patch = chunky_world(2).diff(later, save_chunk)
+  for first in 0..256 {
+    var world = chunky_world(first)
+    if first == 2 {
+      world.apply(patch, save_chunk, load_flat, same_chunk)
+      expect world == later
+    } else {
+      expect world.apply(patch, save_chunk, load_flat, same_chunk) fails WrongGrid {}
+      expect world == chunky_world(first)
+    }
+  }
+}
+
 test "a patch can collapse the largest octree" {
   var grid = far_corner()
   grid.apply(corner_to_zeros, to_byte, from_byte, same)
