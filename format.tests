@@ -1,4 +1,5 @@
 import codec
+import crc
 import random
 import ./geometry { max_depth }
 import ./plain { Array }
@@ -277,6 +278,56 @@ test "a world of saved chunks refuses a patch for a world that has another chunk
       expect world == chunky_world(first)
     }
   }
+}
+
+// Ways to wrap a byte. Each of the last four hides it from some checksum of the bytes around it.
+type Wrapping = bare | dropped | buried | with_complement | with_crc32 | with_crc32c | with_crc64
+
+fn wrapped(value: Int, wrappings: [Wrapping]) -> List<u8> {
+  var bytes = to_byte(value)
+  for wrapping in wrappings {
+    bytes = match wrapping {
+      :bare => bytes
+      :dropped => []
+      :buried => concat([[0; 200], bytes, [0; 200]])
+      :with_complement => bytes + bytes.map(byte => ~byte)
+      :with_crc32 => sealed(bytes)
+      :with_crc32c => concat([bytes, crc.crc32c(0, bytes).le_bytes()])
+      :with_crc64 => concat([bytes, crc.crc64(0, bytes).le_bytes()])
+    }
+  }
+
+  bytes
+}
+
+fn expect_patches_know_their_grid<n>(seed: Int, depth: Int, encode: fn(Int) -> List<u8>) {
+  var rng = random.new(seed)
+  (earlier, _, corners) = scattered<n>(edit rng, depth)
+  var edited = copy earlier
+  edited.set(rng.choice(corners) else [0; n], rng.below(14), same)
+  (patch, swapped) = (earlier.diff(edited, encode), rng.below(3))
+  renamed = earlier.map(value => if value == swapped { 99 } else { value }, same)
+  for before in [earlier, edited, renamed, scattered<n>(edit rng, depth).0] {
+    var grid = copy before
+    if before.save(encode) == earlier.save(encode) {
+      grid.apply(patch, encode, _ => 0, same)
+    } else {
+      expect grid.apply(patch, encode, _ => 0, same) fails WrongGrid {}
+      expect grid == before
+    }
+  }
+}
+
+test "just the grids with the earlier save accept a patch, whatever their values' bytes are" (
+  seed: Int,
+  size: u8,
+  inner: Wrapping,
+  outer: Wrapping,
+) {
+  depth = Int(size) % (max_depth + 1)
+  expect_patches_know_their_grid<1>(seed, depth, value => wrapped(value, [inner, outer]))
+  expect_patches_know_their_grid<2>(seed, depth, value => wrapped(value, [inner, outer]))
+  expect_patches_know_their_grid<3>(seed, depth, value => wrapped(value, [inner, outer]))
 }
 
 test "a patch can collapse the largest octree" {
