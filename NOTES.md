@@ -13,6 +13,7 @@ None.
 7. If my decoder undoes my encoder, loading a save gives back the grid that I saved, and applying a patch to the earlier grid gives the later one.
 8. Grids of the same size and contents save to the same bytes, whatever edits produced them.
 9. No bytes, however hostile, crash a call or leave a grid half patched or uncollapsed. But loading and applying set no limit on the memory of the grid that the bytes describe. A caller limits that through the decoder.
+10. Accidents don't get a patch accepted by a grid with another save, whatever my values' bytes are.
 
 ## Other rules
 - A box that reaches outside the grid is refused, and a grid's side is a power of two.

@@ -95,8 +95,8 @@ players_world.apply(patch, encode_voxel, decode_voxel, same)
 
 - `encode` turns a value into a `List<u8>`. It's called for each block, and values that `same` calls the same have to encode alike. In writing, values that encode alike are one value.
 - `decode` turns a `[u8]` into a value, and may fail. It's called once for each value that the bytes list. In reading, values that decode to the same value are one. Blocks collapse both ways.
-- `apply` needs `encode` to work out the checksum of the grid's save, so even a small patch takes as long as a save. The checksum catches accidents, and not forgeries.
-- That checksum can't see a change inside a value whose bytes end in their own CRC-32, unless their length changes. A save is such a value. So if your cells are grids and `encode` saves them, `apply` may accept a patch for another grid.
+- A patch names the earlier grid by a *fingerprint*, which is the first eight bytes of the SHA-256 of its save. Whatever your values' bytes are, the chance that another save has the same one by accident is 1 in 2^64. It doesn't stop forgeries.
+- `apply` needs `encode` to work out the grid's fingerprint, so even a small patch takes as long as a save.
 - A grid keeps a copy of a value for every few blocks that have it, so a short save that has one long value in many blocks makes a large grid. `load` and `apply` set no limit on that memory. If your cells own memory and the bytes come from strangers, have `decode` refuse long values, or return a `Frozen`.
 
 A call that's refused changes nothing. The mark and the checksum are checked first.
@@ -106,13 +106,13 @@ A call that's refused changes nothing. The mark and the checksum are checked fir
 | `Damaged` | The mark or the checksum is wrong, bytes are missing or left over, the depth is above 40, a cell is split, or a number has no meaning in its place |
 | `WrongDimensions` | The bytes are for another number of dimensions |
 | `SizeMismatch` | The patch is for a grid with another side |
-| `WrongGrid` | The checksum of this grid's save isn't the one that the patch names |
+| `WrongGrid` | This grid's fingerprint isn't the one that the patch names |
 | The failure of `decode` | It fails for any listed value |
 
 **The bytes.** Numbers are unsigned LEB128, written as short as possible.
-1. The ASCII mark `RTS1` for a save, or `RTP1` for a patch.
+1. The ASCII mark `RTS1` for a save, or `RTP2` for a patch. One that's marked `RTP1` is refused as damaged.
 2. A byte for the number of dimensions, and one for the depth.
-3. In a patch only, the four bytes of the checksum that ends the earlier grid's save.
+3. In a patch only, the first eight bytes of the SHA-256 of the earlier grid's whole save, with its checksum.
 4. The number of values, and then each one's length and bytes. Those that the nodes use are listed once each, in order of first use.
 5. A number for each node, from the root. A split is followed by its children's subtrees in Z order, with x changing fastest. The number is the first of these that applies:
    - 1, in a patch, if the grids agree throughout the node.
@@ -154,7 +154,7 @@ The proofs are of the code that grids run, for quadtrees and octrees of every de
 - `first_cell()` is the cell that the ray is in as it enters the block.
 
 **Saves and patches**
-- If your decoder undoes your encoder, loading a save gives back the grid that you saved, and applying a patch to the earlier grid gives the later one. It isn't proved that any other grid refuses the patch, since two grids can have the same checksum.
+- If your decoder undoes your encoder, loading a save gives back the grid that you saved, and applying a patch to the earlier grid gives the later one. It isn't proved that any other grid refuses the patch, since two saves can have the same fingerprint.
 - Two grids that have the same size and cells save to the same bytes.
 - An `apply` that fails changes nothing, whatever the bytes.
 
@@ -181,6 +181,7 @@ Grids are compared with a plain array at small sizes, and with the plain tree at
 - Which failure of its function `update` passes on, and that it calls the function at most once for each block in the box, and with no other values. That updates agree with a plain array if the test calls two different values the same.
 - The cost of `update`, on boxes too large to go along, on many small boxes in a large tree, and by the times in test/updates.sh.
 - That saves and patches have just the bytes that "Saves and patches" gives, which are compared with those of a plain array. So the order of the values, and that a patch keeps each node that it can, are only tested.
+- That a grid with another save refuses a patch, even if its values' bytes end in their own checksums.
 - Which bytes are refused, and with which failure. That untidy bytes give the cells that they should, and that `decode` is called once for each listed value.
 - That grids save alike, load back and are patched to the later grid if their test calls two different values the same.
 - The costs of `save`, `load`, `diff` and `apply`, on a million different values in test/saves.sh, and on bytes that assert huge counts.

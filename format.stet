@@ -3,8 +3,9 @@
 import crc
 import cursor { Cursor }
 import leb128
+import sha256
 import ./geometry { Depth }
-import ./outline { Outline, Part, join }
+import ./outline { Fingerprint, Outline, Part, fingerprint_size, join }
 
 // The bytes don't have the form of a save, or of a patch, whichever was wanted.
 pub data Damaged {}
@@ -24,7 +25,7 @@ pub WrongDimensions is Shown {
 
 internal table Kind | mark: Str {
   save              | "RTS1"
-  patch             | "RTP1"
+  patch             | "RTP2"
 }
 
 // The numbers that stand for nodes. A listed value's is its position plus `first_value`.
@@ -40,11 +41,12 @@ internal fn write<n>(outline: Outline<n>) -> List<u8> {
   out
 }
 
-// The checksum that an outline's bytes end with.
-internal fn checksum_of<n>(outline: Outline<n>) -> u32 {
-  claim result == crc.crc32_of(0, body_of(outline))
+// A save's checksum wouldn't do for this. A CRC-32 can't see a change in a value that ends in its
+// own CRC-32, as one does if it's the save of another grid.
+internal fn fingerprint_of(save: [u8]) -> Fingerprint {
+  claim result == sha256.sha256_of(save)[..8]
 
-  crc.crc32(0, write_body(outline))
+  copy sha256.sha256(save)[..fingerprint_size]
 }
 
 fn write_body<n>(outline: Outline<n>) -> List<u8> {
@@ -54,7 +56,7 @@ fn write_body<n>(outline: Outline<n>) -> List<u8> {
   out.extend(if outline.base is none { Kind.save.mark } else { Kind.patch.mark })
   out.push(u8(n))
   out.push(u8(outline.depth))
-  if outline.base is some(base) { out.put_le32(base) }
+  if outline.base is some(base) { out.extend(base) }
   write_values(edit out, outline.values)
   write_part(edit out, outline.top)
   out
@@ -119,7 +121,7 @@ fn read_outline<n>(edit input: Cursor, kind: Kind) -> Outline<n>
   dimensions = Int(input.u8())
   if dimensions != n { fail WrongDimensions { expected: n, found: dimensions } }
   depth = Depth.of(input.u8()) else fail Damaged {}
-  base: u32? = if kind == :patch { input.le32() } else { none }
+  base: Fingerprint? = if kind == :patch { copy input.bytes(fingerprint_size) } else { none }
   values = read_values(edit input)
   top = read_part<n>(edit input, kind, depth, values.size)
   Outline { depth, base, values, top }
@@ -221,7 +223,7 @@ spec fn body_of<n>(outline: Outline<n>) -> List<u8> {
 }
 
 spec fn fields_of<n>(outline: Outline<n>) -> List<u8> {
-  base: List<u8> = if outline.base is some(checksum) { checksum_bytes(checksum) } else { [] }
+  base: List<u8> = if outline.base is some(fingerprint) { fingerprint } else { [] }
   [u8(n), u8(outline.depth)] + base + values_bytes(outline.values) + part_bytes(outline.top)
 }
 

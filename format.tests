@@ -212,11 +212,11 @@ test "the decoder's failure is passed on, even for a value that no node uses" {
 
 fn grid_b() -> Quadtree<Int> { sevens_but([0, 3], 5) }
 
-const a_to_b =
-  hex("52 54 50 31 02 02 df 16 58 23 02 01 07 01 05 00 02 01 00 01 01 03 01 01 80 4e 22 85")
+const a_to_b = hex("52 54 50 32 02 02 7a ac 5f 68 9d 04 1a 73")
+  + hex("02 01 07 01 05 00 02 01 00 01 01 03 01 01 a7 3a d3 08")
 
-const a_to_a = hex("52 54 50 31 02 02 df 16 58 23 00 01 6d cb 6b 79")
-const corner_to_zeros = hex("52 54 50 31 03 28 bf 2d 9c 20 01 01 00 02 6d 77 c5 84")
+const a_to_a = hex("52 54 50 32 02 02 7a ac 5f 68 9d 04 1a 73 00 01 dc e6 16 ce")
+const corner_to_zeros = hex("52 54 50 32 03 28 bd 3b bb 45 79 ec c9 4e 01 01 00 02 b1 17 c8 04")
 
 expect grid_a().diff(grid_b(), to_byte) == a_to_b
 expect grid_a().diff(grid_a(), to_byte) == a_to_a
@@ -252,6 +252,17 @@ test "a patch applies once, and is then for another grid" {
   expect grid == grid_b()
 }
 
+test "a patch that's marked RTP1 is damaged, in its own form or in that of RTP2" {
+  var grid = grid_a()
+  patch = each(
+    hex("52 54 50 31 02 02 df 16 58 23 00 01 6d cb 6b 79"),
+    sealed(concat(["RTP1", a_to_b[4..a_to_b.size - 4]])),
+  )
+
+  expect grid.apply(patch, to_byte, from_byte, same) fails Damaged {}
+  expect grid == grid_a()
+}
+
 type Chunk = Quadtree<Int>
 
 fn same_chunk(a: Chunk, b: Chunk) -> Bool { a == b }
@@ -268,6 +279,10 @@ test "a world of saved chunks refuses a patch for a world that has another chunk
   var later = chunky_world(2)
   later.set([1, 1], Chunk.new(2, 3), same_chunk)
   patch = chunky_world(2).diff(later, save_chunk)
+  expect patch
+    == hex("52 54 50 32 02 01 b5 80 b2 97 22 9d 08 e8 01 0e")
+      + hex("52 54 53 31 02 02 01 01 03 02 6c b9 3d ef 00 01 01 01 02 6b c9 34 4b")
+
   for first in 0..256 {
     var world = chunky_world(first)
     if first == 2 {
@@ -367,7 +382,7 @@ test "an untidy patch leaves a collapsed grid, and each value that it lists is d
   var grid = grid_a(), calls = 0
   values = hex("03 01 08 01 07 01 07")
   nodes = hex("00 00 01 84 00 03 01 00 01 01 01 01 00 03 04 01 03 81 00")
-  grid.apply(sealed(concat([a_to_b[..10], values, nodes])), to_byte, bytes => {
+  grid.apply(sealed(concat([a_to_b[..14], values, nodes])), to_byte, bytes => {
     calls += 1
     from_byte(bytes)
   }, same)

@@ -9,8 +9,12 @@ import ./path { Path }
 import ./root { Root, is_in_grid }
 import ./slots
 
-// Only a patch has a `base`, which is the checksum of the earlier grid's save.
-internal data Outline<n> { depth: Depth, base: u32?, values: List<List<u8>>, top: Part<n> }
+// The first bytes of a save's SHA-256.
+internal const fingerprint_size = 8
+internal type Fingerprint = List<u8> where it.size == fingerprint_size
+
+// Only a patch has a `base`, which names the earlier grid's save.
+internal data Outline<n> { depth: Depth, base: Fingerprint?, values: List<List<u8>>, top: Part<n> }
 
 // A node of the tree. A leaf has its value's position in the list, unless a patch keeps its cells.
 internal type Part<n> = kept | listed(Size) | split(Parts<n>)
@@ -131,7 +135,11 @@ fn block_depth<T: Owned, n>(tree: Root<T, n>, depth: Depth, cell: Point<n>) -> D
 }
 
 // Returns the outline of a patch, given those of two saves that have the same depth.
-internal fn patch_between<n>(earlier: Outline<n>, later: Outline<n>, base: u32) -> Outline<n> {
+internal fn patch_between<n>(
+  earlier: Outline<n>,
+  later: Outline<n>,
+  base: Fingerprint,
+) -> Outline<n> {
   proved require earlier.is_sound(), earlier.base is none, earlier.depth == later.depth
   proved require later.is_sound(), later.base is none
 

@@ -2,6 +2,7 @@
 // README.md, cell by cell, and calls nothing in the package.
 
 import crc
+import sha256
 import ./plain { Array, cube_points }
 
 // Writes a number in as few bytes as it takes, or pads it to `size`.
@@ -60,5 +61,5 @@ pub fn patch_of<n>(earlier: Array<n>, later: Array<n>, encode: fn(Int) -> List<u
   var lists = Lists {}
   lists.add_node<n>(earlier, later, [0; n], later.side, encode)
   base = save_of(earlier, encode)
-  sealed(concat(["RTP1", base[4..6], base.last_items(4), lists.bytes()]))
+  sealed(concat(["RTP2", base[4..6], sha256.sha256(base)[..8], lists.bytes()]))
 }

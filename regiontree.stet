@@ -8,7 +8,7 @@ import ./format { is_form_of }
 import ./fraction
 import ./geometry
 import ./node { is_equivalence, is_exact }
-import ./outline { Outline, outline_of, patch_between }
+import ./outline { Fingerprint, Outline, outline_of, patch_between }
 import ./page { Tally }
 import ./ray as rays
 import ./root { Root }
@@ -60,7 +60,7 @@ SizeMismatch is Shown {
   }
 }
 
-// A patch was made from a grid whose save has another checksum.
+// A patch was made from a grid that has another save.
 pub data WrongGrid {}
 
 WrongGrid is Shown {
@@ -336,7 +336,7 @@ pub fn Grid.diff(self, later: Grid<T, n>, encode: fn(T) -> List<u8>) -> List<u8>
     any patch: Outline<n> {
       is_form_of(result, :patch, patch)
         and patch.depth == @depth
-        and patch.base == @checksum(encode)
+        and patch.base == @fingerprint(encode)
         and patch.lists_only(encode)
         and every point: Point<n> {
           if @bounds().has(point) {
@@ -356,12 +356,12 @@ pub fn Grid.diff(self, later: Grid<T, n>, encode: fn(T) -> List<u8>) -> List<u8>
   }
 
   (before, after) = (outline_of(@root, @depth, encode), outline_of(later.root, @depth, encode))
-  format.write(patch_between(before, after, format.checksum_of(before)))
+  format.write(patch_between(before, after, format.fingerprint_of(format.write(before))))
 }
 
 // Edits the grid by a patch, or else changes nothing. `decode` is called once for each value that
-// the patch lists. `encode` is for the checksum that tells whether the patch is for this grid, so
-// even a small patch takes as long as a save.
+// the patch lists. `encode` is for the save that tells whether the patch is for this grid, so even
+// a small patch takes as long as a save.
 pub fn Grid.apply<T: Owned + Copy, n, E>(
   edit self,
   bytes: [u8],
@@ -377,7 +377,7 @@ pub fn Grid.apply<T: Owned + Copy, n, E>(
     if is_equivalence(same)
         and is_form_of(bytes, :patch, patch)
         and every value in patch.values { decode(value) succeeds } {
-      succeeds == (patch.depth == @depth and patch.base == (old self).checksum(encode))
+      succeeds == (patch.depth == @depth and patch.base == (old self).fingerprint(encode))
         and every point: Point<n> {
           if succeeds and @bounds().has(point) {
             if patch.values.get(patch.position(point)) is some(value) {
@@ -395,16 +395,16 @@ pub fn Grid.apply<T: Owned + Copy, n, E>(
     fail SizeMismatch { side: @side(), other_side: 1 << patch.depth }
   }
 
-  if patch.base != @checksum(encode) { fail WrongGrid {} }
+  if patch.base != @fingerprint(encode) { fail WrongGrid {} }
   values = patch.values.map(value => decode(value))
   @root = patch.laid_over(@root, values, same)
 }
 
-// The checksum that ends the grid's save.
-fn Grid.checksum(self, encode: fn(T) -> List<u8>) -> u32 {
+// What a patch for this grid names it by.
+fn Grid.fingerprint(self, encode: fn(T) -> List<u8>) -> Fingerprint {
   require 1 <= n <= 3
 
-  format.checksum_of(outline_of(@root, @depth, encode))
+  format.fingerprint_of(@save(encode))
 }
 
 // If `same` tells all values apart, grids with the same cells can't differ in any way.

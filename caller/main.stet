@@ -105,7 +105,7 @@ fn decode_flag(bytes: [u8]) -> Bool {
 }
 
 // A map that's sent as a save and then as a patch arrives whole. The encoder has to be a
-// parameter, for the prover to see that both ends work out the same checksum.
+// parameter, for the prover to see that both ends work out the same fingerprint.
 fn send_map(
   first: Quadtree<Bool>,
   latest: Quadtree<Bool>,

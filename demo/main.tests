@@ -8,7 +8,7 @@ test "the tunnel opens the view, for the player too, until it floods, and losses
     "The view is blocked by rock at [100, 10, 10].",
     "The world is saved in 1501 bytes.",
     "The view is clear.",
-    "A patch of 804 bytes takes the tunnel to the player.",
+    "A patch of 808 bytes takes the tunnel to the player.",
     "The view is clear.",
     "The view is blocked by water at [130, 10, 10].",
     "The flood covers 250000 cells of wheat.",

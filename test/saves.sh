@@ -11,7 +11,7 @@ diff - "$folder/answers" <<END
 save the world: 1009736
 load the world: 1009721
 it's the same world: true
-diff a thousand edits: 33882
+diff a thousand edits: 33886
 apply them: 1012041
 it's the later world: true
 save the field: 8721638
