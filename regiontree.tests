@@ -1,4 +1,5 @@
 import random
+import sim
 import ./node { Node }
 import ./plain { Array }
 import ./samples { SmallDepth, Stroke, Value, painted, same, scattered, some_box }
@@ -782,4 +783,62 @@ test "updating a small box does no work in the rest of the grid" {
 
   grid.each_block(grid.bounds(), (cube, value) => total += cube.cell_count() * value)
   expect total == 1_020_000
+}
+
+type Edit = set | fill | update
+
+// Two grids that have had the same edits, except that one has a long text where the other has a
+// short one. Both of those begin with "x".
+data Twins<n> { grids: [Grid<Text, n>; 2] }
+
+fn Twins.new(grid: Grid<Text, n>, place: Region<n>) -> Twins<n> {
+  var grids = [copy grid, copy grid]
+  grids[0].fill(place, "x".repeat(1000), same_name)
+  grids[1].fill(place, "x", same_name)
+  Twins { grids }
+}
+
+// Makes an edit, and returns whether that copied or compared the long text. Setting a box names
+// just its first cell.
+fn Twins.touches_long_text(edit self, kind: Edit, region: Region<n>, text: Text) -> Bool {
+  var comparisons = 0, allocated = List<Int>()
+  for edit grid in @grids {
+    allocated.push(sim.bytes_allocated(() => {
+      make_edit(edit grid, kind, region, text, (a, b) => {
+        comparisons += Int(a.starts_with("x") or b.starts_with("x"))
+        same_name(a, b)
+      })
+    }))
+
+    expect grid.get(region.low) is some(held) and same_name(held, text)
+  }
+
+  comparisons > 0 or allocated[0] != allocated[1]
+}
+
+fn make_edit<n>(
+  edit grid: Grid<Text, n>,
+  kind: Edit,
+  region: Region<n>,
+  text: Text,
+  same: fn(Text, Text) -> Bool,
+) {
+  match kind {
+    :set => grid.set(region.low, text, same)
+    :fill => grid.fill(region, text, same)
+    :update => grid.update(region, _ => text, same)
+  }
+}
+
+test "editing a far cell neither copies nor compares a long text at a round place" {
+  var grid = Quadtree<Text>.new(each(11, 20), "")
+  quarter = grid.side() / 4
+  for at, square in plain.cube_points([0, 0], 4) {
+    corner = [square[0] * quarter, square[1] * quarter]
+    grid.fill(Cube.around(corner, grid.depth - 2).region(), "square {at}", same_name)
+  }
+
+  var twins = Twins<2>.new(grid, Cube.around([each(0, 3 * quarter); 2], 0).region())
+  (kind, far) = (each(Edit.all), Cube.around([grid.side() - 3; 2], 0).region())
+  for text in ["oats", "rye", "oats"] { expect not twins.touches_long_text(kind, far, text) }
 }
