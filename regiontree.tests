@@ -842,3 +842,69 @@ test "editing a far cell neither copies nor compares a long text at a round plac
   (kind, far) = (each(Edit.all), Cube.around([grid.side() - 3; 2], 0).region())
   for text in ["oats", "rye", "oats"] { expect not twins.touches_long_text(kind, far, text) }
 }
+
+// README.md's rule for when an edit of one box may copy or compare a value that's in another.
+fn may_touch<n>(a: Region<n>, b: Region<n>) -> Bool {
+  for level in 0..=max_depth by 6 / n {
+    (step, square) = (1 << level, 1 << (level + 6 / n))
+    var shared_axes = 0
+    for axis in 0..n {
+      firsts = [a.low[axis].round_up(step), b.low[axis].round_up(step)]
+      lasts = [(a.high[axis] - 1).round_down(step), (b.high[axis] - 1).round_down(step)]
+      shared_axes += Int(
+        firsts[0] <= lasts[0]
+          and firsts[1] <= lasts[1]
+          and max(firsts[0], firsts[1]) / square <= min(lasts[0], lasts[1]) / square
+      )
+    }
+
+    if shared_axes == n { return true }
+  }
+
+  false
+}
+
+fn expect_far_edits_leave_long_text<n>(seed: Int, depth: Int) {
+  var rng = random.new(seed)
+  var grid = scattered<n>(edit rng, depth).0.map(value => "crop {value}", same_name)
+
+  // The largest nodes decide how the top of the tree is stored, so they get up to 20 values.
+  for _ in 0..rng.below(40) {
+    node = Cube.around(samples.some_point<n>(edit rng, depth), max(depth - 1 - rng.below(6 / n), 0))
+    grid.fill(node.region(), "crop {rng.below(20)}", same_name)
+  }
+
+  corner = Cube.around(samples.some_point<n>(edit rng, depth), rng.below(depth + 1)).corner
+  place = Cube.around(
+    if rng.chance(0.3) { [0; n] } else { corner },
+    if rng.chance(0.8) { 0 } else { rng.below(depth + 1) },
+  )
+
+  var twins = Twins<n>.new(grid, place.region())
+  for _ in 0..10 {
+    // The box is in a node of any size around the long text.
+    reach = rng.below(depth + 1)
+    var region = some_box<n>(edit rng, reach)
+    for axis in 0..n {
+      region.low[axis] += place.corner[axis].round_down(1 << reach)
+      region.high[axis] += place.corner[axis].round_down(1 << reach)
+    }
+
+    for _ in 0..3 {
+      kind = Edit.all[rng.below(3)]
+      edited = if kind == :set { Cube.around(region.low, 0).region() } else { region }
+      has_touched = twins.touches_long_text(kind, edited, "crop {rng.below(4)}")
+      expect not has_touched or may_touch(edited, place.region())
+    }
+  }
+}
+
+test "an edit only copies or compares a value if both are close or at round coordinates" (
+  seed: Int,
+  size: u8,
+) {
+  depth = Int(size) % each(13, max_depth + 1)
+  expect_far_edits_leave_long_text<1>(seed, depth)
+  expect_far_edits_leave_long_text<2>(seed, depth)
+  expect_far_edits_leave_long_text<3>(seed, depth)
+}
