@@ -14,6 +14,7 @@ None.
 8. Grids of the same size and contents save to the same bytes, whatever edits produced them.
 9. No bytes, however hostile, crash a call or leave a grid half patched or uncollapsed. But loading and applying set no limit on the memory of the grid that the bytes describe. A caller limits that through the decoder.
 10. Accidents don't get a patch accepted by a grid with another save, whatever my values' bytes are.
+11. Small edits far from a large value stay quick, wherever it is. Only an edit that's close to it, or at round coordinates when it is too, may copy or compare it. README.md says just which.
 
 ## Other rules
 - A box that reaches outside the grid is refused, and a grid's side is a power of two.

@@ -66,7 +66,16 @@ grades.update(parcel, grade => {
 - As in filling, a box that reaches outside the grid is refused, and an empty box succeeds. Neither calls the function.
 - The function only gets values that cells in the box had, or that `same` calls the same as those. It's called at most once for each block.
 - If the function fails, the call is refused with that failure, and changes nothing. If it would fail for several blocks, the first in Z order decides.
-- The rest of the grid costs nothing, and nor does the box's boundary where `same` says that a block keeps its value.
+- The rest of the grid costs nothing, apart from the cases under "Large values". Nor does the box's boundary where `same` says that a block keeps its value.
+
+## Large values
+A cell's value may be large, such as a long text or a grid of its own. `set`, `fill` and `update` copy and compare the values that you give them. Of those that are already in the grid, they only copy or compare one in these cases:
+- **The edit is close to it.** The box has a cell in the same *brick* as a cell with that value. The bricks divide a quadtree into squares of 8 by 8 cells, and an octree into cubes of 4 by 4 by 4.
+- **Both are at round coordinates.** In a quadtree, take a step of 8, 64, 512 or any higher power of 8, and divide the grid into squares that are 8 steps wide. In one of those, the box and the value each have a cell whose coordinates are all multiples of the step. An octree has 4 in place of 8, and a grid of one dimension has 64.
+
+So in a quadtree of depth 11, a large value at [1, 1] only slows edits of the 64 cells in its brick. One at [0, 0] also slows edits of 141 others, such as [8, 56], [64, 448] and [512, 1536]. Such an edit may copy the value dozens of times.
+
+To keep those edits quick too, make your cells cheap to copy and to compare. Keep the large values in a list of your own, and put their positions in the grid. Or make each cell a `Frozen`, and have `same` compare an id or a hash that you keep in it, since `==` may read all of it. If you can choose where a large value goes, a cell with an odd coordinate only slows its own brick.
 
 ## Rays
 Rays use only integers, so nothing is rounded. The cell `[x, y]` is the square from x to x + 1 and from y to y + 1.
@@ -180,6 +189,7 @@ Grids are compared with a plain array at small sizes, and with the plain tree at
 - The costs of `fill`, `map` and `combine`, by counting nodes and calls, and by repeating the work on blocks too large to go through cell by cell.
 - Which failure of its function `update` passes on, and that it calls the function at most once for each block in the box, and with no other values. That updates agree with a plain array if the test calls two different values the same.
 - The cost of `update`, on boxes too large to go along, on many small boxes in a large tree, and by the times in test/updates.sh.
+- That an edit only copies or compares a value in the cases under "Large values", by counting comparisons and allocated bytes, and by the times in test/large_values.sh.
 - That saves and patches have just the bytes that "Saves and patches" gives, which are compared with those of a plain array. So the order of the values, and that a patch keeps each node that it can, are only tested.
 - That a grid with another save refuses a patch, even if its values' bytes end in their own checksums.
 - Which bytes are refused, and with which failure. That untidy bytes give the cells that they should, and that `decode` is called once for each listed value.

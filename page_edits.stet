@@ -6,15 +6,30 @@ part of page
 internal fn Page.pad<T: Owned + Copy, n>(edit self, inside: u64, same: fn(T, T) -> Bool) {
   proved require @tile.is_in_order()
 
-  claim @tile.is_in_order() and @has_children_of(old self)
-  claim if (old @tile).is_canonical(same) {
-    @tile.is_painted(old @tile, ~inside, (old @tile).at(0), same)
-  }
+  claim @is_padding_of(old self, inside, same)
 
   if inside != all_slots { @tile.paint(~inside, copy @tile.first(), same) }
 }
 
-// Gives `value` to some slots of the tile, once their children have it in their first cells.
+// Pads a page again after an edit of a box, if that may have painted its tile.
+internal inline fn Page.pad_after<T: Owned + Copy, n>(
+  edit self,
+  depth: Depth,
+  region: Region<n>,
+  inside: u64,
+  same: fn(T, T) -> Bool,
+) {
+  proved require @tile.is_in_order(), is_within(region, depth + page_levels<n>())
+
+  claim @is_padding_of(old self, inside, same)
+    or (identical(self, old self) and not begins(region, 0, depth))
+
+  if reach_of(region, depth).begun != 0 { @pad(inside, same) }
+}
+
+// Gives `value` to some slots of the tile, once their children have it in their first cells. This
+// copies and compares the values of other slots, which may be large and far away. So an edit only
+// paints a tile if its box has the first cell of one of the slots.
 inline fn Page.paint<T: Owned + Copy, n>(
   edit self,
   depth: Depth,

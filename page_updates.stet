@@ -4,11 +4,12 @@
 
 part of page
 
-// What an update does to some slots of a page.
+// What an update does to some slots of a page. A Bool says whether the box has the slot's first
+// cell.
 internal type Change<T: Owned, n> =
-  | fill(u64, Region<n>, T)         // The box's cells in these unsplit slots get the value.
-  | brick(Slot, Tile<T>)            // This takes the place of the slot's brick.
-  | page(Slot, List<Change<T, n>>)  // The slot's child has these changes.
+  | fill(u64, Region<n>, T)               // The box's cells in these unsplit slots get the value.
+  | brick(Slot, Bool, Tile<T>)            // This takes the place of the slot's brick.
+  | page(Slot, Bool, List<Change<T, n>>)  // The slot's child has these changes.
 
 // Lists what an update does to a box, which is within the page and measured from its corner. It
 // goes through the slots in Z order, and never looks inside a block.
@@ -91,6 +92,7 @@ inline fn Page.change_of_child<T: Owned + Copy, n, E>(
 
   proof find_child(self, depth, slot)
   inside = part_in(region, depth, slot)
+  is_begun = inside.low == [0; n]
   proof children_can_be_converted(self, @opened(slot), depth, slot, region, inside, convert)
   if depth == page_levels<n>() {
     (brick, cells) = (@bricks[@rank(slot)], reach_of(inside, 0).touched)
@@ -99,7 +101,7 @@ inline fn Page.change_of_child<T: Owned + Copy, n, E>(
     proof updated_bricks_are_called_for(
       self, brick, updated, cells, slot, region, inside, convert, same,
     )
-    return :brick(slot, updated)
+    return :brick(slot, is_begun, updated)
   }
 
   child = @pages[@rank(slot)]
@@ -109,7 +111,7 @@ inline fn Page.change_of_child<T: Owned + Copy, n, E>(
   proof planned_children_are_called_for(
     self, child, inner, depth, slot, region, inside, convert, same,
   )
-  :page(slot, inner)
+  :page(slot, is_begun, inner)
 }
 
 // Makes the changes that were found for this page.
@@ -147,25 +149,45 @@ inline fn Page.make_change<T: Owned + Copy, n>(
 
   match change {
     :fill(slots, region, value) => @fill_slots(depth, slots, region, value, same)
-    :brick(slot, brick) => {
+    :brick(slot, is_begun, brick) => {
       proof find_child(self, depth, slot)
       @bricks[@rank(slot)] = brick
       spec (edited, child) = (self, page_of<T, n>(brick))
       proof editing_a_child_moves_no_other(old self, self, depth, slot)
       proof bricks_are_pages<T, n>(brick, same)
       proof new_child_keeps_shape(old self, self, depth, slot)
-      @settle(depth, slot, same)
-      proof settling_finishes_change(old self, edited, self, child, change, depth, slot, same)
+      @settle(depth, slot, is_begun, same)
+      proof settling_finishes_change(
+        old self,
+        edited,
+        self,
+        child,
+        change,
+        depth,
+        slot,
+        is_begun,
+        same,
+      )
     }
-    :page(slot, inner) => {
+    :page(slot, is_begun, inner) => {
       proof find_child(self, depth, slot)
 
       // allow(deep-input): each call goes down at least two of the 40 levels.
       @pages[@rank(slot)].make_changes(depth - page_levels<n>(), inner, same)
       spec (edited, child) = (self, @pages[rank_in(@split, slot)])
       proof editing_a_child_moves_no_other(old self, self, depth, slot)
-      @settle(depth, slot, same)
-      proof settling_finishes_change(old self, edited, self, child, change, depth, slot, same)
+      @settle(depth, slot, is_begun, same)
+      proof settling_finishes_change(
+        old self,
+        edited,
+        self,
+        child,
+        change,
+        depth,
+        slot,
+        is_begun,
+        same,
+      )
     }
   }
 }
@@ -197,28 +219,34 @@ fn Page.fill_slots<T: Owned + Copy, n>(
   }
 
   spec filled = self
-  @paint(depth, begun, value, same)
+  if begun != 0 { @paint(depth, begun, value, same) }
   proof painting_finishes_slots(old self, filled, self, depth, slots, region, begun, value, same)
 }
 
-// Once a slot's child has changed, gives the slot that child's first value, and drops the child if
-// it's uniform.
-fn Page.settle<T: Owned + Copy, n>(edit self, depth: Depth, slot: Slot, same: fn(T, T) -> Bool) {
+// Once a slot's child has changed, drops the child if it's uniform. If the box has the slot's first
+// cell, this also gives the slot that cell's value.
+fn Page.settle<T: Owned + Copy, n>(
+  edit self,
+  depth: Depth,
+  slot: Slot,
+  is_begun: Bool,
+  same: fn(T, T) -> Bool,
+) {
   proved require @fits(depth), has_slot(@split, slot)
 
-  claim @has_settled(old self, depth, slot, same)
+  claim @has_settled(old self, depth, slot, is_begun, same)
 
   proof find_child(self, depth, slot)
   spec child = @opened(slot)
-  rank = @rank(slot)
-  (first, is_uniform) = if depth == page_levels<n>() {
-    (copy @bricks[rank].first(), @bricks[rank].is_uniform())
-  } else {
-    (copy @pages[rank].tile.first(), @pages[rank].is_uniform())
+  (rank, is_brick) = (@rank(slot), depth == page_levels<n>())
+  var first: T? = none
+  if is_begun {
+    first = if is_brick { @bricks[rank].first() } else { @pages[rank].tile.first() }
   }
 
+  is_uniform = if is_brick { @bricks[rank].is_uniform() } else { @pages[rank].is_uniform() }
   if is_uniform { @close(depth, slot) }
   spec closed = self
-  @paint(depth, only(slot), first, same)
-  proof painting_settles_slot(old self, closed, self, child, depth, slot, same)
+  if first is some(value) { @paint(depth, only(slot), value, same) }
+  proof painting_settles_slot(old self, closed, self, child, depth, slot, is_begun, same)
 }

@@ -4,7 +4,7 @@ part proofs/root, proofs/root_unique, proofs/root_blocks
 
 import ./geometry { Cube, Depth, Point, Region }
 import ./node { is_equivalence, is_exact }
-import ./page { Page, Tally, Watch, has_offset, is_within, reaches }
+import ./page { Page, Tally, Watch, begins, has_offset, is_within, reaches }
 import ./slots {
   address_of, face_of, lie_alike, offset_in, page_levels, slot_of, top_slot_depth, top_slots,
 }
@@ -100,7 +100,7 @@ inline fn fill_top<T: Owned + Copy, n>(
   }
 
   spec filled = top
-  top.pad(top_slots<n>(depth), same)
+  top.pad_after(top_depth, region, top_slots<n>(depth), same)
   proof padding_finishes_fill(old top, filled, top, depth, region, value, same)
 }
 
@@ -141,18 +141,18 @@ fn Root.set_slowly<T: Owned + Copy, n>(
     @is_set(old self, depth, point, value, same)
   }
 
-  spec region = page.cell_region(point, top_slot_depth<n>(depth) + page_levels<n>())
+  region = Cube.around(point, 0).region()
   proof cells_are_their_boxes(point, depth)
   if edit self is :paged(top_depth, top) {
     spec before = top
     _ = top.set(top_depth, point, value, same)
     spec filled = top
-    top.pad(top_slots<n>(depth), same)
+    top.pad_after(top_depth, region, top_slots<n>(depth), same)
     proof padding_finishes_fill(before, filled, top, depth, region, value, same)
     proof uniform_tops_are_whole(top, depth)
     if top.is_uniform() { self = :whole(copy top.tile.first()) }
   } else {
-    @fill(depth, Cube.around(point, 0).region(), value, same)
+    @fill(depth, region, value, same)
   }
 }
 
@@ -187,7 +187,7 @@ internal fn Root.update<T: Owned + Copy, n, E>(
       changes = top.find_changes(top_depth, region, convert, same)
       top.make_changes(top_depth, changes, same)
       spec changed = top
-      top.pad(top_slots<n>(depth), same)
+      top.pad_after(top_depth, region, top_slots<n>(depth), same)
       proof padding_finishes_update(before, changed, top, changes, depth, region, convert, same)
       proof uniform_tops_are_whole(top, depth)
       if top.is_uniform() { self = :whole(copy top.tile.first()) }

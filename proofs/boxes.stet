@@ -28,7 +28,7 @@ internal spec fn reaches<n>(region: Region<n>, slot: Slot, depth: Depth) -> Bool
 }
 
 // The box has a slot's first cell.
-spec fn begins<n>(region: Region<n>, slot: Slot, depth: Depth) -> Bool {
+internal spec fn begins<n>(region: Region<n>, slot: Slot, depth: Depth) -> Bool {
   opaque
 
   every axis in 0..n { begins_on(axis, region, slot, depth) }

@@ -6,7 +6,7 @@ part of page
 internal spec fn Change.has(self, slot: Slot) -> Bool {
   match self {
     :fill(slots, _, _) => has_slot(slots, slot)
-    :brick(own, _) | :page(own, _) => slot == own
+    :brick(own, _, _) | :page(own, _, _) => slot == own
   }
 }
 
@@ -17,8 +17,8 @@ spec fn Change.value_for(self, depth: Depth, point: Point<n>) -> T? {
   if not @has(slot_of(point, depth)) { return none }
   match self {
     :fill(_, region, value) if has_offset(region, point, depth + page_levels<n>()) => value
-    :brick(_, brick) => brick.at(slot_of(point, 0))
-    :page(_, inner) if n <= 3 and depth >= page_levels<n>() =>
+    :brick(_, _, brick) => brick.at(slot_of(point, 0))
+    :page(_, _, inner) if n <= 3 and depth >= page_levels<n>() =>
       new_value(inner, depth - page_levels<n>(), point)
     else => none
   }
@@ -45,13 +45,27 @@ spec fn Page.allows(self, change: Change<T, n>, depth: Depth, same: fn(T, T) -> 
     :fill(slots, region, _) => is_within(region, depth + page_levels<n>()) and every slot in 0..64 {
       if has_slot(slots, slot) { reaches(region, slot, depth) and @child(slot) is none }
     }
-    :brick(slot, brick) =>
-      depth == page_levels<n>() and @child(slot) is not none and is_sound_tile(brick, same)
-    :page(slot, inner) => n <= 3
+    :brick(slot, is_begun, brick) => depth == page_levels<n>()
+      and @child(slot) is some(child)
+      and is_sound_tile(brick, same)
+      and (is_begun or same(brick.at(0), child.tile.at(0)))
+    :page(slot, is_begun, inner) => n <= 3
       and depth > page_levels<n>()
       and @child(slot) is some(child)
       and child.allows_all(inner, depth - page_levels<n>(), same)
+      and (is_begun or child.keeps_first(inner, depth - page_levels<n>(), same))
   }
+}
+
+// The changes leave the page's first cell with the value that it has.
+internal spec fn Page.keeps_first(
+  self,
+  changes: [Change<T, n>],
+  depth: Depth,
+  same: fn(T, T) -> Bool,
+) -> Bool {
+  first = new_value(changes, depth, [0; n]) else return true
+  same(first, @cell(depth, [0; n]))
 }
 
 // It allows each of the changes, and no two are to the same slot.
@@ -206,12 +220,20 @@ proof fn painting_finishes_slots<T: Owned, n>(
   }
 }
 
-// The page is canonical, except that one slot's child may be uniform or begin with another value.
-spec fn Page.is_unsettled(self, depth: Depth, slot: Slot, same: fn(T, T) -> Bool) -> Bool {
+// The page is canonical, except that one slot's child may be uniform, and if `is_begun`, may begin
+// with another value.
+spec fn Page.is_unsettled(
+  self,
+  depth: Depth,
+  slot: Slot,
+  is_begun: Bool,
+  same: fn(T, T) -> Bool,
+) -> Bool {
   @tile.is_canonical(same)
     and depth >= page_levels<n>()
     and @child(slot) is some(child)
     and child.is_canonical(depth - page_levels<n>(), same)
+    and (is_begun or same(@tile.at(slot), child.tile.at(0)))
     and every other in 0..64 {
       other == slot or is_canonical_child(@child(other), @tile.at(other), depth, same)
     }
@@ -222,13 +244,14 @@ spec fn Page.has_settled(
   before: Page<T, n>,
   depth: Depth,
   slot: Slot,
+  is_begun: Bool,
   same: fn(T, T) -> Bool,
 ) -> Bool {
   @fits(depth)
     and (every other in 0..64 {
       other == slot or identical(@child(other), before.child(other))
     })
-    and if before.is_unsettled(depth, slot, same) {
+    and if before.is_unsettled(depth, slot, is_begun, same) {
       @is_canonical(depth, same)
         and every point: Point<n> { same(@cell(depth, point), before.cell(depth, point)) }
     }
@@ -241,21 +264,25 @@ proof fn painting_settles_slot<T: Owned, n>(
   child: Page<T, n>,
   depth: Depth,
   slot: Slot,
+  is_begun: Bool,
   same: fn(T, T) -> Bool,
 ) {
   require before.fits(depth), identical(before.child(slot), some(child))
   require closed.is_changed_at(before, depth, slot), identical(closed.child(slot), kept(child))
   require after.has_children_of(closed), after.tile.is_in_order()
-  require if before.tile.is_canonical(same) {
-    after.tile.is_painted(before.tile, only(slot), child.tile.at(0), same)
+  require if not is_begun {
+    identical(after.tile, before.tile)
+  } else {
+    not before.tile.is_canonical(same)
+      or after.tile.is_painted(before.tile, only(slot), child.tile.at(0), same)
   }
 
-  claim after.has_settled(before, depth, slot, same)
+  claim after.has_settled(before, depth, slot, is_begun, same)
 
   same_lists_give_same_children(after, closed)
   prove after.fits(depth)
   uniform_pages_have_one_value(child, depth - page_levels<n>())
-  if before.is_unsettled(depth, slot, same) {
+  if before.is_unsettled(depth, slot, is_begun, same) {
     prove every other in 0..64 {
       same(
         after.tile.at(other),
@@ -274,20 +301,23 @@ spec fn Page.has_new_child(
   change: Change<T, n>,
   depth: Depth,
   slot: Slot,
+  is_begun: Bool,
   same: fn(T, T) -> Bool,
 ) -> Bool {
   depth >= page_levels<n>()
     and (every other in 0..64 { change.has(other) == (other == slot) })
     and child.fits(depth - page_levels<n>())
     and if @is_canonical(depth, same) {
-      child.is_canonical(depth - page_levels<n>(), same) and every point: Point<n> {
-        if slot_of(point, depth) == slot {
-          same(
-            child.cell(depth - page_levels<n>(), point),
-            change.value_for(depth, point) else @cell(depth, point),
-          )
+      child.is_canonical(depth - page_levels<n>(), same)
+        and (is_begun or same(@tile.at(slot), child.tile.at(0)))
+        and every point: Point<n> {
+          if slot_of(point, depth) == slot {
+            same(
+              child.cell(depth - page_levels<n>(), point),
+              change.value_for(depth, point) else @cell(depth, point),
+            )
+          }
         }
-      }
     }
 }
 
@@ -299,11 +329,12 @@ proof fn settling_finishes_change<T: Owned, n>(
   change: Change<T, n>,
   depth: Depth,
   slot: Slot,
+  is_begun: Bool,
   same: fn(T, T) -> Bool,
 ) {
-  require before.has_new_child(child, change, depth, slot, same)
+  require before.has_new_child(child, change, depth, slot, is_begun, same)
   require edited.is_changed_at(before, depth, slot), identical(edited.child(slot), some(child))
-  require after.has_settled(edited, depth, slot, same)
+  require after.has_settled(edited, depth, slot, is_begun, same)
 
   claim after.has_made(before, change, depth, same)
 }

@@ -44,6 +44,20 @@ spec fn Page.is_respelled(self, before: Page<T, n>, same: fn(T, T) -> Bool) -> B
     }
 }
 
+// The page is `before` with the slots that aren't `inside` brought up to date.
+internal spec fn Page.is_padding_of(
+  self,
+  before: Page<T, n>,
+  inside: u64,
+  same: fn(T, T) -> Bool,
+) -> Bool {
+  @tile.is_in_order()
+    and @has_children_of(before)
+    and if before.tile.is_canonical(same) {
+      @tile.is_painted(before.tile, ~inside, before.tile.at(0), same)
+    }
+}
+
 // What a cell has once a box is filled.
 internal spec fn Page.filled_cell(
   self,

@@ -100,18 +100,16 @@ proof fn uniform_tops_are_whole<T: Owned, n>(top: Page<T, n>, depth: Depth) {
   page.uniform_pages_have_one_value(top, top_slot_depth<n>(depth))
 }
 
-// `after` is `before` with the slots that are outside the grid brought up to date.
-spec fn is_padding_of<T: Owned, n>(
+// What `pad_after` leaves. It has no work to do if the box doesn't have the grid's first cell.
+spec fn is_padded_after<T: Owned, n>(
   after: Page<T, n>,
-  before: Page<T, n>,
+  edited: Page<T, n>,
   depth: Depth,
+  region: Region<n>,
   same: fn(T, T) -> Bool,
 ) -> Bool {
-  after.tile.is_in_order()
-    and after.has_children_of(before)
-    and if before.tile.is_canonical(same) {
-      after.tile.is_painted(before.tile, ~top_slots<n>(depth), before.tile.at(0), same)
-    }
+  after.is_padding_of(edited, top_slots<n>(depth), same)
+    or (identical(after, edited) and not begins(region, 0, top_slot_depth<n>(depth)))
 }
 
 proof fn padding_keeps_cells<T: Owned, n>(
@@ -120,7 +118,7 @@ proof fn padding_keeps_cells<T: Owned, n>(
   depth: Depth,
   same: fn(T, T) -> Bool,
 ) {
-  require top_fits(before, depth), is_padding_of(after, before, depth, same)
+  require top_fits(before, depth), after.is_padding_of(before, top_slots<n>(depth), same)
 
   spec top_depth = top_slot_depth<n>(depth)
 
@@ -177,10 +175,11 @@ proof fn padding_finishes_fill<T: Owned, n>(
   require top_fits(before, depth),
     is_within(region, depth),
     filled.is_edit_of(before, top_depth, region)
-  require is_padding_of(after, filled, depth, same)
+  require is_padded_after(after, filled, depth, region, same)
 
   claim top_fits(after, depth)
-  claim if filled.is_filled(before, top_depth, region, value, same) {
+  claim if is_padded(before, depth, same)
+      and filled.is_filled(before, top_depth, region, value, same) {
     is_top_filled(after, before, depth, region, value, same)
   }
 
@@ -203,7 +202,9 @@ proof fn padding_finishes_fill<T: Owned, n>(
 
   unfold filled.is_filled(before, top_depth, region, value, same)
   prove top_fits(filled, depth)
-  padding_keeps_cells(filled, after, depth, same)
+  if after.is_padding_of(filled, top_slots<n>(depth), same) {
+    padding_keeps_cells(filled, after, depth, same)
+  }
 }
 
 // What `try_set` leaves when it gives up.
@@ -319,14 +320,14 @@ proof fn padding_finishes_update<T: Owned, n, E>(
   require top_fits(before, depth), is_within(region, depth)
   require before.is_planned(changes, 0, top_depth, region, convert, same)
   require changed.has_made_all(before, changes, top_depth, same)
-  require is_padding_of(after, changed, depth, same)
+  require is_padded_after(after, changed, depth, region, same)
 
   claim top_fits(after, depth)
   claim every point: Point<n> {
     if region.has(point) { convert(before.cell(top_depth, point)) succeeds }
   }
 
-  claim if before.is_canonical(top_depth, same) {
+  claim if is_canonical_top(before, depth, same) {
     is_canonical_top(after, depth, same) and every point: Point<n> {
       if is_in_grid(point, depth) {
         held = before.cell(top_depth, point)
@@ -336,5 +337,7 @@ proof fn padding_finishes_update<T: Owned, n, E>(
   }
 
   boxes_are_in_top_slots(region, depth)
-  padding_keeps_cells(changed, after, depth, same)
+  if after.is_padding_of(changed, top_slots<n>(depth), same) {
+    padding_keeps_cells(changed, after, depth, same)
+  }
 }

@@ -259,7 +259,14 @@ proof fn updated_bricks_are_called_for<T: Owned, n, E>(
       is_updated(after.at(cell), before.at(cell), has_slot(cells, cell), convert, same)
     }
 
-  claim page.calls_for(:brick(slot, after), only(slot), depth, region, convert, same)
+  claim page.calls_for(
+    :brick(slot, inside.low == [0; n], after),
+    only(slot),
+    depth,
+    region,
+    convert,
+    same,
+  )
 
   parts_have_the_same_cells(inside, region, slot, depth)
   cells_are_whole_slots(inside)
@@ -282,7 +289,14 @@ proof fn planned_children_are_called_for<T: Owned, n, E>(
   require is_part(inside, region, slot, depth)
   require child.is_planned(inner, 0, depth - page_levels<n>(), inside, convert, same)
 
-  claim page.calls_for(:page(slot, inner), only(slot), depth, region, convert, same)
+  claim page.calls_for(
+    :page(slot, inside.low == [0; n], inner),
+    only(slot),
+    depth,
+    region,
+    convert,
+    same,
+  )
 
   parts_have_the_same_cells(inside, region, slot, depth)
 }
