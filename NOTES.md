@@ -1,7 +1,7 @@
 # Notes
 
 ## Open questions
-None.
+- Does copying a value count toward the trees in rule 6? It's taken to. Loading and applying copy a value a few times for each node that has it, so a long one that isn't shared takes time that none of my functions do. Refusing long values limits that too.
 
 ## Rules that must always hold
 1. Every cell reads as it would in a plain array that had the same fills, updates, maps and combinations. An update passes each cell of its box through the function once.
@@ -9,7 +9,7 @@ None.
 3. A call that's refused changes nothing, even an update whose function fails partway through its box.
 4. A ray reports exactly the blocks that it crosses, each once, nearest first, with no rounding anywhere in the grid.
 5. If I can see you, you can see me: a segment crosses the same blocks in both directions.
-6. Work never grows with the number of cells. Combining costs in proportion to the two trees, and filling in proportion to the box's boundary. Updating costs in proportion to the depth, the blocks that have a cell in the box, and the box's boundary where it cuts a block whose value changes. So updating a small box is quick, however large the world is. Saving, loading, diffing and applying cost in proportion to the trees and the bytes, however many different values there are, and whatever counts the bytes assert.
+6. Work never grows with the number of cells. Combining costs in proportion to the two trees, and filling in proportion to the box's boundary. Updating costs in proportion to the depth, the blocks that have a cell in the box, and the box's boundary where it cuts a block whose value changes. So updating a small box is quick, however large the world is. Saving, loading, diffing and applying call my encoder, decoder and test at most a fixed number of times for each node and listed value. Their time follows the trees, the bytes, the time of those calls, and the bytes that my encoder returns, however many different values there are, and whatever counts the bytes assert.
 7. If my decoder undoes my encoder, loading a save gives back the grid that I saved, and applying a patch to the earlier grid gives the later one.
 8. Grids of the same size and contents save to the same bytes, whatever edits produced them.
 9. No bytes, however hostile, crash a call or leave a grid half patched or uncollapsed. But loading and applying set no limit on the memory of the grid that the bytes describe. A caller limits that through the decoder.

@@ -39,13 +39,14 @@ A `Quadtree<T>` has cells `[x, y]`, and an `Octree<T>` has cells `[x, y, z]`. Co
 | `cast(ray)` | Iterates over the blocks that a ray crosses, nearest first | the nodes crossed so far |
 | `each_block(region, visit)` | Visits each block that has a cell in a box | the nodes that overlap it |
 | `equals(other, same)`, `==` | Compares two grids' sizes and cells | the smaller tree's size |
-| `save(encode)` | Returns the grid's bytes | the tree's size |
+| `save(encode)` | Returns the grid's bytes | the tree's size, and the bytes that `encode` returns |
 | `load(bytes, decode, same)` | Makes a grid from a save | the bytes |
-| `diff(later, encode)` | Returns a patch from this grid to a later one, or fails with `SizeMismatch` | the sum of the trees' sizes |
-| `apply(patch, encode, decode, same)` | Edits the grid by a patch | the tree's size and the bytes |
+| `diff(later, encode)` | Returns a patch from this grid to a later one, or fails with `SizeMismatch` | the sum of the trees' sizes, and the bytes that `encode` returns |
+| `apply(patch, encode, decode, same)` | Edits the grid by a patch | the tree's size, the bytes, and those that `encode` returns |
 | `side()`, `bounds()` | Return the grid's side, and the box of its cells | nothing |
 | `node_count()` | Counts the tree's nodes, however they're stored | the tree's size |
 
+- The table leaves out the time that your own functions take, and that copying a value does. "Large values" and "Saves and patches" say when those matter.
 - `same` is your equality test. It has to be reflexive, symmetric and transitive, so compare floats by their `bits()` if they may be NaN. Use one test throughout a grid's life. If it calls two different values the same, a cell may hold either, even one that an edit doesn't name.
 - If your test isn't the cells' own `==`, compare grids with `equals`. By `==`, a grid that has a NaN isn't equal to itself, and one with -0.0 among its zeros differs from one without.
 - `convert` and `merge` are called for blocks and not for cells, and nearby blocks of one value may share a call. So they should depend only on their arguments. If one fails, so does the call.
@@ -106,7 +107,10 @@ players_world.apply(patch, encode_voxel, decode_voxel, same)
 - `decode` turns a `[u8]` into a value, and may fail. It's called once for each value that the bytes list. In reading, values that decode to the same value are one. Blocks collapse both ways.
 - A patch names the earlier grid by a *fingerprint*, which is the first eight bytes of the SHA-256 of its save. Whatever your values' bytes are, the chance that another save has the same one by accident is 1 in 2^64. It doesn't stop forgeries.
 - `apply` needs `encode` to work out the grid's fingerprint, so even a small patch takes as long as a save.
-- A grid keeps a copy of a value for every few blocks that have it, so a short save that has one long value in many blocks makes a large grid. `load` and `apply` set no limit on that memory. If your cells own memory and the bytes come from strangers, have `decode` refuse long values, or return a `Frozen`.
+
+**Their cost.** Saving, loading, diffing and applying call `encode`, `decode` and `same` at most a fixed number of times for each node and listed value. Their time follows the trees, the bytes, the time of those calls, and the bytes that `encode` returns. A tree includes its values, of which it keeps a copy for every few blocks.
+
+**If the bytes come from strangers, have `decode` refuse long values.** A short save can have one long value in a great many blocks. Your `same` and `encode` then read it again for each, and the grid has many copies of it. `load` and `apply` set no limit on that time or memory. Sharing the value, as a `Frozen`, only saves the memory.
 
 A call that's refused changes nothing. The mark and the checksum are checked first.
 
@@ -194,7 +198,7 @@ Grids are compared with a plain array at small sizes, and with the plain tree at
 - That a grid with another save refuses a patch, even if its values' bytes end in their own checksums.
 - Which bytes are refused, and with which failure. That untidy bytes give the cells that they should, and that `decode` is called once for each listed value.
 - That grids save alike, load back and are patched to the later grid if their test calls two different values the same.
-- The costs of `save`, `load`, `diff` and `apply`, on a million different values in test/saves.sh, and on bytes that assert huge counts.
+- The costs of `save`, `load`, `diff` and `apply`, by counting their calls, on a million different values in test/saves.sh, on long values in test/large_values.sh, and on bytes that assert huge counts.
 - That `cast` does no work beyond the first hit, and `each_block` none outside its box.
 
 ## What's checked at run time

@@ -1,6 +1,7 @@
 import codec
 import crc
 import random
+import sim
 import ./geometry { max_depth }
 import ./plain { Array }
 import ./plain_bytes { number, patch_of, save_of, sealed }
@@ -460,15 +461,32 @@ test "forged bytes are refused or make a collapsed grid" (seed: Int, size: u8) {
 fn same_text(a: Text, b: Text) -> Bool { a == b }
 fn text_bytes(text: Text) -> List<u8> { copy text.bytes }
 
-// No count can see a value being copied, so this counts how often the long one is compared.
-test "a long value in one place doesn't slow the reading of other blocks" {
-  long = "x".repeat(1000)
+// A checkerboard of 256 bricks, with a text of its own at [0, 0].
+fn board_with(first: Text) -> Quadtree<Text> {
   var board = Quadtree<Text>.new(7, "")
   for point in plain.cube_points([0, 0], 128) {
     board.set(point, "{(point[0] + point[1]) % 2}", same_text)
   }
 
-  board.set([0, 0], long, same_text)
+  board.set([0, 0], first, same_text)
+  board
+}
+
+test "a long value in one place isn't copied for other blocks" {
+  long = "x".repeat(1_000_000)
+  var grid = Quadtree<Text>.new(7, long)
+  board = board_with(long)
+  allocated = sim.bytes_allocated(() => {
+    _ = Quadtree<Text>.load(board.save(text_bytes), bytes => bytes.utf8_lossy(), same_text)
+    grid.apply(grid.diff(board, text_bytes), text_bytes, bytes => bytes.utf8_lossy(), same_text)
+  })
+
+  expect grid == board and allocated < 256 * long.size
+}
+
+test "a long value in one place doesn't slow the reading of other blocks" {
+  long = "x".repeat(1000)
+  board = board_with(long)
   var grid = Quadtree<Text>.new(7, long), comparisons = 0
   loaded = Quadtree<Text>.load(
     board.save(text_bytes),
@@ -514,4 +532,76 @@ test "a grid whose test is loose loads and is patched to the same values" (seed:
   expect_loose_patches_apply<1>(seed, depth)
   expect_loose_patches_apply<2>(seed, depth)
   expect_loose_patches_apply<3>(seed, depth)
+}
+
+// The most tests for each node. An octree of eight different cells comes nearest.
+const most_tests = 16
+
+fn block_count<n>(grid: Grid<Int, n>) -> Int {
+  var blocks = 0
+  grid.each_block(grid.bounds(), (_, _) => blocks += 1)
+  blocks
+}
+
+fn counted_byte(edit calls: Int, value: Int) -> List<u8> {
+  calls += 1
+  to_byte(value)
+}
+
+fn counted_same(edit calls: Int, a: Int, b: Int) -> Bool {
+  calls += 1
+  a == b
+}
+
+// Most of its cells differ from their neighbors, so that its pages are as full as they can be.
+fn noise<n>(edit rng: random.Rng, depth: Int) -> Grid<Int, n> {
+  var grid = Grid<Int, n>.new(depth, 0)
+  kinds = 2 + rng.below(if rng.chance(0.5) { 10 } else { 200 })
+  for point in plain.cube_points([0; n], min(grid.side(), 2 << (6 / n))) {
+    grid.set(point, rng.below(kinds), same)
+  }
+
+  grid
+}
+
+fn expect_calls_follow_nodes<n>(seed: Int, depth: Int) {
+  var rng = random.new(seed)
+  grids = List.filled_by(2, _ => {
+    if rng.chance(0.5) { noise<n>(edit rng, depth) } else { scattered<n>(edit rng, depth).0 }
+  })
+
+  (earlier, later) = (grids[0], grids[1])
+  var encodes = 0, tests = 0
+  save = later.save(value => counted_byte(edit encodes, value))
+  expect encodes == block_count(later)
+
+  _ = Grid<Int, n>.load(save, from_byte, (a, b) => counted_same(edit tests, a, b))
+  expect tests <= most_tests * later.node_count()
+
+  encodes = 0
+  patch = earlier.diff(later, value => counted_byte(edit encodes, value))
+  expect encodes == block_count(earlier) + block_count(later)
+
+  // The patch has no more nodes than the later grid.
+  var grid = copy earlier
+  (encodes, tests) = (0, 0)
+  grid.apply(
+    patch,
+    value => counted_byte(edit encodes, value),
+    from_byte,
+    (a, b) => counted_same(edit tests, a, b),
+  )
+
+  expect encodes == block_count(earlier)
+  expect tests <= most_tests * (earlier.node_count() + later.node_count())
+}
+
+test "saves and patches call the encoder and the test a few times for each node" (
+  seed: Int,
+  size: u8,
+) {
+  depth = Int(size) % each(5, max_depth + 1)
+  expect_calls_follow_nodes<1>(seed, depth)
+  expect_calls_follow_nodes<2>(seed, depth)
+  expect_calls_follow_nodes<3>(seed, depth)
 }

@@ -1,5 +1,7 @@
-// Makes small edits far from one large value.
+// Makes small edits far from one large value, and reads saves that have long values in many blocks.
 
+import crc
+import cursor
 import local/regiontree { Octree, Quadtree, Region }
 import ./timer { time }
 
@@ -58,10 +60,59 @@ fn set_far_from_a_long_text() {
   })
 }
 
+data TooLong {}
+
+type Shared = Frozen<List<u8>>
+
+// A save that has one value in each cell whose coordinates are multiples of 8, and another in the
+// rest. The two have `size` bytes, and differ only in the last.
+fn dotted_save(size: Int) -> List<u8> {
+  var grid = Quadtree<u8>.new(11, 0)
+  for y in 0..2048 by 8 {
+    for x in 0..2048 by 8 { grid.set([x, y], 1, same) }
+  }
+
+  // Encoding each block in full would take too long, so the values are swapped in afterward. They
+  // follow the mark, the dimensions, the depth and their count.
+  short = grid.save(value => [value])
+  var save = copy short[..7]
+  for last in [u8(1), 0] {
+    cursor.put_length_prefixed(edit save, concat([List.filled(size - 1, u8(7)), [last]]))
+  }
+
+  save.extend(short[11..short.size - 4])
+  save.put_le32(crc.crc32(0, save))
+  save
+}
+
+fn decode_short(bytes: [u8]) -> Shared {
+  if bytes.size > 1000 { fail TooLong {} }
+  Frozen.of(copy bytes)
+}
+
+fn read_a_strangers_saves() {
+  (short, long) = (dotted_save(1000), dotted_save(480_000))
+  Console.print("the saves' sizes: {short.size} and {long.size}")
+  time("load and save values of 1,000 bytes", () => {
+    Int(Quadtree<Shared>.load(short, decode_short, same).save(value => value.value) == short)
+  })
+
+  time("refuse values of 480,000 bytes", () => {
+    _ = Quadtree<Shared>.load(long, decode_short, same) catch TooLong {} { return 1 }
+    0
+  })
+
+  time("share them, with a test that reads one byte", () => {
+    grid = Quadtree<Shared>.load(long, bytes => Frozen.of(copy bytes), (a, b) => a.last() == b.last())
+    grid.node_count()
+  })
+}
+
 fn main() {
   large = hills()
   Console.print("the hills: {large.node_count()}")
   edit_far_from(large, [0, 0])
   edit_far_from(large, [1536, 1536])
   set_far_from_a_long_text()
+  read_a_strangers_saves()
 }

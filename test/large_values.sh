@@ -1,5 +1,6 @@
 #!/bin/sh
-# Edits cells far from a large value through an optimized build. Each 10,000 edits may take a second.
+# Edits cells far from a large value, and reads saves that have long values, through an optimized
+# build. Loading and saving again may take two seconds, and each of the other jobs one.
 set -e
 folder=$(mktemp -d)
 trap 'rm -r "$folder"' EXIT
@@ -14,5 +15,9 @@ fill far from hills at [0, 0]: 93
 update far from hills at [1536, 1536]: 89
 fill far from hills at [1536, 1536]: 89
 set far from a long text: 165
+the saves' sizes: 875828 and 1833830
+load and save values of 1,000 bytes: 1
+refuse values of 480,000 bytes: 1
+share them, with a test that reads one byte: 873813
 END
-awk '/far from/ && $1 < 1000 { quick++ } END { exit quick != 5 }' "$folder/times"
+awk '$1 < (/load and save/ ? 2000 : 1000) { quick++ } END { exit quick != 8 }' "$folder/times"
