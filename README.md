@@ -47,7 +47,9 @@ A `Quadtree<T>` has cells `[x, y]`, and an `Octree<T>` has cells `[x, y, z]`. Co
 | `node_count()` | Counts the tree's nodes, however they're stored | the tree's size |
 
 - The table leaves out the time that your own functions take, and that copying a value does. "Large values" and "Saves and patches" say when those matter.
-- `same` is your equality test. It has to be reflexive, symmetric and transitive, so compare floats by their `bits()` if they may be NaN. Use one test throughout a grid's life. If it calls two different values the same, a cell may hold either, even one that an edit doesn't name.
+- `same` is your equality test. It has to be reflexive, symmetric and transitive, so compare floats by their `bits()` if they may be NaN. Use one test throughout a grid's life.
+- If `same` calls two different values the same, either may take the other's place, even in a cell that an edit doesn't name. So a test that ignores part of a value can lose that part. One that compares only a record's id may leave a cell with the other fields of any record that has that id.
+- Your functions have to treat such values alike, both in what they return and in whether they fail. That goes for `convert`, `merge` and `encode`. Otherwise `combine` may be refused for a pair of values that no cell has. If 0 and 10 are the same, `merge` may get 0 for a cell that reads 10.
 - If your test isn't the cells' own `==`, compare grids with `equals`. By `==`, a grid that has a NaN isn't equal to itself, and one with -0.0 among its zeros differs from one without.
 - `convert` and `merge` are called for blocks and not for cells, and nearby blocks of one value may share a call. So they should depend only on their arguments. If one fails, so does the call.
 - To clip a box to the grid, fill or update `region.intersection(grid.bounds())`.

@@ -216,7 +216,8 @@ pub fn Grid.map<T: Owned, n, U: Owned + Copy, E>(
 }
 
 // Returns a grid that has `merge` of the two grids' values in each cell, in time proportional to
-// the sum of their trees' sizes. `same` compares the new values.
+// the sum of their trees' sizes. `same` compares the new values. `merge` has to treat alike any
+// values that their own grid's test calls the same, since it may get either.
 pub fn Grid.combine<T: Owned, n, U: Owned, V: Owned + Copy, E>(
   self,
   other: Grid<U, n>,

@@ -435,6 +435,25 @@ test "a function that tells apart more values than the grid's test gets what a c
   expect [tens, sums] == rebuilt
 }
 
+data Forbidden {}
+
+fn digit_plus(first: Int, second: Int) -> Int { first % 10 + second }
+
+test "a merge that treats alike what the test calls the same gets the cells' answer" {
+  var first = Quadtree<Int>.new(4, 0), second = Quadtree<Int>.new(4, 0)
+  first.fill(Region { low: [8, 0], high: [16, 8] }, 1, same_last_digit)
+  first.set([9, 0], 2, same_last_digit)
+  first.set([8, 0], 10, same_last_digit)
+  second.set([8, 0], 1, same)
+  expect first.combine(second, (a, b) => {
+    if a % 10 == 0 and b == 1 { fail Forbidden {} }
+    digit_plus(a, b)
+  }, same) fails Forbidden {}
+
+  sums = first.combine(second, digit_plus, same)
+  expect sums.get([8, 0]) == 1 and sums.get([9, 0]) == 2 and sums.get([0, 0]) == 0
+}
+
 fn same_name(a: Text, b: Text) -> Bool { a.equals_no_case_ascii(b) }
 
 // A field of rye with some other crops, which are set in the order given.
