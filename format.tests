@@ -379,6 +379,19 @@ test "a patch that's refused changes nothing" {
   expect larger == Quadtree<Int>.new(3, 7) and solid == Octree<Int>.new(2, 7)
 }
 
+fn message_of<E: Shown>(work: fn() fails E) -> Text {
+  work() catch e { return "{e}" }
+  "it succeeded"
+}
+
+test "a patch for another size says that the sizes differ" {
+  var small = Quadtree<Int>.new(2, 7)
+  large = Quadtree<Int>.new(3, 7)
+  patch = large.diff(large, to_byte)
+  expect message_of(() => small.apply(patch, to_byte, from_byte, same))
+    == "the sizes differ: one side is 4 and the other is 8"
+}
+
 test "an untidy patch leaves a collapsed grid, and each value that it lists is decoded once" {
   var grid = grid_a(), calls = 0
   values = hex("03 01 08 01 07 01 07")
