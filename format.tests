@@ -392,6 +392,18 @@ test "a patch for another size says that the sizes differ" {
     == "the sizes differ: one side is 4 and the other is 8"
 }
 
+test "each call on two sizes says that they differ, with its own grid's side first" {
+  (ours, theirs) = (each(0, 2, 3, max_depth), each(0, 2, 3, max_depth))
+  if ours == theirs { return }
+  var grid = Quadtree<Int>.new(ours, 7)
+  other = Quadtree<Int>.new(theirs, 7)
+  message = "the sizes differ: one side is {1 << ours} and the other is {1 << theirs}"
+  expect message_of(() => { _ = grid.combine(other, max, same) }) == message
+  expect message_of(() => { _ = grid.diff(other, to_byte) }) == message
+  expect message_of(() => grid.apply(other.diff(other, to_byte), to_byte, from_byte, same))
+    == message
+}
+
 test "an untidy patch leaves a collapsed grid, and each value that it lists is decoded once" {
   var grid = grid_a(), calls = 0
   values = hex("03 01 08 01 07 01 07")
