@@ -23,5 +23,6 @@
 - `each_block` takes any box, even one that reaches outside the grid, and doesn't cut blocks to fit it.
 - If `convert` or `merge` fails for several blocks, the call fails as it does for the first of them in Z order.
 - An update's function only gets values that cells in the box had, or that the test calls the same as those. It isn't called for a box that's empty or reaches outside the grid.
+- Combining, diffing and applying word a difference in size alike, as "the sizes differ: one side is 4 and the other is 8", with my grid's side first.
 - Bytes whose mark and checksum are right are refused for their dimensions if that byte isn't the grid's, even if it's one that no grid has, such as 0.
 - The decoder is only called once nothing else can be refused. It gets the values in the order that they're listed, and the first failure is the one that's passed on.

@@ -51,12 +51,13 @@ OutOfBounds is Shown {
   }
 }
 
-// Two grids of different sizes can't be combined, and no patch goes between them.
+// Two grids of different sizes can't be combined, and no patch goes between them. `side` is that of
+// the grid whose method was called.
 pub data SizeMismatch { side: Int, other_side: Int }
 
 SizeMismatch is Shown {
   fn text(self) -> Text {
-    "can't combine grids whose sides are {@side} and {@other_side}"
+    "the sizes differ: one side is {@side} and the other is {@other_side}"
   }
 }
 
