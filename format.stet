@@ -43,10 +43,10 @@ internal fn write<n>(outline: Outline<n>) -> List<u8> {
 
 // A save's checksum wouldn't do for this. A CRC-32 can't see a change in a value that ends in its
 // own CRC-32, as one does if it's the save of another grid.
-internal fn fingerprint_of(save: [u8]) -> Fingerprint {
-  claim result == sha256.sha256_of(save)[..8]
+internal fn fingerprint_of<n>(save: Outline<n>) -> Fingerprint {
+  claim result == sha256.sha256_of(bytes_of(save))[..8]
 
-  copy sha256.sha256(save)[..fingerprint_size]
+  copy sha256.sha256(write(save))[..fingerprint_size]
 }
 
 fn write_body<n>(outline: Outline<n>) -> List<u8> {

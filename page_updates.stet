@@ -175,6 +175,8 @@ inline fn Page.make_change<T: Owned + Copy, n>(
       // allow(deep-input): each call goes down at least two of the 40 levels.
       @pages[@rank(slot)].make_changes(depth - page_levels<n>(), inner, same)
       spec (edited, child) = (self, @pages[rank_in(@split, slot)])
+      spec earlier = (old @pages)[rank_in(@split, slot)]
+      proof kept_first_cells_are_in_tiles(earlier, child, inner, depth - page_levels<n>(), same)
       proof editing_a_child_moves_no_other(old self, self, depth, slot)
       @settle(depth, slot, is_begun, same)
       proof settling_finishes_change(

@@ -358,7 +358,7 @@ pub fn Grid.diff(self, later: Grid<T, n>, encode: fn(T) -> List<u8>) -> List<u8>
   }
 
   (before, after) = (outline_of(@root, @depth, encode), outline_of(later.root, @depth, encode))
-  format.write(patch_between(before, after, format.fingerprint_of(format.write(before))))
+  format.write(patch_between(before, after, format.fingerprint_of(before)))
 }
 
 // Edits the grid by a patch, or else changes nothing. `decode` is called once for each value that
@@ -406,7 +406,7 @@ pub fn Grid.apply<T: Owned + Copy, n, E>(
 fn Grid.fingerprint(self, encode: fn(T) -> List<u8>) -> Fingerprint {
   require 1 <= n <= 3
 
-  format.fingerprint_of(@save(encode))
+  format.fingerprint_of(outline_of(@root, @depth, encode))
 }
 
 // If `same` tells all values apart, grids with the same cells can't differ in any way.

@@ -177,3 +177,24 @@ proof fn first_slot_is_at_the_corner<n>(depth: Depth) {
   slots.origin_is_first<n>(depth)
   slots.offsets_add_up([0; n], depth)
 }
+
+proof fn first_cells_begin_slots<n>(region: Region<n>, slot: Slot, depth: Depth) {
+  spec first = first_in<n>(slot, depth)
+
+  claim has_offset(region, first, depth + page_levels<n>()) == begins(region, slot, depth)
+
+  slots.origin_is_first<n>(depth)
+  slots.offsets_add_up(first, depth)
+  unfold has_offset(region, first, depth + page_levels<n>())
+  unfold begins(region, slot, depth)
+}
+
+proof fn only_boxes_at_the_corner_have_it<n>(region: Region<n>, depth: Depth) {
+  require is_within(region, depth + page_levels<n>())
+
+  claim has_offset(region, [0; n], depth + page_levels<n>()) == (region.low == [0; n])
+  claim slot_of([0; n], depth) == 0
+
+  slots.origin_is_first<n>(depth)
+  unfold has_offset(region, [0; n], depth + page_levels<n>())
+}

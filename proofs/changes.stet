@@ -338,3 +338,24 @@ proof fn settling_finishes_change<T: Owned, n>(
 
   claim after.has_made(before, change, depth, same)
 }
+
+proof fn kept_first_cells_are_in_tiles<T: Owned, n>(
+  before: Page<T, n>,
+  after: Page<T, n>,
+  changes: [Change<T, n>],
+  depth: Depth,
+  same: fn(T, T) -> Bool,
+) {
+  require is_equivalence(same)
+  require after.has_made_all(before, changes, depth, same)
+
+  claim if before.is_canonical(depth, same) and before.keeps_first(changes, depth, same) {
+    same(after.tile.at(0), before.tile.at(0))
+  }
+
+  if before.is_canonical(depth, same) {
+    slots.origin_is_first<n>(depth)
+    tiles_have_first_cells(before, depth, [0; n], same)
+    tiles_have_first_cells(after, depth, [0; n], same)
+  }
+}

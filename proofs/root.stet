@@ -339,5 +339,14 @@ proof fn padding_finishes_update<T: Owned, n, E>(
   boxes_are_in_top_slots(region, depth)
   if after.is_padding_of(changed, top_slots<n>(depth), same) {
     padding_keeps_cells(changed, after, depth, same)
+  } else if before.is_canonical(top_depth, same) {
+    prove every slot in 0..64 {
+      if slot == 0 or not has_slot(top_slots<n>(depth), slot) {
+        same(after.tile.at(slot), before.tile.at(slot))
+      }
+    } by {
+      page.slots_bound_a_box(region, slot, top_depth)
+      page.updates_keep_other_firsts(before, after, changes, top_depth, region, slot, convert, same)
+    }
   }
 }

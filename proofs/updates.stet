@@ -253,7 +253,7 @@ proof fn updated_bricks_are_called_for<T: Owned, n, E>(
   spec depth = page_levels<n>()
 
   require identical(page.child(slot), some(page_of<T, n>(before)))
-  require is_part(inside, region, slot, depth), is_reach(cells, inside, 0)
+  require is_part(inside, region, slot, depth), is_within(inside, depth), is_reach(cells, inside, 0)
   require is_sound_tile(after, same),
     every cell in 0..64 {
       is_updated(after.at(cell), before.at(cell), has_slot(cells, cell), convert, same)
@@ -270,6 +270,7 @@ proof fn updated_bricks_are_called_for<T: Owned, n, E>(
 
   parts_have_the_same_cells(inside, region, slot, depth)
   cells_are_whole_slots(inside)
+  only_boxes_at_the_corner_have_it(inside, 0)
   flat_pages_are_tiles(page_of<T, n>(before), 0)
   prove every other in 0..64 { has_slot(only(slot), other) == (other == slot) }
 }
@@ -286,7 +287,7 @@ proof fn planned_children_are_called_for<T: Owned, n, E>(
   same: fn(T, T) -> Bool,
 ) {
   require depth > page_levels<n>(), identical(page.child(slot), some(child))
-  require is_part(inside, region, slot, depth)
+  require is_part(inside, region, slot, depth), is_within(inside, depth)
   require child.is_planned(inner, 0, depth - page_levels<n>(), inside, convert, same)
 
   claim page.calls_for(
@@ -299,4 +300,29 @@ proof fn planned_children_are_called_for<T: Owned, n, E>(
   )
 
   parts_have_the_same_cells(inside, region, slot, depth)
+  only_boxes_at_the_corner_have_it(inside, depth - page_levels<n>())
+}
+
+// The tile keeps a slot's value if the box doesn't have that slot's first cell.
+internal proof fn updates_keep_other_firsts<T: Owned, n, E>(
+  before: Page<T, n>,
+  after: Page<T, n>,
+  changes: [Change<T, n>],
+  depth: Depth,
+  region: Region<n>,
+  slot: Slot,
+  convert: fn(T) -> T fails E,
+  same: fn(T, T) -> Bool,
+) {
+  require is_equivalence(same)
+  require before.is_canonical(depth, same), after.has_made_all(before, changes, depth, same)
+  require before.is_planned(changes, 0, depth, region, convert, same)
+
+  claim begins(region, slot, depth) or same(after.tile.at(slot), before.tile.at(slot))
+
+  first = first_in<n>(slot, depth)
+  first_cells_begin_slots(region, slot, depth)
+  tiles_have_first_cells(before, depth, first, same)
+  tiles_have_first_cells(after, depth, first, same)
+  unfold before.is_planned(changes, 0, depth, region, convert, same)
 }
