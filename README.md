@@ -169,7 +169,8 @@ The proofs are of the code that grids run, for quadtrees and octrees of every de
 - `first_cell()` is the cell that the ray is in as it enters the block.
 
 **Saves and patches**
-- If your decoder undoes your encoder, loading a save gives back the grid that you saved, and applying a patch to the earlier grid gives the later one. It isn't proved that any other grid refuses the patch, since two saves can have the same fingerprint.
+- If your decoder undoes your encoder, loading a save gives back the grid that you saved, and applying a patch to the earlier grid gives the later one.
+- With such a decoder, a grid only accepts a patch that `diff` made if the SHA-256 of its save begins with the same eight bytes as that of the earlier grid's. That other saves have other hashes can't be proved.
 - Two grids that have the same size and cells save to the same bytes.
 - An `apply` that fails changes nothing, whatever the bytes.
 
@@ -250,5 +251,7 @@ bench/updates.stet gave these. Until it has called the function for every block,
 | Pouring water into the air of 4^3 cells at the surface | 0.9 µs |
 | The same, if the grid's depth is 40 | 1.8 µs |
 | Pouring it into all but the grid's outermost cells, which leaves 3.4 million nodes | 7 ms |
+
+bench/large_values.stet edits a cell far from a chunk of a million nodes, which takes under 1 µs. It also loads a save of 870,000 nodes whose two shared values have 1,000 bytes each, and saves it again, in 0.4 s.
 
 bench/unusual.stet times tiny grids, noise, Text cells and the largest grid, and bench/main.stet times larger trees. Rays take about twice as long for each block if their directions and the grid's side, at the ray's scale, need more than 60 bits in all. `set` is quickest up to a depth of 15 in a quadtree, and 10 in an octree.

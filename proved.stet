@@ -1,6 +1,7 @@
 // A generic function is proved for the types, sizes and functions that it's called with, so this
 // file calls each of them. The package's users can't import it.
 
+import sha256 { sha256_of }
 import ./geometry { Cube }
 import ./node { Node }
 import ./node_crossings { Crossings }
@@ -186,6 +187,21 @@ fn catch_up<n>(
   }
 }
 
+// Another grid only accepts a patch if the SHA-256 of its save begins as the earlier grid's does.
+fn misapply<n>(
+  edit grid: Grid<Int, n>,
+  earlier: Grid<Int, n>,
+  later: Grid<Int, n>,
+  encode: fn(Int) -> List<u8>,
+  decode: fn([u8]) -> Int fails WrongSize,
+) {
+  claim if succeeds and undoes(decode, encode) {
+    sha256_of((old grid).save(encode))[..8] == sha256_of(earlier.save(encode))[..8]
+  }
+
+  grid.apply(earlier.diff(later, encode), encode, decode, same_number)
+}
+
 pub fn send_quadtrees(
   a: Grid<Int, 2>,
   b: Grid<Int, 2>,
@@ -194,6 +210,7 @@ pub fn send_quadtrees(
 ) {
   var grid = reload(a, encode, decode)
   catch_up(edit grid, b, encode, decode)
+  misapply(edit grid, a, b, encode, decode)
 }
 
 pub fn send_octrees(
@@ -204,6 +221,7 @@ pub fn send_octrees(
 ) {
   var grid = reload(a, encode, decode)
   catch_up(edit grid, b, encode, decode)
+  misapply(edit grid, a, b, encode, decode)
 }
 
 fn make_rays<n>(a: Point<n>, b: Point<n>, scale: Int) -> [Ray<n>; 4] fails InvalidRay {
