@@ -90,6 +90,8 @@ fn decode_short(bytes: [u8]) -> Shared {
   Frozen.of(copy bytes)
 }
 
+fn same_last_byte(a: Shared, b: Shared) -> Bool { a.last() == b.last() }
+
 fn read_a_strangers_saves() {
   (short, long) = (dotted_save(1000), dotted_save(480_000))
   Console.print("the saves' sizes: {short.size} and {long.size}")
@@ -103,8 +105,7 @@ fn read_a_strangers_saves() {
   })
 
   time("share them, with a test that reads one byte", () => {
-    grid = Quadtree<Shared>.load(long, bytes => Frozen.of(copy bytes), (a, b) => a.last() == b.last())
-    grid.node_count()
+    Quadtree<Shared>.load(long, bytes => Frozen.of(copy bytes), same_last_byte).node_count()
   })
 }
 
