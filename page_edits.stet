@@ -12,7 +12,7 @@ internal fn Page.pad<T: Owned + Copy, n>(edit self, inside: u64, same: fn(T, T) 
 }
 
 // Pads a page again after an edit of a box, if that may have painted its tile.
-internal inline fn Page.pad_after<T: Owned + Copy, n>(
+internal fn Page.pad_after<T: Owned + Copy, n>(
   edit self,
   depth: Depth,
   region: Region<n>,

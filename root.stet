@@ -2,7 +2,6 @@
 
 part proofs/root, proofs/root_unique, proofs/root_blocks
 
-import hint
 import ./geometry { Cube, Depth, Point, Region }
 import ./node { is_equivalence, is_exact }
 import ./page { Page, Tally, Watch, begins, has_offset, is_within, reaches }
@@ -142,8 +141,6 @@ fn Root.set_slowly<T: Owned + Copy, n>(
     @is_set(old self, depth, point, value, same)
   }
 
-  // Inlined in a caller's loop, this would take registers from the quick path.
-  hint.no_inline()
   region = Cube.around(point, 0).region()
   proof cells_are_their_boxes(point, depth)
   if edit self is :paged(top_depth, top) {
