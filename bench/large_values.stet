@@ -41,7 +41,10 @@ fn edit_far_from(large: Chunk, place: [Int; 2]) {
   world.set(place, large, same)
   far = Region { low: [2045, 2045], high: [2046, 2046] }
   time("update far from hills at {place}", () => {
-    for turn in 0..10_000 { world.update(far, _ => Chunk.new(9, u8(100 + turn % 2)), same) }
+    for turn in 0..10_000 {
+      world.update(far, _ => Chunk.new(9, u8(100 + turn % 2)), same)
+    }
+
     world.node_count()
   })
 
