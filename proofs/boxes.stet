@@ -185,8 +185,6 @@ proof fn first_cells_begin_slots<n>(region: Region<n>, slot: Slot, depth: Depth)
 
   slots.origin_is_first<n>(depth)
   slots.offsets_add_up(first, depth)
-  unfold has_offset(region, first, depth + page_levels<n>())
-  unfold begins(region, slot, depth)
 }
 
 proof fn only_boxes_at_the_corner_have_it<n>(region: Region<n>, depth: Depth) {
@@ -196,5 +194,4 @@ proof fn only_boxes_at_the_corner_have_it<n>(region: Region<n>, depth: Depth) {
   claim slot_of([0; n], depth) == 0
 
   slots.origin_is_first<n>(depth)
-  unfold has_offset(region, [0; n], depth + page_levels<n>())
 }

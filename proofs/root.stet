@@ -345,7 +345,6 @@ proof fn padding_finishes_update<T: Owned, n, E>(
         same(after.tile.at(slot), before.tile.at(slot))
       }
     } by {
-      page.slots_bound_a_box(region, slot, top_depth)
       page.updates_keep_other_firsts(before, after, changes, top_depth, region, slot, convert, same)
     }
   }

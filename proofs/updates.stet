@@ -324,5 +324,4 @@ internal proof fn updates_keep_other_firsts<T: Owned, n, E>(
   first_cells_begin_slots(region, slot, depth)
   tiles_have_first_cells(before, depth, first, same)
   tiles_have_first_cells(after, depth, first, same)
-  unfold before.is_planned(changes, 0, depth, region, convert, same)
 }
