@@ -5,8 +5,8 @@ import sim
 import ./geometry { max_depth }
 import ./plain { Array }
 import ./plain_bytes { number, patch_of, save_of, sealed }
-import ./regiontree { Grid, Octree, Quadtree, Region, SizeMismatch, WrongGrid }
-import ./samples { same, scattered, some_box }
+import ./regiontree { Fraction, Grid, Octree, Quadtree, Ray, Region, SizeMismatch, WrongGrid }
+import ./samples { message_of, same, scattered, some_box }
 
 fn hex(text: Str) -> List<u8> { codec.from_hex(text.replace(" ", "")) else panic("it's hex") }
 
@@ -37,6 +37,17 @@ fn far_corner() -> Octree<Int> {
 test "one cell of the largest octree is saved as one path" {
   bytes = far_corner().save(to_byte)
   expect bytes.size == 336 and bytes.ends_with(hex("bf 2d 9c 20"))
+}
+
+test "an octree of one cell is updated, saved and crossed like any other" {
+  var grid = Octree<Int>.new(0, 0)
+  grid.update(grid.bounds(), value => value + 5, same)
+  expect grid.side() == 1 and grid.node_count() == 1
+  expect grid.save(to_byte) == hex("52 54 53 31 03 00 01 01 05 02 2f 9e fb 08")
+
+  crossings = grid.cast(Ray.from_cell([-1, 0, 0], [1, 0, 0]))
+  expect crossings.map(crossing => (crossing.value, crossing.enter, crossing.exit))
+    == [(5, Fraction(1, 2), Fraction(3, 2))]
 }
 
 // Fills the same boxes in a grid and an array, with values up to `kinds`.
@@ -379,9 +390,43 @@ test "a patch that's refused changes nothing" {
   expect larger == Quadtree<Int>.new(3, 7) and solid == Octree<Int>.new(2, 7)
 }
 
-fn message_of<E: Shown>(work: fn() fails E) -> Text {
-  work() catch e { return "{e}" }
-  "it succeeded"
+test "a refused save or patch says what's wrong with it" {
+  var grid = grid_b()
+  expect message_of(() => { _ = load_flat([]) }) == "the bytes are damaged"
+  expect message_of(() => { _ = Octree<Int>.load(save_a, from_byte, same) })
+    == "the bytes are for a grid of 2 dimensions, and not 3"
+  expect message_of(() => grid.apply(a_to_b, to_byte, from_byte, same))
+    == "the patch is for another grid"
+}
+
+test "a save is refused for its dimensions even if no grid has that many" {
+  (none_at_all, too_many) = (
+    hex("52 54 53 31 00 02 01 01 07 02 63 dd 99 c6"),
+    hex("52 54 53 31 ff 02 01 01 07 02 af 76 5d 22"),
+  )
+
+  expect load_flat(none_at_all) fails WrongDimensions { expected: 2, found: 0 }
+  expect load_flat(too_many) fails WrongDimensions { expected: 2, found: 255 }
+}
+
+// Applies a patch with a decoder that fails for every value.
+fn apply_unreadable(edit grid: Quadtree<Int>, patch: [u8], edit decodes: Int) {
+  grid.apply(patch, to_byte, bytes => {
+    decodes += 1
+    fail Unreadable { value: bytes }
+  }, same)
+}
+
+test "the decoder is only called once nothing else can be refused, and its first failure counts" {
+  var a = grid_a(), b = grid_b(), larger = Quadtree<Int>.new(3, 7), decodes = 0
+  overlong = sealed(concat([a_to_b[..a_to_b.size - 4], [1]]))
+  expect apply_unreadable(edit b, a_to_b, edit decodes) fails WrongGrid {}
+  expect apply_unreadable(edit larger, a_to_b, edit decodes) fails SizeMismatch { .. }
+  expect apply_unreadable(edit a, overlong, edit decodes) fails Damaged {}
+  expect decodes == 0
+
+  expect apply_unreadable(edit a, a_to_b, edit decodes) fails Unreadable { value: [7] }
+  expect decodes == 1 and a == grid_a()
 }
 
 test "a patch for another size says that the sizes differ" {

@@ -1,3 +1,5 @@
+import ./samples { message_of }
+
 // The square from [0, 0] up to [4, 4].
 const square = Cube<2>.root(2)
 
@@ -43,3 +45,12 @@ test "a ray that's out of range is refused" {
 }
 
 expect Ray.from_cell([1, 2, 3], [0, 0, 0]) fails :no_direction
+
+test "a refused ray says what's wrong with it" {
+  expect message_of(() => { _ = Ray.from_cell([1, 2], [0, 0]) })
+    == "a ray's direction can't be zero"
+  expect message_of(() => { _ = Ray.between_cells([0, 0], [(1 << 60) + 1, 0]) })
+    == "a ray's coordinates must be from -2^60 to 2^60"
+  expect message_of(() => { _ = Ray.segment([0, 0], [1, 1], 0) })
+    == "a ray's scale must be from 1 to 2^20"
+}

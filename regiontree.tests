@@ -2,7 +2,7 @@ import random
 import sim
 import ./node { Node }
 import ./plain { Array }
-import ./samples { SmallDepth, Stroke, Value, painted, same, scattered, some_box }
+import ./samples { SmallDepth, Stroke, Value, message_of, painted, same, scattered, some_box }
 
 // The grid has the array's cells, in the smallest tree that can hold them, and that's the tree that
 // comes from setting them one at a time over another background.
@@ -34,6 +34,12 @@ test "a cell outside the grid can't be read or set" {
   expect grid.get(point) is none
   expect grid.set(point, 1, same) fails OutOfBounds { side: 4 }
   expect grid == Quadtree<Int>.new(2, 7)
+}
+
+test "a refused edit says which coordinates the grid has" {
+  var grid = sevens()
+  expect message_of(() => grid.set([4, 0], 1, same))
+    == "a cell is outside the grid, whose coordinates are 0 to 3"
 }
 
 test "a box that reaches outside is refused, unless it's clipped" {
@@ -131,6 +137,22 @@ test "grids are equal just when their arrays are" (a: List<Stroke<2>>, b: List<S
   (second, second_array) = painted(depth, b)
   expect first.equals(second, same) == (first_array == second_array)
   expect (first == second) == (first_array == second_array)
+}
+
+fn same_bits(a: F64, b: F64) -> Bool { a.bits() == b.bits() }
+
+test "a test of floats' bits tells the two zeros apart, and calls a NaN the same as itself" {
+  (zeros, nan) = (Quadtree<F64>.new(1, 0.0), 0.0 / 0.0)
+  var grid = copy zeros
+  grid.set([1, 0], -0.0, same_bits)
+  expect grid.node_count() == 5 and grid != zeros and not grid.equals(zeros, same_bits)
+
+  grid.set([1, 0], nan, same_bits)
+  twin = copy grid
+  expect grid.equals(twin, same_bits) and grid != twin
+
+  for point in [[0, 0], [0, 1], [1, 1]] { grid.set(point, nan, same_bits) }
+  expect grid.node_count() == 1
 }
 
 expect not Quadtree<Int>.new(2, 0).equals(Quadtree<Int>.new(3, 0), same)
@@ -290,6 +312,26 @@ test "each block in a box is visited once" (
 ) {
   expect_blocks_match(depth, flat.0, flat.1)
   expect_blocks_match(depth, solid.0, solid.1)
+}
+
+test "a visit takes any box, and gives whole blocks in Z order" {
+  var grid = Quadtree<Int>.new(2, 7)
+  grid.set([1, 0], 9, same)
+  expect visited(grid, [-5, -5], [2, 1]) == [([0, 0], 1, 7), ([1, 0], 1, 9)]
+  expect visited(grid, [3, 3], [99, 99]) == [([2, 2], 2, 7)]
+  expect visited(grid, [4, 0], [9, 9]).is_empty() and visited(grid, [3, 1], [1, 3]).is_empty()
+  expect visited(grid, [Int.min_value(); 2], [Int.max_value(); 2]).map(block => block.0)
+    == [[0, 0], [1, 0], [0, 1], [1, 1], [2, 0], [0, 2], [2, 2]]
+}
+
+// The corner, the side and the value of each block that's visited.
+fn visited(grid: Quadtree<Int>, low: Point<2>, high: Point<2>) -> List<(Point<2>, Int, Int)> {
+  var blocks = List<(Point<2>, Int, Int)>()
+  grid.each_block(Region { low, high }, (cube, value) => {
+    blocks.push((cube.corner, cube.side(), value))
+  })
+
+  blocks
 }
 
 fn expect_visits_stop<n>(seed: Int, depth: Int) {

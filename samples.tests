@@ -94,3 +94,8 @@ pub fn scattered<n>(
 
   (grid, tree, corners)
 }
+
+pub fn message_of<E: Shown>(work: fn() fails E) -> Text {
+  work() catch e { return "{e}" }
+  "it succeeded"
+}
