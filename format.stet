@@ -53,10 +53,10 @@ fn write_body<n>(outline: Outline<n>) -> List<u8> {
   claim result == body_of(outline)
 
   var out = List<u8>()
-  out.extend(if outline.base is none { Kind.save.mark } else { Kind.patch.mark })
+  out.extend(if outline.fingerprint is none { Kind.save.mark } else { Kind.patch.mark })
   out.push(u8(n))
   out.push(u8(outline.depth))
-  if outline.base is some(base) { out.extend(base) }
+  if outline.fingerprint is some(fingerprint) { out.extend(fingerprint) }
   write_values(edit out, outline.values)
   write_part(edit out, outline.top)
   out
@@ -88,7 +88,7 @@ fn write_part<n>(edit out: List<u8>, part: Part<n>) {
 
 internal fn read<n>(bytes: [u8], kind: Kind) -> Outline<n> fails Damaged | WrongDimensions {
   claim if succeeds {
-    result.is_sound() and (result.base is none) == (kind == :save)
+    result.is_sound() and (result.fingerprint is none) == (kind == :save)
   }
 
   claim every written: Outline<n> {
@@ -109,7 +109,7 @@ internal fn read<n>(bytes: [u8], kind: Kind) -> Outline<n> fails Damaged | Wrong
 fn read_outline<n>(edit input: Cursor, kind: Kind) -> Outline<n>
     fails Damaged | WrongDimensions | cursor.Error {
   claim if succeeds {
-    result.is_sound() and (result.base is none) == (kind == :save)
+    result.is_sound() and (result.fingerprint is none) == (kind == :save)
   }
 
   claim every written: Outline<n> {
@@ -121,10 +121,10 @@ fn read_outline<n>(edit input: Cursor, kind: Kind) -> Outline<n>
   dimensions = Int(input.u8())
   if dimensions != n { fail WrongDimensions { expected: n, found: dimensions } }
   depth = Depth.of(input.u8()) else fail Damaged {}
-  base: Fingerprint? = if kind == :patch { copy input.bytes(fingerprint_size) } else { none }
+  fingerprint: Fingerprint? = if kind == :patch { copy input.bytes(fingerprint_size) } else { none }
   values = read_values(edit input)
   top = read_part<n>(edit input, kind, depth, values.size)
-  Outline { depth, base, values, top }
+  Outline { depth, fingerprint, values, top }
 }
 
 fn read_values(edit input: Cursor) -> List<List<u8>> fails cursor.Error {
@@ -211,7 +211,7 @@ internal spec fn is_form_of<n>(bytes: [u8], kind: Kind, outline: Outline<n>) -> 
 }
 
 spec fn kind_of<n>(outline: Outline<n>) -> Kind {
-  if outline.base is none { :save } else { :patch }
+  if outline.fingerprint is none { :save } else { :patch }
 }
 
 spec fn bytes_of<n>(outline: Outline<n>) -> List<u8> {
@@ -223,8 +223,8 @@ spec fn body_of<n>(outline: Outline<n>) -> List<u8> {
 }
 
 spec fn fields_of<n>(outline: Outline<n>) -> List<u8> {
-  base: List<u8> = if outline.base is some(fingerprint) { fingerprint } else { [] }
-  [u8(n), u8(outline.depth)] + base + values_bytes(outline.values) + part_bytes(outline.top)
+  fingerprint: List<u8> = if outline.fingerprint is some(bytes) { bytes } else { [] }
+  [u8(n), u8(outline.depth)] + fingerprint + values_bytes(outline.values) + part_bytes(outline.top)
 }
 
 spec fn checksum_bytes(checksum: u32) -> List<u8> {

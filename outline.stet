@@ -13,8 +13,13 @@ import ./slots
 internal const fingerprint_size = 8
 internal type Fingerprint = List<u8> where it.size == fingerprint_size
 
-// Only a patch has a `base`, which names the earlier grid's save.
-internal data Outline<n> { depth: Depth, base: Fingerprint?, values: List<List<u8>>, top: Part<n> }
+// Only a patch has a `fingerprint`, which names the earlier grid's save.
+internal data Outline<n> {
+  depth: Depth,
+  fingerprint: Fingerprint?,
+  values: List<List<u8>>,
+  top: Part<n>,
+}
 
 // A node of the tree. A leaf has its value's position in the list, unless a patch keeps its cells.
 internal type Part<n> = kept | listed(Size) | split(Parts<n>)
@@ -52,7 +57,7 @@ internal fn outline_of<T: Owned, n>(
 ) -> Outline<n> {
   proved require tree.fits(depth)
 
-  claim result.is_sound() and result.depth == depth and result.base is none
+  claim result.is_sound() and result.depth == depth and result.fingerprint is none
   claim every point: Point<n> {
     if is_in_grid(point, depth) { result.gives(point, encode(tree.cell(point))) }
   }
@@ -61,7 +66,7 @@ internal fn outline_of<T: Owned, n>(
 
   var values = Set<List<u8>>()
   top = trace_cube(tree, depth, Cube<n>.root(depth), edit values, encode)
-  Outline { depth, base: none, values: values.into_list(), top }
+  Outline { depth, fingerprint: none, values: values.into_list(), top }
 }
 
 // Returns the part for one of a grid's nodes.
@@ -138,12 +143,12 @@ fn block_depth<T: Owned, n>(tree: Root<T, n>, depth: Depth, cell: Point<n>) -> D
 internal fn patch_between<n>(
   earlier: Outline<n>,
   later: Outline<n>,
-  base: Fingerprint,
+  fingerprint: Fingerprint,
 ) -> Outline<n> {
-  proved require earlier.is_sound(), earlier.base is none, earlier.depth == later.depth
-  proved require later.is_sound(), later.base is none
+  proved require earlier.is_sound(), earlier.fingerprint is none, earlier.depth == later.depth
+  proved require later.is_sound(), later.fingerprint is none
 
-  claim result.is_sound() and result.depth == later.depth and result.base == base
+  claim result.is_sound() and result.depth == later.depth and result.fingerprint == fingerprint
   claim every point: Point<n> {
     if is_in_grid(point, later.depth) {
       at = later.position(point)
@@ -161,7 +166,7 @@ internal fn patch_between<n>(
   var values = Set<List<u8>>()
   cube = Cube<n>.root(later.depth)
   top = compare(earlier.top, earlier.values, later.top, later.values, proof_only(cube), edit values)
-  Outline { depth: later.depth, base, values: values.into_list(), top }
+  Outline { depth: later.depth, fingerprint, values: values.into_list(), top }
 }
 
 // Returns a patch's part for one node. It only goes down where the later tree is split.
@@ -366,7 +371,7 @@ internal spec fn Part.is_tidy(self, value_count: Int, can_keep: Bool) -> Bool {
 }
 
 internal spec fn Outline.is_sound(self) -> Bool {
-  @top.fits(@depth) and @top.is_tidy(@values.size, @base is not none)
+  @top.fits(@depth) and @top.is_tidy(@values.size, @fingerprint is not none)
 }
 
 spec fn are_one_leaf<n>(children: Parts<n>) -> Bool {

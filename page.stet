@@ -27,8 +27,8 @@ import ./tile { Builder, Slot, Tile, all_slots, slots_in, has_slot, is_updated, 
 // each has a child. A child whose slots are single cells needs only a tile, and is called a brick.
 // So one of the two lists is empty, and the other has the children in order.
 //
-// If `same` is loose, the slots of one of the tile's patches may begin with different values. The
-// patch then has the value that its first slot begins with, so it too depends only on the cells.
+// If `same` is loose, the slots of one of the tile's groups may begin with different values. The
+// group then has the value that its first slot begins with, so it too depends only on the cells.
 internal type Page<T: Owned, n> {
   internal readonly tile: Tile<T>,
   internal readonly split: u64,
@@ -190,14 +190,14 @@ fn has_same_blocks<T: Owned, n>(
     result == has_same_values(a, b, same)
   }
 
-  proof same_values_make_same_changes(a, b, same)
-  block_starts<n>(a.changes(), split) == block_starts<n>(b.changes(), split) and a.equals(b, same)
+  proof same_values_make_same_breaks(a, b, same)
+  block_starts<n>(a.breaks(), split) == block_starts<n>(b.breaks(), split) and a.equals(b, same)
 }
 
 // Counts the blocks that begin in some of the page's slots.
 internal fn Page.block_count(self, within: u64 = all_slots) -> Int {
-  (block_starts<n>(@tile.changes(), @split) & ~@split & within).count_ones()
-    + @bricks.sum(brick => block_starts<n>(brick.changes(), 0).count_ones())
+  (block_starts<n>(@tile.breaks(), @split) & ~@split & within).count_ones()
+    + @bricks.sum(brick => block_starts<n>(brick.breaks(), 0).count_ones())
     + @pages.sum(child => child.block_count())
 }
 
@@ -297,6 +297,6 @@ internal spec fn Page.block_depth(self, depth: Depth, point: Point<n>) -> Int {
   if n <= 3 and depth >= page_levels<n>() and @child(slot) is some(child) {
     child.block_depth(depth - page_levels<n>(), point)
   } else {
-    depth + clean_levels<n>(@tile.changes(), @split, slot)
+    depth + clean_levels<n>(@tile.breaks(), @split, slot)
   }
 }

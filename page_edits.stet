@@ -46,14 +46,14 @@ inline fn Page.paint<T: Owned + Copy, n>(
   @respell(depth, same)
 }
 
-// Gives each patch that begins at a split slot the value that the child begins with. That only
+// Gives each group that begins at a split slot the value that the child begins with. That only
 // changes anything if `same` is loose.
 fn Page.respell<T: Owned + Copy, n>(edit self, depth: Depth, same: fn(T, T) -> Bool) {
   proved require @has_children(depth), @tile.is_in_order()
 
   claim @is_respelled(old self, same)
 
-  for slot in slots_in(@split & @tile.patch_starts()) {
+  for slot in slots_in(@split & @tile.group_starts()) {
     decreases 64 - _rest.at()
 
     proof find_child(self, depth, slot)

@@ -24,15 +24,15 @@ type Draft<T: Owned, n> {
 
 inline fn Draft.new<T: Owned + Copy, n>(
   depth: Depth,
-  first_patch: (u64, T),
+  first_group: (u64, T),
   slots: u64,
 ) -> Draft<T, n> {
-  proved require has_slot(first_patch.0, 0), depth % page_levels<n>() == 0, depth > 0 or slots == 0
+  proved require has_slot(first_group.0, 0), depth % page_levels<n>() == 0, depth > 0 or slots == 0
 
-  claim result.is_new(depth, slots, first_patch.1) and result.tile.left == ~first_patch.0
+  claim result.is_new(depth, slots, first_group.1) and result.tile.left == ~first_group.0
 
   var draft = Draft<T, n> {
-    tile: Builder<T>.new(first_patch.0, first_patch.1),
+    tile: Builder<T>.new(first_group.0, first_group.1),
     left: slots,
     room: slots.count_ones(),
     depth: proof_only(depth),
@@ -49,7 +49,7 @@ inline fn Draft.new<T: Owned + Copy, n>(
   draft
 }
 
-// Returns the slots to make children for next, which are those before the tile's next patch.
+// Returns the slots to make children for next, which are those before the tile's next group.
 inline fn Draft.take_ready(edit self) -> u64 {
   claim result == @ready and @has_taken_ready(old self)
 
@@ -59,26 +59,26 @@ inline fn Draft.take_ready(edit self) -> u64 {
   ready
 }
 
-// Gives `value` to the slots of the tile's next patch.
-inline fn Draft.add_patch<T: Owned + Copy, n>(
+// Gives `value` to the slots of the tile's next group.
+inline fn Draft.add_group<T: Owned + Copy, n>(
   edit self,
-  patch: u64,
+  group: u64,
   value: T,
   same: fn(T, T) -> Bool,
 ) {
   proved require @is_sound(same),
     @ready == 0,
     @tile.left != 0,
-    has_slot(patch, @tile.left.trailing_zeros())
+    has_slot(group, @tile.left.trailing_zeros())
 
   claim @is_sound(same)
     and @is_draft_of(old @depth, old @wanted)
     and @ready == 0
     and @tile.left < old @tile.left
-  claim @has_added(old self, patch, value, same)
+  claim @has_added(old self, group, value, same)
 
-  @tile.add(patch, value, same)
-  proof adding_keeps_draft(old self, self, patch, value, same)
+  @tile.add(group, value, same)
+  proof adding_keeps_draft(old self, self, group, value, same)
 }
 
 inline fn Draft.push_brick<T: Owned + Copy, n>(
@@ -237,7 +237,7 @@ inline fn Draft.finish<T: Owned + Copy, n>(
   page
 }
 
-// Returns a page of converted values. The tile's patches and the children take turns, so that if
+// Returns a page of converted values. The tile's groups and the children take turns, so that if
 // `convert` fails for several values, the failure is that of the first in Z order.
 internal simd fn Page.map<T: Owned, n, U: Owned + Copy, E>(
   self,
@@ -259,8 +259,8 @@ internal simd fn Page.map<T: Owned, n, U: Owned + Copy, E>(
   }
 
   proof slots_have_their_cells(self, depth)
-  (first_patch, first) = @tile.patch(0)
-  var draft = Draft<U, n>.new(depth, (first_patch, convert(first)), @split)
+  (first_group, first) = @tile.group(0)
+  var draft = Draft<U, n>.new(depth, (first_group, convert(first)), @split)
   proof new_drafts_are_sound(draft, depth, @split, convert(first), same)
   loop {
     invariant draft.is_sound(same) and draft.is_draft_of(depth, @split) and draft.ready == 0
@@ -294,8 +294,8 @@ internal simd fn Page.map<T: Owned, n, U: Owned + Copy, E>(
     }
 
     slot = draft.tile.next_slot() else return draft.finish(depth, same)
-    (patch, value) = @tile.patch(slot)
-    draft.add_patch(patch, convert(value), same)
+    (group, value) = @tile.group(slot)
+    draft.add_group(group, convert(value), same)
   }
 }
 
@@ -327,7 +327,7 @@ internal simd fn Page.combine<T: Owned, n, U: Owned, V: Owned + Copy, E>(
     has_slot(wanted, slot) == (has_slot(@split, slot) or has_slot(other.split, slot))
   }
 
-  var draft = Draft<V, n>.new(depth, @tile.merge_patches(other.tile, 0, merge), wanted)
+  var draft = Draft<V, n>.new(depth, @tile.merge_groups(other.tile, 0, merge), wanted)
   proof new_drafts_are_sound(draft, depth, wanted, merge(@tile.at(0), other.tile.at(0)), same)
   loop {
     invariant draft.is_sound(same) and draft.is_draft_of(depth, wanted) and draft.ready == 0
@@ -356,8 +356,8 @@ internal simd fn Page.combine<T: Owned, n, U: Owned, V: Owned + Copy, E>(
     }
 
     slot = draft.tile.next_slot() else return draft.finish(depth, same)
-    (patch, value) = @tile.merge_patches(other.tile, slot, merge)
-    draft.add_patch(patch, value, same)
+    (group, value) = @tile.merge_groups(other.tile, slot, merge)
+    draft.add_group(group, value, same)
   }
 }
 

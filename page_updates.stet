@@ -13,7 +13,7 @@ internal type Change<T: Owned, n> =
 
 // Lists what an update does to a box, which is within the page and measured from its corner. It
 // goes through the slots in Z order, and never looks inside a block.
-internal simd fn Page.find_changes<T: Owned + Copy, n, E>(
+internal simd fn Page.plan_changes<T: Owned + Copy, n, E>(
   self,
   depth: Depth,
   region: Region<n>,
@@ -36,7 +36,7 @@ internal simd fn Page.find_changes<T: Owned + Copy, n, E>(
     (slots, change) = if has_slot(@split, slot) {
       (only(slot), some(@change_of_child(depth, slot, region, convert, same)))
     } else {
-      @change_of_patch(depth, slot, left, region, convert, same)
+      @change_of_group(depth, slot, left, region, convert, same)
     }
 
     spec (before, found, to_do) = (changes, change, left)
@@ -50,7 +50,7 @@ internal simd fn Page.find_changes<T: Owned + Copy, n, E>(
 
 // Returns those of the slots in `left` that share an unsplit slot's value, and their change. If the
 // value stays the same there's none, since a fill would go all along the box's boundary.
-fn Page.change_of_patch<T: Owned + Copy, n, E>(
+fn Page.change_of_group<T: Owned + Copy, n, E>(
   self,
   depth: Depth,
   slot: Slot,
@@ -70,8 +70,8 @@ fn Page.change_of_patch<T: Owned + Copy, n, E>(
   }
 
   proof slots_can_be_converted(self, depth, slot, region, convert)
-  (patch, value) = @tile.patch(slot)
-  (slots, converted) = (patch & left & ~@split, convert(value))
+  (group, value) = @tile.group(slot)
+  (slots, converted) = (group & left & ~@split, convert(value))
   (slots, if same(value, converted) { none } else { :fill(slots, region, converted) })
 }
 
@@ -92,7 +92,7 @@ inline fn Page.change_of_child<T: Owned + Copy, n, E>(
 
   proof find_child(self, depth, slot)
   inside = part_in(region, depth, slot)
-  is_begun = inside.low == [0; n]
+  has_first_cell = inside.low == [0; n]
   proof children_can_be_converted(self, @opened(slot), depth, slot, region, inside, convert)
   if depth == page_levels<n>() {
     (brick, cells) = (@bricks[@rank(slot)], reach_of(inside, 0).touched)
@@ -101,17 +101,17 @@ inline fn Page.change_of_child<T: Owned + Copy, n, E>(
     proof updated_bricks_are_called_for(
       self, brick, updated, cells, slot, region, inside, convert, same,
     )
-    return :brick(slot, is_begun, updated)
+    return :brick(slot, has_first_cell, updated)
   }
 
   child = @pages[@rank(slot)]
 
   // allow(deep-input): each call goes down at least two of the 40 levels.
-  inner = child.find_changes(depth - page_levels<n>(), inside, convert, same)
+  inner = child.plan_changes(depth - page_levels<n>(), inside, convert, same)
   proof planned_children_are_called_for(
     self, child, inner, depth, slot, region, inside, convert, same,
   )
-  :page(slot, is_begun, inner)
+  :page(slot, has_first_cell, inner)
 }
 
 // Makes the changes that were found for this page.
@@ -149,14 +149,14 @@ inline fn Page.make_change<T: Owned + Copy, n>(
 
   match change {
     :fill(slots, region, value) => @fill_slots(depth, slots, region, value, same)
-    :brick(slot, is_begun, brick) => {
+    :brick(slot, has_first_cell, brick) => {
       proof find_child(self, depth, slot)
       @bricks[@rank(slot)] = brick
       spec (edited, child) = (self, page_of<T, n>(brick))
       proof editing_a_child_moves_no_other(old self, self, depth, slot)
       proof bricks_are_pages<T, n>(brick, same)
       proof new_child_keeps_shape(old self, self, depth, slot)
-      @settle(depth, slot, is_begun, same)
+      @settle(depth, slot, has_first_cell, same)
       proof settling_finishes_change(
         old self,
         edited,
@@ -165,11 +165,11 @@ inline fn Page.make_change<T: Owned + Copy, n>(
         change,
         depth,
         slot,
-        is_begun,
+        has_first_cell,
         same,
       )
     }
-    :page(slot, is_begun, inner) => {
+    :page(slot, has_first_cell, inner) => {
       proof find_child(self, depth, slot)
 
       // allow(deep-input): each call goes down at least two of the 40 levels.
@@ -178,7 +178,7 @@ inline fn Page.make_change<T: Owned + Copy, n>(
       spec earlier = (old @pages)[rank_in(@split, slot)]
       proof kept_first_cells_are_in_tiles(earlier, child, inner, depth - page_levels<n>(), same)
       proof editing_a_child_moves_no_other(old self, self, depth, slot)
-      @settle(depth, slot, is_begun, same)
+      @settle(depth, slot, has_first_cell, same)
       proof settling_finishes_change(
         old self,
         edited,
@@ -187,7 +187,7 @@ inline fn Page.make_change<T: Owned + Copy, n>(
         change,
         depth,
         slot,
-        is_begun,
+        has_first_cell,
         same,
       )
     }
@@ -231,18 +231,18 @@ fn Page.settle<T: Owned + Copy, n>(
   edit self,
   depth: Depth,
   slot: Slot,
-  is_begun: Bool,
+  has_first_cell: Bool,
   same: fn(T, T) -> Bool,
 ) {
   proved require @fits(depth), has_slot(@split, slot)
 
-  claim @has_settled(old self, depth, slot, is_begun, same)
+  claim @has_settled(old self, depth, slot, has_first_cell, same)
 
   proof find_child(self, depth, slot)
   spec child = @opened(slot)
   (rank, is_brick) = (@rank(slot), depth == page_levels<n>())
   var first: T? = none
-  if is_begun {
+  if has_first_cell {
     first = if is_brick { @bricks[rank].first() } else { @pages[rank].tile.first() }
   }
 
@@ -250,5 +250,5 @@ fn Page.settle<T: Owned + Copy, n>(
   if is_uniform { @close(depth, slot) }
   spec closed = self
   if first is some(value) { @paint(depth, only(slot), value, same) }
-  proof painting_settles_slot(old self, closed, self, child, depth, slot, is_begun, same)
+  proof painting_settles_slot(old self, closed, self, child, depth, slot, has_first_cell, same)
 }

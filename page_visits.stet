@@ -51,7 +51,7 @@ internal simd fn Page.each_block<T: Owned, n, E>(
   }
 
   reach = reach_of(region, depth)
-  starts = block_starts<n>(@tile.changes(), @split)
+  starts = block_starts<n>(@tile.breaks(), @split)
   firsts = slots.runs_touching<n>(starts, reach.touched)
   proof if is_on {
     tours_begin(watch, self, corner, depth, region, reach.touched, firsts)
@@ -76,7 +76,7 @@ internal simd fn Page.each_block<T: Owned, n, E>(
     }
 
     proof find_child(self, depth, slot)
-    proof slots.split_firsts_are_wanted<n>(firsts, @tile.changes(), @split, reach.touched, slot)
+    proof slots.split_firsts_are_wanted<n>(firsts, @tile.breaks(), @split, reach.touched, slot)
     inside = part_in(region, depth, slot)
     proof if is_on {
       children_are_toured(watch, self, corner, depth, region, reach.touched, firsts, slot, inside)
@@ -134,7 +134,7 @@ inline fn each_block_of_brick<T: Owned, n, E>(
     tally.count == old tally.count + Int(watch.is_in_page(corner, 0))
   }
 
-  starts = block_starts<n>(brick.changes(), 0)
+  starts = block_starts<n>(brick.breaks(), 0)
   firsts = slots.runs_touching<n>(starts, touched)
   proof if is_on { tours_begin(watch, page, corner, 0, region, touched, firsts) }
   if brick.as_pair() is some((first, second, seconds)) {
@@ -210,7 +210,7 @@ internal spec fn Watch.is_on(
 internal spec fn Page.is_divided(self, depth: Depth) -> Bool {
   decreases depth
 
-  slots.is_divided<n>(@tile.changes(), @split) and every slot in 0..64 {
+  slots.is_divided<n>(@tile.breaks(), @split) and every slot in 0..64 {
     if @child(slot) is some(child) {
       depth >= page_levels<n>() and child.is_divided(depth - page_levels<n>())
     }

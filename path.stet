@@ -67,13 +67,13 @@ internal inline fn Path.find_block(edit self) -> (Depth, read T) {
     slot = slot_at(@cell, depth)
     proof searches_step_down(self, height, page)
     if not has_slot(page.split, slot) {
-      levels = block_levels<n>(page.tile.changes(), page.split, slot)
+      levels = block_levels<n>(page.tile.breaks(), page.split, slot)
       return (min(depth + levels, @depth), page.tile.get(slot))
     }
 
     if height == 1 {
       (brick, cell) = (page.bricks[page.rank(slot)], slot_at(@cell, 0))
-      return (block_levels<n>(brick.changes(), 0, cell), brick.get(cell))
+      return (block_levels<n>(brick.breaks(), 0, cell), brick.get(cell))
     }
 
     spec (before, parent) = (self, page)

@@ -60,6 +60,6 @@ pub fn save_of<n>(array: Array<n>, encode: fn(Int) -> List<u8>) -> List<u8> {
 pub fn patch_of<n>(earlier: Array<n>, later: Array<n>, encode: fn(Int) -> List<u8>) -> List<u8> {
   var lists = Lists {}
   lists.add_node<n>(earlier, later, [0; n], later.side, encode)
-  base = save_of(earlier, encode)
-  sealed(concat(["RTP2", base[4..6], sha256.sha256(base)[..8], lists.bytes()]))
+  save = save_of(earlier, encode)
+  sealed(concat(["RTP2", save[4..6], sha256.sha256(save)[..8], lists.bytes()]))
 }

@@ -338,7 +338,7 @@ pub fn Grid.diff(self, later: Grid<T, n>, encode: fn(T) -> List<u8>) -> List<u8>
     any patch: Outline<n> {
       is_form_of(result, :patch, patch)
         and patch.depth == @depth
-        and patch.base == @fingerprint(encode)
+        and patch.fingerprint == @fingerprint(encode)
         and patch.lists_only(encode)
         and every point: Point<n> {
           if @bounds().has(point) {
@@ -379,7 +379,7 @@ pub fn Grid.apply<T: Owned + Copy, n, E>(
     if is_equivalence(same)
         and is_form_of(bytes, :patch, patch)
         and every value in patch.values { decode(value) succeeds } {
-      succeeds == (patch.depth == @depth and patch.base == (old self).fingerprint(encode))
+      succeeds == (patch.depth == @depth and patch.fingerprint == (old self).fingerprint(encode))
         and every point: Point<n> {
           if succeeds and @bounds().has(point) {
             if patch.values.get(patch.position(point)) is some(value) {
@@ -397,7 +397,7 @@ pub fn Grid.apply<T: Owned + Copy, n, E>(
     fail SizeMismatch { side: @side(), other_side: 1 << patch.depth }
   }
 
-  if patch.base != @fingerprint(encode) { fail WrongGrid {} }
+  if patch.fingerprint != @fingerprint(encode) { fail WrongGrid {} }
   values = patch.values.map(value => decode(value))
   @root = patch.laid_over(@root, values, same)
 }

@@ -184,7 +184,7 @@ internal fn Root.update<T: Owned + Copy, n, E>(
     :whole(value) => @fill(depth, region, convert(value), same)
     :paged(top_depth, top) => {
       spec before = top
-      changes = top.find_changes(top_depth, region, convert, same)
+      changes = top.plan_changes(top_depth, region, convert, same)
       top.make_changes(top_depth, changes, same)
       spec changed = top
       top.pad_after(top_depth, region, top_slots<n>(depth), same)

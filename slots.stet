@@ -227,15 +227,15 @@ internal inline fn line_between<n>(start: Slot, axis: Int, low: Int, high: Int) 
   (slot_lines[n - 1][axis][high] ^ slot_lines[n - 1][axis][low]) <<% start
 }
 
-// How many levels of the page the block at a slot has. `changes` has the slots that differ from the
+// How many levels of the page the block at a slot has. `breaks` has the slots that differ from the
 // one before, and `split` has those that are split.
-internal inline fn block_levels<n>(changes: u64, split: u64, slot: Slot) -> Int {
-  claim result == clean_levels<n>(changes, split, slot)
+internal inline fn block_levels<n>(breaks: u64, split: u64, slot: Slot) -> Int {
+  claim result == clean_levels<n>(breaks, split, slot)
 
-  proof masks_find_clean_nodes<n>(changes, split, slot)
+  proof masks_find_clean_nodes<n>(breaks, split, slot)
   var levels = 0
   for level in 1..page_levels<n>() {
-    inside = (changes & ~node_starts<n>(level)) | split
+    inside = (breaks & ~node_starts<n>(level)) | split
     levels += Int((inside >> (slot & -(1 << (n * level)))) & first_node<n>(level) == 0)
   }
 
@@ -244,28 +244,28 @@ internal inline fn block_levels<n>(changes: u64, split: u64, slot: Slot) -> Int 
 
 // Given the slots that differ from the one before and the slots that are split, returns those where
 // a block or a split slot begins.
-internal inline fn block_starts<n>(changes: u64, split: u64) -> u64 {
-  claim every slot in 0..64 { has_slot(result, slot) == is_start<n>(changes, split, slot) }
+internal inline fn block_starts<n>(breaks: u64, split: u64) -> u64 {
+  claim every slot in 0..64 { has_slot(result, slot) == is_start<n>(breaks, split, slot) }
 
   var starts = u64(0)
   for level in 1..page_levels<n>() + 1 {
     invariant every slot in 0..64 {
       has_slot(starts, slot)
-        == any lower in 1..level { starts_child<n>(changes, split, slot, lower) }
+        == any lower in 1..level { starts_child<n>(breaks, split, slot, lower) }
     }
 
-    starts |= child_starts<n>(changes, split, level)
+    starts |= child_starts<n>(breaks, split, level)
   }
 
   starts | 1
 }
 
 // The first slot of each child of those nodes of some level that aren't clean.
-inline fn child_starts<n>(changes: u64, split: u64, level: Int) -> u64 {
+inline fn child_starts<n>(breaks: u64, split: u64, level: Int) -> u64 {
   proved require 1 <= level <= page_levels<n>()
 
   claim every slot in 0..64 {
-    has_slot(result, slot) == starts_child<n>(changes, split, slot, level)
+    has_slot(result, slot) == starts_child<n>(breaks, split, slot, level)
   }
 
   // The first slot of each node of this level, and of each of that node's children.
@@ -275,9 +275,9 @@ inline fn child_starts<n>(changes: u64, split: u64, level: Int) -> u64 {
   // Adding carries into a node's last slot if any of its other slots is marked.
   last = (1 << (n * level)) - 1
   lasts = firsts << last
-  inside = (changes & ~firsts) | split
+  inside = (breaks & ~firsts) | split
   divided = ((((inside & ~lasts) + ~lasts) | inside) & lasts) >> last
-  proof carries_find_children<n>(changes, split, level)
+  proof carries_find_children<n>(breaks, split, level)
   divided * children
 }
 

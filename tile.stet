@@ -23,9 +23,9 @@ type Planes = [u64; 3]
 // their first slots, and then copies of the first one.
 internal type Tile<T: Owned> = few(Planes, [T; palette_size]) | many(Box<Spread<T>>)
 
-// `changes` has the slots whose value isn't the same as the one before. A run of slots between two
-// changes has the value of its start throughout, even if `same` is loose.
-data Spread<T: Owned> { changes: u64, values: [T; 64] }
+// A break is a slot whose value isn't the same as the one before. A run of slots between two
+// breaks has the value of its start throughout, even if `same` is loose.
+data Spread<T: Owned> { breaks: u64, values: [T; 64] }
 
 internal fn only(slot: Slot) -> u64 { u64(1) << slot }
 internal fn slots_below(slot: Slot) -> u64 { only(slot) - 1 }
@@ -178,17 +178,17 @@ internal inline fn Tile.first(self) -> read T {
 internal inline fn Tile.is_uniform(self) -> Bool { self is :few(planes, _) and planes[0] == 0 }
 
 // The slots whose value isn't the same as the one before, and perhaps slot 0.
-internal inline fn Tile.changes(self) -> u64 {
+internal inline fn Tile.breaks(self) -> u64 {
   match self {
     :few(planes, _) => (planes[0] ^ (planes[0] <<% 1))
       | (planes[1] ^ (planes[1] <<% 1))
       | (planes[2] ^ (planes[2] <<% 1))
-    :many(spread) => spread.changes
+    :many(spread) => spread.breaks
   }
 }
 
-// The slots fall into patches, each of one value. Returns the one that has `slot`, and its value.
-internal inline fn Tile.patch(self, slot: Slot) -> (u64, read T) {
+// The slots fall into groups, each of one value. Returns the one that has `slot`, and its value.
+internal inline fn Tile.group(self, slot: Slot) -> (u64, read T) {
   claim has_slot(result.0, slot) and identical(result.1, @at(slot))
   claim every other in 0..64 {
     if has_slot(result.0, other) { identical(@at(other), @at(slot)) }
@@ -204,8 +204,8 @@ internal inline fn Tile.patch(self, slot: Slot) -> (u64, read T) {
   }
 }
 
-// The first slot of each patch.
-internal inline fn Tile.patch_starts(self) -> u64 {
+// The first slot of each group.
+internal inline fn Tile.group_starts(self) -> u64 {
   match self {
     :few(planes, _) => {
       var starts = u64(0)
@@ -216,31 +216,29 @@ internal inline fn Tile.patch_starts(self) -> u64 {
 
       starts
     }
-    :many(spread) => spread.changes | 1
+    :many(spread) => spread.breaks | 1
   }
 }
 
 inline fn Spread.run_start(self, slot: Slot) -> Slot {
-  claim result == start_of_run(@changes, slot)
+  claim result == start_of_run(@breaks, slot)
 
-  ((@changes & (all_slots >> (63 - slot))) | 1).bit_width() - 1
+  ((@breaks & (all_slots >> (63 - slot))) | 1).bit_width() - 1
 }
 
-// The slots between the changes on either side of `slot`.
+// The slots between the breaks on either side of `slot`.
 inline fn Spread.run(self, slot: Slot) -> u64 {
   claim has_slot(result, slot)
   claim every other in 0..64 {
-    if has_slot(result, other) {
-      start_of_run(@changes, other) == start_of_run(@changes, slot)
-    }
+    if has_slot(result, other) { start_of_run(@breaks, other) == start_of_run(@breaks, slot) }
   }
 
-  proof run_has_one_start(@changes, slot)
-  later = @changes & ~(all_slots >> (63 - slot))
+  proof run_has_one_start(@breaks, slot)
+  later = @breaks & ~(all_slots >> (63 - slot))
   (later -% 1) & ~later & ~slots_below(@run_start(slot))
 }
 
-// Makes a tile from patches, each of which begins at the lowest slot that has no value yet. `left`
+// Makes a tile from groups, each of which begins at the lowest slot that has no value yet. `left`
 // has those slots, and `overflow` takes over once the palette is full.
 internal type Builder<T: Owned> {
   internal readonly left: u64,
@@ -266,22 +264,22 @@ internal inline fn Builder.get(self, slot: Slot) -> read T {
   if @overflow is some(spread) { spread.values[slot] } else { @palette[position_of(@planes, slot)] }
 }
 
-// Where the next patch begins.
+// Where the next group begins.
 internal inline fn Builder.next_slot(self) -> Slot? {
   if @left == 0 { none } else { @left.trailing_zeros() }
 }
 
-// Gives `value` to those slots of the next patch that have no value yet.
+// Gives `value` to those slots of the next group that have no value yet.
 internal inline fn Builder.add<T: Owned + Copy>(
   edit self,
-  patch: u64,
+  group: u64,
   value: T,
   same: fn(T, T) -> Bool,
 ) {
-  proved require @is_sound(same), @left != 0, has_slot(patch, @left.trailing_zeros())
+  proved require @is_sound(same), @left != 0, has_slot(group, @left.trailing_zeros())
 
   claim @is_sound(same)
-  claim @left == old @left & ~patch and @left < old @left
+  claim @left == old @left & ~group and @left < old @left
   claim every slot in 0..64 {
     if not has_slot(old @left, slot) {
       identical(@at(slot), (old self).at(slot))
@@ -290,12 +288,12 @@ internal inline fn Builder.add<T: Owned + Copy>(
     }
   }
 
-  slots = @left & patch
+  slots = @left & group
 
-  // The patch has the lowest slot, but clearing that by itself shows a caller's check that the
-  // loops over patches end.
-  @left &= ~patch & (@left -% 1)
-  prove @left == old @left & ~patch
+  // The group has the lowest slot, but clearing that by itself shows a caller's check that the
+  // loops over groups end.
+  @left &= ~group & (@left -% 1)
+  prove @left == old @left & ~group
   if @overflow is none {
     var position = 0
     while position < @used and not same(@palette[position], value) {
@@ -312,7 +310,7 @@ internal inline fn Builder.add<T: Owned + Copy>(
       }
 
       for k in 0..3 { @planes[k] |= slots & spread_bit(position, k) }
-      proof adding_keeps_order(old @planes, @planes, old @left, patch, old @used, position)
+      proof adding_keeps_order(old @planes, @planes, old @left, group, old @used, position)
       proof adding_keeps_values(old self, self, same)
       return
     }
@@ -331,24 +329,24 @@ internal inline fn Builder.finish<T: Owned + Copy>(take self, same: fn(T, T) -> 
   claim every slot in 0..64 { same(result.at(slot), (old self).at(slot)) }
 
   var spread = take @overflow else return :few(@planes, take @palette)
-  spread.find_changes(all_slots, same)
+  spread.find_breaks(all_slots, same)
   spec uneven = spread
   spread.even_out(all_slots)
   proof evening_keeps_form(uneven, spread, same)
   :many(spread)
 }
 
-// The caller has to find its changes.
+// The caller has to find its breaks.
 fn Spread.of<T: Owned + Copy>(planes: Planes, palette: [T; palette_size]) -> Box<Spread<T>> {
-  claim result.changes == 0
+  claim result.breaks == 0
   claim every slot in 0..64 {
     identical(result.values[slot], value_in(planes, palette, slot))
   }
 
-  var spread = Box.of(Spread { changes: 0, values: [palette[0]; 64] })
+  var spread = Box.of(Spread { breaks: 0, values: [palette[0]; 64] })
   proof no_bits_is_first(planes)
   for slot in slots_in(planes[0] | planes[1] | planes[2]) {
-    invariant spread.changes == 0
+    invariant spread.breaks == 0
     invariant every other in 0..64 {
       identical(
         spread.values[other],
@@ -362,9 +360,9 @@ fn Spread.of<T: Owned + Copy>(planes: Planes, palette: [T; palette_size]) -> Box
   spread
 }
 
-// The caller has to bring `changes` up to date.
+// The caller has to bring `breaks` up to date.
 inline fn Spread.store<T: Owned + Copy>(edit self, slots: u64, value: T) {
-  claim @changes == old @changes
+  claim @breaks == old @breaks
   claim every slot in 0..64 {
     identical(@values[slot], if has_slot(slots, slot) { value } else { (old @values)[slot] })
   }
@@ -381,36 +379,36 @@ inline fn Spread.store<T: Owned + Copy>(edit self, slots: u64, value: T) {
   }
 }
 
-// Brings `changes` up to date for some slots.
-fn Spread.find_changes(edit self, slots: u64, same: fn(T, T) -> Bool) {
+// Brings `breaks` up to date for some slots.
+fn Spread.find_breaks(edit self, slots: u64, same: fn(T, T) -> Bool) {
   claim identical(@values, old @values)
   claim every slot in 0..64 {
-    has_slot(@changes, slot)
-      == if has_slot(slots, slot) { @changes_at(slot, same) } else { has_slot(old @changes, slot) }
+    has_slot(@breaks, slot)
+      == if has_slot(slots, slot) { @breaks_at(slot, same) } else { has_slot(old @breaks, slot) }
   }
 
-  var found = @changes & ~slots
+  var found = @breaks & ~slots
   for slot in slots_in(slots & ~1) {
     invariant every other in 0..64 {
       has_slot(found, other)
         == if has_slot(slots, other) {
-          other < _rest.at() and @changes_at(other, same)
+          other < _rest.at() and @breaks_at(other, same)
         } else {
-          has_slot(@changes, other)
+          has_slot(@breaks, other)
         }
     }
 
     found |= u64(not same(@values[slot - 1], @values[slot])) << slot
   }
 
-  @changes = found
+  @breaks = found
 }
 
 // Where some slots carry on a run, gives the rest of that run the value of its start.
 fn Spread.even_out<T: Owned + Copy>(edit self, slots: u64) {
   claim @is_evened(old self)
 
-  var rest = slots & ~(@changes | 1)
+  var rest = slots & ~(@breaks | 1)
   while rest != 0 {
     invariant @is_evened(old self)
     decreases rest
@@ -425,7 +423,7 @@ fn Spread.even_out<T: Owned + Copy>(edit self, slots: u64) {
 fn Spread.fits_in_palette(self, same: fn(T, T) -> Bool) -> Bool {
   claim result or is_crowded(@values, 0, same)
 
-  var firsts = [u8(0); palette_size], used = 1, rest = @changes
+  var firsts = [u8(0); palette_size], used = 1, rest = @breaks
   while rest != 0 {
     invariant 1 <= used <= palette_size
     invariant every i in 0..palette_size { firsts[i] < 64 }
@@ -566,9 +564,9 @@ internal simd fn Tile.repaint<T: Owned + Copy>(
 
   if edit self is :many(spread) {
     spread.store(slots, value)
-    spread.changes &= ~slots
+    spread.breaks &= ~slots
     edges = slots ^ (slots <<% 1)
-    spread.find_changes(edges, same)
+    spread.find_breaks(edges, same)
     spec uneven = spread
     spread.even_out(edges)
     proof if (old self).is_canonical(same) and old self is :many(before) {
@@ -582,7 +580,7 @@ internal simd fn Tile.repaint<T: Owned + Copy>(
   self = @rebuilt(slots, value, same)
 }
 
-// Swaps the value of a slot's patch for `value`, if the two are the same.
+// Swaps the value of a slot's group for `value`, if the two are the same.
 internal inline fn Tile.respell<T: Owned + Copy>(
   edit self,
   slot: Slot,
@@ -624,8 +622,8 @@ inline fn Tile.rebuilt<T: Owned + Copy>(
 ) -> Tile<T> {
   claim result.is_in_order() and result.is_painted(self, slots, value, same)
 
-  (first_patch, first) = @painted_patch(0, slots, value)
-  var builder = Builder<T>.new(first_patch, first)
+  (first_group, first) = @painted_group(0, slots, value)
+  var builder = Builder<T>.new(first_group, first)
   while builder.next_slot() is some(slot) {
     invariant builder.is_sound(same)
     invariant every done in 0..64 {
@@ -635,15 +633,15 @@ inline fn Tile.rebuilt<T: Owned + Copy>(
 
     decreases builder.left
 
-    (patch, current) = @painted_patch(slot, slots, value)
-    builder.add(patch, current, same)
+    (group, current) = @painted_group(slot, slots, value)
+    builder.add(group, current, same)
   }
 
   builder.finish(same)
 }
 
-// Returns what `patch` would, if some slots had `value`.
-inline fn Tile.painted_patch<T: Owned + Copy>(self, slot: Slot, slots: u64, value: T) -> (u64, T) {
+// Returns what `group` would, if some slots had `value`.
+inline fn Tile.painted_group<T: Owned + Copy>(self, slot: Slot, slots: u64, value: T) -> (u64, T) {
   claim has_slot(result.0, slot)
   claim every other in 0..64 {
     if has_slot(result.0, other) {
@@ -652,11 +650,11 @@ inline fn Tile.painted_patch<T: Owned + Copy>(self, slot: Slot, slots: u64, valu
   }
 
   if has_slot(slots, slot) { return (slots, value) }
-  (patch, current) = @patch(slot)
-  (patch & ~slots, current)
+  (group, current) = @group(slot)
+  (group & ~slots, current)
 }
 
-// Returns a tile of converted values. `convert` is called once for each patch, in the order of
+// Returns a tile of converted values. `convert` is called once for each group, in the order of
 // their first slots.
 internal inline fn Tile.map<T: Owned, U: Owned + Copy, E>(
   self,
@@ -668,8 +666,8 @@ internal inline fn Tile.map<T: Owned, U: Owned + Copy, E>(
     every slot in 0..64 { same(result.at(slot), convert(@at(slot))) }
   }
 
-  (first_patch, first) = @patch(0)
-  var builder = Builder<U>.new(first_patch, convert(first))
+  (first_group, first) = @group(0)
+  var builder = Builder<U>.new(first_group, convert(first))
   while builder.next_slot() is some(slot) {
     invariant builder.is_sound(same)
     invariant every done in 0..64 {
@@ -678,15 +676,15 @@ internal inline fn Tile.map<T: Owned, U: Owned + Copy, E>(
 
     decreases builder.left
 
-    (patch, value) = @patch(slot)
-    builder.add(patch, convert(value), same)
+    (group, value) = @group(slot)
+    builder.add(group, convert(value), same)
   }
 
   builder.finish(same)
 }
 
 // Returns a tile whose values are converted in some slots, and as they were in the others.
-// `convert` is called as in `map`, but only for the patches that have one of those slots.
+// `convert` is called as in `map`, but only for the groups that have one of those slots.
 internal fn Tile.updated<T: Owned + Copy, E>(
   self,
   slots: u64,
@@ -706,8 +704,8 @@ internal fn Tile.updated<T: Owned + Copy, E>(
     }
   }
 
-  (first_patch, first) = @updated_patch(0, slots, convert)
-  var builder = Builder<T>.new(first_patch, first)
+  (first_group, first) = @updated_group(0, slots, convert)
+  var builder = Builder<T>.new(first_group, first)
   while builder.next_slot() is some(slot) {
     invariant every done in 0..64 {
       has_slot(builder.left, done)
@@ -716,15 +714,15 @@ internal fn Tile.updated<T: Owned + Copy, E>(
 
     decreases builder.left
 
-    (patch, value) = @updated_patch(slot, slots, convert)
-    builder.add(patch, value, same)
+    (group, value) = @updated_group(slot, slots, convert)
+    builder.add(group, value, same)
   }
 
   builder.finish(same)
 }
 
-// Returns what `patch` would, if some slots' values were converted.
-inline fn Tile.updated_patch<T: Owned + Copy, E>(
+// Returns what `group` would, if some slots' values were converted.
+inline fn Tile.updated_group<T: Owned + Copy, E>(
   self,
   slot: Slot,
   slots: u64,
@@ -746,12 +744,12 @@ inline fn Tile.updated_patch<T: Owned + Copy, E>(
     }
   }
 
-  (patch, value) = @patch(slot)
-  if has_slot(slots, slot) { (patch & slots, convert(value)) } else { (patch & ~slots, value) }
+  (group, value) = @group(slot)
+  if has_slot(slots, slot) { (group & slots, convert(value)) } else { (group & ~slots, value) }
 }
 
 // Returns a tile of merged values. `merge` is called as `map` calls `convert`, for each overlap of
-// two patches.
+// two groups.
 internal inline fn Tile.combine<T: Owned, U: Owned, V: Owned + Copy, E>(
   self,
   other: Tile<U>,
@@ -763,8 +761,8 @@ internal inline fn Tile.combine<T: Owned, U: Owned, V: Owned + Copy, E>(
     every slot in 0..64 { same(result.at(slot), merge(@at(slot), other.at(slot))) }
   }
 
-  (first_patch, first) = @merge_patches(other, 0, merge)
-  var builder = Builder<V>.new(first_patch, first)
+  (first_group, first) = @merge_groups(other, 0, merge)
+  var builder = Builder<V>.new(first_group, first)
   while builder.next_slot() is some(slot) {
     invariant builder.is_sound(same)
     invariant every done in 0..64 {
@@ -773,15 +771,15 @@ internal inline fn Tile.combine<T: Owned, U: Owned, V: Owned + Copy, E>(
 
     decreases builder.left
 
-    (patch, value) = @merge_patches(other, slot, merge)
-    builder.add(patch, value, same)
+    (group, value) = @merge_groups(other, slot, merge)
+    builder.add(group, value, same)
   }
 
   builder.finish(same)
 }
 
-// Returns the overlap of the two tiles' patches at a slot, and their merged value.
-internal inline fn Tile.merge_patches<T: Owned, U: Owned, V: Owned, E>(
+// Returns the overlap of the two tiles' groups at a slot, and their merged value.
+internal inline fn Tile.merge_groups<T: Owned, U: Owned, V: Owned, E>(
   self,
   other: Tile<U>,
   slot: Slot,
@@ -794,9 +792,9 @@ internal inline fn Tile.merge_patches<T: Owned, U: Owned, V: Owned, E>(
     }
   }
 
-  (our_patch, ours) = @patch(slot)
-  (their_patch, theirs) = other.patch(slot)
-  (our_patch & their_patch, merge(ours, theirs))
+  (our_group, ours) = @group(slot)
+  (their_group, theirs) = other.group(slot)
+  (our_group & their_group, merge(ours, theirs))
 }
 
 // Whether two tiles have the same value in every slot.
@@ -808,10 +806,10 @@ internal fn Tile.equals(self, other: Tile<T>, same: fn(T, T) -> Bool) -> Bool {
     invariant every slot in 0..64 { has_slot(rest, slot) or same(@at(slot), other.at(slot)) }
     decreases rest
 
-    (our_patch, ours) = @patch(rest.trailing_zeros())
-    (their_patch, theirs) = other.patch(rest.trailing_zeros())
+    (our_group, ours) = @group(rest.trailing_zeros())
+    (their_group, theirs) = other.group(rest.trailing_zeros())
     if not same(ours, theirs) { return false }
-    rest &= ~(our_patch & their_patch) & (rest - 1)
+    rest &= ~(our_group & their_group) & (rest - 1)
   }
 
   true
@@ -825,7 +823,7 @@ internal spec fn Tile.at(self, slot: Slot) -> T {
 
   match self {
     :few(planes, palette) => value_in(planes, palette, slot)
-    :many(spread) => spread.values[start_of_run(spread.changes, slot)]
+    :many(spread) => spread.values[start_of_run(spread.breaks, slot)]
   }
 }
 
@@ -842,7 +840,7 @@ internal spec fn Tile.is_in_order(self) -> Bool {
     :few(planes, palette) => is_ordered(planes) and every position in 1..palette_size {
       if first_at(planes, position) == 64 { identical(palette[position], palette[0]) }
     }
-    :many(spread) => not has_slot(spread.changes, 0)
+    :many(spread) => not has_slot(spread.breaks, 0)
   }
 }
 
@@ -855,7 +853,7 @@ internal spec fn Tile.is_canonical(self, same: fn(T, T) -> Bool) -> Bool {
       first_at(planes, position) == 64
         or every earlier in 0..position { not same(palette[earlier], palette[position]) }
     }
-    :many(spread) => is_crowded(spread.values, 0, same) and spread.knows_changes(same)
+    :many(spread) => is_crowded(spread.values, 0, same) and spread.knows_breaks(same)
   }
 }
 
@@ -900,10 +898,10 @@ internal spec fn Builder.is_sound(self, same: fn(T, T) -> Bool) -> Bool {
 
   if @overflow is some(spread) { return is_crowded(spread.values, @left, same) }
   tile = Tile<T>.few(@planes, @palette)
-  is_begun(@planes, @left, @used) and tile.is_in_order() and tile.is_canonical(same)
+  has_positions_so_far(@planes, @left, @used) and tile.is_in_order() and tile.is_canonical(same)
 }
 
-// The builder has been given just one patch, so it's sound whatever the test.
+// The builder has been given just one group, so it's sound whatever the test.
 internal spec fn Builder.is_new(self, value: T) -> Bool {
   @overflow is none
     and @planes == [0; 3]

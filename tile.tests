@@ -8,7 +8,7 @@ fn expect_holds(tile: Tile<Int>, values: [Int]) {
   for slot, value in values {
     distinct.push_unique(value)
     expect tile.get(slot) == value
-    expect slot == 0 or has_slot(tile.changes(), slot) == (value != values[slot - 1])
+    expect slot == 0 or has_slot(tile.breaks(), slot) == (value != values[slot - 1])
   }
 
   expect tile.is_uniform() == (distinct.size == 1)
@@ -17,7 +17,7 @@ fn expect_holds(tile: Tile<Int>, values: [Int]) {
       distinct.grow_to(palette_size, values[0])
       expect palette[..] == distinct
     }
-    :many(spread) => expect distinct.size > palette_size and not has_slot(spread.changes, 0)
+    :many(spread) => expect distinct.size > palette_size and not has_slot(spread.breaks, 0)
   }
 }
 

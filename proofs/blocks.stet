@@ -9,7 +9,7 @@ proof fn clean_nodes_have_one_value<T: Owned, n>(
   other: Slot,
 ) {
   require 0 <= levels <= page_levels<n>(),
-    slots.is_clean<n>(page.tile.changes(), page.split, slot, levels)
+    slots.is_clean<n>(page.tile.breaks(), page.split, slot, levels)
   require slots.share_node<n>(other, slot, levels)
   decreases other
 
@@ -17,10 +17,10 @@ proof fn clean_nodes_have_one_value<T: Owned, n>(
 
   claim not has_slot(page.split, other) and identical(page.tile.at(other), page.tile.at(first))
 
-  unfold slots.is_clean<n>(page.tile.changes(), page.split, slot, levels)
+  unfold slots.is_clean<n>(page.tile.breaks(), page.split, slot, levels)
   nodes_are_runs<n>(slot, levels, other)
   if other > first {
-    tile.values_only_differ_at_changes(page.tile)
+    tile.values_only_differ_at_breaks(page.tile)
     clean_nodes_have_one_value(page, slot, levels, other - 1)
   }
 }
@@ -56,12 +56,12 @@ internal proof fn blocks_have_one_value<T: Owned, n>(
     slots.cubes_are_in_larger_cubes(point, cell, page.block_depth(depth, cell), depth)
     slots.cells_lie_together_by_slots(point, cell, depth, 0)
   } else {
-    levels = clean_levels<n>(page.tile.changes(), page.split, slot)
+    levels = clean_levels<n>(page.tile.breaks(), page.split, slot)
     slots.cells_lie_together_by_slots(point, cell, depth, levels)
     if levels > 0 {
       clean_nodes_have_one_value(page, slot, levels, slot)
       clean_nodes_have_one_value(page, slot, levels, other)
-      slots.clean_nodes_are_shared<n>(page.tile.changes(), page.split, slot, other)
+      slots.clean_nodes_are_shared<n>(page.tile.breaks(), page.split, slot, other)
     }
   }
 }
@@ -125,7 +125,7 @@ proof fn nodes_of_one_value_are_clean<T: Owned, n>(
 
   spec slot = slot_of(cell, depth)
 
-  claim slots.is_clean<n>(page.tile.changes(), page.split, slot, levels)
+  claim slots.is_clean<n>(page.tile.breaks(), page.split, slot, levels)
   claim levels < page_levels<n>() or page.is_uniform()
 
   prove every point: Point<n> {
@@ -147,16 +147,16 @@ proof fn nodes_of_one_value_are_clean<T: Owned, n>(
     slots_of_one_value_are_whole(page, depth, other, value, same)
   }
 
-  tile.changes_are_between_values(page.tile, same)
+  tile.breaks_are_between_values(page.tile, same)
   prove every other in 0..64 {
     if slots.share_node<n>(other, slot, levels) {
-      other % (1 << (n * levels)) == 0 or not has_slot(page.tile.changes(), other)
+      other % (1 << (n * levels)) == 0 or not has_slot(page.tile.breaks(), other)
     }
   } by {
     nodes_are_runs<n>(slot, levels, other)
   }
 
-  unfold slots.is_clean<n>(page.tile.changes(), page.split, slot, levels)
+  unfold slots.is_clean<n>(page.tile.breaks(), page.split, slot, levels)
   if levels == page_levels<n>() {
     unfold page.has_only(depth, value, same)
     pages_of_one_value_are_uniform(page, depth, value, same)
@@ -255,12 +255,12 @@ internal proof fn step_down_to_block<T: Owned, n>(page: Page<T, n>, depth: Depth
   claim if not has_slot(page.split, slot) {
     identical(page.cell(depth, cell), page.tile.at(slot))
       and page.block_depth(depth, cell)
-        == depth + clean_levels<n>(page.tile.changes(), page.split, slot)
+        == depth + clean_levels<n>(page.tile.breaks(), page.split, slot)
   } else if depth == page_levels<n>() {
     rank < page.bricks.size
       and identical(page.cell(depth, cell), page.bricks[rank].at(slot_of(cell, 0)))
       and page.block_depth(depth, cell)
-        == clean_levels<n>(page.bricks[rank].changes(), 0, slot_of(cell, 0))
+        == clean_levels<n>(page.bricks[rank].breaks(), 0, slot_of(cell, 0))
   } else {
     depth > page_levels<n>()
       and rank < page.pages.size

@@ -1,4 +1,4 @@
-// Why a draft makes a canonical page, whatever patches and children it's given.
+// Why a draft makes a canonical page, whatever groups and children it's given.
 
 part of page
 
@@ -197,11 +197,11 @@ proof fn taking_keeps_draft<T: Owned + Copy, n>(
   unfold after.is_sound(same)
 }
 
-// The slots that have just been made are in the patch, and have its value.
+// The slots that have just been made are in the group, and have its value.
 spec fn Draft.has_added<T: Owned + Copy, n>(
   self,
   before: Draft<T, n>,
-  patch: u64,
+  group: u64,
   value: T,
   same: fn(T, T) -> Bool,
 ) -> Bool {
@@ -211,7 +211,7 @@ spec fn Draft.has_added<T: Owned + Copy, n>(
       identical(@cell(point), before.cell(point))
     } else {
       not @has_made(slot)
-        or (has_slot(patch, slot) and not has_slot(@wanted, slot) and same(@cell(point), value))
+        or (has_slot(group, slot) and not has_slot(@wanted, slot) and same(@cell(point), value))
     }
   }
 }
@@ -219,12 +219,12 @@ spec fn Draft.has_added<T: Owned + Copy, n>(
 proof fn adding_keeps_draft<T: Owned + Copy, n>(
   before: Draft<T, n>,
   after: Draft<T, n>,
-  patch: u64,
+  group: u64,
   value: T,
   same: fn(T, T) -> Bool,
 ) {
   require before.is_sound(same), identical(after, Draft<T, n> { ..before, tile: after.tile })
-  require after.tile.is_sound(same), after.tile.left == before.tile.left & ~patch
+  require after.tile.is_sound(same), after.tile.left == before.tile.left & ~group
   require every slot in 0..64 {
     if not has_slot(before.tile.left, slot) {
       identical(after.tile.at(slot), before.tile.at(slot))
@@ -234,12 +234,12 @@ proof fn adding_keeps_draft<T: Owned + Copy, n>(
   }
 
   claim after.is_sound(same)
-  claim after.has_added(before, patch, value, same)
+  claim after.has_added(before, group, value, same)
 
   unfold before.is_sound(same)
   prove every slot in 0..64 {
     has_slot(after.tile.left, slot)
-      == (has_slot(before.tile.left, slot) and not has_slot(patch, slot))
+      == (has_slot(before.tile.left, slot) and not has_slot(group, slot))
   }
 
   unfold is_in_turn(before.wanted, before.ready, before.left, before.tile.left)

@@ -19,7 +19,7 @@ internal spec fn share_node<n>(a: Slot, b: Slot, levels: Int) -> Bool {
 }
 
 // No slot of the node around `slot` is split, or differs from the one before it in that node.
-internal spec fn is_clean<n>(changes: u64, split: u64, slot: Slot, levels: Int) -> Bool {
+internal spec fn is_clean<n>(breaks: u64, split: u64, slot: Slot, levels: Int) -> Bool {
   opaque
 
   require 0 <= levels <= page_levels<n>()
@@ -27,34 +27,34 @@ internal spec fn is_clean<n>(changes: u64, split: u64, slot: Slot, levels: Int) 
   every other in 0..64 {
     if share_node<n>(other, slot, levels) {
       not has_slot(split, other)
-        and (other % (1 << (n * levels)) == 0 or not has_slot(changes, other))
+        and (other % (1 << (n * levels)) == 0 or not has_slot(breaks, other))
     }
   }
 }
 
 // The levels of the largest clean node around a slot, short of the whole page.
-internal spec fn clean_levels<n>(changes: u64, split: u64, slot: Slot) -> Int {
+internal spec fn clean_levels<n>(breaks: u64, split: u64, slot: Slot) -> Int {
   opaque
 
   claim 0 <= result < max(page_levels<n>(), 1)
-  claim result == 0 or is_clean<n>(changes, split, slot, result)
-  claim result >= page_levels<n>() - 1 or not is_clean<n>(changes, split, slot, result + 1)
+  claim result == 0 or is_clean<n>(breaks, split, slot, result)
+  claim result >= page_levels<n>() - 1 or not is_clean<n>(breaks, split, slot, result + 1)
 
   var levels = 0
   for level in 1..page_levels<n>() {
-    if is_clean<n>(changes, split, slot, level) { levels = level }
+    if is_clean<n>(breaks, split, slot, level) { levels = level }
   }
 
   levels
 }
 
-proof fn mask_finds_clean_node<n>(changes: u64, split: u64, slot: Slot, level: Int) {
+proof fn mask_finds_clean_node<n>(breaks: u64, split: u64, slot: Slot, level: Int) {
   require 1 <= level <= page_levels<n>()
 
-  spec inside = (changes & ~node_starts<n>(level)) | split
+  spec inside = (breaks & ~node_starts<n>(level)) | split
   spec first = slot & -(1 << (n * level))
 
-  claim is_clean<n>(changes, split, slot, level) == ((inside >> first) & first_node<n>(level) == 0)
+  claim is_clean<n>(breaks, split, slot, level) == ((inside >> first) & first_node<n>(level) == 0)
 
   prove every other in 0..64 {
     has_slot(node_starts<n>(level), other) == (other % (1 << (n * level)) == 0)
@@ -65,11 +65,11 @@ proof fn mask_finds_clean_node<n>(changes: u64, split: u64, slot: Slot, level: I
   prove every other in 0..64 {
     has_slot(inside, other)
       == (has_slot(split, other)
-        or (has_slot(changes, other) and not has_slot(node_starts<n>(level), other)))
+        or (has_slot(breaks, other) and not has_slot(node_starts<n>(level), other)))
   }
 
   shifts_find_nodes<n>(inside, slot, level)
-  unfold is_clean<n>(changes, split, slot, level)
+  unfold is_clean<n>(breaks, split, slot, level)
 }
 
 proof fn shifts_find_nodes<n>(mask: u64, slot: Slot, level: Int) {
@@ -81,64 +81,64 @@ proof fn shifts_find_nodes<n>(mask: u64, slot: Slot, level: Int) {
     } by bits
 }
 
-proof fn parts_of_clean_nodes_are_clean<n>(changes: u64, split: u64, slot: Slot, level: Int) {
+proof fn parts_of_clean_nodes_are_clean<n>(breaks: u64, split: u64, slot: Slot, level: Int) {
   require 1 <= level < page_levels<n>()
 
-  claim if is_clean<n>(changes, split, slot, level + 1) {
-    is_clean<n>(changes, split, slot, level)
+  claim if is_clean<n>(breaks, split, slot, level + 1) {
+    is_clean<n>(breaks, split, slot, level)
   } by {
-    unfold is_clean<n>(changes, split, slot, level + 1)
-    unfold is_clean<n>(changes, split, slot, level)
+    unfold is_clean<n>(breaks, split, slot, level + 1)
+    unfold is_clean<n>(breaks, split, slot, level)
     cases level
   }
 }
 
-proof fn masks_find_clean_nodes<n>(changes: u64, split: u64, slot: Slot) {
+proof fn masks_find_clean_nodes<n>(breaks: u64, split: u64, slot: Slot) {
   claim every level in 1..page_levels<n>() {
-    inside = (changes & ~node_starts<n>(level)) | split
+    inside = (breaks & ~node_starts<n>(level)) | split
     ((inside >> (slot & -(1 << (n * level)))) & first_node<n>(level) == 0)
-      == (level <= clean_levels<n>(changes, split, slot))
+      == (level <= clean_levels<n>(breaks, split, slot))
   }
 
   prove every level in 1..page_levels<n>() {
-    is_clean<n>(changes, split, slot, level) or not is_clean<n>(changes, split, slot, level + 1)
+    is_clean<n>(breaks, split, slot, level) or not is_clean<n>(breaks, split, slot, level + 1)
   } by {
-    parts_of_clean_nodes_are_clean<n>(changes, split, slot, level)
+    parts_of_clean_nodes_are_clean<n>(breaks, split, slot, level)
   }
 
   prove every level in 1..page_levels<n>() {
-    is_clean<n>(changes, split, slot, level) == (level <= clean_levels<n>(changes, split, slot))
+    is_clean<n>(breaks, split, slot, level) == (level <= clean_levels<n>(breaks, split, slot))
   } by {
-    cases level, clean_levels<n>(changes, split, slot)
+    cases level, clean_levels<n>(breaks, split, slot)
   }
 
   prove every level in 1..page_levels<n>() {
-    inside = (changes & ~node_starts<n>(level)) | split
-    is_clean<n>(changes, split, slot, level)
+    inside = (breaks & ~node_starts<n>(level)) | split
+    is_clean<n>(breaks, split, slot, level)
       == ((inside >> (slot & -(1 << (n * level)))) & first_node<n>(level) == 0)
   } by {
-    mask_finds_clean_node<n>(changes, split, slot, level)
+    mask_finds_clean_node<n>(breaks, split, slot, level)
   }
 }
 
 // All the slots of a clean node have that node as their largest.
-internal proof fn clean_nodes_are_shared<n>(changes: u64, split: u64, slot: Slot, other: Slot) {
-  spec levels = clean_levels<n>(changes, split, slot)
+internal proof fn clean_nodes_are_shared<n>(breaks: u64, split: u64, slot: Slot, other: Slot) {
+  spec levels = clean_levels<n>(breaks, split, slot)
 
   require share_node<n>(other, slot, levels)
 
-  claim clean_levels<n>(changes, split, other) == levels
+  claim clean_levels<n>(breaks, split, other) == levels
 
   prove every level in levels..page_levels<n>() {
-    is_clean<n>(changes, split, other, level) == is_clean<n>(changes, split, slot, level)
+    is_clean<n>(breaks, split, other, level) == is_clean<n>(breaks, split, slot, level)
   } by {
     prove share_node<n>(other, slot, level) by { cases level, levels }
-    unfold is_clean<n>(changes, split, other, level)
-    unfold is_clean<n>(changes, split, slot, level)
+    unfold is_clean<n>(breaks, split, other, level)
+    unfold is_clean<n>(breaks, split, slot, level)
   }
 
-  unfold clean_levels<n>(changes, split, other)
-  unfold clean_levels<n>(changes, split, slot)
+  unfold clean_levels<n>(breaks, split, other)
+  unfold clean_levels<n>(breaks, split, slot)
   cases levels
 }
 

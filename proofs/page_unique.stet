@@ -12,16 +12,16 @@ spec fn has_same_values<T: Owned>(a: Tile<T>, b: Tile<T>, same: fn(T, T) -> Bool
   every slot in 0..64 { same(a.at(slot), b.at(slot)) }
 }
 
-proof fn same_values_make_same_changes<T: Owned>(a: Tile<T>, b: Tile<T>, same: fn(T, T) -> Bool) {
+proof fn same_values_make_same_breaks<T: Owned>(a: Tile<T>, b: Tile<T>, same: fn(T, T) -> Bool) {
   claim if is_sound_tile(a, same) and is_sound_tile(b, same) and has_same_values(a, b, same) {
-    a.changes() == b.changes()
+    a.breaks() == b.breaks()
   }
 
   if is_sound_tile(a, same) and is_sound_tile(b, same) and has_same_values(a, b, same) {
     unfold has_same_values(a, b, same)
-    tile.changes_are_between_values(a, same)
-    tile.changes_are_between_values(b, same)
-    tile.same_slots_make_same_mask(a.changes(), b.changes())
+    tile.breaks_are_between_values(a, same)
+    tile.breaks_are_between_values(b, same)
+    tile.same_slots_make_same_mask(a.breaks(), b.breaks())
   }
 }
 

@@ -121,13 +121,13 @@ proof fn searches_step_down<T: Owned, n>(path: Path<T, n>, height: Int, page: Pa
   claim if not has_slot(page.split, slot) {
     identical(path.root.cell(path.cell), page.tile.at(slot))
       and block_depth
-        == min(depth + slots.clean_levels<n>(page.tile.changes(), page.split, slot), path.depth)
+        == min(depth + slots.clean_levels<n>(page.tile.breaks(), page.split, slot), path.depth)
       and path.has_found(block_depth)
   } else if height == 1 {
     rank < page.bricks.size
       and identical(path.root.cell(path.cell), page.bricks[rank].at(slots.slot_of(path.cell, 0)))
       and block_depth
-        == slots.clean_levels<n>(page.bricks[rank].changes(), 0, slots.slot_of(path.cell, 0))
+        == slots.clean_levels<n>(page.bricks[rank].breaks(), 0, slots.slot_of(path.cell, 0))
       and path.has_found(block_depth)
   } else {
     height > 1 and rank < page.pages.size and identical(page.child(slot), some(page.pages[rank]))

@@ -10,10 +10,10 @@ spec fn run_touches<n>(starts: u64, slot: Slot, wanted: u64) -> Bool {
 }
 
 // The first slot of the block that has a slot. A split slot is by itself.
-internal spec fn first_of_block<n>(changes: u64, split: u64, slot: Slot) -> Slot {
+internal spec fn first_of_block<n>(breaks: u64, split: u64, slot: Slot) -> Slot {
   opaque
 
-  first_of_node<n>(slot, clean_levels<n>(changes, split, slot))
+  first_of_node<n>(slot, clean_levels<n>(breaks, split, slot))
 }
 
 spec fn first_of_node<n>(slot: Slot, levels: Int) -> Slot {
@@ -23,8 +23,8 @@ spec fn first_of_node<n>(slot: Slot, levels: Int) -> Slot {
 }
 
 // The page is more than one block.
-internal spec fn is_divided<n>(changes: u64, split: u64) -> Bool {
-  n <= 3 and not is_clean<n>(changes, split, 0, page_levels<n>())
+internal spec fn is_divided<n>(breaks: u64, split: u64) -> Bool {
+  n <= 3 and not is_clean<n>(breaks, split, 0, page_levels<n>())
 }
 
 proof fn runs_touch_all_slots<n>(starts: u64, slot: Slot) {
@@ -38,16 +38,16 @@ proof fn runs_touch_all_slots<n>(starts: u64, slot: Slot) {
 }
 
 // The slot is the first of a child of a node that isn't clean.
-spec fn starts_child<n>(changes: u64, split: u64, slot: Slot, level: Int) -> Bool {
+spec fn starts_child<n>(breaks: u64, split: u64, slot: Slot, level: Int) -> Bool {
   opaque
 
   require 1 <= level <= page_levels<n>()
 
-  first_of_node<n>(slot, level - 1) == slot and not is_clean<n>(changes, split, slot, level)
+  first_of_node<n>(slot, level - 1) == slot and not is_clean<n>(breaks, split, slot, level)
 }
 
-spec fn is_start<n>(changes: u64, split: u64, slot: Slot) -> Bool {
-  slot == 0 or any level in 1..page_levels<n>() + 1 { starts_child<n>(changes, split, slot, level) }
+spec fn is_start<n>(breaks: u64, split: u64, slot: Slot) -> Bool {
+  slot == 0 or any level in 1..page_levels<n>() + 1 { starts_child<n>(breaks, split, slot, level) }
 }
 
 // The level is a size here, so that the masks are constants, which a proof by bits can multiply by.
@@ -68,14 +68,14 @@ spec fn spread_to_children<n>(marked: u64, level: Int) -> u64 {
   divided *% (node_starts<n>(level - 1) & first_node<n>(level))
 }
 
-proof fn carries_find_children<n>(changes: u64, split: u64, level: Int) {
+proof fn carries_find_children<n>(breaks: u64, split: u64, level: Int) {
   require 1 <= level <= page_levels<n>()
 
-  spec marked = (changes & ~node_starts<n>(level)) | split
+  spec marked = (breaks & ~node_starts<n>(level)) | split
 
   claim every slot in 0..64 {
     has_slot(spread_to_children<n>(marked, level), slot)
-      == starts_child<n>(changes, split, slot, level)
+      == starts_child<n>(breaks, split, slot, level)
   } by {
     carries_find_children_at<n, 1>(marked, slot)
     carries_find_children_at<n, 2>(marked, slot)
@@ -83,29 +83,29 @@ proof fn carries_find_children<n>(changes: u64, split: u64, level: Int) {
     carries_find_children_at<n, 4>(marked, slot)
     carries_find_children_at<n, 5>(marked, slot)
     carries_find_children_at<n, 6>(marked, slot)
-    mask_finds_clean_node<n>(changes, split, slot, level)
-    unfold starts_child<n>(changes, split, slot, level)
+    mask_finds_clean_node<n>(breaks, split, slot, level)
+    unfold starts_child<n>(breaks, split, slot, level)
     cases level
   }
 }
 
-proof fn starts_begin_blocks<n>(changes: u64, split: u64, slot: Slot) {
-  require is_divided<n>(changes, split)
+proof fn starts_begin_blocks<n>(breaks: u64, split: u64, slot: Slot) {
+  require is_divided<n>(breaks, split)
 
-  claim is_start<n>(changes, split, slot) == (first_of_block<n>(changes, split, slot) == slot)
+  claim is_start<n>(breaks, split, slot) == (first_of_block<n>(breaks, split, slot) == slot)
 
-  levels = clean_levels<n>(changes, split, slot)
-  masks_find_clean_nodes<n>(changes, split, slot)
+  levels = clean_levels<n>(breaks, split, slot)
+  masks_find_clean_nodes<n>(breaks, split, slot)
   prove every level in 1..page_levels<n>() + 1 {
-    starts_child<n>(changes, split, slot, level)
+    starts_child<n>(breaks, split, slot, level)
       == (first_of_node<n>(slot, level - 1) == slot and level > levels)
   } by {
-    mask_finds_clean_node<n>(changes, split, slot, level)
-    mask_finds_clean_node<n>(changes, split, 0, level)
-    unfold starts_child<n>(changes, split, slot, level)
+    mask_finds_clean_node<n>(breaks, split, slot, level)
+    mask_finds_clean_node<n>(breaks, split, 0, level)
+    unfold starts_child<n>(breaks, split, slot, level)
   }
 
-  unfold first_of_block<n>(changes, split, slot)
+  unfold first_of_block<n>(breaks, split, slot)
   cases levels
 }
 
@@ -122,77 +122,77 @@ proof fn runs_fill_nodes<n>(starts: u64, slot: Slot, levels: Int) {
   claim run_levels<n>(starts, slot) == levels by bits
 }
 
-proof fn blocks_follow_each_other<n>(changes: u64, split: u64, slot: Slot, other: Slot) {
-  spec levels = clean_levels<n>(changes, split, slot)
+proof fn blocks_follow_each_other<n>(breaks: u64, split: u64, slot: Slot, other: Slot) {
+  spec levels = clean_levels<n>(breaks, split, slot)
   spec end = slot + (1 << (n * levels))
 
-  require first_of_block<n>(changes, split, slot) == slot, slot < other <= end
+  require first_of_block<n>(breaks, split, slot) == slot, slot < other <= end
 
-  claim (first_of_block<n>(changes, split, other) == other) == (other == end)
+  claim (first_of_block<n>(breaks, split, other) == other) == (other == end)
 
-  unfold first_of_block<n>(changes, split, slot)
+  unfold first_of_block<n>(breaks, split, slot)
   prove share_node<n>(other, slot, levels) == (other < end)
       and share_node<n>(other - 1, slot, levels) by {
     cases levels
   }
 
-  blocks_go_by_first_slots<n>(changes, split, slot, other)
-  blocks_go_by_first_slots<n>(changes, split, slot, other - 1)
-  blocks_go_by_first_slots<n>(changes, split, other, other - 1)
-  other_levels = clean_levels<n>(changes, split, other)
-  unfold first_of_block<n>(changes, split, other)
+  blocks_go_by_first_slots<n>(breaks, split, slot, other)
+  blocks_go_by_first_slots<n>(breaks, split, slot, other - 1)
+  blocks_go_by_first_slots<n>(breaks, split, other, other - 1)
+  other_levels = clean_levels<n>(breaks, split, other)
+  unfold first_of_block<n>(breaks, split, other)
   prove first_of_node<n>(other, other_levels) == other
       or share_node<n>(other - 1, other, other_levels) by {
     cases other_levels
   }
 }
 
-proof fn runs_are_blocks<n>(changes: u64, split: u64, slot: Slot) {
-  require is_divided<n>(changes, split)
+proof fn runs_are_blocks<n>(breaks: u64, split: u64, slot: Slot) {
+  require is_divided<n>(breaks, split)
 
-  spec starts = block_starts<n>(changes, split)
+  spec starts = block_starts<n>(breaks, split)
 
-  claim has_slot(starts, slot) == (first_of_block<n>(changes, split, slot) == slot)
+  claim has_slot(starts, slot) == (first_of_block<n>(breaks, split, slot) == slot)
   claim not has_slot(starts, slot)
-    or run_levels<n>(starts, slot) == clean_levels<n>(changes, split, slot)
+    or run_levels<n>(starts, slot) == clean_levels<n>(breaks, split, slot)
 
   prove every other in 0..64 {
-    has_slot(starts, other) == (first_of_block<n>(changes, split, other) == other)
+    has_slot(starts, other) == (first_of_block<n>(breaks, split, other) == other)
   } by {
-    starts_begin_blocks<n>(changes, split, other)
+    starts_begin_blocks<n>(breaks, split, other)
   }
 
   if has_slot(starts, slot) {
-    levels = clean_levels<n>(changes, split, slot)
+    levels = clean_levels<n>(breaks, split, slot)
     end = slot + (1 << (n * levels))
     prove every other in 0..64 {
       if slot < other <= end { has_slot(starts, other) == (other == end) }
     } by {
-      blocks_follow_each_other<n>(changes, split, slot, other)
+      blocks_follow_each_other<n>(breaks, split, slot, other)
     }
 
-    unfold first_of_block<n>(changes, split, slot)
+    unfold first_of_block<n>(breaks, split, slot)
     runs_fill_nodes<n>(starts, slot, levels)
   }
 }
 
 // Two slots are in one block just when their blocks begin at the same slot.
-internal proof fn blocks_go_by_first_slots<n>(changes: u64, split: u64, slot: Slot, other: Slot) {
-  spec first = first_of_block<n>(changes, split, slot)
-  spec levels = clean_levels<n>(changes, split, slot)
+internal proof fn blocks_go_by_first_slots<n>(breaks: u64, split: u64, slot: Slot, other: Slot) {
+  spec first = first_of_block<n>(breaks, split, slot)
+  spec levels = clean_levels<n>(breaks, split, slot)
 
-  claim share_node<n>(other, slot, levels) == (first_of_block<n>(changes, split, other) == first)
+  claim share_node<n>(other, slot, levels) == (first_of_block<n>(breaks, split, other) == first)
   claim share_node<n>(first, slot, levels)
-  claim if share_node<n>(other, slot, levels) { clean_levels<n>(changes, split, other) == levels }
+  claim if share_node<n>(other, slot, levels) { clean_levels<n>(breaks, split, other) == levels }
 
-  other_levels = clean_levels<n>(changes, split, other)
-  unfold first_of_block<n>(changes, split, slot)
-  unfold first_of_block<n>(changes, split, other)
+  other_levels = clean_levels<n>(breaks, split, other)
+  unfold first_of_block<n>(breaks, split, slot)
+  unfold first_of_block<n>(breaks, split, other)
   nodes_go_by_first_slots<n>(slot, other, levels)
   nodes_go_by_first_slots<n>(other, slot, other_levels)
-  clean_nodes_are_shared<n>(changes, split, slot, first)
-  clean_nodes_are_shared<n>(changes, split, other, first_of_node<n>(other, other_levels))
-  if share_node<n>(other, slot, levels) { clean_nodes_are_shared<n>(changes, split, slot, other) }
+  clean_nodes_are_shared<n>(breaks, split, slot, first)
+  clean_nodes_are_shared<n>(breaks, split, other, first_of_node<n>(other, other_levels))
+  if share_node<n>(other, slot, levels) { clean_nodes_are_shared<n>(breaks, split, slot, other) }
 }
 
 proof fn nodes_go_by_first_slots<n>(slot: Slot, other: Slot, levels: Int) {
@@ -213,74 +213,73 @@ proof fn masks_find_wanted_slots<n>(wanted: u64, slot: Slot, levels: Int) {
 }
 
 // `firsts` has the first slot of each block that has a `wanted` slot, and no others.
-internal spec fn are_firsts<n>(firsts: u64, changes: u64, split: u64, wanted: u64) -> Bool {
+internal spec fn are_firsts<n>(firsts: u64, breaks: u64, split: u64, wanted: u64) -> Bool {
   every slot in 0..64 {
     has_slot(firsts, slot)
-      == (has_slot(block_starts<n>(changes, split), slot)
-        and run_touches<n>(block_starts<n>(changes, split), slot, wanted))
+      == (has_slot(block_starts<n>(breaks, split), slot)
+        and run_touches<n>(block_starts<n>(breaks, split), slot, wanted))
   }
 }
 
 internal proof fn firsts_begin_wanted_blocks<n>(
   firsts: u64,
-  changes: u64,
+  breaks: u64,
   split: u64,
   wanted: u64,
   slot: Slot,
 ) {
-  require is_divided<n>(changes, split), are_firsts<n>(firsts, changes, split, wanted)
+  require is_divided<n>(breaks, split), are_firsts<n>(firsts, breaks, split, wanted)
 
-  spec levels = clean_levels<n>(changes, split, slot)
+  spec levels = clean_levels<n>(breaks, split, slot)
 
   claim has_slot(firsts, slot)
-    == (first_of_block<n>(changes, split, slot) == slot and any other in 0..64 {
+    == (first_of_block<n>(breaks, split, slot) == slot and any other in 0..64 {
       share_node<n>(other, slot, levels) and has_slot(wanted, other)
     })
 
-  claim not has_slot(firsts, slot) or run_levels<n>(block_starts<n>(changes, split), slot) == levels
+  claim not has_slot(firsts, slot) or run_levels<n>(block_starts<n>(breaks, split), slot) == levels
 
-  runs_are_blocks<n>(changes, split, slot)
-  if has_slot(block_starts<n>(changes, split), slot) {
-    unfold first_of_block<n>(changes, split, slot)
-    unfold run_touches<n>(block_starts<n>(changes, split), slot, wanted)
+  runs_are_blocks<n>(breaks, split, slot)
+  if has_slot(block_starts<n>(breaks, split), slot) {
+    unfold first_of_block<n>(breaks, split, slot)
+    unfold run_touches<n>(block_starts<n>(breaks, split), slot, wanted)
     masks_find_wanted_slots<n>(wanted, slot, levels)
   }
 }
 
 internal proof fn wanted_blocks_have_firsts<n>(
   firsts: u64,
-  changes: u64,
+  breaks: u64,
   split: u64,
   wanted: u64,
   slot: Slot,
 ) {
-  require is_divided<n>(changes, split), are_firsts<n>(firsts, changes, split, wanted)
+  require is_divided<n>(breaks, split), are_firsts<n>(firsts, breaks, split, wanted)
   require has_slot(wanted, slot)
 
-  spec first = first_of_block<n>(changes, split, slot)
+  spec first = first_of_block<n>(breaks, split, slot)
 
   claim has_slot(firsts, first)
 
-  blocks_go_by_first_slots<n>(changes, split, slot, first)
-  blocks_go_by_first_slots<n>(changes, split, first, slot)
-  firsts_begin_wanted_blocks<n>(firsts, changes, split, wanted, first)
+  blocks_go_by_first_slots<n>(breaks, split, slot, first)
+  blocks_go_by_first_slots<n>(breaks, split, first, slot)
+  firsts_begin_wanted_blocks<n>(firsts, breaks, split, wanted, first)
 }
 
 internal proof fn split_firsts_are_wanted<n>(
   firsts: u64,
-  changes: u64,
+  breaks: u64,
   split: u64,
   wanted: u64,
   slot: Slot,
 ) {
-  require n <= 3, are_firsts<n>(firsts, changes, split, wanted)
+  require n <= 3, are_firsts<n>(firsts, breaks, split, wanted)
   require has_slot(firsts, slot), has_slot(split, slot)
 
   claim has_slot(wanted, slot)
-  claim clean_levels<n>(changes, split, slot) == 0
-    and first_of_block<n>(changes, split, slot) == slot
+  claim clean_levels<n>(breaks, split, slot) == 0 and first_of_block<n>(breaks, split, slot) == slot
 
-  unfold is_clean<n>(changes, split, 0, page_levels<n>())
-  unfold is_clean<n>(changes, split, slot, clean_levels<n>(changes, split, slot))
-  firsts_begin_wanted_blocks<n>(firsts, changes, split, wanted, slot)
+  unfold is_clean<n>(breaks, split, 0, page_levels<n>())
+  unfold is_clean<n>(breaks, split, slot, clean_levels<n>(breaks, split, slot))
+  firsts_begin_wanted_blocks<n>(firsts, breaks, split, wanted, slot)
 }

@@ -119,7 +119,7 @@ proof fn lowest_slots_compare(slots: u64, earlier: u64) {
 }
 
 // The first `used` positions all begin before the slots that are left, which have no bits yet.
-spec fn is_begun(planes: Planes, left: u64, used: Int) -> Bool {
+spec fn has_positions_so_far(planes: Planes, left: u64, used: Int) -> Bool {
   1 <= used <= palette_size
     and (every slot in 0..64 { not has_slot(left, slot) or position_in(planes, slot) == 0 })
     and every position in 0..8 {
@@ -143,44 +143,44 @@ proof fn adding_keeps_order(
   before: Planes,
   after: Planes,
   left: u64,
-  patch: u64,
+  group: u64,
   used: Int,
   position: Int,
 ) {
   require is_ordered(before),
-    is_begun(before, left, used),
+    has_positions_so_far(before, left, used),
     0 <= position <= used,
     position < palette_size
-  require left != 0, has_slot(patch, left.trailing_zeros())
+  require left != 0, has_slot(group, left.trailing_zeros())
   require every k in 0..3 {
-    after[k] == before[k] | (left & patch & spread_bit(position, k))
+    after[k] == before[k] | (left & group & spread_bit(position, k))
   }
 
   claim every slot in 0..64 {
     position_in(after, slot)
-      == if has_slot(left, slot) and has_slot(patch, slot) {
+      == if has_slot(left, slot) and has_slot(group, slot) {
         position
       } else {
         position_in(before, slot)
       }
   }
 
-  claim is_ordered(after) and is_begun(after, left & ~patch, max(used, position + 1))
+  claim is_ordered(after) and has_positions_so_far(after, left & ~group, max(used, position + 1))
 
   prove every slot in 0..64 {
     position_in(after, slot)
-      == if has_slot(left, slot) and has_slot(patch, slot) {
+      == if has_slot(left, slot) and has_slot(group, slot) {
         position
       } else {
         position_in(before, slot)
       }
   } by {
-    adding_sets_position(before, after, left & patch, position, slot)
+    adding_sets_position(before, after, left & group, position, slot)
   }
 
   prove has_slot(left, left.trailing_zeros())
   prove every slot in 0..left.trailing_zeros() { not has_slot(left, slot) }
-  prove (left & ~patch).trailing_zeros() > left.trailing_zeros()
+  prove (left & ~group).trailing_zeros() > left.trailing_zeros()
   prove every other in 0..8 {
     first_at(after, other)
       == if other == used and other == position {
@@ -299,31 +299,31 @@ proof fn overflow_is_crowded<T: Owned>(
   }
 }
 
-spec fn Spread.changes_at(self, slot: Slot, same: fn(T, T) -> Bool) -> Bool {
+spec fn Spread.breaks_at(self, slot: Slot, same: fn(T, T) -> Bool) -> Bool {
   slot > 0 and not same(@values[slot - 1], @values[slot])
 }
 
-spec fn Spread.knows_changes(self, same: fn(T, T) -> Bool) -> Bool {
-  every slot in 0..64 { has_slot(@changes, slot) == @changes_at(slot, same) }
+spec fn Spread.knows_breaks(self, same: fn(T, T) -> Bool) -> Bool {
+  every slot in 0..64 { has_slot(@breaks, slot) == @breaks_at(slot, same) }
 }
 
-// The last change at or before a slot, or else slot 0.
-spec fn start_of_run(changes: u64, slot: Slot) -> Slot {
+// The last break at or before a slot, or else slot 0.
+spec fn start_of_run(breaks: u64, slot: Slot) -> Slot {
   opaque
 
-  claim result <= slot and (result == 0 or has_slot(changes, result))
-  claim every other in result + 1..slot + 1 { not has_slot(changes, other) }
+  claim result <= slot and (result == 0 or has_slot(breaks, result))
+  claim every other in result + 1..slot + 1 { not has_slot(breaks, other) }
 
-  ((changes & (all_slots >> (63 - slot))) | 1).bit_width() - 1
+  ((breaks & (all_slots >> (63 - slot))) | 1).bit_width() - 1
 }
 
-proof fn run_has_one_start(changes: u64, slot: Slot) {
-  spec later = changes & ~(all_slots >> (63 - slot))
+proof fn run_has_one_start(breaks: u64, slot: Slot) {
+  spec later = breaks & ~(all_slots >> (63 - slot))
 
   claim has_slot((later -% 1) & ~later, slot)
-  claim every other in start_of_run(changes, slot)..64 {
+  claim every other in start_of_run(breaks, slot)..64 {
     if has_slot((later -% 1) & ~later, other) {
-      start_of_run(changes, other) == start_of_run(changes, slot)
+      start_of_run(breaks, other) == start_of_run(breaks, slot)
     }
   }
 
@@ -331,47 +331,47 @@ proof fn run_has_one_start(changes: u64, slot: Slot) {
     has_slot((later -% 1) & ~later, other) == (other < later.trailing_zeros())
   }
 
-  prove every other in slot + 1..later.trailing_zeros() { not has_slot(changes, other) }
+  prove every other in slot + 1..later.trailing_zeros() { not has_slot(breaks, other) }
 }
 
 proof fn runs_are_alike<T: Owned>(spread: Spread<T>, same: fn(T, T) -> Bool) {
   require is_equivalence(same)
-  require spread.knows_changes(same)
+  require spread.knows_breaks(same)
 
   claim every slot in 0..64 {
-    same(spread.values[start_of_run(spread.changes, slot)], spread.values[slot])
+    same(spread.values[start_of_run(spread.breaks, slot)], spread.values[slot])
   }
 
   prove every slot in 0..64 {
-    start_of_run(spread.changes, slot)
-      == if slot == 0 or has_slot(spread.changes, slot) {
+    start_of_run(spread.breaks, slot)
+      == if slot == 0 or has_slot(spread.breaks, slot) {
         slot
       } else {
-        start_of_run(spread.changes, slot - 1)
+        start_of_run(spread.breaks, slot - 1)
       }
   }
 
   prove every slot in 0..64 {
-    same(spread.values[start_of_run(spread.changes, slot)], spread.values[slot])
+    same(spread.values[start_of_run(spread.breaks, slot)], spread.values[slot])
   }
 }
 
 // Each slot has the value that it had in `before`, or the one that its run's start had.
 spec fn Spread.is_evened(self, before: Spread<T>) -> Bool {
-  @changes == before.changes and every slot in 0..64 {
+  @breaks == before.breaks and every slot in 0..64 {
     identical(@values[slot], before.values[slot])
-      or identical(@values[slot], before.values[start_of_run(@changes, slot)])
+      or identical(@values[slot], before.values[start_of_run(@breaks, slot)])
   }
 }
 
 proof fn evening_keeps_form<T: Owned>(before: Spread<T>, after: Spread<T>, same: fn(T, T) -> Bool) {
   require is_equivalence(same)
-  require before.knows_changes(same), after.is_evened(before)
+  require before.knows_breaks(same), after.is_evened(before)
 
-  claim after.knows_changes(same)
+  claim after.knows_breaks(same)
   claim if is_crowded(before.values, 0, same) { is_crowded(after.values, 0, same) }
   claim every slot in 0..64 {
-    same(after.values[start_of_run(after.changes, slot)], before.values[slot])
+    same(after.values[start_of_run(after.breaks, slot)], before.values[slot])
   }
 
   runs_are_alike(before, same)
@@ -385,18 +385,18 @@ proof fn respelling_keeps_form<T: Owned>(
   value: T,
   same: fn(T, T) -> Bool,
 ) {
-  spec start = start_of_run(before.changes, slot)
+  spec start = start_of_run(before.breaks, slot)
 
   require is_equivalence(same)
-  require before.knows_changes(same),
-    after.changes == before.changes,
+  require before.knows_breaks(same),
+    after.breaks == before.breaks,
     same(before.values[start], value)
   require every other in 0..64 {
     identical(after.values[other], before.values[other])
-      or (identical(after.values[other], value) and start_of_run(before.changes, other) == start)
+      or (identical(after.values[other], value) and start_of_run(before.breaks, other) == start)
   }
 
-  claim after.knows_changes(same)
+  claim after.knows_breaks(same)
   claim if is_crowded(before.values, 0, same) { is_crowded(after.values, 0, same) }
   claim every other in 0..64 { same(after.values[other], before.values[other]) }
 
@@ -411,10 +411,10 @@ proof fn same_values_keep_form<T: Owned>(
   same: fn(T, T) -> Bool,
 ) {
   require is_equivalence(same)
-  require before.knows_changes(same), after.changes == before.changes
+  require before.knows_breaks(same), after.breaks == before.breaks
   require every slot in 0..64 { same(after.values[slot], before.values[slot]) }
 
-  claim after.knows_changes(same)
+  claim after.knows_breaks(same)
   claim if is_crowded(before.values, 0, same) { is_crowded(after.values, 0, same) }
 }
 

@@ -61,20 +61,20 @@ proof fn match_forms<T: Owned>(tile: Tile<T>, same: fn(T, T) -> Bool) {
   if tile is :many(spread) { runs_are_alike(spread, same) }
 }
 
-internal proof fn changes_are_between_values<T: Owned>(tile: Tile<T>, same: fn(T, T) -> Bool) {
+internal proof fn breaks_are_between_values<T: Owned>(tile: Tile<T>, same: fn(T, T) -> Bool) {
   require is_equivalence(same)
   require tile.is_in_order(), tile.is_canonical(same)
 
   claim every slot in 0..64 {
-    has_slot(tile.changes(), slot) == (slot > 0 and not same(tile.at(slot - 1), tile.at(slot)))
+    has_slot(tile.breaks(), slot) == (slot > 0 and not same(tile.at(slot - 1), tile.at(slot)))
   }
 
   match_forms(tile, same)
   if tile is :few(planes, _) {
     prove every slot in 1..64 {
-      has_slot(tile.changes(), slot) == (position_in(planes, slot - 1) != position_in(planes, slot))
+      has_slot(tile.breaks(), slot) == (position_in(planes, slot - 1) != position_in(planes, slot))
     } by {
-      changes_are_between_positions(planes, slot)
+      breaks_are_between_positions(planes, slot)
     }
 
     no_bits_is_first(planes)
@@ -82,28 +82,28 @@ internal proof fn changes_are_between_values<T: Owned>(tile: Tile<T>, same: fn(T
   }
 }
 
-internal proof fn values_only_differ_at_changes<T: Owned>(tile: Tile<T>) {
+internal proof fn values_only_differ_at_breaks<T: Owned>(tile: Tile<T>) {
   claim every slot in 1..64 {
-    has_slot(tile.changes(), slot) or identical(tile.at(slot - 1), tile.at(slot))
+    has_slot(tile.breaks(), slot) or identical(tile.at(slot - 1), tile.at(slot))
   }
 
   if tile is :few(planes, _) {
     prove every slot in 1..64 {
-      has_slot(tile.changes(), slot) == (position_in(planes, slot - 1) != position_in(planes, slot))
+      has_slot(tile.breaks(), slot) == (position_in(planes, slot - 1) != position_in(planes, slot))
     } by {
-      changes_are_between_positions(planes, slot)
+      breaks_are_between_positions(planes, slot)
     }
   }
 
   if tile is :many(spread) {
     prove every slot in 1..64 {
-      has_slot(spread.changes, slot)
-        or start_of_run(spread.changes, slot) == start_of_run(spread.changes, slot - 1)
+      has_slot(spread.breaks, slot)
+        or start_of_run(spread.breaks, slot) == start_of_run(spread.breaks, slot - 1)
     }
   }
 }
 
-proof fn changes_are_between_positions(planes: Planes, slot: Slot) {
+proof fn breaks_are_between_positions(planes: Planes, slot: Slot) {
   require slot > 0
 
   claim has_slot(
@@ -140,7 +140,7 @@ internal proof fn same_values_make_identical_tiles<T: Owned>(
   palettes_are_not_crowded(a, b, same)
   palettes_are_not_crowded(b, a, same)
   if a is :few(our_planes, ours) and b is :few(their_planes, theirs) {
-    same_patches_make_same_planes(our_planes, their_planes)
+    same_groups_make_same_planes(our_planes, their_planes)
     prove every position in 0..palette_size {
       first = first_at(our_planes, position)
       first == 64
@@ -152,7 +152,7 @@ internal proof fn same_values_make_identical_tiles<T: Owned>(
 
   if a is :many(ours) and b is :many(theirs) {
     prove every slot in 0..64 { same(ours.values[slot], theirs.values[slot]) }
-    same_slots_make_same_mask(ours.changes, theirs.changes)
+    same_slots_make_same_mask(ours.breaks, theirs.breaks)
   }
 }
 
@@ -189,7 +189,7 @@ proof fn some_position_repeats(positions: [Int]) {
 }
 
 // Positions are in the order of their first slots, so they depend only on which slots share them.
-proof fn same_patches_make_same_planes(a: Planes, b: Planes) {
+proof fn same_groups_make_same_planes(a: Planes, b: Planes) {
   require is_ordered(a), is_ordered(b)
   require every first in 0..64 {
     every second in 0..64 {
@@ -201,7 +201,7 @@ proof fn same_patches_make_same_planes(a: Planes, b: Planes) {
   claim a == b
 
   prove every position in 0..8 { first_at(a, position) == first_at(b, position) } by {
-    same_patches_have_same_first(a, b, position)
+    same_groups_have_same_first(a, b, position)
   }
 
   prove every slot in 0..64 { position_in(a, slot) == position_in(b, slot) } by {
@@ -218,7 +218,7 @@ proof fn same_patches_make_same_planes(a: Planes, b: Planes) {
   }
 }
 
-proof fn same_patches_have_same_first(a: Planes, b: Planes, last: Int) {
+proof fn same_groups_have_same_first(a: Planes, b: Planes, last: Int) {
   require is_ordered(a), is_ordered(b), 0 <= last < 8
   require every first in 0..64 {
     every second in 0..64 {
@@ -232,7 +232,7 @@ proof fn same_patches_have_same_first(a: Planes, b: Planes, last: Int) {
   claim every position in 0..last + 1 { first_at(a, position) == first_at(b, position) }
 
   if last > 0 {
-    same_patches_have_same_first(a, b, last - 1)
+    same_groups_have_same_first(a, b, last - 1)
     if first_at(a, last) < 64 {
       ours = position_in(b, first_at(a, last))
       prove ours >= last by { prove first_at(b, ours) < 64 }

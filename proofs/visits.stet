@@ -8,7 +8,7 @@ spec fn is_reach<n>(touched: u64, region: Region<n>, depth: Depth) -> Bool {
 
 // The first slot of the page's block that has the watched cell.
 spec fn Watch.first_slot(self, page: Page<T, n>, depth: Depth) -> Slot {
-  slots.first_of_block<n>(page.tile.changes(), page.split, slot_of(@cell, depth))
+  slots.first_of_block<n>(page.tile.breaks(), page.split, slot_of(@cell, depth))
 }
 
 // The blocks that begin before the slot `end` have been visited.
@@ -40,7 +40,7 @@ spec fn Watch.is_touring(
 
   @is_on(page, corner, depth, region)
     and is_reach(touched, region, depth)
-    and slots.are_firsts<n>(firsts, page.tile.changes(), page.split, touched)
+    and slots.are_firsts<n>(firsts, page.tile.breaks(), page.split, touched)
 }
 
 proof fn tours_begin<T: Owned, n>(
@@ -53,7 +53,7 @@ proof fn tours_begin<T: Owned, n>(
   firsts: u64,
 ) {
   require watch.is_on(page, corner, depth, region), is_reach(touched, region, depth)
-  require slots.are_firsts<n>(firsts, page.tile.changes(), page.split, touched)
+  require slots.are_firsts<n>(firsts, page.tile.breaks(), page.split, touched)
 
   claim watch.is_touring(page, corner, depth, region, touched, firsts)
   claim if watch.is_in_page(corner, depth) { has_slot(firsts, watch.first_slot(page, depth)) }
@@ -64,7 +64,7 @@ proof fn tours_begin<T: Owned, n>(
     slots.nodes_begin_at_corners(corner, depth + page_levels<n>(), watch.cell)
     unfold has_offset(region, watch.cell, depth + page_levels<n>())
     slots_bound_a_box(region, slot, depth)
-    slots.wanted_blocks_have_firsts<n>(firsts, page.tile.changes(), page.split, touched, slot)
+    slots.wanted_blocks_have_firsts<n>(firsts, page.tile.breaks(), page.split, touched, slot)
   }
 }
 
@@ -124,7 +124,7 @@ proof fn runs_are_visited<T: Owned, n>(
   cube: Cube<n>,
 ) {
   spec start = slots.corner_of(corner, depth, slot)
-  spec starts = block_starts<n>(page.tile.changes(), page.split)
+  spec starts = block_starts<n>(page.tile.breaks(), page.split)
 
   require watch.is_touring(page, corner, depth, region, touched, firsts)
   require has_slot(firsts, slot), not has_slot(page.split, slot)
@@ -137,9 +137,9 @@ proof fn runs_are_visited<T: Owned, n>(
 
   unfold watch.is_touring(page, corner, depth, region, touched, firsts)
   unfold watch.is_on(page, corner, depth, region)
-  (changes, cell) = (page.tile.changes(), watch.cell)
-  levels = clean_levels<n>(changes, page.split, slot)
-  slots.firsts_begin_wanted_blocks<n>(firsts, changes, page.split, touched, slot)
+  (breaks, cell) = (page.tile.breaks(), watch.cell)
+  levels = clean_levels<n>(breaks, page.split, slot)
+  slots.firsts_begin_wanted_blocks<n>(firsts, breaks, page.split, touched, slot)
   prove every other in 0..64 {
     if slots.share_node<n>(other, slot, levels) and has_slot(touched, other) {
       cube.region().overlaps(watch.region)
@@ -151,7 +151,7 @@ proof fn runs_are_visited<T: Owned, n>(
 
   slots.cubes_are_around_cells(start, cube.depth)
   slots.cells_go_by_slots(corner, depth, slot, levels, cell)
-  slots.blocks_go_by_first_slots<n>(changes, page.split, slot, slot_of(cell, depth))
+  slots.blocks_go_by_first_slots<n>(breaks, page.split, slot, slot_of(cell, depth))
   if watch.is_in_cube(cube) {
     slots.slots_have_corners(corner, depth, slot)
     step_down_to_block(page, depth, start)
@@ -191,11 +191,11 @@ proof fn children_are_toured<T: Owned, n>(
 
   unfold watch.is_touring(page, corner, depth, region, touched, firsts)
   unfold watch.is_on(page, corner, depth, region)
-  changes = page.tile.changes()
-  slots.split_firsts_are_wanted<n>(firsts, changes, page.split, touched, slot)
+  breaks = page.tile.breaks()
+  slots.split_firsts_are_wanted<n>(firsts, breaks, page.split, touched, slot)
   slots.slots_have_corners(corner, depth, slot)
   slots.cells_go_by_slots(corner, depth, slot, 0, watch.cell)
-  slots.blocks_go_by_first_slots<n>(changes, page.split, slot, slot_of(watch.cell, depth))
+  slots.blocks_go_by_first_slots<n>(breaks, page.split, slot, slot_of(watch.cell, depth))
   prove is_cut_from(inside, watch.region, start, depth) by {
     unfold is_part(inside, region, slot, depth)
   }
@@ -223,7 +223,7 @@ internal proof fn sound_pages_are_divided<T: Owned, n>(
 
   claim page.is_divided(depth)
 
-  if slots.is_clean<n>(page.tile.changes(), page.split, 0, page_levels<n>()) {
+  if slots.is_clean<n>(page.tile.breaks(), page.split, 0, page_levels<n>()) {
     prove every point: Point<n> { identical(page.cell(depth, point), page.tile.at(0)) } by {
       clean_nodes_have_one_value(page, 0, page_levels<n>(), slot_of(point, depth))
     }
