@@ -1,7 +1,7 @@
 import random
 import ./geometry { max_depth }
-import ./node_crossings
-import ./plain { Array, Line }
+import ./model_crossings
+import ./model_array { Array, Line }
 import ./ray { max_coordinate, max_scale }
 import ./regiontree { Grid, Octree, Quadtree, Region }
 import ./samples { SmallDepth, Stroke, painted, same, scattered, some_point }
@@ -113,7 +113,7 @@ test "rays through an octree agree with an array" (
 
 test "every ray between two corners of a small octree's cells agrees with an array" {
   (grid, array) = painted(2, [Stroke<3> { a: [1, 1, 1], b: [2, 3, 1], value: 1 }])
-  corners = plain.cube_points([0; 3], 5)
+  corners = model_array.cube_points([0; 3], 5)
   for start in corners {
     for end in corners { expect_rays_match(grid, array, start, end, 1) }
   }
@@ -157,7 +157,7 @@ fn expect_plain_crossings<n>(seed: Int, depth: Depth) {
   cells = corners + [some_point<n>(edit rng, depth), some_point<n>(edit rng, depth)]
   for _ in 0..20 {
     ray = some_ray(edit rng, cells)
-    var plain_walk = node_crossings.Crossings<Int, n>.new(tree, Cube<n>.root(depth), ray)
+    var plain_walk = model_crossings.Crossings<Int, n>.new(tree, Cube<n>.root(depth), ray)
     for crossing in grid.cast(ray) {
       expected = plain_walk.next() else panic("the plain walk has ended")
       expect crossing.cube == expected.cube and crossing.value == expected.value

@@ -3,8 +3,8 @@ import crc
 import random
 import sim
 import ./geometry { max_depth }
-import ./plain { Array }
-import ./plain_bytes { number, patch_of, save_of, sealed }
+import ./model_array { Array }
+import ./model_bytes { number, patch_of, save_of, sealed }
 import ./regiontree { Fraction, Grid, Octree, Quadtree, Ray, Region, SizeMismatch, WrongGrid }
 import ./samples { message_of, same, scattered, some_box }
 
@@ -534,7 +534,7 @@ fn text_bytes(text: Text) -> List<u8> { copy text.bytes }
 // A checkerboard of 256 bricks, with a text of its own at [0, 0].
 fn board_with(first: Text) -> Quadtree<Text> {
   var board = Quadtree<Text>.new(7, "")
-  for point in plain.cube_points([0, 0], 128) {
+  for point in model_array.cube_points([0, 0], 128) {
     board.set(point, "{(point[0] + point[1]) % 2}", same_text)
   }
 
@@ -627,7 +627,7 @@ fn counted_same(edit calls: Int, a: Int, b: Int) -> Bool {
 fn noise<n>(edit rng: random.Rng, depth: Int) -> Grid<Int, n> {
   var grid = Grid<Int, n>.new(depth, 0)
   kinds = 2 + rng.below(if rng.chance(0.5) { 10 } else { 200 })
-  for point in plain.cube_points([0; n], min(grid.side(), 2 << (6 / n))) {
+  for point in model_array.cube_points([0; n], min(grid.side(), 2 << (6 / n))) {
     grid.set(point, rng.below(kinds), same)
   }
 

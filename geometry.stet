@@ -159,46 +159,9 @@ internal fn Cube.child_index(self, point: Point<n>) -> Int {
   index
 }
 
-// Returns the lowest and the highest of the children that have a cell in `region`.
-internal fn Cube.corner_children(self, region: Region<n>) -> (Int, Int) {
-  proved require @depth > 0, region.overlaps(@region())
-
-  claim every index in 0..1 << n {
-    is_child_between(index, result.0, result.1) == region.overlaps(@child(index).region())
-  }
-
-  (first, last) = (@child_index(region.low), @child_index(region.last_cell()))
-  prove every index in 0..1 << n {
-    is_child_between(index, first, last) == every axis in 0..n {
-      if is_upper(index, axis) {
-        region.high[axis] > @middle(axis)
-      } else {
-        region.low[axis] < @middle(axis)
-      }
-    }
-  } by {
-    between_is_by_axis<n>(index, first, last)
-  }
-
-  (first, last)
-}
-
-// Whether a child is no lower than `first` and no higher than `last`, along every axis.
-internal fn is_child_between(index: Int, first: Int, last: Int) -> Bool {
-  index & first == first and index & last == index
-}
-
 // Whether a child is in its cube's upper half along an axis.
 internal spec fn is_upper(index: Int, axis: Int) -> Bool {
   require axis >= 0
 
   index / (1 << axis) % 2 == 1
-}
-
-proof fn between_is_by_axis<n>(index: Int, first: Int, last: Int) {
-  require 0 <= index < 1 << n, 0 <= first < 1 << n, 0 <= last < 1 << n
-
-  claim is_child_between(index, first, last) == every axis in 0..n {
-    if is_upper(index, axis) { is_upper(last, axis) } else { not is_upper(first, axis) }
-  }
 }

@@ -16,7 +16,7 @@ part proofs/changes, proofs/updates
 part proofs/drafts, proofs/page_unique, proofs/blocks, proofs/visits
 
 import ./geometry { Cube, Depth, Point, Region }
-import ./node { is_equivalence, is_exact }
+import ./equality { is_equivalence, is_exact }
 import ./slots {
   Address, address_of, block_starts, line_between, page_levels, page_side, slot_at, slots_between,
   slot_of, clean_levels, lie_together, lie_alike, offset_in, face_of, first_in, moved_to, place_in,

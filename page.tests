@@ -1,5 +1,5 @@
 import random
-import ./node { Node }
+import ./model_tree { Node }
 import ./samples { same, some_box, some_point }
 
 // Fills the same boxes in a page and in a plain tree of the same size.

@@ -1,10 +1,15 @@
-// A generic function is proved for the types, sizes and functions that it's called with, so this
-// file calls each of them. The package's users can't import it.
+// What's proved of grids, beyond the claims on their own methods. The package's users can't import
+// this file, which has two jobs.
+// - It holds the promises that span several calls or grids, such as `reload`, `catch_up`,
+//   `misapply`, `update_safely`, `times_met` and the lemmas at the end.
+// - A generic function is proved for the types, sizes and functions that it's called with, so this
+//   calls each of them. Those calls also claim to end, and not to panic.
+//
+// The claims on the tests' model are in model_proved.stet, which is imported to have them proved.
 
 import sha256 { sha256_of }
 import ./geometry { Cube }
-import ./node { Node }
-import ./node_crossings { Crossings }
+import ./model_proved
 import ./page
 import ./ray as rays { is_in_range }
 import ./regiontree { Depth, Grid, InvalidRay, Point, Ray, Region }
@@ -374,51 +379,4 @@ spec fn have_same_cells<n>(a: Grid<Int, n>, b: Grid<Int, n>) -> Bool {
   a.depth == b.depth and every point: Point<n> {
     if a.bounds().has(point) { a.cell(point) == b.cell(point) }
   }
-}
-
-// The rest is about the plain tree, which the tests compare grids with.
-
-fn use_tree<n>(depth: Depth, region: Region<n>, value: Int, ray: Ray<n>) -> Bool {
-  cube = Cube<n>.root(depth)
-  var tree = Node<Int, n>.leaf(0)
-  if region.overlaps(cube.region()) { tree.fill(cube, region, value, same_number) }
-  halved = tree.map(cube, number => number / 2, same_number)
-  difference = tree.combine(halved, cube, (a, b) => a -% b, same_number)
-  var crossings = Crossings<Int, n>.new(tree, cube, ray), leaves = 0
-  tree.each_leaf(cube, region, (_, _) => leaves += 1)
-  tree.get(cube, region.low) == value
-    and leaves <= tree.count()
-    and tree.equals(difference, same_number)
-    and crossings.next()?.first_cell() == region.low
-}
-
-pub fn use_plain_quadtree(depth: Depth, region: Region<2>, value: Int, ray: Ray<2>) -> Bool {
-  use_tree(depth, region, value, ray)
-}
-
-pub fn use_plain_octree(depth: Depth, region: Region<3>, value: Int, ray: Ray<3>) -> Bool {
-  use_tree(depth, region, value, ray)
-}
-
-pub proof fn equal_plain_quadtrees_are_identical(a: Node<Int, 2>, b: Node<Int, 2>, cube: Cube<2>) {
-  require a.fits(cube.depth), b.fits(cube.depth)
-  require a.is_collapsed(same_number), b.is_collapsed(same_number)
-
-  claim a.has_same_cells(b, cube, same_number) == identical(a, b)
-
-  node.same_cells_make_same_tree(a, b, cube, same_number)
-  if a.is_same_tree(b, same_number) {
-    node.same_tree_has_same_cells(a, b, cube, same_number)
-    node.same_tree_is_identical(a, b, same_number)
-  }
-}
-
-pub proof fn equal_plain_octrees_are_identical(a: Node<Int, 3>, b: Node<Int, 3>, cube: Cube<3>) {
-  require a.fits(cube.depth), b.fits(cube.depth)
-  require a.is_collapsed(same_number), b.is_collapsed(same_number)
-
-  claim a.has_same_cells(b, cube, same_number) == identical(a, b)
-
-  node.same_cells_make_same_tree(a, b, cube, same_number)
-  if a.is_same_tree(b, same_number) { node.same_tree_is_identical(a, b, same_number) }
 }

@@ -174,59 +174,6 @@ fn Ray.clip(self, span: Span, axis: Int, low: Plane, high: Plane) -> Span? {
   Span { enter: span.enter.max(@time_at(axis, near)), exit: span.exit.min(@time_at(axis, far)) }
 }
 
-// Given a span that the ray spends in a cube, returns the index of the child that it's in first,
-// and the time when it leaves that child or the span ends.
-internal fn Ray.first_child(self, cube: Cube<n>, span: Span) -> (Int, Fraction) {
-  proved require cube.depth > 0, @stays_in(cube, span)
-
-  claim never panics
-  claim 0 <= result.0 < 1 << n
-  claim @stays_in(cube.child(result.0), Span { enter: span.enter, exit: result.1 })
-  claim not span.exit.is_less_than(result.1)
-
-  var index = 0, exit = span.exit
-  for axis in 0..n {
-    invariant 0 <= index < 1 << axis
-    invariant span.enter.is_less_than(exit)
-    invariant every time: Fraction {
-      if Span { enter: span.enter, exit }.has(time) {
-        span.has(time) and every done in 0..axis {
-          @is_above(done, cube.middle(done), time) == geometry.is_upper(index, done)
-        }
-      }
-    }
-
-    (is_upper, until) = @side_of(axis, cube.middle(axis), Span { enter: span.enter, exit })
-    index += Int(is_upper) << axis
-    exit = until
-  }
-
-  (index, exit)
-}
-
-// Returns whether the ray is above a plane as a span begins, and the time when that changes or the
-// span ends.
-fn Ray.side_of(self, axis: Int, plane: Plane, span: Span) -> (Bool, Fraction) {
-  require 0 <= axis < n
-
-  claim if span.has(span.enter) { span.enter.is_less_than(result.1) }
-  claim every time: Fraction {
-    if Span { enter: span.enter, exit: result.1 }.has(time) {
-      span.has(time) and @is_above(axis, plane, time) == result.0
-    }
-  }
-
-  if @direction[axis] == 0 { return (@origin[axis] >= plane * @scale, span.exit) }
-
-  arrival = @time_at(axis, plane)
-  is_rising = @direction[axis] > 0
-  if span.enter.is_less_than(arrival) {
-    (not is_rising, span.exit.min(arrival))
-  } else {
-    (is_rising, span.exit)
-  }
-}
-
 // When the ray leaves a cube that it crosses in a grid, or stops.
 //
 // If it meets several faces at once, their times are equal but have different parts. The one that's
@@ -283,10 +230,10 @@ fn Ray.coordinate_after(self, axis: Int, time: Fraction) -> Int {
 }
 
 // A coordinate where cells meet.
-type Plane = Int where 0 <= it <= 1 << geometry.max_depth
+internal type Plane = Int where 0 <= it <= 1 << geometry.max_depth
 
 // When the ray's line meets a plane across `axis`.
-fn Ray.time_at(self, axis: Int, plane: Plane) -> Fraction {
+internal fn Ray.time_at(self, axis: Int, plane: Plane) -> Fraction {
   require 0 <= axis < n, @direction[axis] != 0
 
   claim every time: Fraction {
@@ -318,13 +265,6 @@ internal spec fn Span.has(self, time: Fraction) -> Bool {
 // The ray has started, and hasn't stopped.
 internal spec fn Ray.is_running(self, time: Fraction) -> Bool {
   Span { enter: Fraction(0), exit: @end }.has(time)
-}
-
-// The span isn't empty, and the ray's line is in the cube for all of it.
-internal spec fn Ray.stays_in(self, cube: Cube<n>, span: Span) -> Bool {
-  span.enter.is_less_than(span.exit) and every time: Fraction {
-    if span.has(time) { @is_in(cube, time) }
-  }
 }
 
 // Whether the ray's line is in a cube just after `time`.

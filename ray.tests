@@ -23,13 +23,6 @@ test "a ray that only touches a corner, or stops or starts on an edge, doesn't c
 test "a ray along an edge is in the square above it" {
   expect Ray.new([0, 0], [1, 0], 1).span_in(square) == span(0, 4)
   expect Ray.new([0, 4], [1, 0], 1).span_in(square) is none
-  expect Ray.new([0, 2], [1, 0], 1).first_child(square, span(0, 4)) == (2, Fraction(2))
-}
-
-test "a ray through the center goes straight to the opposite child" {
-  diagonal = Ray.new([4, 0], [-1, 1], 1)
-  expect diagonal.first_child(square, span(0, 4)) == (1, Fraction(2))
-  expect diagonal.first_child(square, span(2, 4)) == (2, Fraction(4))
 }
 
 test "a ray that's out of range is refused" {

@@ -7,7 +7,7 @@ import ./crossings
 import ./format { is_form_of }
 import ./fraction
 import ./geometry
-import ./node { is_equivalence, is_exact }
+import ./equality { is_equivalence, is_exact }
 import ./outline { Fingerprint, Outline, outline_of, patch_between }
 import ./page { Tally }
 import ./ray as rays

@@ -1,7 +1,7 @@
 import random
 import sim
-import ./node { Node }
-import ./plain { Array }
+import ./model_tree { Node }
+import ./model_array { Array }
 import ./samples { SmallDepth, Stroke, Value, message_of, painted, same, scattered, some_box }
 
 // The grid has the array's cells, in the smallest tree that can hold them, and that's the tree that
@@ -293,7 +293,7 @@ fn expect_blocks_match<n>(depth: Int, strokes: [Stroke<n>], window: Stroke<n>) {
   region = window.region(array.side)
   var expected = Map<(Point<n>, Int), Int>()
   for point in array.points() {
-    if plain.is_in_box(point, region.low, region.high) {
+    if model_array.is_in_box(point, region.low, region.high) {
       expected[array.block_around(point)] = array.get(point)
     }
   }
@@ -428,7 +428,7 @@ fn expect_sets_match<n>(seed: Int, depth: Int) {
   side = min(grid.side(), 1 << (6 / n))
   window = Cube.around(samples.some_point<n>(edit rng, depth), side.trailing_zeros())
   for kinds in [1 + rng.below(3), 1 + rng.below(12), 1] {
-    var points = plain.cube_points(window.corner, side)
+    var points = model_array.cube_points(window.corner, side)
     if rng.chance(0.5) { rng.shuffle(edit points) }
     lowest = rng.below(2)
     for point in points {
@@ -467,7 +467,7 @@ test "a function that tells apart more values than the grid's test gets what a c
   tens = grid.map(value => value / 10, same)
   sums = grid.combine(tens, (value, ten) => value + ten, same)
   var rebuilt = [Quadtree<Int>.new(grid.depth, -1); 2]
-  for point in plain.cube_points([0, 0], grid.side()) {
+  for point in model_array.cube_points([0, 0], grid.side()) {
     value = grid.get(point) else panic("it's in the grid")
     expect tens.get(point) == value / 10 and sums.get(point) == value + value / 10
     rebuilt[0].set(point, value / 10, same)
@@ -508,7 +508,7 @@ fn sown(depth: Int, crops: [(Point<2>, Text)]) -> Quadtree<Text> {
 test "the order of two edits doesn't change a grid, even if its test ignores case" {
   a = sown(4, [([8, 0], "OATS"), ([0, 8], "oats")])
   b = sown(4, [([0, 8], "oats"), ([8, 0], "OATS")])
-  expect plain.cube_points([0, 0], 16).all(point => a.get(point) == b.get(point))
+  expect model_array.cube_points([0, 0], 16).all(point => a.get(point) == b.get(point))
   expect a == b and Set.of([a, b]).size == 1
 }
 
@@ -612,7 +612,7 @@ test "a line costs nothing where its cells already have the value" {
 // Makes a grid from its cells, with x changing fastest.
 fn grid_of<n>(depth: Int, cells: [Int]) -> Grid<Int, n> {
   var grid = Grid<Int, n>.new(depth, 0)
-  for at, point in plain.cube_points([0; n], grid.side()) { grid.set(point, cells[at], same) }
+  for at, point in model_array.cube_points([0; n], grid.side()) { grid.set(point, cells[at], same) }
   grid
 }
 
@@ -793,7 +793,7 @@ test "an update fails as its first block in Z order does, and changes nothing" (
 // The function tells apart values that the test doesn't, so it has to get what a cell holds.
 fn expect_loose_updates_match<n>(seed: Int, depth: Int) {
   var rng = random.new(seed), grid = loosely_edited<n>(edit rng, depth)
-  points = plain.cube_points([0; n], grid.side())
+  points = model_array.cube_points([0; n], grid.side())
   for _ in 0..3 {
     (before, region) = (copy grid, box_near(edit rng, grid, [rng.choice(points) else [0; n]]))
     kinds = 1 + rng.below(10)
@@ -894,7 +894,7 @@ fn make_edit<n>(
 test "editing a far cell neither copies nor compares a long text at a round place" {
   var grid = Quadtree<Text>.new(each(11, 20), "")
   quarter = grid.side() / 4
-  for at, square in plain.cube_points([0, 0], 4) {
+  for at, square in model_array.cube_points([0, 0], 4) {
     corner = [square[0] * quarter, square[1] * quarter]
     grid.fill(Cube.around(corner, grid.depth - 2).region(), "square {at}", same_name)
   }

@@ -3,7 +3,7 @@
 part proofs/root, proofs/root_unique, proofs/root_blocks
 
 import ./geometry { Cube, Depth, Point, Region }
-import ./node { is_equivalence, is_exact }
+import ./equality { is_equivalence, is_exact }
 import ./page { Page, Tally, Watch, begins, has_offset, is_within, reaches }
 import ./slots {
   address_of, face_of, lie_alike, offset_in, page_levels, slot_of, top_slot_depth, top_slots,

@@ -2,8 +2,8 @@
 
 import random
 import ./geometry { Cube }
-import ./node { Node }
-import ./plain { Array }
+import ./model_tree { Node }
+import ./model_array { Array }
 import ./regiontree { Grid, Point, Region }
 
 pub type SmallDepth = Int where 0 <= it <= 3

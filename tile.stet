@@ -7,7 +7,7 @@
 
 part proofs/tile, proofs/tile_unique
 
-import ./node { is_equivalence, is_exact }
+import ./equality { is_equivalence, is_exact }
 
 internal type Slot = Int where 0 <= it < 64
 

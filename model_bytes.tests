@@ -3,7 +3,7 @@
 
 import crc
 import sha256
-import ./plain { Array, cube_points }
+import ./model_array { Array, cube_points }
 
 // Writes a number in as few bytes as it takes, or pads it to `size`.
 pub fn number(value: Int, size: Int = 1) -> List<u8> {

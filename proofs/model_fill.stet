@@ -1,6 +1,6 @@
-// The step of a fill from a cube's children to the cube.
+// The step of the plain tree's fill from a cube's children to the cube.
 
-part of node
+part of model_tree
 
 proof fn filling_children_fills_parent<T: Owned, n>(
   before: Node<T, n>,
@@ -27,5 +27,13 @@ proof fn filling_children_fills_parent<T: Owned, n>(
   } by {
     index = cube.child_index(point)
     prove cube.child(index).has(point)
+  }
+}
+
+proof fn between_is_by_axis<n>(index: Int, first: Int, last: Int) {
+  require 0 <= index < 1 << n, 0 <= first < 1 << n, 0 <= last < 1 << n
+
+  claim is_child_between(index, first, last) == every axis in 0..n {
+    if is_upper(index, axis) { is_upper(last, axis) } else { not is_upper(first, axis) }
   }
 }

@@ -1,6 +1,6 @@
-// Why a grid's cells leave only one choice of collapsed tree.
+// Why a grid's cells leave only one choice of collapsed plain tree.
 
-part of node
+part of model_tree
 
 internal proof fn same_tree_has_same_cells<T: Owned, n>(
   a: Node<T, n>,

@@ -1,9 +1,12 @@
-// The plain version of the tree, with a value for each node. Grids are stored as pages, which are
-// tested against this. A node doesn't store where it is, so each walk carries the node's cube.
+// A model for the tests, which no grid runs: the plain tree, with a value for each node. Grids are
+// stored as pages, which are compared with this.
+//
+// A node doesn't store where it is, so each walk carries the node's cube.
 
-part proofs/fill, proofs/unique
+part proofs/model_fill, proofs/model_unique
 
-import ./geometry { Cube, Point, Region }
+import ./equality { is_equivalence, is_exact }
+import ./geometry { Cube, Point, Region, is_upper }
 
 internal type Node<T: Owned, n> = leaf(T) | split(Children<T, n>)
 
@@ -57,7 +60,7 @@ internal fn Node.fill<T: Owned + Copy, n>(
   if edit self is :split(children) {
     spec before = children
     prove every i in 0..1 << n { identical(before[i], (old self).child(i)) }
-    (first, last) = cube.corner_children(region)
+    (first, last) = corner_children(cube, region)
     for index in 0..1 << n {
       // The children that are left are untouched, and those that are done are filled.
       invariant every i in index..1 << n { identical(children[i], before[i]) }
@@ -70,7 +73,7 @@ internal fn Node.fill<T: Owned + Copy, n>(
         if before[i].is_collapsed(same) { children[i].is_collapsed(same) }
       }
 
-      if not geometry.is_child_between(index, first, last) { continue }
+      if not is_child_between(index, first, last) { continue }
 
       // allow(deep-input): each call halves the cube, so there are at most 40 levels.
       children[index].fill(cube.child(index), region, value, same)
@@ -79,6 +82,35 @@ internal fn Node.fill<T: Owned + Copy, n>(
 
   proof filling_children_fills_parent(old self, self, cube, region, value, same)
   @collapse(same)
+}
+
+// Returns the lowest and the highest of a cube's children that have a cell in `region`.
+fn corner_children<n>(cube: Cube<n>, region: Region<n>) -> (Int, Int) {
+  proved require cube.depth > 0, region.overlaps(cube.region())
+
+  claim every index in 0..1 << n {
+    is_child_between(index, result.0, result.1) == region.overlaps(cube.child(index).region())
+  }
+
+  (first, last) = (cube.child_index(region.low), cube.child_index(region.last_cell()))
+  prove every index in 0..1 << n {
+    is_child_between(index, first, last) == every axis in 0..n {
+      if is_upper(index, axis) {
+        region.high[axis] > cube.middle(axis)
+      } else {
+        region.low[axis] < cube.middle(axis)
+      }
+    }
+  } by {
+    between_is_by_axis<n>(index, first, last)
+  }
+
+  (first, last)
+}
+
+// Whether a child is no lower than `first` and no higher than `last`, along every axis.
+fn is_child_between(index: Int, first: Int, last: Int) -> Bool {
+  index & first == first and index & last == index
 }
 
 // Returns a tree that has `convert` of each value. Leaves that become the same are collapsed.
@@ -307,27 +339,5 @@ internal spec fn Node.has_same_cells(
 
   every point: Point<n> {
     if cube.has(point) { same(@cell(cube, point), other.cell(cube, point)) }
-  }
-}
-
-// What an equality test has to obey: it's reflexive, symmetric and transitive.
-pub spec fn is_equivalence<T>(same: fn(T, T) -> Bool) -> Bool {
-  (every a: T { same(a, a) })
-    and (every a: T {
-      every b: T { same(a, b) == same(b, a) }
-    })
-    and every a: T {
-      every b: T {
-        every c: T {
-          if same(a, b) and same(b, c) { same(a, c) }
-        }
-      }
-    }
-}
-
-// A test that tells all values apart, as `==` does for integers.
-pub spec fn is_exact<T>(same: fn(T, T) -> Bool) -> Bool {
-  every a: T {
-    every b: T { same(a, b) == identical(a, b) }
   }
 }

@@ -1,10 +1,10 @@
-// Follows a ray through a plain tree, one block at a time. This is the plain version of
-// crossings.stet, which is tested against it.
+// A model for the tests, which no grid runs. It follows a ray through a plain tree, one block at a
+// time, and crossings.stet is compared with it.
 
 import ./fraction { Fraction }
 import ./geometry { Cube, Point }
-import ./node { Node }
-import ./ray { Ray, Span }
+import ./model_tree { Node }
+import ./ray as rays { Plane, Ray, Span }
 
 // A block that a ray is in from the time `enter` until the time `exit`, which is later.
 internal type Crossing<T: Owned, n> {
@@ -14,13 +14,13 @@ internal type Crossing<T: Owned, n> {
   internal readonly exit: Fraction,
   ray: Ray<n>,
 }
-  claim @ray.stays_in(@cube, Span { enter: @enter, exit: @exit })
+  claim stays_in(@ray, @cube, Span { enter: @enter, exit: @exit })
 
 // The first of the block's cells that the ray crosses.
 internal fn Crossing.first_cell(self) -> Point<n> {
   claim @cube.has(result)
 
-  proof ray.cubes_are_in_largest_grid(@ray, @cube, @enter)
+  proof rays.cubes_are_in_largest_grid(@ray, @cube, @enter)
   @ray.cell_after(@enter)
 }
 
@@ -94,7 +94,7 @@ internal fn Crossings.next(edit self) -> Crossing<T, n>? {
         return crossing
       }
       :split(children) => {
-        (index, exit) = @ray.first_child(visit.cube, Span { enter: @now, exit: visit.exit })
+        (index, exit) = first_child(@ray, visit.cube, Span { enter: @now, exit: visit.exit })
 
         // The parent is only needed again if the ray goes on into another of its children.
         if exit.is_less_than(visit.exit) { @path.push(visit) }
@@ -104,7 +104,67 @@ internal fn Crossings.next(edit self) -> Crossing<T, n>? {
   }
 }
 
+// Given a span that a ray spends in a cube, returns the index of the child that it's in first,
+// and the time when it leaves that child or the span ends.
+fn first_child<n>(ray: Ray<n>, cube: Cube<n>, span: Span) -> (Int, Fraction) {
+  proved require cube.depth > 0, stays_in(ray, cube, span)
+
+  claim never panics
+  claim 0 <= result.0 < 1 << n
+  claim stays_in(ray, cube.child(result.0), Span { enter: span.enter, exit: result.1 })
+  claim not span.exit.is_less_than(result.1)
+
+  var index = 0, exit = span.exit
+  for axis in 0..n {
+    invariant 0 <= index < 1 << axis
+    invariant span.enter.is_less_than(exit)
+    invariant every time: Fraction {
+      if Span { enter: span.enter, exit }.has(time) {
+        span.has(time) and every done in 0..axis {
+          ray.is_above(done, cube.middle(done), time) == geometry.is_upper(index, done)
+        }
+      }
+    }
+
+    (is_upper, until) = side_of(ray, axis, cube.middle(axis), Span { enter: span.enter, exit })
+    index += Int(is_upper) << axis
+    exit = until
+  }
+
+  (index, exit)
+}
+
+// Returns whether a ray is above a plane as a span begins, and the time when that changes or the
+// span ends.
+fn side_of<n>(ray: Ray<n>, axis: Int, plane: Plane, span: Span) -> (Bool, Fraction) {
+  require 0 <= axis < n
+
+  claim if span.has(span.enter) { span.enter.is_less_than(result.1) }
+  claim every time: Fraction {
+    if Span { enter: span.enter, exit: result.1 }.has(time) {
+      span.has(time) and ray.is_above(axis, plane, time) == result.0
+    }
+  }
+
+  if ray.direction[axis] == 0 { return (ray.origin[axis] >= plane * ray.scale, span.exit) }
+
+  arrival = ray.time_at(axis, plane)
+  is_rising = ray.direction[axis] > 0
+  if span.enter.is_less_than(arrival) {
+    (not is_rising, span.exit.min(arrival))
+  } else {
+    (is_rising, span.exit)
+  }
+}
+
 // The claims are written in terms of these definitions.
+
+// The span isn't empty, and the ray's line is in the cube for all of it.
+spec fn stays_in<n>(ray: Ray<n>, cube: Cube<n>, span: Span) -> Bool {
+  span.enter.is_less_than(span.exit) and every time: Fraction {
+    if span.has(time) { ray.is_in(cube, time) }
+  }
+}
 
 // The walk is of this tree and this ray, and has just the time that the ray spends in the cube
 // left.
@@ -119,7 +179,7 @@ internal spec fn Crossings.is_start_of(self, node: Node<T, n>, cube: Cube<n>, ra
 }
 
 spec fn Visit.is_current(self, ray: Ray<n>, now: Fraction) -> Bool {
-  ray.stays_in(@cube, Span { enter: now, exit: @exit })
+  stays_in(ray, @cube, Span { enter: now, exit: @exit })
 }
 
 // Each of this node's cells is in the root's cube, and has the same value there.
