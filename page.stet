@@ -15,13 +15,14 @@ part proofs/set
 part proofs/changes, proofs/updates
 part proofs/drafts, proofs/page_unique, proofs/blocks, proofs/visits
 
-import ./geometry { Cube, Depth, Point, Region }
 import ./equality { is_equivalence, is_exact }
+import ./geometry { Cube, Depth, Point, Region }
 import ./slots {
-  Address, address_of, block_starts, line_between, page_levels, page_side, slot_at, slots_between,
-  slot_of, clean_levels, lie_together, lie_alike, offset_in, face_of, first_in, moved_to, place_in,
+  Address, Slot, address_of, all_slots, block_starts, clean_levels, face_of, first_in, has_slot,
+  lie_alike, lie_together, line_between, moved_to, offset_in, only, page_levels, page_side,
+  place_in, slot_at, slot_of, slots_below, slots_between, slots_in,
 }
-import ./tile { Builder, Slot, Tile, all_slots, slots_in, has_slot, is_updated, only, slots_below }
+import ./tile { Builder, Tile, is_updated }
 
 // `tile` has the value of each slot's first cell. The slots in `split` have other values too, and
 // each has a child. A child whose slots are single cells needs only a tile, and is called a brick.

@@ -6,8 +6,7 @@ part proofs/path
 import ./geometry { Depth, Point, max_depth }
 import ./page as pages { Page }
 import ./root { Root, is_in_grid }
-import ./slots { block_levels, lie_together, page_levels, page_side, slot_at }
-import ./tile { has_slot }
+import ./slots { block_levels, has_slot, lie_together, page_levels, page_side, slot_at }
 
 // `pages` has the pages around the last cell, by their heights. The one at `height` is also around
 // `cell`, so the search for that begins there. Bricks aren't in it, and `brick_side` is 1 if the

@@ -4,10 +4,10 @@
 pub module
 
 import ./crossings
+import ./equality { is_equivalence, is_exact }
 import ./format { is_form_of }
 import ./fraction
 import ./geometry
-import ./equality { is_equivalence, is_exact }
 import ./outline { Fingerprint, Outline, outline_of, patch_between }
 import ./page { Tally }
 import ./ray as rays

@@ -2,13 +2,14 @@
 
 part proofs/root, proofs/root_unique, proofs/root_blocks
 
-import ./geometry { Cube, Depth, Point, Region }
 import ./equality { is_equivalence, is_exact }
+import ./geometry { Cube, Depth, Point, Region }
 import ./page { Page, Tally, Watch, begins, has_offset, is_within, reaches }
 import ./slots {
-  address_of, face_of, lie_alike, offset_in, page_levels, slot_of, top_slot_depth, top_slots,
+  Slot, address_of, face_of, has_slot, lie_alike, offset_in, page_levels, slot_of, top_slot_depth,
+  top_slots,
 }
-import ./tile { Slot, has_slot, is_updated }
+import ./tile { is_updated }
 
 // A uniform grid has no pages. Otherwise this has the depth of the top page's slots, and that page.
 internal type Root<T: Owned, n> = whole(T) | paged(Depth, Page<T, n>)

@@ -1,11 +1,50 @@
-// Where a page's slots lie in space. A page stands for several levels of the tree, which divide its
-// cube into 64: 8 by 8 in a quadtree, and 4 by 4 by 4 in an octree. Slots are numbered in Z order,
-// so the slots of any node within a page are a run of bits.
+// A page's slots, and where they lie in space. A page stands for several levels of the tree, which
+// divide its cube into 64: 8 by 8 in a quadtree, and 4 by 4 by 4 in an octree.
+//
+// A set of slots is a mask, with a bit for each. Slots are numbered in Z order, so the slots of any
+// node within a page are a run of bits.
 
-part proofs/slots, proofs/offsets, proofs/nodes, proofs/runs, proofs/corners
+part proofs/masks, proofs/slots, proofs/offsets, proofs/nodes, proofs/runs, proofs/corners
 
 import ./geometry { Depth, Point }
-import ./tile { Slot, all_slots, slots_in, has_slot, only }
+
+internal type Slot = Int where 0 <= it < 64
+
+internal const all_slots = u64.max_value()
+
+internal fn only(slot: Slot) -> u64 { u64(1) << slot }
+internal fn slots_below(slot: Slot) -> u64 { only(slot) - 1 }
+internal fn has_slot(slots: u64, slot: Slot) -> Bool { (slots >> slot) & 1 != 0 }
+
+// Goes through the slots of a mask, lowest first.
+internal inline fn slots_in(mask: u64) -> Slots { Slots { rest: mask, mask: proof_only(mask) } }
+
+internal type Slots { internal readonly rest: u64, mask: ProofOnly<u64> }
+  claim every slot in 0..64 {
+    has_slot(@rest, slot) == (has_slot(@mask, slot) and slot >= @rest.trailing_zeros())
+  }
+
+// The slot that comes next, or 64 at the end.
+internal spec fn Slots.at(self) -> Int { @rest.trailing_zeros() }
+
+pub Slots is Iterator {
+  inline fn next(edit self) -> Slot? {
+    claim @mask == old @mask and @rest == old @rest & (old @rest -% 1)
+    claim if result is some(slot) {
+      slot == (old self).at()
+        and slot < @at()
+        and has_slot(@mask, slot)
+        and every other in slot + 1..@at() { not has_slot(@mask, other) }
+    } else {
+      @at() == 64 and (old self).at() == 64
+    }
+
+    if @rest == 0 { return none }
+    slot = @rest.trailing_zeros()
+    @rest &= @rest - 1
+    slot
+  }
+}
 
 // How many levels of the tree a page stands for.
 internal inline fn page_levels<n>() -> Int { 6 / n }

@@ -1,5 +1,4 @@
-// A row of 64 values, which is mostly kept as a few distinct values and three words of bits. Sets
-// of its slots are masks, with a bit for each.
+// A row of 64 values, which is mostly kept as a few distinct values and three words of bits.
 //
 // The same values always make the same tile, so tiles can be compared and hashed field by field.
 //
@@ -8,10 +7,7 @@
 part proofs/tile, proofs/tile_unique
 
 import ./equality { is_equivalence, is_exact }
-
-internal type Slot = Int where 0 <= it < 64
-
-internal const all_slots = u64.max_value()
+import ./slots { Slot, all_slots, has_slot, only, slots_below, slots_in }
 
 // With three planes and a tag, that many one-byte values make 32 bytes.
 const palette_size = 7
@@ -26,40 +22,6 @@ internal type Tile<T: Owned> = few(Planes, [T; palette_size]) | many(Box<Spread<
 // A break is a slot whose value isn't the same as the one before. A run of slots between two
 // breaks has the value of its start throughout, even if `same` is loose.
 data Spread<T: Owned> { breaks: u64, values: [T; 64] }
-
-internal fn only(slot: Slot) -> u64 { u64(1) << slot }
-internal fn slots_below(slot: Slot) -> u64 { only(slot) - 1 }
-internal fn has_slot(slots: u64, slot: Slot) -> Bool { (slots >> slot) & 1 != 0 }
-
-// Goes through the slots of a mask, lowest first.
-internal inline fn slots_in(mask: u64) -> Slots { Slots { rest: mask, mask: proof_only(mask) } }
-
-internal type Slots { internal readonly rest: u64, mask: ProofOnly<u64> }
-  claim every slot in 0..64 {
-    has_slot(@rest, slot) == (has_slot(@mask, slot) and slot >= @rest.trailing_zeros())
-  }
-
-// The slot that comes next, or 64 at the end.
-internal spec fn Slots.at(self) -> Int { @rest.trailing_zeros() }
-
-pub Slots is Iterator {
-  inline fn next(edit self) -> Slot? {
-    claim @mask == old @mask and @rest == old @rest & (old @rest -% 1)
-    claim if result is some(slot) {
-      slot == (old self).at()
-        and slot < @at()
-        and has_slot(@mask, slot)
-        and every other in slot + 1..@at() { not has_slot(@mask, other) }
-    } else {
-      @at() == 64 and (old self).at() == 64
-    }
-
-    if @rest == 0 { return none }
-    slot = @rest.trailing_zeros()
-    @rest &= @rest - 1
-    slot
-  }
-}
 
 inline fn position_of(planes: Planes, slot: Slot) -> Int {
   claim result == position_in(planes, slot)

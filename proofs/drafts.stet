@@ -169,10 +169,10 @@ proof fn taking_keeps_turns(wanted: u64, left: u64, unpainted: u64) {
     has_slot(left ^ ready, slot) == (has_slot(left, slot) and slot >= unpainted.trailing_zeros())
   }
 
-  tile.masks_begin_at_lowest(ready)
-  tile.masks_begin_at_lowest(left ^ ready)
-  tile.masks_begin_at_lowest(left)
-  tile.masks_begin_at_lowest(unpainted)
+  slots.masks_begin_at_lowest(ready)
+  slots.masks_begin_at_lowest(left ^ ready)
+  slots.masks_begin_at_lowest(left)
+  slots.masks_begin_at_lowest(unpainted)
   unfold is_in_turn(wanted, ready, left ^ ready, unpainted)
 }
 
@@ -323,8 +323,8 @@ proof fn pushing_keeps_turns(wanted: u64, ready: u64, left: u64, unpainted: u64,
     has_slot(rest, other) == (other != slot and has_slot(ready, other))
   }
 
-  tile.masks_begin_at_lowest(ready)
-  tile.masks_begin_at_lowest(rest)
+  slots.masks_begin_at_lowest(ready)
+  slots.masks_begin_at_lowest(rest)
   unfold is_in_turn(wanted, rest, left, unpainted)
 }
 

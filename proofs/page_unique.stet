@@ -21,7 +21,7 @@ proof fn same_values_make_same_breaks<T: Owned>(a: Tile<T>, b: Tile<T>, same: fn
     unfold has_same_values(a, b, same)
     tile.breaks_are_between_values(a, same)
     tile.breaks_are_between_values(b, same)
-    tile.same_slots_make_same_mask(a.breaks(), b.breaks())
+    slots.same_slots_make_same_mask(a.breaks(), b.breaks())
   }
 }
 
@@ -114,7 +114,7 @@ internal proof fn pages_of_one_value_are_uniform<T: Owned, n>(
     }
   }
 
-  tile.same_slots_make_same_mask(page.split, 0)
+  slots.same_slots_make_same_mask(page.split, 0)
   prove every slot in 0..64 { same(page.tile.at(slot), value) } by {
     tiles_have_first_cells(page, depth, first_in<n>(slot, depth), same)
   }
@@ -311,7 +311,7 @@ proof fn same_slots_make_same_parts<T: Owned, n>(
     find_child(b, depth, slot)
   }
 
-  tile.same_slots_make_same_mask(a.split, b.split)
+  slots.same_slots_make_same_mask(a.split, b.split)
   unfold has_same_values(a.tile, b.tile, same)
   prove every at in 0..a.bricks.size { has_same_values(a.bricks[at], b.bricks[at], same) } by {
     find_child(a, depth, slot_ranked(a.split, at, 64))

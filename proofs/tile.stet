@@ -418,12 +418,6 @@ proof fn same_values_keep_form<T: Owned>(
   claim if is_crowded(before.values, 0, same) { is_crowded(after.values, 0, same) }
 }
 
-internal proof fn masks_begin_at_lowest(mask: u64) {
-  claim (mask == 0) == (mask.trailing_zeros() == 64)
-  claim mask == 0 or has_slot(mask, mask.trailing_zeros())
-  claim every slot in 0..mask.trailing_zeros() { not has_slot(mask, slot) }
-}
-
 internal proof fn new_builders_have_one_value<T: Owned>(
   builder: Builder<T>,
   value: T,

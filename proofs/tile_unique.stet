@@ -117,12 +117,6 @@ proof fn breaks_are_between_positions(planes: Planes, slot: Slot) {
   unfold position_in(planes, slot - 1)
 }
 
-internal proof fn same_slots_make_same_mask(a: u64, b: u64) {
-  require every slot in 0..64 { has_slot(a, slot) == has_slot(b, slot) }
-
-  claim a == b
-}
-
 // If `same` tells all values apart, canonical tiles with the same values can't differ in any way.
 internal proof fn same_values_make_identical_tiles<T: Owned>(
   a: Tile<T>,
@@ -152,7 +146,7 @@ internal proof fn same_values_make_identical_tiles<T: Owned>(
 
   if a is :many(ours) and b is :many(theirs) {
     prove every slot in 0..64 { same(ours.values[slot], theirs.values[slot]) }
-    same_slots_make_same_mask(ours.breaks, theirs.breaks)
+    slots.same_slots_make_same_mask(ours.breaks, theirs.breaks)
   }
 }
 
@@ -214,7 +208,7 @@ proof fn same_groups_make_same_planes(a: Planes, b: Planes) {
       unfold position_in(b, slot)
     }
 
-    same_slots_make_same_mask(a[k], b[k])
+    slots.same_slots_make_same_mask(a[k], b[k])
   }
 }
 
