@@ -2,7 +2,7 @@
 
 part of page
 
-// A grid may not fill its top page. The slots outside it then have the value of slot 0.
+// Gives the value of slot 0 to the slots of a top page that aren't `inside` the grid.
 internal fn Page.pad<T: Owned + Copy, n>(edit self, inside: u64, same: fn(T, T) -> Bool) {
   proved require @tile.is_in_order()
 
@@ -11,7 +11,12 @@ internal fn Page.pad<T: Owned + Copy, n>(edit self, inside: u64, same: fn(T, T) 
   if inside != all_slots { @tile.paint(~inside, copy @tile.first(), same) }
 }
 
-// Pads a page again after an edit of a box, if that may have painted its tile.
+// Pads a top page again after an edit of a box. Padding copies and compares the value of slot 0,
+// which may be large and far away. So this does nothing unless the box has a slot's first cell. No
+// other edit paints the tile, which is then still padded.
+//
+// It isn't marked inline, since in a caller's loop over `set` it would take registers from the
+// quick path. That made setting cell after cell about 5% slower.
 internal fn Page.pad_after<T: Owned + Copy, n>(
   edit self,
   depth: Depth,

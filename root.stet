@@ -12,6 +12,7 @@ import ./slots {
 import ./tile { is_updated }
 
 // A uniform grid has no pages. Otherwise this has the depth of the top page's slots, and that page.
+// The grid may not fill it, and is then padded: the slots outside it have the value of slot 0.
 internal type Root<T: Owned, n> = whole(T) | paged(Depth, Page<T, n>)
 
 fn root_of<T: Owned + Copy, n>(
@@ -28,10 +29,41 @@ fn root_of<T: Owned + Copy, n>(
     if is_in_grid(point, depth) { same(result.cell(point), (old top).cell(top_depth, point)) }
   }
 
-  top.pad(top_slots<n>(depth), same)
-  proof padding_keeps_cells(old top, top, depth, same)
+  var root = Root<T, n>.paged(top_slot_depth<n>(depth), top)
+  root.settle(depth, none, same)
+  root
+}
+
+// Gives the tree its one form, by padding its top page, and dropping that if it's uniform. `edited`
+// is the box that has just been edited, or none if the page is new.
+inline fn Root.settle<T: Owned + Copy, n>(
+  edit self,
+  depth: Depth,
+  edited: Region<n>?,
+  same: fn(T, T) -> Bool,
+) {
+  proved require @fits(depth), if edited is some(region) { is_within(region, depth) }
+
+  claim @fits(depth)
+  claim if old self is :paged(_, top) and is_ready_to_settle(top, depth, edited, same) {
+    @is_collapsed(depth, same) and @has_same_cells(old self, depth, same)
+  }
+
+  :paged(_, top) = edit self else return
+  spec before = top
+  proof top_pages_hold_grid<n>(depth)
+  if edited is some(region) {
+    top.pad_after(top_slot_depth<n>(depth), region, top_slots<n>(depth), same)
+  } else {
+    top.pad(top_slots<n>(depth), same)
+  }
+
+  proof if top.is_padding_of(before, top_slots<n>(depth), same) {
+    padding_keeps_cells(before, top, depth, same)
+  }
+
   proof uniform_tops_are_whole(top, depth)
-  if top.is_uniform() { :whole(top.tile.first()) } else { :paged(top_slot_depth<n>(depth), top) }
+  if top.is_uniform() { self = :whole(copy top.tile.first()) }
 }
 
 internal inline fn Root.get(self, point: Point<n>) -> read T {
@@ -72,25 +104,7 @@ internal fn Root.fill<T: Owned + Copy, n>(
   }
 
   :paged(_, top) = edit self else return
-  fill_top(edit top, depth, region, value, same)
-  proof uniform_tops_are_whole(top, depth)
-  if top.is_uniform() { self = :whole(copy top.tile.first()) }
-}
-
-inline fn fill_top<T: Owned + Copy, n>(
-  edit top: Page<T, n>,
-  depth: Depth,
-  region: Region<n>,
-  value: T,
-  same: fn(T, T) -> Bool,
-) {
-  proved require top_fits(top, depth), is_within(region, depth)
-
-  claim top_fits(top, depth)
-  claim if is_canonical_top(old top, depth, same) {
-    is_top_filled(top, old top, depth, region, value, same)
-  }
-
+  spec before = top
   top_depth = top_slot_depth<n>(depth)
   proof top_pages_hold_grid<n>(depth)
   if top_depth > 0 and page.line_of(region) is some(line) {
@@ -100,9 +114,8 @@ inline fn fill_top<T: Owned + Copy, n>(
     top.fill(top_depth, region, value, same)
   }
 
-  spec filled = top
-  top.pad_after(top_depth, region, top_slots<n>(depth), same)
-  proof padding_finishes_fill(old top, filled, top, depth, region, value, same)
+  proof filling_top_fills_grid(before, top, depth, region, value, same)
+  @settle(depth, region, same)
 }
 
 // Gives `value` to a cell that's in the grid.
@@ -147,11 +160,8 @@ fn Root.set_slowly<T: Owned + Copy, n>(
   if edit self is :paged(top_depth, top) {
     spec before = top
     _ = top.set(top_depth, point, value, same)
-    spec filled = top
-    top.pad_after(top_depth, region, top_slots<n>(depth), same)
-    proof padding_finishes_fill(before, filled, top, depth, region, value, same)
-    proof uniform_tops_are_whole(top, depth)
-    if top.is_uniform() { self = :whole(copy top.tile.first()) }
+    proof filling_top_fills_grid(before, top, depth, region, value, same)
+    @settle(depth, region, same)
   } else {
     @fill(depth, region, value, same)
   }
@@ -187,11 +197,8 @@ internal fn Root.update<T: Owned + Copy, n, E>(
       spec before = top
       changes = top.plan_changes(top_depth, region, convert, same)
       top.make_changes(top_depth, changes, same)
-      spec changed = top
-      top.pad_after(top_depth, region, top_slots<n>(depth), same)
-      proof padding_finishes_update(before, changed, top, changes, depth, region, convert, same)
-      proof uniform_tops_are_whole(top, depth)
-      if top.is_uniform() { self = :whole(copy top.tile.first()) }
+      proof updating_top_updates_grid(before, top, changes, depth, region, convert, same)
+      @settle(depth, region, same)
     }
   }
 }
@@ -365,6 +372,19 @@ spec fn is_padded<T: Owned, n>(top: Page<T, n>, depth: Depth, same: fn(T, T) -> 
   every slot in 0..64 {
     has_slot(top_slots<n>(depth), slot) or same(top.tile.at(slot), top.tile.at(0))
   }
+}
+
+// A top page that only has to be settled. An edit leaves it padded, unless its box has the grid's
+// first cell.
+spec fn is_ready_to_settle<T: Owned, n>(
+  top: Page<T, n>,
+  depth: Depth,
+  edited: Region<n>?,
+  same: fn(T, T) -> Bool,
+) -> Bool {
+  top_depth = top_slot_depth<n>(depth)
+  top.is_canonical(top_depth, same)
+    and if edited is some(region) { begins(region, 0, top_depth) or is_padded(top, depth, same) }
 }
 
 internal spec fn is_in_grid<n>(point: Point<n>, depth: Depth) -> Bool {

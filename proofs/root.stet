@@ -100,18 +100,6 @@ proof fn uniform_tops_are_whole<T: Owned, n>(top: Page<T, n>, depth: Depth) {
   page.uniform_pages_have_one_value(top, top_slot_depth<n>(depth))
 }
 
-// What `pad_after` leaves. It has no work to do if the box doesn't have the grid's first cell.
-spec fn is_padded_after<T: Owned, n>(
-  after: Page<T, n>,
-  edited: Page<T, n>,
-  depth: Depth,
-  region: Region<n>,
-  same: fn(T, T) -> Bool,
-) -> Bool {
-  after.is_padding_of(edited, top_slots<n>(depth), same)
-    or (identical(after, edited) and not begins(region, 0, top_slot_depth<n>(depth)))
-}
-
 proof fn padding_keeps_cells<T: Owned, n>(
   before: Page<T, n>,
   after: Page<T, n>,
@@ -142,29 +130,9 @@ proof fn padding_keeps_cells<T: Owned, n>(
   page.same_lists_give_same_children(after, before)
 }
 
-spec fn is_top_filled<T: Owned, n>(
-  after: Page<T, n>,
-  before: Page<T, n>,
-  depth: Depth,
-  region: Region<n>,
-  value: T,
-  same: fn(T, T) -> Bool,
-) -> Bool {
-  top_depth = top_slot_depth<n>(depth)
-  is_canonical_top(after, depth, same) and every point: Point<n> {
-    if is_in_grid(point, depth) {
-      same(
-        after.cell(top_depth, point),
-        if region.has(point) { value } else { before.cell(top_depth, point) },
-      )
-    }
-  }
-}
-
-proof fn padding_finishes_fill<T: Owned, n>(
+proof fn filling_top_fills_grid<T: Owned, n>(
   before: Page<T, n>,
   filled: Page<T, n>,
-  after: Page<T, n>,
   depth: Depth,
   region: Region<n>,
   value: T,
@@ -175,12 +143,18 @@ proof fn padding_finishes_fill<T: Owned, n>(
   require top_fits(before, depth),
     is_within(region, depth),
     filled.is_edit_of(before, top_depth, region)
-  require is_padded_after(after, filled, depth, region, same)
 
-  claim top_fits(after, depth)
+  claim top_fits(filled, depth)
   claim if is_padded(before, depth, same)
       and filled.is_filled(before, top_depth, region, value, same) {
-    is_top_filled(after, before, depth, region, value, same)
+    is_ready_to_settle(filled, depth, region, same) and every point: Point<n> {
+      if is_in_grid(point, depth) {
+        same(
+          filled.cell(top_depth, point),
+          if region.has(point) { value } else { before.cell(top_depth, point) },
+        )
+      }
+    }
   }
 
   prove every slot in 0..64 {
@@ -201,10 +175,6 @@ proof fn padding_finishes_fill<T: Owned, n>(
   }
 
   unfold filled.is_filled(before, top_depth, region, value, same)
-  prove top_fits(filled, depth)
-  if after.is_padding_of(filled, top_slots<n>(depth), same) {
-    padding_keeps_cells(filled, after, depth, same)
-  }
 }
 
 // What `try_set` leaves when it gives up.
@@ -305,9 +275,8 @@ proof fn boxes_are_in_top_slots<n>(region: Region<n>, depth: Depth) {
   }
 }
 
-proof fn padding_finishes_update<T: Owned, n, E>(
+proof fn updating_top_updates_grid<T: Owned, n, E>(
   before: Page<T, n>,
-  changed: Page<T, n>,
   after: Page<T, n>,
   changes: [page.Change<T, n>],
   depth: Depth,
@@ -319,8 +288,7 @@ proof fn padding_finishes_update<T: Owned, n, E>(
 
   require top_fits(before, depth), is_within(region, depth)
   require before.is_planned(changes, 0, top_depth, region, convert, same)
-  require changed.has_made_all(before, changes, top_depth, same)
-  require is_padded_after(after, changed, depth, region, same)
+  require after.has_made_all(before, changes, top_depth, same)
 
   claim top_fits(after, depth)
   claim every point: Point<n> {
@@ -328,7 +296,7 @@ proof fn padding_finishes_update<T: Owned, n, E>(
   }
 
   claim if is_canonical_top(before, depth, same) {
-    is_canonical_top(after, depth, same) and every point: Point<n> {
+    is_ready_to_settle(after, depth, region, same) and every point: Point<n> {
       if is_in_grid(point, depth) {
         held = before.cell(top_depth, point)
         is_updated(after.cell(top_depth, point), held, region.has(point), convert, same)
@@ -337,9 +305,7 @@ proof fn padding_finishes_update<T: Owned, n, E>(
   }
 
   boxes_are_in_top_slots(region, depth)
-  if after.is_padding_of(changed, top_slots<n>(depth), same) {
-    padding_keeps_cells(changed, after, depth, same)
-  } else if before.is_canonical(top_depth, same) {
+  if before.is_canonical(top_depth, same) and not begins(region, 0, top_depth) {
     prove every slot in 0..64 {
       if slot == 0 or not has_slot(top_slots<n>(depth), slot) {
         same(after.tile.at(slot), before.tile.at(slot))
