@@ -4,12 +4,15 @@
 
 part of page
 
-// What an update does to some slots of a page. A Bool says whether the box has the slot's first
-// cell.
+// What an update does to some slots of a page.
 internal type Change<T: Owned, n> =
-  | fill(u64, Region<n>, T)               // The box's cells in these unsplit slots get the value.
-  | brick(Slot, Bool, Tile<T>)            // This takes the place of the slot's brick.
-  | page(Slot, Bool, List<Change<T, n>>)  // The slot's child has these changes.
+  | fill(u64, Region<n>, T)           // The box's cells in these unsplit slots get the value.
+  | brick(Target, Tile<T>)            // This takes the place of the slot's brick.
+  | page(Target, List<Change<T, n>>)  // The slot's child has these changes.
+
+// A split slot whose child changes. If the box has the slot's first cell, the page's tile has to be
+// given that cell's new value.
+internal data Target { slot: Slot, box_has_first_cell: Bool }
 
 // Lists what an update does to a box, which is within the page and measured from its corner. It
 // goes through the slots in Z order, and never looks inside a block.
@@ -92,7 +95,7 @@ inline fn Page.change_of_child<T: Owned + Copy, n, E>(
 
   proof find_child(self, depth, slot)
   inside = part_in(region, depth, slot)
-  has_first_cell = inside.low == [0; n]
+  target = Target { slot, box_has_first_cell: inside.low == [0; n] }
   proof children_can_be_converted(self, @opened(slot), depth, slot, region, inside, convert)
   if depth == page_levels<n>() {
     (brick, cells) = (@bricks[@rank(slot)], reach_of(inside, 0).touched)
@@ -101,7 +104,7 @@ inline fn Page.change_of_child<T: Owned + Copy, n, E>(
     proof updated_bricks_are_called_for(
       self, brick, updated, cells, slot, region, inside, convert, same,
     )
-    return :brick(slot, has_first_cell, updated)
+    return :brick(target, updated)
   }
 
   child = @pages[@rank(slot)]
@@ -111,7 +114,7 @@ inline fn Page.change_of_child<T: Owned + Copy, n, E>(
   proof planned_children_are_called_for(
     self, child, inner, depth, slot, region, inside, convert, same,
   )
-  :page(slot, has_first_cell, inner)
+  :page(target, inner)
 }
 
 // Makes the changes that were found for this page.
@@ -147,51 +150,37 @@ inline fn Page.make_change<T: Owned + Copy, n>(
 
   claim @has_made(old self, change, depth, same)
 
-  match change {
-    :fill(slots, region, value) => @fill_slots(depth, slots, region, value, same)
-    :brick(slot, has_first_cell, brick) => {
-      proof find_child(self, depth, slot)
-      @bricks[@rank(slot)] = brick
-      spec (edited, child) = (self, page_of<T, n>(brick))
-      proof editing_a_child_moves_no_other(old self, self, depth, slot)
+  target = match change {
+    :fill(slots, region, value) => return @fill_slots(depth, slots, region, value, same)
+    :brick(own, brick) => {
+      proof find_child(self, depth, own.slot)
+      @bricks[@rank(own.slot)] = brick
+      proof editing_a_child_moves_no_other(old self, self, depth, own.slot)
       proof bricks_are_pages<T, n>(brick, same)
-      proof new_child_keeps_shape(old self, self, depth, slot)
-      @settle(depth, slot, has_first_cell, same)
-      proof settling_finishes_change(
-        old self,
-        edited,
-        self,
-        child,
-        change,
-        depth,
-        slot,
-        has_first_cell,
-        same,
-      )
+      proof new_child_keeps_shape(old self, self, depth, own.slot)
+      own
     }
-    :page(slot, has_first_cell, inner) => {
-      proof find_child(self, depth, slot)
+    :page(own, inner) => {
+      proof find_child(self, depth, own.slot)
 
       // allow(deep-input): each call goes down at least two of the 40 levels.
-      @pages[@rank(slot)].make_changes(depth - page_levels<n>(), inner, same)
-      spec (edited, child) = (self, @pages[rank_in(@split, slot)])
-      spec earlier = (old @pages)[rank_in(@split, slot)]
-      proof kept_first_cells_are_in_tiles(earlier, child, inner, depth - page_levels<n>(), same)
-      proof editing_a_child_moves_no_other(old self, self, depth, slot)
-      @settle(depth, slot, has_first_cell, same)
-      proof settling_finishes_change(
-        old self,
-        edited,
-        self,
-        child,
-        change,
-        depth,
-        slot,
-        has_first_cell,
+      @pages[@rank(own.slot)].make_changes(depth - page_levels<n>(), inner, same)
+      spec at = rank_in(@split, own.slot)
+      proof kept_first_cells_are_in_tiles(
+        (old @pages)[at],
+        @pages[at],
+        inner,
+        depth - page_levels<n>(),
         same,
       )
+      proof editing_a_child_moves_no_other(old self, self, depth, own.slot)
+      own
     }
   }
+
+  spec (edited, child) = (self, @opened(target.slot))
+  @settle(depth, target, same)
+  proof settling_finishes_change(old self, edited, self, child, change, depth, target, same)
 }
 
 // Fills the part of a box that's in some slots, which it reaches and which aren't split.
@@ -230,19 +219,19 @@ fn Page.fill_slots<T: Owned + Copy, n>(
 fn Page.settle<T: Owned + Copy, n>(
   edit self,
   depth: Depth,
-  slot: Slot,
-  has_first_cell: Bool,
+  target: Target,
   same: fn(T, T) -> Bool,
 ) {
-  proved require @fits(depth), has_slot(@split, slot)
+  proved require @fits(depth), has_slot(@split, target.slot)
 
-  claim @has_settled(old self, depth, slot, has_first_cell, same)
+  claim @has_settled(old self, depth, target.slot, target.box_has_first_cell, same)
 
+  Target { slot, box_has_first_cell } = target
   proof find_child(self, depth, slot)
   spec child = @opened(slot)
   (rank, is_brick) = (@rank(slot), depth == page_levels<n>())
   var first: T? = none
-  if has_first_cell {
+  if box_has_first_cell {
     first = if is_brick { @bricks[rank].first() } else { @pages[rank].tile.first() }
   }
 
@@ -250,5 +239,5 @@ fn Page.settle<T: Owned + Copy, n>(
   if is_uniform { @close(depth, slot) }
   spec closed = self
   if first is some(value) { @paint(depth, only(slot), value, same) }
-  proof painting_settles_slot(old self, closed, self, child, depth, slot, has_first_cell, same)
+  proof painting_settles_slot(old self, closed, self, child, depth, slot, box_has_first_cell, same)
 }

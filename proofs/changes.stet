@@ -6,7 +6,7 @@ part of page
 internal spec fn Change.has(self, slot: Slot) -> Bool {
   match self {
     :fill(slots, _, _) => has_slot(slots, slot)
-    :brick(own, _, _) | :page(own, _, _) => slot == own
+    :brick(target, _) | :page(target, _) => slot == target.slot
   }
 }
 
@@ -17,8 +17,8 @@ spec fn Change.value_for(self, depth: Depth, point: Point<n>) -> T? {
   if not @has(slot_of(point, depth)) { return none }
   match self {
     :fill(_, region, value) if has_offset(region, point, depth + page_levels<n>()) => value
-    :brick(_, _, brick) => brick.at(slot_of(point, 0))
-    :page(_, _, inner) if n <= 3 and depth >= page_levels<n>() =>
+    :brick(_, brick) => brick.at(slot_of(point, 0))
+    :page(_, inner) if n <= 3 and depth >= page_levels<n>() =>
       new_value(inner, depth - page_levels<n>(), point)
     else => none
   }
@@ -45,15 +45,15 @@ spec fn Page.allows(self, change: Change<T, n>, depth: Depth, same: fn(T, T) -> 
     :fill(slots, region, _) => is_within(region, depth + page_levels<n>()) and every slot in 0..64 {
       if has_slot(slots, slot) { reaches(region, slot, depth) and @child(slot) is none }
     }
-    :brick(slot, has_first_cell, brick) => depth == page_levels<n>()
-      and @child(slot) is some(child)
+    :brick(target, brick) => depth == page_levels<n>()
+      and @child(target.slot) is some(child)
       and is_sound_tile(brick, same)
-      and (has_first_cell or same(brick.at(0), child.tile.at(0)))
-    :page(slot, has_first_cell, inner) => n <= 3
+      and (target.box_has_first_cell or same(brick.at(0), child.tile.at(0)))
+    :page(target, inner) => n <= 3
       and depth > page_levels<n>()
-      and @child(slot) is some(child)
+      and @child(target.slot) is some(child)
       and child.allows_all(inner, depth - page_levels<n>(), same)
-      and (has_first_cell or child.keeps_first(inner, depth - page_levels<n>(), same))
+      and (target.box_has_first_cell or child.keeps_first(inner, depth - page_levels<n>(), same))
   }
 }
 
@@ -220,20 +220,20 @@ proof fn painting_finishes_slots<T: Owned, n>(
   }
 }
 
-// The page is canonical, except that one slot's child may be uniform, and if `has_first_cell`, may
-// begin with another value.
+// The page is canonical, except that one slot's child may be uniform, and may begin with another
+// value if the box has its first cell.
 spec fn Page.is_unsettled(
   self,
   depth: Depth,
   slot: Slot,
-  has_first_cell: Bool,
+  box_has_first_cell: Bool,
   same: fn(T, T) -> Bool,
 ) -> Bool {
   @tile.is_canonical(same)
     and depth >= page_levels<n>()
     and @child(slot) is some(child)
     and child.is_canonical(depth - page_levels<n>(), same)
-    and (has_first_cell or same(@tile.at(slot), child.tile.at(0)))
+    and (box_has_first_cell or same(@tile.at(slot), child.tile.at(0)))
     and every other in 0..64 {
       other == slot or is_canonical_child(@child(other), @tile.at(other), depth, same)
     }
@@ -244,14 +244,14 @@ spec fn Page.has_settled(
   before: Page<T, n>,
   depth: Depth,
   slot: Slot,
-  has_first_cell: Bool,
+  box_has_first_cell: Bool,
   same: fn(T, T) -> Bool,
 ) -> Bool {
   @fits(depth)
     and (every other in 0..64 {
       other == slot or identical(@child(other), before.child(other))
     })
-    and if before.is_unsettled(depth, slot, has_first_cell, same) {
+    and if before.is_unsettled(depth, slot, box_has_first_cell, same) {
       @is_canonical(depth, same)
         and every point: Point<n> { same(@cell(depth, point), before.cell(depth, point)) }
     }
@@ -264,25 +264,25 @@ proof fn painting_settles_slot<T: Owned, n>(
   child: Page<T, n>,
   depth: Depth,
   slot: Slot,
-  has_first_cell: Bool,
+  box_has_first_cell: Bool,
   same: fn(T, T) -> Bool,
 ) {
   require before.fits(depth), identical(before.child(slot), some(child))
   require closed.is_changed_at(before, depth, slot), identical(closed.child(slot), kept(child))
   require after.has_children_of(closed), after.tile.is_in_order()
-  require if not has_first_cell {
+  require if not box_has_first_cell {
     identical(after.tile, before.tile)
   } else {
     not before.tile.is_canonical(same)
       or after.tile.is_painted(before.tile, only(slot), child.tile.at(0), same)
   }
 
-  claim after.has_settled(before, depth, slot, has_first_cell, same)
+  claim after.has_settled(before, depth, slot, box_has_first_cell, same)
 
   same_lists_give_same_children(after, closed)
   prove after.fits(depth)
   uniform_pages_have_one_value(child, depth - page_levels<n>())
-  if before.is_unsettled(depth, slot, has_first_cell, same) {
+  if before.is_unsettled(depth, slot, box_has_first_cell, same) {
     prove every other in 0..64 {
       same(
         after.tile.at(other),
@@ -301,7 +301,7 @@ spec fn Page.has_new_child(
   change: Change<T, n>,
   depth: Depth,
   slot: Slot,
-  has_first_cell: Bool,
+  box_has_first_cell: Bool,
   same: fn(T, T) -> Bool,
 ) -> Bool {
   depth >= page_levels<n>()
@@ -309,7 +309,7 @@ spec fn Page.has_new_child(
     and child.fits(depth - page_levels<n>())
     and if @is_canonical(depth, same) {
       child.is_canonical(depth - page_levels<n>(), same)
-        and (has_first_cell or same(@tile.at(slot), child.tile.at(0)))
+        and (box_has_first_cell or same(@tile.at(slot), child.tile.at(0)))
         and every point: Point<n> {
           if slot_of(point, depth) == slot {
             same(
@@ -328,13 +328,14 @@ proof fn settling_finishes_change<T: Owned, n>(
   child: Page<T, n>,
   change: Change<T, n>,
   depth: Depth,
-  slot: Slot,
-  has_first_cell: Bool,
+  target: Target,
   same: fn(T, T) -> Bool,
 ) {
-  require before.has_new_child(child, change, depth, slot, has_first_cell, same)
+  spec (slot, box_has_first_cell) = (target.slot, target.box_has_first_cell)
+
+  require before.has_new_child(child, change, depth, slot, box_has_first_cell, same)
   require edited.is_changed_at(before, depth, slot), identical(edited.child(slot), some(child))
-  require after.has_settled(edited, depth, slot, has_first_cell, same)
+  require after.has_settled(edited, depth, slot, box_has_first_cell, same)
 
   claim after.has_made(before, change, depth, same)
 }

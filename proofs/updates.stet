@@ -260,7 +260,7 @@ proof fn updated_bricks_are_called_for<T: Owned, n, E>(
     }
 
   claim page.calls_for(
-    :brick(slot, inside.low == [0; n], after),
+    :brick(Target { slot, box_has_first_cell: inside.low == [0; n] }, after),
     only(slot),
     depth,
     region,
@@ -291,7 +291,7 @@ proof fn planned_children_are_called_for<T: Owned, n, E>(
   require child.is_planned(inner, 0, depth - page_levels<n>(), inside, convert, same)
 
   claim page.calls_for(
-    :page(slot, inside.low == [0; n], inner),
+    :page(Target { slot, box_has_first_cell: inside.low == [0; n] }, inner),
     only(slot),
     depth,
     region,
