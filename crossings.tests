@@ -4,7 +4,7 @@ import ./model_crossings
 import ./model_array { Array, Line }
 import ./ray { max_coordinate, max_scale }
 import ./regiontree { Grid, Octree, Quadtree, Region }
-import ./samples { SmallDepth, Stroke, painted, same, scattered, some_point }
+import ./samples { SmallDepth, Stroke, from_strokes, same, scattered, some_point }
 
 // A crossing that owns its parts, so that tests can build and compare it.
 data Seen<n> {
@@ -93,7 +93,7 @@ test "rays through a quadtree agree with an array" (
   ends: List<[[Coordinate; 2]; 2]>,
   scale: Scale,
 ) {
-  (grid, array) = painted(depth + 1, strokes)
+  (grid, array) = from_strokes(depth + 1, strokes)
   for pair in ends {
     expect_rays_match(grid, array, point_of(pair[0]), point_of(pair[1]), scale)
   }
@@ -105,14 +105,14 @@ test "rays through an octree agree with an array" (
   ends: List<[[Coordinate; 3]; 2]>,
   scale: Scale,
 ) {
-  (grid, array) = painted(depth, strokes)
+  (grid, array) = from_strokes(depth, strokes)
   for pair in ends {
     expect_rays_match(grid, array, point_of(pair[0]), point_of(pair[1]), scale)
   }
 }
 
 test "every ray between two corners of a small octree's cells agrees with an array" {
-  (grid, array) = painted(2, [Stroke<3> { a: [1, 1, 1], b: [2, 3, 1], value: 1 }])
+  (grid, array) = from_strokes(2, [Stroke<3> { a: [1, 1, 1], b: [2, 3, 1], value: 1 }])
   corners = model_array.cube_points([0; 3], 5)
   for start in corners {
     for end in corners { expect_rays_match(grid, array, start, end, 1) }

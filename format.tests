@@ -6,19 +6,16 @@ import ./geometry { max_depth }
 import ./model_array { Array }
 import ./model_bytes { number, patch_of, save_of, sealed }
 import ./regiontree { Fraction, Grid, Octree, Quadtree, Ray, Region, SizeMismatch, WrongGrid }
-import ./samples { message_of, same, scattered, some_box }
+import ./samples {
+  counted, fill_both, message_of, same, same_last_digit, scattered, sevens_but, some_box,
+  some_fills,
+}
 
 fn hex(text: Str) -> List<u8> { codec.from_hex(text.replace(" ", "")) else panic("it's hex") }
 
 fn to_byte(value: Int) -> List<u8> { [u8(value)] }
 
-fn sevens_but(cell: [Int; 2], value: Int) -> Quadtree<Int> {
-  var grid = Quadtree<Int>.new(2, 7)
-  grid.set(cell, value, same)
-  grid
-}
-
-fn grid_a() -> Quadtree<Int> { sevens_but([1, 0], 9) }
+fn grid_a() -> Quadtree<Int> { sevens_but([([1, 0], 9)]) }
 
 const save_a = hex("52 54 53 31 02 02 02 01 07 01 09 00 00 02 03 02 02 02 02 02 df 16 58 23")
 
@@ -50,24 +47,15 @@ test "an octree of one cell is updated, saved and crossed like any other" {
     == [(5, Fraction(1, 2), Fraction(3, 2))]
 }
 
-// Fills the same boxes in a grid and an array, with values up to `kinds`.
-fn scribble<n>(edit rng: random.Rng, edit grid: Grid<Int, n>, edit array: Array<n>, kinds: Int) {
-  for _ in 0..rng.below(20) {
-    (region, value) = (some_box<n>(edit rng, grid.depth), rng.below(kinds))
-    grid.fill(region, value, same)
-    array.fill(region.low, region.high, value)
-  }
-}
-
-// Gives values in groups of `width` the same bytes. Those of a large value need a two-byte length.
-fn in_groups(value: Int, width: Int) -> List<u8> { List.filled(value / width * 20, u8(1)) }
+// Gives `width` values in a row the same bytes. Those of a large value need a two-byte length.
+fn coarse_bytes(value: Int, width: Int) -> List<u8> { List.filled(value / width * 20, u8(1)) }
 
 fn expect_save_matches<n>(seed: Int, depth: Int) {
   var rng = random.new(seed), grid = Grid<Int, n>.new(depth, 0), array = Array<n>.new(1 << depth)
   (kinds, width) = (2 + rng.below(12), 1 + rng.below(3))
-  scribble(edit rng, edit grid, edit array, kinds)
-  expect grid.save(value => in_groups(value, width))
-    == save_of(array, value => in_groups(value, width))
+  fill_both(edit grid, edit array, some_fills<n>(edit rng, depth, 20, kinds))
+  expect grid.save(value => coarse_bytes(value, width))
+    == save_of(array, value => coarse_bytes(value, width))
 }
 
 test "a grid's save is that of a plain array with its cells" (seed: Int, size: u8) {
@@ -76,13 +64,12 @@ test "a grid's save is that of a plain array with its cells" (seed: Int, size: u
   expect_save_matches<3>(seed, Int(size) % 4)
 }
 
-fn same_last_digit(a: Int, b: Int) -> Bool { a % 10 == b % 10 }
 fn last_digit(value: Int) -> List<u8> { [u8(value % 10)] }
 
 fn expect_saves_have_no_history<n>(seed: Int, depth: Int) {
   var rng = random.new(seed), grid = Grid<Int, n>.new(depth, 0)
-  for _ in 0..rng.below(20) {
-    grid.fill(some_box<n>(edit rng, depth), rng.below(30), same_last_digit)
+  for (region, value) in some_fills<n>(edit rng, depth, 20, 30) {
+    grid.fill(region, value, same_last_digit)
   }
 
   var blocks = List<(Region<n>, Int)>(), other = Grid<Int, n>.new(depth, 41)
@@ -137,9 +124,9 @@ test "a grid of any size loads as it was saved, or as its decoder maps it" (seed
 
 test "cells that own memory load as they were saved" {
   var crops = Quadtree<Text>.new(4, "")
-  crops.fill(Region { low: [1, 2], high: [9, 16] }, "rye", same_text)
+  crops.fill(Region { low: [1, 2], high: [9, 16] }, "rye", same)
   bytes = crops.save(text_bytes)
-  expect Quadtree<Text>.load(bytes, crop => crop.utf8_lossy(), same_text) == crops
+  expect Quadtree<Text>.load(bytes, crop => crop.utf8_lossy(), same) == crops
 }
 
 test "an untidy save loads, and each value that it lists is decoded once" {
@@ -222,7 +209,7 @@ test "the decoder's failure is passed on, even for a value that no node uses" {
   }
 }
 
-fn grid_b() -> Quadtree<Int> { sevens_but([0, 3], 5) }
+fn grid_b() -> Quadtree<Int> { sevens_but([([0, 3], 5)]) }
 
 const a_to_b = hex("52 54 50 32 02 02 7a ac 5f 68 9d 04 1a 73")
   + hex("02 01 07 01 05 00 02 01 00 01 01 03 01 01 a7 3a d3 08")
@@ -239,11 +226,11 @@ expect load_flat(a_to_b) fails Damaged {}
 fn expect_patch_matches<n>(seed: Int, depth: Int) {
   var rng = random.new(seed), grid = Grid<Int, n>.new(depth, 0), array = Array<n>.new(1 << depth)
   (kinds, width) = (2 + rng.below(12), 1 + rng.below(3))
-  scribble(edit rng, edit grid, edit array, kinds)
+  fill_both(edit grid, edit array, some_fills<n>(edit rng, depth, 20, kinds))
   var later = copy grid, later_array = copy array
-  scribble(edit rng, edit later, edit later_array, kinds)
-  expect grid.diff(later, value => in_groups(value, width))
-    == patch_of(array, later_array, value => in_groups(value, width))
+  fill_both(edit later, edit later_array, some_fills<n>(edit rng, depth, 20, kinds))
+  expect grid.diff(later, value => coarse_bytes(value, width))
+    == patch_of(array, later_array, value => coarse_bytes(value, width))
   expect later.diff(grid, to_byte) == patch_of(later_array, array, to_byte)
 }
 
@@ -277,19 +264,18 @@ test "a patch that's marked RTP1 is damaged, in its own form or in that of RTP2"
 
 type Chunk = Quadtree<Int>
 
-fn same_chunk(a: Chunk, b: Chunk) -> Bool { a == b }
 fn save_chunk(chunk: Chunk) -> List<u8> { chunk.save(to_byte) }
 
 // A world that has the uniform chunk of `first` at [0, 0], and that of 0 elsewhere.
 fn chunky_world(first: Int) -> Quadtree<Chunk> {
   var world = Quadtree<Chunk>.new(1, Chunk.new(2, 0))
-  world.set([0, 0], Chunk.new(2, first), same_chunk)
+  world.set([0, 0], Chunk.new(2, first), same)
   world
 }
 
 test "a world of saved chunks refuses a patch for a world that has another chunk" {
   var later = chunky_world(2)
-  later.set([1, 1], Chunk.new(2, 3), same_chunk)
+  later.set([1, 1], Chunk.new(2, 3), same)
   patch = chunky_world(2).diff(later, save_chunk)
   expect patch
     == hex("52 54 50 32 02 01 b5 80 b2 97 22 9d 08 e8 01 0e")
@@ -298,10 +284,10 @@ test "a world of saved chunks refuses a patch for a world that has another chunk
   for first in 0..256 {
     var world = chunky_world(first)
     if first == 2 {
-      world.apply(patch, save_chunk, load_flat, same_chunk)
+      world.apply(patch, save_chunk, load_flat, same)
       expect world == later
     } else {
-      expect world.apply(patch, save_chunk, load_flat, same_chunk) fails WrongGrid {}
+      expect world.apply(patch, save_chunk, load_flat, same) fails WrongGrid {}
       expect world == chunky_world(first)
     }
   }
@@ -411,10 +397,7 @@ test "a save is refused for its dimensions even if no grid has that many" {
 
 // Applies a patch with a decoder that fails for every value.
 fn apply_unreadable(edit grid: Quadtree<Int>, patch: [u8], edit decodes: Int) {
-  grid.apply(patch, to_byte, bytes => {
-    decodes += 1
-    fail Unreadable { value: bytes }
-  }, same)
+  grid.apply(patch, to_byte, bytes => fail counted(edit decodes, Unreadable { value: bytes }), same)
 }
 
 test "the decoder is only called once nothing else can be refused, and its first failure counts" {
@@ -427,14 +410,6 @@ test "the decoder is only called once nothing else can be refused, and its first
 
   expect apply_unreadable(edit a, a_to_b, edit decodes) fails Unreadable { value: [7] }
   expect decodes == 1 and a == grid_a()
-}
-
-test "a patch for another size says that the sizes differ" {
-  var small = Quadtree<Int>.new(2, 7)
-  large = Quadtree<Int>.new(3, 7)
-  patch = large.diff(large, to_byte)
-  expect message_of(() => small.apply(patch, to_byte, from_byte, same))
-    == "the sizes differ: one side is 4 and the other is 8"
 }
 
 test "each call on two sizes says that they differ, with its own grid's side first" {
@@ -453,16 +428,14 @@ test "an untidy patch leaves a collapsed grid, and each value that it lists is d
   var grid = grid_a(), calls = 0
   values = hex("03 01 08 01 07 01 07")
   nodes = hex("00 00 01 84 00 03 01 00 01 01 01 01 00 03 04 01 03 81 00")
-  grid.apply(sealed(concat([a_to_b[..14], values, nodes])), to_byte, bytes => {
-    calls += 1
-    from_byte(bytes)
-  }, same)
+  untidy = sealed(concat([a_to_b[..14], values, nodes]))
+  grid.apply(untidy, to_byte, bytes => counted(edit calls, from_byte(bytes)), same)
 
   expect calls == 3 and grid == Quadtree<Int>.new(2, 7)
 }
 
 test "a patch leaves alone the cells where the two grids encode alike" {
-  var grid = sevens_but([1, 0], 17)
+  var grid = sevens_but([([1, 0], 17)])
   grid.apply(grid.diff(grid_b(), last_digit), last_digit, from_byte, same)
   expect grid.get([1, 0]) == 17 and grid.get([0, 3]) == 5
 }
@@ -528,17 +501,16 @@ test "forged bytes are refused or make a collapsed grid" (seed: Int, size: u8) {
   expect_forgeries_do_no_harm<3>(seed, depth)
 }
 
-fn same_text(a: Text, b: Text) -> Bool { a == b }
 fn text_bytes(text: Text) -> List<u8> { copy text.bytes }
 
 // A checkerboard of 256 bricks, with a text of its own at [0, 0].
 fn board_with(first: Text) -> Quadtree<Text> {
   var board = Quadtree<Text>.new(7, "")
   for point in model_array.cube_points([0, 0], 128) {
-    board.set(point, "{(point[0] + point[1]) % 2}", same_text)
+    board.set(point, "{(point[0] + point[1]) % 2}", same)
   }
 
-  board.set([0, 0], first, same_text)
+  board.set([0, 0], first, same)
   board
 }
 
@@ -547,11 +519,17 @@ test "a long value in one place isn't copied for other blocks" {
   var grid = Quadtree<Text>.new(7, long)
   board = board_with(long)
   allocated = sim.bytes_allocated(() => {
-    _ = Quadtree<Text>.load(board.save(text_bytes), bytes => bytes.utf8_lossy(), same_text)
-    grid.apply(grid.diff(board, text_bytes), text_bytes, bytes => bytes.utf8_lossy(), same_text)
+    _ = Quadtree<Text>.load(board.save(text_bytes), bytes => bytes.utf8_lossy(), same)
+    grid.apply(grid.diff(board, text_bytes), text_bytes, bytes => bytes.utf8_lossy(), same)
   })
 
   expect grid == board and allocated < 256 * long.size
+}
+
+// Compares two texts, and counts the call if either is the one that's watched.
+fn compare_watching(watched: Text, edit calls: Int, a: Text, b: Text) -> Bool {
+  calls += Int(a == watched or b == watched)
+  a == b
 }
 
 test "a long value in one place doesn't slow the reading of other blocks" {
@@ -561,20 +539,14 @@ test "a long value in one place doesn't slow the reading of other blocks" {
   loaded = Quadtree<Text>.load(
     board.save(text_bytes),
     bytes => bytes.utf8_lossy(),
-    (a, b) => {
-      comparisons += Int(a == long or b == long)
-      a == b
-    },
+    (a, b) => compare_watching(long, edit comparisons, a, b),
   )
 
   grid.apply(
     grid.diff(board, text_bytes),
     text_bytes,
     bytes => bytes.utf8_lossy(),
-    (a, b) => {
-      comparisons += Int(a == long or b == long)
-      a == b
-    },
+    (a, b) => compare_watching(long, edit comparisons, a, b),
   )
 
   expect loaded == board and grid == board
@@ -613,16 +585,6 @@ fn block_count<n>(grid: Grid<Int, n>) -> Int {
   blocks
 }
 
-fn counted_byte(edit calls: Int, value: Int) -> List<u8> {
-  calls += 1
-  to_byte(value)
-}
-
-fn counted_same(edit calls: Int, a: Int, b: Int) -> Bool {
-  calls += 1
-  a == b
-}
-
 // Most of its cells differ from their neighbors, so that its pages are as full as they can be.
 fn noise<n>(edit rng: random.Rng, depth: Int) -> Grid<Int, n> {
   var grid = Grid<Int, n>.new(depth, 0)
@@ -642,14 +604,14 @@ fn expect_calls_follow_nodes<n>(seed: Int, depth: Int) {
 
   (earlier, later) = (grids[0], grids[1])
   var encodes = 0, tests = 0
-  save = later.save(value => counted_byte(edit encodes, value))
+  save = later.save(value => counted(edit encodes, to_byte(value)))
   expect encodes == block_count(later)
 
-  _ = Grid<Int, n>.load(save, from_byte, (a, b) => counted_same(edit tests, a, b))
+  _ = Grid<Int, n>.load(save, from_byte, (a, b) => counted(edit tests, a == b))
   expect tests <= most_tests * later.node_count()
 
   encodes = 0
-  patch = earlier.diff(later, value => counted_byte(edit encodes, value))
+  patch = earlier.diff(later, value => counted(edit encodes, to_byte(value)))
   expect encodes == block_count(earlier) + block_count(later)
 
   // The patch has no more nodes than the later grid.
@@ -657,9 +619,9 @@ fn expect_calls_follow_nodes<n>(seed: Int, depth: Int) {
   (encodes, tests) = (0, 0)
   grid.apply(
     patch,
-    value => counted_byte(edit encodes, value),
+    value => counted(edit encodes, to_byte(value)),
     from_byte,
-    (a, b) => counted_same(edit tests, a, b),
+    (a, b) => counted(edit tests, a == b),
   )
 
   expect encodes == block_count(earlier)

@@ -1,13 +1,12 @@
 import random
 import ./model_tree { Node }
-import ./samples { same, some_box, some_point }
+import ./samples { Refused, refuse_if, same, some_box, some_fills, some_point }
 
 // Fills the same boxes in a page and in a plain tree of the same size.
-fn painted<n>(edit rng: random.Rng, cube: Cube<n>) -> (Page<Int, n>, Node<Int, n>) {
+fn some_page<n>(edit rng: random.Rng, cube: Cube<n>) -> (Page<Int, n>, Node<Int, n>) {
   var page = Page<Int, n>.filled(0), tree = Node<Int, n>.leaf(0)
   kinds = 2 + rng.below(12)
-  for _ in 0..rng.below(30) {
-    (region, value) = (some_box<n>(edit rng, cube.depth), rng.below(kinds))
+  for (region, value) in some_fills<n>(edit rng, cube.depth, 30, kinds) {
     page.fill(cube.depth - page_levels<n>(), region, value, same)
     tree.fill(cube, region, value, same)
   }
@@ -48,7 +47,7 @@ fn expect_matches<n>(edit rng: random.Rng, cube: Cube<n>, page: Page<Int, n>, tr
 fn expect_fills_match<n>(seed: Int, height: Int) {
   var rng = random.new(seed)
   cube = Cube<n>.root(height * page_levels<n>())
-  (page, tree) = painted(edit rng, cube)
+  (page, tree) = some_page(edit rng, cube)
   expect_matches(edit rng, cube, page, tree)
 }
 
@@ -63,8 +62,8 @@ fn expect_results_match<n>(seed: Int, height: Int) {
   var rng = random.new(seed)
   cube = Cube<n>.root(height * page_levels<n>())
   (depth, divisor) = (cube.depth - page_levels<n>(), 1 + rng.below(8))
-  (a, a_tree) = painted(edit rng, cube)
-  (b, b_tree) = painted(edit rng, cube)
+  (a, a_tree) = some_page(edit rng, cube)
+  (b, b_tree) = some_page(edit rng, cube)
   expect a.equals(b, depth, same) == a_tree.equals(b_tree, same)
 
   mapped = a.map(depth, value => value / divisor, same)
@@ -82,12 +81,7 @@ test "mapping, combining and comparing pages agree with plain trees" (seed: Int)
   expect_results_match<3>(seed, height)
 }
 
-data Refused { value: Int }
-
-fn refuse_odd(value: Int) -> Int {
-  if value % 2 != 0 { fail Refused { value } }
-  value
-}
+fn refuse_odd(value: Int) -> Int { refuse_if(value % 2 != 0, value) }
 
 fn refusal(work: fn() fails Refused) -> Int? {
   work() catch e { return e.value }
@@ -97,8 +91,8 @@ fn refusal(work: fn() fails Refused) -> Int? {
 test "of several failures, the one that's passed on is the plain tree's" (seed: Int) {
   var rng = random.new(seed)
   cube = Cube<3>.root(6)
-  (a, a_tree) = painted(edit rng, cube)
-  (b, b_tree) = painted(edit rng, cube)
+  (a, a_tree) = some_page(edit rng, cube)
+  (b, b_tree) = some_page(edit rng, cube)
   expect refusal(() => { _ = a.map(4, refuse_odd, same) })
     == refusal(() => { _ = a_tree.map(cube, refuse_odd, same) })
   expect refusal(() => { _ = a.combine(b, 4, (x, y) => refuse_odd(x - y), same) })

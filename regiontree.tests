@@ -2,7 +2,10 @@ import random
 import sim
 import ./model_tree { Node }
 import ./model_array { Array }
-import ./samples { SmallDepth, Stroke, Value, message_of, painted, same, scattered, some_box }
+import ./samples {
+  Refused, SmallDepth, Stroke, Value, counted, from_strokes, message_of, refuse_if, same,
+  same_last_digit, same_name, scattered, sevens_but, some_box,
+}
 
 // The grid has the array's cells, in the smallest tree that can hold them, and that's the tree that
 // comes from setting them one at a time over another background.
@@ -18,12 +21,12 @@ fn expect_matches<n>(grid: Grid<Int, n>, array: Array<n>) {
 }
 
 test "filling a quadtree agrees with an array" (depth: SmallDepth, strokes: List<Stroke<2>>) {
-  (grid, array) = painted(depth + 1, strokes)
+  (grid, array) = from_strokes(depth + 1, strokes)
   expect_matches(grid, array)
 }
 
 test "filling an octree agrees with an array" (depth: SmallDepth, strokes: List<Stroke<3>>) {
-  (grid, array) = painted(depth, strokes)
+  (grid, array) = from_strokes(depth, strokes)
   expect_matches(grid, array)
 }
 
@@ -37,7 +40,7 @@ test "a cell outside the grid can't be read or set" {
 }
 
 test "a refused edit says which coordinates the grid has" {
-  var grid = sevens()
+  var grid = sevens_but([([1, 0], 9)])
   expect message_of(() => grid.set([4, 0], 1, same))
     == "a cell is outside the grid, whose coordinates are 0 to 3"
 }
@@ -72,10 +75,11 @@ test "one cell of the largest octree takes one path, which collapses when it's p
 test "a fill's work is in proportion to the box's boundary" {
   var grid = Quadtree<Int>.new(max_depth, 0), comparisons = 0
   width = each(100, 1000, 10_000)
-  grid.fill(Region { low: [1, 1], high: [1 + width, 1 + width] }, 1, (a, b) => {
-    comparisons += 1
-    a == b
-  })
+  grid.fill(
+    Region { low: [1, 1], high: [1 + width, 1 + width] },
+    1,
+    (a, b) => counted(edit comparisons, a == b),
+  )
 
   perimeter = 4 * width
   expect grid.node_count() <= 5 * perimeter
@@ -93,10 +97,7 @@ fn expect_fill_is_cheap<n>(size: [Int; n], scale: Int) {
     inside *= max(size[axis] - 2, 0)
   }
 
-  grid.fill(region, 1, (a, b) => {
-    comparisons += 1
-    a == b
-  })
+  grid.fill(region, 1, (a, b) => counted(edit comparisons, a == b))
 
   // A node on the boundary has 2^n children, and so does each one on the way down to the box.
   limit = (volume - inside + max_depth) << n
@@ -124,17 +125,17 @@ test "a huge box costs nothing where its cells already have the value" {
 
 test "the caller's test decides which values are the same" {
   var crops = Quadtree<Text>.new(1, "rye")
-  crops.set([0, 0], "oats", (a, b) => a.equals_no_case_ascii(b))
+  crops.set([0, 0], "oats", same_name)
   expect crops.get([0, 0]) == "oats" and crops.node_count() == 5
 
-  crops.set([0, 0], "RYE", (a, b) => a.equals_no_case_ascii(b))
+  crops.set([0, 0], "RYE", same_name)
   expect crops.node_count() == 1
 }
 
 test "grids are equal just when their arrays are" (a: List<Stroke<2>>, b: List<Stroke<2>>) {
   depth = each(0..=2)
-  (first, first_array) = painted(depth, a)
-  (second, second_array) = painted(depth, b)
+  (first, first_array) = from_strokes(depth, a)
+  (second, second_array) = from_strokes(depth, b)
   expect first.equals(second, same) == (first_array == second_array)
   expect (first == second) == (first_array == second_array)
 }
@@ -158,7 +159,7 @@ test "a test of floats' bits tells the two zeros apart, and calls a NaN the same
 expect not Quadtree<Int>.new(2, 0).equals(Quadtree<Int>.new(3, 0), same)
 
 fn expect_map_matches<n>(depth: Int, strokes: [Stroke<n>], results: [Value; 3]) {
-  (grid, array) = painted(depth, strokes)
+  (grid, array) = from_strokes(depth, strokes)
   cells = array.cells.map(value => Int(results[value]))
   expect_matches(grid.map(value => Int(results[value]), same), Array<n> { side: array.side, cells })
 }
@@ -174,8 +175,8 @@ test "mapping agrees with an array" (
 }
 
 fn expect_combine_matches<n>(depth: Int, strokes: [List<Stroke<n>>; 2], results: [[Value; 3]; 3]) {
-  (first, first_array) = painted(depth, strokes[0])
-  (second, second_array) = painted(depth, strokes[1])
+  (first, first_array) = from_strokes(depth, strokes[0])
+  (second, second_array) = from_strokes(depth, strokes[1])
   combined = first.combine(second, (a, b) => Int(results[a][b]), same)
   cells =
     first_array.points().map(point => Int(results[first_array.get(point)][second_array.get(point)]))
@@ -199,21 +200,12 @@ test "mapping and combining do work in proportion to the trees" {
   column.fill(Region { low: [5, 0], high: [6, length] }, 2, same)
 
   var conversions = 0, merges = 0, comparisons = 0
-  _ = row.map(value => {
-    conversions += 1
-    value
-  }, same)
+  _ = row.map(value => counted(edit conversions, value), same)
 
   _ = row.combine(
     column,
-    (a, b) => {
-      merges += 1
-      a + b
-    },
-    (a, b) => {
-      comparisons += 1
-      a == b
-    },
+    (a, b) => counted(edit merges, a + b),
+    (a, b) => counted(edit comparisons, a == b),
   )
 
   expect conversions <= row.node_count()
@@ -238,18 +230,12 @@ fn expect_results_are_cheap<n>(length: Int, scale: Int) {
     a = numbered_line<n>(axis, length, scale)
     b = numbered_line<n>((axis + 1) % n, length, scale)
     var calls = 0
-    _ = a.map(value => {
-      calls += 1
-      value
-    }, same)
+    _ = a.map(value => counted(edit calls, value), same)
 
     expect length < calls <= a.node_count()
 
     calls = 0
-    _ = a.combine(b, (x, y) => {
-      calls += 1
-      x - y
-    }, same)
+    _ = a.combine(b, (x, y) => counted(edit calls, x - y), same)
 
     expect 2 * length - 1 <= calls <= a.node_count() + b.node_count()
   }
@@ -263,8 +249,8 @@ test "mapping and combining are cheap when no calls are shared, however large th
 
 test "grids of different types combine into a third" {
   var crops = Quadtree<Text>.new(4, "rye"), floods = Quadtree<Bool>.new(4, false)
-  crops.fill(Region { low: [0, 0], high: [5, 16] }, "barley", (a, b) => a == b)
-  floods.fill(Region { low: [0, 0], high: [16, 3] }, true, (a, b) => a == b)
+  crops.fill(Region { low: [0, 0], high: [5, 16] }, "barley", same)
+  floods.fill(Region { low: [0, 0], high: [16, 3] }, true, same)
   losses = crops.combine(floods, (crop, is_flooded) => Int(is_flooded) * crop.size, same)
   expect losses.get([4, 2]) == 6 and losses.get([5, 2]) == 3 and losses.get([4, 3]) == 0
 }
@@ -274,22 +260,17 @@ test "grids of different sizes can't be combined" {
   expect small.combine(large, max, same) fails SizeMismatch { side: 4, other_side: 8 }
 }
 
-data Negative {}
-
-fn checked(value: Int) -> Int {
-  if value < 0 { fail Negative {} }
-  value
-}
+fn refuse_negative(value: Int) -> Int { refuse_if(value < 0, value) }
 
 test "a failure of the caller's function is passed on" {
   var grid = Quadtree<Int>.new(3, 0)
   grid.set([5, 6], -1, same)
-  expect grid.map(checked, same) fails Negative {}
-  expect grid.combine(grid, (a, b) => checked(a + b), same) fails Negative {}
+  expect grid.map(refuse_negative, same) fails Refused { value: -1 }
+  expect grid.combine(grid, (a, b) => refuse_negative(a + b), same) fails Refused { value: -2 }
 }
 
 fn expect_blocks_match<n>(depth: Int, strokes: [Stroke<n>], window: Stroke<n>) {
-  (grid, array) = painted(depth, strokes)
+  (grid, array) = from_strokes(depth, strokes)
   region = window.region(array.side)
   var expected = Map<(Point<n>, Int), Int>()
   for point in array.points() {
@@ -315,8 +296,7 @@ test "each block in a box is visited once" (
 }
 
 test "a visit takes any box, and gives whole blocks in Z order" {
-  var grid = Quadtree<Int>.new(2, 7)
-  grid.set([1, 0], 9, same)
+  grid = sevens_but([([1, 0], 9)])
   expect visited(grid, [-5, -5], [2, 1]) == [([0, 0], 1, 7), ([1, 0], 1, 9)]
   expect visited(grid, [3, 3], [99, 99]) == [([2, 2], 2, 7)]
   expect visited(grid, [4, 0], [9, 9]).is_empty() and visited(grid, [3, 1], [1, 3]).is_empty()
@@ -341,8 +321,8 @@ fn expect_visits_stop<n>(seed: Int, depth: Int) {
   count = 1 + rng.below(blocks.size)
   expect grid.each_block(grid.bounds(), (cube, _) => {
     seen.push(cube)
-    if seen.size >= count { fail Negative {} }
-  }) fails Negative {}
+    if seen.size >= count { fail Refused { value: seen.size } }
+  }) fails Refused { value: count }
 
   expect seen == blocks[..count]
 }
@@ -415,7 +395,7 @@ test "grids of any size agree with plain trees" (seed: Int, size: u8) {
 }
 
 test "grids with the same cells are one key of a set" (strokes: List<Stroke<2>>) {
-  (grid, array) = painted(4, strokes)
+  (grid, array) = from_strokes(4, strokes)
   var other = Quadtree<Int>.new(4, -1), keys = Set<Quadtree<Int>>()
   for point in reverse array.points() { other.set(point, array.get(point), same) }
   keys.add(grid)
@@ -447,8 +427,6 @@ test "setting cell after cell agrees with a plain tree, at every height" (seed: 
   expect_sets_match<3>(seed, Int(size) % 13)
 }
 
-fn same_last_digit(a: Int, b: Int) -> Bool { a % 10 == b % 10 }
-
 // A cell may hold any of several values that `same` can't tell apart. But it holds just one of
 // them, which is the one that `map` and `combine` have to use.
 test "a function that tells apart more values than the grid's test gets what a cell holds" (
@@ -477,8 +455,6 @@ test "a function that tells apart more values than the grid's test gets what a c
   expect [tens, sums] == rebuilt
 }
 
-data Forbidden {}
-
 fn digit_plus(first: Int, second: Int) -> Int { first % 10 + second }
 
 test "a merge that treats alike what the test calls the same gets the cells' answer" {
@@ -487,16 +463,15 @@ test "a merge that treats alike what the test calls the same gets the cells' ans
   first.set([9, 0], 2, same_last_digit)
   first.set([8, 0], 10, same_last_digit)
   second.set([8, 0], 1, same)
-  expect first.combine(second, (a, b) => {
-    if a % 10 == 0 and b == 1 { fail Forbidden {} }
-    digit_plus(a, b)
-  }, same) fails Forbidden {}
+  expect first.combine(
+    second,
+    (a, b) => refuse_if(a % 10 == 0 and b == 1, digit_plus(a, b)),
+    same,
+  ) fails Refused { value: 1 }
 
   sums = first.combine(second, digit_plus, same)
   expect sums.get([8, 0]) == 1 and sums.get([9, 0]) == 2 and sums.get([0, 0]) == 0
 }
-
-fn same_name(a: Text, b: Text) -> Bool { a.equals_no_case_ascii(b) }
 
 // A field of rye with some other crops, which are set in the order given.
 fn sown(depth: Int, crops: [(Point<2>, Text)]) -> Quadtree<Text> {
@@ -630,37 +605,30 @@ test "an update converts a cell once, even if its new value is its neighbor's ol
   expect grid == grid_of<1>(3, [0, 1, 2, 2, 3, 3, 4, 3])
 }
 
-data Protected { value: Int }
+const nine_and_five: List<(Point<2>, Int)> = [([1, 0], 9), ([0, 3], 5)]
 
-fn sevens() -> Quadtree<Int> {
-  from_rows([[7, 9, 7, 7], [7, 7, 7, 7], [7, 7, 7, 7], [5, 7, 7, 7]])
-}
-
-fn unless_among(value: Int, protected: [Int]) -> Int {
-  if protected.has(value) { fail Protected { value } }
-  value
-}
+fn unless_among(value: Int, protected: [Int]) -> Int { refuse_if(protected.has(value), value) }
 
 test "an update fails for the first protected value in its box" {
-  var grid = sevens()
-  expect grid.update(grid.bounds(), x => unless_among(x, [9, 5]), same) fails Protected { value: 9 }
+  var grid = sevens_but(nine_and_five)
+  expect grid.update(grid.bounds(), x => unless_among(x, [9, 5]), same) fails Refused { value: 9 }
   expect grid.update(
     Region { low: [0, 1], high: [4, 4] },
     x => unless_among(x, [9, 5]),
     same,
-  ) fails Protected { value: 5 }
+  ) fails Refused { value: 5 }
   grid.update(Region { low: [2, 0], high: [4, 4] }, x => unless_among(x, [9, 5]), same)
-  expect grid == sevens()
+  expect grid == sevens_but(nine_and_five)
 }
 
 test "a protected value beside the box doesn't stop an update" {
-  var grid = sevens()
+  var grid = sevens_but(nine_and_five)
   grid.update(Region { low: [0, 1], high: [2, 2] }, x => unless_among(x, [9]) + 1, same)
   expect grid == from_rows([[7, 9, 7, 7], [8, 8, 7, 7], [7, 7, 7, 7], [5, 7, 7, 7]])
 }
 
 test "updating a box that reaches outside is refused, an empty one isn't, and neither converts" {
-  before = each(sevens(), Quadtree<Int>.new(2, 7))
+  before = each(sevens_but(nine_and_five), Quadtree<Int>.new(2, 7))
   var grid = copy before
   for outside in [
     Region { low: [0, 0], high: [5, 1] },
@@ -681,7 +649,7 @@ fn expect_updates_match<n>(
   strokes: [Stroke<n>],
   updates: [(Stroke<n>, [Value; 3]); 3],
 ) {
-  var (grid, array) = painted(depth, strokes)
+  var (grid, array) = from_strokes(depth, strokes)
   for (stroke, results) in updates {
     region = stroke.region(array.side)
     grid.update(region, value => Int(results[value]), same)
@@ -736,8 +704,7 @@ fn expect_plain_updates<n>(seed: Int, depth: Int) {
     var calls = 0
     grid.update(region, value => {
       expect blocks.any(((_, held)) => held == value)
-      calls += 1
-      results[value] / divisor
+      counted(edit calls, results[value] / divisor)
     }, same)
 
     expect calls <= blocks.size
@@ -767,11 +734,7 @@ fn expect_first_failure_decides<n>(seed: Int, depth: Int) {
       (box_near(edit rng, before, corners), List.filled_by(4, _ => rng.below(14)))
     blocks = blocks_in(tree, before.cube(), region)
     var grid = copy before, refused: Int? = none
-    grid.update(
-      region,
-      value => unless_among(value, protected) + 1,
-      same,
-    ) catch Protected { value } {
+    grid.update(region, value => unless_among(value, protected) + 1, same) catch Refused { value } {
       refused = value
     }
 
@@ -826,7 +789,7 @@ test "a huge box costs nothing where an update changes nothing" {
   expect grid == expected
 }
 
-test "nor does it if the new value is only the same by the caller's test" {
+test "a huge box costs nothing where an update only gives values that the test calls the same" {
   var field = sown(max_depth, each([], [([3, 3], "oats")]))
   nodes = field.node_count()
   region = Region { low: [1; 2], high: [field.side() - 1; 2] }

@@ -1,10 +1,42 @@
-// Builds a grid and a plain array from the same generated boxes.
+// What many tests share: a caller's functions, and grids that come with a model of their cells.
 
 import random
 import ./geometry { Cube }
 import ./model_tree { Node }
 import ./model_array { Array }
-import ./regiontree { Grid, Point, Region }
+import ./regiontree { Grid, Point, Quadtree, Region }
+
+pub fn same<T: Equal>(a: T, b: T) -> Bool { a == b }
+
+// These two tests are loose: each calls some different values the same.
+pub fn same_last_digit(a: Int, b: Int) -> Bool { a % 10 == b % 10 }
+pub fn same_name(a: Text, b: Text) -> Bool { a.equals_no_case_ascii(b) }
+
+// Counts a call of the function that's returning `answer`.
+pub fn counted<T>(edit calls: Int, take answer: T) -> T {
+  calls += 1
+  answer
+}
+
+// The failure of a caller's function.
+pub data Refused { value: Int }
+
+pub fn refuse_if(is_refused: Bool, value: Int) -> Int {
+  if is_refused { fail Refused { value } }
+  value
+}
+
+pub fn message_of<E: Shown>(work: fn() fails E) -> Text {
+  work() catch e { return "{e}" }
+  "it succeeded"
+}
+
+// A quadtree of depth 2 that's full of 7, but for some cells.
+pub fn sevens_but(cells: [(Point<2>, Int)]) -> Quadtree<Int> {
+  var grid = Quadtree<Int>.new(2, 7)
+  for (point, value) in cells { grid.set(point, value, same) }
+  grid
+}
 
 pub type SmallDepth = Int where 0 <= it <= 3
 
@@ -25,16 +57,18 @@ pub fn Stroke.region(self, side: Int) -> Region<n> {
   region
 }
 
-pub fn same(a: Int, b: Int) -> Bool { a == b }
-
-pub fn painted<n>(depth: Int, strokes: [Stroke<n>]) -> (Grid<Int, n>, Array<n>) {
-  var grid = Grid<Int, n>.new(depth, 0), array = Array<n>.new(1 << depth)
-  for stroke in strokes {
-    region = stroke.region(array.side)
-    grid.fill(region, stroke.value, same)
-    array.fill(region.low, region.high, stroke.value)
+// Makes the same fills in a grid and a plain array.
+pub fn fill_both<n>(edit grid: Grid<Int, n>, edit array: Array<n>, fills: [(Region<n>, Int)]) {
+  for (region, value) in fills {
+    grid.fill(region, value, same)
+    array.fill(region.low, region.high, value)
   }
+}
 
+pub fn from_strokes<n>(depth: Int, strokes: [Stroke<n>]) -> (Grid<Int, n>, Array<n>) {
+  var grid = Grid<Int, n>.new(depth, 0), array = Array<n>.new(1 << depth)
+  fills = strokes.map(stroke => (stroke.region(1 << depth), Int(stroke.value)))
+  fill_both(edit grid, edit array, fills)
   (grid, array)
 }
 
@@ -66,6 +100,16 @@ pub fn some_box<n>(edit rng: random.Rng, depth: Int) -> Region<n> {
   region
 }
 
+// Fewer than `limit` boxes, each with a value that's less than `kinds`.
+pub fn some_fills<n>(
+  edit rng: random.Rng,
+  depth: Int,
+  limit: Int,
+  kinds: Int,
+) -> List<(Region<n>, Int)> {
+  List.filled_by(rng.below(limit), _ => (some_box<n>(edit rng, depth), rng.below(kinds)))
+}
+
 // Makes the same edits to a grid and a plain tree, and also returns a corner of each edit. Many of
 // the edits are single cells near an earlier one.
 pub fn scattered<n>(
@@ -93,9 +137,4 @@ pub fn scattered<n>(
   }
 
   (grid, tree, corners)
-}
-
-pub fn message_of<E: Shown>(work: fn() fails E) -> Text {
-  work() catch e { return "{e}" }
-  "it succeeded"
 }

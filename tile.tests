@@ -1,6 +1,5 @@
 import random
-
-fn same(a: Int, b: Int) -> Bool { a == b }
+import ./samples { same }
 
 // The tile has the values, and is in the one form that it may have for them.
 fn expect_holds(tile: Tile<Int>, values: [Int]) {
@@ -33,7 +32,7 @@ fn some_slots(edit rng: random.Rng) -> u64 {
 }
 
 // Paints with up to `kinds` values, and checks the tile after each stroke.
-fn painted(edit rng: random.Rng, kinds: Int) -> (Tile<Int>, List<Int>) {
+fn some_tile(edit rng: random.Rng, kinds: Int) -> (Tile<Int>, List<Int>) {
   var tile = Tile<Int>.filled(0), values = List.filled(64, 0)
   for _ in 0..rng.below(60) {
     (slots, value) = (some_slots(edit rng), rng.below(kinds))
@@ -51,8 +50,8 @@ fn painted(edit rng: random.Rng, kinds: Int) -> (Tile<Int>, List<Int>) {
 test "painting, mapping, combining and comparing agree with lists" (seed: Int) {
   var rng = random.new(seed)
   kinds = each(2, 3, 7, 9, 40)
-  (a, a_values) = painted(edit rng, kinds)
-  (b, b_values) = painted(edit rng, 1 + rng.below(kinds))
+  (a, a_values) = some_tile(edit rng, kinds)
+  (b, b_values) = some_tile(edit rng, 1 + rng.below(kinds))
   divisor = 1 + rng.below(12)
   expect_holds(a.map(value => value % divisor, same), a_values.map(value => value % divisor))
   expect_holds(
