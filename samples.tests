@@ -138,3 +138,18 @@ pub fn scattered<n>(
 
   (grid, tree, corners)
 }
+
+// A box that often has one of the corners, so that there's something in it.
+pub fn box_near<n>(edit rng: random.Rng, grid: Grid<Int, n>, corners: [Point<n>]) -> Region<n> {
+  if rng.chance(0.1) { return grid.bounds() }
+  if rng.chance(0.3) { return some_box<n>(edit rng, grid.depth) }
+  corner = rng.choice(corners) else [0; n]
+  step = if rng.chance(0.5) { 1 } else { 1 << rng.below(grid.depth + 1) }
+  var region = Region<n> { low: corner, high: corner }
+  for axis in 0..n {
+    region.low[axis] = corner[axis].round_down(step) - step * rng.below(6)
+    region.high[axis] = corner[axis].round_down(step) + step * (1 + rng.below(6))
+  }
+
+  region.intersection(grid.bounds())
+}
