@@ -5,6 +5,7 @@ import sim
 import ../model_array { cube_points }
 import ../regiontree { Cube, Grid, Quadtree, Region, max_depth }
 import ../samples { same, same_name, scattered, some_box, some_point }
+import ./sample_bytes { text_bytes }
 
 type Edit = set | fill | update
 
@@ -128,4 +129,52 @@ test "an edit only copies or compares a value if both are close or at round coor
   expect_far_edits_leave_long_text<1>(seed, depth)
   expect_far_edits_leave_long_text<2>(seed, depth)
   expect_far_edits_leave_long_text<3>(seed, depth)
+}
+
+// A checkerboard of 256 bricks, with a text of its own at [0, 0].
+fn board_with(first: Text) -> Quadtree<Text> {
+  var board = Quadtree<Text>.new(7, "")
+  for point in cube_points([0, 0], 128) { board.set(point, "{(point[0] + point[1]) % 2}", same) }
+
+  board.set([0, 0], first, same)
+  board
+}
+
+test "a long value in one place isn't copied for other blocks" {
+  long = "x".repeat(1_000_000)
+  var grid = Quadtree<Text>.new(7, long)
+  board = board_with(long)
+  allocated = sim.bytes_allocated(() => {
+    _ = Quadtree<Text>.load(board.save(text_bytes), bytes => bytes.utf8_lossy(), same)
+    grid.apply(grid.diff(board, text_bytes), text_bytes, bytes => bytes.utf8_lossy(), same)
+  })
+
+  expect grid == board and allocated < 256 * long.size
+}
+
+// Compares two texts, and counts the call if either is the one that's watched.
+fn compare_watching(watched: Text, edit calls: Int, a: Text, b: Text) -> Bool {
+  calls += Int(a == watched or b == watched)
+  a == b
+}
+
+test "a long value in one place doesn't slow the reading of other blocks" {
+  long = "x".repeat(1000)
+  board = board_with(long)
+  var grid = Quadtree<Text>.new(7, long), comparisons = 0
+  loaded = Quadtree<Text>.load(
+    board.save(text_bytes),
+    bytes => bytes.utf8_lossy(),
+    (a, b) => compare_watching(long, edit comparisons, a, b),
+  )
+
+  grid.apply(
+    grid.diff(board, text_bytes),
+    text_bytes,
+    bytes => bytes.utf8_lossy(),
+    (a, b) => compare_watching(long, edit comparisons, a, b),
+  )
+
+  expect loaded == board and grid == board
+  expect comparisons < 100
 }

@@ -4,8 +4,9 @@ import random
 import ../model_array { cube_points }
 import ../regiontree { Cube, Grid, Point, Quadtree, Region, max_depth }
 import ../samples {
-  Refused, box_near, refuse_if, same, same_last_digit, same_name, some_box, some_point,
+  Refused, box_near, refuse_if, same, same_last_digit, same_name, some_box, some_fills, some_point,
 }
+import ./sample_bytes { from_byte, last_digit }
 
 test "the caller's test decides which values are the same" {
   var crops = Quadtree<Text>.new(1, "rye")
@@ -172,4 +173,50 @@ test "a huge box costs nothing where an update only gives values that the test c
   region = Region { low: [1; 2], high: [field.side() - 1; 2] }
   field.update(region, crop => crop.upper_ascii(), same_name)
   expect field.node_count() == nodes
+}
+
+fn expect_saves_have_no_history<n>(seed: Int, depth: Int) {
+  var rng = random.new(seed), grid = Grid<Int, n>.new(depth, 0)
+  for (region, value) in some_fills<n>(edit rng, depth, 20, 30) {
+    grid.fill(region, value, same_last_digit)
+  }
+
+  var blocks = List<(Region<n>, Int)>(), other = Grid<Int, n>.new(depth, 41)
+  grid.each_block(grid.bounds(), (cube, value) => blocks.push((cube.region(), value)))
+  rng.shuffle(edit blocks)
+  for (region, value) in blocks {
+    other.fill(region, value + 10 * rng.below(3), same_last_digit)
+  }
+
+  expect other.save(last_digit) == grid.save(last_digit)
+}
+
+test "other edits save to the same bytes, even if the test is loose" (seed: Int, size: u8) {
+  depth = Int(size) % (max_depth + 1)
+  expect_saves_have_no_history<1>(seed, depth)
+  expect_saves_have_no_history<2>(seed, depth)
+  expect_saves_have_no_history<3>(seed, depth)
+}
+
+fn expect_loose_patches_apply<n>(seed: Int, depth: Int) {
+  var rng = random.new(seed), grids = [Grid<Int, n>.new(depth, 0); 2]
+  for _ in 0..rng.below(40) {
+    (region, value) = (some_box<n>(edit rng, depth), rng.below(30))
+    grids[rng.below(2)].fill(region, value, same_last_digit)
+  }
+
+  var loaded = Grid<Int, n>.load(grids[0].save(last_digit), from_byte, same_last_digit)
+  expect loaded.equals(grids[0], same_last_digit)
+
+  patch = grids[0].diff(grids[1], last_digit)
+  loaded.apply(patch, last_digit, from_byte, same_last_digit)
+  grids[0].apply(patch, last_digit, from_byte, same_last_digit)
+  expect loaded.equals(grids[1], same_last_digit) and grids[0].equals(grids[1], same_last_digit)
+}
+
+test "a grid whose test is loose loads and is patched to the same values" (seed: Int, size: u8) {
+  depth = Int(size) % each(8, max_depth + 1)
+  expect_loose_patches_apply<1>(seed, depth)
+  expect_loose_patches_apply<2>(seed, depth)
+  expect_loose_patches_apply<3>(seed, depth)
 }
