@@ -2,21 +2,14 @@
 
 import random
 import local/regiontree { Octree, Quadtree, Ray, Region }
-import ./timer { time }
+import ./common { fill_columns, hill_height, same, side, time }
 
 type Voxel = air | rock | soil | wood | water
 type Crop = unfarmed | wheat | barley | oats | rye | beans
 
-const side = 512
 const crater_radius = 30
 const survey_width = 5000
 const survey_height = 4000
-
-fn same<T: Equal>(a: T, b: T) -> Bool { a == b }
-
-fn hill_height(x: Int, y: Int) -> Int {
-  (200.0 + 75.0 * (F64(x) / 45.0).sin() * (F64(y) / 35.0).sin()).to_int_clamped(0, side)
-}
 
 fn dig_crater(edit world: Octree<Voxel>, x: Int, y: Int, z: Int) {
   for dy in -crater_radius..=crater_radius {
@@ -38,13 +31,7 @@ fn play() {
   var world = Octree<Voxel>.new(9, :air), rng = random.new(1)
   heights = List.filled_by(side * side, at => u16(hill_height(at % side, at / side)))
   time("build hills", () => {
-    for y in 0..side {
-      for x in 0..side {
-        column = Region { low: [x, y, 0], high: [x + 1, y + 1, Int(heights[y * side + x])] }
-        world.fill(column, :rock, same)
-      }
-    }
-
+    fill_columns(edit world, side, Voxel.rock, (x, y) => Int(heights[y * side + x]))
     world.node_count()
   })
 

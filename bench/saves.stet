@@ -3,13 +3,9 @@
 import codec
 import random
 import local/regiontree { Octree, Quadtree, Region }
-import ./timer { time }
-
-const side = 512
+import ./common { hill_height, hills, same, side, time }
 
 data WrongSize {}
-
-fn same<T: Equal>(a: T, b: T) -> Bool { a == b }
 
 fn encode_byte(value: u8) -> List<u8> { [value] }
 
@@ -21,19 +17,9 @@ fn decode_byte(bytes: [u8]) -> u8 {
 fn encode_word(value: u32) -> List<u8> { copy value.le_bytes()[..] }
 fn decode_word(bytes: [u8]) -> u32 { bytes.le32(0) else fail WrongSize {} }
 
-fn hill_height(x: Int, y: Int) -> Int {
-  (200.0 + 75.0 * (F64(x) / 45.0).sin() * (F64(y) / 35.0).sin()).to_int_clamped(0, side)
-}
-
 fn keep_a_world() {
-  var world = Octree<u8>.new(9, 0), rng = random.new(1)
-  for y in 0..side {
-    for x in 0..side {
-      world.fill(Region { low: [x, y, 0], high: [x + 1, y + 1, hill_height(x, y)] }, 1, same)
-    }
-  }
-
-  var later = copy world
+  world = hills<u8>(9, 0, 1)
+  var later = copy world, rng = random.new(1)
   for _ in 0..1000 {
     (x, y) = (rng.below(side), rng.below(side))
     later.set([x, y, hill_height(x, y)], 2, same)

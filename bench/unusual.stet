@@ -2,9 +2,7 @@
 
 import random
 import local/regiontree { Octree, Quadtree, Ray, Region, max_depth }
-import ./timer { time }
-
-fn same<T: Equal>(a: T, b: T) -> Bool { a == b }
+import ./common { same, time }
 
 fn use_tiny_grids() -> Int {
   var total = 0

@@ -2,36 +2,17 @@
 
 import random
 import local/regiontree { Octree, Region }
-import ./timer { time }
+import ./common { hill_height, hills, same, side, time }
 
 type Voxel = air | rock | water
-
-const side = 512
-
-fn same<T: Equal>(a: T, b: T) -> Bool { a == b }
 
 fn flooded(voxel: Voxel) -> Voxel {
   if voxel == :air { :water } else { voxel }
 }
 
-fn hill_height(x: Int, y: Int) -> Int {
-  (200.0 + 75.0 * (F64(x) / 45.0).sin() * (F64(y) / 35.0).sin()).to_int_clamped(0, side)
-}
-
-fn hills(depth: Int) -> Octree<Voxel> {
-  var world = Octree<Voxel>.new(depth, :air)
-  for y in 0..side {
-    for x in 0..side {
-      world.fill(Region { low: [x, y, 0], high: [x + 1, y + 1, hill_height(x, y)] }, :rock, same)
-    }
-  }
-
-  world
-}
-
 // Returns the hills with water above the ground in each box, which is worked out without updates.
 fn hills_with_pools(depth: Int, pools: [Region<3>]) -> Octree<Voxel> {
-  var world = hills(depth)
+  var world = hills<Voxel>(depth, :air, :rock)
   for pool in pools {
     for y in pool.low[1]..pool.high[1] {
       for x in pool.low[0]..pool.high[0] {
@@ -45,7 +26,7 @@ fn hills_with_pools(depth: Int, pools: [Region<3>]) -> Octree<Voxel> {
 }
 
 fn flood_hills(depth: Int) {
-  var world = hills(depth), rng = random.new(1)
+  var world = hills<Voxel>(depth, :air, :rock), rng = random.new(1)
   puddles = List.filled_by(10_000, _ => {
     (x, y) = (rng.below(side - 3), rng.below(side - 3))
     z = hill_height(x, y) - 2

@@ -1,13 +1,7 @@
 #!/bin/sh
-# Runs the full-size loads through optimized builds. The expected answers are the plain tree's, from
-# before grids were stored as pages.
+# Runs the full-size loads through optimized builds. The expected answers of the first two are the
+# plain tree's, from before grids were stored as pages.
 set -e
-folder=$(mktemp -d)
-trap 'rm -r "$folder"' EXIT
-./as-caller.sh bench "$folder"
-for load in load unusual; do
-  stet build "$folder/$load.stet" -o "$folder/$load"
-  "$folder/$load" > "$folder/answers"
-  diff "slow/$load.expected" "$folder/answers"
+for name in load unusual large_trees; do
+  ./run-bench.sh "$name" 0
 done
-stet check "$folder/main.stet"

@@ -1,22 +1,4 @@
 #!/bin/sh
 # Saves, loads and patches grids of a million nodes through an optimized build. The field's save and
 # load may take ten seconds together, and the whole run is held to that.
-set -e
-folder=$(mktemp -d)
-trap 'rm -r "$folder"' EXIT
-./as-caller.sh bench "$folder"
-stet build "$folder/saves.stet" -o "$folder/saves"
-timeout 10 "$folder/saves" > "$folder/answers"
-diff - "$folder/answers" <<END
-save the world: 1009736
-load the world: 1009721
-it's the same world: true
-diff a thousand edits: 33886
-apply them: 1012041
-it's the later world: true
-save the field: 8721638
-load the field: 1398101
-its checksum: 4cc102ca
-it's the same field: true
-patch an empty field into it: 1
-END
+exec ./run-bench.sh saves 10
