@@ -1,31 +1,86 @@
 # regiontree
 
-Quadtrees and octrees for Stet, which hold a value for every cell of a huge grid. Uniform blocks always collapse, so a mostly uniform grid takes little memory, and equal contents make identical trees.
+This Stet package stores a value for every cell of a huge square or cubic grid, such as a map of crops or the world of a voxel game. You can read cells, fill or update boxes of them, combine two grids, follow a line of sight, and save a grid or send just its changes.
 
-Add it to a program with `stet add PATH/TO/THIS/FOLDER local/regiontree`, and then:
+A grid takes little memory if most of it lies in large areas of one value. It's kept as a tree, which cuts a square into four (a *quadtree*) or a cube into eight (an *octree*), and goes on cutting until each piece has just one value. Those pieces are called *blocks*. When an edit gives all the parts of a piece the same value, they *collapse* into one block again. So two grids with the same cells have the same tree, whatever edits made them.
+
+## An example
+Add the package to your program with `stet add PATH/TO/THIS/FOLDER local/regiontree`. Then put this in main.stet, and run it with `stet run main.stet`.
 
 ```stet
 import local/regiontree { Octree, Ray, Region }
 
-type Voxel = air | rock
+// You choose the cells' type, and give the package a test of whether two values are the same.
+type Voxel = air | rock | water
 
 fn same(a: Voxel, b: Voxel) -> Bool { a == b }
 
+// Saves and patches also need a way to turn a value into bytes, and back.
+fn encode(voxel: Voxel) -> List<u8> { copy voxel.name.bytes }
+
+data UnknownVoxel {}
+
+fn decode(bytes: [u8]) -> Voxel { Voxel.from_name(bytes.utf8_lossy()) else fail UnknownVoxel {} }
+
 fn main() {
-  var world = Octree<Voxel>.new(20, :air)  // Each side has 2^20 cells.
+  // Make a world of air that's 2^20 cells along each edge, and build a wall in it.
+  var world = Octree<Voxel>.new(20, :air)
   world.fill(Region { low: [100, 0, 0], high: [140, 64, 64] }, :rock, same)
 
+  // Find the first thing that's in the way from one cell to another.
   sight = Ray.between_cells([0, 10, 10], [900_000, 12, 10])
-  if world.cast(sight).first_where(crossing => crossing.value == :rock) is some(hit) {
-    Console.print("blocked at {hit.first_cell()}")  // blocked at [100, 10, 10]
+  if world.cast(sight).first_where(crossing => crossing.value != :air) is some(hit) {
+    Console.print("The view is blocked by {hit.value.name} at {hit.first_cell()}.")
+  }
+
+  // Send the whole world to a player.
+  save = world.save(encode)
+  var players_world = Octree<Voxel>.load(save, decode, same)
+  Console.print("The save has {save.size} bytes.")
+
+  // Pour water around the foot of the wall. It takes the place of air, and leaves the rock.
+  before = world
+  valley = Region { low: [96, 0, 0], high: [144, 64, 8] }
+  world.update(valley, voxel => if voxel == :air { Voxel.water } else { voxel }, same)
+
+  // Send the player only what has changed.
+  patch = before.diff(world, encode)
+  players_world.apply(patch, encode, decode, same)
+  Console.print("The patch has {patch.size} bytes.")
+
+  for cell in [[99, 0, 0], [100, 0, 0]] {
+    if players_world.get(cell) is some(voxel) {
+      Console.print("The player has {voxel.name} at {cell}.")
+    }
   }
 }
 ```
 
-demo/main.stet goes on to dig a tunnel, sends it to a player as a patch, pours water into it, and overlays a flood on a map of crops. The demo and the benchmarks are projects of their own, so run it with `./as-caller.sh demo tmp/demo && stet run tmp/demo/main.stet`.
+It prints this:
+
+```text
+The view is blocked by rock at [100, 10, 10].
+The save has 1501 bytes.
+The patch has 386 bytes.
+The player has water at [99, 0, 0].
+The player has rock at [100, 0, 0].
+```
+
+demo/main.stet is a longer example, which also lays a flood over a map of crops. It's a project of its own, so run it with `./as-caller.sh demo tmp/demo && stet run tmp/demo/main.stet`.
+
+## What you can rely on
+These are **proved**, for quadtrees and octrees of every size whose cells are Ints that are compared by `==`:
+- Reading, editing, mapping and combining give the cells that a plain array would, and an edit that's refused changes nothing.
+- Grids with the same size and cells are identical, and save to the same bytes.
+- A ray gives just the blocks that it crosses, nearest first.
+- If your decoder undoes your encoder, a save loads as the grid that you saved, and a patch turns the earlier grid into the later one.
+
+These are **only tested**: other cell types and equality tests, everything about time and memory, the exact bytes of saves and patches, and which bytes are refused. The proofs of `map` and `combine` each use one sample function. "The checks in detail" has the whole account.
 
 ## Grids
-A `Quadtree<T>` has cells `[x, y]`, and an `Octree<T>` has cells `[x, y, z]`. Coordinates run from 0 to 2^depth - 1, for a depth from 0 to 40. A `Region` is the box from `low` up to, but not including, `high`. A *block* is a leaf of the tree: a `Cube` with a `corner`, a `side()` and a `cell_count()`, whose cells have one value.
+A `Quadtree<T>` has cells `[x, y]`, and an `Octree<T>` has cells `[x, y, z]`. You choose a *depth* from 0 to 40, and coordinates then run from 0 to 2^depth - 1. A `Region` is the box from `low` up to, but not including, `high`. A block's place is given as a `Cube`, which has a `corner`, a `side()` and a `cell_count()`.
+
+A tree's *nodes* are its blocks and its *splits*, which are the pieces that are cut further. *Z order* goes through the parts of each split in turn, with x changing fastest, and finishes each part before it starts the next.
 
 | Call | What it does | Its time grows with |
 |-|-|-|
@@ -56,16 +111,7 @@ A `Quadtree<T>` has cells `[x, y]`, and an `Octree<T>` has cells `[x, y, z]`. Co
 - A box whose faces are at odd coordinates needs a few nodes for each cell of its boundary, so a huge one can use up your memory. Faces at multiples of a large power of two are cheap.
 
 ## Updates
-```stet
-world.update(valley, voxel => if voxel == :air { Voxel.water } else { voxel }, same)
-
-grades.update(parcel, grade => {
-  if grade == protected { fail ProtectedLand {} }
-  grade + 1
-}, same)
-```
-
-`update` edits the grid, so that each cell of the box has the function's result for the value that it had.
+`update` gives each cell of a box the result of your function for the value that the cell had, as the example does to pour water. The function can also fail, to refuse the whole edit if the box has a value that you want to protect.
 - As in filling, a box that reaches outside the grid is refused, and an empty box succeeds. Neither calls the function.
 - The function only gets values that cells in the box had, or that `same` calls the same as those. It's called at most once for each block.
 - If the function fails, the call is refused with that failure, and changes nothing. If it would fail for several blocks, the first in Z order decides.
@@ -97,13 +143,7 @@ Each `Crossing` has the block's `cube` and `value`, the times `enter` and `exit`
 **Grazing.** A ray crosses a block only if it spends some time inside it, so touching a corner or an edge at one point doesn't count. A ray can therefore slip between two cells that only meet diagonally. A ray that runs along a boundary between cells is in the cells with the higher coordinate. A segment of no length is in its point's cell.
 
 ## Saves and patches
-```stet
-save = world.save(encode_voxel)
-var players_world = Octree<Voxel>.load(save, decode_voxel, same)
-
-patch = world.diff(later_world, encode_voxel)
-players_world.apply(patch, encode_voxel, decode_voxel, same)
-```
+A *save* is a whole grid as bytes, which `save` makes and `load` reads. A *patch* has only what differs between an earlier grid and a later one. `diff` makes it, and `apply` uses it to turn the earlier grid into the later. Both kinds list the values that they use, and the example shows all four calls.
 
 - `encode` turns a value into a `List<u8>`. It's called for each block, and values that `same` calls the same have to encode alike. In writing, values that encode alike are one value.
 - `decode` turns a `[u8]` into a value, and may fail. It's called once for each value that the bytes list. In reading, values that decode to the same value are one. Blocks collapse both ways.
@@ -141,77 +181,52 @@ A quadtree of depth 2 that's full of 7, but for 9 at [1, 0], is saved like this 
 
     52 54 53 31   02 02   02 01 07 01 09   00 00 02 03 02 02 02 02 02   df 16 58 23
 
-## What's proved
-The proofs are of the code that grids run, for quadtrees and octrees of every depth. They have these limits:
+## The checks in detail
+### What's proved
+The proofs are of the code that grids run, and have these limits:
 - Cells are Ints, and `same` is `==`. Other cell types, other tests and grids of one dimension run the same generic code, but are only tested.
-- `map` and `combine` are each proved with one sample function, which can't fail. That calls end and don't panic is also proved with sample functions. The samples are in proved.stet.
+- `map` and `combine` are each proved with one sample function, which can't fail. The proofs that calls end and don't panic use sample functions too. The samples are in proved.stet.
 - Nothing is proved about time or memory. A huge box or a hostile save can still use up either.
 
-**Collapsing.** A grid is *collapsed* if none of its splits could be one block. Some rules below are proved only of collapsed grids, which all of yours are if you use one test throughout each grid's life.
-- A grid that `new`, `map`, `combine`, `load` or `apply` makes is collapsed, whatever the bytes. `set`, `fill` and `update` keep it so.
-- A block is the largest node around it whose cells have one value.
-- Two grids that have the same size and cells are identical, and so equal by `==`. `equals` is true of just such grids.
+**Trees.** A grid is *collapsed* if none of its splits could be one block. Some rules are proved only of collapsed grids, which all of yours are if you use one test throughout each grid's life. That's because `new`, `map`, `combine`, `load` and `apply` always make a collapsed grid, and `set`, `fill` and `update` keep it so. Each block is then the largest node around it whose cells have one value. Two grids with the same size and cells are identical, and `equals` is true of just such grids.
 
-**Cells**
-- A new grid has its value in every cell.
-- `get` returns a cell's value, and none just for a cell outside the grid.
-- After `set`, `fill`, `update`, `map` or `combine`, each cell reads as it would in a plain array.
-- No call changes a grid's size, and `map` and `combine` return a grid of the same size.
-- `set` and `fill` are refused just when they name a cell outside the grid, and then change nothing.
-- `update` is refused just when its box has a cell outside the grid, or its function fails for a cell in the box, and then changes nothing. So no value outside the box can stop it.
-- `combine`, if `merge` doesn't fail, and `diff` are refused just when the sizes differ.
-- `each_block` visits each block that has a cell in the box just once, whole and with its value, and visits nothing else. If `visit` fails, the visits until then were of such blocks. That's proved of the walk inside `each_block`. The few lines that give that walk your box, and call your `visit`, are only tested.
+**Cells.** A new grid has its value in every cell, and `get` returns none just for a cell outside the grid. After `set`, `fill`, `update`, `map` or `combine`, each cell reads as it would in a plain array. No call changes a grid's size, and `map` and `combine` return a grid of the same size.
 
-**Rays**
-- Each way of making a ray gives the line that you asked for, and is refused just when its numbers are out of range or it's endless and has no direction.
-- A ray's crossings cover just the time that it spends in the grid, in order, with no gap or overlap. Each is a whole block with the right value. Each block that the ray crosses comes just once, and no other block comes.
-- A segment crosses the same blocks in both directions.
-- `first_cell()` is the cell that the ray is in as it enters the block.
+**Refusals.** `set`, `fill` and `update` are refused just when they name a cell outside the grid, or the update's function fails for a cell in its box. They then change nothing, and nor does an `apply` that fails. `diff`, and `combine` if `merge` doesn't fail, are refused just when the sizes differ.
 
-**Saves and patches**
-- If your decoder undoes your encoder, loading a save gives back the grid that you saved, and applying a patch to the earlier grid gives the later one.
-- With such a decoder, a grid only accepts a patch that `diff` made if the SHA-256 of its save begins with the same eight bytes as that of the earlier grid's. That other saves have other hashes can't be proved.
-- Two grids that have the same size and cells save to the same bytes.
-- An `apply` that fails changes nothing, whatever the bytes.
+**Visits.** `each_block` only visits blocks that have a cell in the box, whole and with their values. Unless `visit` fails, it visits each of those just once. The few lines that give its walk your box, and call your `visit`, are only tested.
 
-**Ending and panics**
-- `get`, `set`, `fill`, `update`, `map`, `combine`, `each_block`, `equals`, `save`, `load`, `diff` and `apply` always end, whatever the bytes, and a ray's crossings run out.
-- None of those calls panics, and nor does making a ray or following it, apart from what's listed under "What's checked at run time".
+**Rays.** Each way of making a ray gives the line that you asked for, and is refused just as "Rays" says. The crossings cover just the time that the ray spends in the grid, in order, with no gap or overlap. Each block that it crosses comes just once, whole and with its value, and `first_cell()` is where the ray enters it. A segment crosses the same blocks in both directions.
 
-The proofs' steps are in proofs/. The tests compare grids with a *plain tree*, which has a value for each node, and is in node.stet and node_crossings.stet. Grids don't run that code. It's proved to agree with a plain array, to stay collapsed, and to be identical to any collapsed tree with the same cells. Its crossings are proved to cover just the time that a ray spends in the grid, in order and with the right values.
+**Saves and patches.** Two grids with the same size and cells save to the same bytes. If your decoder undoes your encoder, loading a save gives back the grid, and applying a patch to the earlier grid gives the later one. With such a decoder, a grid only accepts a patch from `diff` if it has the earlier grid's fingerprint. That other saves have other fingerprints can't be proved.
 
-**Your own proofs** can rest on these claims, apart from those on `each_block`. caller/main.stet has examples, which slow/caller.sh proves.
+**Ending and panics.** `get`, `set`, `fill`, `update`, `map`, `combine`, `each_block`, `equals`, `save`, `load`, `diff` and `apply` always end, whatever the bytes, and a ray's crossings run out. None of those calls panics, and nor does making a ray or following it, apart from the checks at run time below.
+
+### What's only tested
+The tests compare grids with a plain array at small sizes, and with a plain tree at every depth. Only they check the following:
+- **Costs.** The tests count nodes, calls and allocated bytes, and use grids that are too large to go through cell by cell. That includes the rule under "Large values", and that `cast`, `each_block` and `update` do no work in the rest of the grid. The scripts in test/ time updates, saves and large values.
+- **Order.** `each_block` goes in Z order and stops at the first failure, and a reversed segment's crossings come in just the opposite order.
+- **Your functions.** `map` and `combine` work with a function that can fail, and they and `update` pass on the right failure. `update` calls its function at most once for each block in the box, and with no other values. `decode` is called once for each listed value.
+- **Tests that call two different values the same.** Grids with the same cells are still equal by `==`, `map` only converts values that cells hold, and updates, saves and patches still give the right cells.
+- **Bytes.** Saves and patches have just the form that's given above, untidy bytes give the right cells, and bad bytes get the right failure. A grid with another save refuses a patch, even if its values' bytes end in their own checksums.
+- **Sizes.** `node_count`, a grid's `side` and a cube's `cell_count` are right.
+
+### What's checked at run time
+A call panics if one of these checks fails.
+- The depth that you give `new` is from 0 to 40, and a `Fraction` that you make has a positive denominator.
+- The stack doesn't run out. A call goes down at most 20 pages (see "Speed"), or 40 levels of a save or a patch.
+- A block that `each_block` visits is no larger than the largest grid.
+- The sums in `node_count`, and in the helpers of `Cube`, `Region` and `Fraction` if you call those yourself, don't overflow.
+
+`stet add` still reports over a hundred guards that could panic. A build keeps those as checks, since it doesn't use the long proofs that rule most of them out.
+
+## Writing your own proofs
+Your claims can rest on the package's, apart from those on `each_block`. caller/main.stet has examples.
 - In a claim, `grid.cell(point)` is a cell's value.
 - A function that edits a grid should require and claim `grid.is_collapsed(same)`.
 - To show that a loop over `cast` ends, write `decreases _rest.most_left()`.
 - If your `same` calls two different values the same, make it a parameter of the function that you're proving. Do that with `encode` too, if the function makes a patch and applies it.
 - `stet prove --thorough` proves the claims that yours rest on again, for your types and functions. That takes a few minutes the first time.
-
-## What's only tested
-Grids are compared with a plain array at small sizes, and with the plain tree at every depth. slow/loads.sh checks the benchmarks' answers at full size. It takes two minutes, so run it by hand.
-- That grids with the same cells are equal by `==` even if their test calls two different values the same, and that `map` then only converts values that cells hold.
-- That `each_block` goes in Z order and stops at the first failure, and `node_count`, a grid's `side` and a cube's `cell_count`.
-- That a segment's crossings come in just the opposite order when it's reversed.
-- `map` and `combine` with a function that can fail, including which failure they pass on if there are several.
-- The costs of `fill`, `map` and `combine`, by counting nodes and calls, and by repeating the work on blocks too large to go through cell by cell.
-- Which failure of its function `update` passes on, and that it calls the function at most once for each block in the box, and with no other values. That updates agree with a plain array if the test calls two different values the same.
-- The cost of `update`, on boxes too large to go along, on many small boxes in a large tree, and by the times in test/updates.sh.
-- That an edit only copies or compares a value in the cases under "Large values", by counting comparisons and allocated bytes, and by the times in test/large_values.sh.
-- That saves and patches have just the bytes that "Saves and patches" gives, which are compared with those of a plain array. So the order of the values, and that a patch keeps each node that it can, are only tested.
-- That a grid with another save refuses a patch, even if its values' bytes end in their own checksums.
-- Which bytes are refused, and with which failure. That untidy bytes give the cells that they should, and that `decode` is called once for each listed value.
-- That grids save alike, load back and are patched to the later grid if their test calls two different values the same.
-- The costs of `save`, `load`, `diff` and `apply`, by counting their calls, on a million different values in test/saves.sh, on long values in test/large_values.sh, and on bytes that assert huge counts.
-- That `cast` does no work beyond the first hit, and `each_block` none outside its box.
-
-## What's checked at run time
-A call panics if one of these checks fails.
-- The depth that you give `new` is from 0 to 40, and a `Fraction` that you make has a positive denominator.
-- The stack doesn't run out. A call goes down at most 20 pages, or 40 levels of a save or a patch.
-- A block that `each_block` visits is no larger than the largest grid.
-- The sums in `node_count`, and in the helpers of `Cube`, `Region` and `Fraction` if you call those yourself, don't overflow.
-
-`stet add` still reports over a hundred guards that could panic. A build keeps those as checks, since it doesn't use the long proofs that rule most of them out.
 
 ## Speed
 A tree is stored in *pages* of 64 slots, each of which stands for three levels of a quadtree or two of an octree. A page at the bottom is called a *brick*, and has 8 by 8 or 4 by 4 by 4 cells. With one-byte cells, a brick that has up to seven different values takes 32 bytes, and any other about 100. For terrain and fields, that comes to one or two bytes for each node of the tree.
@@ -254,4 +269,11 @@ bench/updates.stet gave these. Until it has called the function for every block,
 
 bench/large_values.stet edits a cell far from a chunk of a million nodes, which takes under 1 µs. It also loads a save of 870,000 nodes whose two shared values have 1,000 bytes each, and saves it again, in 0.4 s.
 
-bench/unusual.stet times tiny grids, noise, Text cells and the largest grid, and bench/main.stet times larger trees. Rays take about twice as long for each block if their directions and the grid's side, at the ray's scale, need more than 60 bits in all. `set` is quickest up to a depth of 15 in a quadtree, and 10 in an octree.
+bench/unusual.stet times tiny grids, noise, Text cells and the largest grid, and bench/large_trees.stet times larger trees. Rays take about twice as long for each block if their directions and the grid's side, at the ray's scale, need more than 60 bits in all. `set` is quickest up to a depth of 15 in a quadtree, and 10 in an octree.
+
+## Working on the package
+- regiontree.stet has the public calls. A grid is stored by root.stet, the page files and the tile files, from the top down.
+- proved.stet has the promises that span several calls, and proofs/ has the proofs' steps.
+- The files whose names begin with `model_` are the plain array, tree and bytes that the tests compare grids with. No grid runs them. The plain tree is itself proved to agree with an array, to have one collapsed form, and to give a ray's crossings in order.
+- tests/ has a file for each subject, and a module's own tests are beside it. `stet test --scripts` also runs the scripts in test/, one of which runs the example above.
+- `./run-bench.sh NAME 0` runs bench/NAME.stet and checks its answers. slow/loads.sh does that for the largest benchmarks, and slow/caller.sh proves caller/main.stet. Those two take minutes, so run them by hand.
