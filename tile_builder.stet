@@ -2,42 +2,12 @@
 
 part of tile
 
-// Makes a tile from its groups. `group_at` returns a slot's group and its value, and is called once
-// for each group, in the order of their first slots.
-inline fn tile_of_groups<T: Owned + Copy, E>(
-  group_at: fn(Slot) -> (u64, T) fails E,
-  same: fn(T, T) -> Bool,
-) -> Tile<T> fails E {
-  proved require gives_groups(group_at)
-
-  claim succeeds == every slot in 0..64 { group_at(slot) succeeds }
-  claim if succeeds { result.is_in_order() and result.is_canonical(same) }
-  claim if succeeds {
-    every slot in 0..64 {
-      group_at(slot) returns found and same(result.at(slot), found.1)
-    }
-  }
-
-  (first_group, first) = group_at(0)
-  var builder = Builder<T>.new(first_group, first)
-  while builder.next_slot() is some(slot) {
-    invariant builder.is_sound(same)
-    invariant every done in 0..64 {
-      has_slot(builder.left, done)
-        or (group_at(done) returns found and same(builder.at(done), found.1))
-    }
-
-    decreases builder.left
-
-    (group, value) = group_at(slot)
-    builder.add(group, value, same)
-  }
-
-  builder.finish(same)
-}
-
 // Makes a tile from groups, each of which begins at the lowest slot that has no value yet. `left`
 // has those slots, and `overflow` takes over once the palette is full.
+//
+// A tile's `rebuilt`, `map`, `updated` and `combine` each have a loop over a builder, and those
+// copies stay for the proofs. One loop that took a closure was as quick, but its invariant would
+// have to call that closure, which may panic, and the prover can't use the claims of such a call.
 internal type Builder<T: Owned> {
   internal readonly left: u64,
   planes: Planes,
@@ -135,19 +105,6 @@ internal inline fn Builder.finish<T: Owned + Copy>(take self, same: fn(T, T) -> 
 }
 
 // The claims are written in terms of these definitions.
-
-// Each slot is in its own group, and the others there have the same value.
-spec fn gives_groups<T: Owned, E>(group_at: fn(Slot) -> (u64, T) fails E) -> Bool {
-  every slot in 0..64 {
-    if group_at(slot) returns ours {
-      has_slot(ours.0, slot) and every other in 0..64 {
-        if has_slot(ours.0, other) {
-          group_at(other) returns theirs and identical(theirs.1, ours.1)
-        }
-      }
-    }
-  }
-}
 
 // The value that a slot has been given.
 internal spec fn Builder.at(self, slot: Slot) -> T {

@@ -168,6 +168,7 @@ internal inline fn Tile.respell<T: Owned + Copy>(
 }
 
 // Returns a new tile that has `value` in some slots, and this tile's values in the others.
+// `Builder` says why this has a loop of its own.
 inline fn Tile.rebuilt<T: Owned + Copy>(
   self,
   slots: u64,
@@ -176,7 +177,22 @@ inline fn Tile.rebuilt<T: Owned + Copy>(
 ) -> Tile<T> {
   claim result.is_in_order() and result.is_painted(self, slots, value, same)
 
-  tile_of_groups(slot => @painted_group(slot, slots, value), same)
+  (first_group, first) = @painted_group(0, slots, value)
+  var builder = Builder<T>.new(first_group, first)
+  while builder.next_slot() is some(slot) {
+    invariant builder.is_sound(same)
+    invariant every done in 0..64 {
+      has_slot(builder.left, done)
+        or same(builder.at(done), if has_slot(slots, done) { value } else { @at(done) })
+    }
+
+    decreases builder.left
+
+    (group, current) = @painted_group(slot, slots, value)
+    builder.add(group, current, same)
+  }
+
+  builder.finish(same)
 }
 
 // Returns what `group` would, if some slots had `value`.

@@ -1,4 +1,5 @@
-// Makes new tiles by mapping, updating and combining.
+// Makes new tiles by mapping, updating and combining. The three loops are alike, but each needs its
+// own invariant to be proved, as the comment on `Builder` explains.
 
 part of tile
 
@@ -14,10 +15,21 @@ internal inline fn Tile.map<T: Owned, U: Owned + Copy, E>(
     every slot in 0..64 { same(result.at(slot), convert(@at(slot))) }
   }
 
-  tile_of_groups(slot => {
+  (first_group, first) = @group(0)
+  var builder = Builder<U>.new(first_group, convert(first))
+  while builder.next_slot() is some(slot) {
+    invariant builder.is_sound(same)
+    invariant every done in 0..64 {
+      has_slot(builder.left, done) or same(builder.at(done), convert(@at(done)))
+    }
+
+    decreases builder.left
+
     (group, value) = @group(slot)
-    (group, convert(value))
-  }, same)
+    builder.add(group, convert(value), same)
+  }
+
+  builder.finish(same)
 }
 
 // Returns a tile whose values are converted in some slots, and as they were in the others.
@@ -41,7 +53,21 @@ internal fn Tile.updated<T: Owned + Copy, E>(
     }
   }
 
-  tile_of_groups(slot => @updated_group(slot, slots, convert), same)
+  (first_group, first) = @updated_group(0, slots, convert)
+  var builder = Builder<T>.new(first_group, first)
+  while builder.next_slot() is some(slot) {
+    invariant every done in 0..64 {
+      has_slot(builder.left, done)
+        or is_updated(builder.at(done), @at(done), has_slot(slots, done), convert, same)
+    }
+
+    decreases builder.left
+
+    (group, value) = @updated_group(slot, slots, convert)
+    builder.add(group, value, same)
+  }
+
+  builder.finish(same)
 }
 
 // Returns what `group` would, if some slots' values were converted.
@@ -51,6 +77,8 @@ inline fn Tile.updated_group<T: Owned + Copy, E>(
   slots: u64,
   convert: fn(T) -> T fails E,
 ) -> (u64, T) fails E {
+  proved require @is_in_order()
+
   claim succeeds == (not has_slot(slots, slot) or convert(@at(slot)) succeeds)
   claim if succeeds { has_slot(result.0, slot) }
   claim if succeeds {
@@ -82,7 +110,21 @@ internal inline fn Tile.combine<T: Owned, U: Owned, V: Owned + Copy, E>(
     every slot in 0..64 { same(result.at(slot), merge(@at(slot), other.at(slot))) }
   }
 
-  tile_of_groups(slot => @merge_groups(other, slot, merge), same)
+  (first_group, first) = @merge_groups(other, 0, merge)
+  var builder = Builder<V>.new(first_group, first)
+  while builder.next_slot() is some(slot) {
+    invariant builder.is_sound(same)
+    invariant every done in 0..64 {
+      has_slot(builder.left, done) or same(builder.at(done), merge(@at(done), other.at(done)))
+    }
+
+    decreases builder.left
+
+    (group, value) = @merge_groups(other, slot, merge)
+    builder.add(group, value, same)
+  }
+
+  builder.finish(same)
 }
 
 // Returns the overlap of the two tiles' groups at a slot, and their merged value.
