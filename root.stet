@@ -51,7 +51,6 @@ inline fn Root.settle<T: Owned + Copy, n>(
 
   :paged(_, top) = edit self else return
   spec before = top
-  proof top_pages_hold_grid<n>(depth)
   if edited is some(region) {
     top.pad_after(top_slot_depth<n>(depth), region, top_slots<n>(depth), same)
   } else {
