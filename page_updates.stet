@@ -150,22 +150,26 @@ inline fn Page.make_change<T: Owned + Copy, n>(
 
   claim @has_made(old self, change, depth, same)
 
-  target = match change {
-    :fill(slots, region, value) => return @fill_slots(depth, slots, region, value, same)
-    :brick(own, brick) => {
-      proof find_child(self, depth, own.slot)
-      @bricks[@rank(own.slot)] = brick
-      proof editing_a_child_moves_no_other(old self, self, depth, own.slot)
+  // Each kind of child has its own call of `settle`, which can then reuse the child's place. With
+  // one call after the match, updates took 1% more instructions.
+  spec var edited = self
+  match change {
+    :fill(slots, region, value) => @fill_slots(depth, slots, region, value, same)
+    :brick(target, brick) => {
+      proof find_child(self, depth, target.slot)
+      @bricks[@rank(target.slot)] = brick
+      proof editing_a_child_moves_no_other(old self, self, depth, target.slot)
       proof bricks_are_pages<T, n>(brick, same)
-      proof new_child_keeps_shape(old self, self, depth, own.slot)
-      own
+      proof new_child_keeps_shape(old self, self, depth, target.slot)
+      spec edited = self
+      @settle(depth, target, same)
     }
-    :page(own, inner) => {
-      proof find_child(self, depth, own.slot)
+    :page(target, inner) => {
+      proof find_child(self, depth, target.slot)
 
       // allow(deep-input): each call goes down at least two of the 40 levels.
-      @pages[@rank(own.slot)].make_changes(depth - page_levels<n>(), inner, same)
-      spec at = rank_in(@split, own.slot)
+      @pages[@rank(target.slot)].make_changes(depth - page_levels<n>(), inner, same)
+      spec at = rank_in(@split, target.slot)
       proof kept_first_cells_are_in_tiles(
         (old @pages)[at],
         @pages[at],
@@ -173,14 +177,16 @@ inline fn Page.make_change<T: Owned + Copy, n>(
         depth - page_levels<n>(),
         same,
       )
-      proof editing_a_child_moves_no_other(old self, self, depth, own.slot)
-      own
+      proof editing_a_child_moves_no_other(old self, self, depth, target.slot)
+      spec edited = self
+      @settle(depth, target, same)
     }
   }
 
-  spec (edited, child) = (self, @opened(target.slot))
-  @settle(depth, target, same)
-  proof settling_finishes_change(old self, edited, self, child, change, depth, target, same)
+  proof if change is :brick(target, _) | :page(target, _) {
+    child = edited.opened(target.slot)
+    settling_finishes_change(old self, edited, self, child, change, depth, target, same)
+  }
 }
 
 // Fills the part of a box that's in some slots, which it reaches and which aren't split.
